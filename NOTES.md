@@ -1,0 +1,19 @@
+# Notes
+
+## Open questions about the spec
+- **Is a call that never runs worth taking?** The spec says that the best call that fits is always
+  taken. A call whose count is 0 saves nothing, so here it's left alone, unless its copy adds no
+  bytes. So some of the allowance may go unspent.
+- **May a recursive function be copied into a caller outside its cycle?** That would peel off one
+  turn of the cycle, so here it may not. Other functions are still copied into recursive ones.
+- **Should a function be dropped once all its calls are inlined?** The spec has no exports, so the
+  host may call any function. All are kept, under the same numbers.
+
+## Rules that must always hold
+1. My encoded module never grows by more than the allowance that I gave.
+2. My program does what it did before: the same result, the same output and the same traps.
+3. Each argument is evaluated exactly once, and in the order that I wrote.
+4. The call that's taken next is always the best scoring one that still fits.
+5. A recursive cycle is never expanded.
+6. I get a true reason for every call that was inlined, and for every call that's left.
+7. Inlining one call doesn't rescore the calls that it has no effect on.
