@@ -119,6 +119,13 @@ pub fn Instruction.jump_target(self) -> u32? {
   }
 }
 
+// Changes where a jump goes.
+pub fn Instruction.retarget(edit self, position: u32) {
+  require @jump_target() is not none
+
+  if edit self is :jump(target) | :jump_if(_, target) { target = position }
+}
+
 // Visits the operands in the order that they're evaluated.
 pub inline fn Instruction.each_operand(self, visit: fn(Operand)) {
   match self {

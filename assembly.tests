@@ -1,0 +1,70 @@
+const sample = `
+  fn main(0, 3) {
+    r0 = input
+  L1:
+    r1 = call twice(r0, -7)
+    output r1
+    r0 = sub r0, 1
+    jump_if r0, L1
+    jump L6
+  L6:
+    ret 0
+  }
+  fn twice(2, 2) {
+    ret r1
+  }
+
+  `
+
+test "each instruction is read, and printed as it was written" {
+  module = parse(sample)
+  expect module.functions[0].code == [
+    :move(0, :input),
+    :call(1, 1, [:register(0), :constant(-7)]),
+    :output(:register(1)),
+    :compute(:sub, 0, :register(0), :constant(1)),
+    :jump_if(:register(0), 1),
+    :jump(6),
+    :ret(:constant(0)),
+  ]
+
+  expect listing(module) == sample
+}
+
+test "a function gets the registers that it uses, and comments are skipped" {
+  module = parse(`
+    fn f(1) {  // A comment.
+      r4 = r0
+      ret r4
+    }
+    fn g(3) { ret 0 }
+    `)
+
+  expect module.functions.map(function => function.registers) == [5, 3]
+}
+
+fn complaint(source: Str) -> Text {
+  _ = parse(source) catch e {
+    return match e {
+      scan.ParseError(error) => "{error.column}: {error.message}"
+      bytecode.Invalid(invalid) => "{invalid}"
+    }
+  }
+
+  "accepted"
+}
+
+test complaint {
+  `f(0) { ret 0 }`                      => "1: expected fn"
+  `fn f(65536) { ret 0 }`               => "6: expected a count from 0 to 65535"
+  `fn f(0) { ret r65534 }`              => "accepted"
+  `fn f(0) { ret r65535 }`              => "15: expected an operand"
+  `fn f(0) { stop }`                    => "11: expected an instruction"
+  `fn f(0) { r0 = pow 1, 2 }`           => "16: expected a value"
+  `fn f(0) { ret 0`                     => "16: expected a word"
+  `fn f(0) { jump away }`               => "16: away isn't defined"
+  `fn f(0) { a: a: ret 0 }`             => "16: a is defined twice"
+  `fn f(0) { r0 = call g() ret 0 }`     => "21: g isn't defined"
+  `fn f(0) { ret 0 } fn f(0) { ret 0 }` => "22: f is defined twice"
+  `fn f(0) { output 1 }`                => "function f: it doesn't end with a ret or a jump"
+}
