@@ -37,6 +37,7 @@ pub data Place { function: u32, instruction: u32 }
 
 // Functions that have passed the checks in `Module.new`. `size` is their encoded size in bytes.
 pub type Module { pub readonly functions: List<Function>, pub readonly size: u32 }
+  claim @size == module_header_size + total_size(@functions)
 
 pub type Flaw =
   | too_few_registers
@@ -176,4 +177,11 @@ pub fn Instruction.encoded_size(self) -> Int {
 
 pub fn Function.encoded_size(self) -> Int {
   function_header_size + @name.size + @code.sum(instruction => instruction.encoded_size())
+}
+
+// The functions' encoded size in exact arithmetic, for claims.
+pub spec fn total_size(functions: [Function]) -> Int {
+  functions.sum(function => {
+    function_header_size + function.name.size + function.code.sum(each => each.encoded_size())
+  })
 }

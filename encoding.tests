@@ -1,0 +1,81 @@
+import codec
+import ./assembly
+
+fn sample() -> Module {
+  assembly.parse(`
+    fn f(1) {
+    top:
+      r1 = -1
+      r1 = mul r0, 300
+      output 4294967296
+      jump_if input, top
+      r0 = call f(r1)
+      jump top
+      ret r0
+    }
+    `)
+}
+
+test "the format, worked by hand" {
+  expect codec.hex(encode(sample()))
+    == [
+      "52424331 01000000",
+      "01000000 66 0100 0200 07000000",
+      "00 0100 01ff",
+      "12 0100 000000 022c010000",
+      "01 030000000001000000",
+      "03 04 00000000",
+      "04 0000 00000000 0100 000100",
+      "02 00000000",
+      "05 000000",
+    ].join("").replace(" ", "")
+
+  expect decode(encode(sample())).functions == sample().functions
+}
+
+fn reads_back(name: Str, operator: Operator, value: Int) -> Bool {
+  code: List<Instruction> = [:compute(operator, 0, :constant(value), :input), :ret(:register(0))]
+  module = Module.new([Function { name, parameters: 0, registers: 1, code }]) catch _ {
+    return false
+  }
+
+  bytes = encode(module)
+  decoded = decode(bytes) catch _ { return false }
+  bytes.size == module.size and decoded.functions == module.functions
+}
+
+test "any name, operator and constant reads back" (name: Text, operator: Operator, value: Int) {
+  expect reads_back(name, operator, value)
+}
+
+test "a constant reads back from either side of each width's limit" {
+  limit = each(0x7f, 0x7fff_ffff, Int.max_value() - 1) + each(0, 1)
+  expect reads_back("", :add, limit) and reads_back("", :add, -limit - 1)
+}
+
+test "a module that's cut short anywhere is refused" {
+  bytes = encode(sample())
+  for size in 0..bytes.size {
+    expect decode(bytes[..size]) fails Malformed { problem: :truncated, .. }
+  }
+}
+
+fn damaged(at: Size, byte: u8) -> List<u8> {
+  var bytes = encode(sample())
+  bytes[at] = byte
+  bytes
+}
+
+test "damage is refused, with its kind" {
+  expect decode(damaged(0, 'X')) fails Malformed { problem: :not_a_module, .. }
+  expect decode(damaged(7, 0xff)) fails Malformed { problem: :truncated, .. }
+  expect decode(damaged(12, 0xff)) fails Malformed { problem: :bad_name, .. }
+  expect decode(damaged(21, each(u8(6), 15, 23))) fails Malformed {
+    offset: 22,
+    problem: :bad_opcode,
+  }
+
+  expect decode(damaged(24, 5)) fails Malformed { problem: :bad_operand, .. }
+  expect decode(damaged(22, 2)) fails bytecode.Invalid { flaw: :no_such_register(_), .. }
+  expect decode(encode(sample()) + [0]) fails Malformed { problem: :trailing_bytes, .. }
+}
