@@ -1,0 +1,70 @@
+import ../assembly
+import ../counts { FunctionCounts }
+
+const first_call = SiteId { caller: 0, index: 0 }
+const second_call = SiteId { caller: 0, index: 1 }
+const inner_call = SiteId { caller: 1, index: 0 }
+
+// The host calls middle 10 times, and main calls it 30 and 60 times.
+fn sample() -> Plan {
+  module = assembly.parse(`
+    fn main(1) {
+      r1 = call middle(r0)
+      r1 = call middle(7)
+      ret r1
+    }
+    fn middle(1, 3) {
+      r1 = call leaf(r0)
+      ret r1
+    }
+    fn leaf(1, 5) {
+      r1 = mul r0, r0
+      ret r1
+    }
+    `)
+
+  Plan.new(module, Profile {
+    functions: [
+      FunctionCounts { entries: 1, calls: [30, 60] },
+      FunctionCounts { entries: 10, calls: [200] },
+      FunctionCounts {},
+    ],
+  })
+}
+
+fn Plan.counts_in(self, caller: Int) -> List<Count> {
+  @outlines[caller].sites.filter(site => site.inner is none).map(site => site.count)
+}
+
+fn Plan.growth_of(self, id: SiteId) -> Int { @growth(@shapes[@site(id).shape]) }
+
+test "a copy takes its share of the counts from the original" {
+  var plan = sample()
+  plan.inline_call(first_call)
+  expect plan.counts_in(0) == [60, 60] and plan.counts_in(1) == [140]
+  plan.inline_call(second_call)
+  expect plan.counts_in(0) == [60, 120] and plan.counts_in(1) == [20]
+}
+
+test "calls to a function cost more once it has grown" {
+  var plan = sample()
+  expect plan.growth_of(first_call) == 6 and plan.growth_of(second_call) == 12
+  expect plan.growth_of(inner_call) == 3
+  plan.inline_call(inner_call)
+  expect plan.growth_of(first_call) == 9 and plan.growth_of(second_call) == 15
+}
+
+test "copies share registers unless they're nested" {
+  var plan = sample()
+  plan.inline_call(first_call)
+  plan.inline_call(second_call)
+  expect plan.outlines[0].registers == 2 + 3
+  plan.inline_call(SiteId { caller: 0, index: 2 })
+  expect plan.outlines[0].registers == 2 + 3 + 5
+}
+
+test share {
+  10, 1, 3 => 3
+  10, 0, 0 => 0
+  Int.max_value(), Int.max_value(), 2 * i128(Int.max_value()) => 0x3fff_ffff_ffff_ffff
+}
