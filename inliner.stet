@@ -1,3 +1,127 @@
 // Replaces a module's most rewarding calls with copies of their targets, within a byte budget.
 
 pub module
+
+import ./bytecode { Function, Module, Place }
+import ./counts { Count, Profile }
+import ./passes/call_graph
+import ./passes/plan { Plan, SiteId }
+import ./passes/render { Renderer }
+import ./passes/schedule { Schedule }
+
+// How many bytes the encoded module may grow by.
+pub type Allowance = Int where it >= 0
+
+// If several reasons for leaving a call apply, it gets the first.
+pub table Reason     | is_inlined: Bool | explanation: Str {
+  adds_no_bytes      | true             | "its copy is no larger than the call"
+  best_score         | true             | "it saved the most per byte of the calls that fit"
+  recursive          | false            | "its target is on a recursive cycle"
+  never_runs         | false            | "it isn't expected to run"
+  too_many_registers | false            | "its caller would need more than 65,535 registers"
+  over_budget        | false            | "its copy is larger than the allowance that's left"
+}
+
+// What became of one call. The numbers are those from when it was inlined, or if it wasn't, from
+// the end.
+pub data Decision {
+  reason: Reason,
+  callee: u32,
+  origin: Place,  // The call in the input that this is, or is a copy of.
+  place: Place,  // Where it is in the output, or where the code that replaced it begins.
+  count: Count,  // How often it's expected to run.
+  savings: i128,  // The instructions that inlining it is expected to save, over all of those runs.
+  growth: Int,  // The bytes that inlining it adds.
+  bytes_left: Int,  // What was left of the allowance.
+}
+
+pub data Outcome {
+  module: Module,
+
+  // The calls that were inlined, in the order that they were taken, and then each call that's left.
+  decisions: List<Decision>,
+
+  // How many scores it took to keep the ranking up to date.
+  scores_computed: Int,
+}
+
+// Inlines the call that saves the most per added byte, among those that fit in what's left of the
+// allowance, and repeats that until there are none. Functions keep their positions and parameters.
+pub fn inline_calls(module: Module, allowance: Allowance, profile: Profile) -> Outcome
+    fails counts.Mismatch {
+  claim if succeeds { result.module.size <= module.size + allowance }
+
+  profile.check(module)
+  room = u32(min(allowance, bytecode.max_module_size - Int(module.size)))
+  chosen = schedule.run(Plan.new(module, profile), call_graph.find_recursive(module), room)
+
+  var renderer = Renderer.new(), functions = List<Function>(), positions = List<List<u32>>()
+  for index in 0..module.functions.size {
+    rendered = renderer.render(module, chosen.plan, u32(index))
+    functions.push(rendered.function)
+    positions.push(rendered.positions)
+  }
+
+  // The plan's sizes are only predictions, so the real code is measured against them.
+  inlined = Module.new(functions) catch e { panic("inlining made an invalid module: {e}") }
+  if Int(inlined.size) - Int(module.size) != Int(room) - Int(chosen.bytes_left) {
+    panic("the module didn't grow by the bytes that were spent")
+  }
+
+  Outcome {
+    module: inlined,
+    decisions: explain(chosen, positions),
+    scores_computed: chosen.scores_computed,
+  }
+}
+
+fn explain(chosen: Schedule, positions: [List<u32>]) -> List<Decision> {
+  var decisions = List<Decision>()
+  for step in chosen.steps {
+    reason: Reason = if step.score.growth <= 0 { :adds_no_bytes } else { :best_score }
+    decisions.push(
+      decision(chosen.plan, positions, step.score.site, reason, step.score.growth, step.bytes_left)
+    )
+  }
+
+  for caller, outline in chosen.plan.outlines {
+    for index, site in outline.sites {
+      if site.inner is not none { continue }
+      id = SiteId { caller: u32(caller), index: u32(index) }
+      growth = chosen.plan.growth(chosen.plan.shapes[site.shape])
+      reason = reason_to_leave(chosen, site, growth) else panic("a call that fits was left")
+      decisions.push(decision(chosen.plan, positions, id, reason, growth, chosen.bytes_left))
+    }
+  }
+
+  decisions
+}
+
+fn reason_to_leave(chosen: Schedule, site: plan.Site, growth: Int) -> Reason? {
+  if chosen.is_recursive[chosen.plan.shapes[site.shape].callee] { return :recursive }
+  if not schedule.is_worthwhile(site.count, growth) { return :never_runs }
+  if not chosen.plan.has_registers_for(site) { return :too_many_registers }
+  if growth > chosen.bytes_left { :over_budget } else { none }
+}
+
+fn decision(
+  planned: Plan,
+  positions: [List<u32>],
+  id: SiteId,
+  reason: Reason,
+  growth: Int,
+  bytes_left: Int,
+) -> Decision {
+  site = planned.site(id)
+  shape = planned.shapes[site.shape]
+  Decision {
+    reason,
+    callee: shape.callee,
+    origin: site.origin,
+    place: Place { function: id.caller, instruction: positions[id.caller][id.index] },
+    count: site.count,
+    savings: schedule.savings(shape, site.count),
+    growth,
+    bytes_left,
+  }
+}

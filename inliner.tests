@@ -1,0 +1,154 @@
+import ./assembly
+import ./counts { FunctionCounts }
+
+// The host calls the first function once, and the calls have these counts.
+fn inlined(source: Str, allowance: Allowance, calls: [List<Count>]) -> Outcome {
+  module = assembly.parse(source)
+  functions = List.filled_by(module.functions.size, index => {
+    FunctionCounts { entries: Int(index == 0), calls: calls.get(index) else [] }
+  })
+
+  inline_calls(module, allowance, Profile { functions })
+}
+
+// Each decision as "caller>callee reason".
+fn Outcome.story(self) -> List<Text> {
+  @decisions.map(each => {
+    "{@module.functions[each.place.function].name}>{@module.functions[each.callee].name} {each.reason.name}"
+  })
+}
+
+// A copy of small adds 3 bytes, and one of large adds 21.
+const two_sizes = `
+  fn main(1) {
+    r0 = call small(r0)
+    r0 = call large(r0)
+    ret r0
+  }
+  fn small(1) { r1 = mul r0, r0  ret r1 }
+  fn large(1) { r1 = mul r0, r0  r1 = mul r1, r1  r1 = mul r1, r1  ret r1 }
+  `
+
+test "calls are ranked by savings per byte, and not by savings or size" {
+  expect inlined(two_sizes, 21, [[10, 69]]).story()
+    == ["main>small best_score", "main>large over_budget"]
+  expect inlined(two_sizes, 21, [[10, 71]]).story()
+    == ["main>large best_score", "main>small over_budget"]
+}
+
+test "a better call that doesn't fit is passed over, and the decisions have the figures" {
+  small = Place { function: 0, instruction: 0 }
+  expect inlined(two_sizes, 20, [[1, 1000]]).decisions == [
+    Decision {
+      reason: :best_score,
+      callee: 1,
+      origin: small,
+      place: small,
+      count: 1,
+      savings: 9,
+      growth: 3,
+      bytes_left: 20,
+    },
+    Decision {
+      reason: :over_budget,
+      callee: 2,
+      origin: Place { function: 0, instruction: 1 },
+      place: Place { function: 0, instruction: 2 },
+      count: 1000,
+      savings: 9000,
+      growth: 21,
+      bytes_left: 17,
+    },
+  ]
+}
+
+test "no bytes are spent on a call that never runs" {
+  expect inlined(two_sizes, Int.max_value(), [[0, 1]]).story()
+    == ["main>large best_score", "main>small never_runs"]
+}
+
+test "bytes that one copy frees can pay for another" {
+  source = `
+    fn main(1) { r0 = call square(r0)  r0 = call same(r0)  ret r0 }
+    fn square(1) { r1 = mul r0, r0  ret r1 }
+    fn same(1) { ret r0 }
+    `
+
+  expect inlined(source, 0, [[100, 0]]).story()
+    == ["main>same adds_no_bytes", "main>square best_score"]
+}
+
+test "a call drops in the ranking when its target grows" {
+  source = `
+    fn main(1) { r0 = call middle(r0)  r0 = call rival(r0)  ret r0 }
+    fn middle(1) { r1 = call leaf(r0)  ret r1 }
+    fn rival(1) { r1 = mul r0, r0  ret r1 }
+    fn leaf(1) { r1 = mul r0, r0  ret r1 }
+    `
+
+  // A copy of middle adds 6 bytes, and then 9, so it scores 9 * 9 / 6, and then 9 * 9 / 9.
+  expect inlined(source, 99, [[9, 4], [90]]).story()
+    == ["middle>leaf best_score", "main>rival best_score", "main>middle best_score"]
+}
+
+test "a copied call is ranked in turn, and takes its runs from the original" {
+  source = `
+    fn main(1) { r0 = call middle(r0)  ret r0 }
+    fn middle(1) { r1 = call leaf(r0)  ret r1 }
+    fn leaf(1) { r1 = mul r0, r0  ret r1 }
+    `
+
+  outcome = inlined(source, 99, [[100], [2]])
+  expect outcome.story()
+    == ["main>middle best_score", "main>leaf best_score", "middle>leaf never_runs"]
+  expect outcome.decisions[1].origin == Place { function: 1, instruction: 0 }
+    and outcome.decisions[1].count == 2
+}
+
+test "no function on a cycle is copied, though others are copied into it" {
+  source = `
+    fn main(1) { r0 = call even(r0)  r0 = call own(r0)  ret r0 }
+    fn even(1) { r0 = call odd(r0)  ret r0 }
+    fn odd(1) { r0 = call leaf(r0)  r0 = call even(r0)  ret r0 }
+    fn own(1) { r0 = call own(r0)  ret r0 }
+    fn leaf(1) { r1 = mul r0, r0  ret r1 }
+    `
+
+  expect inlined(source, Int.max_value(), [[9, 9], [9], [1, 9], [9]]).story() == [
+    "odd>leaf best_score",
+    "main>even recursive",
+    "main>own recursive",
+    "even>odd recursive",
+    "odd>even recursive",
+    "own>own recursive",
+  ]
+}
+
+test "a caller can use the last register, and no more" {
+  source = `
+    fn main(0, 65530) { r0 = call six()  r0 = call five()  ret r0 }
+    fn five(0) { r4 = input  ret r4 }
+    fn six(0) { r5 = input  ret r5 }
+    `
+
+  outcome = inlined(source, 99, [[9, 1]])
+  expect outcome.story() == ["main>five best_score", "main>six too_many_registers"]
+  expect outcome.module.functions[0].registers == 65535
+}
+
+test "the largest counts are ranked exactly" {
+  source = `
+    fn main(1) { r0 = call square(r0)  r0 = call square(r0)  r0 = call square(r0)  ret r0 }
+    fn square(1) { r1 = mul r0, r0  ret r1 }
+    `
+
+  most = Int.max_value()
+  expect inlined(source, 99, [[most - 1, most, most]]).decisions
+      .map(each => each.origin.instruction)
+    == [1, 2, 0]
+}
+
+test "an empty module stays empty, and another module's counts are refused" {
+  expect inlined("", 99, []).module.functions.is_empty()
+  expect inlined(two_sizes, 99, [[1]]) fails counts.Mismatch { function: 0 }
+}
