@@ -12,3 +12,47 @@ test "a profile has to have a count for each call, and no others" {
   expect check_calls([[]]) fails Mismatch { function: 1 }
   expect check_calls([[], [5], []]) fails Mismatch { function: 2 }
 }
+
+test "a call in a loop is guessed to run 8 times as often, and so is all that it calls" {
+  module = assembly.parse(`
+    fn leaf(0) { ret 0 }
+    fn middle(0) { r0 = call leaf()  ret 0 }
+    fn main(0) {
+      r0 = call leaf()
+    outer:
+      r0 = call leaf()
+      jump_if input, outer  // A second way back doesn't make a second loop.
+    inner:
+      r0 = call middle()
+      jump_if input, inner
+      jump_if input, outer
+      r0 = call middle()
+      ret 0
+    }
+    `)
+
+  expect guess(module).functions == [
+    FunctionCounts {},
+    FunctionCounts { calls: [65] },
+    FunctionCounts { entries: 1, calls: [1, 8, 64, 1] },
+  ]
+}
+
+test "a recursive cycle counts as a loop, even if nothing calls it" {
+  module = assembly.parse(`
+    fn ping(0) { r0 = call pong()  ret 0 }
+    fn pong(0) { r0 = call ping()  r0 = call leaf()  ret 0 }
+    fn leaf(0) { ret 0 }
+    `)
+
+  expect guess(module).functions.map(function => function.calls) == [[8], [8, 8], []]
+}
+
+test "guesses stop growing along a long chain" {
+  var source = "fn f100(0) \{ ret 0 }"
+  for n in 0..100 {
+    source.add("fn f{n}(0) \{ top: r0 = call f{n + 1}()  jump top }")
+  }
+
+  expect guess(assembly.parse(source)).functions[100].calls == [max_guess]
+}

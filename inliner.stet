@@ -47,13 +47,20 @@ pub data Outcome {
 
 // Inlines the call that saves the most per added byte, among those that fit in what's left of the
 // allowance, and repeats that until there are none. Functions keep their positions and parameters.
-pub fn inline_calls(module: Module, allowance: Allowance, profile: Profile) -> Outcome
+// Without a profile, the counts come from `counts.guess`, and the call can't fail.
+pub fn inline_calls(module: Module, allowance: Allowance, profile: Profile? = none) -> Outcome
     fails counts.Mismatch {
   claim if succeeds { result.module.size <= module.size + allowance }
 
-  profile.check(module)
+  initial = if profile is some(given) {
+    given.check(module)
+    Plan.new(module, given)
+  } else {
+    Plan.new(module, counts.guess(module))
+  }
+
   room = u32(min(allowance, bytecode.max_module_size - Int(module.size)))
-  chosen = schedule.run(Plan.new(module, profile), call_graph.find_recursive(module), room)
+  chosen = schedule.run(initial, call_graph.find_recursive(module), room)
 
   var renderer = Renderer.new(), functions = List<Function>(), positions = List<List<u32>>()
   for index in 0..module.functions.size {

@@ -152,3 +152,18 @@ test "an empty module stays empty, and another module's counts are refused" {
   expect inlined("", 99, []).module.functions.is_empty()
   expect inlined(two_sizes, 99, [[1]]) fails counts.Mismatch { function: 0 }
 }
+
+test "without counts, a call in a loop is preferred" {
+  module = assembly.parse(`
+    fn main(1) {
+      r0 = call square(r0)
+    top:
+      r0 = call square(r0)
+      jump top
+    }
+    fn square(1) { r1 = mul r0, r0  ret r1 }
+    `)
+
+  expect inline_calls(module, 3).decisions.map(each => (each.origin.instruction, each.reason))
+    == [(1, :best_score), (0, :over_budget)]
+}
