@@ -1,0 +1,79 @@
+// What a user would see go wrong, checked on random modules with no knowledge of the ranking.
+
+import random { Rng }
+import ../bytecode { Module }
+import ../encoding
+import ../inliner
+import ../machine { Limits, Run }
+import ./programs
+
+const modules_per_seed = 20
+
+fn was_cut_off(run: Run) -> Bool { run.ending is :out_of_steps | :out_of_stack }
+
+// Reading an argument twice, out of order or not at all shifts the input that the program sees.
+fn expect_same_behavior(edit rng: Rng, before: Module, after: Module) {
+  for entry, function in before.functions {
+    arguments = programs.values(edit rng, function.parameters)
+    input = programs.values(edit rng, rng.below(60))
+    expected = machine.run(before, entry, arguments, input, Limits { steps: 500 })
+
+    // A call becomes at most one instruction for each of its target's registers, and a ret two.
+    actual = machine.run(after, entry, arguments, input, Limits { steps: 500 * 7 })
+    if was_cut_off(expected) {
+      expect actual.output.first_items(expected.output.size) == expected.output
+    } else {
+      expect actual.ending == expected.ending and actual.output == expected.output
+      expect actual.calls <= expected.calls
+    }
+  }
+}
+
+test "every function does what it did before" (seed: u32) {
+  var rng = random.new(seed)
+  for _ in 0..modules_per_seed {
+    module = programs.module(edit rng)
+    profile = if rng.chance(0.5) { programs.profile(edit rng, module) } else { none }
+    outcome = inliner.inline_calls(module, programs.allowance(edit rng), profile)
+    expect_same_behavior(edit rng, module, outcome.module)
+  }
+}
+
+test "the bytes grow by what the decisions say, and never by more than the allowance" (seed: u32) {
+  var rng = random.new(seed)
+  for _ in 0..modules_per_seed {
+    module = programs.module(edit rng)
+    allowance = programs.allowance(edit rng)
+    outcome = inliner.inline_calls(module, allowance)
+    bytes = encoding.encode(outcome.module)
+    growth = bytes.size - encoding.encode(module).size
+    expect growth <= allowance
+    expect growth
+      == outcome.decisions.filter(each => each.reason.is_inlined).sum(each => each.growth)
+    expect encoding.decode(bytes).functions == outcome.module.functions
+  }
+}
+
+fn reaches(module: Module, from: u32, goal: u32, edit seen: Set<u32>) -> Bool {
+  for instruction in module.functions[from].code {
+    :call(_, callee, _) = instruction else continue
+    if callee == goal { return true }
+    if seen.has(callee) { continue }
+    seen.add(callee)
+    if reaches(module, callee, goal, edit seen) { return true }
+  }
+
+  false
+}
+
+test "however large the allowance, no function that can reach itself is copied" (seed: u32) {
+  var rng = random.new(seed)
+  for _ in 0..modules_per_seed {
+    module = programs.module(edit rng)
+    for decision in inliner.inline_calls(module, Int.max_value()).decisions {
+      var seen = Set<u32>()
+      expect (decision.reason == :recursive)
+        == reaches(module, decision.callee, decision.callee, edit seen)
+    }
+  }
+}

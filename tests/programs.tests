@@ -1,0 +1,84 @@
+// Makes small random modules and profiles for the other tests.
+
+import random { Rng }
+import ../bytecode { Function, Instruction, Module, Operand, Operator }
+import ../counts { Count, FunctionCounts, Profile }
+
+// Most calls go to a later function and most jumps go forward, so that most runs end. If `is_wide`,
+// some functions have so many registers that two or three of them fill a caller.
+pub fn module(edit rng: Rng, is_wide: Bool = false) -> Module {
+  parameters = List.filled_by(rng.between(2, 8), _ => u16(rng.below(4)))
+  Module.new(List.filled_by(parameters.size, index => {
+    used = max(1, parameters[index] + u16(rng.below(4)))
+    length = rng.between(1, if rng.chance(0.4) { 3 } else { 10 })
+    code = List.filled_by(length, position => {
+      instruction(edit rng, Spot { parameters, function: index, used, position, length })
+    })
+
+    spare = if is_wide and rng.chance(0.5) { u16(rng.between(20_000, 35_000)) } else { 0 }
+    Function { name: "f{index}", parameters: parameters[index], registers: used + spare, code }
+  }))
+}
+
+// Where an instruction goes. `parameters` is for each function, and `used` counts registers.
+data Spot { parameters: [u16], function: Int, used: u16, position: Int, length: Int }
+
+fn instruction(edit rng: Rng, spot: Spot) -> Instruction {
+  if spot.position == spot.length - 1 {
+    return if rng.chance(0.1) {
+      :jump(u32(rng.below(spot.length)))
+    } else {
+      :ret(operand(edit rng, spot))
+    }
+  }
+
+  to = u16(rng.below(spot.used))
+  ahead = u32(rng.between(spot.position + 1, spot.length - 1))
+  match rng.below(20) {
+    0 => :ret(operand(edit rng, spot))
+    1 => :jump(ahead)
+    2 => :jump_if(:input, u32(rng.below(spot.length)))
+    3 | 4 => :jump_if(operand(edit rng, spot), ahead)
+    5 => :move(to, operand(edit rng, spot))
+    6..=8 => :output(operand(edit rng, spot))
+    9..=11 => {
+      operator = Operator.all[rng.below(Operator.all.size)]
+      :compute(operator, to, operand(edit rng, spot), operand(edit rng, spot))
+    }
+    else => {
+      first = if rng.chance(0.05) { 0 } else { spot.function + 1 }
+      if first == spot.parameters.size { return :compute(:add, to, :register(to), :constant(1)) }
+      callee = rng.between(first, spot.parameters.size - 1)
+      :call(to, u32(callee), List.filled_by(spot.parameters[callee], _ => operand(edit rng, spot)))
+    }
+  }
+}
+
+fn operand(edit rng: Rng, spot: Spot) -> Operand {
+  match rng.below(10) {
+    0 => :constant(rng.between(-2, 9) * [1, 1000, 1 << 40][rng.below(3)])
+    1 | 2 => :input
+    else => :register(u16(rng.below(spot.used)))
+  }
+}
+
+// The counts needn't be ones that a run could give. Small ones make ties.
+pub fn profile(edit rng: Rng, of: Module) -> Profile {
+  limit = [3, 20, 100_000][rng.below(3)]
+  Profile {
+    functions: of.functions.map(function => {
+      calls = function.code.count(each => each is :call(_, _, _))
+      FunctionCounts {
+        entries: rng.below(3),
+        calls: List<Count>.filled_by(calls, _ => rng.below(limit)),
+      }
+    }),
+  }
+}
+
+pub fn allowance(edit rng: Rng) -> Size { rng.below([1, 30, 200, 2000][rng.below(4)]) }
+
+// Half of the values are 0, so that branches go both ways, and the rest are all different.
+pub fn values(edit rng: Rng, size: Size) -> List<Int> {
+  List.filled_by(size, index => if rng.chance(0.5) { 0 } else { 100 + index })
+}
