@@ -4,6 +4,9 @@ import random { Rng }
 import ../bytecode { Function, Instruction, Module, Operand, Operator }
 import ../counts { Count, FunctionCounts, Profile }
 
+// No instruction uses a register beyond these, however many its function has.
+pub const max_used_registers = 6
+
 // Most calls go to a later function and most jumps go forward, so that most runs end. If `is_wide`,
 // some functions have so many registers that two or three of them fill a caller.
 pub fn module(edit rng: Rng, is_wide: Bool = false) -> Module {

@@ -1,0 +1,31 @@
+// Compares the inliner with the plain version.
+
+import random
+import ../inliner { Reason }
+import ./plain
+import ./programs
+
+// Returns the reasons that came up.
+fn expect_agreement(seed: Int) -> List<Reason> {
+  var rng = random.new(seed)
+  module = programs.module(edit rng, is_wide: rng.chance(0.3))
+  profile = programs.profile(edit rng, module)
+  allowance = programs.allowance(edit rng)
+
+  outcome = inliner.inline_calls(module, allowance, profile)
+  (functions, decisions) = plain.inline_calls(module, allowance, profile)
+  expect outcome.decisions == decisions
+  expect outcome.module.functions == functions
+  decisions.map(decision => decision.reason)
+}
+
+test "it makes the plain version's decisions, in the same order, and the same code" (seed: u32) {
+  set_time_limit(120s)
+  _ = expect_agreement(seed)
+}
+
+test "they agree on modules that between them give every reason many times" {
+  set_time_limit(120s)
+  reasons = List.filled_by(2000, seed => expect_agreement(seed)).flat_map(each => each)
+  for reason in Reason.all { expect reasons.count(each => each == reason) >= 20 }
+}

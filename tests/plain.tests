@@ -1,0 +1,315 @@
+// A slow, plain inliner to compare the real one with. At each step it splices every call in turn,
+// encodes the module to see how much it grew, and keeps the best. It uses nothing in passes/.
+
+import ../bytecode { Function, Instruction, Module, Operand, Place }
+import ../counts { Profile }
+import ../encoding
+import ../inliner { Decision, Reason }
+import ./programs
+
+// What's known of a call. A lower `age` has been in its function longer.
+data Note { origin: Place, count: Int, base: Int, age: List<Int> }
+
+// `notes` has an entry for each instruction, which is none unless that's a call.
+data Body { function: Function, notes: List<Note?> }
+
+data World {
+  input: Module,
+  profile: Profile,
+  bodies: List<Body>,
+  decisions: List<Decision>,
+  bytes_left: Int,
+}
+
+// The decision for a call if it came up now, and the caller's new body if it can be inlined.
+data Trial { decision: Decision, age: List<Int>, spliced: Body }
+
+pub fn inline_calls(
+  input: Module,
+  allowance: Int,
+  profile: Profile,
+) -> (List<Function>, List<Decision>) {
+  var world = World { input, profile, bodies: [], decisions: [], bytes_left: allowance }
+  for index, function in input.functions {
+    var notes = List<Note?>(), counts = profile.functions[index].calls.reversed()
+    for position, instruction in function.code {
+      origin = Place { function: u32(index), instruction: u32(position) }
+      count = if instruction is :call(_, _, _) { counts.pop() } else { none }
+      notes.push(count.map(n => Note {
+        origin,
+        count: n,
+        base: function.registers,
+        age: [0, position],
+      }))
+    }
+
+    world.bodies.push(Body { function, notes })
+  }
+
+  loop {
+    trials = world.try_every_call()
+    var best: Trial? = none
+    for trial in trials {
+      if not trial.decision.reason.is_inlined { continue }
+      if best is some(holder) and not is_better(trial.decision, holder.decision) { continue }
+      best = trial
+    }
+
+    chosen = best
+      else return (
+        world.bodies.map(body => body.function),
+        world.decisions + trials.map(trial => trial.decision),
+      )
+
+    world.apply(chosen)
+  }
+}
+
+fn is_better(a: Decision, b: Decision) -> Bool {
+  match (a.growth <= 0, b.growth <= 0) {
+    (true, true) => a.savings > b.savings
+    (true, false) => true
+    (false, true) => false
+    (false, false) => a.savings * b.growth > b.savings * a.growth
+  }
+}
+
+// In the order that breaks ties.
+fn World.try_every_call(self) -> List<Trial> {
+  var trials = List<Trial>()
+  for caller, body in @bodies {
+    for position, note in body.notes {
+      if note is some(call) { trials.push(@try_call(caller, position, call)) }
+    }
+  }
+
+  trials.sorted_by(trial => (trial.decision.place.function, trial.age))
+}
+
+fn World.try_call(self, caller: Int, position: Int, note: Note) -> Trial {
+  :call(_, callee, arguments) = @bodies[caller].function.code[position] else panic("not a call")
+  registers = note.base + @bodies[callee].function.registers
+  has_room = registers <= 65_535
+
+  // A copy that lacks registers is still measured, by putting it over the caller's own.
+  spliced = @splice(caller, position, if has_room { note } else { Note { ..note, base: 0 } })
+  growth = @encoded_size_with(caller, spliced.function)
+    - @encoded_size_with(caller, @bodies[caller].function)
+
+  reason: Reason = if @is_recursive(callee) {
+    :recursive
+  } else if note.count == 0 and growth > 0 {
+    :never_runs
+  } else if not has_room {
+    :too_many_registers
+  } else if growth > @bytes_left {
+    :over_budget
+  } else if growth <= 0 {
+    :adds_no_bytes
+  } else {
+    :best_score
+  }
+
+  var shared = 0
+  for parameter, argument in arguments { shared += Int(@is_shared(callee, parameter, argument)) }
+  decision = Decision {
+    reason,
+    callee,
+    origin: note.origin,
+    place: Place { function: u32(caller), instruction: u32(position) },
+    count: note.count,
+    savings: note.count * (8 + shared),
+    growth,
+    bytes_left: @bytes_left,
+  }
+
+  Trial { decision, age: note.age, spliced }
+}
+
+fn World.apply(edit self, trial: Trial) {
+  Decision { callee, place, count, growth, .. } = trial.decision
+  runs = @runs(callee)
+  for edit note in @bodies[callee].notes {
+    if edit note is some(call) { call.count -= share(call.count, count, runs) }
+  }
+
+  added = trial.spliced.notes.size - @bodies[place.function].notes.size
+  for edit earlier in @decisions {
+    if earlier.place.function == place.function and earlier.place.instruction > place.instruction {
+      earlier.place.instruction += u32(added)
+    }
+  }
+
+  @bodies[place.function] = trial.spliced
+  @decisions.push(trial.decision)
+  @bytes_left -= growth
+}
+
+fn share(count: Int, taken: Int, runs: Int) -> Int {
+  if runs == 0 { 0 } else { count * taken / runs }
+}
+
+fn World.splice(self, caller: Int, position: Int, note: Note) -> Body {
+  host = @bodies[caller]
+  :call(result, callee, arguments) = host.function.code[position] else panic("not a call")
+  guest = @bodies[callee]
+
+  var lines = List<(Instruction, Note?)>(), shared = Map<u16, Operand>()
+  for parameter, argument in arguments {
+    if @is_shared(callee, parameter, argument) {
+      shared[u16(parameter)] = argument
+    } else {
+      lines.push((:move(u16(note.base + parameter), argument), none))
+    }
+  }
+
+  original = @input.functions[callee]
+  for local in original.parameters..min(original.registers, programs.max_used_registers) {
+    var seen = Set<Int>()
+    if is_read_first(original.code, local, 0, edit seen) {
+      lines.push((:move(u16(note.base + local), :constant(0)), none))
+    }
+  }
+
+  code = guest.function.code
+  first = position + lines.size
+  runs = @runs(callee)
+  for at, instruction in code {
+    moved = rewritten(
+      instruction,
+      register => u16(note.base + register),
+      shared,
+      target => first + copied_length(code, target),
+    )
+
+    if moved is :ret(value) {
+      lines.push((:move(result, value), none))
+      if at < code.size - 1 {
+        lines.push((:jump(u32(first + copied_length(code, code.size))), none))
+      }
+    } else {
+      lines.push(
+        (
+          moved,
+          guest.notes[at].map(inner => Note {
+            origin: inner.origin,
+            count: share(inner.count, note.count, runs),
+            base: note.base + inner.base,
+            age: [@decisions.size + 1] + inner.age,
+          }),
+        )
+      )
+    }
+  }
+
+  around = host.function.code.map(instruction => {
+    rewritten(instruction, same => same, Map(), target => if target > position {
+      target + lines.size - 1
+    } else {
+      target
+    })
+  })
+
+  Body {
+    function: Function {
+      ..host.function,
+      registers: max(host.function.registers, u16(note.base + guest.function.registers)),
+      code: around[..position] + lines.map(line => line.0) + around[position + 1..],
+    },
+    notes: host.notes[..position] + lines.map(line => line.1) + host.notes[position + 1..],
+  }
+}
+
+// How many instructions the first `end` of these turn into.
+fn copied_length(code: [Instruction], end: Int) -> Int {
+  end + code[..min(end, code.size - 1)].count(instruction => instruction is :ret(_))
+}
+
+fn rewritten(
+  instruction: Instruction,
+  rename: fn(u16) -> u16,
+  shared: Map<u16, Operand>,
+  relocate: fn(Int) -> Int,
+) -> Instruction {
+  match instruction {
+    :move(to, a) => :move(rename(to), substituted(a, rename, shared))
+    :compute(operator, to, a, b) =>
+      :compute(operator, rename(to), substituted(a, rename, shared), substituted(b, rename, shared))
+    :output(a) => :output(substituted(a, rename, shared))
+    :jump(target) => :jump(u32(relocate(target)))
+    :jump_if(a, target) => :jump_if(substituted(a, rename, shared), u32(relocate(target)))
+    :call(to, callee, all) =>
+      :call(rename(to), callee, all.map(a => substituted(a, rename, shared)))
+    :ret(a) => :ret(substituted(a, rename, shared))
+  }
+}
+
+fn substituted(operand: Operand, rename: fn(u16) -> u16, shared: Map<u16, Operand>) -> Operand {
+  :register(from) = operand else return operand
+  shared.get(from) else :register(rename(from))
+}
+
+fn World.is_shared(self, callee: u32, parameter: Int, argument: Operand) -> Bool {
+  argument is :register(_)
+    and not @input.functions[callee].code.any(each => writes(each, u16(parameter)))
+}
+
+fn writes(instruction: Instruction, register: u16) -> Bool {
+  instruction is :move(to, _) | :compute(_, to, _, _) | :call(to, _, _) and to == register
+}
+
+// Whether some path from `position` reads the register before it writes it.
+fn is_read_first(code: [Instruction], register: u16, position: Int, edit seen: Set<Int>) -> Bool {
+  if seen.has(position) { return false }
+  seen.add(position)
+  (operands, next): (List<Operand>, List<Int>) = match code[position] {
+    :move(_, a) | :output(a) => ([a], [position + 1])
+    :compute(_, _, a, b) => ([a, b], [position + 1])
+    :jump(target) => ([], [target])
+    :jump_if(a, target) => ([a], [position + 1, target])
+    :call(_, _, all) => (all, [position + 1])
+    :ret(a) => ([a], [])
+  }
+
+  if operands.has(:register(register)) { return true }
+  not writes(code[position], register)
+    and next.any(at => is_read_first(code, register, at, edit seen))
+}
+
+fn World.runs(self, function: u32) -> Int {
+  var total = @profile.functions[function].entries
+  for body in @bodies {
+    for position, note in body.notes {
+      if note is some(call)
+          and body.function.code[position] is :call(_, callee, _)
+          and callee == function {
+        total += call.count
+      }
+    }
+  }
+
+  total
+}
+
+fn World.is_recursive(self, function: u32) -> Bool {
+  var reached = @callees(function)
+  for _ in @bodies {
+    reached = Set.of(reached + reached.flat_map(each => @callees(each))).keys()
+  }
+
+  reached.has(function)
+}
+
+fn World.callees(self, function: u32) -> List<u32> {
+  @bodies[function].function.code.filter_map(each => if each is :call(_, callee, _) {
+    callee
+  } else {
+    none
+  })
+}
+
+fn World.encoded_size_with(self, index: Int, function: Function) -> Int {
+  var functions = @bodies.map(body => body.function)
+  functions[index] = function
+  encoding.encode(Module.new(functions)).size
+}
