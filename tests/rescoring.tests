@@ -1,0 +1,56 @@
+// Counts the scores that the inliner computes.
+
+import random
+import ../assembly
+import ../bytecode { Module }
+import ../counts { Profile }
+import ../inliner
+import ./programs
+
+fn side_by_side(first: Module, second: Module) -> Module {
+  var moved = copy second.functions
+  for edit function in moved {
+    for edit instruction in function.code {
+      if edit instruction is :call(_, callee, _) { callee += u32(first.functions.size) }
+    }
+  }
+
+  Module.new(first.functions + moved)
+}
+
+fn scores_for(module: Module, profile: Profile? = none) -> Int {
+  inliner.inline_calls(module, Int.max_value(), profile).scores_computed
+}
+
+test "inlining in one part of a module costs an unrelated part no scores" (seed: u32) {
+  var rng = random.new(seed)
+  first = programs.module(edit rng)
+  second = programs.module(edit rng)
+  first_counts = programs.profile(edit rng, first)
+  second_counts = programs.profile(edit rng, second)
+
+  both_counts = Profile { functions: first_counts.functions + second_counts.functions }
+  expect scores_for(side_by_side(first, second), both_counts)
+    == scores_for(first, first_counts) + scores_for(second, second_counts)
+}
+
+test "a caller's other calls aren't rescored as it grows" {
+  var source = "fn main(1) \{"
+  for n in 0..500 { source.add(" r0 = call f{n}(r0)") }
+  source.add(" ret r0 }")
+  for n in 0..500 { source.add("fn f{n}(1) \{ r1 = mul r0, r0  ret r1 }") }
+  expect scores_for(assembly.parse(source)) == 500
+}
+
+test "a function's growth costs one score, however many calls there are to it" {
+  module = assembly.parse(
+    "fn main(1) \{ {"r0 = call hub(r0) ".repeat(500)} ret r0 }"
+      + "fn hub(1) \{ {"r1 = call leaf(r0) ".repeat(500)} ret r1 }"
+      + "fn leaf(1) \{ r1 = mul r0, r0  ret r1 }"
+  )
+
+  // There's just room for the calls in hub. Each is scored once, and rescores the calls to hub.
+  outcome = inliner.inline_calls(module, 500 * 3)
+  expect outcome.decisions.count(each => each.reason.is_inlined) == 500
+  expect outcome.scores_computed == 1 + 500 * 2
+}
