@@ -11,6 +11,7 @@ pub const max_registers = 0xffff
 // A module is smaller than 4 GiB, so that four bytes can hold any position or count in it.
 pub const max_module_size = 0xffff_ffff
 
+pub type ModuleSize = Int where 0 <= it <= max_module_size
 pub type Register = u16
 
 // Each evaluation of `input` consumes the next value of the program's input.
@@ -36,7 +37,7 @@ pub data Function { name: Text, parameters: u16, registers: u16, code: List<Inst
 pub data Place { function: u32, instruction: u32 }
 
 // Functions that have passed the checks in `Module.new`. `size` is their encoded size in bytes.
-pub type Module { pub readonly functions: List<Function>, pub readonly size: u32 }
+pub type Module { pub readonly functions: List<Function>, pub readonly size: ModuleSize }
   claim @size == module_header_size + total_size(@functions)
 
 pub type Flaw =
@@ -75,7 +76,7 @@ pub fn Module.new(take functions: List<Function>) -> Module fails Invalid {
     if find_flaw(functions, index) is some(flaw) { fail Invalid { function: function.name, flaw } }
   }
 
-  Module { functions, size: u32(size) }
+  Module { functions, size }
 }
 
 // The position of the first function that has this name.

@@ -59,7 +59,7 @@ pub fn inline_calls(module: Module, allowance: Allowance, profile: Profile? = no
     Plan.new(module, counts.guess(module))
   }
 
-  room = u32(min(allowance, bytecode.max_module_size - Int(module.size)))
+  room = u32(min(allowance, bytecode.max_module_size - module.size))
   chosen = schedule.run(initial, call_graph.find_recursive(module), room)
 
   var renderer = Renderer.new(), functions = List<Function>(), positions = List<List<u32>>()
@@ -71,7 +71,7 @@ pub fn inline_calls(module: Module, allowance: Allowance, profile: Profile? = no
 
   // The plan's sizes are only predictions, so the real code is measured against them.
   inlined = Module.new(functions) catch e { panic("inlining made an invalid module: {e}") }
-  if Int(inlined.size) - Int(module.size) != Int(room) - Int(chosen.bytes_left) {
+  if inlined.size - module.size != Int(room) - Int(chosen.bytes_left) {
     panic("the module didn't grow by the bytes that were spent")
   }
 
