@@ -1,5 +1,6 @@
 // Times the inliner on a typical large module, and on shapes that make a simple inliner quadratic.
-// The one argument is roughly how many calls each module has, which is 1,000,000 if it's left out.
+// The one argument is roughly how many calls each module has, or for the last two, how many
+// instructions. It's 1,000,000 if it's left out.
 
 import random
 import ../bytecode { Function, Instruction, Module }
@@ -14,6 +15,7 @@ table Workload | description: Str {
   hub          | "a function that's often called, and grows often"
   chain        | "each function calls the next"
   doubling     | "each function calls the next twice"
+  temporaries  | "functions with 60,000 temporaries"
   many_locals  | "functions with 60,000 locals and as many branches"
 }
 
@@ -64,12 +66,15 @@ fn functions_for(workload: Workload, calls: Scale) -> List<Function> {
     ]
     :chain => List.filled_by(calls, n => function([call(n + 1)])) + [leaf]
     :doubling => List.filled_by(calls / 2, n => function([call(n + 1), call(n + 1)])) + [leaf]
-    :many_locals => {
-      count = calls.ceil_div(200_000)
-      [function(List.filled_by(count, n => call(n + 1)))]
-        + List.filled(count, many_locals(min(calls, 60_000)))
-    }
+    :temporaries => called_once(calls, temporaries(min(calls, 60_000)))
+    :many_locals => called_once(calls, many_locals(min(calls, 60_000)))
   }
+}
+
+// Copies of a large function, with about `size` instructions between them, and their one caller.
+fn called_once(size: Scale, large: Function) -> List<Function> {
+  count = size.ceil_div(large.code.size)
+  [function(List.filled_by(count, n => call(n + 1)))] + List.filled(count, large)
 }
 
 fn call(callee: Int) -> Instruction { :call(1, u32(callee), [:register(0)]) }
@@ -97,6 +102,14 @@ fn typical(count: Size) -> List<Function> {
   })
 }
 
+fn temporaries(count: Size) -> Function {
+  body = List<Instruction>.filled_by(
+    count - 1,
+    n => :compute(:add, u16(n + 1), :register(u16(n)), :input),
+  )
+  function(body, u16(count))
+}
+
 // Each local is written on only one side of a branch, so all of them have to be followed.
 fn many_locals(count: Size) -> Function {
   var body = List<Instruction>()
@@ -105,5 +118,6 @@ fn many_locals(count: Size) -> Function {
     body.push(:move(u16(local), :input))
   }
 
+  for local in 1..count { body.push(:output(:register(u16(local)))) }
   function(body, u16(count))
 }

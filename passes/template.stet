@@ -62,15 +62,17 @@ pub fn Template.growth(self, shared_count: Int) -> Int {
   @growth_with_moves - shared_count * (move_size + register_size)
 }
 
-// Follows the locals, 64 at a time, along every path from the entry until they're written. Taking
+// Follows the suspects, 64 at a time, along every path from the entry until they're written. Taking
 // the earliest instruction first visits code that has no backward jumps in one sweep.
 fn locals_read_before_written(function: Function) -> List<Register> {
   var found = List<Register>(), unwritten = List<u64>(), due = Heap<Int>()
-  for first in Int(function.parameters)..Int(function.registers) by 64 {
+  for group, suspects in find_suspects(function) {
+    if suspects == 0 { continue }
+    first = 64 * group
     var read_early: u64 = 0
     unwritten.clear()
     unwritten.grow_to(function.code.size, 0)
-    unwritten[0] = u64.max_value()
+    unwritten[0] = suspects
     due.push(0, is_earlier)
     while due.pop(is_earlier) is some(position) {
       instruction = function.code[position]
@@ -95,6 +97,32 @@ fn locals_read_before_written(function: Function) -> List<Register> {
   }
 
   found
+}
+
+// A bit for each local that has a read with no write before it since the last jump target. Most
+// locals are temporaries that have none, and one pass rules them all out.
+fn find_suspects(function: Function) -> List<u64> {
+  var is_target = List.filled(function.code.size, false)
+  for instruction in function.code {
+    if instruction.jump_target() is some(target) { is_target[target] = true }
+  }
+
+  var suspects = List.filled(Int(function.registers).ceil_div(64), u64(0))
+  var written_in = List.filled(function.registers, u32(0)), stretch: u32 = 1
+  for position, instruction in function.code {
+    if is_target[position] { stretch += 1 }
+    instruction.each_operand(operand => {
+      if operand is :register(from)
+          and from >= function.parameters
+          and written_in[from] != stretch {
+        suspects[from / 64] |= u64(1) << (from % 64)
+      }
+    })
+
+    if instruction.destination() is some(to) { written_in[to] = stretch }
+  }
+
+  suspects
 }
 
 fn is_earlier(a: Int, b: Int) -> Bool { a < b }
