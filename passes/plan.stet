@@ -108,6 +108,9 @@ pub fn Plan.has_registers_for(self, site: Site) -> Bool {
 // Replaces a call with a copy of its target as that is now, with all that's been inlined into it.
 // The copy's sites go at the end of the caller's list.
 pub fn Plan.inline_call(edit self, id: SiteId) {
+  require id.caller < @outlines.size, id.index < @outlines[id.caller].sites.size
+  require @site(id).inner is none, @shapes[@site(id).shape].callee != id.caller
+
   site = @site(id)
   shape = @shapes[site.shape]
   growth = @growth(shape)
