@@ -1,6 +1,6 @@
 import ./assembly
 
-fn run_source(source: Str, input: [Int] = [], limits: Limits = Limits {}) -> Run {
+fn run_source(source: Str, input: [Int] = [], limits: Limits = Limits { steps: 999 }) -> Run {
   run(assembly.parse(source), 0, [], input, limits)
 }
 

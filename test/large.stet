@@ -1,0 +1,48 @@
+// Inlines modules far larger and deeper than generated tests reach, and runs the results.
+
+import ../assembly
+import ../encoding
+import ../inliner { Outcome, Reason }
+import ../machine
+
+fn checked(name: Str, source: Str, allowance: Int) -> Outcome {
+  module = assembly.parse(source)
+  before = machine.run(module, 0, [3])
+  outcome = inliner.inline_calls(module, allowance, before.profile)
+
+  bytes = encoding.encode(outcome.module)
+  if bytes.size > encoding.encode(module).size + allowance { panic("{name} grew too much") }
+  after = machine.run(encoding.decode(bytes), 0, [3])
+  if before.ending is not :returned(_) or after.ending != before.ending { panic("{name} changed") }
+  Console.print("{name}: {before.calls} calls became {after.calls}")
+  outcome
+}
+
+fn expect_reason(outcome: Outcome, reason: Reason) {
+  if not outcome.decisions.any(each => each.reason == reason) { panic("no call is {reason.name}") }
+}
+
+// Each of `depth` functions has this body, in which NEXT is the next function.
+fn chain(depth: Size, body: Str) -> Text {
+  var source = ""
+  for n in 0..depth {
+    source.add("fn f{n}(1) \{ {body.replace("NEXT", "f{n + 1}")} }\n")
+  }
+
+  source + "fn f{depth}(1) \{ r0 = add r0, 1  ret r0 }"
+}
+
+fn main() {
+  // Copies nest until they've used every register.
+  deep = checked("deep", chain(100_000, "r0 = call NEXT(r0)  r0 = mul r0, 3  ret r0"), 1 << 30)
+  expect_reason(deep, :too_many_registers)
+  if deep.module.functions[0].registers != 65_535 { panic("deep stopped early") }
+
+  // Inlining all of this would take two million copies.
+  twice = "r0 = call NEXT(r0)  r0 = call NEXT(r0)  ret r0"
+  expect_reason(checked("doubling", chain(20, twice), 2_000_000), :over_budget)
+
+  // More copies than there are registers go into one caller.
+  wide = checked("wide", chain(1, "r0 = call NEXT(r0) ".repeat(200_000) + "ret r0"), 1 << 30)
+  if not wide.decisions.all(each => each.reason.is_inlined) { panic("wide still has a call") }
+}
