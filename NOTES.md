@@ -17,3 +17,15 @@
 5. A recursive cycle is never expanded.
 6. I get a true reason for every call that was inlined, and for every call that's left.
 7. Inlining one call doesn't rescore the calls that it has no effect on.
+
+## Other rules that a user would notice
+- An allowance that would take the module to 4 GiB is cut to what the format can hold, and a
+  decision's `bytes_left` shows the smaller figure.
+- Calls that add no bytes are taken in order of their savings.
+- Only a call's target is asked whether it's recursive, and a cycle counts even if it can't run.
+- A profile has to have the module's shape, but its counts needn't be ones that a run could give.
+- A copy's register r becomes the caller's first free register plus r. Copies that aren't nested
+  reuse the same registers.
+- Inlining changes how many steps and how much stack a run takes, so a run may reach one of the
+  interpreter's limits sooner or later than it did.
+- Nothing else is optimized. A copy keeps its dead code, and the move that returns its result.
