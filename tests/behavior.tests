@@ -1,6 +1,7 @@
 // What a user would see go wrong, checked on random modules with no knowledge of the ranking.
 
 import random { Rng }
+import ../assembly
 import ../bytecode { Module }
 import ../encoding
 import ../inliner
@@ -76,4 +77,10 @@ test "however large the allowance, no function that can reach itself is copied" 
         == reaches(module, decision.callee, decision.callee, edit seen)
     }
   }
+}
+
+test "an inlined module's listing reads back the same" (seed: u32) {
+  var rng = random.new(seed)
+  module = inliner.inline_calls(programs.module(edit rng), programs.allowance(edit rng)).module
+  expect assembly.parse(assembly.listing(module)).functions == module.functions
 }
