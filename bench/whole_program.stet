@@ -1,0 +1,115 @@
+// Times what a compiler does with a whole program: decode it, inline it and encode it again, at
+// three allowances, with and without call counts.
+//
+// The arguments are how many functions the module has, and how many rounds to run. The times go to
+// the log. What's printed depends only on the answers, so two builds should print the same.
+
+import random
+import ../counts { Profile }
+import ../encoding
+import ../inliner { Decision }
+import ./programs
+
+type Times { decode: Duration = 0s, inline: Duration = 0s, encode: Duration = 0s }
+
+fn main() -> u8 {
+  (functions, rounds) = requested_sizes() else {
+    Log.line("usage: whole_program [FUNCTIONS ROUNDS]")
+    return 2
+  }
+
+  (bytes, skewed) = load(functions)
+  var total = 0s
+  for profile in [none, skewed] {
+    for percent in [5, 20, 100] {
+      var times = Times {}, checking = 0s
+      start = Clock.monotonic()
+      for round in 0..rounds {
+        checking += run(bytes, percent, profile, round == 0, edit times)
+      }
+
+      elapsed = Clock.monotonic() - start - checking
+      total += elapsed
+      Log.line(
+        "  {(elapsed / rounds).ms()} ms: decode {(times.decode / rounds).ms()}, inline {(times.inline / rounds).ms()}, encode {(times.encode / rounds).ms()}"
+      )
+    }
+  }
+
+  Log.line("{total / rounds} a round")
+  0
+}
+
+fn requested_sizes() -> (Size, Size)? {
+  match Env.args() {
+    [] => (100_000, 3)
+    [functions, rounds] if rounds != "0" =>
+      (try Size.of(try functions.to_int()), try Size.of(try rounds.to_int()))
+    else => none
+  }
+}
+
+fn load(functions: Size) -> (List<u8>, Profile) {
+  var rng = random.new(1)
+  module = programs.whole_program(edit rng, functions)
+  instructions = module.functions.sum(function => function.code.size)
+  profile = programs.skewed_counts(edit rng, module)
+  calls = profile.functions.sum(function => function.calls.size)
+  Console.print(
+    "{functions} functions, {instructions} instructions, {calls} calls, {module.size} bytes"
+  )
+  (encoding.encode(module), profile)
+}
+
+// Returns the time that it spent on describing the answer, which isn't part of the load.
+fn run(
+  bytes: [u8],
+  percent: Int,
+  profile: Profile?,
+  should_describe: Bool,
+  edit times: Times,
+) -> Duration {
+  start = Clock.monotonic()
+  module = encoding.decode(bytes)
+  decoded = Clock.monotonic()
+  outcome = inliner.inline_calls(module, bytes.size * percent / 100, profile)
+  inlined = Clock.monotonic()
+  output = encoding.encode(outcome.module)
+  encoded = Clock.monotonic()
+
+  times.decode += decoded - start
+  times.inline += inlined - decoded
+  times.encode += encoded - inlined
+  if not should_describe { return 0s }
+
+  taken = outcome.decisions.count(decision => decision.reason.is_inlined)
+  Console.print(
+    "{percent}% {if profile is none { "guessed" } else { "skewed" }}: {output.size} bytes, {taken} of {outcome.decisions.size} calls inlined, {outcome.scores_computed} scores, digest {digest(output, outcome.decisions).hex(16)}"
+  )
+  Clock.monotonic() - encoded
+}
+
+fn digest(bytes: [u8], decisions: [Decision]) -> u64 {
+  var hash: u64 = 0
+  for piece in bytes.chunks(8) { hash = mixed(hash, piece.load_le64_padded()) }
+  for each in decisions {
+    for number in [
+      Int(each.reason),
+      Int(each.callee),
+      Int(each.origin.function),
+      Int(each.origin.instruction),
+      Int(each.place.function),
+      Int(each.place.instruction),
+      each.count,
+      Int.wrap(each.savings),
+      each.growth,
+      each.bytes_left,
+    ] {
+      hash = mixed(hash, u64.wrap(number))
+    }
+  }
+
+  hash
+}
+
+fn mixed(hash: u64, word: u64) -> u64 { ((hash ^ word) *% 0x9e37_79b9_7f4a_7c15).rotate_left(29) }
