@@ -5,6 +5,8 @@
 
 pub module
 
+part batches
+
 // The encoding has two bytes for a function's count of registers.
 pub const max_registers = 0xffff
 
@@ -37,8 +39,14 @@ pub data Function { name: Text, parameters: u16, registers: u16, code: List<Inst
 pub data Place { function: u32, instruction: u32 }
 
 // Functions that have passed the checks in `Module.new`. `size` is their encoded size in bytes.
-pub type Module { pub readonly functions: List<Function>, pub readonly size: ModuleSize }
-  claim @size == module_header_size + total_size(@functions)
+pub type Module {
+  pub readonly functions: List<Function>,
+  pub readonly size: ModuleSize,
+  internal readonly function_sizes: List<u32>,  // These let cores encode functions side by side.
+}
+  tested claim @size == module_header_size + total_size(@functions)
+
+pub Module is Equal
 
 pub type Flaw =
   | too_few_registers
@@ -69,14 +77,16 @@ Invalid is Shown {
 }
 
 pub fn Module.new(take functions: List<Function>) -> Module fails Invalid {
-  var size = module_header_size
+  var size = module_header_size, function_sizes = List<u32>()
   for index, function in functions {
-    size += function.encoded_size()
+    function_size = function.encoded_size()
+    size += function_size
     if size > max_module_size { fail Invalid { function: function.name, flaw: :too_large } }
     if find_flaw(functions, index) is some(flaw) { fail Invalid { function: function.name, flaw } }
+    function_sizes.push(u32(function_size))
   }
 
-  Module { functions, size }
+  Module { functions, size, function_sizes }
 }
 
 // The position of the first function that has this name.
@@ -107,14 +117,14 @@ fn find_flaw(functions: [Function], index: Int) -> Flaw? {
 
 // ## What an instruction touches
 
-pub fn Instruction.destination(self) -> Register? {
+pub inline fn Instruction.destination(self) -> Register? {
   match self {
     :move(to, _) | :compute(_, to, _, _) | :call(to, _, _) => to
     :output(_) | :jump(_) | :jump_if(_, _) | :ret(_) => none
   }
 }
 
-pub fn Instruction.jump_target(self) -> u32? {
+pub inline fn Instruction.jump_target(self) -> u32? {
   match self {
     :jump(target) | :jump_if(_, target) => target
     :move(_, _) | :compute(_, _, _, _) | :output(_) | :call(_, _, _) | :ret(_) => none
@@ -152,10 +162,10 @@ pub fn Instruction.registers_needed(self) -> Int {
 // Registers and jump targets have a fixed width, so code keeps its size when it's renumbered or
 // moved. That's what lets the inliner know a copy's exact cost without making it.
 
-const module_header_size = 8
+internal const module_header_size = 8
 const function_header_size = 12
 
-pub fn Operand.encoded_size(self) -> Int {
+pub inline fn Operand.encoded_size(self) -> Int {
   match self {
     :register(_) => 3
     :constant(-0x80..=0x7f) => 2
@@ -165,7 +175,7 @@ pub fn Operand.encoded_size(self) -> Int {
   }
 }
 
-pub fn Instruction.encoded_size(self) -> Int {
+pub inline fn Instruction.encoded_size(self) -> Int {
   match self {
     :move(_, value) => 3 + value.encoded_size()
     :compute(_, _, left, right) => 3 + left.encoded_size() + right.encoded_size()

@@ -16,7 +16,8 @@
 pub module
 
 import cursor { Cursor }
-import ./bytecode { Function, Instruction, Module, Operand, Operator }
+import parallel
+import ./bytecode { Batch, Draft, Function, Instruction, Module, Operand, Operator }
 
 const magic = "RBC1"
 
@@ -148,59 +149,144 @@ Malformed is Shown {
 
 // A constant may be wider than it needs to be, so the module's size can be less than `bytes.size`.
 pub fn decode(bytes: [u8]) -> Module fails Malformed | bytecode.Invalid {
-  functions = read_functions(bytes) catch cursor.Error(error) {
+  decode_in_pieces(bytes, 256 * 1024)
+}
+
+type PieceSize = Int where 1 <= it <= 1 << 32
+
+// The format doesn't say where a function begins, so each piece of the bytes is read on a core of
+// its own, from a guess. The answer doesn't depend on the guesses, or on the size of a piece.
+fn decode_in_pieces(bytes: [u8], piece_size: PieceSize) -> Module
+    fails Malformed | bytecode.Invalid {
+  pieces = if bytes.size <= piece_size {
+    []
+  } else {
+    parallel.filled_by(bytes.size.ceil_div(piece_size), number => {
+      read_piece(bytes, number * piece_size, piece_size)
+    })
+  }
+
+  batches = read_functions(bytes, pieces) catch cursor.Error(error) {
     fail Malformed { offset: error.offset, problem: :truncated }
   }
 
-  Module.new(functions)
+  Module.join(batches)
 }
 
-// Nothing is reserved for a count that's been read, since the bytes may not bear it out.
-fn read_functions(bytes: [u8]) -> List<Function> {
-  claim never panics
+// What the bytes from `start` up to `end` hold, if a function does begin at `start`.
+type Piece { start: Size, end: Size, batch: Batch }
 
-  var reader = cursor.new(bytes), functions = List<Function>()
+// Goes through the bytes in order. It uses a piece if it arrives exactly at that piece's start, and
+// reads the rest itself, including the first thing that's wrong.
+fn read_functions(bytes: [u8], take pieces: List<Piece?>) -> List<Batch> {
+  tested claim never panics
+
+  var reader = cursor.new(bytes), batches = List<Batch>(), draft = Draft.new()
   if reader.bytes(magic.size) != magic.bytes { fail malformed(reader, :not_a_module) }
-  for _ in 0..reader.le32() { functions.push(read_function(edit reader)) }
+  var unread: Int = reader.le32(), between = Batch.new()
+  for guess in take pieces {
+    piece = take guess else continue
+    while unread > 0 and reader.position() < piece.start {
+      read_function(edit reader, edit draft, edit between)
+      unread -= 1
+    }
+
+    if reader.position() == piece.start and piece.batch.functions.size <= unread {
+      _ = reader.bytes(piece.end - piece.start)
+      unread -= piece.batch.functions.size
+      batches.push(replace(edit between, Batch.new()))
+      batches.push(take piece.batch)
+    }
+  }
+
+  for _ in 0..unread { read_function(edit reader, edit draft, edit between) }
   if not reader.is_at_end() { fail malformed(reader, :trailing_bytes) }
-  functions
+  batches.push(between)
+  batches
 }
 
-fn read_function(edit reader: Cursor) -> Function {
+// Reads the functions that begin in the `size` bytes at `from`. It gives up on a function that's
+// much longer than that, or once wrong guesses have cost as much as reading the piece would.
+fn read_piece(bytes: [u8], from: Size, size: PieceSize) -> Piece? {
+  end = min(from + size, bytes.size)
+  window = bytes.first_items(end + size)
+  var wasted = 0
+  for start in from..end {
+    if not looks_like_a_function(window[start..]) { continue }
+    var reader = cursor.new(window[start..]), draft = Draft.new(), batch = Batch.new(), last = start
+    while last < end and batch.is_sound {
+      read_function(edit reader, edit draft, edit batch) catch _ { break }
+      last = start + reader.position()
+    }
+
+    // Other bytes sometimes read as one sound function, and hardly ever as two.
+    if batch.is_sound and (last >= end or batch.functions.size >= 2) {
+      return Piece { start, end: last, batch }
+    }
+
+    wasted += reader.position()
+    if wasted > size { break }
+  }
+
+  none
+}
+
+// A longer name is fine, but it isn't where a guess begins.
+const longest_likely_name = 1024
+
+fn looks_like_a_function(bytes: [u8]) -> Bool {
+  name_size = bytes.le32(0) else return false
+  if name_size > longest_likely_name { return false }
+  counts = bytes.slice(4 + name_size, 12 + name_size) else return false
+  counts.load_le16(0) <= counts.load_le16(2) and 0 < counts.load_le32(4) < bytes.size
+}
+
+const smallest_instruction = Instruction.ret(:input).encoded_size()
+
+// No more is reserved for a count than the bytes that are left could bear out.
+fn read_function(edit reader: Cursor, edit draft: Draft, edit batch: Batch) {
   name_size = reader.le32()
   name = reader.bytes(name_size).utf8() else fail malformed(reader, :bad_name)
-  var function = Function { name, parameters: reader.le16(), registers: reader.le16(), code: [] }
-  for _ in 0..reader.le32() { function.code.push(read_instruction(edit reader)) }
-  function
+  parameters = reader.le16()
+  registers = reader.le16()
+  length = reader.le32()
+  draft.reserve(min(length, reader.remaining() / smallest_instruction))
+  for _ in 0..length { read_instruction(edit reader, edit draft) }
+  batch.add(name, parameters, registers, edit draft)
 }
 
-fn read_instruction(edit reader: Cursor) -> Instruction {
+inline fn read_instruction(edit reader: Cursor, edit draft: Draft) {
   opcode = reader.u8()
-  match opcode {
-    encoding.move_opcode => :move(reader.le16(), read_operand(edit reader))
-    encoding.output_opcode => :output(read_operand(edit reader))
-    encoding.jump_opcode => :jump(reader.le32())
-    encoding.jump_if_opcode => :jump_if(read_operand(edit reader), reader.le32())
-    encoding.call_opcode => :call(reader.le16(), reader.le32(), read_arguments(edit reader))
-    encoding.ret_opcode => :ret(read_operand(edit reader))
-    else => {
-      operator = Operator.all.get(Int(opcode) - first_operator_opcode)
-        else fail malformed(reader, :bad_opcode)
-
+  if Operator.all.get(Int(opcode) - first_operator_opcode) is some(operator) {
+    draft.push(
       :compute(operator, reader.le16(), read_operand(edit reader), read_operand(edit reader))
+    )
+    return
+  }
+
+  match opcode {
+    encoding.move_opcode => draft.push(:move(reader.le16(), read_operand(edit reader)))
+    encoding.output_opcode => draft.push(:output(read_operand(edit reader)))
+    encoding.jump_opcode => draft.push(:jump(reader.le32()))
+    encoding.jump_if_opcode => draft.push(:jump_if(read_operand(edit reader), reader.le32()))
+    encoding.call_opcode => {
+      to = reader.le16()
+      callee = reader.le32()
+      count = reader.le16()
+      var arguments = List<Operand>()
+      arguments.reserve_exact(count)
+      for _ in 0..count { arguments.push(read_operand(edit reader)) }
+      draft.push(:call(to, callee, arguments))
     }
+    encoding.ret_opcode => draft.push(:ret(read_operand(edit reader)))
+    else => fail malformed(reader, :bad_opcode)
   }
 }
 
-fn read_arguments(edit reader: Cursor) -> List<Operand> {
-  var arguments = List<Operand>()
-  for _ in 0..reader.le16() { arguments.push(read_operand(edit reader)) }
-  arguments
-}
-
-fn read_operand(edit reader: Cursor) -> Operand {
-  match reader.u8() {
-    encoding.register_tag => :register(reader.le16())
+inline fn read_operand(edit reader: Cursor) -> Operand {
+  tag = reader.u8()
+  if tag == register_tag { return :register(reader.le16()) }
+  match tag {
     encoding.constant8_tag => :constant(i8.wrap(reader.u8()))
     encoding.constant32_tag => :constant(i32.wrap(reader.le32()))
     encoding.constant64_tag => :constant(Int.wrap(reader.le64()))

@@ -1,5 +1,8 @@
 import codec
+import random { Rng }
 import ./assembly
+import ./tests/plain_encoding
+import ./tests/programs
 
 fn sample() -> Module {
   assembly.parse(`
@@ -78,4 +81,60 @@ test "damage is refused, with its kind" {
   expect decode(damaged(24, 5)) fails Malformed { problem: :bad_operand, .. }
   expect decode(damaged(22, 2)) fails bytecode.Invalid { flaw: :no_such_register(_), .. }
   expect decode(encode(sample()) + [0]) fails Malformed { problem: :trailing_bytes, .. }
+}
+
+type Reading = module(Module) | malformed(Malformed) | invalid(bytecode.Invalid)
+
+fn reading(bytes: [u8], piece_size: PieceSize?) -> Reading {
+  {
+    Reading.module(
+      if piece_size is some(size) {
+        decode_in_pieces(bytes, size)
+      } else {
+        plain_encoding.decode(bytes)
+      }
+    )
+  } catch e {
+    match e {
+      Malformed(problem) => :malformed(problem)
+      bytecode.Invalid(flaw) => :invalid(flaw)
+    }
+  }
+}
+
+fn expect_plain_reading(edit rng: Rng, bytes: [u8]) {
+  for size in [rng.between(1, 40), rng.between(40, 200), 1 << 20] {
+    expect reading(bytes, size) == reading(bytes, none)
+  }
+}
+
+test "pieces of any size read as the plain decoder does, whatever the damage" (seed: u32) {
+  var rng = random.new(seed)
+  whole = encode(programs.module(edit rng))
+  expect_plain_reading(edit rng, whole)
+  expect_plain_reading(edit rng, whole[..rng.below(whole.size)])
+  expect_plain_reading(edit rng, whole + whole[8..])
+  for _ in 0..20 {
+    var bytes = copy whole
+    for _ in 0..rng.between(1, 2) {
+      bytes[rng.below(bytes.size)] = u8(rng.below(if rng.chance(0.8) { 8 } else { 256 }))
+    }
+
+    expect_plain_reading(edit rng, bytes)
+  }
+}
+
+test "a name that holds encoded functions doesn't mislead the decoder" {
+  decoy = Function { name: "decoy", parameters: 0, registers: 0, code: [:ret(:input)] }
+  name = encode(Module.new(List.filled(9, decoy))).into_text() else panic("it's all ASCII")
+  module = Module.new([decoy, Function { ..decoy, name }, decoy, Function { ..decoy, name }])
+  bytes = encode(module)
+  expect read_piece(bytes, 40, 60)?.start == 58  // That's inside the name.
+  for size in 1..bytes.size { expect decode_in_pieces(bytes, size) == module }
+}
+
+test "a constant that's wider than it needs to be is counted at its proper width" {
+  bytes = codec.from_hex("524243310100000000000000000000000100000005030700000000000000")
+    else panic("it's hex")
+  expect decode(bytes).size == bytes.size - 7
 }

@@ -1,0 +1,97 @@
+// Builds a module on several cores, and makes the checks of `Module.new` as each instruction is
+// written. Going over the code a second time would take nearly as long as writing it.
+
+part of bytecode
+
+// A call's target, and how many arguments it's given.
+type Arity { callee: u32, arguments: u16 }
+
+// A function's code so far, and what that code asks of its function and its module.
+internal type Draft {
+  internal readonly code: List<Instruction> = [],
+  size: Int = 0,
+  highest_register: Int = -1,
+  furthest_target: u32 = 0,
+  calls: List<Arity> = [],
+}
+  tested claim @size == @code.sum(instruction => instruction.encoded_size())
+
+internal fn Draft.new() -> Draft { Draft {} }
+
+internal fn Draft.reserve(edit self, instructions: Int) { @code.reserve_exact(instructions) }
+
+internal inline fn Draft.push(edit self, take instruction: Instruction) {
+  if instruction.destination() is some(to) { @highest_register = max(@highest_register, to) }
+  instruction.each_operand(operand => {
+    if operand is :register(from) { @highest_register = max(@highest_register, from) }
+  })
+
+  if instruction.jump_target() is some(target) { @furthest_target = max(@furthest_target, target) }
+  if instruction is :call(_, callee, arguments) {
+    @calls.push(Arity { callee, arguments: u16(arguments.size) })
+  }
+
+  @size += instruction.encoded_size()
+  @code.push(instruction)
+}
+
+// Functions that follow each other in a module. `is_sound` is false if one of them has a flaw, and
+// `calls` is what can only be checked against the whole module.
+internal type Batch {
+  internal readonly functions: List<Function> = [],
+  internal readonly is_sound: Bool = true,
+  sizes: List<Int> = [],
+  calls: List<Arity> = [],
+}
+  tested claim @sizes.sum() == total_size(@functions)
+
+internal fn Batch.new() -> Batch { Batch {} }
+
+// Adds a function with the draft's code, and leaves the draft empty.
+internal fn Batch.add(
+  edit self,
+  take name: Text,
+  parameters: u16,
+  registers: u16,
+  edit draft: Draft,
+) {
+  @is_sound = @is_sound
+    and parameters <= registers
+    and draft.highest_register < registers
+    and draft.furthest_target < draft.code.size
+    and draft.code.last() is some(:ret(_) | :jump(_))
+
+  @sizes.push(function_header_size + name.size + draft.size)
+  @calls.extend(draft.calls)
+  @functions.push(Function { name, parameters, registers, code: draft.code.take() })
+  draft.calls.clear()
+  (draft.size, draft.highest_register, draft.furthest_target) = (0, -1, 0)
+}
+
+// It's `Module.new` of all the batches' functions, in order.
+internal fn Module.join(take batches: List<Batch>) -> Module fails Invalid {
+  count = batches.sum(batch => batch.functions.size)
+  var functions = List<Function>(), parameters = List<u16>(), size = module_header_size
+  functions.reserve_exact(count)
+  parameters.reserve_exact(count)
+  for edit batch in batches {
+    for function in batch.functions { parameters.push(function.parameters) }
+    functions.append(batch.functions.take())
+    size += batch.sizes.sum()
+  }
+
+  is_sound = size <= max_module_size and batches.all(batch => {
+    batch.is_sound and batch.calls.all(call => parameters.get(call.callee) == call.arguments)
+  })
+
+  // This finds which flaw comes first.
+  if not is_sound { return Module.new(functions) }
+
+  var function_sizes = List<u32>()
+  function_sizes.reserve_exact(count)
+  for batch in batches {
+    for each_size in batch.sizes { function_sizes.push(u32(each_size)) }
+  }
+
+  Module { functions, size, function_sizes }
+}
