@@ -18,6 +18,7 @@ pub module
 import cursor { Cursor }
 import parallel
 import ./bytecode { Batch, Draft, Function, Instruction, Module, Operand, Operator }
+import ./passes/stretches
 
 const magic = "RBC1"
 
@@ -36,101 +37,114 @@ const constant64_tag = 3
 const input_tag = 4
 
 pub fn encode(module: Module) -> List<u8> {
-  claim result.size == module.size
+  tested claim result.size == module.size
 
-  var out = List<u8>()
-  out.reserve(module.size)
-  out.extend(magic)
-  out.put_le32(u32(module.functions.size))
-  spec start = out.size
-  for index, function in module.functions {
-    invariant out.size == start + bytecode.total_size(module.functions[..index])
+  encode_in_stretches(module, stretches.usual_size)
+}
 
-    put_function(edit out, function)
-  }
+fn encode_in_stretches(module: Module, stretch_size: Size) -> List<u8> {
+  var out = List.filled(module.size, u8(0))
+  out[..magic.size].copy_from(magic)
+  out.store_le32(magic.size, u32(module.functions.size))
+
+  parts = stretches.of(module.functions.size, stretch_size, index => module.function_sizes[index])
+  parallel.parts(edit out[bytecode.module_header_size..], parts.offsets, (number, edit bytes) => {
+    var at = 0
+    for function in module.functions[parts.firsts[number]..parts.firsts[number + 1]] {
+      at = put_function(edit bytes, at, function)
+    }
+
+    if at != bytes.size {
+      panic("the functions didn't fill the bytes that were set aside")
+    }
+  })
 
   out
 }
 
-fn put_function(edit out: List<u8>, function: Function) {
-  claim out.size == old out.size + function.encoded_size()
-
-  out.put_le32(u32(function.name.size))
-  out.extend(function.name)
-  out.put_le16(function.parameters)
-  out.put_le16(function.registers)
-  out.put_le32(u32(function.code.size))
-  spec start = out.size
-  for position, instruction in function.code {
-    invariant out.size == start + function.code[..position].sum(done => done.encoded_size())
-
-    put_instruction(edit out, instruction)
-  }
+// Like the other functions that put something at `start`, it returns where that ends.
+fn put_function(edit out: [u8], start: Size, function: Function) -> Size {
+  var at = start + 4 + function.name.size
+  out.store_le32(start, u32(function.name.size))
+  out[start + 4..at].copy_from(function.name)
+  out.store_le16(at, function.parameters)
+  out.store_le16(at + 2, function.registers)
+  out.store_le32(at + 4, u32(function.code.size))
+  at += 8
+  for instruction in function.code { at = put_instruction(edit out, at, instruction) }
+  at
 }
 
-fn put_instruction(edit out: List<u8>, instruction: Instruction) {
-  claim out.size == old out.size + instruction.encoded_size()
-
+inline fn put_instruction(edit out: [u8], start: Size, instruction: Instruction) -> Size {
   match instruction {
-    :move(to, value) => {
-      out.push(move_opcode)
-      out.put_le16(to)
-      put_operand(edit out, value)
-    }
     :compute(operator, to, left, right) => {
-      out.push(u8(first_operator_opcode + Int(operator)))
-      out.put_le16(to)
-      put_operand(edit out, left)
-      put_operand(edit out, right)
+      out[start] = u8(first_operator_opcode + Int(operator))
+      out.store_le16(start + 1, to)
+      at = put_operand(edit out, start + 3, left)
+      put_operand(edit out, at, right)
+    }
+    :move(to, value) => {
+      out[start] = move_opcode
+      out.store_le16(start + 1, to)
+      put_operand(edit out, start + 3, value)
     }
     :output(value) => {
-      out.push(output_opcode)
-      put_operand(edit out, value)
+      out[start] = output_opcode
+      put_operand(edit out, start + 1, value)
     }
     :jump(target) => {
-      out.push(jump_opcode)
-      out.put_le32(target)
+      out[start] = jump_opcode
+      out.store_le32(start + 1, target)
+      start + 5
     }
     :jump_if(condition, target) => {
-      out.push(jump_if_opcode)
-      put_operand(edit out, condition)
-      out.put_le32(target)
+      out[start] = jump_if_opcode
+      at = put_operand(edit out, start + 1, condition)
+      out.store_le32(at, target)
+      at + 4
     }
     :call(to, callee, arguments) => {
-      out.push(call_opcode)
-      out.put_le16(to)
-      out.put_le32(callee)
-      out.put_le16(u16(arguments.size))
-      for argument in arguments { put_operand(edit out, argument) }
+      out[start] = call_opcode
+      out.store_le16(start + 1, to)
+      out.store_le32(start + 3, callee)
+      out.store_le16(start + 7, u16(arguments.size))
+      var at = start + 9
+      for argument in arguments { at = put_operand(edit out, at, argument) }
+      at
     }
     :ret(value) => {
-      out.push(ret_opcode)
-      put_operand(edit out, value)
+      out[start] = ret_opcode
+      put_operand(edit out, start + 1, value)
     }
   }
 }
 
-fn put_operand(edit out: List<u8>, operand: Operand) {
-  claim out.size == old out.size + operand.encoded_size()
-
+inline fn put_operand(edit out: [u8], start: Size, operand: Operand) -> Size {
   match operand {
     :register(from) => {
-      out.push(register_tag)
-      out.put_le16(from)
+      out[start] = register_tag
+      out.store_le16(start + 1, from)
+      start + 3
     }
     :constant(value) if i8.of(value) is not none => {
-      out.push(constant8_tag)
-      out.push(u8.wrap(value))
+      out[start] = constant8_tag
+      out[start + 1] = u8.wrap(value)
+      start + 2
     }
     :constant(value) if i32.of(value) is not none => {
-      out.push(constant32_tag)
-      out.put_le32(u32.wrap(value))
+      out[start] = constant32_tag
+      out.store_le32(start + 1, u32.wrap(value))
+      start + 5
     }
     :constant(value) => {
-      out.push(constant64_tag)
-      out.put_le64(u64.wrap(value))
+      out[start] = constant64_tag
+      out.store_le64(start + 1, u64.wrap(value))
+      start + 9
     }
-    :input => out.push(input_tag)
+    :input => {
+      out[start] = input_tag
+      start + 1
+    }
   }
 }
 

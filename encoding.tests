@@ -83,6 +83,14 @@ test "damage is refused, with its kind" {
   expect decode(encode(sample()) + [0]) fails Malformed { problem: :trailing_bytes, .. }
 }
 
+test "stretches of any size are written as the plain encoder does" (seed: u32) {
+  var rng = random.new(seed)
+  module = programs.module(edit rng)
+  for size in [0, rng.below(200), 1 << 20] {
+    expect encode_in_stretches(module, size) == plain_encoding.encode(module)
+  }
+}
+
 type Reading = module(Module) | malformed(Malformed) | invalid(bytecode.Invalid)
 
 fn reading(bytes: [u8], piece_size: PieceSize?) -> Reading {

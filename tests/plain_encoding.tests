@@ -1,9 +1,89 @@
-// A plain decoder to compare the real one with. It reads the bytes in order, and then has
-// `Module.new` check the functions.
+// A plain encoder and decoder to compare the real ones with. They go through the bytes in order,
+// and the decoder then has `Module.new` check the functions.
 
 import cursor { Cursor }
 import ../bytecode { Function, Instruction, Module, Operand, Operator }
 import ../encoding { Malformed, Problem }
+
+pub fn encode(module: Module) -> List<u8> {
+  var out = List<u8>()
+  out.extend("RBC1")
+  out.put_le32(u32(module.functions.size))
+  for function in module.functions { put_function(edit out, function) }
+
+  out
+}
+
+fn put_function(edit out: List<u8>, function: Function) {
+  out.put_le32(u32(function.name.size))
+  out.extend(function.name)
+  out.put_le16(function.parameters)
+  out.put_le16(function.registers)
+  out.put_le32(u32(function.code.size))
+  for instruction in function.code { put_instruction(edit out, instruction) }
+}
+
+fn put_instruction(edit out: List<u8>, instruction: Instruction) {
+  match instruction {
+    :move(to, value) => {
+      out.push(0)
+      out.put_le16(to)
+      put_operand(edit out, value)
+    }
+    :compute(operator, to, left, right) => {
+      out.push(u8(16 + Int(operator)))
+      out.put_le16(to)
+      put_operand(edit out, left)
+      put_operand(edit out, right)
+    }
+    :output(value) => {
+      out.push(1)
+      put_operand(edit out, value)
+    }
+    :jump(target) => {
+      out.push(2)
+      out.put_le32(target)
+    }
+    :jump_if(condition, target) => {
+      out.push(3)
+      put_operand(edit out, condition)
+      out.put_le32(target)
+    }
+    :call(to, callee, arguments) => {
+      out.push(4)
+      out.put_le16(to)
+      out.put_le32(callee)
+      out.put_le16(u16(arguments.size))
+      for argument in arguments { put_operand(edit out, argument) }
+    }
+    :ret(value) => {
+      out.push(5)
+      put_operand(edit out, value)
+    }
+  }
+}
+
+fn put_operand(edit out: List<u8>, operand: Operand) {
+  match operand {
+    :register(from) => {
+      out.push(0)
+      out.put_le16(from)
+    }
+    :constant(value) if i8.of(value) is not none => {
+      out.push(1)
+      out.push(u8.wrap(value))
+    }
+    :constant(value) if i32.of(value) is not none => {
+      out.push(2)
+      out.put_le32(u32.wrap(value))
+    }
+    :constant(value) => {
+      out.push(3)
+      out.put_le64(u64.wrap(value))
+    }
+    :input => out.push(4)
+  }
+}
 
 pub fn decode(bytes: [u8]) -> Module fails Malformed | bytecode.Invalid {
   functions = read_functions(bytes) catch cursor.Error(error) {

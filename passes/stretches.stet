@@ -1,0 +1,31 @@
+// Divides a module's functions into stretches, for cores to work on side by side.
+
+// How many encoded bytes a stretch should have. It's enough to be worth handing to a core, and
+// little enough that the cores finish together.
+pub const usual_size = 128 * 1024
+
+// Stretch k is the functions from `firsts[k]` up to `firsts[k + 1]`. `offsets` has the total size
+// of the functions before each of those.
+pub data Stretches { firsts: List<Int>, offsets: List<Int> }
+
+// Each stretch but the last is the fewest functions that have at least `size` between them.
+pub fn of(count: Size, size: Size, size_of: fn(Int) -> Int) -> Stretches {
+  var stretches = Stretches { firsts: [0], offsets: [0] }, offset = 0, start = 0
+  for function in 0..count {
+    offset += size_of(function)
+    if offset - start >= size or function == count - 1 {
+      stretches.firsts.push(function + 1)
+      stretches.offsets.push(offset)
+      start = offset
+    }
+  }
+
+  stretches
+}
+
+pub fn Stretches.count(self) -> Size { @firsts.size - 1 }
+
+expect of(5, 4, n => [1, 3, 9, 2, 1][n])
+  == Stretches { firsts: [0, 2, 3, 5], offsets: [0, 4, 13, 16] }
+
+expect of(0, 4, _ => 1).count() == 0
