@@ -41,6 +41,7 @@ internal type Batch {
   internal readonly functions: List<Function> = [],
   internal readonly is_sound: Bool = true,
   sizes: List<Int> = [],
+  call_counts: List<Size> = [],
   calls: List<Arity> = [],
 }
   tested claim @sizes.sum() == total_size(@functions)
@@ -62,6 +63,7 @@ internal fn Batch.add(
     and draft.code.last() is some(:ret(_) | :jump(_))
 
   @sizes.push(function_header_size + name.size + draft.size)
+  @call_counts.push(draft.calls.size)
   @calls.extend(draft.calls)
   @functions.push(Function { name, parameters, registers, code: draft.code.take() })
   draft.calls.clear()
@@ -87,11 +89,21 @@ internal fn Module.join(take batches: List<Batch>) -> Module fails Invalid {
   // This finds which flaw comes first.
   if not is_sound { return Module.new(functions) }
 
-  var function_sizes = List<u32>()
+  var function_sizes = List<u32>(), callees = List<u32>(), first_calls = List<u32>()
   function_sizes.reserve_exact(count)
+  first_calls.reserve_exact(count + 1)
+  callees.reserve_exact(batches.sum(batch => batch.calls.size))
   for batch in batches {
+    var first = callees.size
+    for call_count in batch.call_counts {
+      first_calls.push(u32(first))
+      first += call_count
+    }
+
     for each_size in batch.sizes { function_sizes.push(u32(each_size)) }
+    for call in batch.calls { callees.push(call.callee) }
   }
 
-  Module { functions, size, function_sizes }
+  first_calls.push(u32(callees.size))
+  Module { functions, size, function_sizes, callees, first_calls }
 }

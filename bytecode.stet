@@ -42,7 +42,12 @@ pub data Place { function: u32, instruction: u32 }
 pub type Module {
   pub readonly functions: List<Function>,
   pub readonly size: ModuleSize,
-  internal readonly function_sizes: List<u32>,  // These let cores encode functions side by side.
+
+  // The rest follows from the functions. It saves going over their code, and lets cores work on
+  // functions side by side. Calls are numbered in order through the module.
+  internal readonly function_sizes: List<u32>,
+  internal readonly callees: List<u32>,
+  internal readonly first_calls: List<u32>,  // For each function, and then the number of calls.
 }
   tested claim @size == module_header_size + total_size(@functions)
 
@@ -78,15 +83,26 @@ Invalid is Shown {
 
 pub fn Module.new(take functions: List<Function>) -> Module fails Invalid {
   var size = module_header_size, function_sizes = List<u32>()
+  var callees = List<u32>(), first_calls: List<u32> = [0]
   for index, function in functions {
     function_size = function.encoded_size()
     size += function_size
     if size > max_module_size { fail Invalid { function: function.name, flaw: :too_large } }
     if find_flaw(functions, index) is some(flaw) { fail Invalid { function: function.name, flaw } }
     function_sizes.push(u32(function_size))
+    for instruction in function.code {
+      if instruction is :call(_, callee, _) { callees.push(callee) }
+    }
+
+    first_calls.push(u32(callees.size))
   }
 
-  Module { functions, size, function_sizes }
+  Module { functions, size, function_sizes, callees, first_calls }
+}
+
+// The targets of a function's calls, in order.
+internal fn Module.callees_of(self, function: Int) -> [u32] {
+  @callees[@first_calls[function]..@first_calls[function + 1]]
 }
 
 // The position of the first function that has this name.
@@ -184,6 +200,11 @@ pub inline fn Instruction.encoded_size(self) -> Int {
     :jump_if(condition, _) => 5 + condition.encoded_size()
     :call(_, _, arguments) => 9 + arguments.sum(argument => argument.encoded_size())
   }
+}
+
+// The encoded size of a function's instructions.
+internal fn Module.code_size(self, function: Int) -> Int {
+  Int(@function_sizes[function]) - function_header_size - @functions[function].name.size
 }
 
 pub fn Function.encoded_size(self) -> Int {

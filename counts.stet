@@ -2,8 +2,8 @@
 
 pub module
 
-import ./bytecode { Function, Module }
-import ./passes/call_graph
+import ./bytecode { Module }
+import ./passes/survey { Survey }
 
 pub type Count = Int where it >= 0
 
@@ -24,85 +24,75 @@ Mismatch is Shown {
 }
 
 pub fn Profile.check(self, module: Module) fails Mismatch {
-  for index, function in module.functions {
+  for index in 0..module.functions.size {
     counts = @functions.get(index) else fail Mismatch { function: index }
-    if counts.calls.size != count_calls(function) { fail Mismatch { function: index } }
+    if counts.calls.size != module.callees_of(index).size { fail Mismatch { function: index } }
   }
 
   if @functions.size > module.functions.size { fail Mismatch { function: module.functions.size } }
 }
 
-fn count_calls(function: Function) -> Int {
-  function.code.count(instruction => instruction is :call(_, _, _))
-}
-
 // ## Guessing
 
-const turns_per_loop = 8
+const doublings_per_loop = 3
 
 // Guesses multiply along chains of calls, and beyond this they only mean "very often".
-const max_guess = 1 << 48
+const max_doublings = 48
+const max_guess = 1 << max_doublings
 
 type Guess = Int where 0 <= it <= max_guess
-
-fn capped(guess: Size) -> Guess { min(guess, max_guess) }
 
 // Counts for a module that hasn't been run. The host calls each function that nothing else calls,
 // once. Every branch is taken, and a loop or a recursive cycle goes around 8 times.
 pub fn guess(module: Module) -> Profile {
-  calls = call_graph.of(module)
-  components = calls.strongly_connected_components()
-  var functions = List.filled(module.functions.size, FunctionCounts {})
+  surveyed = Survey.new(module, should_make_templates: false)
+  guesses = Guesses.new(module, surveyed)
+  Profile {
+    functions: List.filled_by(module.functions.size, function => FunctionCounts {
+      entries: guesses.entries(function),
+      calls: surveyed.calls[module.first_calls[function]..module.first_calls[function + 1]].map(
+        call => guesses.count(function, call.loop_depth)
+      ),
+    }),
+  }
+}
+
+// What `guess` works out for each function, from which its calls' counts follow.
+internal type Guesses { runs: List<Guess>, is_root: List<Bool> }
+
+internal fn Guesses.new(module: Module, surveyed: Survey) -> Guesses {
+  components = surveyed.components
   var arrivals = List<Guess>.filled(components.count, 0)
+  var guesses = Guesses {
+    runs: List.filled(module.functions.size, 0),
+    is_root: List.filled(module.functions.size, false),
+  }
 
   // Callers come before their targets in this order.
   for component in reverse 0..components.count {
     members = components.members(component)
     is_root = arrivals[component] == 0
-    var runs: Guess = if is_root { 1 } else { arrivals[component] }
-    if calls.is_on_cycle(components, members[0]) { runs = capped(runs * turns_per_loop) }
-
+    runs = in_loops(max(arrivals[component], 1), u8(surveyed.is_recursive[members[0]]))
     for member in members {
-      guesses = guess_calls(module.functions[member], runs)
-      for index, callee in calls.successors(member) {
-        edit arrived = arrivals[components.labels[callee]]
-        arrived = capped(arrived + guesses[index])
+      guesses.runs[member] = runs
+      guesses.is_root[member] = is_root
+      for call in module.first_calls[member]..module.first_calls[member + 1] {
+        edit arrived = arrivals[components.labels[module.callees[call]]]
+        arrived = min(arrived + in_loops(runs, surveyed.calls[call].loop_depth), max_guess)
       }
-
-      functions[member] = FunctionCounts { entries: Int(is_root), calls: guesses }
     }
-  }
-
-  Profile { functions }
-}
-
-// A loop reaches from an instruction to the last jump back to it.
-fn guess_calls(function: Function, runs: Guess) -> List<Count> {
-  var depth_changes = List.filled(function.code.size + 1, 0)
-  var is_loop_start = List.filled(function.code.size, false)
-  for position, instruction in reverse function.code {
-    if instruction.jump_target() is some(start) and start <= position and not is_loop_start[start] {
-      is_loop_start[start] = true
-      depth_changes[start] += 1
-      depth_changes[position + 1] -= 1
-    }
-  }
-
-  var guesses = List<Count>(), depth = 0
-  for position, instruction in function.code {
-    depth += depth_changes[position]
-    if instruction is :call(_, _, _) { guesses.push(runs_at_depth(runs, depth)) }
   }
 
   guesses
 }
 
-fn runs_at_depth(runs: Guess, depth: Int) -> Guess {
-  var total = runs
-  for _ in 0..depth {
-    if total == max_guess { break }
-    total = capped(total * turns_per_loop)
-  }
+internal fn Guesses.entries(self, function: Int) -> Count { Int(@is_root[function]) }
 
-  total
+internal fn Guesses.count(self, function: Int, loop_depth: u8) -> Count {
+  in_loops(@runs[function], loop_depth)
+}
+
+fn in_loops(runs: Guess, depth: u8) -> Guess {
+  doublings = min(Int(depth) * doublings_per_loop, max_doublings)
+  min(runs, max_guess >> doublings) << doublings
 }

@@ -1,4 +1,8 @@
+import random
 import ./assembly
+import ./bench/programs as large
+import ./tests/plain_counts
+import ./tests/programs
 
 fn check_calls(calls: [List<Count>]) {
   module = assembly.parse(`fn f(0) { ret 0 }  fn g(0) { r0 = call f()  ret r0 }`)
@@ -55,4 +59,19 @@ test "guesses stop growing along a long chain" {
   }
 
   expect guess(assembly.parse(source)).functions[100].calls == [max_guess]
+}
+
+test "the guesses are those of the plain version" (seed: u32) {
+  var rng = random.new(seed)
+  for module in [programs.module(edit rng), large.whole_program(edit rng, 20)] {
+    expect guess(module) == plain_counts.guess(module)
+  }
+}
+
+test "a call can be in more loops than a byte counts" {
+  var source = "fn leaf(0) \{ ret 0 }  fn f(0) \{"
+  for n in 0..300 { source.add(" top{n}: r0 = call leaf()") }
+  for n in reverse 0..300 { source.add(" jump_if input, top{n}") }
+  module = assembly.parse(source + " ret 0 }")
+  expect guess(module) == plain_counts.guess(module)
 }

@@ -4,10 +4,10 @@ pub module
 
 import ./bytecode { Function, Module, Place }
 import ./counts { Count, Profile }
-import ./passes/call_graph
 import ./passes/plan { Plan, SiteId }
 import ./passes/render { Renderer }
 import ./passes/schedule { Schedule }
+import ./passes/survey { Survey }
 
 // How many bytes the encoded module may grow by.
 pub type Allowance = Int where it >= 0
@@ -52,15 +52,11 @@ pub fn inline_calls(module: Module, allowance: Allowance, profile: Profile? = no
     fails counts.Mismatch {
   claim if succeeds { result.module.size <= module.size + allowance }
 
-  initial = if profile is some(given) {
-    given.check(module)
-    Plan.new(module, given)
-  } else {
-    Plan.new(module, counts.guess(module))
-  }
-
+  if profile is some(given) { given.check(module) }
+  surveyed = Survey.new(module)
+  initial = Plan.new(module, surveyed, profile)
   room = u32(min(allowance, bytecode.max_module_size - module.size))
-  chosen = schedule.run(initial, call_graph.find_recursive(module), room)
+  chosen = schedule.run(initial, surveyed.is_recursive, room)
 
   var renderer = Renderer.new(), functions = List<Function>(), positions = List<List<u32>>()
   for index in 0..module.functions.size {

@@ -3,7 +3,8 @@
 // its target, however long the caller has become.
 
 import ../bytecode { Module, Place }
-import ../counts { Count, Profile }
+import ../counts { Count, Guesses, Profile }
+import ./survey { Survey }
 import ./template { Template }
 
 // Calls of one shape add the same bytes and save the same work each time that they run.
@@ -39,29 +40,51 @@ pub data Outline {
 pub type Plan { pub readonly outlines: List<Outline>, pub readonly shapes: List<Shape> = [] }
 
 // The profile has to match the module.
-pub fn Plan.new(module: Module, profile: Profile) -> Plan {
+pub fn Plan.new(module: Module, surveyed: Survey, profile: Profile?) -> Plan {
+  if profile is some(given) {
+    return Plan.with_counts(
+      module,
+      surveyed,
+      function => given.functions[function].entries,
+      (function, call) => given.functions[function].calls[call - module.first_calls[function]],
+    )
+  }
+
+  guesses = Guesses.new(module, surveyed)
+  Plan.with_counts(
+    module,
+    surveyed,
+    function => guesses.entries(function),
+    (function, call) => guesses.count(function, surveyed.calls[call].loop_depth),
+  )
+}
+
+fn Plan.with_counts(
+  module: Module,
+  surveyed: Survey,
+  entries_of: pure fn(Int) -> Count,
+  count_of: pure fn(Int, Int) -> Count,
+) -> Plan {
   var plan = Plan {
     outlines: List.filled_by(module.functions.size, index => {
       Outline {
         registers: module.functions[index].registers,
-        runs: profile.functions[index].entries,
+        runs: entries_of(index),
+        template: surveyed.templates[index],
       }
     }),
   }
 
   for caller, function in module.functions {
-    counts = profile.functions[caller].calls
     var sites = List<Site>()
-    sites.reserve(counts.size)
-    for position, instruction in function.code {
-      :call(_, callee, arguments) = instruction else continue
-      count = counts[sites.size]
-      edit target = plan.outlines[callee]
-      target.runs += count
-      if target.template is none { target.template = Template.new(module.functions[callee]) }
-      shared_count = u16(plan.template(callee).count_shared(arguments))
+    sites.reserve(module.callees_of(caller).size)
+    for call in module.first_calls[caller]..module.first_calls[caller + 1] {
+      callee = module.callees[call]
+      count = count_of(caller, call)
+      plan.outlines[callee].runs += count
+      shared_count = surveyed.count_shared(module, caller, call)
       sites.push(Site {
-        origin: Place { function: u32(caller), instruction: u32(position) },
+        origin: Place { function: u32(caller), instruction: surveyed.calls[call].position },
         shape: plan.find_or_add(Shape { callee, shared_count }),
         count,
         base: function.registers,

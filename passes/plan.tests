@@ -23,7 +23,7 @@ fn sample() -> Plan {
     }
     `)
 
-  Plan.new(module, Profile {
+  Plan.new(module, Survey.new(module), Profile {
     functions: [
       FunctionCounts { entries: 1, calls: [30, 60] },
       FunctionCounts { entries: 10, calls: [200] },

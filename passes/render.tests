@@ -1,6 +1,7 @@
 import ../assembly
 import ../counts { Count, FunctionCounts, Profile }
 import ./plan { SiteId }
+import ./survey { Survey }
 
 // Inlines these sites in turn, and returns the first function.
 fn rendered(source: Str, sites: [(u32, u32)]) -> Rendered {
@@ -12,7 +13,7 @@ fn rendered(source: Str, sites: [(u32, u32)]) -> Rendered {
     }),
   }
 
-  var planned = Plan.new(module, profile), renderer = Renderer.new()
+  var planned = Plan.new(module, Survey.new(module), profile), renderer = Renderer.new()
   for (caller, index) in sites { planned.inline_call(SiteId { caller, index }) }
   result = renderer.render(module, planned, 0)
   expect result.function.encoded_size()

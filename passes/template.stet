@@ -10,10 +10,17 @@
 import ../bytecode { Function, Instruction, Operand, Register }
 
 pub type Template {
-  is_written: List<Bool>,  // For each parameter.
   pub readonly cleared: List<Register>,
   growth_with_moves: Int,
+  length_with_moves: Int,
+
+  // The parameters that are never written: a bit for each of the first few, and then a list.
+  pub readonly unwritten_mask: ParameterMask,
+  is_unwritten_beyond_mask: List<Bool>,
 }
+
+pub type ParameterMask = u16
+pub const masked_parameters = 16
 
 // These are the sizes of instructions apart from their operands.
 const register_size = Operand.register(0).encoded_size()
@@ -24,28 +31,41 @@ const call_size = Instruction.call(0, 0, []).encoded_size()
 const jump_size = Instruction.jump(0).encoded_size()
 const clear_size = Instruction.move(0, :constant(0)).encoded_size()
 
-pub fn Template.new(function: Function) -> Template {
-  var is_written = List.filled(function.parameters, false), body_size = 0
-  for position, instruction in function.code {
-    if instruction.destination() is some(to) and to < function.parameters { is_written[to] = true }
-    body_size += instruction.encoded_size()
-    if instruction is :ret(_) {
-      body_size += move_size - ret_size
-      if position + 1 < function.code.size { body_size += jump_size }
-    }
-  }
+// `code_size` is the encoded size of the function's instructions.
+pub fn Template.new(function: Function, code_size: Int, edit sweeper: Sweeper) -> Template {
+  facts = sweeper.sweep(function) else find_facts(function)
+  jumps = facts.rets - Int(function.code.last() is some(:ret(_)))
+  body_size = code_size + facts.rets * (move_size - ret_size) + jumps * jump_size
 
   // An argument's own bytes go from the call to its move, so they cancel out.
-  cleared = locals_read_before_written(function)
-  setup_size = move_size * Int(function.parameters) + clear_size * cleared.size
-  Template { is_written, cleared, growth_with_moves: setup_size + body_size - call_size }
+  setup_size = move_size * Int(function.parameters) + clear_size * facts.cleared.size
+  Template {
+    growth_with_moves: setup_size + body_size - call_size,
+    length_with_moves: Int(function.parameters)
+      + facts.cleared.size
+      + function.code.size
+      + jumps
+      - 1,
+    cleared: facts.cleared,
+    unwritten_mask: facts.unwritten_mask,
+    is_unwritten_beyond_mask: facts.is_unwritten_beyond_mask,
+  }
 }
 
 // The caller's register that the copy uses as this parameter, if the argument needs no move. That
 // takes a parameter that's never written, and an argument that can be read again with no effect.
 pub fn Template.shared_register(self, parameter: Int, argument: Operand) -> Register? {
-  if argument is :register(from) and not @is_written[parameter] { from } else { none }
+  is_unwritten = if parameter < masked_parameters {
+    (@unwritten_mask >> parameter) & 1 == 1
+  } else {
+    @is_unwritten_beyond_mask[parameter - masked_parameters]
+  }
+
+  if is_unwritten and argument is :register(from) { from } else { none }
 }
+
+// Whether the mask covers every parameter.
+pub fn Template.is_masked(self) -> Bool { @is_unwritten_beyond_mask.is_empty() }
 
 pub fn Template.count_shared(self, arguments: [Operand]) -> Int {
   var count = 0
@@ -60,6 +80,120 @@ pub fn Template.count_shared(self, arguments: [Operand]) -> Int {
 // has been inlined into the function. It's negative if the copy is smaller than the call.
 pub fn Template.growth(self, shared_count: Int) -> Int {
   @growth_with_moves - shared_count * (move_size + register_size)
+}
+
+// The same for the instructions that it adds.
+pub fn Template.added_length(self, shared_count: Int) -> Int { @length_with_moves - shared_count }
+
+// What a template needs to know of a function's code.
+type Facts {
+  cleared: List<Register>,
+  rets: Int,
+  unwritten_mask: ParameterMask,
+  is_unwritten_beyond_mask: List<Bool> = [],
+}
+
+// ## Most functions, in one sweep
+
+// Its lists are kept only for their memory. For each instruction, they have a bit for each register
+// that some path reaches it without writing.
+pub type Sweeper { narrow: List<[u64; 1]> = [], wide: List<[u64; 4]> = [] }
+
+pub fn Sweeper.new() -> Sweeper { Sweeper {} }
+
+// Only a loop that's entered in its middle takes a second sweep.
+const max_sweeps = 6
+
+// Returns none for a function that's too large or too tangled for this.
+fn Sweeper.sweep(edit self, function: Function) -> Facts? {
+  if function.parameters > masked_parameters { return none }
+  if function.registers <= 64 { return sweep_with(function, edit @narrow) }
+  if function.registers <= 256 { sweep_with(function, edit @wide) } else { none }
+}
+
+fn sweep_with<words>(function: Function, edit arriving: List<[u64; words]>) -> Facts? {
+  arriving.clear()
+  arriving.grow_to(function.code.size, [0; words])
+  parameter_bits = (u64(1) << function.parameters) - 1
+  arriving[0] = [u64.max_value(); words]
+  arriving[0][0] = ~parameter_bits
+
+  var read_early = [u64(0); words], written: u64 = 0, rets = 0, start = 0
+  for sweep in 0..max_sweeps {
+    var still = [u64(0); words], restart = function.code.size
+    for position in start..function.code.size {
+      edit here = arriving[position]
+      for k in 0..words {
+        still[k] |= here[k]
+        here[k] = still[k]
+      }
+
+      instruction = function.code[position]
+      instruction.each_operand(operand => {
+        if operand is :register(from) {
+          read_early[from / 64] |= still[from / 64] & (u64(1) << (from % 64))
+        }
+      })
+
+      if instruction.destination() is some(to) {
+        still[to / 64] &= ~(u64(1) << (to % 64))
+        written |= u64(1) << min(to, 63)
+        continue
+      }
+
+      if instruction.jump_target() is some(target) {
+        edit there = arriving[target]
+        var added: u64 = 0
+        for k in 0..words {
+          added |= still[k] & ~there[k]
+          there[k] |= still[k]
+        }
+
+        if (target <= position) & (added != 0) { restart = min(restart, target) }
+      }
+
+      if instruction is :jump(_) | :ret(_) { still = [0; words] }
+      rets += Int((sweep == 0) & (instruction is :ret(_)))
+    }
+
+    if restart == function.code.size {
+      var cleared = List<Register>()
+      for k in 0..words { push_registers(edit cleared, 64 * k, read_early[k]) }
+      return Facts { cleared, rets, unwritten_mask: u16(parameter_bits & ~written) }
+    }
+
+    start = restart
+  }
+
+  none
+}
+
+fn push_registers(edit registers: List<Register>, first: Int, mask: u64) {
+  var left = mask
+  while left != 0 {
+    registers.push(u16(first + left.trailing_zeros()))
+    left &= left - 1
+  }
+}
+
+// ## Any function
+
+fn find_facts(function: Function) -> Facts {
+  var is_unwritten = List.filled(function.parameters, true), unwritten_mask: ParameterMask = 0
+  for instruction in function.code {
+    if instruction.destination() is some(to) and to < function.parameters {
+      is_unwritten[to] = false
+    }
+  }
+
+  masked = is_unwritten.first_items(masked_parameters)
+  for parameter, is_set in masked { unwritten_mask |= u16(is_set) << parameter }
+  Facts {
+    cleared: locals_read_before_written(function),
+    rets: function.code.count(instruction => instruction is :ret(_)),
+    unwritten_mask,
+    is_unwritten_beyond_mask: is_unwritten[masked.size..],
+  }
 }
 
 // Follows the suspects, 64 at a time, along every path from the entry until they're written. Taking
@@ -90,10 +224,7 @@ fn locals_read_before_written(function: Function) -> List<Register> {
       })
     }
 
-    while read_early != 0 {
-      found.push(u16(first + read_early.trailing_zeros()))
-      read_early &= read_early - 1
-    }
+    push_registers(edit found, first, read_early)
   }
 
   found

@@ -1,6 +1,13 @@
+import random
 import ../assembly
+import ../bench/programs as large
+import ../tests/programs
 
-fn template_of(source: Str) -> Template { Template.new(assembly.parse(source).functions[0]) }
+fn template_of(source: Str) -> Template {
+  module = assembly.parse(source)
+  var sweeper = Sweeper.new()
+  Template.new(module.functions[0], module.code_size(0), edit sweeper)
+}
 
 fn cleared_in(source: Str) -> List<Register> { template_of(source).cleared }
 
@@ -31,4 +38,28 @@ test "growth, worked by hand" {
 
   // A call of 9 bytes becomes a clear (5), a jump_if (6), a move and a jump (11), and a move (5).
   expect template_of(`fn f(0) { jump_if input, end  ret r0  end: ret 1 }`).growth(0) == 18
+}
+
+test "a sweep finds what the general method does" (seed: u32) {
+  var rng = random.new(seed), sweeper = Sweeper.new()
+  for function in programs.module(edit rng).functions + large.whole_program(edit rng, 8).functions {
+    if sweeper.sweep(function) is some(facts) { expect facts == find_facts(function) }
+  }
+}
+
+test "code that's too tangled to sweep is still followed" {
+  var source = "fn f(0) \{ jump back20  back0: ret r5"
+  for n in 1..=20 { source.add(" back{n}: jump back{n - 1}") }
+  source.add("}")
+  var sweeper = Sweeper.new()
+  expect sweeper.sweep(assembly.parse(source).functions[0]) is none
+  expect cleared_in(source) == [5]
+}
+
+test "parameters are shared on both sides of the mask's limit" {
+  template = template_of(`fn f(18) { r14 = 1  r16 = 1  ret r0 }`)
+  expect [13, 14, 15, 16, 17].map(each => template.shared_register(each, :register(9)) == 9)
+    == [true, false, true, false, true]
+  expect template_of(`fn f(16) { r14 = 1  ret r0 }`).count_shared(List.filled(16, :register(0)))
+    == 15
 }
