@@ -56,13 +56,19 @@ pub fn inline_calls(module: Module, allowance: Allowance, profile: Profile? = no
   surveyed = Survey.new(module)
   initial = Plan.new(module, surveyed, profile)
   room = u32(min(allowance, bytecode.max_module_size - module.size))
-  chosen = schedule.run(initial, surveyed.is_recursive, room)
+  chosen = schedule.run(initial, room)
 
-  var renderer = Renderer.new(), functions = List<Function>(), positions = List<List<u32>>()
+  var renderer = Renderer.new(), functions = List<Function>(), left = List<SiteId>()
+  var positions = List.filled(chosen.plan.sites.size, u32(0))
   for index in 0..module.functions.size {
-    rendered = renderer.render(module, chosen.plan, u32(index))
+    rendered = renderer.render(module, surveyed, chosen.plan, u32(index))
     functions.push(rendered.function)
-    positions.push(rendered.positions)
+    for nth, site in rendered.sites {
+      positions[site] = rendered.positions[nth]
+      if chosen.plan.sites[site].inner is none {
+        left.push(SiteId { caller: u32(index), index: site })
+      }
+    }
   }
 
   // The plan's sizes are only predictions, so the real code is measured against them.
@@ -73,12 +79,12 @@ pub fn inline_calls(module: Module, allowance: Allowance, profile: Profile? = no
 
   Outcome {
     module: inlined,
-    decisions: explain(chosen, positions),
+    decisions: explain(chosen, left, positions),
     scores_computed: chosen.scores_computed,
   }
 }
 
-fn explain(chosen: Schedule, positions: [List<u32>]) -> List<Decision> {
+fn explain(chosen: Schedule, left: [SiteId], positions: [u32]) -> List<Decision> {
   var decisions = List<Decision>()
   for step in chosen.steps {
     reason: Reason = if step.score.growth <= 0 { :adds_no_bytes } else { :best_score }
@@ -87,21 +93,18 @@ fn explain(chosen: Schedule, positions: [List<u32>]) -> List<Decision> {
     )
   }
 
-  for caller, outline in chosen.plan.outlines {
-    for index, site in outline.sites {
-      if site.inner is not none { continue }
-      id = SiteId { caller: u32(caller), index: u32(index) }
-      growth = chosen.plan.growth(chosen.plan.shapes[site.shape])
-      reason = reason_to_leave(chosen, site, growth) else panic("a call that fits was left")
-      decisions.push(decision(chosen.plan, positions, id, reason, growth, chosen.bytes_left))
-    }
+  for id in left {
+    site = chosen.plan.sites[id.index]
+    growth = chosen.plan.shapes[site.shape].growth
+    reason = reason_to_leave(chosen, site, growth) else panic("a call that fits was left")
+    decisions.push(decision(chosen.plan, positions, id, reason, growth, chosen.bytes_left))
   }
 
   decisions
 }
 
 fn reason_to_leave(chosen: Schedule, site: plan.Site, growth: Int) -> Reason? {
-  if chosen.is_recursive[chosen.plan.shapes[site.shape].callee] { return :recursive }
+  if chosen.plan.shapes[site.shape].is_recursive { return :recursive }
   if not schedule.is_worthwhile(site.count, growth) { return :never_runs }
   if not chosen.plan.has_registers_for(site) { return :too_many_registers }
   if growth > chosen.bytes_left { :over_budget } else { none }
@@ -109,19 +112,19 @@ fn reason_to_leave(chosen: Schedule, site: plan.Site, growth: Int) -> Reason? {
 
 fn decision(
   planned: Plan,
-  positions: [List<u32>],
+  positions: [u32],
   id: SiteId,
   reason: Reason,
   growth: Int,
   bytes_left: Int,
 ) -> Decision {
-  site = planned.site(id)
+  site = planned.sites[id.index]
   shape = planned.shapes[site.shape]
   Decision {
     reason,
     callee: shape.callee,
     origin: site.origin,
-    place: Place { function: id.caller, instruction: positions[id.caller][id.index] },
+    place: Place { function: id.caller, instruction: positions[id.index] },
     count: site.count,
     savings: schedule.savings(shape, site.count),
     growth,

@@ -2,14 +2,19 @@
 // date. No code moves until the plan is complete, so inlining a call takes time for the calls in
 // its target, however long the caller has become.
 
+import parallel
 import ../bytecode { Module, Place }
 import ../counts { Count, Guesses, Profile }
+import ./stretches
 import ./survey { Survey }
-import ./template { Template }
 
 // Calls of one shape add the same bytes and save the same work each time that they run.
-// `shared_count` is how many of their arguments need no move.
-pub data Shape { callee: u32, shared_count: u16 }
+pub data Shape {
+  callee: u32,
+  shared_count: u16,  // How many of their arguments need no move.
+  is_recursive: Bool,
+  growth: Int,  // The bytes that inlining one would add now.
+}
 
 // A call that's in the input, or a copy of one.
 pub data Site {
@@ -21,23 +26,45 @@ pub data Site {
   // so copies that aren't nested use the same ones.
   base: u16,
 
-  // Once the call is inlined, this is where the copy's calls begin in the same list of sites.
+  // Once the call is inlined, this is how many of its function's sites come before the copy's.
   inner: u32? = none,
 }
 
-// A site, by the function that holds it and its position in that function's list.
-pub data SiteId { caller: u32, index: u32 }
-
-pub data Outline {
-  sites: List<Site> = [],      // The function's own calls in order, and then those of each copy.
-  shapes: List<u32> = [],      // The shapes of the calls to this function.
-  template: Template? = none,  // This is none if nothing calls the function.
-  registers: u16,
-  growth: Int = 0,
-  runs: i128,  // How often the host and the calls that remain enter the function.
+const blank_site = Site {
+  origin: Place { function: 0, instruction: 0 },
+  shape: 0,
+  count: 0,
+  base: 0,
 }
 
-pub type Plan { pub readonly outlines: List<Outline>, pub readonly shapes: List<Shape> = [] }
+// A site, by the function that holds it and its position in the plan's list. Of a function's sites,
+// the later ones are the newer.
+pub data SiteId { caller: u32, index: u32 }
+
+// Sites that are together in the list: a function's own calls, or those of one copy. `earlier` is
+// the function's block before this one.
+pub data Block { first: u32, size: u32, earlier: u32? = none }
+
+pub data Outline {
+  runs: i128,  // How often the host and the calls that remain enter the function.
+  growth: Int = 0,
+  newest: Block,
+  site_count: u32,
+  inlined_count: u32 = 0,
+
+  // The shapes of the calls to this function.
+  first_shape: u32 = 0,
+  shapes_end: u32 = 0,
+
+  registers: u16,
+}
+
+pub type Plan {
+  pub readonly outlines: List<Outline>,
+  pub readonly shapes: List<Shape> = [],
+  pub readonly sites: List<Site> = [],  // The input's calls in order, and then those of each copy.
+  older_blocks: List<Block> = [],
+}
 
 // The profile has to match the module.
 pub fn Plan.new(module: Module, surveyed: Survey, profile: Profile?) -> Plan {
@@ -59,6 +86,7 @@ pub fn Plan.new(module: Module, surveyed: Survey, profile: Profile?) -> Plan {
   )
 }
 
+// `count_of` is given a function and the number of a call in it.
 fn Plan.with_counts(
   module: Module,
   surveyed: Survey,
@@ -67,56 +95,92 @@ fn Plan.with_counts(
 ) -> Plan {
   var plan = Plan {
     outlines: List.filled_by(module.functions.size, index => {
+      size = u32(module.callees_of(index).size)
       Outline {
-        registers: module.functions[index].registers,
         runs: entries_of(index),
-        template: surveyed.templates[index],
+        newest: Block { first: module.first_calls[index], size },
+        site_count: size,
+        registers: module.functions[index].registers,
       }
     }),
   }
 
-  for caller, function in module.functions {
-    var sites = List<Site>()
-    sites.reserve(module.callees_of(caller).size)
-    for call in module.first_calls[caller]..module.first_calls[caller + 1] {
-      callee = module.callees[call]
-      count = count_of(caller, call)
-      plan.outlines[callee].runs += count
-      shared_count = surveyed.count_shared(module, caller, call)
-      sites.push(Site {
-        origin: Place { function: u32(caller), instruction: surveyed.calls[call].position },
-        shape: plan.find_or_add(Shape { callee, shared_count }),
-        count,
-        base: function.registers,
-      })
+  shapes = plan.find_shapes(module, surveyed)
+  plan.sites.reserve(2 * module.callees.size)
+  plan.sites.grow_to(module.callees.size, blank_site)
+  parts = stretches.of(module.functions.size, 8192, index => module.callees_of(index).size)
+  parallel.parts(edit plan.sites, parts.offsets, (number, edit sites) => {
+    for caller in parts.firsts[number]..parts.firsts[number + 1] {
+      for call in module.first_calls[caller]..module.first_calls[caller + 1] {
+        sites[Int(call) - parts.offsets[number]] = Site {
+          origin: Place { function: u32(caller), instruction: surveyed.calls[call].position },
+          shape: shapes[call],
+          count: count_of(caller, call),
+          base: module.functions[caller].registers,
+        }
+      }
     }
+  })
 
-    plan.outlines[caller].sites = sites
-  }
-
+  for call, site in plan.sites { plan.outlines[module.callees[call]].runs += site.count }
   plan
 }
 
-fn Plan.find_or_add(edit self, shape: Shape) -> u32 {
-  for id in @outlines[shape.callee].shapes {
-    if @shapes[id] == shape { return id }
+// Makes the shapes that the input's calls have, and returns each call's.
+fn Plan.find_shapes(edit self, module: Module, surveyed: Survey) -> List<u32> {
+  // Each function that's called has a slot for every shape that a call to it could have.
+  var first_slots = List<u32>(), slot_count: u32 = 0
+  first_slots.reserve_exact(module.functions.size + 1)
+  for index, template in surveyed.templates {
+    first_slots.push(slot_count)
+    if template is not none { slot_count += u32(module.functions[index].parameters) + 1 }
   }
 
-  id = u32(@shapes.size)
-  @shapes.push(shape)
-  @outlines[shape.callee].shapes.push(id)
-  id
+  first_slots.push(slot_count)
+  var slots = List.filled(module.callees.size, u32(0))
+  parts = stretches.of(module.functions.size, 8192, index => module.callees_of(index).size)
+  parallel.parts(edit slots, parts.offsets, (number, edit part) => {
+    for caller in parts.firsts[number]..parts.firsts[number + 1] {
+      for call in module.first_calls[caller]..module.first_calls[caller + 1] {
+        part[Int(call) - parts.offsets[number]] =
+          first_slots[module.callees[call]] + surveyed.count_shared(module, caller, call)
+      }
+    }
+  })
+
+  var is_used = List.filled(slot_count, false), shape_in = List.filled(slot_count, u32(0))
+  for slot in slots { is_used[slot] = true }
+  for callee, edit outline in @outlines {
+    outline.first_shape = u32(@shapes.size)
+    for slot in first_slots[callee]..first_slots[callee + 1] {
+      if not is_used[slot] { continue }
+      shape_in[slot] = u32(@shapes.size)
+      shared_count = u16(slot - first_slots[callee])
+      @shapes.push(Shape {
+        callee: u32(callee),
+        shared_count,
+        is_recursive: surveyed.is_recursive[callee],
+        growth: surveyed.template(u32(callee)).growth(shared_count),
+      })
+    }
+
+    outline.shapes_end = u32(@shapes.size)
+  }
+
+  for edit slot in slots { slot = shape_in[slot] }
+  slots
 }
 
-pub fn Plan.site(self, id: SiteId) -> Site { @outlines[id.caller].sites[id.index] }
-
-pub fn Plan.template(self, callee: u32) -> read Template {
-  @outlines[callee].template else panic("a function that's called has a template")
-}
-
-// The bytes that inlining a call of this shape would add now.
-pub fn Plan.growth(self, shape: Shape) -> Int {
-  @template(shape.callee).growth(shape.shared_count) + @outlines[shape.callee].growth
+// Visits a function's blocks from the newest to the oldest, each with the number of sites before
+// it.
+pub inline fn Plan.each_block(self, function: u32, visit: fn(Block, u32)) {
+  var block = @outlines[function].newest, before = @outlines[function].site_count
+  loop {
+    before -= block.size
+    visit(block, before)
+    earlier = block.earlier else break
+    block = @older_blocks[earlier]
+  }
 }
 
 // How many registers the caller needs for a copy at this site.
@@ -129,23 +193,39 @@ pub fn Plan.has_registers_for(self, site: Site) -> Bool {
 }
 
 // Replaces a call with a copy of its target as that is now, with all that's been inlined into it.
-// The copy's sites go at the end of the caller's list.
+// The copy's sites go at the end of the list.
 pub fn Plan.inline_call(edit self, id: SiteId) {
-  require id.caller < @outlines.size, id.index < @outlines[id.caller].sites.size
-  require @site(id).inner is none, @shapes[@site(id).shape].callee != id.caller
+  require id.index < @sites.size, @sites[id.index].inner is none
+  require @shapes[@sites[id.index].shape].callee != id.caller
 
-  site = @site(id)
+  site = @sites[id.index]
   shape = @shapes[site.shape]
-  growth = @growth(shape)
+  callee = @outlines[shape.callee]
   registers = u16(@registers_for(site))
+  offset = @outlines[id.caller].site_count
+  @sites[id.index].inner = offset
+  @outlines[shape.callee].runs -= site.count
 
-  @outlines.edit_two(id.caller, shape.callee, (edit caller, edit callee) => {
-    offset = u32(caller.sites.size)
-    caller.sites[id.index].inner = offset
-    caller.growth += growth
-    caller.registers = max(caller.registers, registers)
+  edit caller = @outlines[id.caller]
+  caller.growth += shape.growth
+  caller.registers = max(caller.registers, registers)
+  caller.inlined_count += 1 + callee.inlined_count
+  for edit affected in @shapes[caller.first_shape..caller.shapes_end] {
+    affected.growth += shape.growth
+  }
 
-    for edit original in callee.sites {
+  if callee.site_count == 0 { return }
+  first = u32(@sites.size)
+  @older_blocks.push(caller.newest)
+  caller.newest = Block { first, size: callee.site_count, earlier: u32(@older_blocks.size - 1) }
+  caller.site_count += callee.site_count
+
+  @sites.grow_by(callee.site_count, blank_site)
+  var block = callee.newest, end = @sites.size
+  loop {
+    end -= block.size
+    for nth in 0..block.size {
+      edit original = @sites[block.first + nth]
       var copied = Site { ..original, base: site.base + original.base }
       if original.inner is some(inner) {
         copied.inner = offset + inner
@@ -154,11 +234,12 @@ pub fn Plan.inline_call(edit self, id: SiteId) {
         original.count -= copied.count
       }
 
-      caller.sites.push(copied)
+      @sites[end + nth] = copied
     }
 
-    callee.runs -= site.count
-  })
+    earlier = block.earlier else break
+    block = @older_blocks[earlier]
+  }
 }
 
 // The part of a call's count that goes with `taken` of its function's runs, rounded down.

@@ -3,7 +3,7 @@ import ../counts { FunctionCounts }
 
 const first_call = SiteId { caller: 0, index: 0 }
 const second_call = SiteId { caller: 0, index: 1 }
-const inner_call = SiteId { caller: 1, index: 0 }
+const inner_call = SiteId { caller: 1, index: 2 }
 
 // The host calls middle 10 times, and main calls it 30 and 60 times.
 fn sample() -> Plan {
@@ -32,11 +32,16 @@ fn sample() -> Plan {
   })
 }
 
-fn Plan.counts_in(self, caller: Int) -> List<Count> {
-  @outlines[caller].sites.filter(site => site.inner is none).map(site => site.count)
+fn Plan.counts_in(self, caller: u32) -> List<Count> {
+  var sites = List<Site>()
+  @each_block(caller, (block, _) => {
+    sites = @sites[block.first..block.first + block.size] + sites
+  })
+
+  sites.filter(site => site.inner is none).map(site => site.count)
 }
 
-fn Plan.growth_of(self, id: SiteId) -> Int { @growth(@shapes[@site(id).shape]) }
+fn Plan.growth_of(self, id: SiteId) -> Int { @shapes[@sites[id.index].shape].growth }
 
 test "a copy takes its share of the counts from the original" {
   var plan = sample()
@@ -59,7 +64,7 @@ test "copies share registers unless they're nested" {
   plan.inline_call(first_call)
   plan.inline_call(second_call)
   expect plan.outlines[0].registers == 2 + 3
-  plan.inline_call(SiteId { caller: 0, index: 2 })
+  plan.inline_call(SiteId { caller: 0, index: 3 })
   expect plan.outlines[0].registers == 2 + 3 + 5
 }
 

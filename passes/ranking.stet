@@ -22,7 +22,7 @@ pub fn Score.beats(self, other: Score) -> Bool {
 
 // The earlier function wins, and within one, the call that's been there longer.
 pub fn wins_tie(a: SiteId, b: SiteId) -> Bool {
-  a.caller < b.caller or (a.caller == b.caller and a.index < b.index)
+  (a.caller < b.caller) | ((a.caller == b.caller) & (a.index < b.index))
 }
 
 // Holds at most one score in each of a fixed number of slots.

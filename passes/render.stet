@@ -3,6 +3,7 @@
 
 import ../bytecode { Function, Instruction, Module, Operand, Register }
 import ./plan { Plan }
+import ./survey { Survey }
 import ./template { Template }
 
 // A body that's being written: the function's own, or a copy of another.
@@ -36,13 +37,24 @@ pub type Renderer {
 
 // `positions` says where each of the function's sites is in the code: its call, or the start of the
 // copy that replaced it.
-pub data Rendered { function: Function, positions: List<u32> }
+pub data Rendered { function: Function, sites: List<u32>, positions: List<u32> }
 
 pub fn Renderer.new() -> Renderer { Renderer {} }
 
-pub fn Renderer.render(edit self, module: Module, plan: Plan, index: u32) -> Rendered {
+pub fn Renderer.render(
+  edit self,
+  module: Module,
+  surveyed: Survey,
+  plan: Plan,
+  index: u32,
+) -> Rendered {
   outline = plan.outlines[index]
-  var positions = List.filled(outline.sites.size, u32(0))
+  var sites = List.filled(outline.site_count, u32(0))
+  var positions = List.filled(outline.site_count, u32(0))
+  plan.each_block(index, (block, before) => {
+    for nth in 0..block.size { sites[before + nth] = block.first + nth }
+  })
+
   var body = @open(index, next_site: 0, result: none, base: 0)
   @code.reserve(module.functions[index].code.size)
 
@@ -58,12 +70,12 @@ pub fn Renderer.render(edit self, module: Module, plan: Plan, index: u32) -> Ren
     instruction = source[body.position]
     body.position += 1
     if instruction is :call(to, callee, arguments) {
-      site = outline.sites[body.next_site]
+      site = plan.sites[sites[body.next_site]]
       positions[body.next_site] = u32(@code.size)
       body.next_site += 1
       if site.inner is some(inner) {
         var copied = @open(callee, inner, @rename(body, to), site.base)
-        @set_up(edit copied, plan.template(callee), body, arguments)
+        @set_up(edit copied, surveyed.template(callee), body, arguments)
         @suspended.push(replace(edit body, copied))
         continue
       }
@@ -80,7 +92,7 @@ pub fn Renderer.render(edit self, module: Module, plan: Plan, index: u32) -> Ren
     code: replace(edit @code, []),
   }
 
-  Rendered { function, positions }
+  Rendered { function, sites, positions }
 }
 
 fn Renderer.open(self, source: u32, next_site: Int, result: Register?, base: u16) -> Body {

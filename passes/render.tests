@@ -1,7 +1,6 @@
 import ../assembly
 import ../counts { Count, FunctionCounts, Profile }
 import ./plan { SiteId }
-import ./survey { Survey }
 
 // Inlines these sites in turn, and returns the first function.
 fn rendered(source: Str, sites: [(u32, u32)]) -> Rendered {
@@ -13,9 +12,10 @@ fn rendered(source: Str, sites: [(u32, u32)]) -> Rendered {
     }),
   }
 
-  var planned = Plan.new(module, Survey.new(module), profile), renderer = Renderer.new()
+  surveyed = Survey.new(module)
+  var planned = Plan.new(module, surveyed, profile), renderer = Renderer.new()
   for (caller, index) in sites { planned.inline_call(SiteId { caller, index }) }
-  result = renderer.render(module, planned, 0)
+  result = renderer.render(module, surveyed, planned, 0)
   expect result.function.encoded_size()
     == module.functions[0].encoded_size() + planned.outlines[0].growth
   result
@@ -104,12 +104,13 @@ const nested = `
   `
 
 test "nested copies come out the same from the inside or the outside" {
-  expect rendered(nested, each([(1, 0), (0, 0)], [(0, 0), (0, 1)])) == Rendered {
+  expect rendered(nested, each([(1, 1), (0, 0)], [(0, 0), (0, 2)])) == Rendered {
     function: first_function(`fn main(1, 4) { output r0  output 1  r2 = r0  r0 = r2  ret r0 }`),
+    sites: [0, 2],
     positions: [1, 2],
   }
 }
 
 test "a copy doesn't get what's inlined into its target afterward" {
-  expect rendered(nested, [(0, 0), (1, 0)]).function.code[2] == :call(2, 2, [:register(0)])
+  expect rendered(nested, [(0, 0), (1, 1)]).function.code[2] == :call(2, 2, [:register(0)])
 }

@@ -9,49 +9,32 @@
 
 import ../counts { Count }
 import ./plan { Plan, Shape, SiteId }
+import ./queues { Queues, Waiting }
 import ./ranking { Ranking, Savings, Score }
 
 // What a call and its return are reckoned to cost, in instructions, beyond the work of a copy.
 const call_overhead = 8
-
-type Waiting { count: Count, site: SiteId }
-
-fn goes_first(a: Waiting, b: Waiting) -> Bool {
-  a.count > b.count or (a.count == b.count and ranking.wins_tie(a.site, b.site))
-}
 
 // An inlined call, with its score and the allowance that was left when it was taken.
 pub data Step { score: Score, bytes_left: u32 }
 
 pub type Schedule {
   pub readonly plan: Plan,
-  pub readonly is_recursive: List<Bool>,
   pub readonly bytes_left: u32,
   pub readonly steps: List<Step> = [],
   pub readonly scores_computed: Int = 0,
-  queues: List<Heap<Waiting>>,  // For each shape.
-  ranking: Ranking,             // It has a slot for each shape.
+  queues: Queues,
+  ranking: Ranking,  // It has a slot for each shape.
 }
 
 // Inlines calls until none that's worth taking fits.
-pub fn run(take initial: Plan, take is_recursive: List<Bool>, allowance: u32) -> Schedule {
-  queues = List.filled_by(initial.shapes.size, _ => Heap<Waiting>())
-  var schedule = Schedule {
-    plan: initial,
-    is_recursive,
-    bytes_left: allowance,
-    queues,
-    ranking: Ranking.new([]),
-  }
+pub fn run(take initial: Plan, allowance: u32) -> Schedule {
+  queues = Queues.new(initial)
+  var schedule = Schedule { plan: initial, bytes_left: allowance, queues, ranking: Ranking.new([]) }
 
-  for caller in 0..schedule.plan.outlines.size {
-    for index in 0..schedule.plan.outlines[caller].sites.size {
-      _ = schedule.enqueue(SiteId { caller: u32(caller), index: u32(index) })
-    }
-  }
-
-  schedule.ranking =
-    Ranking.new(List.filled_by(schedule.queues.size, shape => schedule.score_first(u32(shape))))
+  schedule.ranking = Ranking.new(
+    List.filled_by(schedule.plan.shapes.size, shape => schedule.score_first(u32(shape)))
+  )
   while schedule.ranking.best() is some((shape, score)) { schedule.consider(shape, score) }
   schedule
 }
@@ -65,8 +48,8 @@ fn Schedule.consider(edit self, shape: u32, score: Score) {
     return
   }
 
-  site = @plan.site(score.site)
-  first = @queues[shape].pop(goes_first) else panic("a shape that has a score has a call waiting")
+  site = @plan.sites[score.site.index]
+  first = @queues.pop(shape)
   if first.count != site.count {
     _ = @enqueue(score.site)
   } else if @plan.has_registers_for(site) {
@@ -84,38 +67,38 @@ fn Schedule.take_step(edit self, score: Score) {
   @bytes_left = u32(@bytes_left - score.growth)
 
   caller = score.site.caller
-  first_copied = @plan.outlines[caller].sites.size
+  first_copied = @plan.sites.size
   @plan.inline_call(score.site)
 
   // The scores that can change are those of the copied calls, and of calls to the caller.
-  for index in first_copied..@plan.outlines[caller].sites.size {
+  for index in first_copied..@plan.sites.size {
     id = SiteId { caller, index: u32(index) }
-    if @enqueue(id) { @rescore(@plan.site(id).shape) }
+    if @enqueue(id) { @rescore(@plan.sites[id.index].shape) }
   }
 
   if score.growth != 0 {
-    for at in 0..@plan.outlines[caller].shapes.size { @rescore(@plan.outlines[caller].shapes[at]) }
+    for shape in @plan.outlines[caller].first_shape..@plan.outlines[caller].shapes_end {
+      @rescore(shape)
+    }
   }
 }
 
 // Puts a call in its queue, unless it's been inlined or its target is recursive. Returns whether
 // it's now the first there.
 fn Schedule.enqueue(edit self, id: SiteId) -> Bool {
-  site = @plan.site(id)
-  if site.inner is not none or @is_recursive[@plan.shapes[site.shape].callee] { return false }
-  edit queue = @queues[site.shape]
-  queue.push(Waiting { count: site.count, site: id }, goes_first)
-  queue.peek()?.site == id
+  site = @plan.sites[id.index]
+  if site.inner is not none or @plan.shapes[site.shape].is_recursive { return false }
+  @queues.push(site.shape, Waiting { count: site.count, site: id })
 }
 
 fn Schedule.rescore(edit self, shape: u32) { @ranking.set(shape, @score_first(shape)) }
 
 // Scores the first call in a shape's queue, if there's one that's worth taking.
 fn Schedule.score_first(edit self, id: u32) -> Score? {
-  first = try @queues[id].peek()
+  first = try @queues.first(id)
   @scores_computed += 1
   shape = @plan.shapes[id]
-  growth = @plan.growth(shape)
+  growth = shape.growth
   if not is_worthwhile(first.count, growth) { return none }
   Score { savings: savings(shape, first.count), growth, site: first.site }
 }

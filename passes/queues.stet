@@ -1,0 +1,93 @@
+// A queue of waiting calls for each shape, with the most frequent first.
+//
+// The input's calls are sorted beforehand, on every core, so most calls leave a queue by moving an
+// index. Only those that join later go through a heap.
+
+import parallel
+import ../counts { Count }
+import ./plan { Plan, SiteId }
+import ./ranking
+import ./stretches
+
+pub data Waiting { count: Count, site: SiteId }
+
+fn goes_first(a: Waiting, b: Waiting) -> Bool {
+  (a.count > b.count) | ((a.count == b.count) & ranking.wins_tie(a.site, b.site))
+}
+
+// The calls behind `first` are those from `next` up to `end` in the sorted list, and the late ones.
+type Queue { first: Waiting?, next: u32, end: u32, late: Heap<Waiting> = Heap() }
+
+pub type Queues { queues: List<Queue>, sorted: List<Waiting> }
+
+// Nothing has been inlined in the plan yet. The queues of recursive shapes are left empty.
+pub fn Queues.new(initial: Plan) -> Queues {
+  var ends = List.filled(initial.shapes.size, u32(0)), total: u32 = 0
+  for site in initial.sites { ends[site.shape] += 1 }
+  for edit end in ends { total += replace(edit end, total) }
+
+  var sorted = List.filled(total, Waiting { count: 0, site: SiteId { caller: 0, index: 0 } })
+  for index, site in initial.sites {
+    edit end = ends[site.shape]
+    sorted[end] = Waiting {
+      count: site.count,
+      site: SiteId { caller: site.origin.function, index: u32(index) },
+    }
+
+    end += 1
+  }
+
+  // The sort is stable, and the calls are already in the order that breaks ties.
+  parts = stretches.of(ends.size, 4096, shape => ends[shape] - start_of(ends, shape))
+  parallel.parts(edit sorted, parts.offsets, (number, edit part) => {
+    offset = parts.offsets[number]
+    for shape in parts.firsts[number]..parts.firsts[number + 1] {
+      part[start_of(ends, shape) - offset..ends[shape] - offset].sort_by_int(call => -call.count)
+    }
+  })
+
+  queues = List.filled_by(ends.size, shape => {
+    start = start_of(ends, shape)
+    if initial.shapes[shape].is_recursive {
+      Queue { first: none, next: start, end: start }
+    } else {
+      Queue { first: sorted[start], next: start + 1, end: ends[shape] }
+    }
+  })
+
+  Queues { queues, sorted }
+}
+
+fn start_of(ends: [u32], shape: Int) -> u32 {
+  if shape == 0 { 0 } else { ends[shape - 1] }
+}
+
+pub fn Queues.first(self, shape: u32) -> Waiting? { @queues[shape].first }
+
+// Returns whether the call is now the first in its queue.
+pub fn Queues.push(edit self, shape: u32, call: Waiting) -> Bool {
+  edit queue = @queues[shape]
+  first = queue.first else {
+    queue.first = call
+    return true
+  }
+
+  is_first = goes_first(call, first)
+  queue.late.push(if is_first { first } else { call }, goes_first)
+  if is_first { queue.first = call }
+  is_first
+}
+
+pub fn Queues.pop(edit self, shape: u32) -> Waiting {
+  edit queue = @queues[shape]
+  first = queue.first else panic("a shape that has a score has a call waiting")
+  if queue.next == queue.end
+      or (queue.late.peek() is some(late) and goes_first(late, @sorted[queue.next])) {
+    queue.first = queue.late.pop(goes_first)
+  } else {
+    queue.first = @sorted[queue.next]
+    queue.next += 1
+  }
+
+  first
+}
