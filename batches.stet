@@ -35,6 +35,12 @@ internal inline fn Draft.push(edit self, take instruction: Instruction) {
   @code.push(instruction)
 }
 
+// Changes where the jump at `position` goes.
+internal fn Draft.retarget(edit self, position: Int, target: u32) {
+  @furthest_target = max(@furthest_target, target)
+  @code[position].retarget(target)
+}
+
 // Functions that follow each other in a module. `is_sound` is false if one of them has a flaw, and
 // `calls` is what can only be checked against the whole module.
 internal type Batch {

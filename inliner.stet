@@ -2,11 +2,13 @@
 
 pub module
 
-import ./bytecode { Function, Module, Place }
+import parallel
+import ./bytecode { Batch, Module, Place }
 import ./counts { Count, Profile }
-import ./passes/plan { Plan, SiteId }
-import ./passes/render { Renderer }
-import ./passes/schedule { Schedule }
+import ./passes/plan { Plan, Site }
+import ./passes/render { Placed, Renderer }
+import ./passes/schedule { Choices }
+import ./passes/stretches
 import ./passes/survey { Survey }
 
 // How many bytes the encoded module may grow by.
@@ -53,78 +55,150 @@ pub fn inline_calls(module: Module, allowance: Allowance, profile: Profile? = no
   claim if succeeds { result.module.size <= module.size + allowance }
 
   if profile is some(given) { given.check(module) }
-  surveyed = Survey.new(module)
-  initial = Plan.new(module, surveyed, profile)
-  room = u32(min(allowance, bytecode.max_module_size - module.size))
-  chosen = schedule.run(initial, room)
+  inline_in_stretches(module, allowance, profile, stretches.usual_size)
+}
 
-  var renderer = Renderer.new(), functions = List<Function>(), left = List<SiteId>()
-  var positions = List.filled(chosen.plan.sites.size, u32(0))
-  for index in 0..module.functions.size {
-    rendered = renderer.render(module, surveyed, chosen.plan, u32(index))
-    functions.push(rendered.function)
-    for nth, site in rendered.sites {
-      positions[site] = rendered.positions[nth]
-      if chosen.plan.sites[site].inner is none {
-        left.push(SiteId { caller: u32(index), index: site })
-      }
-    }
-  }
+// The outcome doesn't depend on how much a core is given at a time.
+fn inline_in_stretches(
+  module: Module,
+  allowance: Allowance,
+  profile: Profile?,
+  stretch_size: Size,
+) -> Outcome {
+  claim result.module.size <= module.size + allowance
+
+  surveyed = Survey.new(module, stretch_size: stretch_size)
+  room = u32(min(allowance, bytecode.max_module_size - module.size))
+  chosen = schedule.run(Plan.new(module, surveyed, profile), room)
+  (batches, decisions) = carry_out(module, surveyed, chosen, stretch_size)
 
   // The plan's sizes are only predictions, so the real code is measured against them.
-  inlined = Module.new(functions) catch e { panic("inlining made an invalid module: {e}") }
+  inlined = Module.join(batches) catch e { panic("inlining made an invalid module: {e}") }
   if inlined.size - module.size != Int(room) - Int(chosen.bytes_left) {
     panic("the module didn't grow by the bytes that were spent")
   }
 
-  Outcome {
-    module: inlined,
-    decisions: explain(chosen, left, positions),
-    scores_computed: chosen.scores_computed,
-  }
+  Outcome { module: inlined, decisions, scores_computed: chosen.scores_computed }
 }
 
-fn explain(chosen: Schedule, left: [SiteId], positions: [u32]) -> List<Decision> {
-  var decisions = List<Decision>()
-  for step in chosen.steps {
-    reason: Reason = if step.score.growth <= 0 { :adds_no_bytes } else { :best_score }
-    decisions.push(
-      decision(chosen.plan, positions, step.score.site, reason, step.score.growth, step.bytes_left)
+const nowhere = Place { function: 0, instruction: 0 }
+
+const blank_decision = Decision {
+  reason: :adds_no_bytes,
+  callee: 0,
+  origin: nowhere,
+  place: nowhere,
+  count: 0,
+  savings: 0,
+  growth: 0,
+  bytes_left: 0,
+}
+
+// Writes the code and the decisions, on every core.
+fn carry_out(
+  module: Module,
+  surveyed: Survey,
+  chosen: Choices,
+  stretch_size: Size,
+) -> (List<Batch>, List<Decision>) {
+  outlines = chosen.plan.outlines
+  firsts = stretches.of(
+    outlines.size,
+    stretch_size,
+    index => module.function_sizes[index] + outlines[index].growth,
+  ).firsts
+
+  // Each stretch explains the calls that are left in it, in its own part of the list.
+  var bounds: List<Int> = [chosen.steps.size], end = chosen.steps.size
+  for number in 1..firsts.size {
+    end += outlines[firsts[number - 1]..firsts[number]].sum(
+      outline => Int(outline.site_count - outline.inlined_count)
     )
+    bounds.push(end)
   }
 
-  for id in left {
-    site = chosen.plan.sites[id.index]
-    growth = chosen.plan.shapes[site.shape].growth
-    reason = reason_to_leave(chosen, site, growth) else panic("a call that fits was left")
-    decisions.push(decision(chosen.plan, positions, id, reason, growth, chosen.bytes_left))
+  var decisions = List.filled(end, blank_decision)
+  parts = parallel.map_parts(edit decisions, bounds, (number, edit left) => {
+    write_stretch(module, surveyed, chosen, firsts[number], firsts[number + 1], edit left)
+  })
+
+  var batches = List<Batch>(), positions = List.filled(chosen.plan.sites.size, u32(0))
+  for (batch, copies) in take parts {
+    batches.push(batch)
+    for each in copies { positions[each.site] = each.position }
   }
 
-  decisions
+  decisions[..chosen.steps.size].parallel_chunks(4096, (start, edit taken) => {
+    for nth, edit made in taken {
+      step = chosen.steps[start + nth]
+      reason: Reason = if step.growth <= 0 { :adds_no_bytes } else { :best_score }
+      place = Place { function: step.site.caller, instruction: positions[step.site.index] }
+      made = decision(
+        chosen.plan,
+        chosen.plan.sites[step.site.index],
+        place,
+        reason,
+        step.growth,
+        step.bytes_left,
+      )
+    }
+  })
+
+  (batches, decisions)
 }
 
-fn reason_to_leave(chosen: Schedule, site: plan.Site, growth: Int) -> Reason? {
+// Returns the functions from `first` up to `end`, and where each copy in them begins.
+fn write_stretch(
+  module: Module,
+  surveyed: Survey,
+  chosen: Choices,
+  first: Int,
+  end: Int,
+  edit left: [Decision],
+) -> (Batch, List<Placed>) {
+  var renderer = Renderer.new(), batch = Batch.new(), copies = List<Placed>(), explained = 0
+  for function in u32(first)..u32(end) {
+    renderer.render(module, surveyed, chosen.plan, function, edit batch)
+    for placed in renderer.placed {
+      site = chosen.plan.sites[placed.site]
+      if site.inner is not none {
+        copies.push(placed)
+        continue
+      }
+
+      growth = chosen.plan.shapes[site.shape].growth
+      reason = reason_to_leave(chosen, site, growth) else panic("a call that fits was left")
+      place = Place { function, instruction: placed.position }
+      left[explained] = decision(chosen.plan, site, place, reason, growth, chosen.bytes_left)
+      explained += 1
+    }
+  }
+
+  if explained != left.size { panic("the calls that are left were miscounted") }
+  (batch, copies)
+}
+
+fn reason_to_leave(chosen: Choices, site: Site, growth: Int) -> Reason? {
   if chosen.plan.shapes[site.shape].is_recursive { return :recursive }
   if not schedule.is_worthwhile(site.count, growth) { return :never_runs }
   if not chosen.plan.has_registers_for(site) { return :too_many_registers }
   if growth > chosen.bytes_left { :over_budget } else { none }
 }
 
-fn decision(
+inline fn decision(
   planned: Plan,
-  positions: [u32],
-  id: SiteId,
+  site: Site,
+  place: Place,
   reason: Reason,
   growth: Int,
   bytes_left: Int,
 ) -> Decision {
-  site = planned.sites[id.index]
   shape = planned.shapes[site.shape]
   Decision {
     reason,
     callee: shape.callee,
     origin: site.origin,
-    place: Place { function: id.caller, instruction: positions[id.index] },
+    place,
     count: site.count,
     savings: schedule.savings(shape, site.count),
     growth,

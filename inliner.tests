@@ -1,5 +1,7 @@
+import random
 import ./assembly
 import ./counts { FunctionCounts }
+import ./tests/programs
 
 // The host calls the first function once, and the calls have these counts.
 fn inlined(source: Str, allowance: Allowance, calls: [List<Count>]) -> Outcome {
@@ -166,4 +168,13 @@ test "without counts, a call in a loop is preferred" {
 
   expect inline_calls(module, 3).decisions.map(each => (each.origin.instruction, each.reason))
     == [(1, :best_score), (0, :over_budget)]
+}
+
+test "the outcome is the same however the functions are divided among cores" (seed: u32) {
+  var rng = random.new(seed)
+  module = programs.module(edit rng)
+  allowance = programs.allowance(edit rng)
+  for size in [0, rng.below(300)] {
+    expect inline_in_stretches(module, allowance, none, size) == inline_calls(module, allowance)
+  }
 }

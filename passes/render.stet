@@ -1,8 +1,8 @@
 // Writes out the code that a plan describes. Each instruction goes straight from the input to its
 // final place and registers, however deeply its copy is nested.
 
-import ../bytecode { Function, Instruction, Module, Operand, Register }
-import ./plan { Plan }
+import ../bytecode { Batch, Draft, Instruction, Module, Operand, Register }
+import ./plan { Plan, Site }
 import ./survey { Survey }
 import ./template { Template }
 
@@ -28,71 +28,100 @@ type Jump { at: Int, target: Int }
 
 // Its stacks are empty between functions, and are kept only for their memory.
 pub type Renderer {
-  code: List<Instruction> = [],
+  pub readonly placed: List<Placed> = [],  // The last function's sites, from the oldest.
+  draft: Draft = Draft.new(),
   suspended: List<Body> = [],
   renames: List<Register> = [],
   starts: List<u32> = [],  // Where each source instruction begins in the output.
   jumps: List<Jump> = [],
 }
 
-// `positions` says where each of the function's sites is in the code: its call, or the start of the
-// copy that replaced it.
-pub data Rendered { function: Function, sites: List<u32>, positions: List<u32> }
+// A site, and where it is in the code: its call, or the start of the copy that replaced it.
+pub data Placed { site: u32, position: u32 = 0 }
 
 pub fn Renderer.new() -> Renderer { Renderer {} }
 
+// Adds the function at `index` to the batch.
 pub fn Renderer.render(
   edit self,
   module: Module,
   surveyed: Survey,
   plan: Plan,
   index: u32,
-) -> Rendered {
-  outline = plan.outlines[index]
-  var sites = List.filled(outline.site_count, u32(0))
-  var positions = List.filled(outline.site_count, u32(0))
-  plan.each_block(index, (block, before) => {
-    for nth in 0..block.size { sites[before + nth] = block.first + nth }
-  })
-
+  edit batch: Batch,
+) {
+  original = module.functions[index]
+  added = @gather(module, surveyed, plan, index)
+  @draft.reserve(original.code.size + added)
   var body = @open(index, next_site: 0, result: none, base: 0)
-  @code.reserve(module.functions[index].code.size)
-
   loop {
     source = module.functions[body.source].code
-    @starts.push(u32(@code.size))
-    if body.position == source.size {
+    if @write_until_copy(edit body, plan, source) is some(site) {
+      :call(to, callee, arguments) = source[body.position - 1] else panic("a site is a call")
+      inner = site.inner else panic("it's been inlined")
+      var copied = @open(callee, inner, @rename(body, to), site.base)
+      @set_up(edit copied, surveyed.template(callee), body, arguments)
+      @suspended.push(replace(edit body, copied))
+    } else {
       @close(body)
       body = @suspended.pop() else break
-      continue
     }
+  }
 
+  batch.add(original.name, original.parameters, plan.outlines[index].registers, edit @draft)
+}
+
+// Lists a function's sites, and returns how many instructions its copies add.
+fn Renderer.gather(edit self, module: Module, surveyed: Survey, plan: Plan, index: u32) -> Int {
+  @placed.clear()
+  @placed.grow_to(plan.outlines[index].site_count, Placed { site: 0 })
+  var added = 0
+  plan.each_block(index, (block, before) => {
+    for nth in 0..block.size {
+      @placed[before + nth].site = block.first + nth
+      site = plan.sites[block.first + nth]
+      if site.inner is none { continue }
+      shape = plan.shapes[site.shape]
+      module.functions[shape.callee].code.prefetch(0)
+      added += surveyed.template(shape.callee).added_length(shape.shared_count)
+    }
+  })
+
+  added
+}
+
+// Writes a body up to its end, or passes its next call that's inlined and returns that one's site.
+inline fn Renderer.write_until_copy(
+  edit self,
+  edit body: Body,
+  plan: Plan,
+  source: [Instruction],
+) -> Site? {
+  while body.position < source.size {
+    @starts.push(u32(@draft.code.size))
     instruction = source[body.position]
     body.position += 1
-    if instruction is :call(to, callee, arguments) {
-      site = plan.sites[sites[body.next_site]]
-      positions[body.next_site] = u32(@code.size)
+    if instruction is :compute(operator, to, left, right) {
+      @draft.push(
+        :compute(operator, @rename(body, to), @operand(body, left), @operand(body, right))
+      )
+    } else if instruction is :call(to, callee, arguments) {
+      edit placed = @placed[body.next_site]
+      placed.position = u32(@draft.code.size)
       body.next_site += 1
-      if site.inner is some(inner) {
-        var copied = @open(callee, inner, @rename(body, to), site.base)
-        @set_up(edit copied, surveyed.template(callee), body, arguments)
-        @suspended.push(replace(edit body, copied))
-        continue
-      }
+      site = plan.sites[placed.site]
+      if site.inner is not none { return site }
+      var renamed = List<Operand>()
+      renamed.reserve_exact(arguments.size)
+      for argument in arguments { renamed.push(@operand(body, argument)) }
+      @draft.push(:call(@rename(body, to), callee, renamed))
+    } else {
+      @write(body, instruction, source.size)
     }
-
-    @write(body, instruction, source.size)
   }
 
-  original = module.functions[index]
-  function = Function {
-    name: original.name,
-    parameters: original.parameters,
-    registers: outline.registers,
-    code: replace(edit @code, []),
-  }
-
-  Rendered { function, sites, positions }
+  @starts.push(u32(@draft.code.size))
+  none
 }
 
 fn Renderer.open(self, source: u32, next_site: Int, result: Register?, base: u16) -> Body {
@@ -125,45 +154,40 @@ fn Renderer.set_up(
     } else {
       own = copied.base + u16(parameter)
       @renames.push(own)
-      @code.push(:move(own, argument))
+      @draft.push(:move(own, argument))
     }
   }
 
   copied.parameters = u16(arguments.size)
-  for local in template.cleared { @code.push(:move(copied.base + local, :constant(0))) }
+  for local in template.cleared { @draft.push(:move(copied.base + local, :constant(0))) }
 }
 
 // `end` is the length of the body's source.
-fn Renderer.write(edit self, body: Body, instruction: Instruction, end: Int) {
+inline fn Renderer.write(edit self, body: Body, instruction: Instruction, end: Int) {
   match instruction {
-    :move(to, value) => @code.push(:move(@rename(body, to), @operand(body, value)))
-    :compute(operator, to, left, right) => {
-      @code.push(:compute(operator, @rename(body, to), @operand(body, left), @operand(body, right)))
-    }
-    :output(value) => @code.push(:output(@operand(body, value)))
+    :move(to, value) => @draft.push(:move(@rename(body, to), @operand(body, value)))
+    :output(value) => @draft.push(:output(@operand(body, value)))
     :jump(target) => @write_jump(:jump(0), target)
     :jump_if(condition, target) => @write_jump(:jump_if(@operand(body, condition), 0), target)
-    :call(to, callee, arguments) => {
-      @code.push(:call(@rename(body, to), callee, arguments.map(each => @operand(body, each))))
-    }
+    :compute(_, _, _, _) | :call(_, _, _) => panic("these are written in the loop")
     :ret(value) => if body.result is some(result) {
-      @code.push(:move(result, @operand(body, value)))
+      @draft.push(:move(result, @operand(body, value)))
       if body.position < end { @write_jump(:jump(0), end) }
     } else {
-      @code.push(:ret(value))
+      @draft.push(:ret(value))
     }
   }
 }
 
-fn Renderer.write_jump(edit self, take jump: Instruction, target: Int) {
-  @jumps.push(Jump { at: @code.size, target })
-  @code.push(jump)
+inline fn Renderer.write_jump(edit self, take jump: Instruction, target: Int) {
+  @jumps.push(Jump { at: @draft.code.size, target })
+  @draft.push(jump)
 }
 
 // Points a finished body's jumps at their targets, which all have places by now.
 fn Renderer.close(edit self, body: Body) {
   for jump in @jumps[body.first_jump..] {
-    @code[jump.at].retarget(@starts[body.first_start + jump.target])
+    @draft.retarget(jump.at, @starts[body.first_start + jump.target])
   }
 
   @renames.truncate(body.first_rename)
@@ -171,7 +195,7 @@ fn Renderer.close(edit self, body: Body) {
   @jumps.truncate(body.first_jump)
 }
 
-fn Renderer.rename(self, body: Body, register: Register) -> Register {
+inline fn Renderer.rename(self, body: Body, register: Register) -> Register {
   if register < body.parameters {
     @renames[body.first_rename + register]
   } else {
@@ -179,6 +203,6 @@ fn Renderer.rename(self, body: Body, register: Register) -> Register {
   }
 }
 
-fn Renderer.operand(self, body: Body, operand: Operand) -> Operand {
+inline fn Renderer.operand(self, body: Body, operand: Operand) -> Operand {
   if operand is :register(from) { :register(@rename(body, from)) } else { operand }
 }

@@ -1,6 +1,9 @@
 import ../assembly
+import ../bytecode { Function }
 import ../counts { Count, FunctionCounts, Profile }
 import ./plan { SiteId }
+
+data Rendered { function: Function, positions: List<u32> }
 
 // Inlines these sites in turn, and returns the first function.
 fn rendered(source: Str, sites: [(u32, u32)]) -> Rendered {
@@ -15,7 +18,13 @@ fn rendered(source: Str, sites: [(u32, u32)]) -> Rendered {
   surveyed = Survey.new(module)
   var planned = Plan.new(module, surveyed, profile), renderer = Renderer.new()
   for (caller, index) in sites { planned.inline_call(SiteId { caller, index }) }
-  result = renderer.render(module, surveyed, planned, 0)
+  var batch = Batch.new()
+  renderer.render(module, surveyed, planned, 0, edit batch)
+  result = Rendered {
+    function: batch.functions[0],
+    positions: renderer.placed.map(each => each.position),
+  }
+
   expect result.function.encoded_size()
     == module.functions[0].encoded_size() + planned.outlines[0].growth
   result
@@ -106,7 +115,6 @@ const nested = `
 test "nested copies come out the same from the inside or the outside" {
   expect rendered(nested, each([(1, 1), (0, 0)], [(0, 0), (0, 2)])) == Rendered {
     function: first_function(`fn main(1, 4) { output r0  output 1  r2 = r0  r0 = r2  ret r0 }`),
-    sites: [0, 2],
     positions: [1, 2],
   }
 }

@@ -15,20 +15,22 @@ import ./ranking { Ranking, Savings, Score }
 // What a call and its return are reckoned to cost, in instructions, beyond the work of a copy.
 const call_overhead = 8
 
-// An inlined call, with its score and the allowance that was left when it was taken.
-pub data Step { score: Score, bytes_left: u32 }
+// An inlined call, with the bytes that it added and the allowance that was left before that.
+pub data Step { site: SiteId, growth: Int, bytes_left: u32 }
 
-pub type Schedule {
-  pub readonly plan: Plan,
-  pub readonly bytes_left: u32,
-  pub readonly steps: List<Step> = [],
-  pub readonly scores_computed: Int = 0,
+pub data Choices { plan: Plan, steps: List<Step>, bytes_left: u32, scores_computed: Int }
+
+type Schedule {
+  plan: Plan,
+  bytes_left: u32,
+  steps: List<Step> = [],
+  scores_computed: Int = 0,
   queues: Queues,
   ranking: Ranking,  // It has a slot for each shape.
 }
 
 // Inlines calls until none that's worth taking fits.
-pub fn run(take initial: Plan, allowance: u32) -> Schedule {
+pub fn run(take initial: Plan, allowance: u32) -> Choices {
   queues = Queues.new(initial)
   var schedule = Schedule { plan: initial, bytes_left: allowance, queues, ranking: Ranking.new([]) }
 
@@ -36,7 +38,8 @@ pub fn run(take initial: Plan, allowance: u32) -> Schedule {
     List.filled_by(schedule.plan.shapes.size, shape => schedule.score_first(u32(shape)))
   )
   while schedule.ranking.best() is some((shape, score)) { schedule.consider(shape, score) }
-  schedule
+  Schedule { plan, steps, bytes_left, scores_computed, .. } = take schedule
+  Choices { plan, steps, bytes_left, scores_computed }
 }
 
 // Deals with the call that has the best score, which is the first in its shape's queue.
@@ -63,7 +66,7 @@ fn Schedule.consider(edit self, shape: u32, score: Score) {
 fn Schedule.take_step(edit self, score: Score) {
   proved require score.growth <= @bytes_left
 
-  @steps.push(Step { score, bytes_left: @bytes_left })
+  @steps.push(Step { site: score.site, growth: score.growth, bytes_left: @bytes_left })
   @bytes_left = u32(@bytes_left - score.growth)
 
   caller = score.site.caller
