@@ -64,6 +64,10 @@ fn start_of(ends: [u32], shape: Int) -> u32 {
 
 pub fn Queues.first(self, shape: u32) -> Waiting? { @queues[shape].first }
 
+pub fn Queues.prefetch(self, shape: u32) { @queues.prefetch(shape) }
+
+pub fn Queues.prefetch_second(self, shape: u32) { @sorted.prefetch(@queues[shape].next) }
+
 // Returns whether the call is now the first in its queue.
 pub fn Queues.push(edit self, shape: u32, call: Waiting) -> Bool {
   edit queue = @queues[shape]

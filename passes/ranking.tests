@@ -1,3 +1,5 @@
+import random { Rng }
+
 fn score(savings: Savings, growth: Growth, caller: u32 = 0, index: u32 = 0) -> Score {
   Score { savings, growth, site: SiteId { caller, index } }
 }
@@ -34,20 +36,59 @@ test "the best is the one that beats all the others" (
   changes: List<Change>,
 ) {
   var scores = List.filled_by(initial.size, slot => score_in(slot, initial[slot]))
-  var ranking = Ranking.new(scores)
-  expect is_best(ranking, scores)
+  var ranking = Ranking.new(scores.size)
+  for slot, each in scores { ranking.set(u32(slot), each) }
+  expect_best(edit ranking, scores)
   if scores.is_empty() { return }
 
   for change in changes {
     slot = Int(change.slot) % scores.size
     scores[slot] = score_in(slot, change.numbers)
     ranking.set(u32(slot), scores[slot])
-    expect is_best(ranking, scores)
+    expect_best(edit ranking, scores)
   }
 }
 
-fn is_best(ranking: Ranking, scores: [Score?]) -> Bool {
+// It puts the best back afterward.
+fn expect_best(edit ranking: Ranking, scores: [Score?]) {
   present = scores.filter_map(each => each)
-  (slot, best) = ranking.best() else return present.is_empty()
-  scores[slot] == best and present.all(other => other == best or best.beats(other))
+  Entry { slot, score: best } = ranking.take_best() else {
+    expect present.is_empty()
+    return
+  }
+
+  expect scores[slot] == best and present.all(other => other == best or best.beats(other))
+  ranking.set(slot, best)
+}
+
+// Small numbers make ties, and those just below a power of two are at the edge of a bucket.
+fn any_score(edit rng: Rng, caller: Int) -> Score {
+  savings = (i128(1) << rng.below([4, 81][rng.below(2)])) - 1 - rng.below(3)
+  growth = (1 << rng.below([4, 41][rng.below(2)])) - 1 - rng.below(3)
+  score(max(savings, 0) / rng.between(1, 3), growth, u32(caller))
+}
+
+test "a score's bucket is never below that of one that it beats" (seed: u32) {
+  var rng = random.new(seed)
+  precision = rng.below(9)
+  var scores = List.filled_by(200, caller => any_score(edit rng, caller))
+  scores.sort_with((a, b) => b.beats(a))
+  buckets = scores.map(each => each.bucket(precision))
+  expect buckets.is_sorted() and buckets.all(bucket => 0 <= bucket < octave_count << precision)
+}
+
+test "a large ranking gives up its scores in order while others change" (seed: u32) {
+  var rng = random.new(seed)
+  size = rng.between(few, if rng.chance(0.1) { 1100 } else { 100 })
+  var scores = List<Score?>.filled_by(size, slot => any_score(edit rng, slot))
+  var ranking = Ranking.new(size)
+  for slot, each in scores { ranking.set(u32(slot), each) }
+  for _ in 0..150 {
+    expect_best(edit ranking, scores)
+    if ranking.take_best() is some(best) { scores[best.slot] = none }
+    ranking.look_ahead(_ => {})
+    slot = rng.below(size)
+    scores[slot] = if rng.chance(0.2) { none } else { any_score(edit rng, slot) }
+    ranking.set(u32(slot), scores[slot])
+  }
 }

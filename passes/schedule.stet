@@ -10,7 +10,7 @@
 import ../counts { Count }
 import ./plan { Plan, Shape, SiteId }
 import ./queues { Queues, Waiting }
-import ./ranking { Ranking, Savings, Score }
+import ./ranking { Entry, Ranking, Savings, Score }
 
 // What a call and its return are reckoned to cost, in instructions, beyond the work of a copy.
 const call_overhead = 8
@@ -32,24 +32,58 @@ type Schedule {
 // Inlines calls until none that's worth taking fits.
 pub fn run(take initial: Plan, allowance: u32) -> Choices {
   queues = Queues.new(initial)
-  var schedule = Schedule { plan: initial, bytes_left: allowance, queues, ranking: Ranking.new([]) }
+  shape_count = initial.shapes.size
+  var schedule = Schedule {
+    plan: initial,
+    bytes_left: allowance,
+    queues,
+    ranking: Ranking.new(shape_count),
+  }
 
-  schedule.ranking = Ranking.new(
-    List.filled_by(schedule.plan.shapes.size, shape => schedule.score_first(u32(shape)))
-  )
-  while schedule.ranking.best() is some((shape, score)) { schedule.consider(shape, score) }
+  for shape in 0..u32(shape_count) { schedule.rescore(shape) }
+  while schedule.ranking.take_best() is some(Entry { slot, score }) {
+    schedule.ranking.look_ahead(
+      upcoming => prefetch(upcoming, schedule.plan, schedule.queues, schedule.bytes_left)
+    )
+    schedule.consider(slot, score)
+  }
+
   Schedule { plan, steps, bytes_left, scores_computed, .. } = take schedule
   Choices { plan, steps, bytes_left, scores_computed }
+}
+
+// Starts to fetch what the next calls will need. Each loop reads what the last one asked for, so
+// the waits for memory overlap.
+fn prefetch(upcoming: [Entry], planned: Plan, waiting: Queues, bytes_left: u32) {
+  outlines = planned.outlines
+  for entry in upcoming {
+    if entry.score.growth > bytes_left { continue }
+    planned.sites.prefetch(entry.score.site.index)
+    planned.shapes.prefetch(entry.slot)
+    outlines.prefetch(entry.score.site.caller)
+    waiting.prefetch(entry.slot)
+  }
+
+  for entry in upcoming {
+    if entry.score.growth > bytes_left { continue }
+    outlines.prefetch(planned.shapes[entry.slot].callee)
+    waiting.prefetch_second(entry.slot)
+    shape = outlines[entry.score.site.caller].first_shape
+    planned.shapes.prefetch(shape)
+    waiting.prefetch(shape)
+  }
+
+  for entry in upcoming {
+    if entry.score.growth > bytes_left { continue }
+    planned.sites.prefetch(outlines[planned.shapes[entry.slot].callee].newest.first)
+  }
 }
 
 // Deals with the call that has the best score, which is the first in its shape's queue.
 fn Schedule.consider(edit self, shape: u32, score: Score) {
   // It won't fit later either. Only a call that adds no bytes can shrink a function or give bytes
   // back, and those have all been dealt with, or this one wouldn't be the best.
-  if score.growth > @bytes_left {
-    @ranking.set(shape, none)
-    return
-  }
+  if score.growth > @bytes_left { return }
 
   site = @plan.sites[score.site.index]
   first = @queues.pop(shape)
