@@ -6,15 +6,18 @@ part of bytecode
 // A call's target, and how many arguments it's given.
 type Arity { callee: u32, arguments: u16 }
 
-// A function's code so far, and what that code asks of its function and its module.
+// A function's code so far, and what that code asks of its function and its module. If it revises a
+// function, `pending` is the rest of the original, which is counted already.
 internal type Draft {
   internal readonly code: List<Instruction> = [],
+  internal readonly pending: [Instruction] = [],
   size: Int = 0,
   highest_register: Int = -1,
   furthest_target: u32 = 0,
   calls: List<Arity> = [],
 }
-  tested claim @size == @code.sum(instruction => instruction.encoded_size())
+  tested claim @size
+    == @code.sum(each => each.encoded_size()) + @pending.sum(each => each.encoded_size())
 
 internal fn Draft.new() -> Draft { Draft {} }
 
@@ -35,6 +38,37 @@ internal inline fn Draft.push(edit self, take instruction: Instruction) {
   @code.push(instruction)
 }
 
+// Starts on a revision of a module's function. That has passed its checks and been measured, so the
+// instructions that are kept only have to be copied.
+internal fn Draft.revise(edit self, module: Module, function: Int) {
+  from module
+  require @code.is_empty(), @pending.is_empty()
+
+  @pending = module.functions[function].code
+  @size = module.code_size(function)
+  @highest_register = Int(module.functions[function].registers) - 1
+  @furthest_target = u32(@pending.size - 1)
+}
+
+// Copies the next `count` of the pending instructions.
+internal fn Draft.keep(edit self, count: Size) {
+  for instruction in @pending[..count] {
+    if instruction is :call(_, callee, arguments) {
+      @calls.push(Arity { callee, arguments: u16(arguments.size) })
+    }
+
+    @code.push(instruction)
+  }
+
+  @pending = @pending[count..]
+}
+
+// Leaves out the next pending instruction.
+internal fn Draft.skip(edit self) {
+  @size -= @pending[0].encoded_size()
+  @pending = @pending[1..]
+}
+
 // Changes where the jump at `position` goes.
 internal fn Draft.retarget(edit self, position: Int, target: u32) {
   @furthest_target = max(@furthest_target, target)
@@ -50,7 +84,8 @@ internal type Batch {
   call_counts: List<Size> = [],
   calls: List<Arity> = [],
 }
-  tested claim @sizes.sum() == total_size(@functions)
+  tested claim @sizes.size == @functions.size
+  tested claim every i in 0..@functions.size { @sizes[i] == @functions[i].encoded_size() }
 
 internal fn Batch.new() -> Batch { Batch {} }
 
@@ -62,6 +97,8 @@ internal fn Batch.add(
   registers: u16,
   edit draft: Draft,
 ) {
+  require draft.pending.is_empty()
+
   @is_sound = @is_sound
     and parameters <= registers
     and draft.highest_register < registers

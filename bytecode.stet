@@ -50,6 +50,8 @@ pub type Module {
   internal readonly first_calls: List<u32>,  // For each function, and then the number of calls.
 }
   tested claim @size == module_header_size + total_size(@functions)
+  tested claim @function_sizes.size == @functions.size
+  tested claim every i in 0..@functions.size { @function_sizes[i] == @functions[i].encoded_size() }
 
 pub Module is Equal
 
@@ -103,6 +105,13 @@ pub fn Module.new(take functions: List<Function>) -> Module fails Invalid {
 // The targets of a function's calls, in order.
 internal fn Module.callees_of(self, function: Int) -> [u32] {
   @callees[@first_calls[function]..@first_calls[function + 1]]
+}
+
+// Starts to fetch the beginning of a function's code from memory, if there's such a function.
+internal fn Module.prefetch_code(self, function: Int) {
+  if @functions.get(function) is some(ahead) {
+    for position in 0..16 by 2 { ahead.code.prefetch(position) }
+  }
 }
 
 // The position of the first function that has this name.

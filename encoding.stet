@@ -50,8 +50,9 @@ fn encode_in_stretches(module: Module, stretch_size: Size) -> List<u8> {
   parts = stretches.of(module.functions.size, stretch_size, index => module.function_sizes[index])
   parallel.parts(edit out[bytecode.module_header_size..], parts.offsets, (number, edit bytes) => {
     var at = 0
-    for function in module.functions[parts.firsts[number]..parts.firsts[number + 1]] {
-      at = put_function(edit bytes, at, function)
+    for index in parts.firsts[number]..parts.firsts[number + 1] {
+      module.prefetch_code(index + 2)
+      at = put_function(edit bytes, at, module.functions[index])
     }
 
     if at != bytes.size {

@@ -3,9 +3,9 @@
 pub module
 
 import parallel
-import ./bytecode { Batch, Module, Place }
+import ./bytecode { Batch, Draft, Module, Place }
 import ./counts { Count, Profile }
-import ./passes/plan { Plan, Site }
+import ./passes/plan { Plan, Shape, Site }
 import ./passes/render { Placed, Renderer }
 import ./passes/schedule { Choices }
 import ./passes/stretches
@@ -69,7 +69,7 @@ fn inline_in_stretches(
 
   surveyed = Survey.new(module, stretch_size: stretch_size)
   room = u32(min(allowance, bytecode.max_module_size - module.size))
-  chosen = schedule.run(Plan.new(module, surveyed, profile), room)
+  chosen = schedule.run(Plan.new(module, surveyed, profile), surveyed.is_recursive, room)
   (batches, decisions) = carry_out(module, surveyed, chosen, stretch_size)
 
   // The plan's sizes are only predictions, so the real code is measured against them.
@@ -130,6 +130,10 @@ fn carry_out(
 
   decisions[..chosen.steps.size].parallel_chunks(4096, (start, edit taken) => {
     for nth, edit made in taken {
+      if chosen.steps.get(start + nth + 16) is some(ahead) {
+        chosen.plan.sites.prefetch(ahead.site.index)
+      }
+
       step = chosen.steps[start + nth]
       reason: Reason = if step.growth <= 0 { :adds_no_bytes } else { :best_score }
       place = Place { function: step.site.caller, instruction: positions[step.site.index] }
@@ -147,6 +151,8 @@ fn carry_out(
   (batches, decisions)
 }
 
+const functions_per_prefetch = 32
+
 // Returns the functions from `first` up to `end`, and where each copy in them begins.
 fn write_stretch(
   module: Module,
@@ -157,8 +163,28 @@ fn write_stretch(
   edit left: [Decision],
 ) -> (Batch, List<Placed>) {
   var renderer = Renderer.new(), batch = Batch.new(), copies = List<Placed>(), explained = 0
+  var draft = Draft.new()
   for function in u32(first)..u32(end) {
-    renderer.render(module, surveyed, chosen.plan, function, edit batch)
+    if (function - first) % functions_per_prefetch == 0 {
+      renderer.prefetch(
+        module,
+        surveyed,
+        chosen.plan,
+        function,
+        u32(min(function + functions_per_prefetch, end)),
+      )
+    }
+
+    module.prefetch_code(function + 2)
+    original = module.functions[function]
+    draft.revise(module, function)
+    renderer.render(module, surveyed, chosen.plan, function, edit draft)
+    batch.add(
+      original.name,
+      original.parameters,
+      chosen.plan.outlines[function].registers,
+      edit draft,
+    )
     for placed in renderer.placed {
       site = chosen.plan.sites[placed.site]
       if site.inner is not none {
@@ -167,7 +193,7 @@ fn write_stretch(
       }
 
       growth = chosen.plan.shapes[site.shape].growth
-      reason = reason_to_leave(chosen, site, growth) else panic("a call that fits was left")
+      reason = reason_to_leave(surveyed, chosen, site) else panic("a call that fits was left")
       place = Place { function, instruction: placed.position }
       left[explained] = decision(chosen.plan, site, place, reason, growth, chosen.bytes_left)
       explained += 1
@@ -178,8 +204,9 @@ fn write_stretch(
   (batch, copies)
 }
 
-fn reason_to_leave(chosen: Choices, site: Site, growth: Int) -> Reason? {
-  if chosen.plan.shapes[site.shape].is_recursive { return :recursive }
+fn reason_to_leave(surveyed: Survey, chosen: Choices, site: Site) -> Reason? {
+  Shape { callee, growth, .. } = chosen.plan.shapes[site.shape]
+  if surveyed.is_recursive[callee] { return :recursive }
   if not schedule.is_worthwhile(site.count, growth) { return :never_runs }
   if not chosen.plan.has_registers_for(site) { return :too_many_registers }
   if growth > chosen.bytes_left { :over_budget } else { none }

@@ -12,8 +12,8 @@ import ./survey { Survey }
 pub data Shape {
   callee: u32,
   shared_count: u16,  // How many of their arguments need no move.
-  is_recursive: Bool,
-  growth: Int,  // The bytes that inlining one would add now.
+  registers: u16,     // How many the callee has now.
+  growth: Int,        // The bytes that inlining one would add now.
 }
 
 // A call that's in the input, or a copy of one.
@@ -159,7 +159,7 @@ fn Plan.find_shapes(edit self, module: Module, surveyed: Survey) -> List<u32> {
       @shapes.push(Shape {
         callee: u32(callee),
         shared_count,
-        is_recursive: surveyed.is_recursive[callee],
+        registers: outline.registers,
         growth: surveyed.template(u32(callee)).growth(shared_count),
       })
     }
@@ -185,7 +185,7 @@ pub inline fn Plan.each_block(self, function: u32, visit: fn(Block, u32)) {
 
 // How many registers the caller needs for a copy at this site.
 fn Plan.registers_for(self, site: Site) -> Int {
-  Int(site.base) + Int(@outlines[@shapes[site.shape].callee].registers)
+  Int(site.base) + Int(@shapes[site.shape].registers)
 }
 
 pub fn Plan.has_registers_for(self, site: Site) -> Bool {
@@ -212,6 +212,7 @@ pub fn Plan.inline_call(edit self, id: SiteId) {
   caller.inlined_count += 1 + callee.inlined_count
   for edit affected in @shapes[caller.first_shape..caller.shapes_end] {
     affected.growth += shape.growth
+    affected.registers = caller.registers
   }
 
   if callee.site_count == 0 { return }

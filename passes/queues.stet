@@ -16,12 +16,13 @@ fn goes_first(a: Waiting, b: Waiting) -> Bool {
 }
 
 // The calls behind `first` are those from `next` up to `end` in the sorted list, and the late ones.
+// `end` is 0 only for a recursive shape, whose queue takes no calls.
 type Queue { first: Waiting?, next: u32, end: u32, late: Heap<Waiting> = Heap() }
 
 pub type Queues { queues: List<Queue>, sorted: List<Waiting> }
 
 // Nothing has been inlined in the plan yet. The queues of recursive shapes are left empty.
-pub fn Queues.new(initial: Plan) -> Queues {
+pub fn Queues.new(initial: Plan, is_recursive: [Bool]) -> Queues {
   var ends = List.filled(initial.shapes.size, u32(0)), total: u32 = 0
   for site in initial.sites { ends[site.shape] += 1 }
   for edit end in ends { total += replace(edit end, total) }
@@ -48,8 +49,8 @@ pub fn Queues.new(initial: Plan) -> Queues {
 
   queues = List.filled_by(ends.size, shape => {
     start = start_of(ends, shape)
-    if initial.shapes[shape].is_recursive {
-      Queue { first: none, next: start, end: start }
+    if is_recursive[initial.shapes[shape].callee] {
+      Queue { first: none, next: 0, end: 0 }
     } else {
       Queue { first: sorted[start], next: start + 1, end: ends[shape] }
     }
@@ -71,6 +72,7 @@ pub fn Queues.prefetch_second(self, shape: u32) { @sorted.prefetch(@queues[shape
 // Returns whether the call is now the first in its queue.
 pub fn Queues.push(edit self, shape: u32, call: Waiting) -> Bool {
   edit queue = @queues[shape]
+  if queue.end == 0 { return false }
   first = queue.first else {
     queue.first = call
     return true

@@ -1,27 +1,28 @@
 // Writes out the code that a plan describes. Each instruction goes straight from the input to its
 // final place and registers, however deeply its copy is nested.
 
-import ../bytecode { Batch, Draft, Instruction, Module, Operand, Register }
+import ../bytecode { Draft, Instruction, Module, Operand, Register }
 import ./plan { Plan, Site }
 import ./survey { Survey }
-import ./template { Template }
 
-// A body that's being written: the function's own, or a copy of another.
+// A copy that's being written.
 type Body {
   source: u32,        // The function in the input that it comes from.
   position: Int = 0,  // The next of the source's instructions.
   next_site: Int,
-  result: Register?,  // Where a copy's `ret` puts its value. It's none for the function's own body.
+  result: Register,  // Where a `ret` puts its value.
+  registers: Renaming,
 
-  // The first `parameters` registers are looked up in `renames`, and the rest are offset by `base`.
-  parameters: u16,
-  base: u16,
-
-  // Where this body's part of each of the Renderer's stacks begins.
-  first_rename: Int,
+  // Where this copy's part of each of the Renderer's stacks begins.
   first_start: Int,
   first_jump: Int,
 }
+
+// The first `parameters` registers are looked up in `renames`, from `first`, and the rest are
+// offset by `base`.
+type Renaming { first: Size, parameters: u16, base: u16 }
+
+const unchanged = Renaming { first: 0, parameters: 0, base: 0 }
 
 // A jump in the output, and the position in its source that it has to reach.
 type Jump { at: Int, target: Int }
@@ -29,11 +30,12 @@ type Jump { at: Int, target: Int }
 // Its stacks are empty between functions, and are kept only for their memory.
 pub type Renderer {
   pub readonly placed: List<Placed> = [],  // The last function's sites, from the oldest.
-  draft: Draft = Draft.new(),
   suspended: List<Body> = [],
-  renames: List<Register> = [],
-  starts: List<u32> = [],  // Where each source instruction begins in the output.
+  renames: List<Register> = [0],  // Each body's part ends with a spare entry.
+  starts: List<u32> = [],         // Where each source instruction begins in the output.
   jumps: List<Jump> = [],
+  copied: List<u32> = [],      // The shapes of the calls that `prefetch` found to be inlined.
+  own_starts: List<u32> = [],  // The same as `starts`, for the function's own code.
 }
 
 // A site, and where it is in the code: its call, or the start of the copy that replaced it.
@@ -41,38 +43,82 @@ pub data Placed { site: u32, position: u32 = 0 }
 
 pub fn Renderer.new() -> Renderer { Renderer {} }
 
-// Adds the function at `index` to the batch.
+// Starts to fetch what it takes to write the functions from `first` up to `end`. Each loop reads
+// what the last one asked for, so the waits for memory overlap.
+pub fn Renderer.prefetch(
+  edit self,
+  module: Module,
+  surveyed: Survey,
+  plan: Plan,
+  first: u32,
+  end: u32,
+) {
+  var count = 0
+  for function in first..end {
+    @copied.grow_to(count + plan.outlines[function].site_count, 0)
+    plan.each_block(function, (block, _) => {
+      for site in plan.sites[block.first..block.first + block.size] {
+        plan.shapes.prefetch(site.shape)
+        @copied[count] = site.shape
+        count += Int(site.inner is not none)
+      }
+    })
+  }
+
+  for shape in @copied[..count] {
+    module.functions.prefetch(plan.shapes[shape].callee)
+    surveyed.templates.prefetch(plan.shapes[shape].callee)
+  }
+
+  for shape in @copied[..count] {
+    module.prefetch_code(plan.shapes[shape].callee)
+    surveyed.template(plan.shapes[shape].callee).cleared.prefetch(0)
+  }
+}
+
+// Writes the function at `index` to a draft that's revising it.
 pub fn Renderer.render(
   edit self,
   module: Module,
   surveyed: Survey,
   plan: Plan,
   index: u32,
-  edit batch: Batch,
+  edit draft: Draft,
 ) {
-  original = module.functions[index]
-  added = @gather(module, surveyed, plan, index)
-  @draft.reserve(original.code.size + added)
-  var body = @open(index, next_site: 0, result: none, base: 0)
-  loop {
-    source = module.functions[body.source].code
-    if @write_until_copy(edit body, plan, source) is some(site) {
-      :call(to, callee, arguments) = source[body.position - 1] else panic("a site is a call")
-      inner = site.inner else panic("it's been inlined")
-      var copied = @open(callee, inner, @rename(body, to), site.base)
-      @set_up(edit copied, surveyed.template(callee), body, arguments)
-      @suspended.push(replace(edit body, copied))
-    } else {
-      @close(body)
-      body = @suspended.pop() else break
-    }
+  code = module.functions[index].code
+  added = @gather(surveyed, plan, index)
+  draft.reserve(code.size + added)
+  @own_starts.clear()
+
+  // The function's own calls are its first sites. Each copy moves what follows it down.
+  var shift = 0
+  for nth, site in plan.sites[module.first_calls[index]..module.first_calls[index + 1]] {
+    position = site.origin.instruction
+    @placed[nth].position = u32(position + shift)
+    if site.inner is none { continue }
+    draft.keep(position - @own_starts.size)
+    draft.skip()
+    @note_own_starts(position + 1, shift)
+    @write_copy(module, surveyed, plan, site, code[position], edit draft)
+    shift = draft.code.size - @own_starts.size
   }
 
-  batch.add(original.name, original.parameters, plan.outlines[index].registers, edit @draft)
+  draft.keep(draft.pending.size)
+  if @own_starts.is_empty() { return }
+  @note_own_starts(code.size, shift)
+  for position, instruction in code {
+    if instruction.jump_target() is some(target) {
+      draft.retarget(@own_starts[position], @own_starts[target])
+    }
+  }
+}
+
+fn Renderer.note_own_starts(edit self, end: Size, shift: Int) {
+  for position in @own_starts.size..end { @own_starts.push(u32(position + shift)) }
 }
 
 // Lists a function's sites, and returns how many instructions its copies add.
-fn Renderer.gather(edit self, module: Module, surveyed: Survey, plan: Plan, index: u32) -> Int {
+fn Renderer.gather(edit self, surveyed: Survey, plan: Plan, index: u32) -> Int {
   @placed.clear()
   @placed.grow_to(plan.outlines[index].site_count, Placed { site: 0 })
   var added = 0
@@ -82,7 +128,6 @@ fn Renderer.gather(edit self, module: Module, surveyed: Survey, plan: Plan, inde
       site = plan.sites[block.first + nth]
       if site.inner is none { continue }
       shape = plan.shapes[site.shape]
-      module.functions[shape.callee].code.prefetch(0)
       added += surveyed.template(shape.callee).added_length(shape.shared_count)
     }
   })
@@ -90,119 +135,134 @@ fn Renderer.gather(edit self, module: Module, surveyed: Survey, plan: Plan, inde
   added
 }
 
-// Writes a body up to its end, or passes its next call that's inlined and returns that one's site.
-inline fn Renderer.write_until_copy(
+// Writes the copy that replaces one of a function's own calls, with all the copies inside it.
+fn Renderer.write_copy(
   edit self,
-  edit body: Body,
+  module: Module,
+  surveyed: Survey,
   plan: Plan,
-  source: [Instruction],
-) -> Site? {
-  while body.position < source.size {
-    @starts.push(u32(@draft.code.size))
-    instruction = source[body.position]
-    body.position += 1
-    if instruction is :compute(operator, to, left, right) {
-      @draft.push(
-        :compute(operator, @rename(body, to), @operand(body, left), @operand(body, right))
-      )
-    } else if instruction is :call(to, callee, arguments) {
-      edit placed = @placed[body.next_site]
-      placed.position = u32(@draft.code.size)
-      body.next_site += 1
-      site = plan.sites[placed.site]
-      if site.inner is not none { return site }
-      var renamed = List<Operand>()
-      renamed.reserve_exact(arguments.size)
-      for argument in arguments { renamed.push(@operand(body, argument)) }
-      @draft.push(:call(@rename(body, to), callee, renamed))
+  site: Site,
+  call: Instruction,
+  edit draft: Draft,
+) {
+  var body = @open(surveyed, site, call, unchanged, edit draft)
+  loop {
+    source = module.functions[body.source].code
+    if @write_until_copy(edit body, plan, source, edit draft) is some(nested) {
+      copied = @open(surveyed, nested, source[body.position - 1], body.registers, edit draft)
+      @suspended.push(replace(edit body, copied))
     } else {
-      @write(body, instruction, source.size)
+      @close(body, edit draft)
+      body = @suspended.pop() else return
     }
-  }
-
-  @starts.push(u32(@draft.code.size))
-  none
-}
-
-fn Renderer.open(self, source: u32, next_site: Int, result: Register?, base: u16) -> Body {
-  Body {
-    source,
-    next_site,
-    result,
-    parameters: 0,
-    base,
-    first_rename: @renames.size,
-    first_start: @starts.size,
-    first_jump: @jumps.size,
   }
 }
 
 // Binds a copy's parameters and clears its locals. This is the only place where an inlined call's
 // arguments are written, and each is written at most once, in order. The moves only write registers
 // above the caller's, so they can't change a later argument.
-fn Renderer.set_up(
+inline fn Renderer.open(
   edit self,
-  edit copied: Body,
-  template: Template,
-  caller: Body,
-  arguments: [Operand],
-) {
+  surveyed: Survey,
+  site: Site,
+  call: Instruction,
+  caller: Renaming,
+  edit draft: Draft,
+) -> Body {
+  :call(to, callee, arguments) = call else panic("a site is a call")
+  template = surveyed.template(callee)
+  registers = Renaming { first: @renames.size, parameters: u16(arguments.size), base: site.base }
   for parameter, written in arguments {
     argument = @operand(caller, written)
     if template.shared_register(parameter, argument) is some(shared) {
       @renames.push(shared)
     } else {
-      own = copied.base + u16(parameter)
+      own = site.base + u16(parameter)
       @renames.push(own)
-      @draft.push(:move(own, argument))
+      draft.push(:move(own, argument))
     }
   }
 
-  copied.parameters = u16(arguments.size)
-  for local in template.cleared { @draft.push(:move(copied.base + local, :constant(0))) }
-}
-
-// `end` is the length of the body's source.
-inline fn Renderer.write(edit self, body: Body, instruction: Instruction, end: Int) {
-  match instruction {
-    :move(to, value) => @draft.push(:move(@rename(body, to), @operand(body, value)))
-    :output(value) => @draft.push(:output(@operand(body, value)))
-    :jump(target) => @write_jump(:jump(0), target)
-    :jump_if(condition, target) => @write_jump(:jump_if(@operand(body, condition), 0), target)
-    :compute(_, _, _, _) | :call(_, _, _) => panic("these are written in the loop")
-    :ret(value) => if body.result is some(result) {
-      @draft.push(:move(result, @operand(body, value)))
-      if body.position < end { @write_jump(:jump(0), end) }
-    } else {
-      @draft.push(:ret(value))
-    }
+  @renames.push(0)
+  for local in template.cleared { draft.push(:move(site.base + local, :constant(0))) }
+  Body {
+    source: callee,
+    next_site: site.inner else panic("it's been inlined"),
+    result: @rename(caller, to),
+    registers,
+    first_start: @starts.size,
+    first_jump: @jumps.size,
   }
 }
 
-inline fn Renderer.write_jump(edit self, take jump: Instruction, target: Int) {
-  @jumps.push(Jump { at: @draft.code.size, target })
-  @draft.push(jump)
+// Writes a copy up to its end, or passes its next call that's inlined and returns that one's site.
+inline fn Renderer.write_until_copy(
+  edit self,
+  edit body: Body,
+  plan: Plan,
+  source: [Instruction],
+  edit draft: Draft,
+) -> Site? {
+  names = body.registers
+  while body.position < source.size {
+    @starts.push(u32(draft.code.size))
+    instruction = source[body.position]
+    body.position += 1
+    match instruction {
+      :compute(operator, to, left, right) => draft.push(
+        :compute(operator, @rename(names, to), @operand(names, left), @operand(names, right))
+      )
+      :move(to, value) => draft.push(:move(@rename(names, to), @operand(names, value)))
+      :output(value) => draft.push(:output(@operand(names, value)))
+      :jump(target) => @write_jump(:jump(0), target, edit draft)
+      :jump_if(condition, target) =>
+        @write_jump(:jump_if(@operand(names, condition), 0), target, edit draft)
+      :call(to, callee, arguments) => {
+        edit placed = @placed[body.next_site]
+        placed.position = u32(draft.code.size)
+        body.next_site += 1
+        site = plan.sites[placed.site]
+        if site.inner is not none { return site }
+        var renamed = List<Operand>()
+        renamed.reserve_exact(arguments.size)
+        for argument in arguments { renamed.push(@operand(names, argument)) }
+        draft.push(:call(@rename(names, to), callee, renamed))
+      }
+      :ret(value) => {
+        draft.push(:move(body.result, @operand(names, value)))
+        if body.position == source.size { break }
+        @write_jump(:jump(0), source.size, edit draft)
+      }
+    }
+  }
+
+  @starts.push(u32(draft.code.size))
+  none
 }
 
-// Points a finished body's jumps at their targets, which all have places by now.
-fn Renderer.close(edit self, body: Body) {
+inline fn Renderer.write_jump(edit self, take jump: Instruction, target: Int, edit draft: Draft) {
+  @jumps.push(Jump { at: draft.code.size, target })
+  draft.push(jump)
+}
+
+// Points a finished copy's jumps at their targets, which all have places by now.
+fn Renderer.close(edit self, body: Body, edit draft: Draft) {
   for jump in @jumps[body.first_jump..] {
-    @draft.retarget(jump.at, @starts[body.first_start + jump.target])
+    draft.retarget(jump.at, @starts[body.first_start + jump.target])
   }
 
-  @renames.truncate(body.first_rename)
+  @renames.truncate(body.registers.first)
   @starts.truncate(body.first_start)
   @jumps.truncate(body.first_jump)
 }
 
-inline fn Renderer.rename(self, body: Body, register: Register) -> Register {
-  if register < body.parameters {
-    @renames[body.first_rename + register]
-  } else {
-    body.base + register
-  }
+// It works out both answers, since a branch would often go the wrong way.
+inline fn Renderer.rename(self, names: Renaming, register: Register) -> Register {
+  bound = @renames[names.first + min(register, names.parameters)]
+  local = names.base + register
+  if register < names.parameters { bound } else { local }
 }
 
-inline fn Renderer.operand(self, body: Body, operand: Operand) -> Operand {
-  if operand is :register(from) { :register(@rename(body, from)) } else { operand }
+inline fn Renderer.operand(self, names: Renaming, operand: Operand) -> Operand {
+  if operand is :register(from) { :register(@rename(names, from)) } else { operand }
 }

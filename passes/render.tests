@@ -18,10 +18,15 @@ fn rendered(source: Str, sites: [(u32, u32)]) -> Rendered {
   surveyed = Survey.new(module)
   var planned = Plan.new(module, surveyed, profile), renderer = Renderer.new()
   for (caller, index) in sites { planned.inline_call(SiteId { caller, index }) }
-  var batch = Batch.new()
-  renderer.render(module, surveyed, planned, 0, edit batch)
+  var draft = Draft.new()
+  draft.revise(module, 0)
+  renderer.render(module, surveyed, planned, 0, edit draft)
   result = Rendered {
-    function: batch.functions[0],
+    function: Function {
+      ..module.functions[0],
+      registers: planned.outlines[0].registers,
+      code: draft.code,
+    },
     positions: renderer.placed.map(each => each.position),
   }
 

@@ -30,8 +30,8 @@ type Schedule {
 }
 
 // Inlines calls until none that's worth taking fits.
-pub fn run(take initial: Plan, allowance: u32) -> Choices {
-  queues = Queues.new(initial)
+pub fn run(take initial: Plan, is_recursive: [Bool], allowance: u32) -> Choices {
+  queues = Queues.new(initial, is_recursive)
   shape_count = initial.shapes.size
   var schedule = Schedule {
     plan: initial,
@@ -124,7 +124,7 @@ fn Schedule.take_step(edit self, score: Score) {
 // it's now the first there.
 fn Schedule.enqueue(edit self, id: SiteId) -> Bool {
   site = @plan.sites[id.index]
-  if site.inner is not none or @plan.shapes[site.shape].is_recursive { return false }
+  if site.inner is not none { return false }
   @queues.push(site.shape, Waiting { count: site.count, site: id })
 }
 

@@ -82,6 +82,7 @@ fn read_code(
     var sweeper = Sweeper.new(), finder = CallFinder {}, templates = List<Template?>()
     templates.reserve_exact(firsts[number + 1] - firsts[number])
     for index in firsts[number]..firsts[number + 1] {
+      module.prefetch_code(index + 2)
       function = module.functions[index]
       first = Int(module.first_calls[index]) - bounds[number]
       finder.find(function.code, edit part[first..first + module.callees_of(index).size])
