@@ -183,6 +183,13 @@ pub inline fn Plan.each_block(self, function: u32, visit: fn(Block, u32)) {
   }
 }
 
+// Starts to fetch the first sites that a copy of this function would read.
+pub fn Plan.prefetch_sites(self, function: u32) {
+  newest = @outlines[function].newest
+  for nth in 0..6 by 2 { @sites.prefetch(newest.first + min(nth, newest.size)) }
+  @older_blocks.prefetch(newest.earlier else 0)
+}
+
 // How many registers the caller needs for a copy at this site.
 fn Plan.registers_for(self, site: Site) -> Int {
   Int(site.base) + Int(@shapes[site.shape].registers)

@@ -67,7 +67,15 @@ pub fn Queues.first(self, shape: u32) -> Waiting? { @queues[shape].first }
 
 pub fn Queues.prefetch(self, shape: u32) { @queues.prefetch(shape) }
 
-pub fn Queues.prefetch_second(self, shape: u32) { @sorted.prefetch(@queues[shape].next) }
+pub fn Queues.prefetch_second(self, shape: u32) {
+  @sorted.prefetch(@queues[shape].next)
+  @queues[shape].late.unordered().prefetch(0)
+}
+
+// A guess at the call that's this far behind the second in a queue.
+pub fn Queues.ahead(self, shape: u32, distance: Size) -> read Waiting? {
+  @sorted[..@queues[shape].end].get(@queues[shape].next + distance)
+}
 
 // Returns whether the call is now the first in its queue.
 pub fn Queues.push(edit self, shape: u32, call: Waiting) -> Bool {

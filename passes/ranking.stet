@@ -55,92 +55,92 @@ pub data Entry { slot: u32, score: Score }
 
 fn goes_first(a: Entry, b: Entry) -> Bool { a.score.beats(b.score) }
 
-// `bucket` is the closed bucket that the slot was last put in.
-type Slot { score: Score? = none, bucket: u32? = none }
-
-// Holds at most one score in each of a fixed number of slots. When a slot's score changes, its old
-// entry stays where it is, and is passed over when it comes up.
+// Ranks a fixed number of slots, each of which has at most one score. Its user keeps the scores,
+// and calls `note` with each new one. An old entry stays where it is, and is passed over if it
+// comes up.
 pub type Ranking {
-  slots: List<Slot>,
   precision: Precision,
   closed: List<List<u32>>,  // The slots in each bucket that hasn't come up. The best is last.
+  bucket_of: List<u16>,     // The closed bucket that each slot was last put in, or `no_bucket`.
 
-  // What was in the buckets that came up last, from the best. Those before `next` are gone, and
-  // those before `announced` have been shown by `look_ahead`.
+  // What was in the buckets that have come up, from the best. Those before `next` are gone.
   opened: List<Entry> = [],
   next: Size = 0,
-  announced: Size = 0,
 
-  // The scores that were set after their bucket had come up.
+  // The scores that were noted after their bucket had come up.
   late: Heap<Entry> = Heap(),
+  purge_at: Int,  // The size at which the old ones are cleared out of it.
 }
+
+const no_bucket = 0xffff
+
+// How many entries it tries to have ready for `ahead`.
+pub const horizon = 24
 
 // A small ranking gets few buckets, since each takes time even if it's empty.
 pub fn Ranking.new(size: Size) -> Ranking {
   precision = (u64(size).bit_width() - 9).clamp(0, 8)
   Ranking {
-    slots: List.filled(size, Slot {}),
     precision,
-    closed: List.filled(if size <= few { 0 } else { octave_count << precision }, []),
+    closed: List.filled(if size <= 2 * horizon { 0 } else { octave_count << precision }, []),
+    bucket_of: List.filled(size, no_bucket),
+    purge_at: 2 * size,
   }
 }
 
-// How many entries are worth sorting, or fetching, together.
-const few = 24
-
-pub fn Ranking.set(edit self, slot: u32, score: Score?) {
-  edit held = @slots[slot]
-  held.score = score
-  new = score else return
-  bucket = u32(new.bucket(@precision))
+pub fn Ranking.note(edit self, slot: u32, score: Score) {
+  bucket = u16(score.bucket(@precision))
   if bucket >= @closed.size {
-    @late.push(Entry { slot, score: new }, goes_first)
-  } else if held.bucket != bucket {
-    held.bucket = bucket
+    @bucket_of[slot] = no_bucket
+    @late.push(Entry { slot, score }, goes_first)
+  } else if replace(edit @bucket_of[slot], bucket) != bucket {
     @closed[bucket].push(slot)
   }
 }
 
-pub fn Ranking.prefetch(self, slot: u32) { @slots.prefetch(slot) }
+// Returns the best score, and doesn't return it again unless it's been noted twice. `score_of`
+// gives a slot's score, and `prefetch` is told of a slot shortly before that's asked for.
+pub inline fn Ranking.take_best(
+  edit self,
+  score_of: fn(u32) -> Score?,
+  prefetch: fn(u32),
+) -> Entry? {
+  if @late.size > @purge_at {
+    @late.retain(entry => score_of(entry.slot) == entry.score, goes_first)
+    @purge_at = 2 * (@late.size + @bucket_of.size)
+  }
 
-// Removes the best score, and leaves its slot empty.
-pub fn Ranking.take_best(edit self) -> Entry? {
   loop {
-    if @next == @opened.size { @open_buckets() }
+    if @opened.size - @next < horizon and not @closed.is_empty() {
+      @open_buckets(score_of, prefetch)
+    }
+
     is_late =
       @next == @opened.size or (@late.peek() is some(late) and goes_first(late, @opened[@next]))
     entry = if is_late { try @late.pop(goes_first) } else { @opened[@next] }
     @next += Int(not is_late)
-    edit held = @slots[entry.slot]
-    if held.score == entry.score {
-      held.score = none
-      return entry
-    }
+    if score_of(entry.slot) == entry.score { return entry }
   }
 }
 
-// Now and then, it shows `visit` some entries that are likely to be the best soon.
-pub inline fn Ranking.look_ahead(edit self, visit: fn([Entry])) {
-  if @next < @announced or @announced == @opened.size { return }
-  end = min(@next + few, @opened.size)
-  visit(@opened[@next..end])
-  @announced = end
-}
+// A guess at the entry that will be the best after this many others.
+pub fn Ranking.ahead(self, distance: Size) -> read Entry? { @opened.get(@next + distance) }
 
-fn Ranking.open_buckets(edit self) {
-  @opened.clear()
-  (@next, @announced) = (0, 0)
-  while @opened.size < few and @closed.pop() is some(members) {
-    for slot in members { @slots.prefetch(slot) }
+fn Ranking.open_buckets(edit self, score_of: fn(u32) -> Score?, prefetch: fn(u32)) {
+  @opened.remove_range(0, @next)
+  @next = 0
+  while @opened.size < 2 * horizon and @closed.pop() is some(members) {
+    if members.is_empty() { continue }
+    first = @opened.size
+    for slot in members { prefetch(slot) }
     for slot in members {
-      edit held = @slots[slot]
-      if held.bucket != u32(@closed.size) { continue }
-      held.bucket = none
-      if held.score is some(score) { @opened.push(Entry { slot, score }) }
+      if @bucket_of[slot] != @closed.size { continue }
+      @bucket_of[slot] = no_bucket
+      if score_of(slot) is some(score) { @opened.push(Entry { slot, score }) }
     }
-  }
 
-  @opened.sort_with(goes_first)
+    @opened[first..].sort_with(goes_first)
+  }
 }
 
 // The order is strict and total, so there's always exactly one best call.

@@ -37,28 +37,32 @@ test "the best is the one that beats all the others" (
 ) {
   var scores = List.filled_by(initial.size, slot => score_in(slot, initial[slot]))
   var ranking = Ranking.new(scores.size)
-  for slot, each in scores { ranking.set(u32(slot), each) }
+  for slot, each in scores { ranking.note_any(slot, each) }
   expect_best(edit ranking, scores)
   if scores.is_empty() { return }
 
   for change in changes {
     slot = Int(change.slot) % scores.size
     scores[slot] = score_in(slot, change.numbers)
-    ranking.set(u32(slot), scores[slot])
+    ranking.note_any(slot, scores[slot])
     expect_best(edit ranking, scores)
   }
+}
+
+fn Ranking.note_any(edit self, slot: Int, new: Score?) {
+  if new is some(given) { @note(u32(slot), given) }
 }
 
 // It puts the best back afterward.
 fn expect_best(edit ranking: Ranking, scores: [Score?]) {
   present = scores.filter_map(each => each)
-  Entry { slot, score: best } = ranking.take_best() else {
+  Entry { slot, score: best } = ranking.take_best(at => scores[at], _ => {}) else {
     expect present.is_empty()
     return
   }
 
   expect scores[slot] == best and present.all(other => other == best or best.beats(other))
-  ranking.set(slot, best)
+  ranking.note(slot, best)
 }
 
 // Small numbers make ties, and those just below a power of two are at the edge of a bucket.
@@ -79,16 +83,26 @@ test "a score's bucket is never below that of one that it beats" (seed: u32) {
 
 test "a large ranking gives up its scores in order while others change" (seed: u32) {
   var rng = random.new(seed)
-  size = rng.between(few, if rng.chance(0.1) { 1100 } else { 100 })
+  size = rng.between(horizon, if rng.chance(0.1) { 1100 } else { 100 })
   var scores = List<Score?>.filled_by(size, slot => any_score(edit rng, slot))
   var ranking = Ranking.new(size)
-  for slot, each in scores { ranking.set(u32(slot), each) }
+  for slot, each in scores { ranking.note_any(slot, each) }
   for _ in 0..150 {
     expect_best(edit ranking, scores)
-    if ranking.take_best() is some(best) { scores[best.slot] = none }
-    ranking.look_ahead(_ => {})
+    if ranking.take_best(at => scores[at], _ => {}) is some(best) { scores[best.slot] = none }
     slot = rng.below(size)
     scores[slot] = if rng.chance(0.2) { none } else { any_score(edit rng, slot) }
-    ranking.set(u32(slot), scores[slot])
+    ranking.note_any(slot, scores[slot])
+  }
+}
+
+test "old entries don't pile up behind a better score" {
+  var scores: List<Score?> = [score(1000, 1), none], ranking = Ranking.new(2)
+  ranking.note_any(0, scores[0])
+  for growth in 1..100 {
+    scores[1] = score(1, growth, 1)
+    ranking.note_any(1, scores[1])
+    expect_best(edit ranking, scores)
+    expect ranking.late.size < 10
   }
 }

@@ -26,6 +26,11 @@ type Schedule {
   steps: List<Step> = [],
   scores_computed: Int = 0,
   queues: Queues,
+
+  // Once a call that adds bytes has come up, a call that doesn't fit never will. Only a call that
+  // adds none can shrink a function or give bytes back, and those have all been dealt with by then.
+  max_growth: Int = Int.max_value(),
+
   ranking: Ranking,  // It has a slot for each shape.
 }
 
@@ -41,48 +46,57 @@ pub fn run(take initial: Plan, is_recursive: [Bool], allowance: u32) -> Choices 
   }
 
   for shape in 0..u32(shape_count) { schedule.rescore(shape) }
-  while schedule.ranking.take_best() is some(Entry { slot, score }) {
-    schedule.ranking.look_ahead(
-      upcoming => prefetch(upcoming, schedule.plan, schedule.queues, schedule.bytes_left)
-    )
+  while schedule.take_best() is some(Entry { slot, score }) {
+    schedule.prefetch(slot)
     schedule.consider(slot, score)
+    if score.growth > 0 { schedule.max_growth = schedule.bytes_left }
   }
 
   Schedule { plan, steps, bytes_left, scores_computed, .. } = take schedule
   Choices { plan, steps, bytes_left, scores_computed }
 }
 
-// Starts to fetch what the next calls will need. Each loop reads what the last one asked for, so
-// the waits for memory overlap.
-fn prefetch(upcoming: [Entry], planned: Plan, waiting: Queues, bytes_left: u32) {
-  outlines = planned.outlines
-  for entry in upcoming {
-    if entry.score.growth > bytes_left { continue }
-    planned.sites.prefetch(entry.score.site.index)
-    planned.shapes.prefetch(entry.slot)
-    outlines.prefetch(entry.score.site.caller)
-    waiting.prefetch(entry.slot)
+inline fn Schedule.take_best(edit self) -> Entry? {
+  @ranking.take_best(
+    shape => score_of(@plan.shapes[shape], @queues.first(shape), @max_growth),
+    shape => prefetch_shape(@plan, @queues, shape),
+  )
+}
+
+// Most of the time would otherwise go on waiting for memory. The calls that are likely to come soon
+// are the ranking's next few, and those next in this shape's queue.
+inline fn Schedule.prefetch(self, shape: u32) {
+  if @ranking.ahead(16) is some(far) {
+    @prefetch_site(far.score.site)
+    @plan.outlines.prefetch(@plan.shapes[far.slot].callee)
+    @queues.prefetch_second(far.slot)
   }
 
-  for entry in upcoming {
-    if entry.score.growth > bytes_left { continue }
-    outlines.prefetch(planned.shapes[entry.slot].callee)
-    waiting.prefetch_second(entry.slot)
-    shape = outlines[entry.score.site.caller].first_shape
-    planned.shapes.prefetch(shape)
-    waiting.prefetch(shape)
+  if @ranking.ahead(8) is some(near) {
+    @prefetch_caller(near.score.site)
+    @plan.prefetch_sites(@plan.shapes[near.slot].callee)
   }
 
-  for entry in upcoming {
-    if entry.score.growth > bytes_left { continue }
-    planned.sites.prefetch(outlines[planned.shapes[entry.slot].callee].newest.first)
-  }
+  if @queues.ahead(shape, 5) is some(far) { @prefetch_site(far.site) }
+  if @queues.ahead(shape, 2) is some(near) { @prefetch_caller(near.site) }
+}
+
+inline fn Schedule.prefetch_site(self, id: SiteId) {
+  @plan.sites.prefetch(id.index)
+  @plan.outlines.prefetch(id.caller)
+}
+
+inline fn Schedule.prefetch_caller(self, id: SiteId) {
+  prefetch_shape(@plan, @queues, @plan.outlines[id.caller].first_shape)
+}
+
+inline fn prefetch_shape(planned: Plan, waiting: Queues, shape: u32) {
+  planned.shapes.prefetch(shape)
+  waiting.prefetch(shape)
 }
 
 // Deals with the call that has the best score, which is the first in its shape's queue.
 fn Schedule.consider(edit self, shape: u32, score: Score) {
-  // It won't fit later either. Only a call that adds no bytes can shrink a function or give bytes
-  // back, and those have all been dealt with, or this one wouldn't be the best.
   if score.growth > @bytes_left { return }
 
   site = @plan.sites[score.site.index]
@@ -107,6 +121,8 @@ fn Schedule.take_step(edit self, score: Score) {
   first_copied = @plan.sites.size
   @plan.inline_call(score.site)
 
+  for site in @plan.sites[first_copied..] { prefetch_shape(@plan, @queues, site.shape) }
+
   // The scores that can change are those of the copied calls, and of calls to the caller.
   for index in first_copied..@plan.sites.size {
     id = SiteId { caller, index: u32(index) }
@@ -128,16 +144,19 @@ fn Schedule.enqueue(edit self, id: SiteId) -> Bool {
   @queues.push(site.shape, Waiting { count: site.count, site: id })
 }
 
-fn Schedule.rescore(edit self, shape: u32) { @ranking.set(shape, @score_first(shape)) }
+fn Schedule.rescore(edit self, shape: u32) {
+  first = @queues.first(shape)
+  @scores_computed += Int(first is not none)
+  if score_of(@plan.shapes[shape], first, @max_growth) is some(score) {
+    @ranking.note(shape, score)
+  }
+}
 
-// Scores the first call in a shape's queue, if there's one that's worth taking.
-fn Schedule.score_first(edit self, id: u32) -> Score? {
-  first = try @queues.first(id)
-  @scores_computed += 1
-  shape = @plan.shapes[id]
-  growth = shape.growth
-  if not is_worthwhile(first.count, growth) { return none }
-  Score { savings: savings(shape, first.count), growth, site: first.site }
+// Scores the first call in a shape's queue, if there's one that's worth taking and might fit.
+inline fn score_of(shape: Shape, first: Waiting?, max_growth: Int) -> Score? {
+  call = try first
+  if shape.growth > max_growth or not is_worthwhile(call.count, shape.growth) { return none }
+  Score { savings: savings(shape, call.count), growth: shape.growth, site: call.site }
 }
 
 // The instructions that inlining a call is likely to save.
