@@ -60,25 +60,35 @@ pub fn guess(module: Module) -> Profile {
 // What `guess` works out for each function, from which its calls' counts follow.
 internal type Guesses { runs: List<Guess>, is_root: List<Bool> }
 
+internal fn Guesses.empty() -> Guesses { Guesses { runs: [], is_root: [] } }
+
 internal fn Guesses.new(module: Module, surveyed: Survey) -> Guesses {
   components = surveyed.components
-  var arrivals = List<Guess>.filled(components.count, 0)
   var guesses = Guesses {
     runs: List.filled(module.functions.size, 0),
     is_root: List.filled(module.functions.size, false),
   }
 
-  // Callers come before their targets in this order.
+  // Callers come before their targets in this order, and each function's arrivals are complete by
+  // the time that it comes up.
+  var arrivals = List<Guess>.filled(module.functions.size, 0), unvisited = components.order.size
   for component in reverse 0..components.count {
     members = components.members(component)
-    is_root = arrivals[component] == 0
-    runs = in_loops(max(arrivals[component], 1), u8(surveyed.is_recursive[members[0]]))
+    unvisited -= members.size
+    if components.order.get(unvisited - 8) is some(ahead) {
+      module.callees.prefetch(module.first_calls[ahead])
+      surveyed.calls.prefetch(module.first_calls[ahead])
+    }
+
+    var arrived: Guess = 0
+    for member in members { arrived = min(arrived + arrivals[member], max_guess) }
+    runs = in_loops(max(arrived, 1), u8(surveyed.is_recursive[members[0]]))
     for member in members {
       guesses.runs[member] = runs
-      guesses.is_root[member] = is_root
+      guesses.is_root[member] = arrived == 0
       for call in module.first_calls[member]..module.first_calls[member + 1] {
-        edit arrived = arrivals[components.labels[module.callees[call]]]
-        arrived = min(arrived + in_loops(runs, surveyed.calls[call].loop_depth), max_guess)
+        edit total = arrivals[module.callees[call]]
+        total = min(total + in_loops(runs, surveyed.calls[call].loop_depth), max_guess)
       }
     }
   }

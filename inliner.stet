@@ -5,9 +5,10 @@ pub module
 import parallel
 import ./bytecode { Batch, Draft, Module, Place }
 import ./counts { Count, Profile }
-import ./passes/plan { Plan, Shape, Site }
+import ./passes/plan { Plan, Site }
 import ./passes/render { Placed, Renderer }
 import ./passes/schedule { Choices }
+import ./passes/shapes { Shape }
 import ./passes/stretches
 import ./passes/survey { Survey }
 

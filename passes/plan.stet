@@ -5,16 +5,9 @@
 import parallel
 import ../bytecode { Module, Place }
 import ../counts { Count, Guesses, Profile }
+import ./shapes { Grouping, Shape }
 import ./stretches
 import ./survey { Survey }
-
-// Calls of one shape add the same bytes and save the same work each time that they run.
-pub data Shape {
-  callee: u32,
-  shared_count: u16,  // How many of their arguments need no move.
-  registers: u16,     // How many the callee has now.
-  growth: Int,        // The bytes that inlining one would add now.
-}
 
 // A call that's in the input, or a copy of one.
 pub data Site {
@@ -53,122 +46,84 @@ pub data Outline {
   inlined_count: u32 = 0,
 
   // The shapes of the calls to this function.
-  first_shape: u32 = 0,
-  shapes_end: u32 = 0,
+  first_shape: u32,
+  shapes_end: u32,
 
   registers: u16,
 }
 
 pub type Plan {
   pub readonly outlines: List<Outline>,
-  pub readonly shapes: List<Shape> = [],
-  pub readonly sites: List<Site> = [],  // The input's calls in order, and then those of each copy.
+  pub readonly shapes: List<Shape>,
+  pub readonly sites: List<Site>,  // The input's calls in order, and then those of each copy.
   older_blocks: List<Block> = [],
+
+  // The input's calls of each shape in turn, and where each shape's begin.
+  pub readonly members: List<u32>,
+  pub readonly first_members: List<u32>,
 }
 
 // The profile has to match the module.
 pub fn Plan.new(module: Module, surveyed: Survey, profile: Profile?) -> Plan {
-  if profile is some(given) {
-    return Plan.with_counts(
-      module,
-      surveyed,
-      function => given.functions[function].entries,
-      (function, call) => given.functions[function].calls[call - module.first_calls[function]],
-    )
-  }
-
-  guesses = Guesses.new(module, surveyed)
-  Plan.with_counts(
-    module,
-    surveyed,
-    function => guesses.entries(function),
-    (function, call) => guesses.count(function, surveyed.calls[call].loop_depth),
+  var sites = List<Site>()
+  (grouping, guesses) = parallel.both_complete(
+    () => Grouping.new(module, surveyed),
+    () => {
+      // The spare room is for the sites of copies, and takes no memory until it's used.
+      sites.reserve(3 * module.callees.size)
+      sites.grow_to(module.callees.size, blank_site)
+      if profile is none { Guesses.new(module, surveyed) } else { Guesses.empty() }
+    },
   )
-}
 
-// `count_of` is given a function and the number of a call in it.
-fn Plan.with_counts(
-  module: Module,
-  surveyed: Survey,
-  entries_of: pure fn(Int) -> Count,
-  count_of: pure fn(Int, Int) -> Count,
-) -> Plan {
-  var plan = Plan {
-    outlines: List.filled_by(module.functions.size, index => {
-      size = u32(module.callees_of(index).size)
-      Outline {
-        runs: entries_of(index),
-        newest: Block { first: module.first_calls[index], size },
-        site_count: size,
-        registers: module.functions[index].registers,
-      }
-    }),
-  }
-
-  shapes = plan.find_shapes(module, surveyed)
-  plan.sites.reserve(2 * module.callees.size)
-  plan.sites.grow_to(module.callees.size, blank_site)
   parts = stretches.of(module.functions.size, 8192, index => module.callees_of(index).size)
-  parallel.parts(edit plan.sites, parts.offsets, (number, edit sites) => {
+  parallel.parts(edit sites, parts.offsets, (number, edit part) => {
     for caller in parts.firsts[number]..parts.firsts[number + 1] {
-      for call in module.first_calls[caller]..module.first_calls[caller + 1] {
-        sites[Int(call) - parts.offsets[number]] = Site {
-          origin: Place { function: u32(caller), instruction: surveyed.calls[call].position },
-          shape: shapes[call],
-          count: count_of(caller, call),
+      first = Int(module.first_calls[caller])
+      for nth, call in surveyed.calls[first..module.first_calls[caller + 1]] {
+        part[first + nth - parts.offsets[number]] = Site {
+          origin: Place { function: u32(caller), instruction: call.position },
+          shape: grouping.shape_of[first + nth],
+          count: if profile is some(given) {
+            given.functions[caller].calls[nth]
+          } else {
+            guesses.count(caller, call.loop_depth)
+          },
           base: module.functions[caller].registers,
         }
       }
     }
   })
 
-  for call, site in plan.sites { plan.outlines[module.callees[call]].runs += site.count }
-  plan
-}
-
-// Makes the shapes that the input's calls have, and returns each call's.
-fn Plan.find_shapes(edit self, module: Module, surveyed: Survey) -> List<u32> {
-  // Each function that's called has a slot for every shape that a call to it could have.
-  var first_slots = List<u32>(), slot_count: u32 = 0
-  first_slots.reserve_exact(module.functions.size + 1)
-  for index, template in surveyed.templates {
-    first_slots.push(slot_count)
-    if template is not none { slot_count += u32(module.functions[index].parameters) + 1 }
-  }
-
-  first_slots.push(slot_count)
-  var slots = List.filled(module.callees.size, u32(0))
-  parts = stretches.of(module.functions.size, 8192, index => module.callees_of(index).size)
-  parallel.parts(edit slots, parts.offsets, (number, edit part) => {
-    for caller in parts.firsts[number]..parts.firsts[number + 1] {
-      for call in module.first_calls[caller]..module.first_calls[caller + 1] {
-        part[Int(call) - parts.offsets[number]] =
-          first_slots[module.callees[call]] + surveyed.count_shared(module, caller, call)
+  outlines = parallel.filled_by(module.functions.size, function => {
+    first_shape = grouping.first_shapes[function]
+    shapes_end = grouping.first_shapes[function + 1]
+    var runs = i128(
+      if profile is some(given) {
+        given.functions[function].entries
+      } else {
+        guesses.entries(function)
       }
+    )
+    for call in grouping.members[
+      grouping.first_members[first_shape]..grouping.first_members[shapes_end]
+    ] {
+      runs += sites[call].count
+    }
+
+    size = u32(module.callees_of(function).size)
+    Outline {
+      runs,
+      newest: Block { first: module.first_calls[function], size },
+      site_count: size,
+      first_shape,
+      shapes_end,
+      registers: module.functions[function].registers,
     }
   })
 
-  var is_used = List.filled(slot_count, false), shape_in = List.filled(slot_count, u32(0))
-  for slot in slots { is_used[slot] = true }
-  for callee, edit outline in @outlines {
-    outline.first_shape = u32(@shapes.size)
-    for slot in first_slots[callee]..first_slots[callee + 1] {
-      if not is_used[slot] { continue }
-      shape_in[slot] = u32(@shapes.size)
-      shared_count = u16(slot - first_slots[callee])
-      @shapes.push(Shape {
-        callee: u32(callee),
-        shared_count,
-        registers: outline.registers,
-        growth: surveyed.template(u32(callee)).growth(shared_count),
-      })
-    }
-
-    outline.shapes_end = u32(@shapes.size)
-  }
-
-  for edit slot in slots { slot = shape_in[slot] }
-  slots
+  Grouping { shapes, members, first_members, .. } = take grouping
+  Plan { outlines, shapes, sites, members, first_members }
 }
 
 // Visits a function's blocks from the newest to the oldest, each with the number of sites before

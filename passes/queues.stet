@@ -23,44 +23,36 @@ pub type Queues { queues: List<Queue>, sorted: List<Waiting> }
 
 // Nothing has been inlined in the plan yet. The queues of recursive shapes are left empty.
 pub fn Queues.new(initial: Plan, is_recursive: [Bool]) -> Queues {
-  var ends = List.filled(initial.shapes.size, u32(0)), total: u32 = 0
-  for site in initial.sites { ends[site.shape] += 1 }
-  for edit end in ends { total += replace(edit end, total) }
-
-  var sorted = List.filled(total, Waiting { count: 0, site: SiteId { caller: 0, index: 0 } })
-  for index, site in initial.sites {
-    edit end = ends[site.shape]
-    sorted[end] = Waiting {
-      count: site.count,
-      site: SiteId { caller: site.origin.function, index: u32(index) },
-    }
-
-    end += 1
-  }
-
-  // The sort is stable, and the calls are already in the order that breaks ties.
-  parts = stretches.of(ends.size, 4096, shape => ends[shape] - start_of(ends, shape))
+  starts = initial.first_members
+  var sorted =
+    List.filled(initial.members.size, Waiting { count: 0, site: SiteId { caller: 0, index: 0 } })
+  parts = stretches.of(initial.shapes.size, 4096, shape => starts[shape + 1] - starts[shape])
   parallel.parts(edit sorted, parts.offsets, (number, edit part) => {
     offset = parts.offsets[number]
+    for nth, index in initial.members[offset..offset + part.size] {
+      site = initial.sites[index]
+      part[nth] = Waiting {
+        count: site.count,
+        site: SiteId { caller: site.origin.function, index },
+      }
+    }
+
+    // The sort is stable, and the calls are already in the order that breaks ties.
     for shape in parts.firsts[number]..parts.firsts[number + 1] {
-      part[start_of(ends, shape) - offset..ends[shape] - offset].sort_by_int(call => -call.count)
+      edit calls = part[starts[shape] - offset..starts[shape + 1] - offset]
+      if calls.size > 1 { calls.sort_by_int(call => -call.count) }
     }
   })
 
-  queues = List.filled_by(ends.size, shape => {
-    start = start_of(ends, shape)
+  queues = parallel.filled_by(initial.shapes.size, shape => {
     if is_recursive[initial.shapes[shape].callee] {
       Queue { first: none, next: 0, end: 0 }
     } else {
-      Queue { first: sorted[start], next: start + 1, end: ends[shape] }
+      Queue { first: sorted[starts[shape]], next: starts[shape] + 1, end: starts[shape + 1] }
     }
   })
 
   Queues { queues, sorted }
-}
-
-fn start_of(ends: [u32], shape: Int) -> u32 {
-  if shape == 0 { 0 } else { ends[shape - 1] }
 }
 
 pub fn Queues.first(self, shape: u32) -> Waiting? { @queues[shape].first }

@@ -8,9 +8,10 @@
 // only be too good, and is moved back if it ever comes up as the best.
 
 import ../counts { Count }
-import ./plan { Plan, Shape, SiteId }
+import ./plan { Plan, SiteId }
 import ./queues { Queues, Waiting }
 import ./ranking { Entry, Ranking, Savings, Score }
+import ./shapes { Shape }
 
 // What a call and its return are reckoned to cost, in instructions, beyond the work of a copy.
 const call_overhead = 8

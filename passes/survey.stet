@@ -42,19 +42,6 @@ pub fn Survey.template(self, callee: u32) -> read Template {
   @templates[callee] else panic("a function that's called has a template")
 }
 
-// How many of a call's arguments need no move.
-pub fn Survey.count_shared(self, module: Module, caller: Int, call: Int) -> u16 {
-  Call { position, register_mask, .. } = @calls[call]
-  target = @template(module.callees[call])
-  if target.is_masked() {
-    return u16((register_mask & target.unwritten_mask).count_ones())
-  }
-
-  :call(_, _, arguments) =
-    module.functions[caller].code[position] else panic("it was found to be a call")
-  u16(target.count_shared(arguments))
-}
-
 fn find_cycles(module: Module) -> (Components, List<Bool>) {
   calls = Graph.filled_by(module.functions.size, (edit edges, function) => {
     for callee in module.callees_of(function) { edges.add(callee) }

@@ -12,7 +12,8 @@ import ../bytecode { Function, Instruction, Operand, Register }
 pub type Template {
   pub readonly cleared: List<Register>,
   growth_with_moves: Int,
-  length_with_moves: Int,
+  length_with_moves: u32,
+  pub readonly parameters: u16,
 
   // The parameters that are never written: a bit for each of the first few, and then a list.
   pub readonly unwritten_mask: ParameterMask,
@@ -41,11 +42,10 @@ pub fn Template.new(function: Function, code_size: Int, edit sweeper: Sweeper) -
   setup_size = move_size * Int(function.parameters) + clear_size * facts.cleared.size
   Template {
     growth_with_moves: setup_size + body_size - call_size,
-    length_with_moves: Int(function.parameters)
-      + facts.cleared.size
-      + function.code.size
-      + jumps
-      - 1,
+    length_with_moves: u32(
+      Int(function.parameters) + facts.cleared.size + function.code.size + jumps - 1
+    ),
+    parameters: function.parameters,
     cleared: facts.cleared,
     unwritten_mask: facts.unwritten_mask,
     is_unwritten_beyond_mask: facts.is_unwritten_beyond_mask,
@@ -65,7 +65,7 @@ pub fn Template.shared_register(self, parameter: Int, argument: Operand) -> Regi
 }
 
 // Whether the mask covers every parameter.
-pub fn Template.is_masked(self) -> Bool { @is_unwritten_beyond_mask.is_empty() }
+pub fn Template.is_masked(self) -> Bool { @parameters <= masked_parameters }
 
 pub fn Template.count_shared(self, arguments: [Operand]) -> Int {
   var count = 0
@@ -83,7 +83,9 @@ pub fn Template.growth(self, shared_count: Int) -> Int {
 }
 
 // The same for the instructions that it adds.
-pub fn Template.added_length(self, shared_count: Int) -> Int { @length_with_moves - shared_count }
+pub fn Template.added_length(self, shared_count: Int) -> Int {
+  Int(@length_with_moves) - shared_count
+}
 
 // What a template needs to know of a function's code.
 type Facts {

@@ -1,0 +1,51 @@
+// The plain inliner in tests/ can only manage modules that are too small to fill the ranking's
+// buckets. This compares the choices on larger ones, with a scheduler that looks at every call.
+
+import random
+import ../bench/programs as large
+import ./survey { Survey }
+
+// Each site's caller is in `callers`. Sites are in the order that breaks ties within a caller.
+fn plain_best(planned: Plan, callers: [u32], is_recursive: [Bool], bytes_left: Int) -> Score? {
+  var best: Score? = none
+  for index, site in planned.sites {
+    if site.inner is not none { continue }
+    Shape { callee, shared_count, growth, .. } = planned.shapes[site.shape]
+    if is_recursive[callee] or growth > bytes_left or (site.count == 0 and growth > 0) { continue }
+    if not planned.has_registers_for(site) { continue }
+    id = SiteId { caller: callers[index], index: u32(index) }
+    score = Score { savings: i128(site.count) * (8 + shared_count), growth, site: id }
+    if best is some(holder) and holder.beats(score) { continue }
+    best = score
+  }
+
+  best
+}
+
+fn plain_steps(take initial: Plan, is_recursive: [Bool], allowance: u32) -> List<Step> {
+  var planned = initial, steps = List<Step>(), bytes_left = allowance
+  var callers = planned.sites.map(site => site.origin.function)
+  while plain_best(planned, callers, is_recursive, bytes_left) is some(best) {
+    steps.push(Step { site: best.site, growth: best.growth, bytes_left })
+    bytes_left = u32(bytes_left - best.growth)
+    planned.inline_call(best.site)
+    callers.grow_to(planned.sites.size, best.site.caller)
+  }
+
+  steps
+}
+
+test "it takes the calls that a search of every site does" {
+  set_time_limit(120s)
+  for seed in 0..12 {
+    var rng = random.new(seed)
+    module = large.whole_program(edit rng, 150)
+    profile = if seed % 2 == 0 { large.skewed_counts(edit rng, module) } else { none }
+    allowance = u32(module.size * [5, 20, 100][seed % 3] / 100)
+    surveyed = Survey.new(module)
+    initial = Plan.new(module, surveyed, profile)
+    expect initial.shapes.size > 4 * ranking.horizon
+    expect run(initial, surveyed.is_recursive, allowance).steps
+      == plain_steps(initial, surveyed.is_recursive, allowance)
+  }
+}
