@@ -300,9 +300,17 @@ inline fn read_instruction(edit reader: Cursor, edit draft: Draft) {
 
 inline fn read_operand(edit reader: Cursor) -> Operand {
   tag = reader.u8()
-  if tag == register_tag { return :register(reader.le16()) }
+
+  // The usual two are kept out of the match's jump table, which is slower when it's mispredicted.
+  if tag <= constant8_tag {
+    return if tag == register_tag {
+      :register(reader.le16())
+    } else {
+      :constant(i8.wrap(reader.u8()))
+    }
+  }
+
   match tag {
-    encoding.constant8_tag => :constant(i8.wrap(reader.u8()))
     encoding.constant32_tag => :constant(i32.wrap(reader.le32()))
     encoding.constant64_tag => :constant(Int.wrap(reader.le64()))
     encoding.input_tag => :input
