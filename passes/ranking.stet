@@ -30,7 +30,7 @@ pub fn wins_tie(a: SiteId, b: SiteId) -> Bool {
 }
 
 // A bucket holds the scores that agree in their highest bit and this many after it.
-type Precision = Int where 0 <= it <= 8
+type Precision = Int where 0 <= it <= 6
 
 // Savings per byte are between 2^-40 and 2^80, and the calls that add no bytes go above all those.
 const lowest_octave = -41
@@ -79,7 +79,7 @@ pub const horizon = 24
 
 // A small ranking gets few buckets, since each takes time even if it's empty.
 pub fn Ranking.new(size: Size) -> Ranking {
-  precision = (u64(size).bit_width() - 9).clamp(0, 8)
+  precision = (u64(size).bit_width() - 9).clamp(0, 6)
   Ranking {
     precision,
     closed: List.filled(if size <= 2 * horizon { 0 } else { octave_count << precision }, []),

@@ -74,7 +74,7 @@ fn any_score(edit rng: Rng, caller: Int) -> Score {
 
 test "a score's bucket is never below that of one that it beats" (seed: u32) {
   var rng = random.new(seed)
-  precision = rng.below(9)
+  precision = rng.below(7)
   var scores = List.filled_by(200, caller => any_score(edit rng, caller))
   scores.sort_with((a, b) => b.beats(a))
   buckets = scores.map(each => each.bucket(precision))
