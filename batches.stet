@@ -89,6 +89,13 @@ internal type Batch {
 
 internal fn Batch.new() -> Batch { Batch {} }
 
+internal fn Batch.reserve(edit self, functions: Int, calls: Int) {
+  @functions.reserve_exact(functions)
+  @sizes.reserve_exact(functions)
+  @call_counts.reserve_exact(functions)
+  @calls.reserve_exact(calls)
+}
+
 // Adds a function with the draft's code, and leaves the draft empty.
 internal fn Batch.add(
   edit self,

@@ -258,15 +258,25 @@ fn looks_like_a_function(bytes: [u8]) -> Bool {
 
 const smallest_instruction = Instruction.ret(:input).encoded_size()
 
-// No more is reserved for a count than the bytes that are left could bear out.
+// A count may be damaged, or a wrong guess. Room for more instructions than this is only made once
+// this many have been read, and then for no more than the bytes that are left could hold.
+const trusted_length = 512
+
 fn read_function(edit reader: Cursor, edit draft: Draft, edit batch: Batch) {
   name_size = reader.le32()
   name = reader.bytes(name_size).utf8() else fail malformed(reader, :bad_name)
   parameters = reader.le16()
   registers = reader.le16()
   length = reader.le32()
-  draft.reserve(min(length, reader.remaining() / smallest_instruction))
-  for _ in 0..length { read_instruction(edit reader, edit draft) }
+  draft.reserve(min(length, trusted_length))
+  for position in 0..length {
+    if position == trusted_length {
+      draft.reserve(min(length - position, reader.remaining() / smallest_instruction))
+    }
+
+    read_instruction(edit reader, edit draft)
+  }
+
   batch.add(name, parameters, registers, edit draft)
 }
 

@@ -165,6 +165,8 @@ fn write_stretch(
 ) -> (Batch, List<Placed>) {
   var renderer = Renderer.new(), batch = Batch.new(), copies = List<Placed>(), explained = 0
   var draft = Draft.new()
+  batch.reserve(end - first, left.size)
+  copies.reserve_exact(chosen.plan.outlines[first..end].sum(outline => Int(outline.inlined_count)))
   for function in u32(first)..u32(end) {
     if (function - first) % functions_per_prefetch == 0 {
       renderer.prefetch(

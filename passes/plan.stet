@@ -65,15 +65,13 @@ pub type Plan {
 
 // The profile has to match the module.
 pub fn Plan.new(module: Module, surveyed: Survey, profile: Profile?) -> Plan {
-  var sites = List<Site>()
-  (grouping, guesses) = parallel.both_complete(
+  var (grouping, (guesses, sites)) = stretches.both(
+    module.callees.size,
     () => Grouping.new(module, surveyed),
-    () => {
-      // The spare room is for the sites of copies, and takes no memory until it's used.
-      sites.reserve(3 * module.callees.size)
-      sites.grow_to(module.callees.size, blank_site)
-      if profile is none { Guesses.new(module, surveyed) } else { Guesses.empty() }
-    },
+    () => (
+      if profile is none { Guesses.new(module, surveyed) } else { Guesses.empty() },
+      blank_sites(module.callees.size),
+    ),
   )
 
   parts = stretches.of(module.functions.size, 8192, index => module.callees_of(index).size)
@@ -95,7 +93,7 @@ pub fn Plan.new(module: Module, surveyed: Survey, profile: Profile?) -> Plan {
     }
   })
 
-  outlines = parallel.filled_by(module.functions.size, function => {
+  outlines = stretches.filled_by(module.functions.size, function => {
     first_shape = grouping.first_shapes[function]
     shapes_end = grouping.first_shapes[function + 1]
     var runs = i128(
@@ -124,6 +122,14 @@ pub fn Plan.new(module: Module, surveyed: Survey, profile: Profile?) -> Plan {
 
   Grouping { shapes, members, first_members, .. } = take grouping
   Plan { outlines, shapes, sites, members, first_members }
+}
+
+// The spare room is for the sites of copies, and takes no memory until it's used.
+fn blank_sites(count: Size) -> List<Site> {
+  var sites = List<Site>()
+  sites.reserve(3 * count)
+  sites.grow_to(count, blank_site)
+  sites
 }
 
 // Visits a function's blocks from the newest to the oldest, each with the number of sites before

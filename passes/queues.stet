@@ -44,7 +44,7 @@ pub fn Queues.new(initial: Plan, is_recursive: [Bool]) -> Queues {
     }
   })
 
-  queues = parallel.filled_by(initial.shapes.size, shape => {
+  queues = stretches.filled_by(initial.shapes.size, shape => {
     if is_recursive[initial.shapes[shape].callee] {
       Queue { first: none, next: 0, end: 0 }
     } else {

@@ -1,5 +1,7 @@
 // Divides a module's functions into stretches, for cores to work on side by side.
 
+import parallel
+
 // How many encoded bytes a stretch should have. It's enough to be worth handing to a core, and
 // little enough that the cores finish together.
 pub const usual_size = 128 * 1024
@@ -24,6 +26,23 @@ pub fn of(count: Size, size: Size, size_of: fn(Int) -> Int) -> Stretches {
 }
 
 pub fn Stretches.count(self) -> Size { @firsts.size - 1 }
+
+// Waking another core takes longer than all the work on a module with fewer items than this.
+const worth_sharing = 256
+
+// It's `parallel.both_complete`, if the jobs have enough `items` between them.
+pub inline fn both<A: Owned, B: Owned>(
+  items: Size,
+  first: nonblocking fn() -> A,
+  second: pure fn() -> B,
+) -> (A, B) {
+  if items < worth_sharing { (first(), second()) } else { parallel.both_complete(first, second) }
+}
+
+// It's `parallel.filled_by`, if the list is long enough.
+pub inline fn filled_by<T>(size: Size, item: pure fn(Int) -> T) -> List<T> {
+  if size < worth_sharing { List.filled_by(size, item) } else { parallel.filled_by(size, item) }
+}
 
 expect of(5, 4, n => [1, 3, 9, 2, 1][n])
   == Stretches { firsts: [0, 2, 3, 5], offsets: [0, 4, 13, 16] }

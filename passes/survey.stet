@@ -30,7 +30,8 @@ pub fn Survey.new(
   should_make_templates: Bool = true,
   stretch_size: Size = stretches.usual_size,
 ) -> Survey {
-  ((components, is_recursive), (calls, templates)) = parallel.both_complete(
+  ((components, is_recursive), (calls, templates)) = stretches.both(
+    module.callees.size,
     () => find_cycles(module),
     () => read_code(module, should_make_templates, stretch_size),
   )
