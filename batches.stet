@@ -7,7 +7,7 @@ part of bytecode
 type Arity { callee: u32, arguments: u16 }
 
 // A function's code so far, and what that code asks of its function and its module. If it revises a
-// function, `pending` is the rest of the original, which is counted already.
+// function, `pending` is the rest of the original, and `size` is only the change in size.
 internal type Draft {
   internal readonly code: List<Instruction> = [],
   internal readonly pending: [Instruction] = [],
@@ -16,8 +16,6 @@ internal type Draft {
   furthest_target: u32 = 0,
   calls: List<Arity> = [],
 }
-  tested claim @size
-    == @code.sum(each => each.encoded_size()) + @pending.sum(each => each.encoded_size())
 
 internal fn Draft.new() -> Draft { Draft {} }
 
@@ -45,7 +43,6 @@ internal fn Draft.revise(edit self, module: Module, function: Int) {
   require @code.is_empty(), @pending.is_empty()
 
   @pending = module.functions[function].code
-  @size = module.code_size(function)
   @highest_register = Int(module.functions[function].registers) - 1
   @furthest_target = u32(@pending.size - 1)
 }
@@ -75,85 +72,75 @@ internal fn Draft.retarget(edit self, position: Int, target: u32) {
   @code[position].retarget(target)
 }
 
-// Functions that follow each other in a module. `is_sound` is false if one of them has a flaw, and
-// `calls` is what can only be checked against the whole module.
-internal type Batch {
+// Functions that follow each other in a module. Either all of them are new, or all are revisions.
+internal unique type Batch {
   internal readonly functions: List<Function> = [],
-  internal readonly is_sound: Bool = true,
-  sizes: List<Int> = [],
-  call_counts: List<Size> = [],
-  calls: List<Arity> = [],
+  internal readonly is_sound: Bool = true,  // Whether none of them has a flaw of its own.
+  calls: List<Arity> = [],                  // These can only be checked against the whole module.
+  size: Int = 0,                            // The bytes that they add.
 }
-  tested claim @sizes.size == @functions.size
-  tested claim every i in 0..@functions.size { @sizes[i] == @functions[i].encoded_size() }
 
 internal fn Batch.new() -> Batch { Batch {} }
 
 internal fn Batch.reserve(edit self, functions: Int, calls: Int) {
   @functions.reserve_exact(functions)
-  @sizes.reserve_exact(functions)
-  @call_counts.reserve_exact(functions)
   @calls.reserve_exact(calls)
 }
 
-// Adds a function with the draft's code, and leaves the draft empty.
-internal fn Batch.add(
-  edit self,
-  take name: Text,
-  parameters: u16,
-  registers: u16,
-  edit draft: Draft,
-) {
+// Adds a new function with the draft's code, and leaves the draft empty.
+internal fn Batch.add(edit self, name: Str, parameters: u16, registers: u16, edit draft: Draft) {
+  @size += function_header_size + name.size
+  @finish(name, parameters, registers, edit draft)
+}
+
+// The same for a draft that has revised all of `original`.
+internal fn Batch.add_revision(edit self, original: Function, registers: u16, edit draft: Draft) {
   require draft.pending.is_empty()
 
+  @finish(original.name, original.parameters, registers, edit draft)
+}
+
+fn Batch.finish(edit self, name: Str, parameters: u16, registers: u16, edit draft: Draft) {
   @is_sound = @is_sound
     and parameters <= registers
     and draft.highest_register < registers
     and draft.furthest_target < draft.code.size
     and draft.code.last() is some(:ret(_) | :jump(_))
 
-  @sizes.push(function_header_size + name.size + draft.size)
-  @call_counts.push(draft.calls.size)
+  @size += draft.size
   @calls.extend(draft.calls)
   @functions.push(Function { name, parameters, registers, code: draft.code.take() })
   draft.calls.clear()
   (draft.size, draft.highest_register, draft.furthest_target) = (0, -1, 0)
 }
 
-// It's `Module.new` of all the batches' functions, in order.
+// It's `Module.new` of the batches' new functions, in order.
 internal fn Module.join(take batches: List<Batch>) -> Module fails Invalid {
+  joined(module_header_size, batches)
+}
+
+// The same for batches that have a revision of each of this module's functions.
+internal fn Module.revised(self, take batches: List<Batch>) -> Module fails Invalid {
+  require batches.sum(batch => batch.functions.size) == @functions.size
+
+  joined(@size, batches)
+}
+
+fn joined(size_before: Int, take batches: List<Batch>) -> Module fails Invalid {
   count = batches.sum(batch => batch.functions.size)
-  var functions = List<Function>(), parameters = List<u16>(), size = module_header_size
+  var functions = List<Function>(), parameters = List<u16>(), size = size_before
   functions.reserve_exact(count)
   parameters.reserve_exact(count)
   for edit batch in batches {
     for function in batch.functions { parameters.push(function.parameters) }
     functions.append(batch.functions.take())
-    size += batch.sizes.sum()
+    size += batch.size
   }
 
   is_sound = size <= max_module_size and batches.all(batch => {
     batch.is_sound and batch.calls.all(call => parameters.get(call.callee) == call.arguments)
   })
 
-  // This finds which flaw comes first.
-  if not is_sound { return Module.new(functions) }
-
-  var function_sizes = List<u32>(), callees = List<u32>(), first_calls = List<u32>()
-  function_sizes.reserve_exact(count)
-  first_calls.reserve_exact(count + 1)
-  callees.reserve_exact(batches.sum(batch => batch.calls.size))
-  for batch in batches {
-    var first = callees.size
-    for call_count in batch.call_counts {
-      first_calls.push(u32(first))
-      first += call_count
-    }
-
-    for each_size in batch.sizes { function_sizes.push(u32(each_size)) }
-    for call in batch.calls { callees.push(call.callee) }
-  }
-
-  first_calls.push(u32(callees.size))
-  Module { functions, size, function_sizes, callees, first_calls }
+  // Module.new finds which flaw comes first.
+  if is_sound { Module { functions, size } } else { Module.new(functions) }
 }

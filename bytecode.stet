@@ -39,21 +39,7 @@ pub data Function { name: Text, parameters: u16, registers: u16, code: List<Inst
 pub data Place { function: u32, instruction: u32 }
 
 // Functions that have passed the checks in `Module.new`. `size` is their encoded size in bytes.
-pub type Module {
-  pub readonly functions: List<Function>,
-  pub readonly size: ModuleSize,
-
-  // The rest follows from the functions. It saves going over their code, and lets cores work on
-  // functions side by side. Calls are numbered in order through the module.
-  internal readonly function_sizes: List<u32>,
-  internal readonly callees: List<u32>,
-  internal readonly first_calls: List<u32>,  // For each function, and then the number of calls.
-}
-  tested claim @size == module_header_size + total_size(@functions)
-  tested claim @function_sizes.size == @functions.size
-  tested claim every i in 0..@functions.size { @function_sizes[i] == @functions[i].encoded_size() }
-
-pub Module is Equal
+pub type Module { pub readonly functions: List<Function>, pub readonly size: ModuleSize }
 
 pub type Flaw =
   | too_few_registers
@@ -84,27 +70,18 @@ Invalid is Shown {
 }
 
 pub fn Module.new(take functions: List<Function>) -> Module fails Invalid {
-  var size = module_header_size, function_sizes = List<u32>()
-  var callees = List<u32>(), first_calls: List<u32> = [0]
-  for index, function in functions {
-    function_size = function.encoded_size()
-    size += function_size
-    if size > max_module_size { fail Invalid { function: function.name, flaw: :too_large } }
-    if find_flaw(functions, index) is some(flaw) { fail Invalid { function: function.name, flaw } }
-    function_sizes.push(u32(function_size))
-    for instruction in function.code {
-      if instruction is :call(_, callee, _) { callees.push(callee) }
-    }
-
-    first_calls.push(u32(callees.size))
+  claim if succeeds {
+    result.size == module_header_size + total_size(result.functions)
   }
 
-  Module { functions, size, function_sizes, callees, first_calls }
-}
+  var size = module_header_size
+  for index, function in functions {
+    size += function.encoded_size()
+    if size > max_module_size { fail Invalid { function: function.name, flaw: :too_large } }
+    if find_flaw(functions, index) is some(flaw) { fail Invalid { function: function.name, flaw } }
+  }
 
-// The targets of a function's calls, in order.
-internal fn Module.callees_of(self, function: Int) -> [u32] {
-  @callees[@first_calls[function]..@first_calls[function + 1]]
+  Module { functions, size }
 }
 
 // Starts to fetch the beginning of a function's code from memory, if there's such a function.
@@ -209,11 +186,6 @@ pub inline fn Instruction.encoded_size(self) -> Int {
     :jump_if(condition, _) => 5 + condition.encoded_size()
     :call(_, _, arguments) => 9 + arguments.sum(argument => argument.encoded_size())
   }
-}
-
-// The encoded size of a function's instructions.
-internal fn Module.code_size(self, function: Int) -> Int {
-  Int(@function_sizes[function]) - function_header_size - @functions[function].name.size
 }
 
 pub fn Function.encoded_size(self) -> Int {

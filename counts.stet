@@ -3,6 +3,7 @@
 pub module
 
 import ./bytecode { Module }
+import ./passes/cycles { Cycles }
 import ./passes/survey { Survey }
 
 pub type Count = Int where it >= 0
@@ -24,12 +25,20 @@ Mismatch is Shown {
 }
 
 pub fn Profile.check(self, module: Module) fails Mismatch {
-  for index in 0..module.functions.size {
+  @check_sizes(module.functions.size, index => {
+    module.functions[index].code.count(instruction => instruction is :call(_, _, _))
+  })
+}
+
+// `calls_in` says how many calls a function has.
+internal fn Profile.check_sizes(self, function_count: Size, calls_in: fn(Int) -> Int)
+    fails Mismatch {
+  for index in 0..function_count {
     counts = @functions.get(index) else fail Mismatch { function: index }
-    if counts.calls.size != module.callees_of(index).size { fail Mismatch { function: index } }
+    if counts.calls.size != calls_in(index) { fail Mismatch { function: index } }
   }
 
-  if @functions.size > module.functions.size { fail Mismatch { function: module.functions.size } }
+  if @functions.size > function_count { fail Mismatch { function: function_count } }
 }
 
 // ## Guessing
@@ -45,14 +54,12 @@ type Guess = Int where 0 <= it <= max_guess
 // Counts for a module that hasn't been run. The host calls each function that nothing else calls,
 // once. Every branch is taken, and a loop or a recursive cycle goes around 8 times.
 pub fn guess(module: Module) -> Profile {
-  surveyed = Survey.new(module, should_make_templates: false)
-  guesses = Guesses.new(module, surveyed)
+  surveyed = Survey.of_calls(module)
+  guesses = Guesses.new(surveyed, Cycles.new(surveyed))
   Profile {
     functions: List.filled_by(module.functions.size, function => FunctionCounts {
       entries: guesses.entries(function),
-      calls: surveyed.calls[module.first_calls[function]..module.first_calls[function + 1]].map(
-        call => guesses.count(function, call.loop_depth)
-      ),
+      calls: surveyed.calls_of(function).map(call => guesses.count(function, call.loop_depth)),
     }),
   }
 }
@@ -62,32 +69,30 @@ internal type Guesses { runs: List<Guess>, is_root: List<Bool> }
 
 internal fn Guesses.empty() -> Guesses { Guesses { runs: [], is_root: [] } }
 
-internal fn Guesses.new(module: Module, surveyed: Survey) -> Guesses {
-  components = surveyed.components
-  var guesses = Guesses {
-    runs: List.filled(module.functions.size, 0),
-    is_root: List.filled(module.functions.size, false),
-  }
+internal fn Guesses.new(surveyed: Survey, found: Cycles) -> Guesses {
+  components = found.components
+  count = found.is_recursive.size
+  var guesses = Guesses { runs: List.filled(count, 0), is_root: List.filled(count, false) }
 
   // Callers come before their targets in this order, and each function's arrivals are complete by
   // the time that it comes up.
-  var arrivals = List<Guess>.filled(module.functions.size, 0), unvisited = components.order.size
+  var arrivals = List<Guess>.filled(count, 0), unvisited = components.order.size
   for component in reverse 0..components.count {
     members = components.members(component)
     unvisited -= members.size
     if components.order.get(unvisited - 8) is some(ahead) {
-      module.callees.prefetch(module.first_calls[ahead])
-      surveyed.calls.prefetch(module.first_calls[ahead])
+      surveyed.callees.prefetch(surveyed.first_calls[ahead])
+      surveyed.calls.prefetch(surveyed.first_calls[ahead])
     }
 
     var arrived: Guess = 0
     for member in members { arrived = min(arrived + arrivals[member], max_guess) }
-    runs = in_loops(max(arrived, 1), u8(surveyed.is_recursive[members[0]]))
+    runs = in_loops(max(arrived, 1), u8(found.is_recursive[members[0]]))
     for member in members {
       guesses.runs[member] = runs
       guesses.is_root[member] = arrived == 0
-      for call in module.first_calls[member]..module.first_calls[member + 1] {
-        edit total = arrivals[module.callees[call]]
+      for call in surveyed.first_calls[member]..surveyed.first_calls[member + 1] {
+        edit total = arrivals[surveyed.callees[call]]
         total = min(total + in_loops(runs, surveyed.calls[call].loop_depth), max_guess)
       }
     }

@@ -37,46 +37,82 @@ const constant64_tag = 3
 const input_tag = 4
 
 pub fn encode(module: Module) -> List<u8> {
-  tested claim result.size == module.size
+  claim result.size == module.size
 
-  encode_in_stretches(module, stretches.usual_size)
+  encode_in_stretches(module, stretches.usual_length)
 }
 
-fn encode_in_stretches(module: Module, stretch_size: Size) -> List<u8> {
-  var out = List.filled(module.size, u8(0))
+type Buffer { bytes: List<u8> = [], used: Size = 0 }
+
+// There are enough to keep the cores busy, and few enough to stay in their caches.
+const buffer_count = 32
+
+// Where a function's bytes go isn't known until those before it are encoded. So some stretches are
+// encoded side by side, each into a buffer, and then they're all copied into place.
+fn encode_in_stretches(module: Module, stretch_length: Size) -> List<u8> {
+  claim result.size == module.size
+
+  var out = List.filled(module.size, u8(0)), written = bytecode.module_header_size
   out[..magic.size].copy_from(magic)
   out.store_le32(magic.size, u32(module.functions.size))
 
-  parts = stretches.of(module.functions.size, stretch_size, index => module.function_sizes[index])
-  parallel.parts(edit out[bytecode.module_header_size..], parts.offsets, (number, edit bytes) => {
-    var at = 0
-    for index in parts.firsts[number]..parts.firsts[number + 1] {
-      module.prefetch_code(index + 2)
-      at = put_function(edit bytes, at, module.functions[index])
+  parts = stretches.by_length(module, stretch_length)
+  var buffers = List.filled(min(parts.count(), buffer_count), Buffer {})
+  for first in 0..parts.count() by buffer_count {
+    buffers.truncate(parts.count() - first)
+    buffers.parallel_each((nth, edit buffer) => {
+      buffer.used = 0
+      for index in parts.firsts[first + nth]..parts.firsts[first + nth + 1] {
+        module.prefetch_code(index + 2)
+        buffer.used = put_function(edit buffer.bytes, buffer.used, module.functions[index])
+      }
+    })
+
+    var bounds: List<Int> = [written]
+    for buffer in buffers {
+      written += buffer.used
+      bounds.push(written)
     }
 
-    if at != bytes.size {
-      panic("the functions didn't fill the bytes that were set aside")
-    }
-  })
+    parallel.parts(
+      edit out,
+      bounds,
+      (nth, edit bytes) => bytes.copy_from(buffers[nth].bytes[..bytes.size]),
+    )
+  }
 
+  if written != out.size { panic("the functions didn't fill the module's size") }
   out
 }
 
-// Like the other functions that put something at `start`, it returns where that ends.
-fn put_function(edit out: [u8], start: Size, function: Function) -> Size {
+// An instruction takes no more than this, apart from a call's arguments.
+const largest_operand = Operand.constant(Int.max_value()).encoded_size()
+const largest_instruction = 3 + 2 * largest_operand
+
+// Like the other functions that put something at `start`, it returns where that ends. `out` grows
+// to have room, which is quicker than appending each number.
+fn put_function(edit out: List<u8>, start: Size, function: Function) -> Size {
   var at = start + 4 + function.name.size
+  make_room(edit out, at + 8)
   out.store_le32(start, u32(function.name.size))
   out[start + 4..at].copy_from(function.name)
   out.store_le16(at, function.parameters)
   out.store_le16(at + 2, function.registers)
   out.store_le32(at + 4, u32(function.code.size))
   at += 8
-  for instruction in function.code { at = put_instruction(edit out, at, instruction) }
+  for instruction in function.code {
+    make_room(edit out, at + largest_instruction)
+    at = put_instruction(edit out, at, instruction)
+  }
+
   at
 }
 
-inline fn put_instruction(edit out: [u8], start: Size, instruction: Instruction) -> Size {
+inline fn make_room(edit out: List<u8>, size: Size) {
+  if size > out.size { out.grow_to(2 * size, 0) }
+}
+
+inline fn put_instruction(edit out: List<u8>, start: Size, instruction: Instruction) -> Size {
   match instruction {
     :compute(operator, to, left, right) => {
       out[start] = u8(first_operator_opcode + Int(operator))
@@ -110,6 +146,7 @@ inline fn put_instruction(edit out: [u8], start: Size, instruction: Instruction)
       out.store_le32(start + 3, callee)
       out.store_le16(start + 7, u16(arguments.size))
       var at = start + 9
+      make_room(edit out, at + arguments.size * largest_operand)
       for argument in arguments { at = put_operand(edit out, at, argument) }
       at
     }

@@ -1,6 +1,7 @@
 import codec
 import random { Rng }
 import ./assembly
+import ./bench/programs as large
 import ./tests/plain_encoding
 import ./tests/programs
 
@@ -86,9 +87,18 @@ test "damage is refused, with its kind" {
 test "stretches of any size are written as the plain encoder does" (seed: u32) {
   var rng = random.new(seed)
   module = programs.module(edit rng)
-  for size in [0, rng.below(200), 1 << 20] {
+  for size in [0, rng.below(20), 1 << 20] {
     expect encode_in_stretches(module, size) == plain_encoding.encode(module)
   }
+}
+
+test "more stretches than buffers, and a call with many wide arguments, are written whole" {
+  var rng = random.new(1)
+  module = large.whole_program(edit rng, 2 * buffer_count + 5)
+  expect encode_in_stretches(module, 0) == plain_encoding.encode(module)
+
+  wide = assembly.parse("fn f(300) \{ r0 = call f({"4294967296, ".repeat(299)} input)  ret r0 }")
+  expect encode(wide) == plain_encoding.encode(wide)
 }
 
 type Reading = module(Module) | malformed(Malformed) | invalid(bytecode.Invalid)

@@ -55,8 +55,7 @@ pub fn inline_calls(module: Module, allowance: Allowance, profile: Profile? = no
     fails counts.Mismatch {
   claim if succeeds { result.module.size <= module.size + allowance }
 
-  if profile is some(given) { given.check(module) }
-  inline_in_stretches(module, allowance, profile, stretches.usual_size)
+  inline_in_stretches(module, allowance, profile, stretches.usual_length)
 }
 
 // The outcome doesn't depend on how much a core is given at a time.
@@ -64,17 +63,21 @@ fn inline_in_stretches(
   module: Module,
   allowance: Allowance,
   profile: Profile?,
-  stretch_size: Size,
-) -> Outcome {
-  claim result.module.size <= module.size + allowance
+  stretch_length: Size,
+) -> Outcome fails counts.Mismatch {
+  claim if succeeds { result.module.size <= module.size + allowance }
 
-  surveyed = Survey.new(module, stretch_size: stretch_size)
+  surveyed = Survey.new(module, stretch_length)
+  if profile is some(given) {
+    given.check_sizes(module.functions.size, function => surveyed.calls_of(function).size)
+  }
+
   room = u32(min(allowance, bytecode.max_module_size - module.size))
-  chosen = schedule.run(Plan.new(module, surveyed, profile), surveyed.is_recursive, room)
-  (batches, decisions) = carry_out(module, surveyed, chosen, stretch_size)
+  chosen = schedule.run(Plan.new(module, surveyed, profile), room)
+  (batches, decisions) = carry_out(module, surveyed, chosen, stretch_length)
 
   // The plan's sizes are only predictions, so the real code is measured against them.
-  inlined = Module.join(batches) catch e { panic("inlining made an invalid module: {e}") }
+  inlined = module.revised(batches) catch e { panic("inlining made an invalid module: {e}") }
   if inlined.size - module.size != Int(room) - Int(chosen.bytes_left) {
     panic("the module didn't grow by the bytes that were spent")
   }
@@ -95,18 +98,21 @@ const blank_decision = Decision {
   bytes_left: 0,
 }
 
+const typical_instruction_size = 10
+
 // Writes the code and the decisions, on every core.
 fn carry_out(
   module: Module,
   surveyed: Survey,
   chosen: Choices,
-  stretch_size: Size,
+  stretch_length: Size,
 ) -> (List<Batch>, List<Decision>) {
   outlines = chosen.plan.outlines
   firsts = stretches.of(
     outlines.size,
-    stretch_size,
-    index => module.function_sizes[index] + outlines[index].growth,
+    stretch_length,
+    index => module.functions[index].code.size
+      + max(outlines[index].growth, 0) / typical_instruction_size,
   ).firsts
 
   // Each stretch explains the calls that are left in it, in its own part of the list.
@@ -179,12 +185,10 @@ fn write_stretch(
     }
 
     module.prefetch_code(function + 2)
-    original = module.functions[function]
     draft.revise(module, function)
     renderer.render(module, surveyed, chosen.plan, function, edit draft)
-    batch.add(
-      original.name,
-      original.parameters,
+    batch.add_revision(
+      module.functions[function],
       chosen.plan.outlines[function].registers,
       edit draft,
     )
@@ -196,7 +200,7 @@ fn write_stretch(
       }
 
       growth = chosen.plan.shapes[site.shape].growth
-      reason = reason_to_leave(surveyed, chosen, site) else panic("a call that fits was left")
+      reason = reason_to_leave(chosen, site) else panic("a call that fits was left")
       place = Place { function, instruction: placed.position }
       left[explained] = decision(chosen.plan, site, place, reason, growth, chosen.bytes_left)
       explained += 1
@@ -207,9 +211,9 @@ fn write_stretch(
   (batch, copies)
 }
 
-fn reason_to_leave(surveyed: Survey, chosen: Choices, site: Site) -> Reason? {
+fn reason_to_leave(chosen: Choices, site: Site) -> Reason? {
   Shape { callee, growth, .. } = chosen.plan.shapes[site.shape]
-  if surveyed.is_recursive[callee] { return :recursive }
+  if chosen.plan.is_recursive[callee] { return :recursive }
   if not schedule.is_worthwhile(site.count, growth) { return :never_runs }
   if not chosen.plan.has_registers_for(site) { return :too_many_registers }
   if growth > chosen.bytes_left { :over_budget } else { none }

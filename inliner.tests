@@ -174,7 +174,7 @@ test "the outcome is the same however the functions are divided among cores" (se
   var rng = random.new(seed)
   module = programs.module(edit rng)
   allowance = programs.allowance(edit rng)
-  for size in [0, rng.below(300)] {
+  for size in [0, rng.below(30)] {
     expect inline_in_stretches(module, allowance, none, size) == inline_calls(module, allowance)
   }
 }

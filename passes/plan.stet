@@ -5,6 +5,7 @@
 import parallel
 import ../bytecode { Module, Place }
 import ../counts { Count, Guesses, Profile }
+import ./cycles { Cycles }
 import ./shapes { Grouping, Shape }
 import ./stretches
 import ./survey { Survey }
@@ -54,6 +55,7 @@ pub data Outline {
 
 pub type Plan {
   pub readonly outlines: List<Outline>,
+  pub readonly is_recursive: List<Bool>,  // For each function.
   pub readonly shapes: List<Shape>,
   pub readonly sites: List<Site>,  // The input's calls in order, and then those of each copy.
   older_blocks: List<Block> = [],
@@ -65,20 +67,23 @@ pub type Plan {
 
 // The profile has to match the module.
 pub fn Plan.new(module: Module, surveyed: Survey, profile: Profile?) -> Plan {
-  var (grouping, (guesses, sites)) = stretches.both(
-    module.callees.size,
-    () => Grouping.new(module, surveyed),
-    () => (
-      if profile is none { Guesses.new(module, surveyed) } else { Guesses.empty() },
-      blank_sites(module.callees.size),
-    ),
+  var ((grouping, sites), (guesses, is_recursive)) = stretches.both(
+    surveyed.calls.size,
+    () => (Grouping.new(module, surveyed), blank_sites(surveyed.calls.size)),
+    () => {
+      found = Cycles.new(surveyed)
+      (
+        if profile is none { Guesses.new(surveyed, found) } else { Guesses.empty() },
+        found.is_recursive,
+      )
+    },
   )
 
-  parts = stretches.of(module.functions.size, 8192, index => module.callees_of(index).size)
+  parts = stretches.of(module.functions.size, 8192, index => surveyed.callees_of(index).size)
   parallel.parts(edit sites, parts.offsets, (number, edit part) => {
     for caller in parts.firsts[number]..parts.firsts[number + 1] {
-      first = Int(module.first_calls[caller])
-      for nth, call in surveyed.calls[first..module.first_calls[caller + 1]] {
+      first = Int(surveyed.first_calls[caller])
+      for nth, call in surveyed.calls_of(caller) {
         part[first + nth - parts.offsets[number]] = Site {
           origin: Place { function: u32(caller), instruction: call.position },
           shape: grouping.shape_of[first + nth],
@@ -109,10 +114,10 @@ pub fn Plan.new(module: Module, surveyed: Survey, profile: Profile?) -> Plan {
       runs += sites[call].count
     }
 
-    size = u32(module.callees_of(function).size)
+    size = u32(surveyed.callees_of(function).size)
     Outline {
       runs,
-      newest: Block { first: module.first_calls[function], size },
+      newest: Block { first: surveyed.first_calls[function], size },
       site_count: size,
       first_shape,
       shapes_end,
@@ -121,7 +126,7 @@ pub fn Plan.new(module: Module, surveyed: Survey, profile: Profile?) -> Plan {
   })
 
   Grouping { shapes, members, first_members, .. } = take grouping
-  Plan { outlines, shapes, sites, members, first_members }
+  Plan { outlines, is_recursive, shapes, sites, members, first_members }
 }
 
 // The spare room is for the sites of copies, and takes no memory until it's used.

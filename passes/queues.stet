@@ -22,7 +22,7 @@ type Queue { first: Waiting?, next: u32, end: u32, late: Heap<Waiting> = Heap() 
 pub type Queues { queues: List<Queue>, sorted: List<Waiting> }
 
 // Nothing has been inlined in the plan yet. The queues of recursive shapes are left empty.
-pub fn Queues.new(initial: Plan, is_recursive: [Bool]) -> Queues {
+pub fn Queues.new(initial: Plan) -> Queues {
   starts = initial.first_members
   var sorted =
     List.filled(initial.members.size, Waiting { count: 0, site: SiteId { caller: 0, index: 0 } })
@@ -45,7 +45,7 @@ pub fn Queues.new(initial: Plan, is_recursive: [Bool]) -> Queues {
   })
 
   queues = stretches.filled_by(initial.shapes.size, shape => {
-    if is_recursive[initial.shapes[shape].callee] {
+    if initial.is_recursive[initial.shapes[shape].callee] {
       Queue { first: none, next: 0, end: 0 }
     } else {
       Queue { first: sorted[starts[shape]], next: starts[shape] + 1, end: starts[shape + 1] }

@@ -92,7 +92,7 @@ pub fn Renderer.render(
 
   // The function's own calls are its first sites. Each copy moves what follows it down.
   var shift = 0
-  for nth, site in plan.sites[module.first_calls[index]..module.first_calls[index + 1]] {
+  for nth, site in plan.sites[surveyed.first_calls[index]..surveyed.first_calls[index + 1]] {
     position = site.origin.instruction
     @placed[nth].position = u32(position + shift)
     if site.inner is none { continue }

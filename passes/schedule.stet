@@ -36,8 +36,8 @@ type Schedule {
 }
 
 // Inlines calls until none that's worth taking fits.
-pub fn run(take initial: Plan, is_recursive: [Bool], allowance: u32) -> Choices {
-  queues = Queues.new(initial, is_recursive)
+pub fn run(take initial: Plan, allowance: u32) -> Choices {
+  queues = Queues.new(initial)
   shape_count = initial.shapes.size
   var schedule = Schedule {
     plan: initial,

@@ -6,12 +6,15 @@ import ../bench/programs as large
 import ./survey { Survey }
 
 // Each site's caller is in `callers`. Sites are in the order that breaks ties within a caller.
-fn plain_best(planned: Plan, callers: [u32], is_recursive: [Bool], bytes_left: Int) -> Score? {
+fn plain_best(planned: Plan, callers: [u32], bytes_left: Int) -> Score? {
   var best: Score? = none
   for index, site in planned.sites {
     if site.inner is not none { continue }
     Shape { callee, shared_count, growth, .. } = planned.shapes[site.shape]
-    if is_recursive[callee] or growth > bytes_left or (site.count == 0 and growth > 0) { continue }
+    if planned.is_recursive[callee] or growth > bytes_left or (site.count == 0 and growth > 0) {
+      continue
+    }
+
     if not planned.has_registers_for(site) { continue }
     id = SiteId { caller: callers[index], index: u32(index) }
     score = Score { savings: i128(site.count) * (8 + shared_count), growth, site: id }
@@ -22,10 +25,10 @@ fn plain_best(planned: Plan, callers: [u32], is_recursive: [Bool], bytes_left: I
   best
 }
 
-fn plain_steps(take initial: Plan, is_recursive: [Bool], allowance: u32) -> List<Step> {
+fn plain_steps(take initial: Plan, allowance: u32) -> List<Step> {
   var planned = initial, steps = List<Step>(), bytes_left = allowance
   var callers = planned.sites.map(site => site.origin.function)
-  while plain_best(planned, callers, is_recursive, bytes_left) is some(best) {
+  while plain_best(planned, callers, bytes_left) is some(best) {
     steps.push(Step { site: best.site, growth: best.growth, bytes_left })
     bytes_left = u32(bytes_left - best.growth)
     planned.inline_call(best.site)
@@ -45,7 +48,6 @@ test "it takes the calls that a search of every site does" {
     surveyed = Survey.new(module)
     initial = Plan.new(module, surveyed, profile)
     expect initial.shapes.size > 4 * ranking.horizon
-    expect run(initial, surveyed.is_recursive, allowance).steps
-      == plain_steps(initial, surveyed.is_recursive, allowance)
+    expect run(initial, allowance).steps == plain_steps(initial, allowance)
   }
 }

@@ -39,7 +39,7 @@ pub fn Grouping.new(module: Module, surveyed: Survey) -> Grouping {
 
   var grouping = Grouping {
     shape_of: find_slots(module, surveyed, targets),
-    members: List.filled(module.callees.size, 0),
+    members: List.filled(surveyed.callees.size, 0),
   }
 
   var slots = List.filled(slot_count, Slot {}), placed: u32 = 0
@@ -76,11 +76,11 @@ pub fn Grouping.new(module: Module, surveyed: Survey) -> Grouping {
 }
 
 fn find_slots(module: Module, surveyed: Survey, targets: [Target]) -> List<u32> {
-  var slots = List.filled(module.callees.size, u32(0))
+  var slots = List.filled(surveyed.callees.size, u32(0))
   slots.parallel_chunks(16_384, (start, edit part) => {
     for nth, edit slot in part {
       call = start + nth
-      target = targets[module.callees[call]]
+      target = targets[surveyed.callees[call]]
       slot = target.first_slot + u32(
         if target.is_masked {
           (surveyed.calls[call].register_mask & target.unwritten_mask).count_ones()
@@ -95,7 +95,7 @@ fn find_slots(module: Module, surveyed: Survey, targets: [Target]) -> List<u32> 
 }
 
 fn count_shared(module: Module, surveyed: Survey, call: Int) -> Int {
-  caller = module.first_calls.partition_point(first => first <= call) - 1
+  caller = surveyed.first_calls.partition_point(first => first <= call) - 1
   :call(_, callee, arguments) = module.functions[caller].code[surveyed.calls[call].position]
     else panic("it was found to be a call")
   surveyed.template(callee).count_shared(arguments)

@@ -1,10 +1,11 @@
 // Divides a module's functions into stretches, for cores to work on side by side.
 
 import parallel
+import ../bytecode { Module }
 
-// How many encoded bytes a stretch should have. It's enough to be worth handing to a core, and
+// How many instructions a stretch should have. It's enough to be worth handing to a core, and
 // little enough that the cores finish together.
-pub const usual_size = 128 * 1024
+pub const usual_length = 10_000
 
 // Stretch k is the functions from `firsts[k]` up to `firsts[k + 1]`. `offsets` has the total size
 // of the functions before each of those.
@@ -23,6 +24,10 @@ pub fn of(count: Size, size: Size, size_of: fn(Int) -> Int) -> Stretches {
   }
 
   stretches
+}
+
+pub fn by_length(module: Module, length: Size) -> Stretches {
+  of(module.functions.size, length, index => module.functions[index].code.size)
 }
 
 pub fn Stretches.count(self) -> Size { @firsts.size - 1 }

@@ -1,95 +1,91 @@
 // All that the inliner needs to know of a module's code, gathered in one pass on every core.
 
-import graph { Components, Graph }
 import parallel
-import ../bytecode { Function, Instruction, Module }
+import ../bytecode { Instruction, Module }
 import ./stretches
 import ./template { ParameterMask, Sweeper, Template }
 
 pub data Call {
-  position: u32 = 0,
-  register_mask: ParameterMask = 0,  // Which of its first few arguments are registers.
+  position: u32,
+  register_mask: ParameterMask,  // Which of its first few arguments are registers.
 
   // How many loops it's in, up to 255. A loop reaches from an instruction to the last jump back to
   // it.
   loop_depth: u8 = 0,
 }
 
+// Calls are numbered in order through the module.
 pub data Survey {
-  calls: List<Call>,
-  templates: List<Template?>,  // A function that nothing calls has none.
-  components: Components,      // Those of the call graph.
-
-  // Whether each function can reach a call to itself. Inlining the others never changes this, since
-  // it only shortens paths that no cycle goes along.
-  is_recursive: List<Bool>,
+  calls: List<Call> = [],
+  callees: List<u32> = [],          // For each call.
+  first_calls: List<u32> = [],      // For each function, and then the number of calls.
+  templates: List<Template?> = [],  // For each function. Those that are called all have one.
 }
 
-pub fn Survey.new(
-  module: Module,
-  should_make_templates: Bool = true,
-  stretch_size: Size = stretches.usual_size,
-) -> Survey {
-  ((components, is_recursive), (calls, templates)) = stretches.both(
-    module.callees.size,
-    () => find_cycles(module),
-    () => read_code(module, should_make_templates, stretch_size),
-  )
+pub fn Survey.new(module: Module, stretch_length: Size = stretches.usual_length) -> Survey {
+  var surveyed = Survey.read(module, stretch_length, should_make_templates: true)
 
-  Survey { calls, templates, components, is_recursive }
+  // The general way to make a template can be slow, so it's only used where one is needed.
+  var is_called = List.filled(module.functions.size, false), missing = List<Int>()
+  for callee in surveyed.callees { is_called[callee] = true }
+  for index, made in surveyed.templates {
+    if is_called[index] & (made is none) { missing.push(index) }
+  }
+
+  var made = parallel.map(missing, index => Template.new(module.functions[index]))
+  for index in reverse missing { surveyed.templates[index] = made.pop() }
+  surveyed
+}
+
+// A survey that has no templates.
+pub fn Survey.of_calls(module: Module) -> Survey {
+  Survey.read(module, stretches.usual_length, should_make_templates: false)
+}
+
+// The targets of a function's calls, in order.
+pub fn Survey.callees_of(self, function: Int) -> [u32] {
+  @callees[@first_calls[function]..@first_calls[function + 1]]
+}
+
+pub fn Survey.calls_of(self, function: Int) -> [Call] {
+  @calls[@first_calls[function]..@first_calls[function + 1]]
 }
 
 pub fn Survey.template(self, callee: u32) -> read Template {
   @templates[callee] else panic("a function that's called has a template")
 }
 
-fn find_cycles(module: Module) -> (Components, List<Bool>) {
-  calls = Graph.filled_by(module.functions.size, (edit edges, function) => {
-    for callee in module.callees_of(function) { edges.add(callee) }
-  })
-
-  components = calls.strongly_connected_components()
-  is_recursive =
-    List.filled_by(calls.node_count, function => calls.is_on_cycle(components, function))
-  (components, is_recursive)
-}
-
-fn read_code(
-  module: Module,
-  should_make_templates: Bool,
-  stretch_size: Size,
-) -> (List<Call>, List<Template?>) {
-  var needs_template = List.filled(module.functions.size, false)
-  for callee in module.callees { needs_template[callee] = should_make_templates }
-
-  firsts =
-    stretches.of(module.functions.size, stretch_size, index => module.function_sizes[index]).firsts
-  bounds = firsts.map(function => Int(module.first_calls[function]))
-  var calls = List.filled(module.callees.size, Call {})
-  parts = parallel.map_parts(edit calls, bounds, (number, edit part) => {
-    var sweeper = Sweeper.new(), finder = CallFinder {}, templates = List<Template?>()
-    templates.reserve_exact(firsts[number + 1] - firsts[number])
+fn Survey.read(module: Module, stretch_length: Size, should_make_templates: Bool) -> Survey {
+  firsts = stretches.by_length(module, stretch_length).firsts
+  parts = parallel.filled_by(firsts.size - 1, number => {
+    var part = Survey {}, sweeper = Sweeper.new(), finder = CallFinder {}
+    part.templates.reserve_exact(firsts[number + 1] - firsts[number])
     for index in firsts[number]..firsts[number + 1] {
       module.prefetch_code(index + 2)
       function = module.functions[index]
-      first = Int(module.first_calls[index]) - bounds[number]
-      finder.find(function.code, edit part[first..first + module.callees_of(index).size])
-      templates.push(
-        if needs_template[index] {
-          Template.new(function, module.code_size(index), edit sweeper)
-        } else {
-          none
-        }
-      )
+      part.first_calls.push(u32(part.calls.size))
+      finder.find(function.code, edit part.calls, edit part.callees)
+      if should_make_templates { part.templates.push(Template.swept(function, edit sweeper)) }
     }
 
-    templates
+    part
   })
 
-  var templates = List<Template?>()
-  templates.reserve_exact(module.functions.size)
-  for part in take parts { templates.append(part) }
-  (calls, templates)
+  var whole = Survey {}
+  call_count = parts.sum(part => part.calls.size)
+  whole.calls.reserve_exact(call_count)
+  whole.callees.reserve_exact(call_count)
+  whole.first_calls.reserve_exact(module.functions.size + 1)
+  whole.templates.reserve_exact(module.functions.size)
+  for part in take parts {
+    for first in part.first_calls { whole.first_calls.push(u32(whole.calls.size) + first) }
+    whole.calls.extend(part.calls)
+    whole.callees.extend(part.callees)
+    whole.templates.append(take part.templates)
+  }
+
+  whole.first_calls.push(u32(call_count))
+  whole
 }
 
 // Its lists are kept only for their memory.
@@ -100,10 +96,13 @@ type CallFinder {
   depth_changes: List<i32> = [],
 }
 
-// `calls` has a place for each call in the code.
-fn CallFinder.find(edit self, code: [Instruction], edit calls: [Call]) {
-  if calls.is_empty() { return }
-
+// Appends the code's calls, and their targets.
+fn CallFinder.find(
+  edit self,
+  code: [Instruction],
+  edit calls: List<Call>,
+  edit callees: List<u32>,
+) {
   // Every position is stored, and only those of the right kind are kept, since a branch on an
   // instruction's kind often goes the wrong way.
   @call_positions.grow_to(code.size, 0)
@@ -116,15 +115,20 @@ fn CallFinder.find(edit self, code: [Instruction], edit calls: [Call]) {
     jump_count += Int(instruction is :jump(_)) + Int(instruction is :jump_if(_, _))
   }
 
-  for index, edit call in calls {
-    call.position = @call_positions[index]
-    :call(_, _, arguments) = code[call.position] else panic("it was found to be a call")
+  if call_count == 0 { return }
+  first = calls.size
+  for position in @call_positions[..call_count] {
+    :call(_, callee, arguments) = code[position] else panic("it was found to be a call")
+    var register_mask: ParameterMask = 0
     for parameter, argument in arguments.first_items(template.masked_parameters) {
-      call.register_mask |= u16(argument is :register(_)) << parameter
+      register_mask |= u16(argument is :register(_)) << parameter
     }
+
+    calls.push(Call { position, register_mask })
+    callees.push(callee)
   }
 
-  @find_depths(code, jump_count, edit calls)
+  @find_depths(code, jump_count, edit calls[first..])
 }
 
 fn CallFinder.find_depths(edit self, code: [Instruction], jump_count: Int, edit calls: [Call]) {

@@ -32,11 +32,16 @@ const call_size = Instruction.call(0, 0, []).encoded_size()
 const jump_size = Instruction.jump(0).encoded_size()
 const clear_size = Instruction.move(0, :constant(0)).encoded_size()
 
-// `code_size` is the encoded size of the function's instructions.
-pub fn Template.new(function: Function, code_size: Int, edit sweeper: Sweeper) -> Template {
-  facts = sweeper.sweep(function) else find_facts(function)
+pub fn Template.new(function: Function) -> Template { from_facts(function, find_facts(function)) }
+
+// It's much quicker, but returns none for a function that's very large or tangled.
+pub fn Template.swept(function: Function, edit sweeper: Sweeper) -> Template? {
+  from_facts(function, try sweeper.sweep(function))
+}
+
+fn from_facts(function: Function, take facts: Facts) -> Template {
   jumps = facts.rets - Int(function.code.last() is some(:ret(_)))
-  body_size = code_size + facts.rets * (move_size - ret_size) + jumps * jump_size
+  body_size = facts.code_size + facts.rets * (move_size - ret_size) + jumps * jump_size
 
   // An argument's own bytes go from the call to its move, so they cancel out.
   setup_size = move_size * Int(function.parameters) + clear_size * facts.cleared.size
@@ -90,6 +95,7 @@ pub fn Template.added_length(self, shared_count: Int) -> Int {
 // What a template needs to know of a function's code.
 type Facts {
   cleared: List<Register>,
+  code_size: Int,
   rets: Int,
   unwritten_mask: ParameterMask,
   is_unwritten_beyond_mask: List<Bool> = [],
@@ -106,7 +112,6 @@ pub fn Sweeper.new() -> Sweeper { Sweeper {} }
 // Only a loop that's entered in its middle takes a second sweep.
 const max_sweeps = 6
 
-// Returns none for a function that's too large or too tangled for this.
 fn Sweeper.sweep(edit self, function: Function) -> Facts? {
   if function.parameters > masked_parameters { return none }
   if function.registers <= 64 { return sweep_with(function, edit @narrow) }
@@ -120,7 +125,7 @@ fn sweep_with<words>(function: Function, edit arriving: List<[u64; words]>) -> F
   arriving[0] = [u64.max_value(); words]
   arriving[0][0] = ~parameter_bits
 
-  var read_early = [u64(0); words], written: u64 = 0, rets = 0, start = 0
+  var read_early = [u64(0); words], written: u64 = 0, code_size = 0, rets = 0, start = 0
   for sweep in 0..max_sweeps {
     var still = [u64(0); words], restart = function.code.size
     for position in start..function.code.size {
@@ -131,6 +136,7 @@ fn sweep_with<words>(function: Function, edit arriving: List<[u64; words]>) -> F
       }
 
       instruction = function.code[position]
+      if sweep == 0 { code_size += instruction.encoded_size() }
       instruction.each_operand(operand => {
         if operand is :register(from) {
           read_early[from / 64] |= still[from / 64] & (u64(1) << (from % 64))
@@ -161,7 +167,7 @@ fn sweep_with<words>(function: Function, edit arriving: List<[u64; words]>) -> F
     if restart == function.code.size {
       var cleared = List<Register>()
       for k in 0..words { push_registers(edit cleared, 64 * k, read_early[k]) }
-      return Facts { cleared, rets, unwritten_mask: u16(parameter_bits & ~written) }
+      return Facts { cleared, code_size, rets, unwritten_mask: u16(parameter_bits & ~written) }
     }
 
     start = restart
@@ -192,6 +198,7 @@ fn find_facts(function: Function) -> Facts {
   for parameter, is_set in masked { unwritten_mask |= u16(is_set) << parameter }
   Facts {
     cleared: locals_read_before_written(function),
+    code_size: function.code.sum(instruction => instruction.encoded_size()),
     rets: function.code.count(instruction => instruction is :ret(_)),
     unwritten_mask,
     is_unwritten_beyond_mask: is_unwritten[masked.size..],

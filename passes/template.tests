@@ -3,10 +3,13 @@ import ../assembly
 import ../bench/programs as large
 import ../tests/programs
 
+// If the function can be swept, both ways have to give the same template.
 fn template_of(source: Str) -> Template {
-  module = assembly.parse(source)
+  function = assembly.parse(source).functions[0]
   var sweeper = Sweeper.new()
-  Template.new(module.functions[0], module.code_size(0), edit sweeper)
+  general = Template.new(function)
+  if Template.swept(function, edit sweeper) is some(swept) { expect swept == general }
+  general
 }
 
 fn cleared_in(source: Str) -> List<Register> { template_of(source).cleared }

@@ -55,6 +55,17 @@ test "the bytes grow by what the decisions say, and never by more than the allow
   }
 }
 
+test "a module that's decoded or inlined is the one that Module.new makes of its functions" (
+  seed: u32,
+) {
+  var rng = random.new(seed)
+  for _ in 0..modules_per_seed {
+    decoded = encoding.decode(encoding.encode(programs.module(edit rng, is_wide: true)))
+    inlined = inliner.inline_calls(decoded, programs.allowance(edit rng)).module
+    expect Module.new(decoded.functions) == decoded and Module.new(inlined.functions) == inlined
+  }
+}
+
 fn reaches(module: Module, from: u32, goal: u32, edit seen: Set<u32>) -> Bool {
   for instruction in module.functions[from].code {
     :call(_, callee, _) = instruction else continue
@@ -83,4 +94,11 @@ test "an inlined module's listing reads back the same" (seed: u32) {
   var rng = random.new(seed)
   module = inliner.inline_calls(programs.module(edit rng), programs.allowance(edit rng)).module
   expect assembly.parse(assembly.listing(module)).functions == module.functions
+}
+
+// A new field, even a private one, would stop a caller's pattern like this from compiling.
+test "a module is just its functions and its size" {
+  empty = Module.new([])
+  Module { functions, size } = empty
+  expect functions.is_empty() and size == 8
 }
