@@ -100,7 +100,8 @@ internal fn Batch.add_revision(edit self, original: Function, registers: u16, ed
   @finish(original.name, original.parameters, registers, edit draft)
 }
 
-fn Batch.finish(edit self, name: Str, parameters: u16, registers: u16, edit draft: Draft) {
+// It's only internal so that the decoder's claims can name it.
+internal fn Batch.finish(edit self, name: Str, parameters: u16, registers: u16, edit draft: Draft) {
   @is_sound = @is_sound
     and parameters <= registers
     and draft.highest_register < registers

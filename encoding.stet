@@ -231,7 +231,7 @@ type Piece { start: Size, end: Size, batch: Batch }
 // Goes through the bytes in order. It uses a piece if it arrives exactly at that piece's start, and
 // reads the rest itself, including the first thing that's wrong.
 fn read_functions(bytes: [u8], take pieces: List<Piece?>) -> List<Batch> {
-  tested claim never panics
+  claim never panics except [Draft.push, Batch.add, Batch.finish]
 
   var reader = cursor.new(bytes), batches = List<Batch>(), draft = Draft.new()
   if reader.bytes(magic.size) != magic.bytes { fail malformed(reader, :not_a_module) }
@@ -260,6 +260,8 @@ fn read_functions(bytes: [u8], take pieces: List<Piece?>) -> List<Batch> {
 // Reads the functions that begin in the `size` bytes at `from`. It gives up on a function that's
 // much longer than that, or once wrong guesses have cost as much as reading the piece would.
 fn read_piece(bytes: [u8], from: Size, size: PieceSize) -> Piece? {
+  claim never panics except [Draft.push, Batch.add, Batch.finish]
+
   end = min(from + size, bytes.size)
   window = bytes.first_items(end + size)
   var wasted = 0
