@@ -7,7 +7,8 @@
 import random
 import ../counts { Profile }
 import ../encoding
-import ../inliner { Decision }
+import ../inliner
+import ./digest
 import ./programs
 
 type Times { decode: Duration = 0s, inline: Duration = 0s, encode: Duration = 0s }
@@ -84,32 +85,7 @@ fn run(
 
   taken = outcome.decisions.count(decision => decision.reason.is_inlined)
   Console.print(
-    "{percent}% {if profile is none { "guessed" } else { "skewed" }}: {output.size} bytes, {taken} of {outcome.decisions.size} calls inlined, {outcome.scores_computed} scores, digest {digest(output, outcome.decisions).hex(16)}"
+    "{percent}% {if profile is none { "guessed" } else { "skewed" }}: {output.size} bytes, {taken} of {outcome.decisions.size} calls inlined, {outcome.scores_computed} scores, digest {digest.of(output, outcome.decisions).hex(16)}"
   )
   Clock.monotonic() - encoded
 }
-
-fn digest(bytes: [u8], decisions: [Decision]) -> u64 {
-  var hash: u64 = 0
-  for piece in bytes.chunks(8) { hash = mixed(hash, piece.load_le64_padded()) }
-  for each in decisions {
-    for number in [
-      Int(each.reason),
-      Int(each.callee),
-      Int(each.origin.function),
-      Int(each.origin.instruction),
-      Int(each.place.function),
-      Int(each.place.instruction),
-      each.count,
-      Int.wrap(each.savings),
-      each.growth,
-      each.bytes_left,
-    ] {
-      hash = mixed(hash, u64.wrap(number))
-    }
-  }
-
-  hash
-}
-
-fn mixed(hash: u64, word: u64) -> u64 { ((hash ^ word) *% 0x9e37_79b9_7f4a_7c15).rotate_left(29) }

@@ -1,0 +1,31 @@
+// Runs the benchmark's module of 100,000 functions through every core. The expected answers are
+// from the inliner as it was before it was tuned, when it had one core and a tournament tree.
+
+import random
+import ../bench/digest
+import ../bench/programs
+import ../counts { Profile }
+import ../encoding
+import ../inliner
+
+fn check(bytes: [u8], percent: Int, profile: Profile?, scores: Int, expected: u64) {
+  outcome = inliner.inline_calls(encoding.decode(bytes), bytes.size * percent / 100, profile)
+  found = digest.of(encoding.encode(outcome.module), outcome.decisions)
+  if found != expected or outcome.scores_computed != scores {
+    panic("at {percent}%, the digest is {found.hex(16)}, with {outcome.scores_computed} scores")
+  }
+}
+
+fn main() {
+  var rng = random.new(1)
+  module = programs.whole_program(edit rng, 100_000)
+  skewed = programs.skewed_counts(edit rng, module)
+  bytes = encoding.encode(module)
+
+  check(bytes, 5, none, 233_027, 0x13b3_08d6_89ca_8df8)
+  check(bytes, 20, none, 394_566, 0x64c3_6c4f_8aa5_4882)
+  check(bytes, 100, none, 809_217, 0x1aa4_5c09_210d_40ec)
+  check(bytes, 5, skewed, 198_895, 0x0b34_13e1_6c75_f173)
+  check(bytes, 20, skewed, 343_199, 0xf1a7_c668_a489_c873)
+  check(bytes, 100, skewed, 640_014, 0xbfa1_0833_3a73_6ad4)
+}
