@@ -74,29 +74,49 @@ each time that it's evaluated. The format holds 65,535 registers a function, and
 The choices are made on sizes and counts alone, and the code is written once, at the end. When a
 function grows, only the calls to it are rescored, and those with the same growth share one score.
 
-On one core, bench/main.stet inlines a typical module of a million calls (36 MB) in about a second,
-and awkward call graphs of that size in 0.25 to 1.2 s. The slow case is a huge function whose locals
-live across branches, which takes over a second for 60,000 locals. Memory goes with the size of the
-output, so an allowance of gigabytes can be too much for a machine.
+Decoding, reading the code, writing it and encoding all use every core, and only the choosing
+doesn't. The answers are the same on any number of cores, and `STET_CORES` limits how many are used.
+
+bench/whole_program.stet decodes, inlines and encodes a module of 100,000 functions (2.5 million
+instructions, 600,000 calls, 30 MB). On four cores, that takes:
+
+| Allowance | Guessed counts | Skewed counts |
+|-|-|-|
+| 5% | 0.18 s | 0.16 s |
+| 20% | 0.20 s | 0.21 s |
+| 100% | 0.32 s | 0.35 s |
+
+One core takes a little over twice as long. The peak is 600 MB, and about three quarters of that is
+what the caller holds: the two modules, at 32 bytes an instruction, their bytes and the decisions.
+So memory goes with the size of the output, and an allowance of gigabytes can be too much for a
+machine.
+
+bench/main.stet inlines awkward call graphs of a million calls in 0.1 to 0.65 s. The slow case is a
+huge function whose locals live across branches, which takes over half a second for 60,000 locals.
 
 ## What's checked
 **Proved**
-- `encode` writes exactly `module.size` bytes.
-- Reading the bytes in `decode` never panics. The checks that follow, in `Module.new`, are only tested.
+- `Module.new` gives a module the total size of its functions. For a module from `decode` or
+  `inline_calls`, which add up sizes as they write, that's only tested.
+- Reading the bytes in `decode` never panics. Measuring and checking what's read is only tested.
 - Scores are in a strict, total order, in which a call that adds bytes never beats one that adds
-  none, or one that saves more per byte.
+  none, or one that saves more per byte. That the ranking follows this order is only tested.
 - A call is only taken if its predicted growth fits in what's left of the allowance.
 
 **Checked on every call,** which panics if one of these fails
 - The result is a valid module that grew by exactly the predicted bytes, and so by no more than the
-  allowance.
+  allowance. Instructions that are kept from the input aren't checked or measured again.
 - Each call that's left has one of the four reasons.
+- `encode` writes exactly `module.size` bytes.
 
 **Only tested**
 - Programs behave as before, with each argument evaluated once and in order. Random modules are run
   before and after.
 - The best call that fits is taken next, and the reasons and figures are true. A plain inliner that
-  splices and encodes every candidate at every step has to give the same decisions and code.
+  splices and encodes every candidate at every step has to give the same decisions and code. On
+  larger modules, a search of every call has to make the same choices.
 - No recursive cycle is expanded, and unaffected calls aren't rescored.
-- Bytes and text read back as the module that was written, and the interpreter and the guessed counts
-  are right.
+- `encode`, `decode` and the guessed counts agree with plain versions, on damaged bytes too, and
+  it makes no difference how the work is divided among cores.
+- The benchmark's module gets the answers that it got before the package was tuned.
+- Bytes and text read back as the module that was written, and the interpreter is right.
