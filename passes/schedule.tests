@@ -3,6 +3,8 @@
 
 import random
 import ../bench/programs as large
+import ../bytecode { Module }
+import ../tests/programs
 import ./survey { Survey }
 
 // Each site's caller is in `callers`. Sites are in the order that breaks ties within a caller.
@@ -48,6 +50,22 @@ test "it takes the calls that a search of every site does" {
     surveyed = Survey.new(module)
     initial = Plan.new(module, surveyed, profile)
     expect initial.shapes.size > 4 * ranking.horizon
+    expect run(initial, allowance).steps == plain_steps(initial, allowance)
+  }
+}
+
+test "it does so with counts up to the largest, and registers that run out" {
+  set_time_limit(120s)
+  for seed in 0..12 {
+    var rng = random.new(seed)
+    var functions = large.whole_program(edit rng, 150).functions
+    for edit function in functions {
+      if rng.chance(0.3) { function.registers += u16(rng.between(20_000, 35_000)) }
+    }
+
+    module = Module.new(functions)
+    allowance = u32(module.size * [0, 20, 100][seed % 3] / 100)
+    initial = Plan.new(module, Survey.new(module), programs.huge_profile(edit rng, module))
     expect run(initial, allowance).steps == plain_steps(initial, allowance)
   }
 }

@@ -45,7 +45,12 @@ test "growth, worked by hand" {
 
 test "a sweep finds what the general method does" (seed: u32) {
   var rng = random.new(seed), sweeper = Sweeper.new()
-  for function in programs.module(edit rng).functions + large.whole_program(edit rng, 8).functions {
+  modules = [
+    programs.module(edit rng),
+    large.whole_program(edit rng, 8),
+    programs.roomy_module(edit rng),
+  ]
+  for function in modules.flat_map(module => module.functions) {
     if sweeper.sweep(function) is some(facts) { expect facts == find_facts(function) }
   }
 }

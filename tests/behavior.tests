@@ -2,7 +2,7 @@
 
 import random { Rng }
 import ../assembly
-import ../bytecode { Module }
+import ../bytecode { Function, Module }
 import ../encoding
 import ../inliner
 import ../machine { Limits, Run }
@@ -12,15 +12,26 @@ const modules_per_seed = 20
 
 fn was_cut_off(run: Run) -> Bool { run.ending is :out_of_steps | :out_of_stack }
 
+// The parameters, and the locals that are read.
+fn registers_in_use(function: Function) -> Int {
+  var used = Set.of(List.filled_by(function.parameters, each => u16(each)))
+  for instruction in function.code {
+    instruction.each_operand(operand => if operand is :register(from) { used.add(from) })
+  }
+
+  used.size
+}
+
 // Reading an argument twice, out of order or not at all shifts the input that the program sees.
 fn expect_same_behavior(edit rng: Rng, before: Module, after: Module) {
+  // A call becomes at most one instruction for each of its target's registers, and a ret two.
+  slowdown = 1 + max(before.functions.map(function => registers_in_use(function)).max() else 0, 6)
+  most_parameters = before.functions.map(function => Int(function.parameters)).max() else 0
   for entry, function in before.functions {
     arguments = programs.values(edit rng, function.parameters)
-    input = programs.values(edit rng, rng.below(60))
+    input = programs.values(edit rng, rng.below(20 * max(most_parameters, 3)))
     expected = machine.run(before, entry, arguments, input, Limits { steps: 500 })
-
-    // A call becomes at most one instruction for each of its target's registers, and a ret two.
-    actual = machine.run(after, entry, arguments, input, Limits { steps: 500 * 7 })
+    actual = machine.run(after, entry, arguments, input, Limits { steps: 500 * slowdown })
     if was_cut_off(expected) {
       expect actual.output.first_items(expected.output.size) == expected.output
     } else {
@@ -36,6 +47,17 @@ test "every function does what it did before" (seed: u32) {
     module = programs.module(edit rng)
     profile = if rng.chance(0.5) { programs.profile(edit rng, module) } else { none }
     outcome = inliner.inline_calls(module, programs.allowance(edit rng), profile)
+    expect_same_behavior(edit rng, module, outcome.module)
+  }
+}
+
+test "so does one with many parameters and registers, whatever the counts" (seed: u32) {
+  set_time_limit(120s)
+  var rng = random.new(seed)
+  for _ in 0..modules_per_seed / 4 {
+    module = programs.roomy_module(edit rng)
+    profile = if rng.chance(0.5) { programs.huge_profile(edit rng, module) } else { none }
+    outcome = inliner.inline_calls(module, 10 * programs.allowance(edit rng), profile)
     expect_same_behavior(edit rng, module, outcome.module)
   }
 }

@@ -5,7 +5,6 @@ import ../bytecode { Function, Instruction, Module, Operand, Place }
 import ../counts { Profile }
 import ../encoding
 import ../inliner { Decision, Reason }
-import ./programs
 
 // What's known of a call. A lower `age` has been in its function longer.
 data Note { origin: Place, count: Int, base: Int, age: List<Int> }
@@ -118,7 +117,7 @@ fn World.try_call(self, caller: Int, position: Int, note: Note) -> Trial {
     origin: note.origin,
     place: Place { function: u32(caller), instruction: u32(position) },
     count: note.count,
-    savings: note.count * (8 + shared),
+    savings: i128(note.count) * (8 + shared),
     growth,
     bytes_left: @bytes_left,
   }
@@ -145,8 +144,8 @@ fn World.apply(edit self, trial: Trial) {
   @bytes_left -= growth
 }
 
-fn share(count: Int, taken: Int, runs: Int) -> Int {
-  if runs == 0 { 0 } else { count * taken / runs }
+fn share(count: Int, taken: Int, runs: i128) -> Int {
+  if runs == 0 { 0 } else { Int(i128(count) * taken / runs) }
 }
 
 fn World.splice(self, caller: Int, position: Int, note: Note) -> Body {
@@ -164,7 +163,7 @@ fn World.splice(self, caller: Int, position: Int, note: Note) -> Body {
   }
 
   original = @input.functions[callee]
-  for local in original.parameters..min(original.registers, programs.max_used_registers) {
+  for local in locals_that_are_read(original) {
     var seen = Set<Int>()
     if is_read_first(original.code, local, 0, edit seen) {
       lines.push((:move(u16(note.base + local), :constant(0)), none))
@@ -258,26 +257,43 @@ fn writes(instruction: Instruction, register: u16) -> Bool {
   instruction is :move(to, _) | :compute(_, to, _, _) | :call(to, _, _) and to == register
 }
 
+// In order, and each once.
+fn locals_that_are_read(function: Function) -> List<u16> {
+  var locals = Set<u16>()
+  for operand in function.code.flat_map(instruction => operands_of(instruction)) {
+    if operand is :register(from) and from >= function.parameters { locals.add(from) }
+  }
+
+  locals.keys().sorted()
+}
+
+fn operands_of(instruction: Instruction) -> List<Operand> {
+  match instruction {
+    :move(_, a) | :output(a) | :jump_if(a, _) | :ret(a) => [a]
+    :compute(_, _, a, b) => [a, b]
+    :jump(_) => []
+    :call(_, _, all) => all
+  }
+}
+
 // Whether some path from `position` reads the register before it writes it.
 fn is_read_first(code: [Instruction], register: u16, position: Int, edit seen: Set<Int>) -> Bool {
   if seen.has(position) { return false }
   seen.add(position)
-  (operands, next): (List<Operand>, List<Int>) = match code[position] {
-    :move(_, a) | :output(a) => ([a], [position + 1])
-    :compute(_, _, a, b) => ([a, b], [position + 1])
-    :jump(target) => ([], [target])
-    :jump_if(a, target) => ([a], [position + 1, target])
-    :call(_, _, all) => (all, [position + 1])
-    :ret(a) => ([a], [])
+  next: List<Int> = match code[position] {
+    :jump(target) => [target]
+    :jump_if(_, target) => [position + 1, target]
+    :ret(_) => []
+    else => [position + 1]
   }
 
-  if operands.has(:register(register)) { return true }
+  if operands_of(code[position]).has(:register(register)) { return true }
   not writes(code[position], register)
     and next.any(at => is_read_first(code, register, at, edit seen))
 }
 
-fn World.runs(self, function: u32) -> Int {
-  var total = @profile.functions[function].entries
+fn World.runs(self, function: u32) -> i128 {
+  var total = i128(@profile.functions[function].entries)
   for body in @bodies {
     for position, note in body.notes {
       if note is some(call)

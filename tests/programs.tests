@@ -4,9 +4,6 @@ import random { Rng }
 import ../bytecode { Function, Instruction, Module, Operand, Operator }
 import ../counts { Count, FunctionCounts, Profile }
 
-// No instruction uses a register beyond these, however many its function has.
-pub const max_used_registers = 6
-
 // Most calls go to a later function and most jumps go forward, so that most runs end. If `is_wide`,
 // some functions have so many registers that two or three of them fill a caller.
 pub fn module(edit rng: Rng, is_wide: Bool = false) -> Module {
@@ -14,17 +11,52 @@ pub fn module(edit rng: Rng, is_wide: Bool = false) -> Module {
   Module.new(List.filled_by(parameters.size, index => {
     used = max(1, parameters[index] + u16(rng.below(4)))
     length = rng.between(1, if rng.chance(0.4) { 3 } else { 10 })
-    code = List.filled_by(length, position => {
-      instruction(edit rng, Spot { parameters, function: index, used, position, length })
-    })
-
+    code = body(edit rng, parameters, index, List.filled_by(used, each => u16(each)), length)
     spare = if is_wide and rng.chance(0.5) { u16(rng.between(20_000, 35_000)) } else { 0 }
     Function { name: "f{index}", parameters: parameters[index], registers: used + spare, code }
   }))
 }
 
-// Where an instruction goes. `parameters` is for each function, and `used` counts registers.
-data Spot { parameters: [u16], function: Int, used: u16, position: Int, length: Int }
+// The inliner changes its method above 16 parameters, and above 64 and 256 registers.
+const parameter_counts = [0, 1, 2, 5, 15, 16, 17, 18, 33, 70]
+const register_counts = [8, 40, 63, 64, 65, 128, 129, 255, 256, 257, 1000, 30_000]
+
+// Like `module`, with parameters and registers on both sides of those limits. Each function uses a
+// few scattered registers, including its last, so that its reads often meet its writes.
+pub fn roomy_module(edit rng: Rng) -> Module {
+  parameters = List.filled_by(rng.between(2, 8), _ => u16(one_of(edit rng, parameter_counts)))
+  Module.new(List.filled_by(parameters.size, index => {
+    registers = max(parameters[index], u16(one_of(edit rng, register_counts)))
+    var used: List<u16> = [registers - 1, max(parameters[index], 1) - 1]
+    for _ in 0..rng.between(1, 4) {
+      used.push(u16(rng.below(registers)))
+      used.push(u16(rng.below(max(parameters[index], 1))))
+    }
+
+    length = rng.between(1, if rng.chance(0.3) { 3 } else { 14 })
+    code = body(edit rng, parameters, index, used, length)
+    Function { name: "f{index}", parameters: parameters[index], registers, code }
+  }))
+}
+
+fn one_of(edit rng: Rng, choices: [Int]) -> Int { choices[rng.below(choices.size)] }
+
+// Where an instruction goes. `parameters` is for each function, and `used` lists registers.
+data Spot { parameters: [u16], function: Int, used: [u16], position: Int, length: Int }
+
+fn body(
+  edit rng: Rng,
+  parameters: [u16],
+  function: Int,
+  used: [u16],
+  length: Size,
+) -> List<Instruction> {
+  List.filled_by(length, position => {
+    instruction(edit rng, Spot { parameters, function, used, position, length })
+  })
+}
+
+fn register(edit rng: Rng, spot: Spot) -> u16 { spot.used[rng.below(spot.used.size)] }
 
 fn instruction(edit rng: Rng, spot: Spot) -> Instruction {
   if spot.position == spot.length - 1 {
@@ -35,7 +67,7 @@ fn instruction(edit rng: Rng, spot: Spot) -> Instruction {
     }
   }
 
-  to = u16(rng.below(spot.used))
+  to = register(edit rng, spot)
   ahead = u32(rng.between(spot.position + 1, spot.length - 1))
   match rng.below(20) {
     0 => :ret(operand(edit rng, spot))
@@ -61,7 +93,7 @@ fn operand(edit rng: Rng, spot: Spot) -> Operand {
   match rng.below(10) {
     0 => :constant(rng.between(-2, 9) * [1, 1000, 1 << 40][rng.below(3)])
     1 | 2 => :input
-    else => :register(u16(rng.below(spot.used)))
+    else => :register(register(edit rng, spot))
   }
 }
 
@@ -77,6 +109,25 @@ pub fn profile(edit rng: Rng, of: Module) -> Profile {
       }
     }),
   }
+}
+
+// Counts of every width, up to the largest. Many are nearly equal, or next to a power of two.
+pub fn huge_profile(edit rng: Rng, of: Module) -> Profile {
+  spread = one_of(edit rng, [1, 4, 64])
+  Profile {
+    functions: of.functions.map(function => {
+      calls = function.code.count(each => each is :call(_, _, _))
+      FunctionCounts {
+        entries: if rng.chance(0.5) { 0 } else { huge_count(edit rng, spread) },
+        calls: List<Count>.filled_by(calls, _ => huge_count(edit rng, spread)),
+      }
+    }),
+  }
+}
+
+fn huge_count(edit rng: Rng, spread: Int) -> Count {
+  most = Int.max_value() >> rng.below(spread)
+  max(most - rng.below(if rng.chance(0.5) { 3 } else { max(most, 1) }), 0)
 }
 
 pub fn allowance(edit rng: Rng) -> Size { rng.below([1, 30, 200, 2000][rng.below(4)]) }
