@@ -15,7 +15,12 @@ internal type Draft {
   highest_register: Int = -1,
   furthest_target: u32 = 0,
   calls: List<Arity> = [],
+  internal readonly original: ProofOnly<List<Instruction>> = proof_only([]),
 }
+  claim @size == code_size(@code) + code_size(@pending) - code_size(@original)
+
+// Whether it isn't revising a function.
+internal spec fn Draft.is_new(self) -> Bool { @original.is_empty() and @pending.is_empty() }
 
 internal fn Draft.new() -> Draft { Draft {} }
 
@@ -41,15 +46,20 @@ internal inline fn Draft.push(edit self, take instruction: Instruction) {
 internal fn Draft.revise(edit self, module: Module, function: Int) {
   from module
   require @code.is_empty(), @pending.is_empty()
+  claim @original == module.functions[function].code
 
   @pending = module.functions[function].code
+  @original = proof_only(@pending)
+  @size = 0
   @highest_register = Int(module.functions[function].registers) - 1
   @furthest_target = u32(@pending.size - 1)
 }
 
 // Copies the next `count` of the pending instructions.
 internal fn Draft.keep(edit self, count: Size) {
-  for instruction in @pending[..count] {
+  for kept, instruction in @pending[..count] {
+    invariant @code == old @code + @pending[..kept]
+
     if instruction is :call(_, callee, arguments) {
       @calls.push(Arity { callee, arguments: u16(arguments.size) })
     }
@@ -78,7 +88,11 @@ internal unique type Batch {
   internal readonly is_sound: Bool = true,  // Whether none of them has a flaw of its own.
   calls: List<Arity> = [],                  // These can only be checked against the whole module.
   size: Int = 0,                            // The bytes that they add.
+
+  // The functions that they're revisions of.
+  internal readonly originals: ProofOnly<List<Function>> = proof_only([]),
 }
+  claim @size == total_size(@functions) - total_size(@originals)
 
 internal fn Batch.new() -> Batch { Batch {} }
 
@@ -89,59 +103,94 @@ internal fn Batch.reserve(edit self, functions: Int, calls: Int) {
 
 // Adds a new function with the draft's code, and leaves the draft empty.
 internal fn Batch.add(edit self, name: Str, parameters: u16, registers: u16, edit draft: Draft) {
-  @size += function_header_size + name.size
-  @finish(name, parameters, registers, edit draft)
+  proved require draft.is_new()
+  claim draft.is_new(), @originals == old @originals
+
+  @finish(name, parameters, registers, edit draft, function_header_size + name.size, proof_only([]))
 }
 
 // The same for a draft that has revised all of `original`.
 internal fn Batch.add_revision(edit self, original: Function, registers: u16, edit draft: Draft) {
   require draft.pending.is_empty()
+  proved require draft.original == original.code
+  claim @originals == old @originals + [original]
 
-  @finish(original.name, original.parameters, registers, edit draft)
+  @finish(original.name, original.parameters, registers, edit draft, 0, proof_only([original]))
 }
 
+// `header_growth` is what the function adds apart from its code.
 // It's only internal so that the decoder's claims can name it.
-internal fn Batch.finish(edit self, name: Str, parameters: u16, registers: u16, edit draft: Draft) {
+internal fn Batch.finish(
+  edit self,
+  name: Str,
+  parameters: u16,
+  registers: u16,
+  edit draft: Draft,
+  header_growth: Int,
+  replaced: ProofOnly<List<Function>>,
+) {
+  proved require draft.pending.is_empty()
+  proved require total_size(replaced) + header_growth
+    == function_header_size + name.size + code_size(draft.original)
+  claim draft.is_new(), @originals == old @originals + replaced
+
   @is_sound = @is_sound
     and parameters <= registers
     and draft.highest_register < registers
     and draft.furthest_target < draft.code.size
     and draft.code.last() is some(:ret(_) | :jump(_))
 
-  @size += draft.size
+  @size += header_growth + draft.size
   @calls.extend(draft.calls)
   @functions.push(Function { name, parameters, registers, code: draft.code.take() })
+  @originals = proof_only(@originals + replaced)
   draft.calls.clear()
   (draft.size, draft.highest_register, draft.furthest_target) = (0, -1, 0)
+  draft.original = proof_only([])
 }
 
 // It's `Module.new` of the batches' new functions, in order.
 internal fn Module.join(take batches: List<Batch>) -> Module fails Invalid {
+  proved require every batch in batches { batch.originals.is_empty() }
+
   joined(module_header_size, batches)
 }
 
 // The same for batches that have a revision of each of this module's functions.
 internal fn Module.revised(self, take batches: List<Batch>) -> Module fails Invalid {
-  require batches.sum(batch => batch.functions.size) == @functions.size
+  proved require replaced_size(batches) == total_size(@functions)
 
   joined(@size, batches)
 }
 
+// The size of the functions that the batches have revised.
+internal spec fn replaced_size(batches: [Batch]) -> Int {
+  batches.sum(batch => total_size(batch.originals))
+}
+
 fn joined(size_before: Int, take batches: List<Batch>) -> Module fails Invalid {
+  proved require size_before == module_header_size + replaced_size(batches)
+
   count = batches.sum(batch => batch.functions.size)
   var functions = List<Function>(), parameters = List<u16>(), size = size_before
   functions.reserve_exact(count)
   parameters.reserve_exact(count)
-  for edit batch in batches {
-    for function in batch.functions { parameters.push(function.parameters) }
-    functions.append(batch.functions.take())
-    size += batch.size
+  var calls = List<List<Arity>>(), are_all_sound = true
+  for done, batch in take batches {
+    invariant size == size_before + total_size(functions) - replaced_size((old batches)[..done])
+
+    Batch { functions: added, calls: made, is_sound, size: growth, .. } = take batch
+    for function in added { parameters.push(function.parameters) }
+    functions.append(added)
+    calls.push(made)
+    are_all_sound = are_all_sound and is_sound
+    size += growth
   }
 
-  is_sound = size <= max_module_size and batches.all(batch => {
-    batch.is_sound and batch.calls.all(call => parameters.get(call.callee) == call.arguments)
+  is_valid = size <= max_module_size and are_all_sound and calls.all(made => {
+    made.all(call => parameters.get(call.callee) == call.arguments)
   })
 
   // Module.new finds which flaw comes first.
-  if is_sound { Module { functions, size } } else { Module.new(functions) }
+  if is_valid { Module { functions, size } } else { Module.new(functions) }
 }

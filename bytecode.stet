@@ -5,7 +5,7 @@
 
 pub module
 
-part batches
+part batches, definitions
 
 // The encoding has two bytes for a function's count of registers.
 pub const max_registers = 0xffff
@@ -40,6 +40,7 @@ pub data Place { function: u32, instruction: u32 }
 
 // Functions that have passed the checks in `Module.new`. `size` is their encoded size in bytes.
 pub type Module { pub readonly functions: List<Function>, pub readonly size: ModuleSize }
+  claim @size == module_header_size + total_size(@functions)
 
 pub type Flaw =
   | too_few_registers
@@ -70,12 +71,12 @@ Invalid is Shown {
 }
 
 pub fn Module.new(take functions: List<Function>) -> Module fails Invalid {
-  claim if succeeds {
-    result.size == module_header_size + total_size(result.functions)
-  }
+  claim if succeeds { result.functions == functions }
 
   var size = module_header_size
   for index, function in functions {
+    invariant size == module_header_size + total_size(functions[..index])
+
     size += function.encoded_size()
     if size > max_module_size { fail Invalid { function: function.name, flaw: :too_large } }
     if find_flaw(functions, index) is some(flaw) { fail Invalid { function: function.name, flaw } }
@@ -136,6 +137,7 @@ pub inline fn Instruction.jump_target(self) -> u32? {
 // Changes where a jump goes.
 pub fn Instruction.retarget(edit self, position: u32) {
   require @jump_target() is not none
+  claim instruction_size(self) == instruction_size(old self)
 
   if edit self is :jump(target) | :jump_if(_, target) { target = position }
 }
@@ -168,6 +170,8 @@ internal const module_header_size = 8
 const function_header_size = 12
 
 pub inline fn Operand.encoded_size(self) -> Int {
+  claim result == operand_size(self)
+
   match self {
     :register(_) => 3
     :constant(-0x80..=0x7f) => 2
@@ -178,6 +182,8 @@ pub inline fn Operand.encoded_size(self) -> Int {
 }
 
 pub inline fn Instruction.encoded_size(self) -> Int {
+  claim result == instruction_size(self)
+
   match self {
     :move(_, value) => 3 + value.encoded_size()
     :compute(_, _, left, right) => 3 + left.encoded_size() + right.encoded_size()
@@ -189,12 +195,7 @@ pub inline fn Instruction.encoded_size(self) -> Int {
 }
 
 pub fn Function.encoded_size(self) -> Int {
-  function_header_size + @name.size + @code.sum(instruction => instruction.encoded_size())
-}
+  claim result == function_size(self)
 
-// The functions' encoded size in exact arithmetic, for claims.
-pub spec fn total_size(functions: [Function]) -> Int {
-  functions.sum(function => {
-    function_header_size + function.name.size + function.code.sum(each => each.encoded_size())
-  })
+  function_header_size + @name.size + @code.sum(instruction => instruction.encoded_size())
 }

@@ -227,10 +227,15 @@ fn decode_in_pieces(bytes: [u8], piece_size: PieceSize) -> Module
 
 // What the bytes from `start` up to `end` hold, if a function does begin at `start`.
 type Piece { start: Size, end: Size, batch: Batch }
+  claim @batch.originals.is_empty()
 
 // Goes through the bytes in order. It uses a piece if it arrives exactly at that piece's start, and
 // reads the rest itself, including the first thing that's wrong.
 fn read_functions(bytes: [u8], take pieces: List<Piece?>) -> List<Batch> {
+  claim if succeeds {
+    every batch in result { batch.originals.is_empty() }
+  }
+
   claim never panics except [Draft.push, Batch.add, Batch.finish]
 
   var reader = cursor.new(bytes), batches = List<Batch>(), draft = Draft.new()
@@ -302,6 +307,9 @@ const smallest_instruction = Instruction.ret(:input).encoded_size()
 const trusted_length = 512
 
 fn read_function(edit reader: Cursor, edit draft: Draft, edit batch: Batch) {
+  proved require draft.is_new()
+  claim draft.is_new(), batch.originals == old batch.originals
+
   name_size = reader.le32()
   name = reader.bytes(name_size).utf8() else fail malformed(reader, :bad_name)
   parameters = reader.le16()

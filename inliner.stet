@@ -107,9 +107,11 @@ fn carry_out(
   chosen: Choices,
   stretch_length: Size,
 ) -> (List<Batch>, List<Decision>) {
+  claim bytecode.replaced_size(result.0) == bytecode.total_size(module.functions)
+
   outlines = chosen.plan.outlines
   firsts = stretches.of(
-    outlines.size,
+    module.functions.size,
     stretch_length,
     index => module.functions[index].code.size
       + max(outlines[index].growth, 0) / typical_instruction_size,
@@ -130,7 +132,15 @@ fn carry_out(
   })
 
   var batches = List<Batch>(), positions = List.filled(chosen.plan.sites.size, u32(0))
-  for (batch, copies) in take parts {
+  spec written = parts
+  prove every k in 0..written.size {
+    written[k].0.originals == module.functions[firsts[k]..firsts[k + 1]]
+  }
+
+  for number, (batch, copies) in take parts {
+    invariant bytecode.replaced_size(batches)
+      == bytecode.total_size(module.functions[..firsts[number]])
+
     batches.push(batch)
     for each in copies { positions[each.site] = each.position }
   }
@@ -169,11 +179,16 @@ fn write_stretch(
   end: Int,
   edit left: [Decision],
 ) -> (Batch, List<Placed>) {
+  require 0 <= first <= end <= module.functions.size
+  claim result.0.originals == module.functions[first..end]
+
   var renderer = Renderer.new(), batch = Batch.new(), copies = List<Placed>(), explained = 0
   var draft = Draft.new()
   batch.reserve(end - first, left.size)
   copies.reserve_exact(chosen.plan.outlines[first..end].sum(outline => Int(outline.inlined_count)))
   for function in u32(first)..u32(end) {
+    invariant batch.originals == module.functions[first..function]
+
     if (function - first) % functions_per_prefetch == 0 {
       renderer.prefetch(
         module,

@@ -11,10 +11,25 @@ pub const usual_length = 10_000
 // of the functions before each of those.
 pub data Stretches { firsts: List<Int>, offsets: List<Int> }
 
+// Each of `count` functions is in exactly one stretch.
+pub spec fn divides(firsts: [Int], count: Int) -> Bool {
+  firsts.size > 0
+    and firsts[0] == 0
+    and firsts[firsts.size - 1] == count
+    and every k in 1..firsts.size { 0 <= firsts[k - 1] < firsts[k] <= count }
+}
+
 // Each stretch but the last is the fewest functions that have at least `size` between them.
 pub fn of(count: Size, size: Size, size_of: fn(Int) -> Int) -> Stretches {
+  claim divides(result.firsts, count)
+
   var stretches = Stretches { firsts: [0], offsets: [0] }, offset = 0, start = 0
   for function in 0..count {
+    invariant stretches.firsts.last() is some(last)
+      and divides(stretches.firsts, last)
+      and 0 <= last <= function
+      and (function < count or last == count)
+
     offset += size_of(function)
     if offset - start >= size or function == count - 1 {
       stretches.firsts.push(function + 1)
@@ -27,6 +42,8 @@ pub fn of(count: Size, size: Size, size_of: fn(Int) -> Int) -> Stretches {
 }
 
 pub fn by_length(module: Module, length: Size) -> Stretches {
+  claim divides(result.firsts, module.functions.size)
+
   of(module.functions.size, length, index => module.functions[index].code.size)
 }
 
