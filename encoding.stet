@@ -58,31 +58,88 @@ fn encode_in_stretches(module: Module, stretch_length: Size) -> List<u8> {
 
   parts = stretches.by_length(module, stretch_length)
   var buffers = List.filled(min(parts.count(), buffer_count), Buffer {})
-  for first in 0..parts.count() by buffer_count {
-    buffers.truncate(parts.count() - first)
-    buffers.parallel_each((nth, edit buffer) => {
-      buffer.used = 0
-      for index in parts.firsts[first + nth]..parts.firsts[first + nth + 1] {
-        module.prefetch_code(index + 2)
-        buffer.used = put_function(edit buffer.bytes, buffer.used, module.functions[index])
-      }
-    })
+  var first = 0
+  while first < parts.count() {
+    invariant 0 <= first <= parts.count()
+    invariant written == start_of(module, parts.firsts[first]), out.size == module.size
 
-    var bounds: List<Int> = [written]
-    for buffer in buffers {
-      written += buffer.used
-      bounds.push(written)
+    buffers.truncate(parts.count() - first)
+    firsts = parts.firsts[first..=first + buffers.size]
+    fill_buffers(edit buffers, module, firsts)
+    prove every k in 0..=buffers.size {
+      written + buffers[..k].sum(buffer => buffer.used) == start_of(module, firsts[k])
     }
 
-    parallel.parts(
-      edit out,
-      bounds,
-      (nth, edit bytes) => bytes.copy_from(buffers[nth].bytes[..bytes.size]),
-    )
+    written = put_buffers(edit out, written, buffers)
+    first += buffers.size
   }
 
-  if written != out.size { panic("the functions didn't fill the module's size") }
+  filled(out, written)
+}
+
+// Where a function's bytes begin.
+spec fn start_of(module: Module, function: Int) -> Int {
+  require 0 <= function <= module.functions.size
+
+  bytecode.module_header_size + bytecode.total_size(module.functions[..function])
+}
+
+// The list is made at its full size, so what matters is that the writing ends exactly at its end.
+inline fn filled(take out: List<u8>, _written: Size) -> List<u8> {
+  proved require _written == out.size
+
   out
+}
+
+// Encodes a stretch into each buffer.
+fn fill_buffers(edit buffers: [Buffer], module: Module, firsts: [Int]) {
+  proved require firsts.size == buffers.size + 1
+  proved require every k in 0..buffers.size {
+    0 <= firsts[k] <= firsts[k + 1] <= module.functions.size
+  }
+
+  claim every k in 0..buffers.size {
+    buffers[k].used == start_of(module, firsts[k + 1]) - start_of(module, firsts[k])
+  }
+
+  buffers.parallel_each((nth, edit buffer) => {
+    invariant every k in 0..nth {
+      buffers[k].used == start_of(module, firsts[k + 1]) - start_of(module, firsts[k])
+    }
+
+    buffer.fill(module, firsts[nth], firsts[nth + 1])
+  })
+}
+
+fn Buffer.fill(edit self, module: Module, first: Int, end: Int) {
+  require 0 <= first <= end <= module.functions.size
+  claim @used == start_of(module, end) - start_of(module, first)
+
+  @used = 0
+  for index in first..end {
+    invariant @used == start_of(module, index) - start_of(module, first)
+
+    module.prefetch_code(index + 2)
+    @used = put_function(edit @bytes, @used, module.functions[index])
+  }
+}
+
+// Copies the buffers to `start`, one after another, and returns where they end.
+fn put_buffers(edit out: [u8], start: Size, buffers: [Buffer]) -> Size {
+  claim result == start + buffers.sum(buffer => buffer.used)
+
+  var bounds: List<Int> = [start], end = start
+  for buffer in buffers {
+    end += buffer.used
+    bounds.push(end)
+  }
+
+  parallel.parts(
+    edit out,
+    bounds,
+    (nth, edit bytes) => bytes.copy_from(buffers[nth].bytes[..buffers[nth].used]),
+  )
+  end
 }
 
 // An instruction takes no more than this, apart from a call's arguments.
@@ -92,6 +149,8 @@ const largest_instruction = 3 + 2 * largest_operand
 // Like the other functions that put something at `start`, it returns where that ends. `out` grows
 // to have room, which is quicker than appending each number.
 fn put_function(edit out: List<u8>, start: Size, function: Function) -> Size {
+  claim result == start + bytecode.function_size(function)
+
   var at = start + 4 + function.name.size
   make_room(edit out, at + 8)
   out.store_le32(start, u32(function.name.size))
@@ -100,7 +159,10 @@ fn put_function(edit out: List<u8>, start: Size, function: Function) -> Size {
   out.store_le16(at + 2, function.registers)
   out.store_le32(at + 4, u32(function.code.size))
   at += 8
-  for instruction in function.code {
+  spec code_start = at
+  for position, instruction in function.code {
+    invariant at == code_start + bytecode.code_size(function.code[..position])
+
     make_room(edit out, at + largest_instruction)
     at = put_instruction(edit out, at, instruction)
   }
@@ -113,6 +175,8 @@ inline fn make_room(edit out: List<u8>, size: Size) {
 }
 
 inline fn put_instruction(edit out: List<u8>, start: Size, instruction: Instruction) -> Size {
+  claim result == start + bytecode.instruction_size(instruction)
+
   match instruction {
     :compute(operator, to, left, right) => {
       out[start] = u8(first_operator_opcode + Int(operator))
@@ -158,6 +222,8 @@ inline fn put_instruction(edit out: List<u8>, start: Size, instruction: Instruct
 }
 
 inline fn put_operand(edit out: [u8], start: Size, operand: Operand) -> Size {
+  claim result == start + bytecode.operand_size(operand)
+
   match operand {
     :register(from) => {
       out[start] = register_tag
