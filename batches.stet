@@ -6,18 +6,31 @@ part of bytecode
 // A call's target, and how many arguments it's given.
 type Arity { callee: u32, arguments: u16 }
 
+spec fn has_every_call(calls: [Arity], code: [Instruction]) -> Bool {
+  opaque
+  every instruction in code { has_call(calls, instruction) }
+}
+
+spec fn has_call(calls: [Arity], instruction: Instruction) -> Bool {
+  :call(_, callee, arguments) = instruction else return true
+  arguments.size <= 0xffff and calls.has(Arity { callee, arguments: u16(arguments.size) })
+}
+
 // A function's code so far, and what that code asks of its function and its module. If it revises a
 // function, `pending` is the rest of the original, and `size` is only the change in size.
 internal type Draft {
   internal readonly code: List<Instruction> = [],
   internal readonly pending: [Instruction] = [],
-  size: Int = 0,
+  internal readonly size: Int = 0,
   highest_register: Int = -1,
   furthest_target: u32 = 0,
   calls: List<Arity> = [],
   internal readonly original: ProofOnly<List<Instruction>> = proof_only([]),
 }
   claim @size == code_size(@code) + code_size(@pending) - code_size(@original)
+  claim all_stay_within(@code, @highest_register + 1, @furthest_target + 1)
+  claim all_stay_within(@pending, @highest_register + 1, @furthest_target + 1)
+  claim has_every_call(@calls, @code)
 
 // Whether it isn't revising a function.
 internal spec fn Draft.is_new(self) -> Bool { @original.is_empty() and @pending.is_empty() }
@@ -27,11 +40,10 @@ internal fn Draft.new() -> Draft { Draft {} }
 internal fn Draft.reserve(edit self, instructions: Int) { @code.reserve_exact(instructions) }
 
 internal inline fn Draft.push(edit self, take instruction: Instruction) {
-  if instruction.destination() is some(to) { @highest_register = max(@highest_register, to) }
-  instruction.each_operand(operand => {
-    if operand is :register(from) { @highest_register = max(@highest_register, from) }
-  })
+  claim @code == old @code + [old instruction]
+  claim @size == old @size + instruction_size(old instruction)
 
+  @highest_register = highest_register(instruction, @highest_register)
   if instruction.jump_target() is some(target) { @furthest_target = max(@furthest_target, target) }
   if instruction is :call(_, callee, arguments) {
     @calls.push(Arity { callee, arguments: u16(arguments.size) })
@@ -39,6 +51,17 @@ internal inline fn Draft.push(edit self, take instruction: Instruction) {
 
   @size += instruction.encoded_size()
   @code.push(instruction)
+}
+
+inline fn highest_register(instruction: Instruction, so_far: Int) -> Int {
+  claim result >= so_far, uses_only(instruction, result + 1)
+
+  var highest = if instruction.destination() is some(to) { max(so_far, to) } else { so_far }
+  instruction.each_operand(operand => if operand is :register(from) {
+    highest = max(highest, from)
+  })
+
+  highest
 }
 
 // Starts on a revision of a module's function. That has passed its checks and been measured, so the
@@ -58,7 +81,7 @@ internal fn Draft.revise(edit self, module: Module, function: Int) {
 // Copies the next `count` of the pending instructions.
 internal fn Draft.keep(edit self, count: Size) {
   for kept, instruction in @pending[..count] {
-    invariant @code == old @code + @pending[..kept]
+    invariant @code == old @code + @pending[..kept], has_every_call(@calls, @code)
 
     if instruction is :call(_, callee, arguments) {
       @calls.push(Arity { callee, arguments: u16(arguments.size) })
@@ -78,6 +101,8 @@ internal fn Draft.skip(edit self) {
 
 // Changes where the jump at `position` goes.
 internal fn Draft.retarget(edit self, position: Int, target: u32) {
+  claim @code.size == old @code.size
+
   @furthest_target = max(@furthest_target, target)
   @code[position].retarget(target)
 }
@@ -93,6 +118,10 @@ internal unique type Batch {
   internal readonly originals: ProofOnly<List<Function>> = proof_only([]),
 }
   claim @size == total_size(@functions) - total_size(@originals)
+  claim if @is_sound {
+    every function in @functions { is_well_formed(function) }
+  }
+  claim every function in @functions { has_every_call(@calls, function.code) }
 
 internal fn Batch.new() -> Batch { Batch {} }
 
@@ -178,9 +207,18 @@ fn joined(size_before: Int, take batches: List<Batch>) -> Module fails Invalid {
   var calls = List<List<Arity>>(), are_all_sound = true
   for done, batch in take batches {
     invariant size == size_before + total_size(functions) - replaced_size((old batches)[..done])
+    invariant parameters.size == functions.size
+    invariant every index, function in functions { parameters[index] == function.parameters }
+    invariant if are_all_sound {
+      every function in functions { is_well_formed(function) }
+    }
+
+    invariant every function in functions {
+      any made in calls { has_every_call(made, function.code) }
+    }
 
     Batch { functions: added, calls: made, is_sound, size: growth, .. } = take batch
-    for function in added { parameters.push(function.parameters) }
+    push_parameters(edit parameters, added)
     functions.append(added)
     calls.push(made)
     are_all_sound = are_all_sound and is_sound
@@ -193,4 +231,10 @@ fn joined(size_before: Int, take batches: List<Batch>) -> Module fails Invalid {
 
   // Module.new finds which flaw comes first.
   if is_valid { Module { functions, size } } else { Module.new(functions) }
+}
+
+fn push_parameters(edit parameters: List<u16>, functions: [Function]) {
+  claim parameters == old parameters + functions.map(function => function.parameters)
+
+  for function in functions { parameters.push(function.parameters) }
 }

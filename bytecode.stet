@@ -41,6 +41,7 @@ pub data Place { function: u32, instruction: u32 }
 // Functions that have passed the checks in `Module.new`. `size` is their encoded size in bytes.
 pub type Module { pub readonly functions: List<Function>, pub readonly size: ModuleSize }
   claim @size == module_header_size + total_size(@functions)
+  claim are_valid(@functions)
 
 pub type Flaw =
   | too_few_registers
@@ -71,11 +72,18 @@ Invalid is Shown {
 }
 
 pub fn Module.new(take functions: List<Function>) -> Module fails Invalid {
-  claim if succeeds { result.functions == functions }
+  spec fits = module_header_size + total_size(old functions) < 1 << 32
+
+  claim succeeds == (fits and are_valid(old functions))
+  claim if succeeds { result.functions == old functions }
+  claim if are_valid(old functions) and not fits { fails Invalid { flaw: :too_large, .. } }
 
   var size = module_header_size
   for index, function in functions {
-    invariant size == module_header_size + total_size(functions[..index])
+    invariant size == module_header_size + total_size(functions[..index]), size <= max_module_size
+    invariant every done in functions[..index] {
+      is_well_formed(done) and calls_match(done, functions)
+    }
 
     size += function.encoded_size()
     if size > max_module_size { fail Invalid { function: function.name, flaw: :too_large } }
@@ -98,6 +106,10 @@ pub fn Module.find(self, name: Str) -> Int? {
 }
 
 fn find_flaw(functions: [Function], index: Int) -> Flaw? {
+  require 0 <= index < functions.size
+  claim (result is none)
+    == (is_well_formed(functions[index]) and calls_match(functions[index], functions))
+
   function = functions[index]
   if function.registers < function.parameters { return :too_few_registers }
   if function.code.last() is not some(:ret(_) | :jump(_)) { return :runs_off_the_end }
@@ -137,7 +149,12 @@ pub inline fn Instruction.jump_target(self) -> u32? {
 // Changes where a jump goes.
 pub fn Instruction.retarget(edit self, position: u32) {
   require @jump_target() is not none
-  claim instruction_size(self) == instruction_size(old self)
+  claim self
+    == if old self is :jump_if(condition, _) {
+      Instruction.jump_if(condition, position)
+    } else {
+      Instruction.jump(position)
+    }
 
   if edit self is :jump(target) | :jump_if(_, target) { target = position }
 }
@@ -157,6 +174,8 @@ pub inline fn Instruction.each_operand(self, visit: fn(Operand)) {
 
 // One more than the highest register that the instruction reads or writes.
 pub fn Instruction.registers_needed(self) -> Int {
+  claim every registers: u16 { (result <= registers) == uses_only(self, registers) }
+
   var needed = if @destination() is some(to) { Int(to) + 1 } else { 0 }
   @each_operand(operand => if operand is :register(from) { needed = max(needed, Int(from) + 1) })
   needed

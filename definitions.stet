@@ -3,6 +3,58 @@
 
 part of bytecode
 
+// ## Functions that have no flaws
+
+pub spec fn are_valid(functions: [Function]) -> Bool {
+  opaque
+  every function in functions {
+    is_well_formed(function) and calls_match(function, functions)
+  }
+}
+
+// All that can be asked of a function without its module.
+pub spec fn is_well_formed(function: Function) -> Bool {
+  function.parameters <= function.registers
+    and function.code.last() is some(:ret(_) | :jump(_))
+    and all_stay_within(function.code, function.registers, function.code.size)
+}
+
+// Each call goes to one of the functions, with an argument for each parameter.
+pub spec fn calls_match(function: Function, functions: [Function]) -> Bool {
+  every instruction in function.code {
+    if instruction is :call(_, callee, arguments) {
+      callee < functions.size and arguments.size == functions[callee].parameters
+    }
+  }
+}
+
+pub spec fn all_stay_within(code: [Instruction], registers: Int, length: Int) -> Bool {
+  opaque
+  every instruction in code { stays_within(instruction, registers, length) }
+}
+
+// Whether it can be in a function that has this many registers and instructions.
+pub spec fn stays_within(instruction: Instruction, registers: Int, length: Int) -> Bool {
+  uses_only(instruction, registers)
+    and if instruction is :jump(target) | :jump_if(_, target) { target < length } else { true }
+}
+
+pub spec fn uses_only(instruction: Instruction, registers: Int) -> Bool {
+  match instruction {
+    :move(to, value) => to < registers and reads_only(value, registers)
+    :compute(_, to, left, right) =>
+      to < registers and reads_only(left, registers) and reads_only(right, registers)
+    :output(value) | :jump_if(value, _) | :ret(value) => reads_only(value, registers)
+    :jump(_) => true
+    :call(to, _, arguments) => to < registers
+      and every argument in arguments { reads_only(argument, registers) }
+  }
+}
+
+pub spec fn reads_only(operand: Operand, registers: Int) -> Bool {
+  if operand is :register(from) { from < registers } else { true }
+}
+
 // ## Encoded sizes, in exact arithmetic
 
 pub spec fn total_size(functions: [Function]) -> Int {

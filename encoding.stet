@@ -394,6 +394,8 @@ fn read_function(edit reader: Cursor, edit draft: Draft, edit batch: Batch) {
 }
 
 inline fn read_instruction(edit reader: Cursor, edit draft: Draft) {
+  claim draft.is_new() == (old draft).is_new()
+
   opcode = reader.u8()
   if Operator.all.get(Int(opcode) - first_operator_opcode) is some(operator) {
     draft.push(

@@ -247,6 +247,8 @@ inline fn Renderer.write_jump(edit self, take jump: Instruction, target: Int, ed
 
 // Points a finished copy's jumps at their targets, which all have places by now.
 fn Renderer.close(edit self, body: Body, edit draft: Draft) {
+  claim draft.size == old draft.size
+
   for jump in @jumps[body.first_jump..] {
     draft.retarget(jump.at, @starts[body.first_start + jump.target])
   }
