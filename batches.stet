@@ -35,6 +35,8 @@ internal type Draft {
 // Whether it isn't revising a function.
 internal spec fn Draft.is_new(self) -> Bool { @original.is_empty() and @pending.is_empty() }
 
+internal spec fn Draft.is_blank(self) -> Bool { @is_new() and @code.is_empty() }
+
 internal fn Draft.new() -> Draft { Draft {} }
 
 internal fn Draft.reserve(edit self, instructions: Int) { @code.reserve_exact(instructions) }
@@ -112,7 +114,7 @@ internal unique type Batch {
   internal readonly functions: List<Function> = [],
   internal readonly is_sound: Bool = true,  // Whether none of them has a flaw of its own.
   calls: List<Arity> = [],                  // These can only be checked against the whole module.
-  size: Int = 0,                            // The bytes that they add.
+  internal readonly size: Int = 0,          // The bytes that they add.
 
   // The functions that they're revisions of.
   internal readonly originals: ProofOnly<List<Function>> = proof_only([]),
@@ -133,7 +135,8 @@ internal fn Batch.reserve(edit self, functions: Int, calls: Int) {
 // Adds a new function with the draft's code, and leaves the draft empty.
 internal fn Batch.add(edit self, name: Str, parameters: u16, registers: u16, edit draft: Draft) {
   proved require draft.is_new()
-  claim draft.is_new(), @originals == old @originals
+  claim draft.is_blank(), @originals == old @originals
+  claim @size == old @size + function_header_size + name.size + old draft.size
 
   @finish(name, parameters, registers, edit draft, function_header_size + name.size, proof_only([]))
 }
@@ -148,8 +151,7 @@ internal fn Batch.add_revision(edit self, original: Function, registers: u16, ed
 }
 
 // `header_growth` is what the function adds apart from its code.
-// It's only internal so that the decoder's claims can name it.
-internal fn Batch.finish(
+fn Batch.finish(
   edit self,
   name: Str,
   parameters: u16,
@@ -161,7 +163,8 @@ internal fn Batch.finish(
   proved require draft.pending.is_empty()
   proved require total_size(replaced) + header_growth
     == function_header_size + name.size + code_size(draft.original)
-  claim draft.is_new(), @originals == old @originals + replaced
+  claim draft.is_blank(), @originals == old @originals + replaced
+  claim @size == old @size + header_growth + old draft.size
 
   @is_sound = @is_sound
     and parameters <= registers
@@ -181,6 +184,8 @@ internal fn Batch.finish(
 // It's `Module.new` of the batches' new functions, in order.
 internal fn Module.join(take batches: List<Batch>) -> Module fails Invalid {
   proved require every batch in batches { batch.originals.is_empty() }
+  proved require added_size(batches) <= 1 << 56
+  claim if succeeds { result.size == module_header_size + added_size(old batches) }
 
   joined(module_header_size, batches)
 }
@@ -197,8 +202,11 @@ internal spec fn replaced_size(batches: [Batch]) -> Int {
   batches.sum(batch => total_size(batch.originals))
 }
 
+internal spec fn added_size(batches: [Batch]) -> Int { batches.sum(batch => batch.size) }
+
 fn joined(size_before: Int, take batches: List<Batch>) -> Module fails Invalid {
   proved require size_before == module_header_size + replaced_size(batches)
+  claim if succeeds { result.size == size_before + added_size(old batches) }
 
   count = batches.sum(batch => batch.functions.size)
   var functions = List<Function>(), parameters = List<u16>(), size = size_before
@@ -207,6 +215,7 @@ fn joined(size_before: Int, take batches: List<Batch>) -> Module fails Invalid {
   var calls = List<List<Arity>>(), are_all_sound = true
   for done, batch in take batches {
     invariant size == size_before + total_size(functions) - replaced_size((old batches)[..done])
+    invariant size == size_before + added_size((old batches)[..done])
     invariant parameters.size == functions.size
     invariant every index, function in functions { parameters[index] == function.parameters }
     invariant if are_all_sound {

@@ -74,23 +74,44 @@ Invalid is Shown {
 pub fn Module.new(take functions: List<Function>) -> Module fails Invalid {
   spec fits = module_header_size + total_size(old functions) < 1 << 32
 
+  claim never panics
   claim succeeds == (fits and are_valid(old functions))
   claim if succeeds { result.functions == old functions }
   claim if are_valid(old functions) and not fits { fails Invalid { flaw: :too_large, .. } }
 
-  var size = module_header_size
+  var size: ModuleSize = module_header_size
   for index, function in functions {
-    invariant size == module_header_size + total_size(functions[..index]), size <= max_module_size
+    invariant size == module_header_size + total_size(functions[..index])
     invariant every done in functions[..index] {
       is_well_formed(done) and calls_match(done, functions)
     }
 
-    size += function.encoded_size()
-    if size > max_module_size { fail Invalid { function: function.name, flaw: :too_large } }
+    size = size_with(size, function) else fail Invalid { function: function.name, flaw: :too_large }
     if find_flaw(functions, index) is some(flaw) { fail Invalid { function: function.name, flaw } }
   }
 
   Module { functions, size }
+}
+
+// A module's size with one more function, if that fits. It stops at the limit, so that no amount of
+// code can overflow it.
+fn size_with(size: ModuleSize, function: Function) -> ModuleSize? {
+  claim if result is some(total) {
+    total == size + function_size(function)
+  } else {
+    size + function_size(function) > max_module_size
+  }
+
+  var total = size + function_header_size + function.name.size
+  for position, instruction in function.code {
+    invariant total
+      == size + function_header_size + function.name.size + code_size(function.code[..position])
+
+    if total > max_module_size { return none }
+    total += instruction.encoded_size()
+  }
+
+  ModuleSize.of(total)
 }
 
 // Starts to fetch the beginning of a function's code from memory, if there's such a function.

@@ -267,6 +267,10 @@ Malformed is Shown {
 
 // A constant may be wider than it needs to be, so the module's size can be less than `bytes.size`.
 pub fn decode(bytes: [u8]) -> Module fails Malformed | bytecode.Invalid {
+  claim never panics
+  claim terminates
+  claim if succeeds { result.size <= bytes.size }
+
   decode_in_pieces(bytes, 256 * 1024)
 }
 
@@ -276,6 +280,10 @@ type PieceSize = Int where 1 <= it <= 1 << 32
 // its own, from a guess. The answer doesn't depend on the guesses, or on the size of a piece.
 fn decode_in_pieces(bytes: [u8], piece_size: PieceSize) -> Module
     fails Malformed | bytecode.Invalid {
+  claim never panics
+  claim terminates
+  claim if succeeds { result.size <= bytes.size }
+
   pieces = if bytes.size <= piece_size {
     []
   } else {
@@ -293,7 +301,7 @@ fn decode_in_pieces(bytes: [u8], piece_size: PieceSize) -> Module
 
 // What the bytes from `start` up to `end` hold, if a function does begin at `start`.
 type Piece { start: Size, end: Size, batch: Batch }
-  claim @batch.originals.is_empty()
+  claim @batch.originals.is_empty(), 0 <= @batch.size <= @end - @start
 
 // Goes through the bytes in order. It uses a piece if it arrives exactly at that piece's start, and
 // reads the rest itself, including the first thing that's wrong.
@@ -302,14 +310,23 @@ fn read_functions(bytes: [u8], take pieces: List<Piece?>) -> List<Batch> {
     every batch in result { batch.originals.is_empty() }
   }
 
-  claim never panics except [Draft.push, Batch.add, Batch.finish]
+  claim if succeeds {
+    bytecode.module_header_size + bytecode.added_size(result) <= bytes.size
+  }
+
+  claim never panics
+  claim terminates
 
   var reader = cursor.new(bytes), batches = List<Batch>(), draft = Draft.new()
   if reader.bytes(magic.size) != magic.bytes { fail malformed(reader, :not_a_module) }
   var unread: Int = reader.le32(), between = Batch.new()
   for guess in take pieces {
+    invariant is_within(reader, batches, between), draft.is_blank()
+
     piece = take guess else continue
     while unread > 0 and reader.position() < piece.start {
+      invariant is_within(reader, batches, between), draft.is_blank()
+
       read_function(edit reader, edit draft, edit between)
       unread -= 1
     }
@@ -322,16 +339,30 @@ fn read_functions(bytes: [u8], take pieces: List<Piece?>) -> List<Batch> {
     }
   }
 
-  for _ in 0..unread { read_function(edit reader, edit draft, edit between) }
+  for _ in 0..unread {
+    invariant is_within(reader, batches, between), draft.is_blank()
+
+    read_function(edit reader, edit draft, edit between)
+  }
+
   if not reader.is_at_end() { fail malformed(reader, :trailing_bytes) }
   batches.push(between)
   batches
 }
 
+// What's been read encodes to no more than the bytes that it came from, so no size can overflow.
+spec fn is_within(reader: Cursor, batches: [Batch], last: Batch) -> Bool {
+  last.originals.is_empty()
+    and (every batch in batches { batch.originals.is_empty() })
+    and bytecode.added_size(batches) >= 0
+    and bytecode.module_header_size + bytecode.added_size(batches) + last.size <= reader.position()
+}
+
 // Reads the functions that begin in the `size` bytes at `from`. It gives up on a function that's
 // much longer than that, or once wrong guesses have cost as much as reading the piece would.
 fn read_piece(bytes: [u8], from: Size, size: PieceSize) -> Piece? {
-  claim never panics except [Draft.push, Batch.add, Batch.finish]
+  claim never panics
+  claim terminates
 
   end = min(from + size, bytes.size)
   window = bytes.first_items(end + size)
@@ -340,6 +371,9 @@ fn read_piece(bytes: [u8], from: Size, size: PieceSize) -> Piece? {
     if not looks_like_a_function(window[start..]) { continue }
     var reader = cursor.new(window[start..]), draft = Draft.new(), batch = Batch.new(), last = start
     while last < end and batch.is_sound {
+      invariant draft.is_blank(), batch.size <= last - start == reader.position()
+      decreases end - last
+
       read_function(edit reader, edit draft, edit batch) catch _ { break }
       last = start + reader.position()
     }
@@ -373,8 +407,13 @@ const smallest_instruction = Instruction.ret(:input).encoded_size()
 const trusted_length = 512
 
 fn read_function(edit reader: Cursor, edit draft: Draft, edit batch: Batch) {
-  proved require draft.is_new()
-  claim draft.is_new(), batch.originals == old batch.originals
+  proved require draft.is_blank(), batch.originals.is_empty(), batch.size <= reader.position()
+  claim never panics
+  claim batch.originals == old batch.originals
+  claim if fails { batch.size == old batch.size }
+  claim if succeeds {
+    draft.is_blank() and 0 < batch.size - old batch.size <= consumed(old reader, reader)
+  }
 
   name_size = reader.le32()
   name = reader.bytes(name_size).utf8() else fail malformed(reader, :bad_name)
@@ -383,6 +422,8 @@ fn read_function(edit reader: Cursor, edit draft: Draft, edit batch: Batch) {
   length = reader.le32()
   draft.reserve(min(length, trusted_length))
   for position in 0..length {
+    invariant draft.is_new(), 12 + name.size + draft.size <= consumed(old reader, reader)
+
     if position == trusted_length {
       draft.reserve(min(length - position, reader.remaining() / smallest_instruction))
     }
@@ -394,7 +435,9 @@ fn read_function(edit reader: Cursor, edit draft: Draft, edit batch: Batch) {
 }
 
 inline fn read_instruction(edit reader: Cursor, edit draft: Draft) {
-  claim draft.is_new() == (old draft).is_new()
+  proved require draft.is_new(), draft.size <= reader.position()
+  claim never panics
+  claim draft.is_new(), draft.size - old draft.size <= consumed(old reader, reader)
 
   opcode = reader.u8()
   if Operator.all.get(Int(opcode) - first_operator_opcode) is some(operator) {
@@ -415,7 +458,13 @@ inline fn read_instruction(edit reader: Cursor, edit draft: Draft) {
       count = reader.le16()
       var arguments = List<Operand>()
       arguments.reserve_exact(count)
-      for _ in 0..count { arguments.push(read_operand(edit reader)) }
+      for _done in 0..count {
+        invariant arguments.size == _done,
+          9 + bytecode.operands_size(arguments) <= consumed(old reader, reader)
+
+        arguments.push(read_operand(edit reader))
+      }
+
       draft.push(:call(to, callee, arguments))
     }
     encoding.ret_opcode => draft.push(:ret(read_operand(edit reader)))
@@ -424,6 +473,9 @@ inline fn read_instruction(edit reader: Cursor, edit draft: Draft) {
 }
 
 inline fn read_operand(edit reader: Cursor) -> Operand {
+  claim never panics
+  claim consumed(old reader, reader) >= if succeeds { bytecode.operand_size(result) } else { 0 }
+
   tag = reader.u8()
 
   // The usual two are kept out of the match's jump table, which is slower when it's mispredicted.
@@ -442,6 +494,8 @@ inline fn read_operand(edit reader: Cursor) -> Operand {
     else => fail malformed(reader, :bad_operand)
   }
 }
+
+spec fn consumed(before: Cursor, after: Cursor) -> Int { after.position() - before.position() }
 
 fn malformed(reader: Cursor, problem: Problem) -> Malformed {
   Malformed { offset: reader.position(), problem }
