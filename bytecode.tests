@@ -53,3 +53,13 @@ test "a flaw says where it is" {
   invalid = Invalid { function: "f", flaw: :no_such_instruction(first) }
   expect "{invalid}" == "function f: instruction 0 jumps past the end"
 }
+
+// slow/four_gib.stet does this with a real module.
+test "a function fits if it leaves its module under 4 GiB" {
+  function = Function { name: "f", parameters: 0, registers: 0, code: [done, done] }
+  expect function.encoded_size() == 19
+  expect size_with((1 << 32) - 20, function) == (1 << 32) - 1
+  expect size_with((1 << 32) - each(1..=19), function) is none
+  expect "{Invalid { function: "f", flaw: :too_large }}"
+    == "function f: it takes the module to 4 GiB"
+}

@@ -3,7 +3,7 @@
 pub module
 
 import parallel
-import ./bytecode { Batch, Draft, Module, Place }
+import ./bytecode { Batch, Draft, Module, ModuleSize, Place }
 import ./counts { Count, Profile }
 import ./passes/plan { Plan, Site }
 import ./passes/render { Placed, Renderer }
@@ -58,13 +58,15 @@ pub fn inline_calls(module: Module, allowance: Allowance, profile: Profile? = no
   inline_in_stretches(module, allowance, profile, stretches.usual_length)
 }
 
-// The outcome doesn't depend on how much a core is given at a time.
+// The outcome doesn't depend on how much a core is given at a time. Only tests lower `size_limit`.
 fn inline_in_stretches(
   module: Module,
   allowance: Allowance,
   profile: Profile?,
   stretch_length: Size,
+  size_limit: ModuleSize = bytecode.max_module_size,
 ) -> Outcome fails counts.Mismatch {
+  require module.size <= size_limit
   claim if succeeds { result.module.size <= module.size + allowance }
 
   surveyed = Survey.new(module, stretch_length)
@@ -72,7 +74,7 @@ fn inline_in_stretches(
     given.check_sizes(module.functions.size, function => surveyed.calls_of(function).size)
   }
 
-  room = u32(min(allowance, bytecode.max_module_size - module.size))
+  room = u32(min(allowance, size_limit - module.size))
   chosen = schedule.run(Plan.new(module, surveyed, profile), room)
   (batches, decisions) = carry_out(module, surveyed, chosen, stretch_length)
 

@@ -190,3 +190,20 @@ test "arguments are shared however many parameters there are" {
   expect outcome.decisions.map(each => (each.reason, each.savings)) == [(:adds_no_bytes, 8 + 17)]
   expect outcome.module.functions[1].code.size == 3 + 3 + 1
 }
+
+test "an allowance is cut to what the format can hold, to the byte" {
+  module = assembly.parse(two_sizes)
+  (room, grown) = each((0, 0), (2, 0), (3, 3), (23, 3), (24, 24))
+  allowance = each(room, room + 1, Int.max_value())
+  outcome = inline_in_stretches(module, allowance, none, stretches.usual_length, module.size + room)
+  expect outcome.module.size == module.size + grown
+  expect outcome.decisions[0].bytes_left == room
+}
+
+test "the format holds one byte less than 4 GiB" {
+  module = assembly.parse(two_sizes)
+  room = (1 << 32) - 1 - module.size
+  expect inline_calls(module, room - 1).decisions[0].bytes_left == room - 1
+  allowance = each(room, room + 1, 1 << 32, (1 << 32) + 5, Int.max_value())
+  expect inline_calls(module, allowance).decisions.map(made => made.bytes_left) == [room, room - 3]
+}
