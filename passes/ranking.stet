@@ -4,6 +4,8 @@
 // score is only dropped into a bucket of similar ones, and the buckets are sorted as they come up.
 // That also tells the scheduler which calls are next, in time to fetch what they need from memory.
 
+part proofs/buckets
+
 import ./plan { SiteId }
 
 // These are wide enough for any count in any module, and narrow enough to multiply exactly.
@@ -37,18 +39,47 @@ const lowest_octave = -41
 const free_octaves = 122
 const octave_count = 2 * free_octaves
 
-// A score never has a lower bucket than one that it beats, since nothing here is rounded up.
 fn Score.bucket(self, precision: Precision) -> Int {
+  claim never panics
+  claim 0 <= result < octave_count << precision
+
   is_free = @growth <= 0
   first_octave = if is_free { free_octaves } else { 0 }
   if @savings == 0 { return first_octave << precision }
 
-  high = u64(@savings >> 64)
-  width = if high == 0 { u64(@savings).bit_width() } else { 64 + high.bit_width() }
-  scaled = u64((@savings << (80 - width)) >> 16)
-  ratio = scaled / u64(max(@growth, 1))
-  octave = first_octave + ratio.bit_width() + width - 65 - lowest_octave
-  ((octave - 1) << precision) + Int(ratio >> (ratio.bit_width() - 1 - precision))
+  Rounded { octave, digits } = rounded_down(@savings, max(@growth, 1), precision)
+  ((first_octave + octave - 1) << precision) + digits
+}
+
+// A quotient's highest bits, and where they are.
+type Rounded { octave: Int, digits: Int }
+
+inline fn rounded_down(savings: Savings, bytes: Growth, precision: Precision) -> Rounded {
+  require savings > 0, bytes > 0
+  claim never panics
+  claim result.is_floor_of(savings, bytes, precision)
+
+  (width, scaled) = highest_bits(savings)
+  ratio = scaled / u64(bytes)
+  prove ratio >= 1 << 23
+  dropped = ratio.bit_width() - 1 - precision
+  prove 1 << precision <= ratio >> dropped < 2 << precision by { leading_bits(ratio, precision) }
+  proof floors_combine(savings << 64, width, scaled, bytes, dropped)
+  Rounded { octave: ratio.bit_width() + width - 65 - lowest_octave, digits: Int(ratio >> dropped) }
+}
+
+// How many bits it has, and the highest 64 of them.
+inline fn highest_bits(savings: Savings) -> (Int, u64) {
+  require savings > 0
+  claim never panics
+  claim 1 <= result.0 <= 80, result.1 >= 1 << 63
+  claim result.1 == (savings << 64) / (1 << result.0)
+
+  high = u64(savings >> 64)
+  width = if high == 0 { u64(savings).bit_width() } else { 64 + high.bit_width() }
+  prove 1 << (width - 1) <= savings < 1 << width by { cases width }
+  proof scaling(savings, width)
+  (width, u64((savings << (80 - width)) >> 16))
 }
 
 pub data Entry { slot: u32, score: Score }
@@ -148,4 +179,16 @@ pub proof fn order_is_total(a: Score, b: Score, c: Score) {
   claim not (a.beats(b) and b.beats(a))
   claim a.site == b.site or a.beats(b) or b.beats(a)
   claim if a.beats(b) and b.beats(c) { a.beats(c) }
+}
+
+// A score never has a lower bucket than one that it beats, since nothing is rounded up.
+pub proof fn buckets_are_in_order(a: Score, b: Score, precision: Precision) {
+  require a.beats(b)
+  claim a.bucket(precision) >= b.bucket(precision)
+
+  if a.savings > 0 and b.savings > 0 and (a.growth <= 0) == (b.growth <= 0) {
+    rounding_keeps_order(a.savings, max(a.growth, 1), b.savings, max(b.growth, 1), precision)
+  }
+
+  cases precision
 }
