@@ -119,11 +119,7 @@ fn CallFinder.find(
   first = calls.size
   for position in @call_positions[..call_count] {
     :call(_, callee, arguments) = code[position] else panic("it was found to be a call")
-    var register_mask: ParameterMask = 0
-    for parameter, argument in arguments.first_items(template.masked_parameters) {
-      register_mask |= u16(argument is :register(_)) << parameter
-    }
-
+    register_mask = template.mask_of(arguments, argument => argument is :register(_))
     calls.push(Call { position, register_mask })
     callees.push(callee)
   }

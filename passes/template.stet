@@ -23,6 +23,24 @@ pub type Template {
 pub type ParameterMask = u16
 pub const masked_parameters = 16
 
+// A bit for each of the first few items that passes the test.
+pub inline fn mask_of<T>(items: [T], passes: fn(T) -> Bool) -> ParameterMask {
+  claim every nth in 0..masked_parameters {
+    has_bit(result, nth) == (nth < items.size and passes(items[nth]))
+  }
+
+  var mask: ParameterMask = 0
+  for parameter, item in items.first_items(masked_parameters) {
+    invariant every nth in 0..masked_parameters {
+      has_bit(mask, nth) == (nth < parameter and passes(items[nth]))
+    }
+
+    mask |= u16(passes(item)) << parameter
+  }
+
+  mask
+}
+
 // These are the sizes of instructions apart from their operands.
 const register_size = Operand.register(0).encoded_size()
 const move_size = Instruction.move(0, :register(0)).encoded_size() - register_size
@@ -32,21 +50,83 @@ const call_size = Instruction.call(0, 0, []).encoded_size()
 const jump_size = Instruction.jump(0).encoded_size()
 const clear_size = Instruction.move(0, :constant(0)).encoded_size()
 
-pub fn Template.new(function: Function) -> Template { from_facts(function, find_facts(function)) }
+// Whether it has the function's true size, and shares no parameter that the function writes.
+pub spec fn Template.describes(self, function: Function) -> Bool {
+  opaque
+  @parameters == function.parameters
+    and @growth_with_moves
+      == move_size * @parameters + clear_size * @cleared.size + body_size(function.code) - call_size
+    and every parameter in 0..@parameters {
+      not (@is_unwritten(parameter) and writes(function.code, parameter))
+    }
+}
+
+// The size of a copy of some code, which ends where its function does.
+pub spec fn body_size(code: [Instruction]) -> Int {
+  jumps = ret_count(code) - Int(code.last() is some(:ret(_)))
+  bytecode.code_size(code) + ret_count(code) * (move_size - ret_size) + jumps * jump_size
+}
+
+spec fn ret_count(code: [Instruction]) -> Int { code.count(instruction => instruction is :ret(_)) }
+
+pub spec fn writes(code: [Instruction], register: Int) -> Bool {
+  any instruction in code {
+    instruction is :move(to, _) | :compute(_, to, _, _) | :call(to, _, _) and to == register
+  }
+}
+
+pub spec fn Template.is_unwritten(self, parameter: Int) -> Bool {
+  is_marked(@unwritten_mask, @is_unwritten_beyond_mask, parameter)
+}
+
+spec fn is_marked(mask: ParameterMask, beyond: [Bool], parameter: Int) -> Bool {
+  has_bit(mask, parameter) or beyond.get(parameter - masked_parameters) == true
+}
+
+pub spec fn has_bit(mask: ParameterMask, parameter: Int) -> Bool {
+  0 <= parameter < masked_parameters and (mask >> parameter) & 1 == 1
+}
+
+// Whether this argument needs no move.
+pub spec fn Template.shares(self, arguments: [Operand], parameter: Int) -> Bool {
+  @is_unwritten(parameter) and arguments.get(parameter) is some(:register(_))
+}
+
+pub spec fn Template.shared_count(self, arguments: [Operand]) -> Int {
+  claim 0 <= result <= arguments.size
+
+  range_list(0, arguments.size).count(parameter => @shares(arguments, parameter))
+}
+
+// It's `growth`, in exact arithmetic.
+pub spec fn Template.exact_growth(self, shared_count: Int) -> Int {
+  @growth_with_moves - shared_count * bytecode.instruction_size(:move(0, :register(0)))
+}
+
+pub fn Template.new(function: Function) -> Template {
+  claim result.describes(function)
+
+  from_facts(function, find_facts(function))
+}
 
 // It's much quicker, but returns none for a function that's very large or tangled.
 pub fn Template.swept(function: Function, edit sweeper: Sweeper) -> Template? {
+  claim if result is some(made) { made.describes(function) }
+
   from_facts(function, try sweeper.sweep(function))
 }
 
 fn from_facts(function: Function, take facts: Facts) -> Template {
+  proved require facts.are_true_of(function)
+  claim result.describes(function)
+
   jumps = facts.rets - Int(function.code.last() is some(:ret(_)))
-  body_size = facts.code_size + facts.rets * (move_size - ret_size) + jumps * jump_size
+  copied_size = facts.code_size + facts.rets * (move_size - ret_size) + jumps * jump_size
 
   // An argument's own bytes go from the call to its move, so they cancel out.
   setup_size = move_size * Int(function.parameters) + clear_size * facts.cleared.size
   Template {
-    growth_with_moves: setup_size + body_size - call_size,
+    growth_with_moves: setup_size + copied_size - call_size,
     length_with_moves: u32(
       Int(function.parameters) + facts.cleared.size + function.code.size + jumps - 1
     ),
@@ -60,6 +140,9 @@ fn from_facts(function: Function, take facts: Facts) -> Template {
 // The caller's register that the copy uses as this parameter, if the argument needs no move. That
 // takes a parameter that's never written, and an argument that can be read again with no effect.
 pub fn Template.shared_register(self, parameter: Int, argument: Operand) -> Register? {
+  claim if result is some(shared) { argument == :register(shared) }
+  claim (result is not none) == (@is_unwritten(parameter) and argument is :register(_))
+
   is_unwritten = if parameter < masked_parameters {
     (@unwritten_mask >> parameter) & 1 == 1
   } else {
@@ -73,8 +156,12 @@ pub fn Template.shared_register(self, parameter: Int, argument: Operand) -> Regi
 pub fn Template.is_masked(self) -> Bool { @parameters <= masked_parameters }
 
 pub fn Template.count_shared(self, arguments: [Operand]) -> Int {
+  claim result == @shared_count(arguments)
+
   var count = 0
   for parameter, argument in arguments {
+    invariant count == range_list(0, parameter).count(each => @shares(arguments, each))
+
     count += Int(@shared_register(parameter, argument) is not none)
   }
 
@@ -84,6 +171,8 @@ pub fn Template.count_shared(self, arguments: [Operand]) -> Int {
 // The bytes that replacing a call adds, if `shared_count` of its arguments need no move and nothing
 // has been inlined into the function. It's negative if the copy is smaller than the call.
 pub fn Template.growth(self, shared_count: Int) -> Int {
+  claim result == @exact_growth(shared_count)
+
   @growth_with_moves - shared_count * (move_size + register_size)
 }
 
@@ -101,6 +190,16 @@ type Facts {
   is_unwritten_beyond_mask: List<Bool> = [],
 }
 
+// It says nothing of `cleared`, which is only tested.
+spec fn Facts.are_true_of(self, function: Function) -> Bool {
+  @code_size == bytecode.code_size(function.code)
+    and @rets == ret_count(function.code)
+    and every parameter in 0..function.parameters {
+      not (is_marked(@unwritten_mask, @is_unwritten_beyond_mask, parameter)
+        and writes(function.code, parameter))
+    }
+}
+
 // ## Most functions, in one sweep
 
 // Its lists are kept only for their memory. For each instruction, they have a bit for each register
@@ -113,22 +212,30 @@ pub fn Sweeper.new() -> Sweeper { Sweeper {} }
 const max_sweeps = 6
 
 fn Sweeper.sweep(edit self, function: Function) -> Facts? {
+  claim if result is some(facts) { facts.are_true_of(function) }
+
   if function.parameters > masked_parameters { return none }
   if function.registers <= 64 { return sweep_with(function, edit @narrow) }
   if function.registers <= 256 { sweep_with(function, edit @wide) } else { none }
 }
 
 fn sweep_with<words>(function: Function, edit arriving: List<[u64; words]>) -> Facts? {
+  claim if result is some(facts) { facts.are_true_of(function) }
+
   arriving.clear()
   arriving.grow_to(function.code.size, [0; words])
   parameter_bits = (u64(1) << function.parameters) - 1
   arriving[0] = [u64.max_value(); words]
   arriving[0][0] = ~parameter_bits
 
-  var read_early = [u64(0); words], written: u64 = 0, code_size = 0, rets = 0, start = 0
+  var read_early = [u64(0); words], tally = Tally {}, start = 0
   for sweep in 0..max_sweeps {
+    invariant if sweep == 0 { start == 0 and tally.covers([]) } else { tally.covers(function.code) }
+
     var still = [u64(0); words], restart = function.code.size
     for position in start..function.code.size {
+      invariant tally.covers(if sweep == 0 { function.code[..position] } else { function.code })
+
       edit here = arriving[position]
       for k in 0..words {
         still[k] |= here[k]
@@ -136,7 +243,10 @@ fn sweep_with<words>(function: Function, edit arriving: List<[u64; words]>) -> F
       }
 
       instruction = function.code[position]
-      if sweep == 0 { code_size += instruction.encoded_size() }
+      if sweep == 0 {
+        tally.add(instruction, proof_only(function.code[..position]))
+      }
+
       instruction.each_operand(operand => {
         if operand is :register(from) {
           read_early[from / 64] |= still[from / 64] & (u64(1) << (from % 64))
@@ -145,7 +255,6 @@ fn sweep_with<words>(function: Function, edit arriving: List<[u64; words]>) -> F
 
       if instruction.destination() is some(to) {
         still[to / 64] &= ~(u64(1) << (to % 64))
-        written |= u64(1) << min(to, 63)
         continue
       }
 
@@ -161,19 +270,51 @@ fn sweep_with<words>(function: Function, edit arriving: List<[u64; words]>) -> F
       }
 
       if instruction is :jump(_) | :ret(_) { still = [0; words] }
-      rets += Int((sweep == 0) & (instruction is :ret(_)))
     }
 
     if restart == function.code.size {
       var cleared = List<Register>()
       for k in 0..words { push_registers(edit cleared, 64 * k, read_early[k]) }
-      return Facts { cleared, code_size, rets, unwritten_mask: u16(parameter_bits & ~written) }
+      return Facts {
+        cleared,
+        code_size: tally.code_size,
+        rets: tally.rets,
+        unwritten_mask: tally.unwritten(parameter_bits),
+      }
     }
 
     start = restart
   }
 
   none
+}
+
+// What the first sweep adds up. `written` has a bit for each of the first registers.
+type Tally { code_size: Int = 0, rets: Int = 0, written: u64 = 0 }
+
+spec fn Tally.covers(self, code: [Instruction]) -> Bool {
+  @code_size == bytecode.code_size(code)
+    and @rets == ret_count(code)
+    and every register in 0..masked_parameters {
+      if writes(code, register) { (@written >> register) & 1 == 1 }
+    }
+}
+
+inline fn Tally.add(edit self, instruction: Instruction, earlier: ProofOnly<List<Instruction>>) {
+  proved require @covers(earlier)
+  claim @covers(earlier + [instruction])
+
+  @code_size += instruction.encoded_size()
+  @rets += Int(instruction is :ret(_))
+  if instruction.destination() is some(to) { @written |= u64(1) << min(to, 63) }
+}
+
+inline fn Tally.unwritten(self, parameter_bits: u64) -> ParameterMask {
+  claim every parameter in 0..masked_parameters {
+    if has_bit(result, parameter) { (@written >> parameter) & 1 == 0 }
+  }
+
+  u16(parameter_bits & ~@written)
 }
 
 fn push_registers(edit registers: List<Register>, first: Int, mask: u64) {
@@ -187,20 +328,25 @@ fn push_registers(edit registers: List<Register>, first: Int, mask: u64) {
 // ## Any function
 
 fn find_facts(function: Function) -> Facts {
-  var is_unwritten = List.filled(function.parameters, true), unwritten_mask: ParameterMask = 0
-  for instruction in function.code {
+  claim result.are_true_of(function)
+
+  var is_unwritten = List.filled(function.parameters, true)
+  for position, instruction in function.code {
+    invariant every parameter, is_set in is_unwritten {
+      is_set != writes(function.code[..position], parameter)
+    }
+
     if instruction.destination() is some(to) and to < function.parameters {
       is_unwritten[to] = false
     }
   }
 
   masked = is_unwritten.first_items(masked_parameters)
-  for parameter, is_set in masked { unwritten_mask |= u16(is_set) << parameter }
   Facts {
     cleared: locals_read_before_written(function),
     code_size: function.code.sum(instruction => instruction.encoded_size()),
     rets: function.code.count(instruction => instruction is :ret(_)),
-    unwritten_mask,
+    unwritten_mask: mask_of(is_unwritten, is_set => is_set),
     is_unwritten_beyond_mask: is_unwritten[masked.size..],
   }
 }
