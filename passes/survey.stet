@@ -1,7 +1,10 @@
 // All that the inliner needs to know of a module's code, gathered in one pass on every core.
 
+part proofs/survey
+
 import parallel
-import ../bytecode { Instruction, Module }
+import ../bytecode { Function, Instruction, Module }
+import ./call_graph { Found, all_calls, calls_in, first_call }
 import ./stretches
 import ./template { ParameterMask, Sweeper, Template }
 
@@ -22,7 +25,44 @@ pub data Survey {
   templates: List<Template?> = [],  // For each function. Those that are called all have one.
 }
 
+// Whether it has each of the functions' calls, and no others.
+pub spec fn Survey.lists(self, functions: [Function]) -> Bool {
+  are_listed(all_calls(functions), @calls, @callees)
+    and @first_calls.size == functions.size + 1
+    and every index, first in @first_calls { first == first_call(functions, index) }
+}
+
+pub spec fn Survey.describes(self, functions: [Function]) -> Bool {
+  opaque
+  @lists(functions) and are_templates_of(@templates, functions)
+}
+
+pub spec fn are_listed(found: [Found], calls: [Call], callees: [u32]) -> Bool {
+  calls.size == found.size
+    and callees.size == found.size
+    and every nth, each in found { calls[nth].describes(each) and callees[nth] == each.callee }
+}
+
+pub spec fn Call.describes(self, found: Found) -> Bool {
+  @position == found.position and marks_registers(@register_mask, found)
+}
+
+pub spec fn marks_registers(mask: ParameterMask, found: Found) -> Bool {
+  opaque
+  every nth in 0..template.masked_parameters {
+    template.has_bit(mask, nth) == (found.arguments.get(nth) is some(:register(_)))
+  }
+}
+
+pub spec fn are_templates_of(templates: [Template?], functions: [Function]) -> Bool {
+  templates.size == functions.size and every index, each in templates {
+    if each is some(made) { made.describes(functions[index]) }
+  }
+}
+
 pub fn Survey.new(module: Module, stretch_length: Size = stretches.usual_length) -> Survey {
+  claim result.describes(module.functions)
+
   var surveyed = Survey.read(module, stretch_length, should_make_templates: true)
 
   // The general way to make a template can be slow, so it's only used where one is needed.
@@ -33,7 +73,15 @@ pub fn Survey.new(module: Module, stretch_length: Size = stretches.usual_length)
   }
 
   var made = parallel.map(missing, index => Template.new(module.functions[index]))
-  for index in reverse missing { surveyed.templates[index] = made.pop() }
+  for left, index in reverse missing {
+    invariant are_templates_of(surveyed.templates, module.functions), made.size == left
+    invariant every nth, each in made {
+      module.functions.get(missing[nth]) is some(function) and each.describes(function)
+    }
+
+    surveyed.templates[index] = made.pop()
+  }
+
   surveyed
 }
 
@@ -56,20 +104,18 @@ pub fn Survey.template(self, callee: u32) -> read Template {
 }
 
 fn Survey.read(module: Module, stretch_length: Size, should_make_templates: Bool) -> Survey {
+  claim result.lists(module.functions)
+  claim if should_make_templates { are_templates_of(result.templates, module.functions) }
+
   firsts = stretches.by_length(module, stretch_length).firsts
   parts = parallel.filled_by(firsts.size - 1, number => {
-    var part = Survey {}, sweeper = Sweeper.new(), finder = CallFinder {}
-    part.templates.reserve_exact(firsts[number + 1] - firsts[number])
-    for index in firsts[number]..firsts[number + 1] {
-      module.prefetch_code(index + 2)
-      function = module.functions[index]
-      part.first_calls.push(u32(part.calls.size))
-      finder.find(function.code, edit part.calls, edit part.callees)
-      if should_make_templates { part.templates.push(Template.swept(function, edit sweeper)) }
-    }
-
-    part
+    read_stretch(module, firsts[number], firsts[number + 1], should_make_templates)
   })
+
+  spec read = parts
+  prove every k, part in read {
+    part.is_part_for(module.functions[firsts[k]..firsts[k + 1]], should_make_templates)
+  }
 
   var whole = Survey {}
   call_count = parts.sum(part => part.calls.size)
@@ -77,15 +123,69 @@ fn Survey.read(module: Module, stretch_length: Size, should_make_templates: Bool
   whole.callees.reserve_exact(call_count)
   whole.first_calls.reserve_exact(module.functions.size + 1)
   whole.templates.reserve_exact(module.functions.size)
-  for part in take parts {
-    for first in part.first_calls { whole.first_calls.push(u32(whole.calls.size) + first) }
-    whole.calls.extend(part.calls)
-    whole.callees.extend(part.callees)
-    whole.templates.append(take part.templates)
+  for number, part in take parts {
+    invariant whole.is_part_for(module.functions[..firsts[number]], should_make_templates)
+
+    spec done = module.functions[..firsts[number]]
+    spec next = module.functions[firsts[number]..firsts[number + 1]]
+    prove done + next == module.functions[..firsts[number + 1]]
+    whole.append(part, proof_only(done), proof_only(next))
   }
 
-  whole.first_calls.push(u32(call_count))
+  whole.first_calls.push(u32(whole.calls.size))
   whole
+}
+
+fn read_stretch(module: Module, first: Int, end: Int, should_make_templates: Bool) -> Survey {
+  require 0 <= first <= end <= module.functions.size
+  claim result.is_part_for(module.functions[first..end], should_make_templates)
+
+  var part = Survey {}, sweeper = Sweeper.new(), finder = CallFinder {}
+  part.templates.reserve_exact(end - first)
+  for index in first..end {
+    invariant part.has_calls_of(module.functions[first..index])
+    invariant if should_make_templates {
+      are_templates_of(part.templates, module.functions[first..index])
+    }
+
+    module.prefetch_code(index + 2)
+    function = module.functions[index]
+    spec done = module.functions[first..index]
+    spec firsts_before = part.first_calls
+    prove module.functions[first..index + 1] == done + [function]
+    part.first_calls.push(u32(part.calls.size))
+    proof firsts_join(firsts_before, done, [0], [function], part.first_calls)
+    finder.find(function.code, edit part.calls, edit part.callees, proof_only(all_calls(done)))
+    if should_make_templates { part.templates.push(Template.swept(function, edit sweeper)) }
+  }
+
+  part
+}
+
+// Adds the survey of the `next` functions to that of those that are `done`.
+fn Survey.append(
+  edit self,
+  take part: Survey,
+  done: ProofOnly<List<Function>>,
+  next: ProofOnly<List<Function>>,
+) {
+  proved require @has_calls_of(done), part.has_calls_of(next)
+  claim @has_calls_of(done + next), @templates == old @templates + old part.templates
+
+  for nth, first in part.first_calls {
+    invariant (old @first_calls).is_prefix_of(@first_calls),
+      @first_calls.size == old @first_calls.size + nth
+    invariant every k in 0..nth {
+      @first_calls[old @first_calls.size + k] == @calls.size + part.first_calls[k]
+    }
+
+    @first_calls.push(u32(@calls.size) + first)
+  }
+
+  proof firsts_join(old @first_calls, done, part.first_calls, next, @first_calls)
+  @calls.extend(part.calls)
+  @callees.extend(part.callees)
+  @templates.append(take part.templates)
 }
 
 // Its lists are kept only for their memory.
@@ -102,13 +202,20 @@ fn CallFinder.find(
   code: [Instruction],
   edit calls: List<Call>,
   edit callees: List<u32>,
+  earlier: ProofOnly<List<Found>>,
 ) {
+  proved require are_listed(earlier, calls, callees)
+  claim are_listed(earlier + calls_in(code), calls, callees)
+
   // Every position is stored, and only those of the right kind are kept, since a branch on an
   // instruction's kind often goes the wrong way.
   @call_positions.grow_to(code.size, 0)
   @jump_positions.grow_to(code.size, 0)
   var call_count = 0, jump_count = 0
   for position, instruction in code {
+    invariant 0 <= call_count <= position,
+      are_call_positions(@call_positions[..call_count], code[..position])
+
     @call_positions[call_count] = u32(position)
     @jump_positions[jump_count] = u32(position)
     call_count += Int(instruction is :call(_, _, _))
@@ -117,7 +224,10 @@ fn CallFinder.find(
 
   if call_count == 0 { return }
   first = calls.size
-  for position in @call_positions[..call_count] {
+  for nth, position in @call_positions[..call_count] {
+    invariant are_listed(earlier + calls_in(code)[..nth], calls, callees)
+
+    proof call_graph.nth_call(code, nth)
     :call(_, callee, arguments) = code[position] else panic("it was found to be a call")
     register_mask = template.mask_of(arguments, argument => argument is :register(_))
     calls.push(Call { position, register_mask })
@@ -128,6 +238,10 @@ fn CallFinder.find(
 }
 
 fn CallFinder.find_depths(edit self, code: [Instruction], jump_count: Int, edit calls: [Call]) {
+  claim every nth, call in calls {
+    call == Call { ..(old calls)[nth], loop_depth: call.loop_depth }
+  }
+
   var has_loop = false
   for position in reverse @jump_positions[..jump_count] {
     start = code[position].jump_target() else panic("it was found to be a jump")

@@ -1,0 +1,61 @@
+// A module's calls and its cycles, as claims speak of them. Nothing here runs.
+
+import ../bytecode { Function, Instruction, Operand }
+
+pub spec data Found { position: Int, callee: u32, arguments: List<Operand> }
+
+pub spec fn call_count(code: [Instruction]) -> Int {
+  code.count(instruction => instruction is :call(_, _, _))
+}
+
+pub spec fn calls_in(code: [Instruction]) -> [Found] {
+  claim result.size == call_count(code)
+
+  last = code.last() else return []
+  earlier = calls_in(code[..code.size - 1])
+  :call(_, callee, arguments) = last else return earlier
+  earlier + [Found { position: code.size - 1, callee, arguments }]
+}
+
+// Calls are numbered in order through the module.
+pub spec fn all_calls(functions: [Function]) -> [Found] {
+  functions.flat_map(function => calls_in(function.code))
+}
+
+pub spec fn first_call(functions: [Function], function: Int) -> Int {
+  all_calls(functions[..function.clamp(0, functions.size)]).size
+}
+
+pub spec fn Found.is_in(self, code: [Instruction]) -> Bool {
+  code.get(@position) is some(:call(_, callee, arguments))
+    and callee == @callee
+    and arguments == @arguments
+}
+
+pub proof fn nth_call(code: [Instruction], nth: Int) {
+  require 0 <= nth < call_count(code)
+  claim calls_in(code)[nth].is_in(code), call_count(code[..calls_in(code)[nth].position]) == nth
+
+  if nth < call_count(code[..code.size - 1]) { nth_call(code[..code.size - 1], nth) }
+}
+
+pub proof fn call_at(code: [Instruction], position: Int) {
+  require code.get(position) is some(:call(_, _, _))
+  claim calls_in(code).get(call_count(code[..position])) is some(found)
+    and found.position == position
+    and found.is_in(code)
+
+  if position < code.size - 1 { call_at(code[..code.size - 1], position) }
+}
+
+pub proof fn calls_of_function(functions: [Function], function: Int) {
+  require 0 <= function < functions.size
+
+  first = first_call(functions, function)
+  end = first_call(functions, function + 1)
+  claim end == first + call_count(functions[function].code), end <= all_calls(functions).size
+  claim all_calls(functions)[first..end] == calls_in(functions[function].code)
+
+  prove functions[..function + 1] == functions[..function] + [functions[function]]
+  prove functions == functions[..function + 1] + functions[function + 1..]
+}
