@@ -32,6 +32,25 @@ pub spec fn Found.is_in(self, code: [Instruction]) -> Bool {
     and arguments == @arguments
 }
 
+// Whether each function on the path has a call to the next.
+pub spec fn is_path(functions: [Function], path: [u32]) -> Bool {
+  every step in 1..path.size {
+    functions.get(path[step - 1]) is some(caller) and any instruction in caller.code {
+      instruction is :call(_, callee, _) and callee == path[step]
+    }
+  }
+}
+
+pub spec fn is_on_cycle(functions: [Function], function: u32) -> Bool {
+  opaque
+  any path: List<u32> {
+    path.size > 1
+      and path[0] == function
+      and path[path.size - 1] == function
+      and is_path(functions, path)
+  }
+}
+
 pub proof fn nth_call(code: [Instruction], nth: Int) {
   require 0 <= nth < call_count(code)
   claim calls_in(code)[nth].is_in(code), call_count(code[..calls_in(code)[nth].position]) == nth
