@@ -78,3 +78,19 @@ pub proof fn calls_of_function(functions: [Function], function: Int) {
   prove functions[..function + 1] == functions[..function] + [functions[function]]
   prove functions == functions[..function + 1] + functions[function + 1..]
 }
+
+// In a valid module, each call in the first `count` functions has an argument for each parameter.
+pub proof fn calls_have_their_arguments(functions: [Function], count: Int) {
+  require bytecode.are_valid(functions), 0 <= count <= functions.size
+  claim every call in all_calls(functions[..count]) { call.matches(functions) }
+
+  if count == 0 { return }
+  calls_have_their_arguments(functions, count - 1)
+  code = functions[count - 1].code
+  prove every nth, call in calls_in(code) { call.matches(functions) } by { nth_call(code, nth) }
+  prove all_calls(functions[..count]) == all_calls(functions[..count - 1]) + calls_in(code)
+}
+
+pub spec fn Found.matches(self, functions: [Function]) -> Bool {
+  @callee < functions.size and @arguments.size == functions[@callee].parameters
+}

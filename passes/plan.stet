@@ -67,6 +67,8 @@ pub type Plan {
 
 // The profile has to match the module.
 pub fn Plan.new(module: Module, surveyed: Survey, profile: Profile?) -> Plan {
+  proved require surveyed.describes(module.functions)
+
   var ((grouping, sites), (guesses, is_recursive)) = stretches.both(
     surveyed.calls.size,
     () => (Grouping.new(module, surveyed), blank_sites(surveyed.calls.size)),

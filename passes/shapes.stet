@@ -1,7 +1,12 @@
 // Groups a module's calls by their shapes.
 
-import ../bytecode { Module }
+part proofs/shapes
+
+import ../bytecode { Function, Module, Operand }
+import ./call_graph { Found, all_calls }
+import ./stretches
 import ./survey { Survey }
+import ./template { Template, has_bit }
 
 // Calls of one shape add the same bytes and save the same work each time that they run.
 pub data Shape {
@@ -13,11 +18,11 @@ pub data Shape {
 
 // Shapes are in the order of their callees. Each list of firsts ends with the total.
 pub data Grouping {
-  shapes: List<Shape> = [],
-  first_shapes: List<u32> = [],  // For each function.
-  shape_of: List<u32>,           // For each call.
-  members: List<u32>,            // The calls of each shape in turn, in order.
-  first_members: List<u32> = [],
+  shapes: List<Shape>,
+  first_shapes: List<u32>,  // For each function.
+  shape_of: List<u32>,      // For each call.
+  members: List<u32>,       // The calls of each shape in turn, in order.
+  first_members: List<u32>,
 }
 
 // A function that's called has a slot for every shape that a call to it could have. This is all
@@ -27,76 +32,335 @@ type Target { first_slot: u32, unwritten_mask: u16, is_masked: Bool }
 // `next` first counts the slot's calls, and then says where in `members` the next of them goes.
 type Slot { next: u32 = 0, shape: u32 = 0 }
 
-pub fn Grouping.new(module: Module, surveyed: Survey) -> Grouping {
-  var slot_count: u32 = 0
-  targets = List.filled_by(module.functions.size + 1, function => {
-    first_slot = slot_count
-    some(some(found)) = surveyed.templates.get(function)
-      else return Target { first_slot, unwritten_mask: 0, is_masked: true }
-    slot_count += u32(found.parameters) + 1
-    Target { first_slot, unwritten_mask: found.unwritten_mask, is_masked: found.is_masked() }
-  })
+// Whether it has the true figures for this call, before anything has been inlined.
+pub spec fn Shape.is_shape_of(self, call: Found, templates: [Template?]) -> Bool {
+  @callee == call.callee
+    and templates.get(@callee) is some(some(made))
+    and @shared_count == made.shared_count(call.arguments)
+    and @growth == made.exact_growth(@shared_count)
+}
 
-  var grouping = Grouping {
-    shape_of: find_slots(module, surveyed, targets),
-    members: List.filled(surveyed.callees.size, 0),
+// Whether each shape's members are exactly the calls that have that shape.
+pub spec fn are_members(members: [u32], firsts: [u32], shape_of: [u32]) -> Bool {
+  opaque
+  are_rising(firsts)
+    and (every shape in 0..firsts.size - 1 {
+      every at in firsts[shape]..firsts[shape + 1] {
+        at < members.size and members[at] < shape_of.size and shape_of[members[at]] == shape
+      }
+    })
+    and every call, shape in shape_of {
+      shape < firsts.size - 1 and any at in firsts[shape]..firsts[shape + 1] {
+        members.get(at) is some(member) and member == call
+      }
+    }
+}
+
+pub spec fn are_rising(firsts: [u32]) -> Bool {
+  firsts.first() == 0 and every later in 0..firsts.size {
+    every earlier in 0..later { firsts[earlier] < firsts[later] }
+  }
+}
+
+// Whether `firsts` says exactly where the shapes of the calls to each function are.
+pub spec fn are_by_callee(shapes: [Shape], firsts: [u32]) -> Bool {
+  every callee in 0..firsts.size - 1 {
+    every number, shape in shapes {
+      (shape.callee == callee) == (firsts[callee] <= number < firsts[callee + 1])
+    }
+  }
+}
+
+pub spec fn Grouping.describes(self, functions: [Function], surveyed: Survey) -> Bool {
+  @first_shapes.size == functions.size + 1
+    and are_by_callee(@shapes, @first_shapes)
+    and (every shape in @shapes { shape.is_initial(functions, surveyed) })
+    and @first_members.size == @shapes.size + 1
+    and are_members(@members, @first_members, @shape_of)
+    and @shape_of.size == all_calls(functions).size
+    and every number, call in all_calls(functions) {
+      @shapes.get(@shape_of[number]) is some(shape) and shape.is_shape_of(call, surveyed.templates)
+    }
+}
+
+pub spec fn Shape.is_initial(self, functions: [Function], surveyed: Survey) -> Bool {
+  @callee < functions.size
+    and @registers == functions[@callee].registers
+    and surveyed.templates.get(@callee) is some(some(made))
+    and @growth == made.exact_growth(@shared_count)
+}
+
+// It's a counting sort of the calls.
+pub fn Grouping.new(module: Module, surveyed: Survey) -> Grouping {
+  proved require surveyed.describes(module.functions)
+  claim result.describes(module.functions, surveyed)
+
+  targets = find_targets(surveyed.templates)
+  var numbers = find_slots(module, surveyed, targets)
+  spec slot_of = numbers
+  var slots = count_calls(numbers, targets[module.functions.size].first_slot)
+  Layout { shapes, first_shapes, first_members } =
+    lay_out(module, surveyed, targets, edit slots, proof_only(slot_of))
+  members = place_calls(
+    edit numbers,
+    slots,
+    proof_only(shapes.map(shape => slot_for(shape, targets))),
+    proof_only(first_members),
+  )
+  prove every number, call in all_calls(module.functions) {
+    shapes.get(numbers[number]) is some(shape) and shape.is_shape_of(call, surveyed.templates)
+  } by {
+    prove is_slot_of(slot_of[number], call, surveyed, targets)
+    prove slot_for(shapes[numbers[number]], targets) == slot_of[number]
   }
 
-  var slots = List.filled(slot_count, Slot {}), placed: u32 = 0
-  for slot in grouping.shape_of { slots[slot].next += 1 }
-  for callee, function in module.functions {
-    grouping.first_shapes.push(u32(grouping.shapes.size))
-    first_slot = targets[callee].first_slot
-    for shared_count, edit slot in slots[first_slot..targets[callee + 1].first_slot] {
-      count = slot.next
-      if count == 0 { continue }
-      slot = Slot { next: placed, shape: u32(grouping.shapes.size) }
-      grouping.first_members.push(placed)
-      grouping.shapes.push(Shape {
-        callee: u32(callee),
-        shared_count: u16(shared_count),
-        registers: function.registers,
-        growth: surveyed.template(u32(callee)).growth(shared_count),
+  Grouping { shapes, first_shapes, shape_of: numbers, members, first_members }
+}
+
+// The last only says how many slots there are.
+fn find_targets(templates: [Template?]) -> List<Target> {
+  claim are_targets(result, templates)
+
+  var targets = List<Target>(), first_slot: u32 = 0
+  targets.reserve_exact(templates.size + 1)
+  for done, each in templates {
+    invariant are_targets(targets + [without_slots(first_slot)], templates[..done])
+
+    if each is some(found) {
+      targets.push(Target {
+        first_slot,
+        unwritten_mask: found.unwritten_mask,
+        is_masked: found.is_masked(),
       })
 
-      placed += count
+      first_slot += u32(found.parameters) + 1
+    } else {
+      targets.push(without_slots(first_slot))
     }
   }
 
-  grouping.first_shapes.push(u32(grouping.shapes.size))
-  grouping.first_members.push(placed)
-  for call, edit number in grouping.shape_of {
-    edit slot = slots[number]
-    grouping.members[slot.next] = u32(call)
-    slot.next += 1
-    number = slot.shape
-  }
+  targets.push(without_slots(first_slot))
+  targets
+}
 
-  grouping
+fn without_slots(first_slot: u32) -> Target {
+  Target { first_slot, unwritten_mask: 0, is_masked: true }
 }
 
 fn find_slots(module: Module, surveyed: Survey, targets: [Target]) -> List<u32> {
-  var slots = List.filled(surveyed.callees.size, u32(0))
-  slots.parallel_chunks(16_384, (start, edit part) => {
-    for nth, edit slot in part {
-      call = start + nth
-      target = targets[surveyed.callees[call]]
-      slot = target.first_slot + u32(
-        if target.is_masked {
-          (surveyed.calls[call].register_mask & target.unwritten_mask).count_ones()
-        } else {
-          count_shared(module, surveyed, call)
-        }
-      )
+  proved require surveyed.describes(module.functions), are_targets(targets, surveyed.templates)
+  claim result.size == all_calls(module.functions).size
+  claim every call, slot in result {
+    is_slot_of(slot, all_calls(module.functions)[call], surveyed, targets)
+  }
+
+  stretches.filled_by(surveyed.callees.size, call => find_slot(module, surveyed, targets, call))
+}
+
+inline fn find_slot(module: Module, surveyed: Survey, targets: [Target], call: Int) -> u32 {
+  proved require surveyed.describes(module.functions), are_targets(targets, surveyed.templates)
+  claim all_calls(module.functions).get(call) is some(found)
+    and is_slot_of(result, found, surveyed, targets)
+
+  target = targets[surveyed.callees[call]]
+  spec found = all_calls(module.functions)[call]
+  proof call_graph.calls_have_their_arguments(module.functions, module.functions.size)
+  prove surveyed.templates[found.callee] is some(made) and made.parameters == found.arguments.size
+  proof if surveyed.templates[found.callee] is some(made) and target.is_masked {
+    masks_count_shared(made, found, surveyed.calls[call].register_mask)
+  }
+
+  target.first_slot + u32(
+    if target.is_masked {
+      (surveyed.calls[call].register_mask & target.unwritten_mask).count_ones()
+    } else {
+      count_shared(module, surveyed, call)
     }
-  })
+  )
+}
+
+fn count_shared(module: Module, surveyed: Survey, call: Int) -> Int {
+  proved require surveyed.lists(module.functions)
+  claim all_calls(module.functions).get(call) is some(found)
+    and surveyed.templates.get(found.callee) is some(some(made))
+    and result == made.shared_count(found.arguments)
+
+  caller = surveyed.first_calls.partition_point(first => first <= call) - 1
+  :call(_, callee, arguments) = module.functions[caller].code[surveyed.calls[call].position]
+    else panic("it was found to be a call")
+  proof call_graph.calls_of_function(module.functions, caller)
+  proof call_graph.nth_call(module.functions[caller].code, call - surveyed.first_calls[caller])
+  surveyed.template(callee).count_shared(arguments)
+}
+
+fn count_calls(slot_of: [u32], slot_count: u32) -> List<Slot> {
+  claim result.size == slot_count, every number in slot_of { number < slot_count }
+  claim every number, slot in result { slot.next == calls_with(slot_of, number) }
+
+  var slots = List.filled(slot_count, Slot {})
+  for done, number in slot_of {
+    invariant every each, slot in slots { slot.next == calls_with(slot_of[..done], each) }
+
+    slots[number].next += 1
+  }
 
   slots
 }
 
-fn count_shared(module: Module, surveyed: Survey, call: Int) -> Int {
-  caller = surveyed.first_calls.partition_point(first => first <= call) - 1
-  :call(_, callee, arguments) = module.functions[caller].code[surveyed.calls[call].position]
-    else panic("it was found to be a call")
-  surveyed.template(callee).count_shared(arguments)
+type Layout {
+  shapes: List<Shape> = [],
+  first_shapes: List<u32> = [0],
+  first_members: List<u32> = [0],
+}
+
+// Gives each slot that has calls a shape, and room for its members.
+fn lay_out(
+  module: Module,
+  surveyed: Survey,
+  targets: [Target],
+  edit slots: [Slot],
+  slot_of: ProofOnly<List<u32>>,
+) -> Layout {
+  proved require are_targets(targets, surveyed.templates), targets.size == module.functions.size + 1
+  proved require slots.size == targets[module.functions.size].first_slot
+  proved require every number, slot in slots { slot.next == calls_with(slot_of, number) }
+  claim result.is_done_up_to(module.functions.size),
+    result.has_true_shapes(module.functions, surveyed, targets)
+  claim have_room(
+    slots,
+    slots.size,
+    slot_of,
+    result.shapes.map(shape => slot_for(shape, targets)),
+    result.first_members,
+  )
+
+  var layout = Layout {}
+  for callee, function in module.functions {
+    invariant layout.is_done_up_to(callee),
+      layout.has_true_shapes(module.functions, surveyed, targets)
+    invariant have_room(
+      slots,
+      targets[callee].first_slot,
+      slot_of,
+      layout.shapes.map(shape => slot_for(shape, targets)),
+      layout.first_members,
+    )
+
+    spec earlier = layout.shapes
+    first_slot = targets[callee].first_slot
+    for number in first_slot..targets[callee + 1].first_slot {
+      invariant earlier.is_prefix_of(layout.shapes),
+        every at in earlier.size..layout.shapes.size { layout.shapes[at].callee == callee }
+      invariant layout.has_true_shapes(module.functions, surveyed, targets)
+      invariant have_room(
+        slots,
+        number,
+        slot_of,
+        layout.shapes.map(shape => slot_for(shape, targets)),
+        layout.first_members,
+      )
+
+      spec used = layout.shapes.map(shape => slot_for(shape, targets))
+      if not make_room(edit slots, number, edit layout.first_members, slot_of, proof_only(used)) {
+        continue
+      }
+
+      shared_count = u16(number - first_slot)
+      layout.shapes.push(Shape {
+        callee: u32(callee),
+        shared_count,
+        registers: function.registers,
+        growth: surveyed.template(u32(callee)).growth(shared_count),
+      })
+
+      prove layout.shapes.map(shape => slot_for(shape, targets)) == used + [Int(number)]
+    }
+
+    layout.first_shapes.push(u32(layout.shapes.size))
+  }
+
+  layout
+}
+
+// Returns whether the slot has any calls. `used` is the earlier slots that do.
+inline fn make_room(
+  edit slots: [Slot],
+  number: u32,
+  edit firsts: List<u32>,
+  slot_of: ProofOnly<List<u32>>,
+  used: ProofOnly<List<Int>>,
+) -> Bool {
+  proved require have_room(slots, number, slot_of, used, firsts)
+  claim have_room(
+    slots,
+    number + 1,
+    slot_of,
+    if result { used + [Int(number)] } else { used },
+    firsts,
+  )
+
+  count = slots[number].next
+  if count == 0 { return false }
+  placed = firsts[firsts.size - 1]
+  slots[number] = Slot { next: placed, shape: u32(firsts.size - 1) }
+  firsts.push(placed + count)
+  true
+}
+
+// Changes each call's number from that of its slot to that of its shape, and returns the members.
+fn place_calls(
+  edit numbers: [u32],
+  take slots: List<Slot>,
+  used: ProofOnly<List<Int>>,
+  firsts: ProofOnly<List<u32>>,
+) -> List<u32> {
+  proved require have_room(slots, slots.size, numbers, used, firsts),
+    every number in numbers { number < slots.size }
+  claim are_members(result, firsts, numbers)
+  claim every call, shape in numbers { shape < used.size and used[shape] == (old numbers)[call] }
+
+  var members = List.filled(numbers.size, u32(0))
+  spec slot_of = numbers
+  spec var places = List<Int>()
+  for call in 0..numbers.size {
+    invariant slots.size == old slots.size, places.size == call, members.size == numbers.size
+    invariant every later in call..numbers.size { numbers[later] == slot_of[later] }
+    invariant every number, slot in slots {
+      slot.shape == (old slots)[number].shape
+        and slot.next == (old slots)[number].next + calls_with(slot_of[..call], number)
+    }
+
+    invariant every shape, number in used {
+      every at in firsts[shape]..slots[number].next {
+        at < members.size and members[at] < call and numbers[members[at]] == shape
+      }
+    }
+
+    invariant every done, at in places {
+      numbers[done] < used.size
+        and used[numbers[done]] == slot_of[done]
+        and firsts[numbers[done]] <= at < slots[slot_of[done]].next
+        and at < members.size
+        and members[at] == done
+    }
+
+    prove every number in 0..slots.size {
+      calls_with(slot_of[..call], number) + Int(number == slot_of[call])
+        == calls_with(slot_of[..call + 1], number)
+        <= calls_with(slot_of, number)
+    }
+
+    prove every shape, number in used {
+      slots[number].next + Int(number == slot_of[call]) <= firsts[shape + 1]
+    }
+
+    edit slot = slots[numbers[call]]
+    prove used.get(slot.shape) == Int(slot_of[call])
+    spec places += [Int(slot.next)]
+    members[slot.next] = u32(call)
+    slot.next += 1
+    numbers[call] = slot.shape
+  }
+
+  members
 }

@@ -34,7 +34,9 @@ pub spec fn Survey.lists(self, functions: [Function]) -> Bool {
 
 pub spec fn Survey.describes(self, functions: [Function]) -> Bool {
   opaque
-  @lists(functions) and are_templates_of(@templates, functions)
+  @lists(functions)
+    and are_templates_of(@templates, functions)
+    and every callee in @callees { @templates.get(callee) is some(some(_)) }
 }
 
 pub spec fn are_listed(found: [Found], calls: [Call], callees: [u32]) -> Bool {
@@ -66,15 +68,11 @@ pub fn Survey.new(module: Module, stretch_length: Size = stretches.usual_length)
   var surveyed = Survey.read(module, stretch_length, should_make_templates: true)
 
   // The general way to make a template can be slow, so it's only used where one is needed.
-  var is_called = List.filled(module.functions.size, false), missing = List<Int>()
-  for callee in surveyed.callees { is_called[callee] = true }
-  for index, made in surveyed.templates {
-    if is_called[index] & (made is none) { missing.push(index) }
-  }
-
+  missing = find_missing(surveyed.callees, surveyed.templates)
   var made = parallel.map(missing, index => Template.new(module.functions[index]))
   for left, index in reverse missing {
     invariant are_templates_of(surveyed.templates, module.functions), made.size == left
+    invariant lack_only(surveyed.callees, surveyed.templates, missing[..left])
     invariant every nth, each in made {
       module.functions.get(missing[nth]) is some(function) and each.describes(function)
     }
@@ -83,6 +81,28 @@ pub fn Survey.new(module: Module, stretch_length: Size = stretches.usual_length)
   }
 
   surveyed
+}
+
+// The functions that are called, and have no template.
+fn find_missing(callees: [u32], templates: [Template?]) -> List<Int> {
+  claim lack_only(callees, templates, result), every index in result { 0 <= index < templates.size }
+
+  var is_called = List.filled(templates.size, false), missing = List<Int>()
+  for done, callee in callees {
+    invariant every each in callees[..done] { is_called.get(each) == true }
+
+    is_called[callee] = true
+  }
+
+  for index, made in templates {
+    invariant every each in 0..index {
+      if is_called[each] and templates[each] is none { missing.has(each) }
+    }
+
+    if is_called[index] & (made is none) { missing.push(index) }
+  }
+
+  missing
 }
 
 // A survey that has no templates.

@@ -47,3 +47,9 @@ spec fn Survey.is_part_for(self, functions: [Function], has_templates: Bool) -> 
   opaque
   @has_calls_of(functions) and (not has_templates or are_templates_of(@templates, functions))
 }
+
+spec fn lack_only(callees: [u32], templates: [Template?], missing: [Int]) -> Bool {
+  every callee in callees {
+    callee < templates.size and (templates[callee] is not none or missing.has(callee))
+  }
+}
