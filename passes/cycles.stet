@@ -20,6 +20,7 @@ pub spec fn marks_every_cycle(is_recursive: [Bool], functions: [Function]) -> Bo
 }
 
 pub fn Cycles.new(surveyed: Survey) -> Cycles {
+  claim result.is_recursive.size == surveyed.first_calls.size - 1
   claim every functions: List<Function> {
     if surveyed.lists(functions) { marks_every_cycle(result.is_recursive, functions) }
   } by {

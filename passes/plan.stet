@@ -2,13 +2,16 @@
 // date. No code moves until the plan is complete, so inlining a call takes time for the calls in
 // its target, however long the caller has become.
 
+part proofs/plan
+
 import parallel
 import ../bytecode { Module, Place }
 import ../counts { Count, Guesses, Profile }
 import ./cycles { Cycles }
-import ./shapes { Grouping, Shape }
+import ./shapes { Grouping, Shape, are_members }
 import ./stretches
 import ./survey { Survey }
+import ./call_graph
 
 // A call that's in the input, or a copy of one.
 pub data Site {
@@ -22,7 +25,12 @@ pub data Site {
 
   // Once the call is inlined, this is how many of its function's sites come before the copy's.
   inner: u32? = none,
+
+  home: ProofOnly<Home> = proof_only(Home { function: 0, number: 0 }),
 }
+
+// The function that holds a site, and how many of that function's sites are older.
+pub spec data Home { function: u32, number: Int }
 
 const blank_site = Site {
   origin: Place { function: 0, instruction: 0 },
@@ -36,8 +44,9 @@ const blank_site = Site {
 pub data SiteId { caller: u32, index: u32 }
 
 // Sites that are together in the list: a function's own calls, or those of one copy. `earlier` is
-// the function's block before this one.
-pub data Block { first: u32, size: u32, earlier: u32? = none }
+// the function's block before this one, and `listed` is the function's sites up to this block's
+// end.
+pub data Block { first: u32, size: u32, earlier: u32? = none, listed: ProofOnly<List<Int>> }
 
 pub data Outline {
   runs: i128,  // How often the host and the calls that remain enter the function.
@@ -64,10 +73,35 @@ pub type Plan {
   pub readonly members: List<u32>,
   pub readonly first_members: List<u32>,
 }
+  claim @is_recursive.size == @outlines.size, shapes_are_current(@shapes, @outlines)
+  claim every site in @sites { site.shape < @shapes.size }
+  claim blocks_are_linked(@outlines, @older_blocks), sites_are_listed(@sites, @outlines)
+
+// Each shape has its callee's registers, and an outline has all the shapes of the calls to it.
+pub spec fn shapes_are_current(shapes: [Shape], outlines: [Outline]) -> Bool {
+  opaque
+  every number, shape in shapes {
+    shape.callee < outlines.size
+      and shape.registers == outlines[shape.callee].registers
+      and every function, outline in outlines {
+        (shape.callee == function) == (outline.first_shape <= number < outline.shapes_end)
+      }
+  }
+}
+
+// Whether nothing has been inlined.
+pub spec fn Plan.is_initial(self) -> Bool {
+  (every site in @sites {
+    site.inner is none and site.home.function == site.origin.function
+  })
+    and @first_members.size == @shapes.size + 1
+    and are_members(@members, @first_members, @sites.map(site => site.shape))
+}
 
 // The profile has to match the module.
 pub fn Plan.new(module: Module, surveyed: Survey, profile: Profile?) -> Plan {
   proved require surveyed.describes(module.functions)
+  claim result.is_initial(), cycles.marks_every_cycle(result.is_recursive, module.functions)
 
   var ((grouping, sites), (guesses, is_recursive)) = stretches.both(
     surveyed.calls.size,
@@ -81,58 +115,118 @@ pub fn Plan.new(module: Module, surveyed: Survey, profile: Profile?) -> Plan {
     },
   )
 
-  parts = stretches.of(module.functions.size, 8192, index => surveyed.callees_of(index).size)
-  parallel.parts(edit sites, parts.offsets, (number, edit part) => {
-    for caller in parts.firsts[number]..parts.firsts[number + 1] {
-      first = Int(surveyed.first_calls[caller])
-      for nth, call in surveyed.calls_of(caller) {
-        part[first + nth - parts.offsets[number]] = Site {
-          origin: Place { function: u32(caller), instruction: call.position },
-          shape: grouping.shape_of[first + nth],
-          count: if profile is some(given) {
-            given.functions[caller].calls[nth]
-          } else {
-            guesses.count(caller, call.loop_depth)
-          },
-          base: module.functions[caller].registers,
-        }
-      }
-    }
-  })
-
-  outlines = stretches.filled_by(module.functions.size, function => {
-    first_shape = grouping.first_shapes[function]
-    shapes_end = grouping.first_shapes[function + 1]
-    var runs = i128(
-      if profile is some(given) {
-        given.functions[function].entries
-      } else {
-        guesses.entries(function)
-      }
-    )
-    for call in grouping.members[
-      grouping.first_members[first_shape]..grouping.first_members[shapes_end]
-    ] {
-      runs += sites[call].count
-    }
-
-    size = u32(surveyed.callees_of(function).size)
-    Outline {
-      runs,
-      newest: Block { first: surveyed.first_calls[function], size },
-      site_count: size,
-      first_shape,
-      shapes_end,
-      registers: module.functions[function].registers,
-    }
-  })
+  prove grouping.describes(module.functions, surveyed), surveyed.lists(module.functions)
+  proof call_graph.first_calls_rise(module.functions)
+  sources = Sources { module, surveyed, grouping, profile, guesses }
+  fill_sites(edit sites, sources)
+  outlines =
+    stretches.filled_by(module.functions.size, function => outline_of(function, sites, sources))
+  prove every function, outline in outlines { is_initial_outline(outline, function, sources) }
+  prove sites.map(site => site.shape) == grouping.shape_of
 
   Grouping { shapes, members, first_members, .. } = take grouping
   Plan { outlines, is_recursive, shapes, sites, members, first_members }
 }
 
+// What a new plan is made from. The guesses are only used if there's no profile.
+type Sources {
+  module: read Module,
+  surveyed: read Survey,
+  grouping: read Grouping,
+  profile: read Profile?,
+  guesses: read Guesses,
+}
+
+fn fill_sites(edit sites: [Site], sources: Sources) {
+  proved require sources.surveyed.lists(sources.module.functions),
+    sites.size == sources.surveyed.calls.size
+  claim every call, site in sites { is_initial_site(site, call, sources) }
+
+  surveyed = sources.surveyed
+  firsts = stretches.of(
+    sources.module.functions.size,
+    8192,
+    index => surveyed.callees_of(index).size,
+  ).firsts
+  bounds = firsts.map(function => Int(surveyed.first_calls[function]))
+  parallel.parts(edit sites, bounds, (number, edit part) => {
+    invariant every call in 0..bounds[number] { is_initial_site(sites[call], call, sources) }
+
+    fill_stretch(edit part, firsts[number], firsts[number + 1], bounds[number], sources)
+  })
+}
+
+// `part` is for the calls in the functions from `first` up to `end`, and `offset` calls come
+// before.
+fn fill_stretch(edit part: [Site], first: Int, end: Int, offset: Int, sources: Sources) {
+  proved require 0 <= first <= end < sources.surveyed.first_calls.size
+  proved require offset == sources.surveyed.first_calls[first],
+    offset + part.size == sources.surveyed.first_calls[end]
+  claim every nth, site in part { is_initial_site(site, offset + nth, sources) }
+
+  for caller in first..end {
+    invariant every done, site in part {
+      if offset + done < sources.surveyed.first_calls[caller] {
+        is_initial_site(site, offset + done, sources)
+      }
+    }
+
+    first_call = Int(sources.surveyed.first_calls[caller])
+    for nth, call in sources.surveyed.calls_of(caller) {
+      invariant every done, site in part {
+        if offset + done < first_call + nth { is_initial_site(site, offset + done, sources) }
+      }
+
+      part[first_call + nth - offset] = Site {
+        origin: Place { function: u32(caller), instruction: call.position },
+        shape: sources.grouping.shape_of[first_call + nth],
+        count: if sources.profile is some(given) {
+          given.functions[caller].calls[nth]
+        } else {
+          sources.guesses.count(caller, call.loop_depth)
+        },
+        base: sources.module.functions[caller].registers,
+        home: proof_only(Home { function: u32(caller), number: nth }),
+      }
+    }
+  }
+}
+
+inline fn outline_of(function: Int, sites: [Site], sources: Sources) -> Outline {
+  claim is_initial_outline(result, function, sources)
+
+  grouping = sources.grouping
+  first_shape = grouping.first_shapes[function]
+  shapes_end = grouping.first_shapes[function + 1]
+  var runs = i128(
+    if sources.profile is some(given) {
+      given.functions[function].entries
+    } else {
+      sources.guesses.entries(function)
+    }
+  )
+  for call in grouping.members[
+    grouping.first_members[first_shape]..grouping.first_members[shapes_end]
+  ] {
+    runs += sites[call].count
+  }
+
+  first = sources.surveyed.first_calls[function]
+  size = u32(sources.surveyed.callees_of(function).size)
+  Outline {
+    runs,
+    newest: Block { first, size, listed: proof_only(indexes(first, size)) },
+    site_count: size,
+    first_shape,
+    shapes_end,
+    registers: sources.module.functions[function].registers,
+  }
+}
+
 // The spare room is for the sites of copies, and takes no memory until it's used.
 fn blank_sites(count: Size) -> List<Site> {
+  claim result.size == count
+
   var sites = List<Site>()
   sites.reserve(3 * count)
   sites.grow_to(count, blank_site)
@@ -167,17 +261,60 @@ pub fn Plan.has_registers_for(self, site: Site) -> Bool {
   @registers_for(site) <= bytecode.max_registers
 }
 
+// All that inlining a call does to the sites and the shapes.
+pub spec fn Plan.follows_from(self, before: Plan, id: SiteId) -> Bool {
+  call = before.sites.get(id.index) else return false
+  @shapes.size == before.shapes.size
+    and @sites.size >= before.sites.size
+    and (every number, was in before.shapes {
+      if was.callee == id.caller {
+        @shapes[number].has_grown(was, before.shapes[call.shape].growth)
+      } else {
+        @shapes[number] == was
+      }
+    })
+    and (every index, was in before.sites {
+      @sites[index].is_still(was)
+        and if index == id.index {
+          @sites[index].inner is not none
+        } else {
+          @sites[index].inner == was.inner
+        }
+    })
+    and every index in before.sites.size..@sites.size {
+      @sites[index].home.function == id.caller
+        and any original in 0..before.sites.size { @sites[index].is_copy_of(@sites[original]) }
+    }
+}
+
+pub spec fn Site.is_still(self, was: Site) -> Bool {
+  @origin == was.origin
+    and @shape == was.shape
+    and @base == was.base
+    and @home == was.home
+    and @count <= was.count
+}
+
+pub spec fn Site.is_copy_of(self, original: Site) -> Bool {
+  @origin == original.origin
+    and @shape == original.shape
+    and @base >= original.base
+    and (@inner is none) == (original.inner is none)
+}
+
 // Replaces a call with a copy of its target as that is now, with all that's been inlined into it.
 // The copy's sites go at the end of the list.
 pub fn Plan.inline_call(edit self, id: SiteId) {
   require id.index < @sites.size, @sites[id.index].inner is none
   require @shapes[@sites[id.index].shape].callee != id.caller
+  claim @follows_from(old self, id)
 
   site = @sites[id.index]
   shape = @shapes[site.shape]
   callee = @outlines[shape.callee]
   registers = u16(@registers_for(site))
   offset = @outlines[id.caller].site_count
+  first = u32(@sites.size)
   @sites[id.index].inner = offset
   @outlines[shape.callee].runs -= site.count
 
@@ -185,36 +322,100 @@ pub fn Plan.inline_call(edit self, id: SiteId) {
   caller.growth += shape.growth
   caller.registers = max(caller.registers, registers)
   caller.inlined_count += 1 + callee.inlined_count
-  for edit affected in @shapes[caller.first_shape..caller.shapes_end] {
-    affected.growth += shape.growth
-    affected.registers = caller.registers
+  grow_shapes(edit @shapes, caller, shape.growth)
+  if callee.site_count == 0 { return }
+
+  add_block(edit caller, edit @older_blocks, first, callee.site_count)
+  copy_sites(edit @sites, @older_blocks, callee, Copying { call: site, caller: id.caller, offset })
+  proof copies_are_listed(old @sites, old @outlines, @sites, @outlines, id.caller)
+  prove every index in first..@sites.size {
+    @sites[index].is_copy_of(@sites[callee.newest.listed[index - first]])
+  }
+}
+
+// Updates the shapes of the calls to a function that has grown.
+inline fn grow_shapes(edit all: [Shape], grown: Outline, growth: Int) {
+  claim every number, shape in all {
+    was = (old all)[number]
+    if grown.first_shape <= number < grown.shapes_end {
+      shape == Shape { ..was, growth: shape.growth, registers: grown.registers }
+        and shape.growth == was.growth + growth
+    } else {
+      shape == was
+    }
   }
 
-  if callee.site_count == 0 { return }
-  first = u32(@sites.size)
-  @older_blocks.push(caller.newest)
-  caller.newest = Block { first, size: callee.site_count, earlier: u32(@older_blocks.size - 1) }
-  caller.site_count += callee.site_count
+  for edit affected in all[grown.first_shape..grown.shapes_end] {
+    affected.growth += growth
+    affected.registers = grown.registers
+  }
+}
 
-  @sites.grow_by(callee.site_count, blank_site)
-  var block = callee.newest, end = @sites.size
+inline fn add_block(edit outline: Outline, edit older: List<Block>, first: u32, size: u32) {
+  spec listed = outline.newest.listed + indexes(first, size)
+  older.push(outline.newest)
+  outline.newest = Block { first, size, earlier: u32(older.size - 1), listed: proof_only(listed) }
+  outline.site_count += size
+}
+
+// A call that's being inlined. `offset` is how many sites its caller had.
+type Copying { call: Site, caller: u32, offset: u32 }
+
+// Appends a copy of each of the callee's sites, from the oldest.
+inline fn copy_sites(edit sites: List<Site>, older: [Block], callee: Outline, copying: Copying) {
+  proved require callee.is_linked_to(older), every block in older { block.is_linked_to(older) }
+  proved require every index in callee.newest.listed { 0 <= index < sites.size }
+  claim sites.size == old sites.size + callee.site_count, only_lose_counts(old sites, sites)
+  claim every index in old sites.size..sites.size {
+    copying.makes(
+      sites[index],
+      (old sites)[callee.newest.listed[index - old sites.size]],
+      index - old sites.size,
+    )
+  }
+
+  spec first = sites.size
+  spec listed = callee.newest.listed
+  sites.grow_by(callee.site_count, blank_site)
+  var block = callee.newest, end = sites.size
   loop {
+    invariant sites.size == first + listed.size, first <= end <= sites.size
+    invariant block.is_linked_to(older), block.listed == listed[..end - first]
+    invariant only_lose_counts(old sites, sites)
+    invariant every index in end..sites.size {
+      copying.makes(sites[index], (old sites)[listed[index - first]], index - first)
+    }
+
     end -= block.size
     for nth in 0..block.size {
-      edit original = @sites[block.first + nth]
-      var copied = Site { ..original, base: site.base + original.base }
+      invariant sites.size == first + listed.size, only_lose_counts(old sites, sites)
+      invariant every index in end..sites.size {
+        end + nth <= index < end + block.size
+          or copying.makes(sites[index], (old sites)[listed[index - first]], index - first)
+      }
+
+      prove listed[end + nth - first] == block.first + nth
+      edit original = sites[block.first + nth]
+      var copied = Site {
+        ..original,
+        base: copying.call.base + original.base,
+        home: proof_only(
+          Home { function: copying.caller, number: copying.offset + end + nth - first }
+        ),
+      }
+
       if original.inner is some(inner) {
-        copied.inner = offset + inner
+        copied.inner = copying.offset + inner
       } else {
-        copied.count = share(original.count, site.count, callee.runs)
+        copied.count = share(original.count, copying.call.count, callee.runs)
         original.count -= copied.count
       }
 
-      @sites[end + nth] = copied
+      sites[end + nth] = copied
     }
 
     earlier = block.earlier else break
-    block = @older_blocks[earlier]
+    block = older[earlier]
   }
 }
 

@@ -16,6 +16,13 @@ pub data Shape {
   growth: Int,        // The bytes that inlining one would add now.
 }
 
+pub spec fn Shape.has_grown(self, was: Shape, growth: Int) -> Bool {
+  @callee == was.callee
+    and @shared_count == was.shared_count
+    and @registers >= was.registers
+    and @growth == was.growth + growth
+}
+
 // Shapes are in the order of their callees. Each list of firsts ends with the total.
 pub data Grouping {
   shapes: List<Shape>,
