@@ -9,7 +9,7 @@ import ../bytecode { Module, Place }
 import ../counts { Count, Guesses, Profile }
 import ./cycles { Cycles }
 import ./shapes { Grouping, Shape, are_members }
-import ./stretches
+import ./stretches { Stretches }
 import ./survey { Survey }
 import ./call_graph
 
@@ -89,11 +89,19 @@ pub spec fn shapes_are_current(shapes: [Shape], outlines: [Outline]) -> Bool {
   }
 }
 
+pub spec fn Plan.is_recursive_shape(self, shape: Int) -> Bool {
+  @shapes.get(shape) is some(found) and @is_recursive.get(found.callee) == true
+}
+
 // Whether nothing has been inlined.
 pub spec fn Plan.is_initial(self) -> Bool {
+  opaque
   (every site in @sites {
     site.inner is none and site.home.function == site.origin.function
   })
+    and (every later, site in @sites {
+      every earlier in 0..later { @sites[earlier].origin.function <= site.origin.function }
+    })
     and @first_members.size == @shapes.size + 1
     and are_members(@members, @first_members, @sites.map(site => site.shape))
 }
@@ -116,13 +124,12 @@ pub fn Plan.new(module: Module, surveyed: Survey, profile: Profile?) -> Plan {
   )
 
   prove grouping.describes(module.functions, surveyed), surveyed.lists(module.functions)
-  proof call_graph.first_calls_rise(module.functions)
   sources = Sources { module, surveyed, grouping, profile, guesses }
   fill_sites(edit sites, sources)
   outlines =
     stretches.filled_by(module.functions.size, function => outline_of(function, sites, sources))
   prove every function, outline in outlines { is_initial_outline(outline, function, sources) }
-  prove sites.map(site => site.shape) == grouping.shape_of
+  proof starts_sound(sites, outlines, sources)
 
   Grouping { shapes, members, first_members, .. } = take grouping
   Plan { outlines, is_recursive, shapes, sites, members, first_members }
@@ -138,21 +145,16 @@ type Sources {
 }
 
 fn fill_sites(edit sites: [Site], sources: Sources) {
-  proved require sources.surveyed.lists(sources.module.functions),
-    sites.size == sources.surveyed.calls.size
-  claim every call, site in sites { is_initial_site(site, call, sources) }
+  spec first_calls = sources.surveyed.first_calls
+  proved require first_calls.size == sources.module.functions.size + 1
+  proved require first_calls[0] == 0, first_calls[first_calls.size - 1] == sites.size
+  claim are_initial_sites(sites, 0, sources)
 
-  surveyed = sources.surveyed
-  firsts = stretches.of(
-    sources.module.functions.size,
-    8192,
-    index => surveyed.callees_of(index).size,
-  ).firsts
-  bounds = firsts.map(function => Int(surveyed.first_calls[function]))
-  parallel.parts(edit sites, bounds, (number, edit part) => {
-    invariant every call in 0..bounds[number] { is_initial_site(sites[call], call, sources) }
+  Stretches { firsts, offsets } = stretches.by_starts(sources.surveyed.first_calls, 8192)
+  parallel.parts(edit sites, offsets, (number, edit part) => {
+    invariant are_initial_sites(sites[..offsets[number]], 0, sources)
 
-    fill_stretch(edit part, firsts[number], firsts[number + 1], bounds[number], sources)
+    fill_stretch(edit part, firsts[number], firsts[number + 1], offsets[number], sources)
   })
 }
 
@@ -162,7 +164,7 @@ fn fill_stretch(edit part: [Site], first: Int, end: Int, offset: Int, sources: S
   proved require 0 <= first <= end < sources.surveyed.first_calls.size
   proved require offset == sources.surveyed.first_calls[first],
     offset + part.size == sources.surveyed.first_calls[end]
-  claim every nth, site in part { is_initial_site(site, offset + nth, sources) }
+  claim are_initial_sites(part, offset, sources)
 
   for caller in first..end {
     invariant every done, site in part {

@@ -3,15 +3,17 @@
 // The input's calls are sorted beforehand, on every core, so most calls leave a queue by moving an
 // index. Only those that join later go through a heap.
 
+part proofs/queues
+
 import parallel
 import ../counts { Count }
 import ./plan { Plan, SiteId }
 import ./ranking
-import ./stretches
+import ./stretches { Stretches }
 
 pub data Waiting { count: Count, site: SiteId }
 
-fn goes_first(a: Waiting, b: Waiting) -> Bool {
+pub fn goes_first(a: Waiting, b: Waiting) -> Bool {
   (a.count > b.count) | ((a.count == b.count) & ranking.wins_tie(a.site, b.site))
 }
 
@@ -20,30 +22,56 @@ fn goes_first(a: Waiting, b: Waiting) -> Bool {
 type Queue { first: Waiting?, next: u32, end: u32, late: Heap<Waiting> = Heap() }
 
 pub type Queues { queues: List<Queue>, sorted: List<Waiting> }
+  claim every queue in @queues { queue.is_sound(@sorted) }
 
-// Nothing has been inlined in the plan yet. The queues of recursive shapes are left empty.
+pub spec fn Queues.count(self) -> Int { @queues.size }
+
+pub spec fn Queues.takes_calls(self, shape: u32) -> Bool {
+  @queues.get(shape) is some(queue) and queue.end > 0
+}
+
+pub spec fn Queues.has(self, shape: u32, call: Waiting) -> Bool {
+  @queues.get(shape) is some(queue) and queue.has(call, @sorted)
+}
+
+pub spec fn Queues.head(self, shape: u32) -> Waiting? { (try @queues.get(shape)).first }
+
+// Whether they differ only in the calls that one shape has.
+pub spec fn Queues.differ_only_in(self, other: Queues, changed: u32) -> Bool {
+  @sorted == other.sorted and @queues.size == other.queues.size and every shape, queue in @queues {
+    queue.end == other.queues[shape].end
+      and (shape == changed or identical(queue, other.queues[shape]))
+  }
+}
+
+// No call in a queue should go before its first.
+pub proof fn first_is_best(all: Queues, shape: u32) {
+  claim if all.head(shape) is some(first) { all.has(shape, first) and all.takes_calls(shape) }
+  claim every call: Waiting {
+    if all.has(shape, call) {
+      all.head(shape) is some(first) and not goes_first(call, first)
+    }
+  }
+}
+
+// The queues of recursive shapes are left empty.
 pub fn Queues.new(initial: Plan) -> Queues {
+  proved require initial.is_initial()
+  claim result.count() == initial.shapes.size
+  claim every shape: u32 {
+    if shape < initial.shapes.size {
+      result.takes_calls(shape) == not initial.is_recursive_shape(shape)
+    }
+  }
+
+  claim every shape: u32 {
+    every call: Waiting {
+      result.has(shape, call) == (result.takes_calls(shape) and is_call_of(call, shape, initial))
+    }
+  }
+
   starts = initial.first_members
-  var sorted =
-    List.filled(initial.members.size, Waiting { count: 0, site: SiteId { caller: 0, index: 0 } })
-  parts = stretches.of(initial.shapes.size, 4096, shape => starts[shape + 1] - starts[shape])
-  parallel.parts(edit sorted, parts.offsets, (number, edit part) => {
-    offset = parts.offsets[number]
-    for nth, index in initial.members[offset..offset + part.size] {
-      site = initial.sites[index]
-      part[nth] = Waiting {
-        count: site.count,
-        site: SiteId { caller: site.origin.function, index },
-      }
-    }
-
-    // The sort is stable, and the calls are already in the order that breaks ties.
-    for shape in parts.firsts[number]..parts.firsts[number + 1] {
-      edit calls = part[starts[shape] - offset..starts[shape + 1] - offset]
-      if calls.size > 1 { calls.sort_by_int(call => -call.count) }
-    }
-  })
-
+  sorted = sorted_calls(initial)
   queues = stretches.filled_by(initial.shapes.size, shape => {
     if initial.is_recursive[initial.shapes[shape].callee] {
       Queue { first: none, next: 0, end: 0 }
@@ -52,7 +80,80 @@ pub fn Queues.new(initial: Plan) -> Queues {
     }
   })
 
+  prove every shape, queue in queues { queue.is_initial(sorted, shape, initial) } by {
+    prove is_sorted_for(sorted, 0, shape, initial)
+    starts_sound(queue, sorted, shape, initial)
+  }
+
   Queues { queues, sorted }
+}
+
+// Whether it's one of the input's calls, and has this shape.
+pub spec fn is_call_of(call: Waiting, shape: Int, initial: Plan) -> Bool {
+  initial.sites.get(call.site.index) is some(site)
+    and site.shape == shape
+    and site.count == call.count
+    and site.origin.function == call.site.caller
+}
+
+fn sorted_calls(initial: Plan) -> List<Waiting> {
+  proved require initial.is_initial()
+  claim every shape in 0..initial.shapes.size { is_sorted_for(result, 0, shape, initial) }
+
+  starts = initial.first_members
+  var sorted =
+    List.filled(initial.members.size, Waiting { count: 0, site: SiteId { caller: 0, index: 0 } })
+  Stretches { firsts, offsets } = stretches.by_starts(starts, 4096)
+  parallel.parts(edit sorted, offsets, (number, edit part) => {
+    invariant are_sorted_for(sorted[..offsets[number]], 0, 0, firsts[number], initial)
+
+    sort_stretch(edit part, firsts[number], firsts[number + 1], offsets[number], initial)
+    proof stretches_join(part, firsts[number], firsts[number + 1], offsets[number], initial)
+  })
+
+  sorted
+}
+
+// `part` is for the calls of the shapes from `first` up to `end`, and `offset` calls come before.
+fn sort_stretch(edit part: [Waiting], first: Int, end: Int, offset: Int, initial: Plan) {
+  proved require initial.is_initial()
+  claim are_sorted_for(part, offset, first, end, initial)
+
+  starts = initial.first_members
+  for shape in first..end {
+    invariant every done in first..shape {
+      is_sorted_for(part, offset, done, initial)
+        and starts.get(shape) is some(start)
+        and starts[done + 1] <= start
+    }
+
+    sort_shape(edit part[starts[shape] - offset..starts[shape + 1] - offset], shape, initial)
+  }
+}
+
+inline fn sort_shape(edit calls: [Waiting], shape: Int, initial: Plan) {
+  proved require initial.is_initial(), 0 <= shape < initial.first_members.size - 1
+  proved require calls.size == initial.first_members[shape + 1] - initial.first_members[shape]
+  claim is_queue_for(calls, shape, initial)
+
+  members = initial.members[initial.first_members[shape]..initial.first_members[shape + 1]]
+  for nth, index in members {
+    invariant every done in 0..nth { is_call_at(calls[done], members[done], initial) }
+
+    site = initial.sites[index]
+    calls[nth] = Waiting { count: site.count, site: SiteId { caller: site.origin.function, index } }
+  }
+
+  proof members_are_the_calls(calls, shape, initial)
+  sort_by_count(edit calls)
+}
+
+// The sort is stable, and the calls are already in the order that breaks ties.
+inline fn sort_by_count(edit calls: [Waiting]) {
+  proved require is_in_tie_order(calls)
+  claim is_in_order(calls), every call: Waiting { calls.has(call) == (old calls).has(call) }
+
+  if calls.size > 1 { calls.sort_by_int(call => -call.count) }
 }
 
 pub fn Queues.first(self, shape: u32) -> Waiting? { @queues[shape].first }
@@ -71,28 +172,56 @@ pub fn Queues.ahead(self, shape: u32, distance: Size) -> read Waiting? {
 
 // Returns whether the call is now the first in its queue.
 pub fn Queues.push(edit self, shape: u32, call: Waiting) -> Bool {
-  edit queue = @queues[shape]
-  if queue.end == 0 { return false }
-  first = queue.first else {
-    queue.first = call
+  claim @differ_only_in(old self, shape), result or @head(shape) == (old self).head(shape)
+  claim every other: Waiting {
+    @has(shape, other) == ((old self).has(shape, other) or (other == call and @takes_calls(shape)))
+  }
+
+  @queues[shape].push(call, proof_only(@sorted))
+}
+
+inline fn Queue.push(edit self, call: Waiting, sorted: ProofOnly<List<Waiting>>) -> Bool {
+  proved require @is_sound(sorted)
+  claim @is_sound(sorted), @end == old @end, result or @first == old @first
+  claim every other: Waiting {
+    @has(other, sorted) == ((old self).has(other, sorted) or (other == call and @end > 0))
+  }
+
+  if @end == 0 { return false }
+  first = @first else {
+    @first = call
     return true
   }
 
   is_first = goes_first(call, first)
-  queue.late.push(if is_first { first } else { call }, goes_first)
-  if is_first { queue.first = call }
+  @late.push(if is_first { first } else { call }, goes_first)
+  if is_first { @first = call }
   is_first
 }
 
 pub fn Queues.pop(edit self, shape: u32) -> Waiting {
-  edit queue = @queues[shape]
-  first = queue.first else panic("a shape that has a score has a call waiting")
-  if queue.next == queue.end
-      or (queue.late.peek() is some(late) and goes_first(late, @sorted[queue.next])) {
-    queue.first = queue.late.pop(goes_first)
+  claim @differ_only_in(old self, shape), (old self).head(shape) == result
+  claim every other: Waiting {
+    other == result or @has(shape, other) == (old self).has(shape, other)
+  }
+
+  @queues[shape].pop(@sorted)
+}
+
+inline fn Queue.pop(edit self, sorted: [Waiting]) -> Waiting {
+  proved require @is_sound(sorted)
+  claim @is_sound(sorted), @end == old @end, old @first == result
+  claim every other: Waiting {
+    other == result or @has(other, sorted) == (old self).has(other, sorted)
+  }
+
+  first = @first else panic("a shape that has a score has a call waiting")
+  proof first_of_heap(@late.items())
+  if @next == @end or (@late.peek() is some(late) and goes_first(late, sorted[@next])) {
+    @first = @late.pop(goes_first)
   } else {
-    queue.first = @sorted[queue.next]
-    queue.next += 1
+    @first = sorted[@next]
+    @next += 1
   }
 
   first

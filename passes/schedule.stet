@@ -37,6 +37,8 @@ type Schedule {
 
 // Inlines calls until none that's worth taking fits.
 pub fn run(take initial: Plan, allowance: u32) -> Choices {
+  proved require initial.is_initial()
+
   queues = Queues.new(initial)
   shape_count = initial.shapes.size
   var schedule = Schedule {

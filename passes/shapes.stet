@@ -47,13 +47,16 @@ pub spec fn Shape.is_shape_of(self, call: Found, templates: [Template?]) -> Bool
     and @growth == made.exact_growth(@shared_count)
 }
 
-// Whether each shape's members are exactly the calls that have that shape.
+// Whether each shape's members are exactly the calls that have that shape, in order.
 pub spec fn are_members(members: [u32], firsts: [u32], shape_of: [u32]) -> Bool {
   opaque
   are_rising(firsts)
     and (every shape in 0..firsts.size - 1 {
       every at in firsts[shape]..firsts[shape + 1] {
-        at < members.size and members[at] < shape_of.size and shape_of[members[at]] == shape
+        at < members.size
+          and members[at] < shape_of.size
+          and shape_of[members[at]] == shape
+          and every earlier in firsts[shape]..at { members[earlier] < members[at] }
       }
     })
     and every call, shape in shape_of {
@@ -79,6 +82,7 @@ pub spec fn are_by_callee(shapes: [Shape], firsts: [u32]) -> Bool {
 }
 
 pub spec fn Grouping.describes(self, functions: [Function], surveyed: Survey) -> Bool {
+  opaque
   @first_shapes.size == functions.size + 1
     and are_by_callee(@shapes, @first_shapes)
     and (every shape in @shapes { shape.is_initial(functions, surveyed) })
@@ -339,7 +343,10 @@ fn place_calls(
 
     invariant every shape, number in used {
       every at in firsts[shape]..slots[number].next {
-        at < members.size and members[at] < call and numbers[members[at]] == shape
+        at < members.size
+          and members[at] < call
+          and numbers[members[at]] == shape
+          and every earlier in firsts[shape]..at { members[earlier] < members[at] }
       }
     }
 

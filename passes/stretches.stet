@@ -19,12 +19,18 @@ pub spec fn divides(firsts: [Int], count: Int) -> Bool {
     and every k in 1..firsts.size { 0 <= firsts[k - 1] < firsts[k] <= count }
 }
 
+pub spec fn Stretches.has_offsets(self, size_of: fn(Int) -> Int) -> Bool {
+  @offsets.size == @firsts.size
+    and every k, first in @firsts { @offsets[k] == range_list(0, first).sum(size_of) }
+}
+
 // Each stretch but the last is the fewest functions that have at least `size` between them.
 pub fn of(count: Size, size: Size, size_of: fn(Int) -> Int) -> Stretches {
-  claim divides(result.firsts, count)
+  claim divides(result.firsts, count), result.has_offsets(size_of)
 
   var stretches = Stretches { firsts: [0], offsets: [0] }, offset = 0, start = 0
   for function in 0..count {
+    invariant stretches.has_offsets(size_of), offset == range_list(0, function).sum(size_of)
     invariant stretches.firsts.last() is some(last)
       and divides(stretches.firsts, last)
       and 0 <= last <= function
@@ -46,6 +52,25 @@ pub fn by_length(module: Module, length: Size) -> Stretches {
 
   of(module.functions.size, length, index => module.functions[index].code.size)
 }
+
+// Divides runs of items that follow each other from 0. `starts` ends with the number of items.
+pub fn by_starts(starts: [u32], size: Size) -> Stretches {
+  require starts.first() == 0
+  claim result.offsets.size == result.firsts.size > 0
+  claim result.firsts[0] == 0, result.firsts[result.firsts.size - 1] == starts.size - 1
+  claim every k in 1..result.firsts.size { result.firsts[k - 1] <= result.firsts[k] }
+  claim every k, first in result.firsts {
+    0 <= first < starts.size and result.offsets[k] == starts[first]
+  }
+
+  prove every end in 0..starts.size {
+    range_list(0, end).sum(nth => run_size(starts, nth)) == starts[end]
+  }
+
+  of(starts.size - 1, size, nth => run_size(starts, nth))
+}
+
+inline fn run_size(starts: [u32], nth: Int) -> Int { Int(starts[nth + 1]) - starts[nth] }
 
 pub fn Stretches.count(self) -> Size { @firsts.size - 1 }
 

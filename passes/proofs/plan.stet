@@ -40,6 +40,7 @@ spec fn sites_are_listed(sites: [Site], outlines: [Outline]) -> Bool {
 }
 
 spec fn is_initial_site(site: Site, call: Int, sources: Sources) -> Bool {
+  opaque
   firsts = sources.surveyed.first_calls
   caller = site.origin.function
   site.inner is none
@@ -105,4 +106,27 @@ proof fn copies_are_listed(
   }
 
   claim sites_are_listed(new_sites, new_outlines)
+}
+
+spec fn are_initial_sites(sites: [Site], offset: Int, sources: Sources) -> Bool {
+  every nth, site in sites { is_initial_site(site, offset + nth, sources) }
+}
+
+proof fn starts_sound(sites: [Site], outlines: [Outline], sources: Sources) {
+  functions = sources.module.functions
+
+  require sources.grouping.describes(functions, sources.surveyed), sources.surveyed.lists(functions)
+  require sites.size == sources.surveyed.calls.size, are_initial_sites(sites, 0, sources)
+  require outlines.size == functions.size
+  require every function, outline in outlines { is_initial_outline(outline, function, sources) }
+
+  claim blocks_are_linked(outlines, []), sites_are_listed(sites, outlines)
+  claim shapes_are_current(sources.grouping.shapes, outlines)
+  claim sites.map(site => site.shape) == sources.grouping.shape_of
+
+  call_graph.first_calls_rise(functions)
+  firsts = sources.surveyed.first_calls
+  prove every later, first in firsts {
+    every earlier in 0..later { firsts[earlier] <= first <= sites.size }
+  }
 }
