@@ -93,6 +93,22 @@ pub spec fn Plan.is_recursive_shape(self, shape: Int) -> Bool {
   @shapes.get(shape) is some(found) and @is_recursive.get(found.callee) == true
 }
 
+pub spec fn Plan.has_site(self, id: SiteId) -> Bool {
+  id.index < @sites.size and @sites[id.index].home.function == id.caller
+}
+
+// Whether it's still a call, its target isn't recursive, and its caller has the registers for it.
+pub spec fn Plan.is_open(self, site: Site) -> Bool {
+  site.inner is none
+    and site.shape < @shapes.size
+    and not @is_recursive_shape(site.shape)
+    and site.base + @shapes[site.shape].registers <= 65_535
+}
+
+pub spec fn Plan.can_inline(self, id: SiteId) -> Bool {
+  @has_site(id) and @is_open(@sites[id.index])
+}
+
 // Whether nothing has been inlined.
 pub spec fn Plan.is_initial(self) -> Bool {
   opaque
@@ -309,7 +325,8 @@ pub spec fn Site.is_copy_of(self, original: Site) -> Bool {
 pub fn Plan.inline_call(edit self, id: SiteId) {
   require id.index < @sites.size, @sites[id.index].inner is none
   require @shapes[@sites[id.index].shape].callee != id.caller
-  claim @follows_from(old self, id)
+  proved require @can_inline(id)
+  claim @follows_from(old self, id), old @sites.size <= u32.max_value()
 
   site = @sites[id.index]
   shape = @shapes[site.shape]

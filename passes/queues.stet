@@ -38,9 +38,24 @@ pub spec fn Queues.head(self, shape: u32) -> Waiting? { (try @queues.get(shape))
 
 // Whether they differ only in the calls that one shape has.
 pub spec fn Queues.differ_only_in(self, other: Queues, changed: u32) -> Bool {
-  @sorted == other.sorted and @queues.size == other.queues.size and every shape, queue in @queues {
-    queue.end == other.queues[shape].end
-      and (shape == changed or identical(queue, other.queues[shape]))
+  @count() == other.count() and every shape: u32 {
+    @takes_calls(shape) == other.takes_calls(shape)
+      and if shape == changed {
+        true
+      } else {
+        @head(shape) == other.head(shape)
+          and every call: Waiting { @has(shape, call) == other.has(shape, call) }
+      }
+  }
+}
+
+// Whether they have exactly the input's calls whose targets aren't recursive.
+pub spec fn Queues.are_initial(self, initial: Plan) -> Bool {
+  @count() == initial.shapes.size and every shape: u32 {
+    @takes_calls(shape) == (shape < initial.shapes.size and not initial.is_recursive_shape(shape))
+      and every call: Waiting {
+        @has(shape, call) == (@takes_calls(shape) and is_call_of(call, shape, initial))
+      }
   }
 }
 
@@ -57,18 +72,7 @@ pub proof fn first_is_best(all: Queues, shape: u32) {
 // The queues of recursive shapes are left empty.
 pub fn Queues.new(initial: Plan) -> Queues {
   proved require initial.is_initial()
-  claim result.count() == initial.shapes.size
-  claim every shape: u32 {
-    if shape < initial.shapes.size {
-      result.takes_calls(shape) == not initial.is_recursive_shape(shape)
-    }
-  }
-
-  claim every shape: u32 {
-    every call: Waiting {
-      result.has(shape, call) == (result.takes_calls(shape) and is_call_of(call, shape, initial))
-    }
-  }
+  claim result.are_initial(initial)
 
   starts = initial.first_members
   sorted = sorted_calls(initial)

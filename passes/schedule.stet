@@ -7,6 +7,8 @@
 // A call's count falls when its function is copied. It keeps its old place in its queue, which can
 // only be too good, and is moved back if it ever comes up as the best.
 
+part proofs/schedule
+
 import ../counts { Count }
 import ./plan { Plan, SiteId }
 import ./queues { Queues, Waiting }
@@ -35,9 +37,28 @@ type Schedule {
   ranking: Ranking,  // It has a slot for each shape.
 }
 
+// A call's score, if it's worth taking and fits. This looks only at the plan.
+pub spec fn candidate(planned: Plan, bytes_left: u32, id: SiteId) -> Score? {
+  if not planned.can_inline(id) { return none }
+  site = planned.sites[id.index]
+  Shape { growth, shared_count, .. } = planned.shapes[site.shape]
+  if growth > bytes_left or (site.count == 0 and growth > 0) { return none }
+  Score { savings: site.count * (8 + shared_count), growth, site: id }
+}
+
+// Whether it's the true score of a call that fits, and beats those of all the others that do.
+spec fn is_best(score: Score, planned: Plan, bytes_left: u32) -> Bool {
+  opaque
+  candidate(planned, bytes_left, score.site) == score and every id: SiteId {
+    if id != score.site and candidate(planned, bytes_left, id) is some(rival) { score.beats(rival) }
+  }
+}
+
 // Inlines calls until none that's worth taking fits.
 pub fn run(take initial: Plan, allowance: u32) -> Choices {
   proved require initial.is_initial()
+  claim every id: SiteId { candidate(result.plan, result.bytes_left, id) is none }
+  claim never uses Plan.inline_call except [Schedule.take_step]
 
   queues = Queues.new(initial)
   shape_count = initial.shapes.size
@@ -48,18 +69,41 @@ pub fn run(take initial: Plan, allowance: u32) -> Choices {
     ranking: Ranking.new(shape_count),
   }
 
-  for shape in 0..u32(shape_count) { schedule.rescore(shape) }
-  while schedule.take_best() is some(Entry { slot, score }) {
-    schedule.prefetch(slot)
-    schedule.consider(slot, score)
-    if score.growth > 0 { schedule.max_growth = schedule.bytes_left }
+  proof starts_queued(schedule.plan, schedule.queues)
+  for shape in 0..u32(shape_count) {
+    invariant schedule.ranking.slot_count() == shape_count
+    invariant every done: u32 { done >= shape or schedule.is_ranked(done) }
+
+    schedule.rescore(shape)
   }
 
+  while schedule.take_best() is some(best) {
+    invariant schedule.is_sound(), every shape: u32 { schedule.is_ranked(shape) }
+
+    schedule.prefetch(best.slot)
+    schedule.take_turn(best)
+  }
+
+  proof nothing_is_left(schedule)
   Schedule { plan, steps, bytes_left, scores_computed, .. } = take schedule
   Choices { plan, steps, bytes_left, scores_computed }
 }
 
 inline fn Schedule.take_best(edit self) -> Entry? {
+  proved require @is_sound(), every shape: u32 { @is_ranked(shape) }
+  claim @is_sound()
+  claim if result is some(best) {
+    @has_come_up(best)
+  } else {
+    every shape: u32 { @score(shape) is none }
+  }
+
+  prove every shape: u32 {
+    if @score(shape) is some(score) { @ranking.holds(shape, score) }
+  } by {
+    prove @is_ranked(shape)
+  }
+
   @ranking.take_best(
     shape => score_of(@plan.shapes[shape], @queues.first(shape), @max_growth),
     shape => prefetch_shape(@plan, @queues, shape),
@@ -99,55 +143,142 @@ inline fn prefetch_shape(planned: Plan, waiting: Queues, shape: u32) {
 }
 
 // Deals with the call that has the best score, which is the first in its shape's queue.
-fn Schedule.consider(edit self, shape: u32, score: Score) {
-  if score.growth > @bytes_left { return }
+fn Schedule.take_turn(edit self, best: Entry) {
+  proved require @is_sound(), @has_come_up(best)
+  claim @is_sound(), every shape: u32 { @is_ranked(shape) }
 
+  proof if best.score.growth > 0 { free_calls_come_first(self, best) }
+  if best.score.growth <= @bytes_left { @consider(best) }
+  spec before = self
+  if best.score.growth > 0 { @max_growth = @bytes_left }
+  prove every shape: u32 { @is_ranked(shape) } by {
+    prove shape == best.slot or before.is_ranked(shape)
+  }
+}
+
+inline fn Schedule.consider(edit self, best: Entry) {
+  proved require @is_sound(), @has_come_up(best), best.score.growth <= @bytes_left
+  claim @is_sound(), every shape: u32 { @is_ranked(shape) }
+  claim if has_no_free_call(old @plan) {
+    has_no_free_call(@plan) and @bytes_left <= old @bytes_left
+  }
+
+  Entry { slot: shape, score } = best
+  proof queues.first_is_best(@queues, shape)
   site = @plan.sites[score.site.index]
   first = @queues.pop(shape)
+  proof one_has_left(old self, self, best, first)
   if first.count != site.count {
     _ = @enqueue(score.site)
   } else if @plan.has_registers_for(site) {
+    if site.inner is not none { panic("a call that's been inlined was still in its queue") }
+    proof first_of_all(old self, best, first)
     @take_step(score)
   }
 
   // Functions never lose registers, so a call that lacks them is dropped for good.
+  prove every id: SiteId { is_waiting(@plan, @queues, id) }
   @rescore(shape)
 }
 
 fn Schedule.take_step(edit self, score: Score) {
-  proved require score.growth <= @bytes_left
+  // The call that's taken next is always the best scoring one that still fits.
+  proved require is_best(score, @plan, @bytes_left)
+  proved require @is_consistent(),
+    every id: SiteId { id == score.site or is_waiting(@plan, @queues, id) }
+  claim @is_consistent(),
+    @keeps_ranked(old self),
+    every id: SiteId { is_waiting(@plan, @queues, id) }
+  claim if has_no_free_call(old @plan) {
+    has_no_free_call(@plan) and @bytes_left <= old @bytes_left
+  }
 
+  prove @plan.can_inline(score.site),
+    score.growth == @plan.shapes[@plan.sites[score.site.index].shape].growth
   @steps.push(Step { site: score.site, growth: score.growth, bytes_left: @bytes_left })
   @bytes_left = u32(@bytes_left - score.growth)
 
   caller = score.site.caller
   first_copied = @plan.sites.size
   @plan.inline_call(score.site)
-
-  for site in @plan.sites[first_copied..] { prefetch_shape(@plan, @queues, site.shape) }
+  proof inlining_keeps_queues(old @plan, @plan, @queues, score.site)
+  proof inlining_frees_no_call(old @plan, @plan, score.site)
+  prove every shape: u32 {
+    if (old self).is_ranked(shape) {
+      @is_ranked(shape) or (score.growth != 0 and @plan.shapes.get(shape)?.callee == caller)
+    }
+  }
 
   // The scores that can change are those of the copied calls, and of calls to the caller.
-  for index in first_copied..@plan.sites.size {
+  @enqueue_copies(caller, first_copied)
+  if score.growth != 0 { @rescore_calls_to(caller) }
+}
+
+inline fn Schedule.enqueue_copies(edit self, caller: u32, first: Size) {
+  proved require @is_consistent(),
+    every id: SiteId { id.index >= first or is_waiting(@plan, @queues, id) }
+  proved require every index in first..@plan.sites.size {
+    @plan.sites[index].home.function == caller
+  }
+
+  claim @is_consistent(),
+    @keeps_ranked(old self),
+    every id: SiteId { is_waiting(@plan, @queues, id) }
+
+  for site in @plan.sites[first..] { prefetch_shape(@plan, @queues, site.shape) }
+  for index in first..@plan.sites.size {
+    invariant @is_consistent(), @keeps_ranked(old self)
+    invariant every done: SiteId { done.index >= index or is_waiting(@plan, @queues, done) }
+
     id = SiteId { caller, index: u32(index) }
     if @enqueue(id) { @rescore(@plan.sites[id.index].shape) }
   }
+}
 
-  if score.growth != 0 {
-    for shape in @plan.outlines[caller].first_shape..@plan.outlines[caller].shapes_end {
-      @rescore(shape)
+inline fn Schedule.rescore_calls_to(edit self, function: u32) {
+  claim @ranking.slot_count() == (old @ranking).slot_count(), @keeps_ranked(old self)
+  claim every shape: u32 {
+    if @plan.shapes.get(shape)?.callee == function { @is_ranked(shape) }
+  }
+
+  first = @plan.outlines[function].first_shape
+  for shape in first..@plan.outlines[function].shapes_end {
+    invariant @ranking.slot_count() == (old @ranking).slot_count(), @keeps_ranked(old self)
+    invariant every done: u32 {
+      if first <= done < shape { @is_ranked(done) }
     }
+
+    @rescore(shape)
   }
 }
 
 // Puts a call in its queue, unless it's been inlined or its target is recursive. Returns whether
 // it's now the first there.
 fn Schedule.enqueue(edit self, id: SiteId) -> Bool {
+  proved require @is_consistent(), @plan.has_site(id)
+  claim @is_consistent(), is_waiting(@plan, @queues, id)
+  claim every other: SiteId {
+    if is_waiting(@plan, old @queues, other) { is_waiting(@plan, @queues, other) }
+  }
+
+  claim every shape: u32 {
+    if (old self).is_ranked(shape) {
+      @is_ranked(shape) or (result and shape == @plan.sites[id.index].shape)
+    }
+  }
+
   site = @plan.sites[id.index]
   if site.inner is not none { return false }
-  @queues.push(site.shape, Waiting { count: site.count, site: id })
+  call = Waiting { count: site.count, site: id }
+  is_first = @queues.push(site.shape, call)
+  prove if @queues.takes_calls(site.shape) { @queues.has(site.shape, call) }
+  is_first
 }
 
 fn Schedule.rescore(edit self, shape: u32) {
+  claim @ranking.slot_count() == (old @ranking).slot_count(), @keeps_ranked(old self)
+  claim @is_ranked(shape)
+
   first = @queues.first(shape)
   @scores_computed += Int(first is not none)
   if score_of(@plan.shapes[shape], first, @max_growth) is some(score) {

@@ -8,12 +8,15 @@ import ./stretches
 import ./survey { Survey }
 import ./template { Template, has_bit }
 
+// It's far wider than any module.
+pub type Growth = Int where -(1 << 40) < it < 1 << 40
+
 // Calls of one shape add the same bytes and save the same work each time that they run.
 pub data Shape {
   callee: u32,
   shared_count: u16,  // How many of their arguments need no move.
   registers: u16,     // How many the callee has now.
-  growth: Int,        // The bytes that inlining one would add now.
+  growth: Growth,     // The bytes that inlining one would add now.
 }
 
 pub spec fn Shape.has_grown(self, was: Shape, growth: Int) -> Bool {

@@ -1,0 +1,212 @@
+// Why the call that comes up is the best. Each call that can be inlined waits in its shape's queue,
+// with a count that's at least its true one, and the first of each queue is in the ranking.
+
+part of schedule
+
+spec fn Schedule.is_sound(self) -> Bool {
+  @is_consistent()
+    and (every id: SiteId { is_waiting(@plan, @queues, id) })
+    // A call that's dropped for being over `max_growth` doesn't fit, and nothing can make room.
+    and @bytes_left <= @max_growth
+    and (@max_growth == Int.max_value() or has_no_free_call(@plan))
+}
+
+spec fn Schedule.is_consistent(self) -> Bool {
+  @ranking.slot_count() == @queues.count() == @plan.shapes.size and are_queues_of(@plan, @queues)
+}
+
+spec fn are_queues_of(planned: Plan, waiting: Queues) -> Bool {
+  opaque
+  every shape: u32 {
+    waiting.takes_calls(shape)
+        == (shape < planned.shapes.size and not planned.is_recursive_shape(shape))
+      and every call: Waiting {
+        if waiting.has(shape, call) {
+          planned.has_site(call.site) and planned.sites[call.site.index].shape == shape
+        }
+      }
+  }
+}
+
+// It's also true of a call that has no need to wait.
+spec fn is_waiting(planned: Plan, waiting: Queues, id: SiteId) -> Bool {
+  opaque
+  if not planned.can_inline(id) { return true }
+  site = planned.sites[id.index]
+  any call: Waiting {
+    waiting.has(site.shape, call) and call.site == id and call.count >= site.count
+  }
+}
+
+spec fn has_no_free_call(planned: Plan) -> Bool {
+  opaque
+  every id: SiteId {
+    if planned.can_inline(id) { planned.shapes[planned.sites[id.index].shape].growth > 0 }
+  }
+}
+
+spec fn Schedule.score(self, shape: u32) -> Score? {
+  score_of(try @plan.shapes.get(shape), @queues.head(shape), @max_growth)
+}
+
+spec fn Schedule.is_ranked(self, shape: u32) -> Bool {
+  if @score(shape) is some(score) { @ranking.holds(shape, score) } else { true }
+}
+
+spec fn Schedule.keeps_ranked(self, before: Schedule) -> Bool {
+  every shape: u32 {
+    if before.is_ranked(shape) { @is_ranked(shape) }
+  }
+}
+
+spec fn Schedule.has_come_up(self, best: Entry) -> Bool {
+  @score(best.slot) == best.score
+    and (every shape: u32 { shape == best.slot or @is_ranked(shape) })
+    and every shape: u32 {
+      if @score(shape) is some(other) { not other.beats(best.score) }
+    }
+}
+
+proof fn starts_queued(initial: Plan, waiting: Queues) {
+  require initial.is_initial(), waiting.are_initial(initial)
+  claim are_queues_of(initial, waiting)
+  claim every id: SiteId { is_waiting(initial, waiting, id) } by {
+    if initial.can_inline(id) {
+      site = initial.sites[id.index]
+      prove waiting.has(site.shape, Waiting { count: site.count, site: id })
+    }
+  }
+}
+
+// No call beats the score that stands for its queue.
+proof fn is_stood_for(schedule: Schedule, id: SiteId) {
+  require schedule.is_sound()
+  claim if candidate(schedule.plan, schedule.bytes_left, id) is some(own) {
+    schedule.score(schedule.plan.sites[id.index].shape) is some(first) and not own.beats(first)
+  }
+
+  if not schedule.plan.can_inline(id) { return }
+  prove is_waiting(schedule.plan, schedule.queues, id)
+  site = schedule.plan.sites[id.index]
+  queues.first_is_best(schedule.queues, site.shape)
+  prove schedule.queues.head(site.shape) is some(call)
+    and not queues.goes_first(Waiting { count: site.count, site: id }, call)
+}
+
+proof fn nothing_is_left(schedule: Schedule) {
+  require schedule.is_sound(), every shape: u32 { schedule.score(shape) is none }
+  claim every id: SiteId { candidate(schedule.plan, schedule.bytes_left, id) is none } by {
+    is_stood_for(schedule, id)
+  }
+}
+
+proof fn is_unbeaten(schedule: Schedule, best: Entry, id: SiteId) {
+  require schedule.is_sound(), schedule.has_come_up(best)
+  claim if candidate(schedule.plan, schedule.bytes_left, id) is some(rival) {
+    not rival.beats(best.score)
+  } by {
+    is_stood_for(schedule, id)
+    if candidate(schedule.plan, schedule.bytes_left, id) is some(rival)
+        and schedule.score(schedule.plan.sites[id.index].shape) is some(first) {
+      ranking.no_better(rival, first, best.score)
+    }
+  }
+}
+
+proof fn free_calls_come_first(schedule: Schedule, best: Entry) {
+  require schedule.is_sound(), schedule.has_come_up(best), best.score.growth > 0
+  claim has_no_free_call(schedule.plan)
+
+  planned = schedule.plan
+  prove every id: SiteId {
+    if planned.can_inline(id) { planned.shapes[planned.sites[id.index].shape].growth > 0 }
+  } by {
+    is_unbeaten(schedule, best, id)
+  }
+}
+
+proof fn first_of_all(schedule: Schedule, best: Entry, first: Waiting) {
+  require schedule.is_sound(), schedule.has_come_up(best), schedule.queues.head(best.slot) == first
+  require schedule.plan.sites.get(best.score.site.index) is some(site)
+    and site.inner is none
+    and site.count == first.count
+    and schedule.plan.has_registers_for(site)
+  require best.score.growth <= schedule.bytes_left
+  claim is_best(best.score, schedule.plan, schedule.bytes_left)
+
+  queues.first_is_best(schedule.queues, best.slot)
+  prove candidate(schedule.plan, schedule.bytes_left, best.score.site) == best.score
+  prove every id: SiteId {
+    if id != best.score.site and candidate(schedule.plan, schedule.bytes_left, id) is some(rival) {
+      best.score.beats(rival)
+    }
+  } by {
+    is_unbeaten(schedule, best, id)
+    if candidate(schedule.plan, schedule.bytes_left, id) is some(rival) {
+      ranking.order_is_total(rival, best.score, rival)
+    }
+  }
+}
+
+proof fn one_has_left(before: Schedule, after: Schedule, best: Entry, first: Waiting) {
+  require before.is_sound(), before.has_come_up(best), before.queues.head(best.slot) == first
+  require identical(after, Schedule { ..before, queues: after.queues })
+  require after.queues.differ_only_in(before.queues, best.slot)
+  require every other: Waiting {
+    other == first or after.queues.has(best.slot, other) == before.queues.has(best.slot, other)
+  }
+
+  claim after.is_consistent(),
+    after.plan.has_site(best.score.site),
+    after.plan.sites[best.score.site.index].shape == best.slot
+  claim every id: SiteId {
+    id == best.score.site or is_waiting(after.plan, after.queues, id)
+  } by {
+    prove is_waiting(before.plan, before.queues, id)
+  }
+
+  claim every shape: u32 { shape == best.slot or after.is_ranked(shape) } by {
+    prove shape == best.slot or before.is_ranked(shape)
+  }
+
+  queues.first_is_best(before.queues, best.slot)
+}
+
+proof fn inlining_keeps_queues(before: Plan, after: Plan, waiting: Queues, inlined: SiteId) {
+  require after.follows_from(before, inlined),
+    after.is_recursive == before.is_recursive,
+    before.has_site(inlined)
+  require are_queues_of(before, waiting),
+    every id: SiteId { id == inlined or is_waiting(before, waiting, id) }
+  claim are_queues_of(after, waiting)
+  claim every id: SiteId {
+    id.index >= before.sites.size or is_waiting(after, waiting, id)
+  } by {
+    if id.index < before.sites.size and after.can_inline(id) {
+      prove before.can_inline(id), is_waiting(before, waiting, id)
+    }
+  }
+
+  prove every shape: u32 {
+    after.is_recursive_shape(shape) == before.is_recursive_shape(shape)
+  }
+}
+
+// A copied call can only be inlined if its original can, and it adds the same bytes.
+proof fn inlining_frees_no_call(before: Plan, after: Plan, inlined: SiteId) {
+  require after.follows_from(before, inlined),
+    after.is_recursive == before.is_recursive,
+    before.can_inline(inlined)
+  require before.sites.size <= u32.max_value()
+  claim if has_no_free_call(before) { has_no_free_call(after) } by {
+    prove every index, site in before.sites {
+      if before.is_open(site) { before.shapes[site.shape].growth > 0 }
+    } by {
+      prove before.can_inline(SiteId { caller: site.home.function, index: u32(index) })
+    }
+
+    prove every index in 0..before.sites.size {
+      if after.is_open(after.sites[index]) { after.shapes[after.sites[index].shape].growth > 0 }
+    }
+  }
+}
