@@ -95,27 +95,35 @@ bench/main.stet inlines awkward call graphs of a million calls in 0.1 to 0.65 s.
 huge function whose locals live across branches, which takes over half a second for 60,000 locals.
 
 ## What's checked
-**Proved**
-- `Module.new` gives a module the total size of its functions. For a module from `decode` or
-  `inline_calls`, which add up sizes as they write, that's only tested.
-- Reading the bytes in `decode` never panics. Measuring and checking what's read is only tested.
-- Scores are in a strict, total order, in which a call that adds bytes never beats one that adds
-  none, or one that saves more per byte. That the ranking follows this order is only tested.
-- A call is only taken if its predicted growth fits in what's left of the allowance.
+**Proved.** Only `decode` and `Module.new` are proved not to panic. The rest is about calls that
+return.
+- Every `Module` is valid, and its size is the total of its functions', however it was made. That
+  includes the instructions that inlining keeps. definitions.stet says what "valid" and "size" mean.
+- `Module.new` accepts exactly the valid functions that come to under 4 GiB, and never panics.
+- The writing in `encode` comes to exactly `module.size` bytes. Which bytes they are is only tested.
+- `decode` ends without a panic on any bytes, if memory lasts, and its module is no larger than they
+  are. Which bytes it accepts, and what it reads from them, is only tested.
+- Each call that's taken fits, and beats every other that fits and is worth taking. At the end, no
+  such call is left. This goes by the counts and registers that the inliner has on record. That
+  those are the right ones is only tested.
+- No call is taken whose target is on a cycle of the input. That only such calls are refused as
+  `recursive` is tested.
 
-**Checked on every call,** which panics if one of these fails
-- The result is a valid module that grew by exactly the predicted bytes, and so by no more than the
-  allowance. Instructions that are kept from the input aren't checked or measured again.
-- Each call that's left has one of the four reasons.
-- `encode` writes exactly `module.size` bytes.
+**Checked on every call** of `inline_calls`, which panics if one of these fails
+- The module grew by exactly the predicted bytes, and so by no more than the allowance.
+- The code that was written makes a valid module.
+- No call is inlined twice, and each that's left has one of the four reasons.
+- The call graph's components are in order, which the proof about cycles rests on.
 
 **Only tested**
-- Programs behave as before, with each argument evaluated once and in order. Random modules are run
-  before and after.
-- The best call that fits is taken next, and the reasons and figures are true. A plain inliner that
-  splices and encodes every candidate at every step has to give the same decisions and code. On
-  larger modules, a search of every call has to make the same choices.
-- No recursive cycle is expanded, and unaffected calls aren't rescored.
+- Programs behave as before. Random modules are run before and after, with up to 70 parameters,
+  30,000 registers and the largest counts.
+- The reasons and figures are true. A plain inliner that splices and encodes every candidate at
+  every step has to give the same decisions and code. On larger modules, a search of every call has
+  to make the same choices.
+- Unaffected calls aren't rescored.
+- An allowance is cut to what the format holds. slow/four_gib.stet tries that, and `too_large`, on a
+  real module. It needs 9 GB, so it's run by hand, and the other tests use a lower limit.
 - `encode`, `decode` and the guessed counts agree with plain versions, on damaged bytes too, and
   it makes no difference how the work is divided among cores.
 - The benchmark's module gets the answers that it got before the package was tuned.
