@@ -108,6 +108,9 @@ return.
   those are the right ones is only tested.
 - No call is taken whose target is on a cycle of the input. That only such calls are refused as
   `recursive` is tested.
+- Binding a copy's parameters writes one move for each argument, in order. It only leaves out a
+  register whose parameter the target never writes. That control enters a copy at those moves, and
+  that their registers are free, is only tested.
 
 **Checked on every call** of `inline_calls`, which panics if one of these fails
 - The module grew by exactly the predicted bytes, and so by no more than the allowance.

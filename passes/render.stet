@@ -4,6 +4,7 @@
 import ../bytecode { Draft, Instruction, Module, Operand, Register }
 import ./plan { Plan, Site }
 import ./survey { Survey }
+import ./template as templates { Template }
 
 // A copy that's being written.
 type Body {
@@ -158,9 +159,7 @@ fn Renderer.write_copy(
   }
 }
 
-// Binds a copy's parameters and clears its locals. This is the only place where an inlined call's
-// arguments are written, and each is written at most once, in order. The moves only write registers
-// above the caller's, so they can't change a later argument.
+// Binds a copy's parameters and clears its locals.
 inline fn Renderer.open(
   edit self,
   surveyed: Survey,
@@ -172,17 +171,7 @@ inline fn Renderer.open(
   :call(to, callee, arguments) = call else panic("a site is a call")
   template = surveyed.template(callee)
   registers = Renaming { first: @renames.size, parameters: u16(arguments.size), base: site.base }
-  for parameter, written in arguments {
-    argument = @operand(caller, written)
-    if template.shared_register(parameter, argument) is some(shared) {
-      @renames.push(shared)
-    } else {
-      own = site.base + u16(parameter)
-      @renames.push(own)
-      draft.push(:move(own, argument))
-    }
-  }
-
+  @bind(template, arguments, caller, site.base, edit draft)
   @renames.push(0)
   for local in template.cleared { draft.push(:move(site.base + local, :constant(0))) }
   Body {
@@ -193,6 +182,81 @@ inline fn Renderer.open(
     first_start: @starts.size,
     first_jump: @jumps.size,
   }
+}
+
+// This is the only place where an inlined call's arguments are written. The moves only write
+// registers from `base`, which is above the caller's, so they can't change a later argument.
+inline fn Renderer.bind(
+  edit self,
+  template: Template,
+  arguments: [Operand],
+  caller: Renaming,
+  base: u16,
+  edit draft: Draft,
+) {
+  require caller.first + caller.parameters < @renames.size
+
+  // Each argument is moved once and in order, unless it's a register that the copy reads in place.
+  spec passed = arguments.map(argument => as_renamed(old @renames, caller, argument))
+  claim draft.code == old draft.code + moves_for(template, passed, base)
+  claim (old @renames).is_prefix_of(@renames), @renames.size == old @renames.size + arguments.size
+  claim every parameter, argument in passed {
+    @renames[old @renames.size + parameter] == bound_to(template, parameter, argument, base)
+  }
+
+  claim draft.size == old draft.size + moves_size(template, arguments, arguments.size)
+
+  for parameter, written in arguments {
+    invariant draft.code == old draft.code + moves_for(template, passed[..parameter], base)
+    invariant (old @renames).is_prefix_of(@renames), @renames.size == old @renames.size + parameter
+    invariant every done in 0..parameter {
+      @renames[old @renames.size + done] == bound_to(template, done, passed[done], base)
+    }
+
+    invariant draft.size == old draft.size + moves_size(template, arguments, parameter)
+
+    argument = @operand(caller, written)
+    prove argument == passed[parameter]
+    if template.shared_register(parameter, argument) is some(shared) {
+      @renames.push(shared)
+    } else {
+      own = base + u16(parameter)
+      @renames.push(own)
+      draft.push(:move(own, argument))
+    }
+  }
+}
+
+spec fn moves_for(template: Template, arguments: [Operand], base: u16) -> [Instruction] {
+  last = arguments.last() else return []
+  parameter = arguments.size - 1
+  earlier = moves_for(template, arguments[..parameter], base)
+  if last is :register(_) and template.is_unwritten(parameter) { return earlier }
+  earlier + [Instruction.move(u16((base + parameter) % 65_536), last)]
+}
+
+// The register that a copy uses for a parameter.
+spec fn bound_to(template: Template, parameter: Int, argument: Operand, base: u16) -> Int {
+  if argument is :register(from) and template.is_unwritten(parameter) {
+    from
+  } else {
+    base + parameter
+  }
+}
+
+// The bytes in the moves for the first `count` arguments. A shared register's would have 6.
+spec fn moves_size(template: Template, arguments: [Operand], count: Int) -> Int {
+  require 0 <= count <= arguments.size
+
+  shared = range_list(0, count).count(parameter => template.shares(arguments, parameter))
+  3 * count + bytecode.operands_size(arguments[..count]) - 6 * shared
+}
+
+spec fn as_renamed(renames: [Register], names: Renaming, operand: Operand) -> Operand {
+  :register(from) = operand else return operand
+  if from >= names.parameters { return :register(names.base +% from) }
+  bound = renames.get(names.first + from) else return operand
+  :register(bound)
 }
 
 // Writes a copy up to its end, or passes its next call that's inlined and returns that one's site.
@@ -266,5 +330,8 @@ inline fn Renderer.rename(self, names: Renaming, register: Register) -> Register
 }
 
 inline fn Renderer.operand(self, names: Renaming, operand: Operand) -> Operand {
+  claim result == as_renamed(@renames, names, operand)
+  claim bytecode.operand_size(result) == bytecode.operand_size(operand)
+
   if operand is :register(from) { :register(@rename(names, from)) } else { operand }
 }
