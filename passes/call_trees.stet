@@ -69,7 +69,6 @@ pub spec fn Input.roots(self, function: Int) -> [Node] {
 
 // Inlines the call at `number`, whose target has the tree `copied`.
 pub spec fn grafted(nodes: [Node], number: Int, copied: [Node]) -> [Node] {
-  opaque
   node = nodes.get(number) else return nodes
   nodes.with_item_at(number, Node { ..node, inner: nodes.size })
     + copied.map(each => each.moved(number, nodes.size))

@@ -2,11 +2,12 @@
 // date. No code moves until the plan is complete, so inlining a call takes time for the calls in
 // its target, however long the caller has become.
 
-part proofs/plan
+part proofs/plan, proofs/growth
 
 import parallel
 import ../bytecode { Module, Place }
 import ../counts { Count, Guesses, Profile }
+import ./call_trees { Input, Node }
 import ./cycles { Cycles }
 import ./shapes { Grouping, Shape, are_members }
 import ./stretches { Stretches }
@@ -72,10 +73,27 @@ pub type Plan {
   // The input's calls of each shape in turn, and where each shape's begin.
   pub readonly members: List<u32>,
   pub readonly first_members: List<u32>,
+
+  pub readonly input: ProofOnly<Input>,
+  pub readonly forest: ProofOnly<Forest>,
 }
   claim @is_recursive.size == @outlines.size, shapes_are_current(@shapes, @outlines)
   claim every site in @sites { site.shape < @shapes.size }
   claim blocks_are_linked(@outlines, @older_blocks), sites_are_listed(@sites, @outlines)
+  claim @forest.has_growth_of(@outlines, @input)
+  claim @forest.has_nodes_for(@sites, @shapes, @outlines, @input)
+
+// Each function's tree of calls, which has a node for each of its sites, from the oldest.
+pub spec data Forest { trees: List<List<Node>> }
+
+pub spec fn Plan.is_for(self, module: Module, surveyed: Survey) -> Bool {
+  identical(@input, Input { functions: module.functions, templates: surveyed.templates })
+}
+
+// The bytes that the whole module is predicted to grow by.
+pub spec fn Plan.growth(self) -> Int { total_growth(@outlines) }
+
+pub spec fn total_growth(outlines: [Outline]) -> Int { outlines.sum(outline => outline.growth) }
 
 // Each shape has its callee's registers, and an outline has all the shapes of the calls to it.
 pub spec fn shapes_are_current(shapes: [Shape], outlines: [Outline]) -> Bool {
@@ -112,20 +130,26 @@ pub spec fn Plan.can_inline(self, id: SiteId) -> Bool {
 // Whether nothing has been inlined.
 pub spec fn Plan.is_initial(self) -> Bool {
   opaque
-  (every site in @sites {
-    site.inner is none and site.home.function == site.origin.function
-  })
-    and (every later, site in @sites {
-      every earlier in 0..later { @sites[earlier].origin.function <= site.origin.function }
-    })
+  are_in_input_order(@sites)
     and @first_members.size == @shapes.size + 1
     and are_members(@members, @first_members, @sites.map(site => site.shape))
+}
+
+pub spec fn are_in_input_order(sites: [Site]) -> Bool {
+  opaque
+  (every site in sites {
+    site.inner is none and site.home.function == site.origin.function
+  })
+    and every later, site in sites {
+      every earlier in 0..later { sites[earlier].origin.function <= site.origin.function }
+    }
 }
 
 // The profile has to match the module.
 pub fn Plan.new(module: Module, surveyed: Survey, profile: Profile?) -> Plan {
   proved require surveyed.describes(module.functions)
   claim result.is_initial(), cycles.marks_every_cycle(result.is_recursive, module.functions)
+  claim result.is_for(module, surveyed), result.growth() == 0
 
   var ((grouping, sites), (guesses, is_recursive)) = stretches.both(
     surveyed.calls.size,
@@ -146,9 +170,20 @@ pub fn Plan.new(module: Module, surveyed: Survey, profile: Profile?) -> Plan {
     stretches.filled_by(module.functions.size, function => outline_of(function, sites, sources))
   prove every function, outline in outlines { is_initial_outline(outline, function, sources) }
   proof starts_sound(sites, outlines, sources)
+  spec input = Input { functions: module.functions, templates: surveyed.templates }
+  proof starts_with_roots(sites, outlines, sources, input)
 
   Grouping { shapes, members, first_members, .. } = take grouping
-  Plan { outlines, is_recursive, shapes, sites, members, first_members }
+  Plan {
+    outlines,
+    is_recursive,
+    shapes,
+    sites,
+    members,
+    first_members,
+    input: proof_only(input),
+    forest: proof_only(initial_forest(input)),
+  }
 }
 
 // What a new plan is made from. The guesses are only used if there's no profile.
@@ -327,6 +362,7 @@ pub fn Plan.inline_call(edit self, id: SiteId) {
   require @shapes[@sites[id.index].shape].callee != id.caller
   proved require @can_inline(id)
   claim @follows_from(old self, id), old @sites.size <= u32.max_value()
+  claim @growth() == (old self).growth() + (old @shapes)[(old @sites)[id.index].shape].growth
 
   site = @sites[id.index]
   shape = @shapes[site.shape]
@@ -342,14 +378,23 @@ pub fn Plan.inline_call(edit self, id: SiteId) {
   caller.registers = max(caller.registers, registers)
   caller.inlined_count += 1 + callee.inlined_count
   grow_shapes(edit @shapes, caller, shape.growth)
-  if callee.site_count == 0 { return }
+  if callee.site_count > 0 {
+    add_block(edit caller, edit @older_blocks, first, callee.site_count)
+    copy_sites(edit @sites, @older_blocks, callee, Copying {
+      call: site,
+      caller: id.caller,
+      offset,
+    })
 
-  add_block(edit caller, edit @older_blocks, first, callee.site_count)
-  copy_sites(edit @sites, @older_blocks, callee, Copying { call: site, caller: id.caller, offset })
-  proof copies_are_listed(old @sites, old @outlines, @sites, @outlines, id.caller)
-  prove every index in first..@sites.size {
-    @sites[index].is_copy_of(@sites[callee.newest.listed[index - first]])
+    proof copies_are_listed(old @sites, old @outlines, @sites, @outlines, id.caller)
+    prove every index in first..@sites.size {
+      @sites[index].is_copy_of(@sites[callee.newest.listed[index - first]])
+    }
   }
+
+  @forest = proof_only(@forest.after_inlining(site.home, shape.callee))
+  proof graft_has_growth(old self, id, @outlines)
+  proof graft_has_nodes(old self, id, @sites, @shapes, @outlines)
 }
 
 // Updates the shapes of the calls to a function that has grown.

@@ -58,6 +58,8 @@ spec fn is_best(score: Score, planned: Plan, bytes_left: u32) -> Bool {
 pub fn run(take initial: Plan, allowance: u32) -> Choices {
   proved require initial.is_initial()
   claim every id: SiteId { candidate(result.plan, result.bytes_left, id) is none }
+  claim result.plan.growth() + result.bytes_left == (old initial).growth() + allowance
+  claim identical(result.plan.input, (old initial).input)
   claim never uses Plan.inline_call except [Schedule.take_step]
 
   queues = Queues.new(initial)
@@ -79,6 +81,8 @@ pub fn run(take initial: Plan, allowance: u32) -> Choices {
 
   while schedule.take_best() is some(best) {
     invariant schedule.is_sound(), every shape: u32 { schedule.is_ranked(shape) }
+    invariant schedule.budget() == (old initial).growth() + allowance
+    invariant identical(schedule.plan.input, (old initial).input)
 
     schedule.prefetch(best.slot)
     schedule.take_turn(best)
@@ -146,6 +150,7 @@ inline fn prefetch_shape(planned: Plan, waiting: Queues, shape: u32) {
 fn Schedule.take_turn(edit self, best: Entry) {
   proved require @is_sound(), @has_come_up(best)
   claim @is_sound(), every shape: u32 { @is_ranked(shape) }
+  claim @keeps_budget(old self)
 
   proof if best.score.growth > 0 { free_calls_come_first(self, best) }
   if best.score.growth <= @bytes_left { @consider(best) }
@@ -159,6 +164,7 @@ fn Schedule.take_turn(edit self, best: Entry) {
 inline fn Schedule.consider(edit self, best: Entry) {
   proved require @is_sound(), @has_come_up(best), best.score.growth <= @bytes_left
   claim @is_sound(), every shape: u32 { @is_ranked(shape) }
+  claim @keeps_budget(old self)
   claim if has_no_free_call(old @plan) {
     has_no_free_call(@plan) and @bytes_left <= old @bytes_left
   }
@@ -189,6 +195,7 @@ fn Schedule.take_step(edit self, score: Score) {
   claim @is_consistent(),
     @keeps_ranked(old self),
     every id: SiteId { is_waiting(@plan, @queues, id) }
+  claim @keeps_budget(old self)
   claim if has_no_free_call(old @plan) {
     has_no_free_call(@plan) and @bytes_left <= old @bytes_left
   }

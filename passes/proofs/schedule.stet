@@ -59,6 +59,13 @@ spec fn Schedule.keeps_ranked(self, before: Schedule) -> Bool {
   }
 }
 
+// The bytes that are spent, and those that are left.
+spec fn Schedule.budget(self) -> Int { @plan.growth() + @bytes_left }
+
+spec fn Schedule.keeps_budget(self, before: Schedule) -> Bool {
+  @budget() == before.budget() and identical(@plan.input, before.plan.input)
+}
+
 spec fn Schedule.has_come_up(self, best: Entry) -> Bool {
   @score(best.slot) == best.score
     and (every shape: u32 { shape == best.slot or @is_ranked(shape) })
