@@ -103,6 +103,8 @@ return.
 - The writing in `encode` comes to exactly `module.size` bytes. Which bytes they are is only tested.
 - `decode` ends without a panic on any bytes, if memory lasts, and its module is no larger than they
   are. Which bytes it accepts, and what it reads from them, is only tested.
+- The module grows by exactly the bytes that were spent, and so by no more than the allowance. The
+  growth that's predicted for each function is that of the code that's written for it.
 - Each call that's taken fits, and beats every other that fits and is worth taking. At the end, no
   such call is left. This goes by the counts and registers that the inliner has on record. That
   those are the right ones is only tested.
@@ -113,7 +115,6 @@ return.
   that their registers are free, is only tested.
 
 **Checked on every call** of `inline_calls`, which panics if one of these fails
-- The module grew by exactly the predicted bytes, and so by no more than the allowance.
 - The code that was written makes a valid module.
 - No call is inlined twice, and each that's left has one of the four reasons.
 - The call graph's components are in order, which the proof about cycles rests on.

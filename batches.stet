@@ -37,6 +37,10 @@ internal spec fn Draft.is_new(self) -> Bool { @original.is_empty() and @pending.
 
 internal spec fn Draft.is_blank(self) -> Bool { @is_new() and @code.is_empty() }
 
+internal spec fn Draft.is_start_of(self, function: Function) -> Bool {
+  @code.is_empty() and @pending == function.code and @original == function.code
+}
+
 internal fn Draft.new() -> Draft { Draft {} }
 
 internal fn Draft.reserve(edit self, instructions: Int) { @code.reserve_exact(instructions) }
@@ -71,7 +75,7 @@ inline fn highest_register(instruction: Instruction, so_far: Int) -> Int {
 internal fn Draft.revise(edit self, module: Module, function: Int) {
   from module
   require @code.is_empty(), @pending.is_empty()
-  claim @original == module.functions[function].code
+  claim @is_start_of(module.functions[function])
 
   @pending = module.functions[function].code
   @original = proof_only(@pending)
@@ -145,7 +149,7 @@ internal fn Batch.add(edit self, name: Str, parameters: u16, registers: u16, edi
 internal fn Batch.add_revision(edit self, original: Function, registers: u16, edit draft: Draft) {
   require draft.pending.is_empty()
   proved require draft.original == original.code
-  claim @originals == old @originals + [original]
+  claim @originals == old @originals + [original], @size == old @size + old draft.size
 
   @finish(original.name, original.parameters, registers, edit draft, 0, proof_only([original]))
 }
@@ -193,6 +197,7 @@ internal fn Module.join(take batches: List<Batch>) -> Module fails Invalid {
 // The same for batches that have a revision of each of this module's functions.
 internal fn Module.revised(self, take batches: List<Batch>) -> Module fails Invalid {
   proved require replaced_size(batches) == total_size(@functions)
+  claim if succeeds { result.size == @size + added_size(old batches) }
 
   joined(@size, batches)
 }

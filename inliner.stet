@@ -77,13 +77,10 @@ fn inline_in_stretches(
   room = u32(min(allowance, size_limit - module.size))
   chosen = schedule.run(Plan.new(module, surveyed, profile), room)
   (batches, decisions) = carry_out(module, surveyed, chosen, stretch_length)
-
-  // The plan's sizes are only predictions, so the real code is measured against them.
   inlined = module.revised(batches) catch e { panic("inlining made an invalid module: {e}") }
-  if inlined.size - module.size != Int(room) - Int(chosen.bytes_left) {
-    panic("the module didn't grow by the bytes that were spent")
-  }
 
+  // The module grew by exactly the bytes that were spent.
+  prove inlined.size - module.size == room - chosen.bytes_left
   Outcome { module: inlined, decisions, scores_computed: chosen.scores_computed }
 }
 
@@ -109,7 +106,9 @@ fn carry_out(
   chosen: Choices,
   stretch_length: Size,
 ) -> (List<Batch>, List<Decision>) {
+  proved require surveyed.describes(module.functions), chosen.plan.is_for(module, surveyed)
   claim bytecode.replaced_size(result.0) == bytecode.total_size(module.functions)
+  claim bytecode.added_size(result.0) == chosen.plan.growth()
 
   outlines = chosen.plan.outlines
   firsts = stretches.of(
@@ -137,11 +136,13 @@ fn carry_out(
   spec written = parts
   prove every k in 0..written.size {
     written[k].0.originals == module.functions[firsts[k]..firsts[k + 1]]
+      and written[k].0.size == plan.total_growth(outlines[firsts[k]..firsts[k + 1]])
   }
 
   for number, (batch, copies) in take parts {
     invariant bytecode.replaced_size(batches)
       == bytecode.total_size(module.functions[..firsts[number]])
+    invariant bytecode.added_size(batches) == plan.total_growth(outlines[..firsts[number]])
 
     batches.push(batch)
     for each in copies { positions[each.site] = each.position }
@@ -182,14 +183,17 @@ fn write_stretch(
   edit left: [Decision],
 ) -> (Batch, List<Placed>) {
   require 0 <= first <= end <= module.functions.size
+  proved require surveyed.describes(module.functions), chosen.plan.is_for(module, surveyed)
   claim result.0.originals == module.functions[first..end]
+  claim result.0.size == plan.total_growth(chosen.plan.outlines[first..end])
 
   var renderer = Renderer.new(), batch = Batch.new(), copies = List<Placed>(), explained = 0
   var draft = Draft.new()
   batch.reserve(end - first, left.size)
   copies.reserve_exact(chosen.plan.outlines[first..end].sum(outline => Int(outline.inlined_count)))
   for function in u32(first)..u32(end) {
-    invariant batch.originals == module.functions[first..function]
+    invariant batch.originals == module.functions[first..function], renderer.is_idle()
+    invariant batch.size == plan.total_growth(chosen.plan.outlines[first..function])
 
     if (function - first) % functions_per_prefetch == 0 {
       renderer.prefetch(

@@ -177,7 +177,7 @@ spec fn growth_after_cut(input: Input, nodes: [Node], cut: Int, end: Int) -> Int
     + if is_root { input.growth_below(nodes, end - 1, end) } else { 0 }
 }
 
-proof fn runs_join(input: Input, nodes: [Node], first: Int, middle: Int, end: Int) {
+pub proof fn runs_join(input: Input, nodes: [Node], first: Int, middle: Int, end: Int) {
   require 0 <= first <= middle <= end
   decreases middle - first
   claim input.growth_below(nodes, first, end)

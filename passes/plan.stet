@@ -291,6 +291,9 @@ fn blank_sites(count: Size) -> List<Site> {
 pub inline fn Plan.each_block(self, function: u32, visit: fn(Block, u32)) {
   var block = @outlines[function].newest, before = @outlines[function].site_count
   loop {
+    invariant before <= @outlines[function].site_count, block.is_linked_to(@older_blocks)
+    invariant block.listed == @outlines[function].newest.listed[..before]
+
     before -= block.size
     visit(block, before)
     earlier = block.earlier else break

@@ -1,8 +1,12 @@
 // Writes out the code that a plan describes. Each instruction goes straight from the input to its
 // final place and registers, however deeply its copy is nested.
 
+part proofs/render
+
 import ../bytecode { Draft, Instruction, Module, Operand, Register }
-import ./plan { Plan, Site }
+import ./call_graph { call_count }
+import ./call_trees { Input, Node }
+import ./plan { Home, Plan, Site }
 import ./survey { Survey }
 import ./template as templates { Template }
 
@@ -37,10 +41,14 @@ pub type Renderer {
   jumps: List<Jump> = [],
   copied: List<u32> = [],      // The shapes of the calls that `prefetch` found to be inlined.
   own_starts: List<u32> = [],  // The same as `starts`, for the function's own code.
+
+  tree: ProofOnly<Tree> = proof_only(no_tree()),  // It has a node for each site that's placed.
 }
 
 // A site, and where it is in the code: its call, or the start of the copy that replaced it.
 pub data Placed { site: u32, position: u32 = 0 }
+
+pub spec fn Renderer.is_idle(self) -> Bool { @suspended.is_empty() }
 
 pub fn Renderer.new() -> Renderer { Renderer {} }
 
@@ -86,15 +94,31 @@ pub fn Renderer.render(
   index: u32,
   edit draft: Draft,
 ) {
+  proved require surveyed.describes(module.functions), plan.is_for(module, surveyed)
+  proved require index < module.functions.size, draft.is_start_of(module.functions[index])
+  proved require @is_idle()
+  claim @is_idle()
+
+  // The predicted growth is the real growth.
+  claim draft.size == plan.outlines[index].growth
+
   code = module.functions[index].code
+  @tree = proof_only(tree_of(plan, index))
   added = @gather(surveyed, plan, index)
   draft.reserve(code.size + added)
   @own_starts.clear()
 
   // The function's own calls are its first sites. Each copy moves what follows it down.
   var shift = 0
+  proof own_sites_are_roots(@tree, module, surveyed, plan, index)
   for nth, site in plan.sites[surveyed.first_calls[index]..surveyed.first_calls[index + 1]] {
+    invariant identical(@tree, tree_of(plan, index)), are_placed(@placed, plan, @tree)
+    invariant @own_starts.size <= code.size, draft.pending == code[@own_starts.size..]
+    invariant draft.size == @tree.growth(0, nth), @suspended.is_empty()
+
+    proof call_trees.runs_join(@tree.input, @tree.nodes, 0, nth, nth + 1)
     position = site.origin.instruction
+    prove @tree.has_site(nth, site, code[position])
     @placed[nth].position = u32(position + shift)
     if site.inner is none { continue }
     draft.keep(position - @own_starts.size)
@@ -115,16 +139,32 @@ pub fn Renderer.render(
 }
 
 fn Renderer.note_own_starts(edit self, end: Size, shift: Int) {
+  claim @own_starts.size == max(old @own_starts.size, end)
+
   for position in @own_starts.size..end { @own_starts.push(u32(position + shift)) }
 }
 
 // Lists a function's sites, and returns how many instructions its copies add.
 fn Renderer.gather(edit self, surveyed: Survey, plan: Plan, index: u32) -> Int {
+  proved require index < plan.outlines.size
+  claim are_placed(@placed, plan, tree_of(plan, index))
+
+  spec listed = plan.outlines[index].newest.listed
+  spec var done = listed.size
   @placed.clear()
   @placed.grow_to(plan.outlines[index].site_count, Placed { site: 0 })
   var added = 0
   plan.each_block(index, (block, before) => {
+    invariant @placed.size == listed.size, 0 <= done <= listed.size
+    invariant every number in done..listed.size { @placed[number].site == listed[number] }
+
+    spec done = before
     for nth in 0..block.size {
+      invariant @placed.size == listed.size
+      invariant every number in before..listed.size {
+        before + nth <= number < before + block.size or @placed[number].site == listed[number]
+      }
+
       @placed[before + nth].site = block.first + nth
       site = plan.sites[block.first + nth]
       if site.inner is none { continue }
@@ -146,8 +186,21 @@ fn Renderer.write_copy(
   call: Instruction,
   edit draft: Draft,
 ) {
+  proved require @tree.is_for(module, surveyed),
+    are_placed(@placed, plan, @tree),
+    @suspended.is_empty()
+  proved require site.inner is not none, @tree.has_site(site.home.number, site, call)
+  claim are_placed(@placed, plan, @tree), @suspended.is_empty()
+  claim draft.size == old draft.size + @tree.copy_size(site, call)
+
   var body = @open(surveyed, site, call, unchanged, edit draft)
   loop {
+    invariant are_placed(@placed, plan, @tree),
+      body.is_in(@tree),
+      every each in @suspended { each.is_in(@tree) }
+    invariant draft.size + body.unwritten(@tree) + unwritten_in(@suspended, @tree)
+      == old draft.size + @tree.copy_size(site, call)
+
     source = module.functions[body.source].code
     if @write_until_copy(edit body, plan, source, edit draft) is some(nested) {
       copied = @open(surveyed, nested, source[body.position - 1], body.registers, edit draft)
@@ -168,13 +221,25 @@ inline fn Renderer.open(
   caller: Renaming,
   edit draft: Draft,
 ) -> Body {
+  proved require @tree.has_templates(surveyed),
+    site.inner is not none,
+    @tree.has_site(site.home.number, site, call)
+  claim result.is_in(@tree)
+  claim draft.size + result.unwritten(@tree) == old draft.size + @tree.copy_size(site, call)
+
   :call(to, callee, arguments) = call else panic("a site is a call")
   template = surveyed.template(callee)
   registers = Renaming { first: @renames.size, parameters: u16(arguments.size), base: site.base }
   @bind(template, arguments, caller, site.base, edit draft)
   @renames.push(0)
-  for local in template.cleared { draft.push(:move(site.base + local, :constant(0))) }
-  Body {
+  spec bound_size = draft.size
+  for nth, local in template.cleared {
+    invariant draft.size == bound_size + 5 * nth
+
+    draft.push(:move(site.base + local, :constant(0)))
+  }
+
+  body = Body {
     source: callee,
     next_site: site.inner else panic("it's been inlined"),
     result: @rename(caller, to),
@@ -182,6 +247,9 @@ inline fn Renderer.open(
     first_start: @starts.size,
     first_jump: @jumps.size,
   }
+
+  proof copy_starts(@tree, site, call, template, body)
+  body
 }
 
 // This is the only place where an inlined call's arguments are written. The moves only write
@@ -267,11 +335,30 @@ inline fn Renderer.write_until_copy(
   source: [Instruction],
   edit draft: Draft,
 ) -> Site? {
+  proved require are_placed(@placed, plan, @tree),
+    body.is_in(@tree),
+    source == @tree.code_of(body.source)
+  claim are_placed(@placed, plan, @tree), body.is_in(@tree), body.source == old body.source
+  claim if result is some(site) {
+    site.inner is not none
+      and source.get(body.position - 1) is some(call)
+      and @tree.has_site(site.home.number, site, call)
+      and draft.size + @tree.copy_size(site, call) + body.unwritten(@tree)
+        == old draft.size + (old body).unwritten(@tree)
+  } else {
+    draft.size == old draft.size + (old body).unwritten(@tree)
+  }
+
   names = body.registers
   while body.position < source.size {
+    invariant are_placed(@placed, plan, @tree), body.is_in(@tree), body.source == old body.source
+    invariant draft.size + body.unwritten(@tree) == old draft.size + (old body).unwritten(@tree)
+
+    spec before = body
     @starts.push(u32(draft.code.size))
     instruction = source[body.position]
     body.position += 1
+    proof passes_one(@tree, before)
     match instruction {
       :compute(operator, to, left, right) => draft.push(
         :compute(operator, @rename(names, to), @operand(names, left), @operand(names, right))
@@ -289,7 +376,12 @@ inline fn Renderer.write_until_copy(
         if site.inner is not none { return site }
         var renamed = List<Operand>()
         renamed.reserve_exact(arguments.size)
-        for argument in arguments { renamed.push(@operand(names, argument)) }
+        for nth, argument in arguments {
+          invariant bytecode.operands_size(renamed) == bytecode.operands_size(arguments[..nth])
+
+          renamed.push(@operand(names, argument))
+        }
+
         draft.push(:call(@rename(names, to), callee, renamed))
       }
       :ret(value) => {
