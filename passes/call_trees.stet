@@ -16,6 +16,10 @@ pub spec fn Input.calls_of(self, function: Int) -> [Found] {
   calls_in(found.code)
 }
 
+pub spec fn Input.registers_of(self, function: Int) -> Int {
+  @functions.get(function)?.registers else 0
+}
+
 // The bytes that inlining a call adds, if nothing is inlined into its copy.
 pub spec fn Input.growth_at(self, call: Found) -> Int {
   opaque
@@ -24,8 +28,9 @@ pub spec fn Input.growth_at(self, call: Found) -> Int {
 }
 
 // A tree is a list of these, which starts with the function's own calls. Their parent is -1. The
-// children of a call that's inlined are together, from `inner`.
-pub spec data Node { call: Found, parent: Int = -1, inner: Int? = none }
+// children of a call that's inlined are together, from `inner`. `base` is the first register
+// that's free at the call.
+pub spec data Node { call: Found, base: Int, parent: Int = -1, inner: Int? = none }
 
 pub spec fn Input.is_tree(self, nodes: [Node], function: Int) -> Bool {
   opaque
@@ -47,8 +52,11 @@ pub spec fn Input.has_children(
   function: Int,
 ) -> Bool {
   calls = @calls_of(function)
+  base = (nodes.get(parent)?.base else 0) + @registers_of(function)
   0 <= first and first + calls.size <= nodes.size and every number in first..first + calls.size {
-    nodes[number].parent == parent and nodes[number].call == calls[number - first]
+    nodes[number].parent == parent
+      and nodes[number].call == calls[number - first]
+      and nodes[number].base == base
   }
 }
 
@@ -64,19 +72,20 @@ spec fn Input.is_child(self, nodes: [Node], number: Int, function: Int) -> Bool 
 // ## Growing a tree
 
 pub spec fn Input.roots(self, function: Int) -> [Node] {
-  @calls_of(function).map(call => Node { call })
+  @calls_of(function).map(call => Node { call, base: @registers_of(function) })
 }
 
 // Inlines the call at `number`, whose target has the tree `copied`.
 pub spec fn grafted(nodes: [Node], number: Int, copied: [Node]) -> [Node] {
   node = nodes.get(number) else return nodes
   nodes.with_item_at(number, Node { ..node, inner: nodes.size })
-    + copied.map(each => each.moved(number, nodes.size))
+    + copied.map(each => each.moved(number, node.base, nodes.size))
 }
 
-pub spec fn Node.moved(self, root: Int, offset: Int) -> Node {
+pub spec fn Node.moved(self, root: Int, root_base: Int, offset: Int) -> Node {
   Node {
     ..self,
+    base: root_base + @base,
     parent: if @parent == -1 { root } else { offset + @parent },
     inner: if @inner is some(inner) { offset + inner } else { none },
   }
@@ -107,7 +116,7 @@ pub proof fn graft_keeps_tree(
   }
 
   prove every at in nodes.size..after.size {
-    after[at] == copied[at - nodes.size].moved(number, nodes.size)
+    after[at] == copied[at - nodes.size].moved(number, nodes[number].base, nodes.size)
   }
 
   prove input.has_children(after, -1, 0, function)

@@ -41,6 +41,7 @@ pub spec fn Forest.node_at(self, home: Home) -> Node? {
 
 pub spec fn Site.is_node(self, node: Node) -> Bool {
   @origin.instruction == node.call.position
+    and @base == node.base
     and if @inner is some(inner) { node.inner == Int(inner) } else { node.inner is none }
 }
 
@@ -102,7 +103,7 @@ proof fn starts_with_roots(sites: [Site], outlines: [Outline], sources: Sources,
     found = call_graph.all_calls(functions)[call]
     prove input.calls_of(caller) == call_graph.calls_in(functions[caller].code)
     prove input.calls_of(caller).get(site.home.number) == found
-    prove forest.node_at(site.home) == Node { call: found }
+    prove forest.node_at(site.home) == Node { call: found, base: input.registers_of(caller) }
     prove shapes.get(site.shape) is some(shape) and shape.is_shape_of(found, input.templates)
     prove shapes[site.shape].growth == input.growth_at(found)
   }
@@ -213,7 +214,7 @@ proof fn graft_has_nodes(
       prove forest.node_at(site.home) == node
     } else {
       prove was.home == Home { function: shape.callee, number: index - first }
-      prove forest.node_at(site.home) == node.moved(call.home.number, copying.offset)
+      prove forest.node_at(site.home) == node.moved(call.home.number, call.base, copying.offset)
     }
   }
 }

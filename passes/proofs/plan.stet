@@ -46,6 +46,7 @@ spec fn is_initial_site(site: Site, call: Int, sources: Sources) -> Bool {
   site.inner is none
     and sources.grouping.shape_of.get(call) == site.shape
     and sources.surveyed.calls.get(call)?.position == site.origin.instruction
+    and sources.module.functions.get(caller)?.registers == site.base
     and caller + 1 < firsts.size
     and firsts[caller] <= call < firsts[caller + 1]
     and site.home == Home { function: caller, number: call - firsts[caller] }
@@ -72,6 +73,7 @@ spec fn only_lose_counts(before: [Site], after: [Site]) -> Bool {
 
 spec fn Copying.makes(self, copied: Site, original: Site, nth: Int) -> Bool {
   copied.is_copy_of(original)
+    and copied.base == @call.base + original.base
     and copied.home == Home { function: @caller, number: @offset + nth }
     and if original.inner is some(inner) and copied.inner is some(moved) {
       moved == @offset + inner
