@@ -111,8 +111,9 @@ return.
 - No call is taken whose target is on a cycle of the input. That only such calls are refused as
   `recursive` is tested.
 - Binding a copy's parameters writes one move for each argument, in order. It only leaves out a
-  register whose parameter the target never writes. That control enters a copy at those moves, and
-  that their registers are free, is only tested.
+  register whose parameter the target never writes. No move changes a register that an argument is
+  read from, and of its caller's registers, a copy only writes the call's destination. That control
+  enters a copy at those moves, and leaves once it has written that destination, is only tested.
 
 **Checked on every call** of `inline_calls`, which panics if one of these fails
 - The code that was written makes a valid module.

@@ -1,7 +1,7 @@
 // Writes out the code that a plan describes. Each instruction goes straight from the input to its
 // final place and registers, however deeply its copy is nested.
 
-part proofs/render
+part proofs/registers, proofs/render
 
 import ../bytecode { Draft, Instruction, Module, Operand, Register }
 import ./call_graph { call_count }
@@ -124,6 +124,7 @@ pub fn Renderer.render(
     draft.keep(position - @own_starts.size)
     draft.skip()
     @note_own_starts(position + 1, shift)
+    prove bytecode.uses_only(code[position], site.base)
     @write_copy(module, surveyed, plan, site, code[position], edit draft)
     shift = draft.code.size - @own_starts.size
   }
@@ -190,8 +191,12 @@ fn Renderer.write_copy(
     are_placed(@placed, plan, @tree),
     @suspended.is_empty()
   proved require site.inner is not none, @tree.has_site(site.home.number, site, call)
+  proved require bytecode.uses_only(call, site.base)
   claim are_placed(@placed, plan, @tree), @suspended.is_empty()
   claim draft.size == old draft.size + @tree.copy_size(site, call)
+
+  // Of its caller's registers, a copy only writes the call's destination.
+  claim spares(old draft.code, draft.code, site.base, except: call.destination())
 
   var body = @open(surveyed, site, call, unchanged, edit draft)
   loop {
@@ -200,14 +205,25 @@ fn Renderer.write_copy(
       every each in @suspended { each.is_in(@tree) }
     invariant draft.size + body.unwritten(@tree) + unwritten_in(@suspended, @tree)
       == old draft.size + @tree.copy_size(site, call)
+    invariant body.has_registers(@tree, @renames), body.is_within(site, call)
+    invariant are_stacked(@suspended, @tree, @renames[..body.registers.first])
+    invariant every each in @suspended { each.is_within(site, call) }
+    invariant spares(old draft.code, draft.code, site.base, except: call.destination())
 
     source = module.functions[body.source].code
+    spec renames = @renames
+    spec waiting = @suspended
     if @write_until_copy(edit body, plan, source, edit draft) is some(nested) {
+      proof renames_in_range(@tree, body, @renames, body.position - 1)
+      spec outer = body
       copied = @open(surveyed, nested, source[body.position - 1], body.registers, edit draft)
       @suspended.push(replace(edit body, copied))
+      prove @renames[..body.registers.first] == renames
+      proof stack_grows(waiting, outer, @tree, renames)
     } else {
       @close(body, edit draft)
       body = @suspended.pop() else return
+      proof stack_shrinks(waiting, @tree, @renames)
     }
   }
 }
@@ -224,7 +240,13 @@ inline fn Renderer.open(
   proved require @tree.has_templates(surveyed),
     site.inner is not none,
     @tree.has_site(site.home.number, site, call)
-  claim result.is_in(@tree)
+  proved require call is :call(_, _, passed) and are_below(passed, @renames, caller, site.base)
+  claim result.is_in(@tree), result.has_registers(@tree, @renames)
+  claim (old @renames).is_prefix_of(@renames), result.registers.first == old @renames.size
+  claim result.registers.base == site.base,
+    spares(old draft.code, draft.code, site.base, except: none)
+  claim call is :call(destination, _, _)
+    and is_renamed(old @renames, caller, destination, result.result)
   claim draft.size + result.unwritten(@tree) == old draft.size + @tree.copy_size(site, call)
 
   :call(to, callee, arguments) = call else panic("a site is a call")
@@ -234,7 +256,8 @@ inline fn Renderer.open(
   @renames.push(0)
   spec bound_size = draft.size
   for nth, local in template.cleared {
-    invariant draft.size == bound_size + 5 * nth
+    invariant draft.size == bound_size + 5 * nth,
+      spares(old draft.code, draft.code, site.base, except: none)
 
     draft.push(:move(site.base + local, :constant(0)))
   }
@@ -249,11 +272,13 @@ inline fn Renderer.open(
   }
 
   proof copy_starts(@tree, site, call, template, body)
+  prove template.describes(@tree.input.functions[callee]),
+    arguments.size == @tree.input.functions[callee].parameters
+  prove bytecode.is_well_formed(@tree.input.functions[callee])
   body
 }
 
-// This is the only place where an inlined call's arguments are written. The moves only write
-// registers from `base`, which is above the caller's, so they can't change a later argument.
+// This is the only place where an inlined call's arguments are written.
 inline fn Renderer.bind(
   edit self,
   template: Template,
@@ -263,6 +288,10 @@ inline fn Renderer.bind(
   edit draft: Draft,
 ) {
   require caller.first + caller.parameters < @renames.size
+
+  // No move changes a register that an argument is read from.
+  proved require are_below(arguments, @renames, caller, base)
+  claim spares(old draft.code, draft.code, base, except: none)
 
   // Each argument is moved once and in order, unless it's a register that the copy reads in place.
   spec passed = arguments.map(argument => as_renamed(old @renames, caller, argument))
@@ -282,6 +311,7 @@ inline fn Renderer.bind(
     }
 
     invariant draft.size == old draft.size + moves_size(template, arguments, parameter)
+    invariant spares(old draft.code, draft.code, base, except: none)
 
     argument = @operand(caller, written)
     prove argument == passed[parameter]
@@ -293,6 +323,29 @@ inline fn Renderer.bind(
       draft.push(:move(own, argument))
     }
   }
+}
+
+// Whether these arguments only read registers below `base`.
+spec fn are_below(arguments: [Operand], renames: [Register], names: Renaming, base: Int) -> Bool {
+  every argument in arguments {
+    bytecode.reads_only(as_renamed(renames, names, argument), base)
+  }
+}
+
+// Whether the code has gained no write to a register below `base`.
+spec fn spares(before: [Instruction], after: [Instruction], base: Int, except: Register?) -> Bool {
+  every register: Register {
+    register >= base
+      or register == except
+      or writes_to(after, register) == writes_to(before, register)
+  }
+}
+
+spec fn writes_to(code: [Instruction], register: Register) -> Int {
+  code.count(
+    instruction => instruction is :move(to, _) | :compute(_, to, _, _) | :call(to, _, _)
+      and to == register
+  )
 }
 
 spec fn moves_for(template: Template, arguments: [Operand], base: u16) -> [Instruction] {
@@ -338,9 +391,12 @@ inline fn Renderer.write_until_copy(
   proved require are_placed(@placed, plan, @tree),
     body.is_in(@tree),
     source == @tree.code_of(body.source)
+  proved require body.has_registers(@tree, @renames)
   claim are_placed(@placed, plan, @tree), body.is_in(@tree), body.source == old body.source
+  claim spares(old draft.code, draft.code, body.registers.base, except: body.result)
   claim if result is some(site) {
     site.inner is not none
+      and site.base == body.registers.base + @tree.input.registers_of(body.source)
       and source.get(body.position - 1) is some(call)
       and @tree.has_site(site.home.number, site, call)
       and draft.size + @tree.copy_size(site, call) + body.unwritten(@tree)
@@ -353,12 +409,14 @@ inline fn Renderer.write_until_copy(
   while body.position < source.size {
     invariant are_placed(@placed, plan, @tree), body.is_in(@tree), body.source == old body.source
     invariant draft.size + body.unwritten(@tree) == old draft.size + (old body).unwritten(@tree)
+    invariant spares(old draft.code, draft.code, names.base, except: body.result)
 
     spec before = body
     @starts.push(u32(draft.code.size))
     instruction = source[body.position]
     body.position += 1
     proof passes_one(@tree, before)
+    proof renames_in_range(@tree, old body, @renames, before.position)
     match instruction {
       :compute(operator, to, left, right) => draft.push(
         :compute(operator, @rename(names, to), @operand(names, left), @operand(names, right))
@@ -403,9 +461,14 @@ inline fn Renderer.write_jump(edit self, take jump: Instruction, target: Int, ed
 
 // Points a finished copy's jumps at their targets, which all have places by now.
 fn Renderer.close(edit self, body: Body, edit draft: Draft) {
-  claim draft.size == old draft.size
+  claim draft.size == old draft.size,
+    spares(old draft.code, draft.code, bytecode.max_registers + 1, except: none)
+  claim @renames == (old @renames).first_items(body.registers.first)
 
   for jump in @jumps[body.first_jump..] {
+    invariant draft.size == old draft.size,
+      spares(old draft.code, draft.code, bytecode.max_registers + 1, except: none)
+
     draft.retarget(jump.at, @starts[body.first_start + jump.target])
   }
 
@@ -416,6 +479,8 @@ fn Renderer.close(edit self, body: Body, edit draft: Draft) {
 
 // It works out both answers, since a branch would often go the wrong way.
 inline fn Renderer.rename(self, names: Renaming, register: Register) -> Register {
+  claim is_renamed(@renames, names, register, result)
+
   bound = @renames[names.first + min(register, names.parameters)]
   local = names.base + register
   if register < names.parameters { bound } else { local }

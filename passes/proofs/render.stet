@@ -68,7 +68,9 @@ spec fn Body.is_in(self, tree: Tree) -> Bool {
   bytecode.are_valid(tree.input.functions)
     and first >= 0
     and every nth, call in call_graph.calls_in(code) {
-      tree.nodes.get(first + nth) is some(node) and node.call == call
+      tree.nodes.get(first + nth) is some(node)
+        and node.call == call
+        and node.base == @registers.base + tree.input.registers_of(@source)
     }
 }
 
@@ -103,6 +105,7 @@ proof fn own_sites_are_roots(
     plan.sites.get(first + nth) is some(site)
       and code.get(site.origin.instruction) is some(call)
       and tree.has_site(nth, site, call)
+      and site.base == module.functions[function].registers
   } by {
     call_graph.nth_call(code, nth)
     prove plan.outlines[function].newest.listed.get(nth) == first + nth
@@ -123,7 +126,9 @@ proof fn copy_starts(tree: Tree, site: Site, call: Instruction, template: Templa
   require tree.has_site(site.home.number, site, call), tree.input.is_tree(tree.nodes, tree.function)
   require bytecode.are_valid(tree.input.functions),
     survey.are_templates_of(tree.input.templates, tree.input.functions)
-  require site.inner is some(inner) and body.next_site == inner, body.position == 0
+  require site.inner is some(inner) and body.next_site == inner,
+    body.position == 0,
+    body.registers.base == site.base
   require call is :call(_, callee, _) and body.source == callee
   require tree.input.templates.get(body.source) is some(some(made)) and identical(made, template)
 
@@ -158,6 +163,7 @@ proof fn passes_one(tree: Tree, body: Body) {
   instruction = code[body.position]
   claim every after: Body {
     if after.source == body.source
+        and after.registers == body.registers
         and after.position == body.position + 1
         and after.next_site == body.next_site + Int(instruction is :call(_, _, _)) {
       after.is_in(tree)
@@ -173,6 +179,7 @@ proof fn passes_one(tree: Tree, body: Body) {
   claim if instruction is :call(_, _, _) {
     tree.nodes.get(body.next_site) is some(node)
       and node.call.position == body.position
+      and node.base == body.registers.base + tree.input.registers_of(body.source)
       and node.call.is_in(code)
       and node.call.matches(tree.input.functions)
   }
