@@ -108,8 +108,8 @@ return.
 - Each call that's taken fits, and beats every other that fits and is worth taking. At the end, no
   such call is left. This goes by the counts and registers that the inliner has on record. That
   those are the right ones is only tested.
-- No call is taken whose target is on a cycle of the input. That only such calls are refused as
-  `recursive` is tested.
+- No copy is written of a function that's on a cycle of the input, however deeply it's nested. That
+  only calls to those are refused as `recursive` is tested.
 - Binding a copy's parameters writes one move for each argument, in order. It only leaves out a
   register whose parameter the target never writes. No move changes a register that an argument is
   read from, and of its caller's registers, a copy only writes the call's destination. That control

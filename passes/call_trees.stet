@@ -4,7 +4,7 @@
 // growth one step at a time, and the renderer walks down the tree. This is why the two agree.
 
 import ../bytecode { Function }
-import ./call_graph { Found, calls_in }
+import ./call_graph { Found, calls_in, is_on_cycle }
 import ./template { Template }
 
 // The functions before anything is inlined.
@@ -69,6 +69,13 @@ spec fn Input.is_child(self, nodes: [Node], number: Int, function: Int) -> Bool 
     and inner <= number < inner + @calls_of(parent.call.callee).size
 }
 
+pub spec fn Input.expands_no_cycle(self, nodes: [Node]) -> Bool {
+  opaque
+  every node in nodes {
+    node.inner is none or not is_on_cycle(@functions, node.call.callee)
+  }
+}
+
 // ## Growing a tree
 
 pub spec fn Input.roots(self, function: Int) -> [Node] {
@@ -93,6 +100,7 @@ pub spec fn Node.moved(self, root: Int, root_base: Int, offset: Int) -> Node {
 
 pub proof fn roots_are_a_tree(input: Input, function: Int) {
   claim input.is_tree(input.roots(function), function), input.growth(input.roots(function)) == 0
+  claim input.expands_no_cycle(input.roots(function))
 }
 
 pub proof fn graft_keeps_tree(
@@ -146,6 +154,12 @@ pub proof fn graft_keeps_tree(
       }
     }
   }
+}
+
+pub proof fn graft_expands_no_cycle(input: Input, nodes: [Node], number: Int, copied: [Node]) {
+  require input.expands_no_cycle(nodes), input.expands_no_cycle(copied)
+  require 0 <= number < nodes.size, not is_on_cycle(input.functions, nodes[number].call.callee)
+  claim input.expands_no_cycle(grafted(nodes, number, copied))
 }
 
 // ## Two ways to add up its growth

@@ -14,6 +14,7 @@ pub data Cycles {
 }
 
 pub spec fn marks_every_cycle(is_recursive: [Bool], functions: [Function]) -> Bool {
+  opaque
   every function: u32 {
     if is_on_cycle(functions, function) { is_recursive.get(function) == true }
   }

@@ -80,6 +80,7 @@ pub type Plan {
   claim @is_recursive.size == @outlines.size, shapes_are_current(@shapes, @outlines)
   claim every site in @sites { site.shape < @shapes.size }
   claim blocks_are_linked(@outlines, @older_blocks), sites_are_listed(@sites, @outlines)
+  claim cycles.marks_every_cycle(@is_recursive, @input.functions)
   claim @forest.has_growth_of(@outlines, @input)
   claim @forest.has_nodes_for(@sites, @shapes, @outlines, @input)
 
@@ -148,8 +149,7 @@ pub spec fn are_in_input_order(sites: [Site]) -> Bool {
 // The profile has to match the module.
 pub fn Plan.new(module: Module, surveyed: Survey, profile: Profile?) -> Plan {
   proved require surveyed.describes(module.functions)
-  claim result.is_initial(), cycles.marks_every_cycle(result.is_recursive, module.functions)
-  claim result.is_for(module, surveyed), result.growth() == 0
+  claim result.is_initial(), result.is_for(module, surveyed), result.growth() == 0
 
   var ((grouping, sites), (guesses, is_recursive)) = stretches.both(
     surveyed.calls.size,

@@ -241,6 +241,10 @@ inline fn Renderer.open(
     site.inner is not none,
     @tree.has_site(site.home.number, site, call)
   proved require call is :call(_, _, passed) and are_below(passed, @renames, caller, site.base)
+
+  // Every copy starts here, and none is of a function that's on a cycle.
+  claim not call_graph.is_on_cycle(@tree.input.functions, result.source)
+
   claim result.is_in(@tree), result.has_registers(@tree, @renames)
   claim (old @renames).is_prefix_of(@renames), result.registers.first == old @renames.size
   claim result.registers.base == site.base,

@@ -11,6 +11,7 @@ pub spec fn Forest.has_growth_of(self, outlines: [Outline], input: Input) -> Boo
 
 pub spec fn Outline.has_tree(self, nodes: [Node], function: Int, input: Input) -> Bool {
   input.is_tree(nodes, function)
+    and input.expands_no_cycle(nodes)
     and @growth == input.growth(nodes)
     and @site_count == nodes.size
     and every nth in 0..input.calls_of(function).size {
@@ -138,6 +139,8 @@ proof fn graft_has_growth(before: Plan, id: SiteId, outlines: [Outline]) {
   prove trees.size == outlines.size
   prove before.outlines[id.caller].has_tree(trees[id.caller], id.caller, before.input)
   prove before.outlines[callee].has_tree(trees[callee], callee, before.input)
+  prove not call_graph.is_on_cycle(before.input.functions, callee)
+  call_trees.graft_expands_no_cycle(before.input, trees[id.caller], call.home.number, trees[callee])
   call_trees.graft_keeps_tree(
     before.input,
     trees[id.caller],

@@ -20,6 +20,7 @@ spec fn Tree.has_templates(self, surveyed: Survey) -> Bool {
     and survey.are_templates_of(@input.templates, @input.functions)
     and bytecode.are_valid(@input.functions)
     and @input.is_tree(@nodes, @function)
+    and @input.expands_no_cycle(@nodes)
 }
 
 spec fn Tree.is_for(self, module: Module, surveyed: Survey) -> Bool {
