@@ -114,6 +114,8 @@ return.
   register whose parameter the target never writes. No move changes a register that an argument is
   read from, and of its caller's registers, a copy only writes the call's destination. That control
   enters a copy at those moves, and leaves once it has written that destination, is only tested.
+- A call that's left inside a copy is written with each of its arguments, in order.
+- Without a profile, `inline_calls` doesn't fail.
 
 **Checked on every call** of `inline_calls`, which panics if one of these fails
 - The code that was written makes a valid module.

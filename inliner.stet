@@ -54,6 +54,7 @@ pub data Outcome {
 pub fn inline_calls(module: Module, allowance: Allowance, profile: Profile? = none) -> Outcome
     fails counts.Mismatch {
   claim if succeeds { result.module.size <= module.size + allowance }
+  claim if profile is none { succeeds }
 
   inline_in_stretches(module, allowance, profile, stretches.usual_length)
 }

@@ -436,14 +436,7 @@ inline fn Renderer.write_until_copy(
         body.next_site += 1
         site = plan.sites[placed.site]
         if site.inner is not none { return site }
-        var renamed = List<Operand>()
-        renamed.reserve_exact(arguments.size)
-        for nth, argument in arguments {
-          invariant bytecode.operands_size(renamed) == bytecode.operands_size(arguments[..nth])
-
-          renamed.push(@operand(names, argument))
-        }
-
+        renamed = @operands(names, arguments)
         draft.push(:call(@rename(names, to), callee, renamed))
       }
       :ret(value) => {
@@ -495,4 +488,15 @@ inline fn Renderer.operand(self, names: Renaming, operand: Operand) -> Operand {
   claim bytecode.operand_size(result) == bytecode.operand_size(operand)
 
   if operand is :register(from) { :register(@rename(names, from)) } else { operand }
+}
+
+// A call that's left in a copy keeps each of its arguments, in order.
+inline fn Renderer.operands(self, names: Renaming, operands: [Operand]) -> List<Operand> {
+  claim result == operands.map(operand => as_renamed(@renames, names, operand))
+  claim bytecode.operands_size(result) == bytecode.operands_size(operands)
+
+  var renamed = List<Operand>()
+  renamed.reserve_exact(operands.size)
+  for operand in operands { renamed.push(@operand(names, operand)) }
+  renamed
 }
