@@ -82,9 +82,6 @@ pub fn Module.new(take functions: List<Function>) -> Module fails Invalid {
   var size: ModuleSize = module_header_size
   for index, function in functions {
     invariant size == module_header_size + total_size(functions[..index])
-    invariant every done in functions[..index] {
-      is_well_formed(done) and calls_match(done, functions)
-    }
 
     size = size_with(size, function) else fail Invalid { function: function.name, flaw: :too_large }
     if find_flaw(functions, index) is some(flaw) { fail Invalid { function: function.name, flaw } }

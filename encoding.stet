@@ -60,7 +60,6 @@ fn encode_in_stretches(module: Module, stretch_length: Size) -> List<u8> {
   var buffers = List.filled(min(parts.count(), buffer_count), Buffer {})
   var first = 0
   while first < parts.count() {
-    invariant 0 <= first <= parts.count()
     invariant written == start_of(module, parts.firsts[first]), out.size == module.size
 
     buffers.truncate(parts.count() - first)
@@ -102,13 +101,7 @@ fn fill_buffers(edit buffers: [Buffer], module: Module, firsts: [Int]) {
     buffers[k].used == start_of(module, firsts[k + 1]) - start_of(module, firsts[k])
   }
 
-  buffers.parallel_each((nth, edit buffer) => {
-    invariant every k in 0..nth {
-      buffers[k].used == start_of(module, firsts[k + 1]) - start_of(module, firsts[k])
-    }
-
-    buffer.fill(module, firsts[nth], firsts[nth + 1])
-  })
+  buffers.parallel_each((nth, edit buffer) => buffer.fill(module, firsts[nth], firsts[nth + 1]))
 }
 
 fn Buffer.fill(edit self, module: Module, first: Int, end: Int) {
@@ -117,8 +110,6 @@ fn Buffer.fill(edit self, module: Module, first: Int, end: Int) {
 
   @used = 0
   for index in first..end {
-    invariant @used == start_of(module, index) - start_of(module, first)
-
     module.prefetch_code(index + 2)
     @used = put_function(edit @bytes, @used, module.functions[index])
   }
@@ -159,10 +150,7 @@ fn put_function(edit out: List<u8>, start: Size, function: Function) -> Size {
   out.store_le16(at + 2, function.registers)
   out.store_le32(at + 4, u32(function.code.size))
   at += 8
-  spec code_start = at
-  for position, instruction in function.code {
-    invariant at == code_start + bytecode.code_size(function.code[..position])
-
+  for instruction in function.code {
     make_room(edit out, at + largest_instruction)
     at = put_instruction(edit out, at, instruction)
   }
@@ -321,12 +309,8 @@ fn read_functions(bytes: [u8], take pieces: List<Piece?>) -> List<Batch> {
   if reader.bytes(magic.size) != magic.bytes { fail malformed(reader, :not_a_module) }
   var unread: Int = reader.le32(), between = Batch.new()
   for guess in take pieces {
-    invariant is_within(reader, batches, between), draft.is_blank()
-
     piece = take guess else continue
     while unread > 0 and reader.position() < piece.start {
-      invariant is_within(reader, batches, between), draft.is_blank()
-
       read_function(edit reader, edit draft, edit between)
       unread -= 1
     }
@@ -422,8 +406,6 @@ fn read_function(edit reader: Cursor, edit draft: Draft, edit batch: Batch) {
   length = reader.le32()
   draft.reserve(min(length, trusted_length))
   for position in 0..length {
-    invariant draft.is_new(), 12 + name.size + draft.size <= consumed(old reader, reader)
-
     if position == trusted_length {
       draft.reserve(min(length - position, reader.remaining() / smallest_instruction))
     }
@@ -458,12 +440,7 @@ inline fn read_instruction(edit reader: Cursor, edit draft: Draft) {
       count = reader.le16()
       var arguments = List<Operand>()
       arguments.reserve_exact(count)
-      for _done in 0..count {
-        invariant arguments.size == _done,
-          9 + bytecode.operands_size(arguments) <= consumed(old reader, reader)
-
-        arguments.push(read_operand(edit reader))
-      }
+      for _ in 0..count { arguments.push(read_operand(edit reader)) }
 
       draft.push(:call(to, callee, arguments))
     }

@@ -193,7 +193,7 @@ fn write_stretch(
   batch.reserve(end - first, left.size)
   copies.reserve_exact(chosen.plan.outlines[first..end].sum(outline => Int(outline.inlined_count)))
   for function in u32(first)..u32(end) {
-    invariant batch.originals == module.functions[first..function], renderer.is_idle()
+    // Each function that's been written grew as the plan predicted.
     invariant batch.size == plan.total_growth(chosen.plan.outlines[first..function])
 
     if (function - first) % functions_per_prefetch == 0 {

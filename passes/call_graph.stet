@@ -75,7 +75,6 @@ pub proof fn calls_of_function(functions: [Function], function: Int) {
   claim end == first + call_count(functions[function].code), end <= all_calls(functions).size
   claim all_calls(functions)[first..end] == calls_in(functions[function].code)
 
-  prove functions[..function + 1] == functions[..function] + [functions[function]]
   prove functions == functions[..function + 1] + functions[function + 1..]
 }
 
@@ -88,7 +87,6 @@ pub proof fn calls_have_their_arguments(functions: [Function], count: Int) {
   calls_have_their_arguments(functions, count - 1)
   code = functions[count - 1].code
   prove every nth, call in calls_in(code) { call.matches(functions) } by { nth_call(code, nth) }
-  prove all_calls(functions[..count]) == all_calls(functions[..count - 1]) + calls_in(code)
 }
 
 pub spec fn Found.matches(self, functions: [Function]) -> Bool {
@@ -100,7 +98,5 @@ pub proof fn first_calls_rise(functions: [Function]) {
     every earlier in 0..later {
       first_call(functions, earlier) <= first_call(functions, later)
     }
-  } by {
-    prove functions[..later] == functions[..earlier] + functions[earlier..later]
   }
 }

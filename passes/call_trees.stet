@@ -217,7 +217,6 @@ proof fn first_cut(input: Input, nodes: [Node], function: Int, end: Int) {
   if end == 0 { return }
   first_cut(input, nodes, function, end - 1)
   runs_join(input, nodes, 0, end - 1, end)
-  prove input.is_child(nodes, end - 1, function)
 }
 
 // Cutting one more node off puts its children in its place.
@@ -234,15 +233,8 @@ proof fn next_cut(input: Input, nodes: [Node], function: Int, cut: Int, end: Int
   prove cut < inner
   if end == 0 { return }
   next_cut(input, nodes, function, cut, end - 1)
-  prove input.is_child(nodes, end - 1, function)
   prove nodes[end - 1].parent < end - 1
   prove (nodes[end - 1].parent == cut) == (inner <= end - 1 < inner_end)
-  if inner < end { runs_join(input, nodes, inner, end - 1, end) }
-}
-
-proof fn nothing_after_last_cut(input: Input, nodes: [Node], end: Int) {
-  require 0 <= end <= nodes.size
-  claim growth_after_cut(input, nodes, nodes.size, end) == 0
 }
 
 proof fn cut_adds_up(input: Input, nodes: [Node], function: Int, cut: Int) {
@@ -250,12 +242,9 @@ proof fn cut_adds_up(input: Input, nodes: [Node], function: Int, cut: Int) {
   decreases nodes.size - cut
   claim growth_after_cut(input, nodes, cut, nodes.size) == input.growth(nodes[cut..])
 
-  if cut == nodes.size {
-    nothing_after_last_cut(input, nodes, nodes.size)
-  } else {
+  if cut < nodes.size {
     cut_adds_up(input, nodes, function, cut + 1)
     next_cut(input, nodes, function, cut, nodes.size)
-    prove nodes[cut..] == [nodes[cut]] + nodes[cut + 1..]
     prove if nodes[cut].inner is some(inner) {
       cut < inner and inner + input.calls_of(nodes[cut].call.callee).size <= nodes.size
     }

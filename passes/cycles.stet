@@ -91,10 +91,6 @@ proof fn layers_find_cycles(
   } by {
     call_graph.calls_of_function(functions, caller)
     call_graph.call_at(function.code, position)
-    prove instruction is :call(_, callee, _)
-      and surveyed.callees[
-        surveyed.first_calls[caller] + call_graph.call_count(function.code[..position])
-      ] == callee
   }
 
   prove every path: List<u32> {

@@ -163,12 +163,10 @@ pub fn Plan.new(module: Module, surveyed: Survey, profile: Profile?) -> Plan {
     },
   )
 
-  prove grouping.describes(module.functions, surveyed), surveyed.lists(module.functions)
   sources = Sources { module, surveyed, grouping, profile, guesses }
   fill_sites(edit sites, sources)
   outlines =
     stretches.filled_by(module.functions.size, function => outline_of(function, sites, sources))
-  prove every function, outline in outlines { is_initial_outline(outline, function, sources) }
   proof starts_sound(sites, outlines, sources)
   spec input = Input { functions: module.functions, templates: surveyed.templates }
   proof starts_with_roots(sites, outlines, sources, input)
@@ -203,8 +201,6 @@ fn fill_sites(edit sites: [Site], sources: Sources) {
 
   Stretches { firsts, offsets } = stretches.by_starts(sources.surveyed.first_calls, 8192)
   parallel.parts(edit sites, offsets, (number, edit part) => {
-    invariant are_initial_sites(sites[..offsets[number]], 0, sources)
-
     fill_stretch(edit part, firsts[number], firsts[number + 1], offsets[number], sources)
   })
 }
@@ -218,18 +214,8 @@ fn fill_stretch(edit part: [Site], first: Int, end: Int, offset: Int, sources: S
   claim are_initial_sites(part, offset, sources)
 
   for caller in first..end {
-    invariant every done, site in part {
-      if offset + done < sources.surveyed.first_calls[caller] {
-        is_initial_site(site, offset + done, sources)
-      }
-    }
-
     first_call = Int(sources.surveyed.first_calls[caller])
     for nth, call in sources.surveyed.calls_of(caller) {
-      invariant every done, site in part {
-        if offset + done < first_call + nth { is_initial_site(site, offset + done, sources) }
-      }
-
       part[first_call + nth - offset] = Site {
         origin: Place { function: u32(caller), instruction: call.position },
         shape: sources.grouping.shape_of[first_call + nth],
@@ -446,22 +432,16 @@ inline fn copy_sites(edit sites: List<Site>, older: [Block], callee: Outline, co
   sites.grow_by(callee.site_count, blank_site)
   var block = callee.newest, end = sites.size
   loop {
-    invariant sites.size == first + listed.size, first <= end <= sites.size
     invariant block.is_linked_to(older), block.listed == listed[..end - first]
     invariant only_lose_counts(old sites, sites)
-    invariant every index in end..sites.size {
-      copying.makes(sites[index], (old sites)[listed[index - first]], index - first)
-    }
 
     end -= block.size
     for nth in 0..block.size {
-      invariant sites.size == first + listed.size, only_lose_counts(old sites, sites)
       invariant every index in end..sites.size {
         end + nth <= index < end + block.size
           or copying.makes(sites[index], (old sites)[listed[index - first]], index - first)
       }
 
-      prove listed[end + nth - first] == block.first + nth
       edit original = sites[block.first + nth]
       var copied = Site {
         ..original,

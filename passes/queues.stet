@@ -86,7 +86,6 @@ pub fn Queues.new(initial: Plan) -> Queues {
 
   prove every shape, queue in queues { queue.is_initial(sorted, shape, initial) } by {
     prove is_sorted_for(sorted, 0, shape, initial)
-    starts_sound(queue, sorted, shape, initial)
   }
 
   Queues { queues, sorted }
@@ -125,12 +124,6 @@ fn sort_stretch(edit part: [Waiting], first: Int, end: Int, offset: Int, initial
 
   starts = initial.first_members
   for shape in first..end {
-    invariant every done in first..shape {
-      is_sorted_for(part, offset, done, initial)
-        and starts.get(shape) is some(start)
-        and starts[done + 1] <= start
-    }
-
     sort_shape(edit part[starts[shape] - offset..starts[shape + 1] - offset], shape, initial)
   }
 }
@@ -148,7 +141,6 @@ inline fn sort_shape(edit calls: [Waiting], shape: Int, initial: Plan) {
     calls[nth] = Waiting { count: site.count, site: SiteId { caller: site.origin.function, index } }
   }
 
-  proof members_are_the_calls(calls, shape, initial)
   sort_by_count(edit calls)
 }
 
@@ -220,7 +212,6 @@ inline fn Queue.pop(edit self, sorted: [Waiting]) -> Waiting {
   }
 
   first = @first else panic("a shape that has a score has a call waiting")
-  proof first_of_heap(@late.items())
   if @next == @end or (@late.peek() is some(late) and goes_first(late, sorted[@next])) {
     @first = @late.pop(goes_first)
   } else {

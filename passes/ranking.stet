@@ -61,7 +61,6 @@ inline fn rounded_down(savings: Savings, bytes: Growth, precision: Precision) ->
 
   (width, scaled) = highest_bits(savings)
   ratio = scaled / u64(bytes)
-  prove ratio >= 1 << 23
   dropped = ratio.bit_width() - 1 - precision
   prove 1 << precision <= ratio >> dropped < 2 << precision by { leading_bits(ratio, precision) }
   proof floors_combine(savings << 64, width, scaled, bytes, dropped)
@@ -77,7 +76,6 @@ inline fn highest_bits(savings: Savings) -> (Int, u64) {
 
   high = u64(savings >> 64)
   width = if high == 0 { u64(savings).bit_width() } else { 64 + high.bit_width() }
-  prove 1 << (width - 1) <= savings < 1 << width by { cases width }
   proof scaling(savings, width)
   (width, u64((savings << (80 - width)) >> 16))
 }
@@ -210,7 +208,6 @@ inline fn Ranking.take_first(edit self) -> Entry? {
   }
 
   proof is_an_order(@late.items())
-  proof first_of_heap(@late.items())
   spec before = self
   is_late =
     @next == @opened.size or (@late.peek() is some(late) and goes_first(late, @opened[@next]))
@@ -355,6 +352,4 @@ pub proof fn buckets_are_in_order(a: Score, b: Score, precision: Precision) {
   if a.savings > 0 and b.savings > 0 and (a.growth <= 0) == (b.growth <= 0) {
     rounding_keeps_order(a.savings, max(a.growth, 1), b.savings, max(b.growth, 1), precision)
   }
-
-  cases precision
 }

@@ -112,7 +112,6 @@ pub fn Renderer.render(
   var shift = 0
   proof own_sites_are_roots(@tree, module, surveyed, plan, index)
   for nth, site in plan.sites[surveyed.first_calls[index]..surveyed.first_calls[index + 1]] {
-    invariant identical(@tree, tree_of(plan, index)), are_placed(@placed, plan, @tree)
     invariant @own_starts.size <= code.size, draft.pending == code[@own_starts.size..]
     invariant draft.size == @tree.growth(0, nth), @suspended.is_empty()
 
@@ -124,7 +123,6 @@ pub fn Renderer.render(
     draft.keep(position - @own_starts.size)
     draft.skip()
     @note_own_starts(position + 1, shift)
-    prove bytecode.uses_only(code[position], site.base)
     @write_copy(module, surveyed, plan, site, code[position], edit draft)
     shift = draft.code.size - @own_starts.size
   }
@@ -151,17 +149,11 @@ fn Renderer.gather(edit self, surveyed: Survey, plan: Plan, index: u32) -> Int {
   claim are_placed(@placed, plan, tree_of(plan, index))
 
   spec listed = plan.outlines[index].newest.listed
-  spec var done = listed.size
   @placed.clear()
   @placed.grow_to(plan.outlines[index].site_count, Placed { site: 0 })
   var added = 0
   plan.each_block(index, (block, before) => {
-    invariant @placed.size == listed.size, 0 <= done <= listed.size
-    invariant every number in done..listed.size { @placed[number].site == listed[number] }
-
-    spec done = before
     for nth in 0..block.size {
-      invariant @placed.size == listed.size
       invariant every number in before..listed.size {
         before + nth <= number < before + block.size or @placed[number].site == listed[number]
       }
@@ -203,23 +195,20 @@ fn Renderer.write_copy(
     invariant are_placed(@placed, plan, @tree),
       body.is_in(@tree),
       every each in @suspended { each.is_in(@tree) }
+
+    // What's been written, and what the open copies have left, always come to the predicted size.
     invariant draft.size + body.unwritten(@tree) + unwritten_in(@suspended, @tree)
       == old draft.size + @tree.copy_size(site, call)
     invariant body.has_registers(@tree, @renames), body.is_within(site, call)
     invariant are_stacked(@suspended, @tree, @renames[..body.registers.first])
     invariant every each in @suspended { each.is_within(site, call) }
-    invariant spares(old draft.code, draft.code, site.base, except: call.destination())
 
     source = module.functions[body.source].code
-    spec renames = @renames
     spec waiting = @suspended
     if @write_until_copy(edit body, plan, source, edit draft) is some(nested) {
       proof renames_in_range(@tree, body, @renames, body.position - 1)
-      spec outer = body
       copied = @open(surveyed, nested, source[body.position - 1], body.registers, edit draft)
       @suspended.push(replace(edit body, copied))
-      prove @renames[..body.registers.first] == renames
-      proof stack_grows(waiting, outer, @tree, renames)
     } else {
       @close(body, edit draft)
       body = @suspended.pop() else return
@@ -315,10 +304,8 @@ inline fn Renderer.bind(
     }
 
     invariant draft.size == old draft.size + moves_size(template, arguments, parameter)
-    invariant spares(old draft.code, draft.code, base, except: none)
 
     argument = @operand(caller, written)
-    prove argument == passed[parameter]
     if template.shared_register(parameter, argument) is some(shared) {
       @renames.push(shared)
     } else {
@@ -463,9 +450,6 @@ fn Renderer.close(edit self, body: Body, edit draft: Draft) {
   claim @renames == (old @renames).first_items(body.registers.first)
 
   for jump in @jumps[body.first_jump..] {
-    invariant draft.size == old draft.size,
-      spares(old draft.code, draft.code, bytecode.max_registers + 1, except: none)
-
     draft.retarget(jump.at, @starts[body.first_start + jump.target])
   }
 

@@ -73,16 +73,17 @@ pub fn run(take initial: Plan, allowance: u32) -> Choices {
 
   proof starts_queued(schedule.plan, schedule.queues)
   for shape in 0..u32(shape_count) {
-    invariant schedule.ranking.slot_count() == shape_count
     invariant every done: u32 { done >= shape or schedule.is_ranked(done) }
 
     schedule.rescore(shape)
   }
 
   while schedule.take_best() is some(best) {
+    // Every call that can be inlined is waiting, and every queue's first is in the ranking.
     invariant schedule.is_sound(), every shape: u32 { schedule.is_ranked(shape) }
+
+    // Each byte of the allowance is either in the plan's growth or still left.
     invariant schedule.budget() == (old initial).growth() + allowance
-    invariant identical(schedule.plan.input, (old initial).input)
 
     schedule.prefetch(best.slot)
     schedule.take_turn(best)
@@ -100,12 +101,6 @@ inline fn Schedule.take_best(edit self) -> Entry? {
     @has_come_up(best)
   } else {
     every shape: u32 { @score(shape) is none }
-  }
-
-  prove every shape: u32 {
-    if @score(shape) is some(score) { @ranking.holds(shape, score) }
-  } by {
-    prove @is_ranked(shape)
   }
 
   @ranking.take_best(
@@ -154,11 +149,7 @@ fn Schedule.take_turn(edit self, best: Entry) {
 
   proof if best.score.growth > 0 { free_calls_come_first(self, best) }
   if best.score.growth <= @bytes_left { @consider(best) }
-  spec before = self
   if best.score.growth > 0 { @max_growth = @bytes_left }
-  prove every shape: u32 { @is_ranked(shape) } by {
-    prove shape == best.slot or before.is_ranked(shape)
-  }
 }
 
 inline fn Schedule.consider(edit self, best: Entry) {
@@ -170,7 +161,6 @@ inline fn Schedule.consider(edit self, best: Entry) {
   }
 
   Entry { slot: shape, score } = best
-  proof queues.first_is_best(@queues, shape)
   site = @plan.sites[score.site.index]
   first = @queues.pop(shape)
   proof one_has_left(old self, self, best, first)
@@ -200,8 +190,6 @@ fn Schedule.take_step(edit self, score: Score) {
     has_no_free_call(@plan) and @bytes_left <= old @bytes_left
   }
 
-  prove @plan.can_inline(score.site),
-    score.growth == @plan.shapes[@plan.sites[score.site.index].shape].growth
   @steps.push(Step { site: score.site, growth: score.growth, bytes_left: @bytes_left })
   @bytes_left = u32(@bytes_left - score.growth)
 
@@ -210,11 +198,6 @@ fn Schedule.take_step(edit self, score: Score) {
   @plan.inline_call(score.site)
   proof inlining_keeps_queues(old @plan, @plan, @queues, score.site)
   proof inlining_frees_no_call(old @plan, @plan, score.site)
-  prove every shape: u32 {
-    if (old self).is_ranked(shape) {
-      @is_ranked(shape) or (score.growth != 0 and @plan.shapes.get(shape)?.callee == caller)
-    }
-  }
 
   // The scores that can change are those of the copied calls, and of calls to the caller.
   @enqueue_copies(caller, first_copied)
@@ -234,7 +217,6 @@ inline fn Schedule.enqueue_copies(edit self, caller: u32, first: Size) {
 
   for site in @plan.sites[first..] { prefetch_shape(@plan, @queues, site.shape) }
   for index in first..@plan.sites.size {
-    invariant @is_consistent(), @keeps_ranked(old self)
     invariant every done: SiteId { done.index >= index or is_waiting(@plan, @queues, done) }
 
     id = SiteId { caller, index: u32(index) }
@@ -249,14 +231,7 @@ inline fn Schedule.rescore_calls_to(edit self, function: u32) {
   }
 
   first = @plan.outlines[function].first_shape
-  for shape in first..@plan.outlines[function].shapes_end {
-    invariant @ranking.slot_count() == (old @ranking).slot_count(), @keeps_ranked(old self)
-    invariant every done: u32 {
-      if first <= done < shape { @is_ranked(done) }
-    }
-
-    @rescore(shape)
-  }
+  for shape in first..@plan.outlines[function].shapes_end { @rescore(shape) }
 }
 
 // Puts a call in its queue, unless it's been inlined or its target is recursive. Returns whether
@@ -276,10 +251,7 @@ fn Schedule.enqueue(edit self, id: SiteId) -> Bool {
 
   site = @plan.sites[id.index]
   if site.inner is not none { return false }
-  call = Waiting { count: site.count, site: id }
-  is_first = @queues.push(site.shape, call)
-  prove if @queues.takes_calls(site.shape) { @queues.has(site.shape, call) }
-  is_first
+  @queues.push(site.shape, Waiting { count: site.count, site: id })
 }
 
 fn Schedule.rescore(edit self, shape: u32) {

@@ -121,12 +121,6 @@ pub fn Grouping.new(module: Module, surveyed: Survey) -> Grouping {
     proof_only(shapes.map(shape => slot_for(shape, targets))),
     proof_only(first_members),
   )
-  prove every number, call in all_calls(module.functions) {
-    shapes.get(numbers[number]) is some(shape) and shape.is_shape_of(call, surveyed.templates)
-  } by {
-    prove is_slot_of(slot_of[number], call, surveyed, targets)
-    prove slot_for(shapes[numbers[number]], targets) == slot_of[number]
-  }
 
   Grouping { shapes, first_shapes, shape_of: numbers, members, first_members }
 }
@@ -137,9 +131,7 @@ fn find_targets(templates: [Template?]) -> List<Target> {
 
   var targets = List<Target>(), first_slot: u32 = 0
   targets.reserve_exact(templates.size + 1)
-  for done, each in templates {
-    invariant are_targets(targets + [without_slots(first_slot)], templates[..done])
-
+  for each in templates {
     if each is some(found) {
       targets.push(Target {
         first_slot,
@@ -212,11 +204,7 @@ fn count_calls(slot_of: [u32], slot_count: u32) -> List<Slot> {
   claim every number, slot in result { slot.next == calls_with(slot_of, number) }
 
   var slots = List.filled(slot_count, Slot {})
-  for done, number in slot_of {
-    invariant every each, slot in slots { slot.next == calls_with(slot_of[..done], each) }
-
-    slots[number].next += 1
-  }
+  for number in slot_of { slots[number].next += 1 }
 
   slots
 }
@@ -250,29 +238,9 @@ fn lay_out(
 
   var layout = Layout {}
   for callee, function in module.functions {
-    invariant layout.is_done_up_to(callee),
-      layout.has_true_shapes(module.functions, surveyed, targets)
-    invariant have_room(
-      slots,
-      targets[callee].first_slot,
-      slot_of,
-      layout.shapes.map(shape => slot_for(shape, targets)),
-      layout.first_members,
-    )
-
-    spec earlier = layout.shapes
     first_slot = targets[callee].first_slot
     for number in first_slot..targets[callee + 1].first_slot {
-      invariant earlier.is_prefix_of(layout.shapes),
-        every at in earlier.size..layout.shapes.size { layout.shapes[at].callee == callee }
       invariant layout.has_true_shapes(module.functions, surveyed, targets)
-      invariant have_room(
-        slots,
-        number,
-        slot_of,
-        layout.shapes.map(shape => slot_for(shape, targets)),
-        layout.first_members,
-      )
 
       spec used = layout.shapes.map(shape => slot_for(shape, targets))
       if not make_room(edit slots, number, edit layout.first_members, slot_of, proof_only(used)) {
@@ -286,8 +254,6 @@ fn lay_out(
         registers: function.registers,
         growth: surveyed.template(u32(callee)).growth(shared_count),
       })
-
-      prove layout.shapes.map(shape => slot_for(shape, targets)) == used + [Int(number)]
     }
 
     layout.first_shapes.push(u32(layout.shapes.size))
@@ -337,8 +303,6 @@ fn place_calls(
   spec slot_of = numbers
   spec var places = List<Int>()
   for call in 0..numbers.size {
-    invariant slots.size == old slots.size, places.size == call, members.size == numbers.size
-    invariant every later in call..numbers.size { numbers[later] == slot_of[later] }
     invariant every number, slot in slots {
       slot.shape == (old slots)[number].shape
         and slot.next == (old slots)[number].next + calls_with(slot_of[..call], number)
@@ -365,10 +329,6 @@ fn place_calls(
       calls_with(slot_of[..call], number) + Int(number == slot_of[call])
         == calls_with(slot_of[..call + 1], number)
         <= calls_with(slot_of, number)
-    }
-
-    prove every shape, number in used {
-      slots[number].next + Int(number == slot_of[call]) <= firsts[shape + 1]
     }
 
     edit slot = slots[numbers[call]]

@@ -73,9 +73,6 @@ pub fn Survey.new(module: Module, stretch_length: Size = stretches.usual_length)
   for left, index in reverse missing {
     invariant are_templates_of(surveyed.templates, module.functions), made.size == left
     invariant lack_only(surveyed.callees, surveyed.templates, missing[..left])
-    invariant every nth, each in made {
-      module.functions.get(missing[nth]) is some(function) and each.describes(function)
-    }
 
     surveyed.templates[index] = made.pop()
   }
@@ -95,10 +92,6 @@ fn find_missing(callees: [u32], templates: [Template?]) -> List<Int> {
   }
 
   for index, made in templates {
-    invariant every each in 0..index {
-      if is_called[each] and templates[each] is none { missing.has(each) }
-    }
-
     if is_called[index] & (made is none) { missing.push(index) }
   }
 
@@ -131,11 +124,6 @@ fn Survey.read(module: Module, stretch_length: Size, should_make_templates: Bool
   parts = parallel.filled_by(firsts.size - 1, number => {
     read_stretch(module, firsts[number], firsts[number + 1], should_make_templates)
   })
-
-  spec read = parts
-  prove every k, part in read {
-    part.is_part_for(module.functions[firsts[k]..firsts[k + 1]], should_make_templates)
-  }
 
   var whole = Survey {}
   call_count = parts.sum(part => part.calls.size)
@@ -171,10 +159,7 @@ fn read_stretch(module: Module, first: Int, end: Int, should_make_templates: Boo
     module.prefetch_code(index + 2)
     function = module.functions[index]
     spec done = module.functions[first..index]
-    spec firsts_before = part.first_calls
-    prove module.functions[first..index + 1] == done + [function]
     part.first_calls.push(u32(part.calls.size))
-    proof firsts_join(firsts_before, done, [0], [function], part.first_calls)
     finder.find(function.code, edit part.calls, edit part.callees, proof_only(all_calls(done)))
     if should_make_templates { part.templates.push(Template.swept(function, edit sweeper)) }
   }
@@ -192,15 +177,7 @@ fn Survey.append(
   proved require @has_calls_of(done), part.has_calls_of(next)
   claim @has_calls_of(done + next), @templates == old @templates + old part.templates
 
-  for nth, first in part.first_calls {
-    invariant (old @first_calls).is_prefix_of(@first_calls),
-      @first_calls.size == old @first_calls.size + nth
-    invariant every k in 0..nth {
-      @first_calls[old @first_calls.size + k] == @calls.size + part.first_calls[k]
-    }
-
-    @first_calls.push(u32(@calls.size) + first)
-  }
+  for first in part.first_calls { @first_calls.push(u32(@calls.size) + first) }
 
   proof firsts_join(old @first_calls, done, part.first_calls, next, @first_calls)
   @calls.extend(part.calls)

@@ -31,10 +31,6 @@ pub inline fn mask_of<T>(items: [T], passes: fn(T) -> Bool) -> ParameterMask {
 
   var mask: ParameterMask = 0
   for parameter, item in items.first_items(masked_parameters) {
-    invariant every nth in 0..masked_parameters {
-      has_bit(mask, nth) == (nth < parameter and passes(items[nth]))
-    }
-
     mask |= u16(passes(item)) << parameter
   }
 
@@ -160,8 +156,6 @@ pub fn Template.count_shared(self, arguments: [Operand]) -> Int {
 
   var count = 0
   for parameter, argument in arguments {
-    invariant count == range_list(0, parameter).count(each => @shares(arguments, each))
-
     count += Int(@shared_register(parameter, argument) is not none)
   }
 

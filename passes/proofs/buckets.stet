@@ -33,7 +33,6 @@ proof fn floors_combine(number: Int, width: Int, scaled: Int, bytes: Int, droppe
   require number >= 0, width >= 0, bytes > 0, dropped >= 0, scaled == number / (1 << width)
   claim is_quotient((scaled / bytes) >> dropped, number, bytes * (1 << (width + dropped)))
 
-  divide_again(scaled, number, 1 << width, bytes)
   divide_again(scaled / bytes, number, (1 << width) * bytes, 1 << dropped)
   shift_of_sum(width, dropped)
 }
@@ -67,23 +66,10 @@ proof fn rounding_keeps_order(
     other_bytes,
     b.digits * (1 << b_place),
   )
-  if a_place < b_place {
-    higher_octave_is_greater(a.digits + 1, a_place, b.digits, b_place)
-  }
 }
 
 // If n/d is at least m/e, then what's above the first is above what's below the second.
 proof fn bounds_keep_order(n: Int, d: Int, above: Int, m: Int, e: Int, below: Int) {
   require d > 0, e > 0, n * e >= m * d, n < above * d, below * e <= m
   claim below < above
-
-  prove n * e < above * d * e
-  prove below * e * d <= m * d
-}
-
-proof fn higher_octave_is_greater(digits: Int, place: Int, higher_digits: Int, higher_place: Int) {
-  require 0 <= place < higher_place, 0 <= digits <= 2 * higher_digits
-  claim digits * (1 << place) <= higher_digits * (1 << higher_place)
-
-  prove 2 * (1 << place) <= 1 << higher_place
 }

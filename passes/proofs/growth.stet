@@ -87,10 +87,6 @@ proof fn starts_with_roots(sites: [Site], outlines: [Outline], sources: Sources,
 
   prove every function, outline in outlines {
     outline.has_tree(forest.trees[function], function, input)
-  } by {
-    call_trees.roots_are_a_tree(input, function)
-    call_graph.calls_of_function(functions, function)
-    prove input.calls_of(function) == call_graph.calls_in(functions[function].code)
   }
 
   prove every call, site in sites {
@@ -136,10 +132,7 @@ proof fn graft_has_growth(before: Plan, id: SiteId, outlines: [Outline]) {
   prove before.forest.node_at(call.home) is some(node)
     and call.is_node(node)
     and is_priced(call.shape, node, before.shapes, before.outlines, before.input)
-  prove trees.size == outlines.size
-  prove before.outlines[id.caller].has_tree(trees[id.caller], id.caller, before.input)
   prove before.outlines[callee].has_tree(trees[callee], callee, before.input)
-  prove not call_graph.is_on_cycle(before.input.functions, callee)
   call_trees.graft_expands_no_cycle(before.input, trees[id.caller], call.home.number, trees[callee])
   call_trees.graft_keeps_tree(
     before.input,
@@ -148,11 +141,6 @@ proof fn graft_has_growth(before: Plan, id: SiteId, outlines: [Outline]) {
     call.home.number,
     trees[callee],
   )
-  prove every function, outline in outlines {
-    outline.has_tree(forest.trees[function], function, before.input)
-  } by {
-    prove before.outlines[function].has_tree(trees[function], function, before.input)
-  }
 }
 
 proof fn graft_has_nodes(
@@ -195,29 +183,4 @@ proof fn graft_has_nodes(
 
   forest = before.forest.after_inlining(call.home, shape.callee)
   claim forest.has_nodes_for(sites, shapes, outlines, before.input)
-
-  trees = before.forest.trees
-  prove trees.size == outlines.size
-  prove trees[id.caller].size == copying.offset, trees[shape.callee].size == copied.size
-  prove 0 <= call.home.number < copying.offset
-  prove every index, site in sites {
-    forest.node_at(site.home) is some(node)
-      and site.is_node(node)
-      and is_priced(site.shape, node, shapes, outlines, before.input)
-  } by {
-    was = before.sites[if index < first { index } else { copied[index - first] }]
-    prove before.forest.node_at(was.home) is some(node)
-      and was.is_node(node)
-      and is_priced(was.shape, node, before.shapes, before.outlines, before.input)
-    node = trees[was.home.function][was.home.number]
-    if index == id.index {
-      prove forest.node_at(site.home) == Node { ..node, inner: copying.offset }
-    } else if index < first {
-      prove was.home != call.home
-      prove forest.node_at(site.home) == node
-    } else {
-      prove was.home == Home { function: shape.callee, number: index - first }
-      prove forest.node_at(site.home) == node.moved(call.home.number, call.base, copying.offset)
-    }
-  }
 }

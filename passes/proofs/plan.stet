@@ -127,15 +127,8 @@ proof fn starts_sound(sites: [Site], outlines: [Outline], sources: Sources) {
   claim sites.map(site => site.shape) == sources.grouping.shape_of
   claim are_in_input_order(sites)
 
-  call_graph.first_calls_rise(functions)
   firsts = sources.surveyed.first_calls
   prove every later, first in firsts {
     every earlier in 0..later { firsts[earlier] <= first <= sites.size }
-  }
-
-  prove every later, site in sites {
-    every earlier in 0..later { sites[earlier].origin.function <= site.origin.function }
-  } by {
-    prove is_initial_site(site, later, sources), is_initial_site(sites[earlier], earlier, sources)
   }
 }

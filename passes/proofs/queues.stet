@@ -20,13 +20,6 @@ spec fn Queue.is_sound(self, sorted: [Waiting]) -> Bool {
     and every call in @late.items() { not goes_first(call, first) }
 }
 
-proof fn first_of_heap(calls: [Waiting]) {
-  require is_heap(calls, goes_first)
-  claim every call in calls { not goes_first(call, calls[0]) }
-
-  prove every at in 0..calls.size { not goes_first(calls[at], calls[0]) }
-}
-
 spec fn is_in_order(calls: [Waiting]) -> Bool {
   every later in 0..calls.size {
     every earlier in 0..later { not goes_first(calls[later], calls[earlier]) }
@@ -75,43 +68,8 @@ spec fn is_call_at(call: Waiting, index: u32, initial: Plan) -> Bool {
     and is_call_of(call, site.shape, initial)
 }
 
-proof fn members_are_the_calls(calls: [Waiting], shape: Int, initial: Plan) {
-  starts = initial.first_members
-
-  require initial.is_initial(), 0 <= shape < starts.size - 1
-  require calls.size == starts[shape + 1] - starts[shape], starts[shape + 1] <= initial.members.size
-  require every nth, call in calls {
-    is_call_at(call, initial.members[starts[shape] + nth], initial)
-  }
-
-  claim calls.size > 0, is_in_tie_order(calls)
-  claim every call: Waiting { calls.has(call) == is_call_of(call, shape, initial) }
-
-  prove every at in starts[shape]..starts[shape + 1] {
-    is_call_at(calls[at - starts[shape]], initial.members[at], initial)
-  }
-}
-
 spec fn Queue.is_initial(self, sorted: [Waiting], shape: Int, initial: Plan) -> Bool {
   @is_sound(sorted) and (@end == 0) == initial.is_recursive_shape(shape) and every call: Waiting {
     @has(call, sorted) == (@end > 0 and is_call_of(call, shape, initial))
   }
-}
-
-proof fn starts_sound(queue: Queue, sorted: [Waiting], shape: Int, initial: Plan) {
-  starts = initial.first_members
-
-  require is_sorted_for(sorted, 0, shape, initial), queue.late.items().is_empty()
-  require if initial.is_recursive_shape(shape) {
-    queue.first is none and queue.next == 0 and queue.end == 0
-  } else {
-    sorted.get(starts[shape]) == queue.first
-      and queue.next == starts[shape] + 1
-      and queue.end == starts[shape + 1]
-  }
-
-  claim queue.is_initial(sorted, shape, initial)
-
-  calls = sorted[starts[shape]..starts[shape + 1]]
-  prove every at in starts[shape]..starts[shape + 1] { sorted[at] == calls[at - starts[shape]] }
 }

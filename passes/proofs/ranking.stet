@@ -57,32 +57,9 @@ proof fn ratios_chain(a: Int, x: Int, b: Int, y: Int, c: Int, z: Int) {
   claim if a * y <= b * x and b * z <= c * y {
     a * z < c * x or (a * z == c * x and a * y == b * x and b * z == c * y)
   }
-
-  prove y * (c * x - a * z) == x * (c * y - b * z) + z * (b * x - a * y)
 }
 
-proof fn is_an_order(entries: [Entry]) {
-  claim is_strict_weak_order(entries, goes_first)
-
-  prove every a in entries {
-    every b in entries {
-      every c in entries { goes_first(a, b) or goes_first(b, c) or not goes_first(a, c) }
-    }
-  } by {
-    no_better(a.score, b.score, c.score)
-  }
-}
-
-proof fn first_of_heap(entries: [Entry]) {
-  require is_heap(entries, goes_first)
-  claim every entry in entries { not goes_first(entry, entries[0]) }
-
-  prove every at in 0..entries.size { not goes_first(entries[at], entries[0]) } by {
-    if at > 0 {
-      no_better(entries[at].score, entries[(at - 1) / 2].score, entries[0].score)
-    }
-  }
-}
+proof fn is_an_order(entries: [Entry]) { claim is_strict_weak_order(entries, goes_first) }
 
 proof fn higher_bucket_wins(a: Score, b: Score, precision: Precision) {
   claim if bucket_for(a, precision) < bucket_for(b, precision) { not a.beats(b) }

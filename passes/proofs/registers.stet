@@ -36,12 +36,6 @@ spec fn are_stacked(bodies: [Body], tree: Tree, renames: [Register]) -> Bool {
     and are_stacked(bodies[..bodies.size - 1], tree, renames.first_items(top.registers.first))
 }
 
-proof fn stack_grows(bodies: [Body], top: Body, tree: Tree, renames: [Register]) {
-  require top.has_registers(tree, renames), top.registers.first <= renames.size
-  require are_stacked(bodies, tree, renames[..top.registers.first])
-  claim are_stacked(bodies + [top], tree, renames)
-}
-
 proof fn stack_shrinks(bodies: [Body], tree: Tree, renames: [Register]) {
   require bodies.size > 0, are_stacked(bodies, tree, renames)
 
@@ -69,5 +63,4 @@ proof fn renames_in_range(tree: Tree, body: Body, renames: [Register], position:
 
   function = tree.input.functions[body.source]
   prove bytecode.is_well_formed(function)
-  prove bytecode.uses_only(code[position], function.registers)
 }

@@ -112,8 +112,6 @@ proof fn own_sites_are_roots(
     prove plan.outlines[function].newest.listed.get(nth) == first + nth
     prove plan.sites.get(first + nth) is some(site) and site.home == Home { function, number: nth }
     prove tree.nodes.get(nth) is some(node) and node.call == call_graph.calls_in(code)[nth]
-    prove plan.sites[first + nth].is_node(tree.nodes[nth])
-    prove bytecode.calls_match(module.functions[function], module.functions)
   }
 
   call_graph.calls_of_function(module.functions, function)
@@ -142,17 +140,11 @@ proof fn copy_starts(tree: Tree, site: Site, call: Instruction, template: Templa
 
   node = tree.nodes[site.home.number]
   code = tree.code_of(body.source)
-  prove tree.input.calls_of(body.source) == call_graph.calls_in(code)
   prove site.home.number < body.next_site,
     tree.input.has_children(tree.nodes, site.home.number, body.next_site, body.source)
-  prove template.describes(tree.input.functions[body.source])
-  prove tree.input.growth_at(node.call)
-    == template.exact_growth(template.shared_count(node.call.arguments))
   prove tree.growth(site.home.number, site.home.number + 1)
     == tree.input.growth_at(node.call)
       + tree.growth(body.next_site, body.next_site + call_count(code))
-  prove body.unwritten(tree)
-    == templates.body_size(code) + tree.growth(body.next_site, body.next_site + call_count(code))
 }
 
 // What's left of a copy after its next instruction.
@@ -189,13 +181,6 @@ proof fn passes_one(tree: Tree, body: Body) {
   prove code[body.position..] == [instruction] + code[body.position + 1..]
   if instruction is :call(_, _, _) {
     call_graph.call_at(code, body.position)
-    call_trees.runs_join(
-      tree.input,
-      tree.nodes,
-      body.next_site,
-      body.next_site + 1,
-      body.next_site + call_count(code[body.position..]),
-    )
     prove bytecode.calls_match(tree.input.functions[body.source], tree.input.functions)
   }
 }

@@ -91,20 +91,11 @@ proof fn is_stood_for(schedule: Schedule, id: SiteId) {
   claim if candidate(schedule.plan, schedule.bytes_left, id) is some(own) {
     schedule.score(schedule.plan.sites[id.index].shape) is some(first) and not own.beats(first)
   }
-
-  if not schedule.plan.can_inline(id) { return }
-  prove is_waiting(schedule.plan, schedule.queues, id)
-  site = schedule.plan.sites[id.index]
-  queues.first_is_best(schedule.queues, site.shape)
-  prove schedule.queues.head(site.shape) is some(call)
-    and not queues.goes_first(Waiting { count: site.count, site: id }, call)
 }
 
 proof fn nothing_is_left(schedule: Schedule) {
   require schedule.is_sound(), every shape: u32 { schedule.score(shape) is none }
-  claim every id: SiteId { candidate(schedule.plan, schedule.bytes_left, id) is none } by {
-    is_stood_for(schedule, id)
-  }
+  claim every id: SiteId { candidate(schedule.plan, schedule.bytes_left, id) is none }
 }
 
 proof fn is_unbeaten(schedule: Schedule, best: Entry, id: SiteId) {
@@ -113,10 +104,6 @@ proof fn is_unbeaten(schedule: Schedule, best: Entry, id: SiteId) {
     not rival.beats(best.score)
   } by {
     is_stood_for(schedule, id)
-    if candidate(schedule.plan, schedule.bytes_left, id) is some(rival)
-        and schedule.score(schedule.plan.sites[id.index].shape) is some(first) {
-      ranking.no_better(rival, first, best.score)
-    }
   }
 }
 
@@ -124,6 +111,7 @@ proof fn free_calls_come_first(schedule: Schedule, best: Entry) {
   require schedule.is_sound(), schedule.has_come_up(best), best.score.growth > 0
   claim has_no_free_call(schedule.plan)
 
+  // A call that added no bytes would fit, and would beat the one that came up.
   planned = schedule.plan
   prove every id: SiteId {
     if planned.can_inline(id) { planned.shapes[planned.sites[id.index].shape].growth > 0 }
@@ -142,16 +130,12 @@ proof fn first_of_all(schedule: Schedule, best: Entry, first: Waiting) {
   claim is_best(best.score, schedule.plan, schedule.bytes_left)
 
   queues.first_is_best(schedule.queues, best.slot)
-  prove candidate(schedule.plan, schedule.bytes_left, best.score.site) == best.score
   prove every id: SiteId {
     if id != best.score.site and candidate(schedule.plan, schedule.bytes_left, id) is some(rival) {
       best.score.beats(rival)
     }
   } by {
     is_unbeaten(schedule, best, id)
-    if candidate(schedule.plan, schedule.bytes_left, id) is some(rival) {
-      ranking.order_is_total(rival, best.score, rival)
-    }
   }
 }
 
@@ -168,15 +152,9 @@ proof fn one_has_left(before: Schedule, after: Schedule, best: Entry, first: Wai
     after.plan.sites[best.score.site.index].shape == best.slot
   claim every id: SiteId {
     id == best.score.site or is_waiting(after.plan, after.queues, id)
-  } by {
-    prove is_waiting(before.plan, before.queues, id)
   }
 
-  claim every shape: u32 { shape == best.slot or after.is_ranked(shape) } by {
-    prove shape == best.slot or before.is_ranked(shape)
-  }
-
-  queues.first_is_best(before.queues, best.slot)
+  claim every shape: u32 { shape == best.slot or after.is_ranked(shape) }
 }
 
 proof fn inlining_keeps_queues(before: Plan, after: Plan, waiting: Queues, inlined: SiteId) {
@@ -188,14 +166,6 @@ proof fn inlining_keeps_queues(before: Plan, after: Plan, waiting: Queues, inlin
   claim are_queues_of(after, waiting)
   claim every id: SiteId {
     id.index >= before.sites.size or is_waiting(after, waiting, id)
-  } by {
-    if id.index < before.sites.size and after.can_inline(id) {
-      prove before.can_inline(id), is_waiting(before, waiting, id)
-    }
-  }
-
-  prove every shape: u32 {
-    after.is_recursive_shape(shape) == before.is_recursive_shape(shape)
   }
 }
 
@@ -210,10 +180,6 @@ proof fn inlining_frees_no_call(before: Plan, after: Plan, inlined: SiteId) {
       if before.is_open(site) { before.shapes[site.shape].growth > 0 }
     } by {
       prove before.can_inline(SiteId { caller: site.home.function, index: u32(index) })
-    }
-
-    prove every index in 0..before.sites.size {
-      if after.is_open(after.sites[index]) { after.shapes[after.sites[index].shape].growth > 0 }
     }
   }
 }

@@ -81,7 +81,6 @@ proof fn masks_count_shared(made: Template, call: Found, register_mask: u16) {
   claim (register_mask & made.unwritten_mask).count_ones() == made.shared_count(call.arguments)
 
   both = register_mask & made.unwritten_mask
-  prove every nth in 0..16 { has_bit(both, nth) == made.shares(call.arguments, nth) }
   prove every end in 0..=16 {
     bits_below(both, end)
       == range_list(0, min(end, call.arguments.size)).count(nth => made.shares(call.arguments, nth))
@@ -94,8 +93,4 @@ spec fn bits_below(mask: u16, end: Int) -> Int {
   if end <= 0 { 0 } else { bits_below(mask, end - 1) + Int(has_bit(mask, end - 1)) }
 }
 
-proof fn ones_are_bits(mask: u16) {
-  claim mask.count_ones() == bits_below(mask, 16)
-
-  unfold bits_below(mask, 16) 17
-}
+proof fn ones_are_bits(mask: u16) { claim mask.count_ones() == bits_below(mask, 16) }

@@ -28,9 +28,7 @@ proof fn firsts_join(
   claim are_firsts(joined, functions + more)
 
   prove every index, first in joined { first == first_call(functions + more, index) } by {
-    if index < functions.size {
-      prove (functions + more)[..index] == functions[..index]
-    } else {
+    if index >= functions.size {
       prove (functions + more)[..index] == functions + more[..index - functions.size]
       prove first == all_calls(functions).size + later[index - functions.size]
     }
