@@ -110,11 +110,11 @@ return.
   those are the right ones is only tested.
 - No copy is written of a function that's on a cycle of the input, however deeply it's nested. That
   only calls to those are refused as `recursive` is tested.
-- Binding a copy's parameters writes one move for each argument, in order. It only leaves out a
+- A copy starts with one move for each of the call's arguments, in order. It only leaves out a
   register whose parameter the target never writes. No move changes a register that an argument is
-  read from, and of its caller's registers, a copy only writes the call's destination. That control
-  enters a copy at those moves, and leaves once it has written that destination, is only tested.
-- A call that's left inside a copy is written with each of its arguments, in order.
+  read from, and of its caller's registers, a copy only writes the call's destination. Where jumps
+  land is only tested, and so it's only tested that those moves run once for each call.
+- Renaming the arguments of a call that's left inside a copy keeps each of them, in order.
 - Without a profile, `inline_calls` doesn't fail.
 
 **Checked on every call** of `inline_calls`, which panics if one of these fails
@@ -130,7 +130,7 @@ return.
   to make the same choices.
 - Unaffected calls aren't rescored.
 - An allowance is cut to what the format holds. slow/four_gib.stet tries that, and `too_large`, on a
-  real module. It needs 9 GB, so it's run by hand, and the other tests use a lower limit.
+  real module. It needs 9 GB, so it's run by hand. The other tests use a lower limit, or just sizes.
 - `encode`, `decode` and the guessed counts agree with plain versions, on damaged bytes too, and
   it makes no difference how the work is divided among cores.
 - The benchmark's module gets the answers that it got before the package was tuned.

@@ -234,6 +234,14 @@ inline fn Renderer.open(
   // Every copy starts here, and none is of a function that's on a cycle.
   claim not call_graph.is_on_cycle(@tree.input.functions, result.source)
 
+  // It starts with the moves for the call's own arguments.
+  claim call is :call(_, target, given)
+    and surveyed.templates.get(target) is some(some(made))
+    and (
+      old draft.code
+        + moves_for(made, given.map(each => as_renamed(old @renames, caller, each)), site.base)
+    ).is_prefix_of(draft.code)
+
   claim result.is_in(@tree), result.has_registers(@tree, @renames)
   claim (old @renames).is_prefix_of(@renames), result.registers.first == old @renames.size
   claim result.registers.base == site.base,
@@ -248,8 +256,10 @@ inline fn Renderer.open(
   @bind(template, arguments, caller, site.base, edit draft)
   @renames.push(0)
   spec bound_size = draft.size
+  spec bound = draft.code
   for nth, local in template.cleared {
     invariant draft.size == bound_size + 5 * nth,
+      bound.is_prefix_of(draft.code),
       spares(old draft.code, draft.code, site.base, except: none)
 
     draft.push(:move(site.base + local, :constant(0)))
