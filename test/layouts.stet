@@ -1,6 +1,7 @@
 // Times the inliner on large functions whose locals live across branches. The order of their blocks
 // mustn't make much difference. Times are only compared with each other, so any machine will do.
 
+import random { Rng }
 import ../bytecode { Function, Instruction, Module }
 import ../inliner
 
@@ -69,7 +70,86 @@ fn shared_exit_first() -> List<Instruction> {
   code + [done] + List.filled(locals, Instruction.jump(1))
 }
 
+// ## Drawn functions
+
+// A block ends with a jump or a ret, and its jumps go to the numbers of blocks.
+type Block = List<Instruction>
+
+// There are three sections, each with a block for every local. A step may leave by its stub before
+// it sets its local, and the readers then read them all. The last block returns.
+const steps = 0
+const stubs = locals
+const readers = 2 * locals
+const last_block = 3 * locals
+
+fn drawn_blocks(edit rng: Rng) -> List<Block> {
+  stub_kind = rng.below(4)
+  after_steps = [readers, last_block, steps][rng.below(3)]
+  after_readers = [last_block, steps][rng.below(2)]
+  List<Block>.filled_by(last_block + 1, block => {
+    nth = block % locals
+    is_last = nth == locals - 1
+    match block / locals {
+      0 => [
+        :jump_if(:input, u32(stubs + nth)),
+        :move(u16(nth), :input),
+        :jump(u32(if is_last { after_steps } else { block + 1 })),
+      ]
+      1 => [:jump(u32([readers, readers + nth, block + 1, steps][stub_kind]))]
+      2 => [
+        :output(:register(u16(nth))),
+        :jump(u32(if is_last { after_readers } else { block + 1 })),
+      ]
+      else => [done]
+    }
+  })
+}
+
+// The sections go in any order, and each runs forward, backward or at random.
+fn drawn_order(edit rng: Rng) -> List<Int> {
+  var sections: List<Int> = [steps, stubs, readers], order = List<Int>()
+  rng.shuffle(edit sections)
+  for first in sections {
+    var section = List.filled_by(locals, nth => first + nth)
+    match rng.below(3) {
+      0 => section.reverse()
+      1 => rng.shuffle(edit section)
+      else => {}
+    }
+
+    order.append(section)
+  }
+
+  order + [last_block]
+}
+
+fn laid_out(blocks: [Block], order: [Int]) -> List<Instruction> {
+  var code: List<Instruction> = [:jump(steps)], starts = List.filled(blocks.size, u32(0))
+  for block in order {
+    starts[block] = u32(code.size)
+    code.extend(blocks[block])
+  }
+
+  for edit instruction in code {
+    if instruction.jump_target() is some(block) { instruction.retarget(starts[block]) }
+  }
+
+  code
+}
+
+fn growth_of(module: Module) -> Int { inliner.inline_calls(module, 0).decisions[0].growth }
+
 fn main() {
   usual = yardstick()
+  for seed in 0..40 {
+    var rng = random.new(seed)
+    blocks = drawn_blocks(edit rng)
+    module = module_of(laid_out(blocks, drawn_order(edit rng)))
+    expect_quick("seed {seed}", module, usual)
+
+    in_order = module_of(laid_out(blocks, List.filled_by(blocks.size, block => block)))
+    if growth_of(module) != growth_of(in_order) { panic("a layout changed the size of a copy") }
+  }
+
   expect_quick("a shared exit at the top", module_of(shared_exit_first()), usual)
 }
