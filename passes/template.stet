@@ -7,6 +7,7 @@
 // A template is worked out once, from the input. It stays right as calls are inlined into its
 // function, since a copy writes only the call's destination and registers that it sets up itself.
 
+import graph { Graph }
 import ../bytecode { Function, Instruction, Operand, Register }
 
 pub type Template {
@@ -345,21 +346,34 @@ fn find_facts(function: Function) -> Facts {
   }
 }
 
-// Follows the suspects, 64 at a time, along every path from the entry until they're written. Taking
-// the earliest instruction first visits code that has no backward jumps in one sweep.
+// Follows the suspects, 64 at a time, along every path from the entry until they're written.
+//
+// In reverse postorder, however the code is laid out, an instruction comes after all that lead to
+// it, apart from the ends of loops. Those bring nothing new to a loop that's only entered at its
+// top, so one sweep does nearly everything. An instruction is only visited again if it gains a bit.
 fn locals_read_before_written(function: Function) -> List<Register> {
-  var found = List<Register>(), unwritten = List<u64>(), due = Heap<Int>()
-  for group, suspects in find_suspects(function) {
+  all_suspects = find_suspects(function)
+  if all_suspects.all(suspects => suspects == 0) { return [] }
+
+  order = reverse_postorder(function.code)
+  var found = List<Register>(), unwritten = List<u64>(), is_due = List<Bool>(), due = Deque<u32>()
+  for group, suspects in all_suspects {
     if suspects == 0 { continue }
     first = 64 * group
-    var read_early: u64 = 0
+    var read_early: u64 = 0, swept = 0
     unwritten.clear()
     unwritten.grow_to(function.code.size, 0)
     unwritten[0] = suspects
-    due.push(0, is_earlier)
-    while due.pop(is_earlier) is some(position) {
-      instruction = function.code[position]
+    is_due.clear()
+    is_due.grow_to(function.code.size, true)
+
+    // After the sweep, `due` has the instructions that have gained a bit since their last visit.
+    while (order.get(swept) else due.pop_front()) is some(position) {
+      swept += 1
+      is_due[position] = false
       var still = unwritten[position]
+      if still == 0 { continue }
+      instruction = function.code[position]
       instruction.each_operand(operand => {
         if operand is :register(from) { read_early |= still & bit(from, first) }
       })
@@ -368,7 +382,7 @@ fn locals_read_before_written(function: Function) -> List<Register> {
       each_successor(instruction, position, next => {
         if (still & ~unwritten[next]) != 0 {
           unwritten[next] |= still
-          due.push(next, is_earlier)
+          if not replace(edit is_due[next], true) { due.push_back(u32(next)) }
         }
       })
     }
@@ -377,6 +391,17 @@ fn locals_read_before_written(function: Function) -> List<Register> {
   }
 
   found
+}
+
+// The positions of the instructions that can be reached from the entry.
+fn reverse_postorder(code: [Instruction]) -> List<u32> {
+  require not code.is_empty()
+
+  flow = Graph.filled_by(code.size, (edit edges, position) => {
+    each_successor(code[position], position, next => edges.add(next))
+  })
+
+  flow.postorder([0]).reversed()
 }
 
 // A bit for each local that has a read with no write before it since the last jump target. Most
@@ -404,8 +429,6 @@ fn find_suspects(function: Function) -> List<u64> {
 
   suspects
 }
-
-fn is_earlier(a: Int, b: Int) -> Bool { a < b }
 
 // A register's bit in the mask for the 64 registers from `first`, or 0 if it's not among them.
 fn bit(register: Register, first: Int) -> u64 {

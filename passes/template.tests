@@ -64,6 +64,26 @@ test "code that's too tangled to sweep is still followed" {
   expect cleared_in(source) == [5]
 }
 
+test "a local is followed around a loop that has two ways in" {
+  // Whichever way in is visited first, the other brings a local that's still unwritten.
+  expect cleared_in(`
+    fn f(0) {
+      jump_if input, side
+      r0 = 1
+    top:
+      output r0
+      jump_if input, bottom
+      ret 0
+    side:
+      r1 = 1
+    bottom:
+      output r1
+      jump top
+    }
+    `)
+    == [0, 1]
+}
+
 test "parameters are shared on both sides of the mask's limit" {
   template = template_of(`fn f(18) { r14 = 1  r16 = 1  ret r0 }`)
   expect [13, 14, 15, 16, 17].map(each => template.shared_register(each, :register(9)) == 9)
