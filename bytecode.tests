@@ -63,3 +63,14 @@ test "a function fits if it leaves its module under 4 GiB" {
   expect "{Invalid { function: "f", flaw: :too_large }}"
     == "function f: it takes the module to 4 GiB"
 }
+
+test "a name finds the first function that has it" {
+  module = Module.new(["f", "g", "g"].map(name => Function {
+    name,
+    parameters: 0,
+    registers: 0,
+    code: [:ret(:input)],
+  }))
+
+  expect module.find("g") == 1 and module.find("h") is none
+}

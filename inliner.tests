@@ -153,6 +153,8 @@ test "the largest counts are ranked exactly" {
 test "an empty module stays empty, and another module's counts are refused" {
   expect inlined("", 99, []).module.functions.is_empty()
   expect inlined(two_sizes, 99, [[1]]) fails counts.Mismatch { function: 0 }
+  expect inlined(two_sizes, 99, [[1, 1, 1]]) fails counts.Mismatch { function: 0 }
+  expect inlined(two_sizes, 99, [[1, 1], [], [1]]) fails counts.Mismatch { function: 2 }
 }
 
 test "without counts, a call in a loop is preferred" {

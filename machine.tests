@@ -89,3 +89,11 @@ test "a run that stops early says why, and keeps its output" {
   expect run_source(`fn f(0) { top: jump top }`, limits: limits).ending == :out_of_steps
   expect run_source(`fn f(0) { r0 = call f()  ret 0 }`, limits: limits).ending == :out_of_stack
 }
+
+test "a run may use all that its limits allow, and no more" {
+  // It takes 3 steps, and 5 registers while g is running.
+  source = `fn f(0, 2) { r0 = call g()  ret r0 }  fn g(0, 3) { ret 7 }`
+  expect run_source(source, limits: Limits { steps: 3, stack_registers: 5 }).ending == :returned(7)
+  expect run_source(source, limits: Limits { steps: 2 }).ending == :out_of_steps
+  expect run_source(source, limits: Limits { stack_registers: 4 }).ending == :out_of_stack
+}
