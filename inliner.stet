@@ -5,7 +5,7 @@ pub module
 import parallel
 import ./bytecode { Batch, Draft, Module, ModuleSize, Place }
 import ./counts { Count, Profile }
-import ./passes/plan { Plan, Site }
+import ./passes/plan { Plan, Site, SiteId }
 import ./passes/render { Placed, Renderer }
 import ./passes/schedule { Choices }
 import ./passes/shapes { Shape }
@@ -82,6 +82,14 @@ fn inline_in_stretches(
 
   // The module grew by exactly the bytes that were spent.
   prove inlined.size - module.size == room - chosen.bytes_left
+
+  // No call that's worth taking fits in what's left of the allowance that the user gave.
+  spec unspent = min(module.size + allowance, size_limit) - inlined.size
+  prove chosen.bytes_left == unspent
+  prove every id: SiteId {
+    schedule.candidate(chosen.plan, chosen.bytes_left, id) is none
+  }
+
   Outcome { module: inlined, decisions, scores_computed: chosen.scores_computed }
 }
 
