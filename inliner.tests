@@ -138,6 +138,13 @@ test "a caller can use the last register, and no more" {
   expect outcome.module.functions[0].registers == 65535
 }
 
+test "a caller that has every register takes no copy, even one that adds no bytes" {
+  source = `fn n(1) { r1 = call f(input, 0, input, 0)  ret r65534 }  fn f(4) { ret 4 }`
+  expect inlined(source, 99, [[1]]).story() == ["n>f too_many_registers"]
+  expect inlined(source.replace("input, 0, input, 0", "r0, r0, r0, r0"), 0, [[1]]).story()
+    == ["n>f too_many_registers"]
+}
+
 test "the largest counts are ranked exactly" {
   source = `
     fn main(1) { r0 = call square(r0)  r0 = call square(r0)  r0 = call square(r0)  ret r0 }

@@ -17,7 +17,12 @@ fn rendered(source: Str, sites: [(u32, u32)]) -> Rendered {
 
   surveyed = Survey.new(module)
   var planned = Plan.new(module, surveyed, profile), renderer = Renderer.new()
-  for (caller, index) in sites { planned.inline_call(SiteId { caller, index }) }
+  for (caller, index) in sites {
+    // The scheduler asks this first, and `inline_call` relies on it.
+    expect planned.sites.get(index) is some(site) and planned.has_registers_for(site)
+    planned.inline_call(SiteId { caller, index })
+  }
+
   var draft = Draft.new()
   draft.revise(module, 0)
   renderer.render(module, surveyed, planned, 0, edit draft)
