@@ -89,10 +89,17 @@ instructions, 600,000 calls, 30 MB). On four cores, that takes:
 One core takes a little over twice as long. The peak is 600 MB, and about three quarters of that is
 what the caller holds: the two modules, at 32 bytes an instruction, their bytes and the decisions.
 So memory goes with the size of the output, and an allowance of gigabytes can be too much for a
-machine.
+machine. Even a module of 1 KB can use all that it's allowed.
 
-bench/main.stet inlines awkward call graphs of a million calls in 0.1 to 0.65 s. The slow case is a
-huge function whose locals live across branches, which takes over half a second for 60,000 locals.
+bench/main.stet inlines awkward call graphs of a million calls in 0.1 to 0.65 s. A huge function
+whose locals live across branches takes about a second for 60,000 locals, in whatever order its
+blocks are laid out.
+
+Two kinds of module take far longer than their size suggests, so limit the time for one that you
+don't trust. A little over 1 MB of either can take half a minute:
+- A function with tens of thousands of locals, and as many ways into one loop.
+- A call with tens of thousands of arguments, inside a function that's copied many times. Each copy
+  goes through all of them, even if they need no moves.
 
 ## What's checked
 **Proved.** Only `decode` and `Module.new` are proved not to panic. The rest is about calls that
@@ -106,8 +113,9 @@ return.
 - The module grows by exactly the bytes that were spent, and so by no more than the allowance. The
   growth that's predicted for each function is that of the code that's written for it.
 - Each call that's taken fits, and beats every other that fits and is worth taking. At the end, no
-  such call is left. This goes by the counts and registers that the inliner has on record. That
-  those are the right ones is only tested.
+  such call fits in what's left of the allowance. This goes by the counts, the registers and the
+  recursive functions that the inliner has on record. That those are the right ones is only tested,
+  and so are the way that ties go and the list of decisions.
 - No copy is written of a function that's on a cycle of the input, however deeply it's nested. That
   only calls to those are refused as `recursive` is tested.
 - A copy starts with one move for each of the call's arguments, in order. It only leaves out a
@@ -128,7 +136,9 @@ return.
 - The reasons and figures are true. A plain inliner that splices and encodes every candidate at
   every step has to give the same decisions and code. On larger modules, a search of every call has
   to make the same choices.
-- Unaffected calls aren't rescored.
+- Unaffected calls aren't rescored. That goes by `scores_computed`, which doesn't count the
+  ranking's checks that a score it holds is still current.
+- The order of a large function's blocks makes little difference to the time.
 - An allowance is cut to what the format holds. slow/four_gib.stet tries that, and `too_large`, on a
   real module. It needs 9 GB, so it's run by hand. The other tests use a lower limit, or just sizes.
 - `encode`, `decode` and the guessed counts agree with plain versions, on damaged bytes too, and
