@@ -74,8 +74,6 @@ pub proof fn calls_of_function(functions: [Function], function: Int) {
   end = first_call(functions, function + 1)
   claim end == first + call_count(functions[function].code), end <= all_calls(functions).size
   claim all_calls(functions)[first..end] == calls_in(functions[function].code)
-
-  prove functions == functions[..function + 1] + functions[function + 1..]
 }
 
 // In a valid module, each call in the first `count` functions has an argument for each parameter.

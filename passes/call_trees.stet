@@ -230,10 +230,8 @@ proof fn next_cut(input: Input, nodes: [Node], function: Int, cut: Int, end: Int
       - (if cut < end { input.growth_below(nodes, cut, cut + 1) } else { 0 })
       + input.growth_below(nodes, inner, min(end, inner_end))
 
-  prove cut < inner
   if end == 0 { return }
   next_cut(input, nodes, function, cut, end - 1)
-  prove nodes[end - 1].parent < end - 1
   prove (nodes[end - 1].parent == cut) == (inner <= end - 1 < inner_end)
 }
 

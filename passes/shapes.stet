@@ -240,8 +240,6 @@ fn lay_out(
   for callee, function in module.functions {
     first_slot = targets[callee].first_slot
     for number in first_slot..targets[callee + 1].first_slot {
-      invariant layout.has_true_shapes(module.functions, surveyed, targets)
-
       spec used = layout.shapes.map(shape => slot_for(shape, targets))
       if not make_room(edit slots, number, edit layout.first_members, slot_of, proof_only(used)) {
         continue
@@ -332,7 +330,6 @@ fn place_calls(
     }
 
     edit slot = slots[numbers[call]]
-    prove used.get(slot.shape) == Int(slot_of[call])
     spec places += [Int(slot.next)]
     members[slot.next] = u32(call)
     slot.next += 1

@@ -132,11 +132,8 @@ fn Survey.read(module: Module, stretch_length: Size, should_make_templates: Bool
   whole.first_calls.reserve_exact(module.functions.size + 1)
   whole.templates.reserve_exact(module.functions.size)
   for number, part in take parts {
-    invariant whole.is_part_for(module.functions[..firsts[number]], should_make_templates)
-
     spec done = module.functions[..firsts[number]]
     spec next = module.functions[firsts[number]..firsts[number + 1]]
-    prove done + next == module.functions[..firsts[number + 1]]
     whole.append(part, proof_only(done), proof_only(next))
   }
 

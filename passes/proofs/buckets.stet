@@ -34,7 +34,6 @@ proof fn floors_combine(number: Int, width: Int, scaled: Int, bytes: Int, droppe
   claim is_quotient((scaled / bytes) >> dropped, number, bytes * (1 << (width + dropped)))
 
   divide_again(scaled / bytes, number, (1 << width) * bytes, 1 << dropped)
-  shift_of_sum(width, dropped)
 }
 
 proof fn divide_again(quotient: Int, number: Int, divisor: Int, second: Int) {

@@ -132,7 +132,6 @@ proof fn graft_has_growth(before: Plan, id: SiteId, outlines: [Outline]) {
   prove before.forest.node_at(call.home) is some(node)
     and call.is_node(node)
     and is_priced(call.shape, node, before.shapes, before.outlines, before.input)
-  prove before.outlines[callee].has_tree(trees[callee], callee, before.input)
   call_trees.graft_expands_no_cycle(before.input, trees[id.caller], call.home.number, trees[callee])
   call_trees.graft_keeps_tree(
     before.input,
