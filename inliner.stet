@@ -5,6 +5,7 @@ pub module
 import parallel
 import ./bytecode { Batch, Draft, Module, ModuleSize, Place }
 import ./counts { Count, Profile }
+import ./passes/call_graph { is_on_cycle }
 import ./passes/plan { Plan, Site, SiteId }
 import ./passes/render { Placed, Renderer }
 import ./passes/schedule { Choices }
@@ -54,9 +55,19 @@ pub data Outcome {
 pub fn inline_calls(module: Module, allowance: Allowance, profile: Profile? = none) -> Outcome
     fails counts.Mismatch {
   claim if succeeds { result.module.size <= module.size + allowance }
+  claim if succeeds { limits_stack(module, result.module, 8) }
   claim if profile is none { succeeds }
 
   inline_in_stretches(module, allowance, profile, stretches.usual_length)
+}
+
+// Whether no function on a recursive cycle has gained more than `limit` registers.
+spec fn limits_stack(before: Module, after: Module, limit: Int) -> Bool {
+  after.functions.size == before.functions.size and every index: u32 {
+    if index < before.functions.size and is_on_cycle(before.functions, index) {
+      after.functions[index].registers <= before.functions[index].registers + limit
+    }
+  }
 }
 
 // The outcome doesn't depend on how much a core is given at a time. Only tests lower `size_limit`.

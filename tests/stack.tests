@@ -1,8 +1,11 @@
 // What inlining may add to a recursion's stack.
 
+import random { Rng }
 import ../assembly
+import ../bytecode { Module }
 import ../inliner
-import ../machine
+import ../machine { Limits }
+import ./programs
 
 const summing = `
   fn main(0) {
@@ -28,4 +31,51 @@ test "a recursion a million deep still returns" {
   for module in [before, inliner.inline_calls(before, 100).module] {
     expect machine.run(module, 0, input: [1_000_000]).ending == :returned(500_001_500_000)
   }
+}
+
+// A function's last lines, which call some of the helpers from `first` on.
+fn helper_calls(edit rng: Rng, first: Int, helpers: Int) -> Text {
+  var code = ""
+  for _ in 0..rng.below(3) {
+    if first < helpers {
+      code.add("r0 = call helper{rng.between(first, helpers - 1)}(r0)  ")
+    }
+  }
+
+  last = rng.below([3, 12, 40][rng.below(3)])
+  code + "r{last} = add r0, 1  ret r{last}"
+}
+
+// The first few functions form a cycle, and go as many calls deep as the first one's argument.
+fn recursion(edit rng: Rng) -> Module {
+  var source = ""
+  (length, helpers) = (rng.between(1, 3), rng.between(1, 5))
+  for n in 0..length {
+    source.add("fn turn{n}(1) \{ jump_if r0, more  ret 0  more: r0 = sub r0, 1  ")
+    source.add("r0 = call turn{(n + 1) % length}(r0)  {helper_calls(edit rng, 0, helpers)} }")
+  }
+
+  for n in 0..helpers {
+    source.add("fn helper{n}(1) \{ {helper_calls(edit rng, n + 1, helpers)} }")
+  }
+
+  assembly.parse(source)
+}
+
+test "a recursion's stack grows by no more than the limit at each level" (seed: u32) {
+  set_time_limit(120s)
+  var rng = random.new(seed)
+  before = recursion(edit rng)
+  profile = if rng.chance(0.5) { programs.profile(edit rng, before) } else { none }
+  after = inliner.inline_calls(before, programs.allowance(edit rng), profile).module
+
+  // Each level has the frame that it had and the limit, and each helper is on top at most once.
+  depth = 200
+  turns = before.functions.filter(function => function.name.starts_with("turn"))
+  var room = after.functions[turns.size..].sum(helper => Int(helper.registers))
+  for level in 0..=depth { room += turns[level % turns.size].registers + 8 }
+
+  expected = machine.run(before, 0, [depth]).ending
+  expect expected is :returned(_)
+  expect machine.run(after, 0, [depth], limits: Limits { stack_registers: room }).ending == expected
 }
