@@ -40,7 +40,8 @@ call at 3: its copy is larger than the allowance that's left
 
 Call counts are an optional third argument. Write a `counts.Profile` from your own profiler, or
 take one from a run, as in `machine.run(module, 0, input: [3, 0]).profile`. Without one, the inliner
-guesses that a loop or a recursive cycle goes around 8 times.
+guesses that a loop or a recursive cycle goes around 8 times. The stack limit, which is described
+below, is an optional fourth, as in `inliner.inline_calls(module, 10, stack_limit: 0)`.
 
 The demo counts a program's calls, inlines it within the allowance that you give, and runs it again:
 
@@ -66,9 +67,24 @@ each time that it's evaluated. The format holds 65,535 registers a function, and
 - **The order** is by savings per byte of growth, after the calls that add no bytes. Bytes that those
   free can be spent. A tie goes to the earlier caller, and then to its older call.
 - **A copy's calls** join the ranking. They take a share of the originals' counts, in proportion to
-  the target's runs that came from the inlined call, rounded down.
-- **A call is left** if it's `recursive`, if it `never_runs`, if it needs `too_many_registers`, or if
-  it's `over_budget`.
+  the target's runs that came from the inlined call, rounded down. So `never_runs` can be said of a
+  copied call that's expected to run less than once.
+- **A call is left** if it's `recursive`, if it `never_runs`, if it needs `too_many_registers` or
+  `too_much_stack`, or if it's `over_budget`. It gets the first of those reasons that applies.
+
+## The stack limit
+A copy's registers are on the stack at every level of a recursion. So a function that's on a
+recursive cycle of the input may end with at most `stack_limit` more registers than it had. That's
+any number from 0 up, and 8 if you leave it out. At 65,535 or more, it has no effect.
+
+Each function has the whole limit to itself. Copies that aren't nested share their registers, nested
+ones add up, and a target counts as it is now, with whatever has been inlined into it. A call that
+would take its caller past the limit doesn't fit, even if it adds no bytes. It spends nothing, and is
+left as `too_much_stack`.
+
+This doesn't promise that a program that had enough stack still does. A recursion may still take up
+to the limit more at each level. The frames of other functions may still grow too, since one that's
+on no cycle has no such limit, even if a recursive function calls it.
 
 ## Speed
 The choices are made on sizes and counts alone, and the code is written once, at the end. When a

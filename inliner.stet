@@ -16,6 +16,11 @@ import ./passes/survey { Survey }
 // How many bytes the encoded module may grow by.
 pub type Allowance = Int where it >= 0
 
+// How many registers a function that's on a recursive cycle may gain.
+pub type StackLimit = Int where it >= 0
+
+pub const default_stack_limit = 8
+
 // If several reasons for leaving a call apply, it gets the first.
 pub table Reason     | is_inlined: Bool | explanation: Str {
   adds_no_bytes      | true             | "its copy is no larger than the call"
@@ -23,6 +28,7 @@ pub table Reason     | is_inlined: Bool | explanation: Str {
   recursive          | false            | "its target is on a recursive cycle"
   never_runs         | false            | "it isn't expected to run"
   too_many_registers | false            | "its caller would need more than 65,535 registers"
+  too_much_stack     | false            | "its recursive caller would gain too many registers"
   over_budget        | false            | "its copy is larger than the allowance that's left"
 }
 
@@ -50,15 +56,21 @@ pub data Outcome {
 }
 
 // Inlines the call that saves the most per added byte, among those that fit in what's left of the
-// allowance, and repeats that until there are none. Functions keep their positions and parameters.
-// Without a profile, the counts come from `counts.guess`, and the call can't fail.
-pub fn inline_calls(module: Module, allowance: Allowance, profile: Profile? = none) -> Outcome
-    fails counts.Mismatch {
+// allowance, and repeats that until there are none. A call doesn't fit if it would leave a function
+// that's on a recursive cycle with over `stack_limit` more registers than it had in the input.
+// Functions keep their positions and parameters. Without a profile, the counts come from
+// `counts.guess`, and the call can't fail.
+pub fn inline_calls(
+  module: Module,
+  allowance: Allowance,
+  profile: Profile? = none,
+  stack_limit: StackLimit = default_stack_limit,
+) -> Outcome fails counts.Mismatch {
   claim if succeeds { result.module.size <= module.size + allowance }
-  claim if succeeds { limits_stack(module, result.module, 8) }
+  claim if succeeds { limits_stack(module, result.module, stack_limit) }
   claim if profile is none { succeeds }
 
-  inline_in_stretches(module, allowance, profile, stretches.usual_length)
+  inline_in_stretches(module, allowance, profile, stack_limit, stretches.usual_length)
 }
 
 // Whether no function on a recursive cycle has gained more than `limit` registers.
@@ -75,6 +87,7 @@ fn inline_in_stretches(
   module: Module,
   allowance: Allowance,
   profile: Profile?,
+  stack_limit: StackLimit,
   stretch_length: Size,
   size_limit: ModuleSize = bytecode.max_module_size,
 ) -> Outcome fails counts.Mismatch {
@@ -87,7 +100,7 @@ fn inline_in_stretches(
   }
 
   room = u32(min(allowance, size_limit - module.size))
-  chosen = schedule.run(Plan.new(module, surveyed, profile), room)
+  chosen = schedule.run(Plan.new(module, surveyed, profile, stack_limit), room)
   (batches, decisions) = carry_out(module, surveyed, chosen, stretch_length)
   inlined = module.revised(batches) catch e { panic("inlining made an invalid module: {e}") }
 
@@ -241,7 +254,7 @@ fn write_stretch(
       }
 
       growth = chosen.plan.shapes[site.shape].growth
-      reason = reason_to_leave(chosen, site) else panic("a call that fits was left")
+      reason = reason_to_leave(chosen, function, site) else panic("a call that fits was left")
       place = Place { function, instruction: placed.position }
       left[explained] = decision(chosen.plan, site, place, reason, growth, chosen.bytes_left)
       explained += 1
@@ -252,11 +265,12 @@ fn write_stretch(
   (batch, copies)
 }
 
-fn reason_to_leave(chosen: Choices, site: Site) -> Reason? {
+fn reason_to_leave(chosen: Choices, caller: u32, site: Site) -> Reason? {
   Shape { callee, growth, .. } = chosen.plan.shapes[site.shape]
   if chosen.plan.is_recursive[callee] { return :recursive }
   if not schedule.is_worthwhile(site.count, growth) { return :never_runs }
   if not chosen.plan.has_registers_for(site) { return :too_many_registers }
+  if not chosen.plan.has_stack_for(caller, site) { return :too_much_stack }
   if growth > chosen.bytes_left { :over_budget } else { none }
 }
 

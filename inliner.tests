@@ -184,7 +184,8 @@ test "the outcome is the same however the functions are divided among cores" (se
   module = programs.module(edit rng)
   allowance = programs.allowance(edit rng)
   for size in [0, rng.below(30)] {
-    expect inline_in_stretches(module, allowance, none, size) == inline_calls(module, allowance)
+    expect inline_in_stretches(module, allowance, none, default_stack_limit, size)
+      == inline_calls(module, allowance)
   }
 }
 
@@ -204,7 +205,14 @@ test "an allowance is cut to what the format can hold, to the byte" {
   module = assembly.parse(two_sizes)
   (room, grown) = each((0, 0), (2, 0), (3, 3), (23, 3), (24, 24))
   allowance = each(room, room + 1, Int.max_value())
-  outcome = inline_in_stretches(module, allowance, none, stretches.usual_length, module.size + room)
+  outcome = inline_in_stretches(
+    module,
+    allowance,
+    none,
+    default_stack_limit,
+    stretches.usual_length,
+    module.size + room,
+  )
   expect outcome.module.size == module.size + grown
   expect outcome.decisions[0].bytes_left == room
 }

@@ -1,13 +1,24 @@
 // Sums up an answer in one number, so that two builds can be compared on large modules.
 
-import ../inliner { Decision }
+import ../inliner { Decision, Reason }
+
+// A new reason takes the next number, so that older digests stay good.
+table number_of(reason: Reason) -> Int {
+  :adds_no_bytes      => 0
+  :best_score         => 1
+  :recursive          => 2
+  :never_runs         => 3
+  :too_many_registers => 4
+  :over_budget        => 5
+  :too_much_stack     => 6
+}
 
 pub fn of(bytes: [u8], decisions: [Decision]) -> u64 {
   var hash: u64 = 0
   for piece in bytes.chunks(8) { hash = mixed(hash, piece.load_le64_padded()) }
   for each in decisions {
     for number in [
-      Int(each.reason),
+      number_of(each.reason),
       Int(each.callee),
       Int(each.origin.function),
       Int(each.origin.instruction),

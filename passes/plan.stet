@@ -61,11 +61,13 @@ pub data Outline {
   shapes_end: u32,
 
   registers: u16,
+  input_registers: u16,  // How many it had before anything was inlined.
 }
 
 pub type Plan {
   pub readonly outlines: List<Outline>,
   pub readonly is_recursive: List<Bool>,  // For each function.
+  pub readonly stack_limit: Int,          // How many registers a recursive function may gain.
   pub readonly shapes: List<Shape>,
   pub readonly sites: List<Site>,  // The input's calls in order, and then those of each copy.
   older_blocks: List<Block> = [],
@@ -147,7 +149,7 @@ pub spec fn are_in_input_order(sites: [Site]) -> Bool {
 }
 
 // The profile has to match the module.
-pub fn Plan.new(module: Module, surveyed: Survey, profile: Profile?) -> Plan {
+pub fn Plan.new(module: Module, surveyed: Survey, profile: Profile?, stack_limit: Int) -> Plan {
   proved require surveyed.describes(module.functions)
   claim result.is_initial(), result.is_for(module, surveyed), result.growth() == 0
 
@@ -175,6 +177,7 @@ pub fn Plan.new(module: Module, surveyed: Survey, profile: Profile?) -> Plan {
   Plan {
     outlines,
     is_recursive,
+    stack_limit,
     shapes,
     sites,
     members,
@@ -252,13 +255,15 @@ inline fn outline_of(function: Int, sites: [Site], sources: Sources) -> Outline 
 
   first = sources.surveyed.first_calls[function]
   size = u32(sources.surveyed.callees_of(function).size)
+  registers = sources.module.functions[function].registers
   Outline {
     runs,
     newest: Block { first, size, listed: proof_only(indexes(first, size)) },
     site_count: size,
     first_shape,
     shapes_end,
-    registers: sources.module.functions[function].registers,
+    registers,
+    input_registers: registers,
   }
 }
 
@@ -301,6 +306,12 @@ fn Plan.registers_for(self, site: Site) -> Int {
 
 pub fn Plan.has_registers_for(self, site: Site) -> Bool {
   @registers_for(site) <= bytecode.max_registers
+}
+
+// Whether a copy at this site keeps the function that holds it within the stack limit.
+pub fn Plan.has_stack_for(self, caller: u32, site: Site) -> Bool {
+  not @is_recursive[caller]
+    or @registers_for(site) - @outlines[caller].input_registers <= @stack_limit
 }
 
 // All that inlining a call does to the sites and the shapes.

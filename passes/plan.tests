@@ -23,13 +23,15 @@ fn sample() -> Plan {
     }
     `)
 
-  Plan.new(module, Survey.new(module), Profile {
+  profile = Profile {
     functions: [
       FunctionCounts { entries: 1, calls: [30, 60] },
       FunctionCounts { entries: 10, calls: [200] },
       FunctionCounts {},
     ],
-  })
+  }
+
+  Plan.new(module, Survey.new(module), profile, bytecode.max_registers)
 }
 
 fn Plan.counts_in(self, caller: u32) -> List<Count> {

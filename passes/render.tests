@@ -16,7 +16,8 @@ fn rendered(source: Str, sites: [(u32, u32)]) -> Rendered {
   }
 
   surveyed = Survey.new(module)
-  var planned = Plan.new(module, surveyed, profile), renderer = Renderer.new()
+  var planned = Plan.new(module, surveyed, profile, bytecode.max_registers)
+  var renderer = Renderer.new()
   for (caller, index) in sites {
     // The scheduler asks this first, and `inline_call` relies on it.
     expect planned.sites.get(index) is some(site) and planned.has_registers_for(site)

@@ -48,7 +48,7 @@ test "it takes the calls that a search of every site does" {
     profile = if seed % 2 == 0 { large.skewed_counts(edit rng, module) } else { none }
     allowance = u32(module.size * [5, 20, 100][seed % 3] / 100)
     surveyed = Survey.new(module)
-    initial = Plan.new(module, surveyed, profile)
+    initial = Plan.new(module, surveyed, profile, bytecode.max_registers)
     expect initial.shapes.size > 4 * ranking.horizon
     expect run(initial, allowance).steps == plain_steps(initial, allowance)
   }
@@ -65,7 +65,8 @@ test "it does so with counts up to the largest, and registers that run out" {
 
     module = Module.new(functions)
     allowance = u32(module.size * [0, 20, 100][seed % 3] / 100)
-    initial = Plan.new(module, Survey.new(module), programs.huge_profile(edit rng, module))
+    profile = programs.huge_profile(edit rng, module)
+    initial = Plan.new(module, Survey.new(module), profile, bytecode.max_registers)
     expect run(initial, allowance).steps == plain_steps(initial, allowance)
   }
 }

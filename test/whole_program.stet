@@ -1,5 +1,6 @@
 // Runs the benchmark's module of 100,000 functions through every core. The expected answers are
-// from the inliner as it was before it was tuned, when it had one core and a tournament tree.
+// from the inliner as it was before it was tuned, when it had one core and a tournament tree. It
+// had no stack limit, so the one here is too high to matter.
 
 import random
 import ../bench/digest
@@ -9,7 +10,8 @@ import ../encoding
 import ../inliner
 
 fn check(bytes: [u8], percent: Int, profile: Profile?, scores: Int, expected: u64) {
-  outcome = inliner.inline_calls(encoding.decode(bytes), bytes.size * percent / 100, profile)
+  allowance = bytes.size * percent / 100
+  outcome = inliner.inline_calls(encoding.decode(bytes), allowance, profile, stack_limit: 65_535)
   found = digest.of(encoding.encode(outcome.module), outcome.decisions)
   if found != expected or outcome.scores_computed != scores {
     panic("at {percent}%, the digest is {found.hex(16)}, with {outcome.scores_computed} scores")

@@ -42,12 +42,16 @@ fn expect_same_behavior(edit rng: Rng, before: Module, after: Module) {
 }
 
 test "every function does what it did before" (seed: u32) {
+  set_time_limit(120s)
   var rng = random.new(seed)
   for _ in 0..modules_per_seed {
     module = programs.module(edit rng)
     profile = if rng.chance(0.5) { programs.profile(edit rng, module) } else { none }
-    outcome = inliner.inline_calls(module, programs.allowance(edit rng), profile)
-    expect_same_behavior(edit rng, module, outcome.module)
+    allowance = programs.allowance(edit rng)
+    for stack_limit in [65_535, programs.stack_limit(edit rng)] {
+      outcome = inliner.inline_calls(module, allowance, profile, stack_limit)
+      expect_same_behavior(edit rng, module, outcome.module)
+    }
   }
 }
 
@@ -57,7 +61,7 @@ test "so does one with many parameters and registers, whatever the counts" (seed
   for _ in 0..modules_per_seed / 4 {
     module = programs.roomy_module(edit rng)
     profile = if rng.chance(0.5) { programs.huge_profile(edit rng, module) } else { none }
-    outcome = inliner.inline_calls(module, 10 * programs.allowance(edit rng), profile)
+    outcome = inliner.inline_calls(module, 10 * programs.allowance(edit rng), profile, 65_535)
     expect_same_behavior(edit rng, module, outcome.module)
   }
 }
@@ -67,7 +71,7 @@ test "the bytes grow by what the decisions say, and never by more than the allow
   for _ in 0..modules_per_seed {
     module = programs.module(edit rng)
     allowance = programs.allowance(edit rng)
-    outcome = inliner.inline_calls(module, allowance)
+    outcome = inliner.inline_calls(module, allowance, stack_limit: 65_535)
     bytes = encoding.encode(outcome.module)
     growth = bytes.size - encoding.encode(module).size
     expect growth <= allowance
@@ -104,7 +108,7 @@ test "however large the allowance, no function that can reach itself is copied" 
   var rng = random.new(seed)
   for _ in 0..modules_per_seed {
     module = programs.module(edit rng)
-    for decision in inliner.inline_calls(module, Int.max_value()).decisions {
+    for decision in inliner.inline_calls(module, Int.max_value(), stack_limit: 65_535).decisions {
       var seen = Set<u32>()
       expect (decision.reason == :recursive)
         == reaches(module, decision.callee, decision.callee, edit seen)

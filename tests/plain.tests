@@ -15,6 +15,7 @@ data Body { function: Function, notes: List<Note?> }
 data World {
   input: Module,
   profile: Profile,
+  stack_limit: Int,
   bodies: List<Body>,
   decisions: List<Decision>,
   bytes_left: Int,
@@ -27,8 +28,17 @@ pub fn inline_calls(
   input: Module,
   allowance: Int,
   profile: Profile,
+  stack_limit: Int,
 ) -> (List<Function>, List<Decision>) {
-  var world = World { input, profile, bodies: [], decisions: [], bytes_left: allowance }
+  var world = World {
+    input,
+    profile,
+    stack_limit,
+    bodies: [],
+    decisions: [],
+    bytes_left: allowance,
+  }
+
   for index, function in input.functions {
     var notes = List<Note?>(), counts = profile.functions[index].calls.reversed()
     for position, instruction in function.code {
@@ -94,6 +104,7 @@ fn World.try_call(self, caller: Int, position: Int, note: Note) -> Trial {
   spliced = @splice(caller, position, if has_room { note } else { Note { ..note, base: 0 } })
   growth = @encoded_size_with(caller, spliced.function)
     - @encoded_size_with(caller, @bodies[caller].function)
+  gained = Int(spliced.function.registers) - @input.functions[caller].registers
 
   reason: Reason = if @is_recursive(callee) {
     :recursive
@@ -101,6 +112,8 @@ fn World.try_call(self, caller: Int, position: Int, note: Note) -> Trial {
     :never_runs
   } else if not has_room {
     :too_many_registers
+  } else if gained > @stack_limit and @is_recursive(u32(caller)) {
+    :too_much_stack
   } else if growth > @bytes_left {
     :over_budget
   } else if growth <= 0 {

@@ -132,6 +132,9 @@ fn huge_count(edit rng: Rng, spread: Int) -> Count {
 
 pub fn allowance(edit rng: Rng) -> Size { rng.below([1, 30, 200, 2000][rng.below(4)]) }
 
+// Most are close to the registers that a copy of a small function needs.
+pub fn stack_limit(edit rng: Rng) -> Size { rng.below([1, 6, 12, 300, 65_535][rng.below(5)]) }
+
 // Half of the values are 0, so that branches go both ways, and the rest are all different.
 pub fn values(edit rng: Rng, size: Size) -> List<Int> {
   List.filled_by(size, index => if rng.chance(0.5) { 0 } else { 100 + index })

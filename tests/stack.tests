@@ -67,13 +67,14 @@ test "a recursion's stack grows by no more than the limit at each level" (seed: 
   var rng = random.new(seed)
   before = recursion(edit rng)
   profile = if rng.chance(0.5) { programs.profile(edit rng, before) } else { none }
-  after = inliner.inline_calls(before, programs.allowance(edit rng), profile).module
+  limit = rng.below(20)
+  after = inliner.inline_calls(before, programs.allowance(edit rng), profile, limit).module
 
   // Each level has the frame that it had and the limit, and each helper is on top at most once.
   depth = 200
   turns = before.functions.filter(function => function.name.starts_with("turn"))
   var room = after.functions[turns.size..].sum(helper => Int(helper.registers))
-  for level in 0..=depth { room += turns[level % turns.size].registers + 8 }
+  for level in 0..=depth { room += turns[level % turns.size].registers + limit }
 
   expected = machine.run(before, 0, [depth]).ending
   expect expected is :returned(_)
