@@ -17,7 +17,10 @@ fn plain_best(planned: Plan, callers: [u32], bytes_left: Int) -> Score? {
       continue
     }
 
-    if not planned.has_registers_for(site) { continue }
+    if not (planned.has_registers_for(site) and planned.has_stack_for(callers[index], site)) {
+      continue
+    }
+
     id = SiteId { caller: callers[index], index: u32(index) }
     score = Score { savings: i128(site.count) * (8 + shared_count), growth, site: id }
     if best is some(holder) and holder.beats(score) { continue }
@@ -68,5 +71,27 @@ test "it does so with counts up to the largest, and registers that run out" {
     profile = programs.huge_profile(edit rng, module)
     initial = Plan.new(module, Survey.new(module), profile, bytecode.max_registers)
     expect run(initial, allowance).steps == plain_steps(initial, allowance)
+  }
+}
+
+test "it does so when many functions are recursive, and reach the stack limit" {
+  set_time_limit(120s)
+  for seed in 0..12 {
+    var rng = random.new(seed)
+    var functions = large.whole_program(edit rng, 150).functions
+    for index, edit function in functions {
+      if not rng.chance(0.2) { continue }
+      function.code.push(:call(0, u32(index), List.filled(function.parameters, :input)))
+      function.code.push(:ret(:register(0)))
+    }
+
+    module = Module.new(functions)
+    allowance = u32(module.size * [5, 20, 100][seed % 3] / 100)
+    initial = Plan.new(module, Survey.new(module), none, [0, 3, 8, 12][seed % 4])
+    chosen = run(initial, allowance)
+    expect chosen.steps == plain_steps(initial, allowance)
+
+    unlimited = Plan.new(module, Survey.new(module), none, bytecode.max_registers)
+    expect chosen.steps != run(unlimited, allowance).steps
   }
 }

@@ -45,4 +45,18 @@ fn main() {
   // More copies than there are registers go into one caller.
   wide = checked("wide", chain(1, "r0 = call NEXT(r0) ".repeat(200_000) + "ret r0"), 1 << 30)
   if not wide.decisions.all(each => each.reason.is_inlined) { panic("wide still has a call") }
+
+  // A cycle of 100,000 functions, each of which has the stack for one of its helpers.
+  var ring = `fn start(1) { r0 = call f0(300000)  ret r0 }`
+  turn = "jump_if r0, more  ret 0  more: r0 = sub r0, 1  r0 = call NEXT(r0)"
+  ring.add(
+    chain(100_000, "{turn}  r0 = call nine(r0)  r0 = call eight(r0)  ret r0")
+      .replace("call f100000(", "call f0(")
+  )
+  ring.add(`fn eight(1) { r7 = add r0, 1  ret r7 }  fn nine(1) { r8 = add r0, 1  ret r8 }`)
+  limited = checked("ring", ring, 1 << 30)
+  expect_reason(limited, :too_much_stack)
+  if not limited.module.functions[1..100_001].all(each => each.registers == 1 + 8) {
+    panic("ring has the wrong registers")
+  }
 }
