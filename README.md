@@ -128,10 +128,12 @@ return.
   are. Which bytes it accepts, and what it reads from them, is only tested.
 - The module grows by exactly the bytes that were spent, and so by no more than the allowance. The
   growth that's predicted for each function is that of the code that's written for it.
+- No function that's on a cycle of the input gains more registers than the stack limit. That the
+  limit applies to no other function is only tested.
 - Each call that's taken fits, and beats every other that fits and is worth taking. At the end, no
-  such call fits in what's left of the allowance. This goes by the counts, the registers and the
-  recursive functions that the inliner has on record. That those are the right ones is only tested,
-  and so are the way that ties go and the list of decisions.
+  such call fits in the stack limit and what's left of the allowance. This goes by the counts, the
+  registers and the recursive functions that the inliner has on record. That those are the right
+  ones is only tested, and so are the way that ties go and the list of decisions.
 - No copy is written of a function that's on a cycle of the input, however deeply it's nested. That
   only calls to those are refused as `recursive` is tested.
 - A copy starts with one move for each of the call's arguments, in order. It only leaves out a
@@ -143,12 +145,14 @@ return.
 
 **Checked on every call** of `inline_calls`, which panics if one of these fails
 - The code that was written makes a valid module.
-- No call is inlined twice, and each that's left has one of the four reasons.
+- No call is inlined twice, and each that's left has one of the five reasons.
 - The call graph's components are in order, which the proof about cycles rests on.
 
 **Only tested**
 - Programs behave as before. Random modules are run before and after, with up to 70 parameters,
   30,000 registers and the largest counts.
+- A recursion still returns on a stack that has the limit more at each level, and room for the
+  functions that it calls.
 - The reasons and figures are true. A plain inliner that splices and encodes every candidate at
   every step has to give the same decisions and code. On larger modules, a search of every call has
   to make the same choices.
@@ -159,5 +163,6 @@ return.
   real module. It needs 9 GB, so it's run by hand. The other tests use a lower limit, or just sizes.
 - `encode`, `decode` and the guessed counts agree with plain versions, on damaged bytes too, and
   it makes no difference how the work is divided among cores.
-- The benchmark's module gets the answers that it got before the package was tuned.
+- With a stack limit of 65,535, the benchmark's module gets the answers that it got before the
+  package was tuned.
 - Bytes and text read back as the module that was written, and the interpreter is right.

@@ -198,6 +198,7 @@ internal fn Module.join(take batches: List<Batch>) -> Module fails Invalid {
 internal fn Module.revised(self, take batches: List<Batch>) -> Module fails Invalid {
   proved require replaced_size(batches) == total_size(@functions)
   claim if succeeds { result.size == @size + added_size(old batches) }
+  claim if succeeds { result.functions == functions_in(old batches) }
 
   joined(@size, batches)
 }
@@ -209,9 +210,14 @@ internal spec fn replaced_size(batches: [Batch]) -> Int {
 
 internal spec fn added_size(batches: [Batch]) -> Int { batches.sum(batch => batch.size) }
 
+internal spec fn functions_in(batches: [Batch]) -> [Function] {
+  batches.flat_map(batch => batch.functions)
+}
+
 fn joined(size_before: Int, take batches: List<Batch>) -> Module fails Invalid {
   proved require size_before == module_header_size + replaced_size(batches)
   claim if succeeds { result.size == size_before + added_size(old batches) }
+  claim if succeeds { result.functions == functions_in(old batches) }
 
   count = batches.sum(batch => batch.functions.size)
   var functions = List<Function>(), parameters = List<u16>(), size = size_before
@@ -221,6 +227,7 @@ fn joined(size_before: Int, take batches: List<Batch>) -> Module fails Invalid {
   for done, batch in take batches {
     invariant size == size_before + total_size(functions) - replaced_size((old batches)[..done])
     invariant size == size_before + added_size((old batches)[..done])
+    invariant functions == functions_in((old batches)[..done])
     invariant parameters.size == functions.size
     invariant every index, function in functions { parameters[index] == function.parameters }
     invariant if are_all_sound {

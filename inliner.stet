@@ -3,10 +3,10 @@
 pub module
 
 import parallel
-import ./bytecode { Batch, Draft, Module, ModuleSize, Place }
+import ./bytecode { Batch, Draft, Function, Module, ModuleSize, Place }
 import ./counts { Count, Profile }
 import ./passes/call_graph { is_on_cycle }
-import ./passes/plan { Plan, Site, SiteId }
+import ./passes/plan { Outline, Plan, Site, SiteId }
 import ./passes/render { Placed, Renderer }
 import ./passes/schedule { Choices }
 import ./passes/shapes { Shape }
@@ -93,6 +93,7 @@ fn inline_in_stretches(
 ) -> Outcome fails counts.Mismatch {
   require module.size <= size_limit
   claim if succeeds { result.module.size <= module.size + allowance }
+  claim if succeeds { limits_stack(module, result.module, stack_limit) }
 
   surveyed = Survey.new(module, stretch_length)
   if profile is some(given) {
@@ -107,9 +108,10 @@ fn inline_in_stretches(
   // The module grew by exactly the bytes that were spent.
   prove inlined.size - module.size == room - chosen.bytes_left
 
-  // No call that's worth taking fits in what's left of the allowance that the user gave.
+  // No call that's worth taking fits in what's left of the allowance, and the stack limit, that the
+  // user gave.
   spec unspent = min(module.size + allowance, size_limit) - inlined.size
-  prove chosen.bytes_left == unspent
+  prove chosen.bytes_left == unspent, chosen.plan.stack_limit == stack_limit
   prove every id: SiteId {
     schedule.candidate(chosen.plan, chosen.bytes_left, id) is none
   }
@@ -132,6 +134,11 @@ const blank_decision = Decision {
 
 const typical_instruction_size = 10
 
+spec fn have_registers_of(functions: [Function], outlines: [Outline]) -> Bool {
+  functions.size == outlines.size
+    and every index, function in functions { function.registers == outlines[index].registers }
+}
+
 // Writes the code and the decisions, on every core.
 fn carry_out(
   module: Module,
@@ -142,6 +149,7 @@ fn carry_out(
   proved require surveyed.describes(module.functions), chosen.plan.is_for(module, surveyed)
   claim bytecode.replaced_size(result.0) == bytecode.total_size(module.functions)
   claim bytecode.added_size(result.0) == chosen.plan.growth()
+  claim have_registers_of(bytecode.functions_in(result.0), chosen.plan.outlines)
 
   outlines = chosen.plan.outlines
   firsts = stretches.of(
@@ -170,12 +178,14 @@ fn carry_out(
   prove every k in 0..written.size {
     written[k].0.originals == module.functions[firsts[k]..firsts[k + 1]]
       and written[k].0.size == plan.total_growth(outlines[firsts[k]..firsts[k + 1]])
+      and have_registers_of(written[k].0.functions, outlines[firsts[k]..firsts[k + 1]])
   }
 
   for number, (batch, copies) in take parts {
     invariant bytecode.replaced_size(batches)
       == bytecode.total_size(module.functions[..firsts[number]])
     invariant bytecode.added_size(batches) == plan.total_growth(outlines[..firsts[number]])
+    invariant have_registers_of(bytecode.functions_in(batches), outlines[..firsts[number]])
 
     batches.push(batch)
     for each in copies { positions[each.site] = each.position }
@@ -219,6 +229,7 @@ fn write_stretch(
   proved require surveyed.describes(module.functions), chosen.plan.is_for(module, surveyed)
   claim result.0.originals == module.functions[first..end]
   claim result.0.size == plan.total_growth(chosen.plan.outlines[first..end])
+  claim have_registers_of(result.0.functions, chosen.plan.outlines[first..end])
 
   var renderer = Renderer.new(), batch = Batch.new(), copies = List<Placed>(), explained = 0
   var draft = Draft.new()
@@ -227,6 +238,7 @@ fn write_stretch(
   for function in u32(first)..u32(end) {
     // Each function that's been written grew as the plan predicted.
     invariant batch.size == plan.total_growth(chosen.plan.outlines[first..function])
+    invariant have_registers_of(batch.functions, chosen.plan.outlines[first..function])
 
     if (function - first) % functions_per_prefetch == 0 {
       renderer.prefetch(

@@ -83,6 +83,7 @@ pub type Plan {
   claim every site in @sites { site.shape < @shapes.size }
   claim blocks_are_linked(@outlines, @older_blocks), sites_are_listed(@sites, @outlines)
   claim cycles.marks_every_cycle(@is_recursive, @input.functions)
+  claim are_within_limit(@outlines, @is_recursive, @input, @stack_limit)
   claim @forest.has_growth_of(@outlines, @input)
   claim @forest.has_nodes_for(@sites, @shapes, @outlines, @input)
 
@@ -91,6 +92,11 @@ pub spec data Forest { trees: List<List<Node>> }
 
 pub spec fn Plan.is_for(self, module: Module, surveyed: Survey) -> Bool {
   identical(@input, Input { functions: module.functions, templates: surveyed.templates })
+}
+
+// Whether they're for the same module and stack limit.
+pub spec fn Plan.has_terms_of(self, other: Plan) -> Bool {
+  identical(@input, other.input) and @stack_limit == other.stack_limit
 }
 
 // The bytes that the whole module is predicted to grow by.
@@ -110,6 +116,21 @@ pub spec fn shapes_are_current(shapes: [Shape], outlines: [Outline]) -> Bool {
   }
 }
 
+// No recursive function has gained more registers than the limit.
+pub spec fn are_within_limit(
+  outlines: [Outline],
+  is_recursive: [Bool],
+  input: Input,
+  limit: Int,
+) -> Bool {
+  opaque
+  every function, outline in outlines {
+    outline.input_registers == input.registers_of(function)
+      and (is_recursive.get(function) != true
+        or outline.registers <= outline.input_registers + limit)
+  }
+}
+
 pub spec fn Plan.is_recursive_shape(self, shape: Int) -> Bool {
   @shapes.get(shape) is some(found) and @is_recursive.get(found.callee) == true
 }
@@ -118,12 +139,17 @@ pub spec fn Plan.has_site(self, id: SiteId) -> Bool {
   id.index < @sites.size and @sites[id.index].home.function == id.caller
 }
 
-// Whether it's still a call, its target isn't recursive, and its caller has the registers for it.
+// Whether it's still a call, its target isn't recursive, and its caller has the registers and the
+// stack for it.
 pub spec fn Plan.is_open(self, site: Site) -> Bool {
   site.inner is none
     and site.shape < @shapes.size
     and not @is_recursive_shape(site.shape)
     and site.base + @shapes[site.shape].registers <= 65_535
+    and if @is_recursive.get(site.home.function) == true {
+      site.base + @shapes[site.shape].registers
+        <= @input.registers_of(site.home.function) + @stack_limit
+    }
 }
 
 pub spec fn Plan.can_inline(self, id: SiteId) -> Bool {
@@ -150,8 +176,10 @@ pub spec fn are_in_input_order(sites: [Site]) -> Bool {
 
 // The profile has to match the module.
 pub fn Plan.new(module: Module, surveyed: Survey, profile: Profile?, stack_limit: Int) -> Plan {
+  require stack_limit >= 0
   proved require surveyed.describes(module.functions)
   claim result.is_initial(), result.is_for(module, surveyed), result.growth() == 0
+  claim result.stack_limit == stack_limit
 
   var ((grouping, sites), (guesses, is_recursive)) = stretches.both(
     surveyed.calls.size,
@@ -335,8 +363,10 @@ pub spec fn Plan.follows_from(self, before: Plan, id: SiteId) -> Bool {
         }
     })
     and every index in before.sites.size..@sites.size {
-      @sites[index].home.function == id.caller
-        and any original in 0..before.sites.size { @sites[index].is_copy_of(@sites[original]) }
+      @sites[index].home.function == id.caller and any original in 0..before.sites.size {
+        @sites[index].is_copy_of(@sites[original])
+          and @sites[original].home.function == before.shapes[call.shape].callee
+      }
     }
 }
 

@@ -59,7 +59,7 @@ pub fn run(take initial: Plan, allowance: u32) -> Choices {
   proved require initial.is_initial()
   claim every id: SiteId { candidate(result.plan, result.bytes_left, id) is none }
   claim result.plan.growth() + result.bytes_left == (old initial).growth() + allowance
-  claim identical(result.plan.input, (old initial).input)
+  claim result.plan.has_terms_of(old initial)
   claim never uses Plan.inline_call except [Schedule.take_step]
 
   queues = Queues.new(initial)

@@ -63,6 +63,7 @@ spec fn is_initial_outline(outline: Outline, function: Int, sources: Sources) ->
     and sources.grouping.first_shapes.get(function) == outline.first_shape
     and sources.grouping.first_shapes.get(function + 1) == outline.shapes_end
     and sources.module.functions.get(function)?.registers == outline.registers
+    and outline.input_registers == outline.registers
 }
 
 spec fn only_lose_counts(before: [Site], after: [Site]) -> Bool {

@@ -63,7 +63,7 @@ spec fn Schedule.keeps_ranked(self, before: Schedule) -> Bool {
 spec fn Schedule.budget(self) -> Int { @plan.growth() + @bytes_left }
 
 spec fn Schedule.keeps_budget(self, before: Schedule) -> Bool {
-  @budget() == before.budget() and identical(@plan.input, before.plan.input)
+  @budget() == before.budget() and @plan.has_terms_of(before.plan)
 }
 
 spec fn Schedule.has_come_up(self, best: Entry) -> Bool {
@@ -126,6 +126,7 @@ proof fn first_of_all(schedule: Schedule, best: Entry, first: Waiting) {
     and site.inner is none
     and site.count == first.count
     and schedule.plan.has_registers_for(site)
+    and schedule.plan.has_stack_for(best.score.site.caller, site)
   require best.score.growth <= schedule.bytes_left
   claim is_best(best.score, schedule.plan, schedule.bytes_left)
 
@@ -160,6 +161,7 @@ proof fn one_has_left(before: Schedule, after: Schedule, best: Entry, first: Wai
 proof fn inlining_keeps_queues(before: Plan, after: Plan, waiting: Queues, inlined: SiteId) {
   require after.follows_from(before, inlined),
     after.is_recursive == before.is_recursive,
+    after.has_terms_of(before),
     before.has_site(inlined)
   require are_queues_of(before, waiting),
     every id: SiteId { id == inlined or is_waiting(before, waiting, id) }
@@ -169,10 +171,12 @@ proof fn inlining_keeps_queues(before: Plan, after: Plan, waiting: Queues, inlin
   }
 }
 
-// A copied call can only be inlined if its original can, and it adds the same bytes.
+// A copied call can only be inlined if its original can, and it adds the same bytes. The stack
+// limit can't have stopped the original, since a function that's copied isn't recursive.
 proof fn inlining_frees_no_call(before: Plan, after: Plan, inlined: SiteId) {
   require after.follows_from(before, inlined),
     after.is_recursive == before.is_recursive,
+    after.has_terms_of(before),
     before.can_inline(inlined)
   require before.sites.size <= u32.max_value()
   claim if has_no_free_call(before) { has_no_free_call(after) } by {
