@@ -108,10 +108,11 @@ fn inline_in_stretches(
   // The module grew by exactly the bytes that were spent.
   prove inlined.size - module.size == room - chosen.bytes_left
 
-  // No call that's worth taking fits in what's left of the allowance, and the stack limit, that the
-  // user gave.
-  spec unspent = min(module.size + allowance, size_limit) - inlined.size
-  prove chosen.bytes_left == unspent, chosen.plan.stack_limit == stack_limit
+  // "Fits" goes by the allowance and the stack limit that the user gave.
+  prove chosen.bytes_left == min(module.size + allowance, size_limit) - inlined.size,
+    chosen.plan.stack_limit == stack_limit
+
+  // No call that's worth taking still fits.
   prove every id: SiteId {
     schedule.candidate(chosen.plan, chosen.bytes_left, id) is none
   }

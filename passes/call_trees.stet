@@ -232,7 +232,6 @@ proof fn next_cut(input: Input, nodes: [Node], function: Int, cut: Int, end: Int
 
   if end == 0 { return }
   next_cut(input, nodes, function, cut, end - 1)
-  prove (nodes[end - 1].parent == cut) == (inner <= end - 1 < inner_end)
 }
 
 proof fn cut_adds_up(input: Input, nodes: [Node], function: Int, cut: Int) {

@@ -111,8 +111,9 @@ proof fn free_calls_come_first(schedule: Schedule, best: Entry) {
   require schedule.is_sound(), schedule.has_come_up(best), best.score.growth > 0
   claim has_no_free_call(schedule.plan)
 
-  // A call that added no bytes would fit, and would beat the one that came up.
   planned = schedule.plan
+
+  // A call that added no bytes would fit, and would beat the one that came up.
   prove every id: SiteId {
     if planned.can_inline(id) { planned.shapes[planned.sites[id.index].shape].growth > 0 }
   } by {
