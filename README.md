@@ -67,8 +67,8 @@ each time that it's evaluated. The format holds 65,535 registers a function, and
 - **The order** is by savings per byte of growth, after the calls that add no bytes. Bytes that those
   free can be spent. A tie goes to the earlier caller, and then to its older call.
 - **A copy's calls** join the ranking. They take a share of the originals' counts, in proportion to
-  the target's runs that came from the inlined call, rounded down. So `never_runs` can be said of a
-  copied call that's expected to run less than once.
+  the target's runs that came from the inlined call, rounded down. So `never_runs` can be said of
+  a copied call that's expected to run less than once.
 - **A call is left** if it's `recursive`, if it `never_runs`, if it needs `too_many_registers` or
   `too_much_stack`, or if it's `over_budget`. It gets the first of those reasons that applies.
 
@@ -79,8 +79,8 @@ any number from 0 up, and 8 if you leave it out. At 65,535 or more, it has no ef
 
 Each function has the whole limit to itself. Copies that aren't nested share their registers, nested
 ones add up, and a target counts as it is now, with whatever has been inlined into it. A call that
-would take its caller past the limit doesn't fit, even if it adds no bytes. It spends nothing, and is
-left as `too_much_stack`.
+would take its caller past the limit doesn't fit, even if it adds no bytes. It spends nothing, and
+is left as `too_much_stack`.
 
 This doesn't promise that a program that had enough stack still does. A recursion may still take up
 to the limit more at each level. The frames of other functions may still grow too, since one that's
