@@ -113,6 +113,17 @@ internal fn Draft.retarget(edit self, position: Int, target: u32) {
   @code[position].retarget(target)
 }
 
+// Gives the target of each call that's been written a new number.
+internal fn Draft.renumber(edit self, number_of: fn(u32) -> u32) {
+  @calls.clear()
+  for edit instruction in @code {
+    if edit instruction is :call(_, callee, arguments) {
+      callee = number_of(callee)
+      @calls.push(Arity { callee, arguments: u16(arguments.size) })
+    }
+  }
+}
+
 // Functions that follow each other in a module. Either all of them are new, or all are revisions.
 internal unique type Batch {
   internal readonly functions: List<Function> = [],
@@ -120,7 +131,7 @@ internal unique type Batch {
   calls: List<Arity> = [],                  // These can only be checked against the whole module.
   internal readonly size: Int = 0,          // The bytes that they add.
 
-  // The functions that they're revisions of.
+  // The functions that they're revisions of, and those that are left out.
   internal readonly originals: ProofOnly<List<Function>> = proof_only([]),
 }
   claim @size == total_size(@functions) - total_size(@originals)
@@ -152,6 +163,14 @@ internal fn Batch.add_revision(edit self, original: Function, registers: u16, ed
   claim @originals == old @originals + [original], @size == old @size + old draft.size
 
   @finish(original.name, original.parameters, registers, edit draft, 0, proof_only([original]))
+}
+
+// Revises a function by leaving it out.
+internal fn Batch.omit(edit self, original: Function) {
+  claim @originals == old @originals + [original], @size == old @size - function_size(original)
+
+  @size -= original.encoded_size()
+  @originals = proof_only(@originals + [original])
 }
 
 // `header_growth` is what the function adds apart from its code.
@@ -194,7 +213,7 @@ internal fn Module.join(take batches: List<Batch>) -> Module fails Invalid {
   joined(module_header_size, batches)
 }
 
-// The same for batches that have a revision of each of this module's functions.
+// The same for batches that have revised or left out each of this module's functions.
 internal fn Module.revised(self, take batches: List<Batch>) -> Module fails Invalid {
   proved require replaced_size(batches) == total_size(@functions)
   claim if succeeds { result.size == @size + added_size(old batches) }

@@ -4,6 +4,7 @@ pub module
 
 import ./bytecode { Module }
 import ./passes/cycles { Cycles }
+import ./passes/needs { Needs }
 import ./passes/survey { Survey }
 
 pub type Count = Int where it >= 0
@@ -55,7 +56,7 @@ type Guess = Int where 0 <= it <= max_guess
 // once. Every branch is taken, and a loop or a recursive cycle goes around 8 times.
 pub fn guess(module: Module) -> Profile {
   surveyed = Survey.of_calls(module)
-  guesses = Guesses.new(surveyed, Cycles.new(surveyed))
+  guesses = Guesses.new(surveyed, Cycles.new(surveyed), Needs {})
   Profile {
     functions: List.filled_by(module.functions.size, function => FunctionCounts {
       entries: guesses.entries(function),
@@ -69,7 +70,8 @@ internal type Guesses { runs: List<Guess>, is_root: List<Bool> }
 
 internal fn Guesses.empty() -> Guesses { Guesses { runs: [], is_root: [] } }
 
-internal fn Guesses.new(surveyed: Survey, found: Cycles) -> Guesses {
+// If there's a list of exports, the host calls each of those once, and nothing else.
+internal fn Guesses.new(surveyed: Survey, found: Cycles, needs: Needs) -> Guesses {
   components = found.components
   count = found.is_recursive.size
   var guesses = Guesses { runs: List.filled(count, 0), is_root: List.filled(count, false) }
@@ -87,10 +89,16 @@ internal fn Guesses.new(surveyed: Survey, found: Cycles) -> Guesses {
 
     var arrived: Guess = 0
     for member in members { arrived = min(arrived + arrivals[member], max_guess) }
-    runs = in_loops(max(arrived, 1), u8(found.is_recursive[members[0]]))
+    entries = if needs.has_list() {
+      members.count(each => needs.is_exported(each))
+    } else {
+      Int(arrived == 0)
+    }
+
+    runs = in_loops(min(arrived + entries, max_guess), u8(found.is_recursive[members[0]]))
     for member in members {
       guesses.runs[member] = runs
-      guesses.is_root[member] = arrived == 0
+      guesses.is_root[member] = entries > 0 and needs.is_exported(member)
       for call in surveyed.first_calls[member]..surveyed.first_calls[member + 1] {
         edit total = arrivals[surveyed.callees[call]]
         total = min(total + in_loops(runs, surveyed.calls[call].loop_depth), max_guess)

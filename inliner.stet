@@ -6,6 +6,7 @@ import parallel
 import ./bytecode { Batch, Draft, Function, Module, ModuleSize, Place }
 import ./counts { Count, Profile }
 import ./passes/call_graph { is_on_cycle }
+import ./passes/needs { Needs }
 import ./passes/plan { Outline, Plan, Site, SiteId }
 import ./passes/render { Placed, Renderer }
 import ./passes/schedule { Choices }
@@ -33,7 +34,7 @@ pub table Reason     | is_inlined: Bool | explanation: Str {
 }
 
 // What became of one call. The numbers are those from when it was inlined, or if it wasn't, from
-// the end.
+// the end. Functions have the numbers that they had in the input.
 pub data Decision {
   reason: Reason,
   callee: u32,
@@ -55,6 +56,24 @@ pub data Outcome {
   scores_computed: Int,
 }
 
+// What became of one of the input's functions: `kept` with its new number, or why it was removed.
+pub type Fate = needs.Fate
+
+// An Outcome, and the fate of each of the input's functions.
+pub data Pruned {
+  module: Module,
+  fates: List<Fate>,
+  decisions: List<Decision>,
+  scores_computed: Int,
+}
+
+// `number` is the first export in the list that's no function's.
+pub data NoSuchFunction { number: Int }
+
+NoSuchFunction is Shown {
+  fn text(self) -> Text { "there's no function {@number} to export" }
+}
+
 // Inlines the call that saves the most per added byte, among those that fit in what's left of the
 // allowance, and repeats that until there are none. A call doesn't fit if it would leave a function
 // that's on a recursive cycle with over `stack_limit` more registers than it had in the input.
@@ -70,7 +89,28 @@ pub fn inline_calls(
   claim if succeeds { limits_stack(module, result.module, stack_limit) }
   claim if profile is none { succeeds }
 
-  inline_in_stretches(module, allowance, profile, stack_limit, stretches.usual_length)
+  pruned =
+    inline_in_stretches(module, none, allowance, profile, stack_limit, stretches.usual_length)
+  Pruned { module: inlined, decisions, scores_computed, .. } = take pruned
+  Outcome { module: inlined, decisions, scores_computed }
+}
+
+// The same for a module in which the host only calls the functions whose numbers are in `exports`.
+// Those that no export reaches are removed first, and the allowance is measured from what remains.
+// Without a profile, the guess is that the host calls each export once. If `exports` is none, every
+// function is kept, and the answers are those of `inline_calls`.
+pub fn inline_and_prune(
+  module: Module,
+  exports: [Int]?,
+  allowance: Allowance,
+  profile: Profile? = none,
+  stack_limit: StackLimit = default_stack_limit,
+) -> Pruned fails NoSuchFunction | counts.Mismatch {
+  for number in exports else [] {
+    if not 0 <= number < module.functions.size { fail NoSuchFunction { number } }
+  }
+
+  inline_in_stretches(module, exports, allowance, profile, stack_limit, stretches.usual_length)
 }
 
 // Whether no function on a recursive cycle has gained more than `limit` registers.
@@ -85,12 +125,13 @@ spec fn limits_stack(before: Module, after: Module, limit: Int) -> Bool {
 // The outcome doesn't depend on how much a core is given at a time. Only tests lower `size_limit`.
 fn inline_in_stretches(
   module: Module,
+  exports: [Int]?,
   allowance: Allowance,
   profile: Profile?,
   stack_limit: StackLimit,
   stretch_length: Size,
   size_limit: ModuleSize = bytecode.max_module_size,
-) -> Outcome fails counts.Mismatch {
+) -> Pruned fails counts.Mismatch {
   require module.size <= size_limit
   claim if succeeds { result.module.size <= module.size + allowance }
   claim if succeeds { limits_stack(module, result.module, stack_limit) }
@@ -100,16 +141,19 @@ fn inline_in_stretches(
     given.check_sizes(module.functions.size, function => surveyed.calls_of(function).size)
   }
 
-  room = u32(min(allowance, size_limit - module.size))
-  chosen = schedule.run(Plan.new(module, surveyed, profile, stack_limit), room)
-  (batches, decisions) = carry_out(module, surveyed, chosen, stretch_length)
+  needed = if exports is some(listed) { Needs.new(module, surveyed, listed) } else { Needs {} }
+  reachable_size = module.size - needed.unreachable_size()
+  room = u32(min(allowance, size_limit - reachable_size))
+  chosen = schedule.run(Plan.new(module, surveyed, profile, stack_limit, needed), room)
+  fates = chosen.plan.needs.fates(module.functions.size)
+  (batches, decisions) = carry_out(module, surveyed, chosen, fates, stretch_length)
   inlined = module.revised(batches) catch e { panic("inlining made an invalid module: {e}") }
 
   // The module grew by exactly the bytes that were spent.
-  prove inlined.size - module.size == room - chosen.bytes_left
+  prove inlined.size - reachable_size == room - chosen.bytes_left
 
   // "Fits" goes by the allowance and the stack limit that the user gave.
-  prove chosen.bytes_left == min(module.size + allowance, size_limit) - inlined.size,
+  prove chosen.bytes_left == min(reachable_size + allowance, size_limit) - inlined.size,
     chosen.plan.stack_limit == stack_limit
 
   // No call that's worth taking still fits.
@@ -117,7 +161,7 @@ fn inline_in_stretches(
     schedule.candidate(chosen.plan, chosen.bytes_left, id) is none
   }
 
-  Outcome { module: inlined, decisions, scores_computed: chosen.scores_computed }
+  Pruned { module: inlined, fates, decisions, scores_computed: chosen.scores_computed }
 }
 
 const nowhere = Place { function: 0, instruction: 0 }
@@ -145,6 +189,7 @@ fn carry_out(
   module: Module,
   surveyed: Survey,
   chosen: Choices,
+  fates: [Fate],
   stretch_length: Size,
 ) -> (List<Batch>, List<Decision>) {
   proved require surveyed.describes(module.functions), chosen.plan.is_for(module, surveyed)
@@ -156,22 +201,28 @@ fn carry_out(
   firsts = stretches.of(
     module.functions.size,
     stretch_length,
-    index => module.functions[index].code.size
-      + max(outlines[index].growth, 0) / typical_instruction_size,
+    index => if fates[index] is :kept(_) {
+      module.functions[index].code.size + max(outlines[index].growth, 0) / typical_instruction_size
+    } else {
+      1
+    },
   ).firsts
 
   // Each stretch explains the calls that are left in it, in its own part of the list.
   var bounds: List<Int> = [chosen.steps.size], end = chosen.steps.size
   for number in 1..firsts.size {
-    end += outlines[firsts[number - 1]..firsts[number]].sum(
-      outline => Int(outline.site_count - outline.inlined_count)
-    )
+    for index in firsts[number - 1]..firsts[number] {
+      if fates[index] is :kept(_) {
+        end += outlines[index].site_count - outlines[index].inlined_count
+      }
+    }
+
     bounds.push(end)
   }
 
   var decisions = List.filled(end, blank_decision)
   parts = parallel.map_parts(edit decisions, bounds, (number, edit left) => {
-    write_stretch(module, surveyed, chosen, firsts[number], firsts[number + 1], edit left)
+    write_stretch(module, surveyed, chosen, fates, firsts[number], firsts[number + 1], edit left)
   })
 
   var batches = List<Batch>(), positions = List.filled(chosen.plan.sites.size, u32(0))
@@ -217,11 +268,12 @@ fn carry_out(
 
 const functions_per_prefetch = 32
 
-// Returns the functions from `first` up to `end`, and where each copy in them begins.
+// Returns the functions from `first` up to `end` that are kept, and where each copy in them begins.
 fn write_stretch(
   module: Module,
   surveyed: Survey,
   chosen: Choices,
+  fates: [Fate],
   first: Int,
   end: Int,
   edit left: [Decision],
@@ -252,8 +304,14 @@ fn write_stretch(
     }
 
     module.prefetch_code(function + 2)
+    if fates[function] is not :kept(_) {
+      batch.omit(module.functions[function])
+      continue
+    }
+
     draft.revise(module, function)
     renderer.render(module, surveyed, chosen.plan, function, edit draft)
+    if chosen.plan.needs.has_list() { draft.renumber(callee => new_number(fates[callee])) }
     batch.add_revision(
       module.functions[function],
       chosen.plan.outlines[function].registers,
@@ -276,6 +334,11 @@ fn write_stretch(
 
   if explained != left.size { panic("the calls that are left were miscounted") }
   (batch, copies)
+}
+
+fn new_number(target: Fate) -> u32 {
+  :kept(number) = target else panic("a function that's still called was removed")
+  number
 }
 
 fn reason_to_leave(chosen: Choices, caller: u32, site: Site) -> Reason? {

@@ -184,8 +184,13 @@ test "the outcome is the same however the functions are divided among cores" (se
   module = programs.module(edit rng)
   allowance = programs.allowance(edit rng)
   for size in [0, rng.below(30)] {
-    expect inline_in_stretches(module, allowance, none, default_stack_limit, size)
-      == inline_calls(module, allowance)
+    Pruned { module: output, decisions, scores_computed, .. } =
+      inline_in_stretches(module, none, allowance, none, default_stack_limit, size)
+    expect Outcome { module: output, decisions, scores_computed } == inline_calls(module, allowance)
+
+    exports = programs.exports(edit rng, module)
+    expect inline_in_stretches(module, exports, allowance, none, default_stack_limit, size)
+      == inline_and_prune(module, exports, allowance)
   }
 }
 
@@ -207,6 +212,7 @@ test "an allowance is cut to what the format can hold, to the byte" {
   allowance = each(room, room + 1, Int.max_value())
   outcome = inline_in_stretches(
     module,
+    none,
     allowance,
     none,
     default_stack_limit,
@@ -223,4 +229,11 @@ test "the format holds one byte less than 4 GiB" {
   expect inline_calls(module, room - 1).decisions[0].bytes_left == room - 1
   allowance = each(room, room + 1, 1 << 32, (1 << 32) + 5, Int.max_value())
   expect inline_calls(module, allowance).decisions.map(made => made.bytes_left) == [room, room - 3]
+}
+
+test "unreachable functions take none of the room that the format has" {
+  module = assembly.parse(two_sizes + "fn spare(0) \{ ret 0 }")
+  room = (1 << 32) - 1 - assembly.parse(two_sizes).size
+  expect inline_and_prune(module, [0, 1, 2], Int.max_value()).decisions.map(made => made.bytes_left)
+    == [room, room - 3]
 }

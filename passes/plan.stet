@@ -9,6 +9,7 @@ import ../bytecode { Module, Place }
 import ../counts { Count, Guesses, Profile }
 import ./call_trees { Input, Node }
 import ./cycles { Cycles }
+import ./needs { Needs }
 import ./shapes { Grouping, Shape, are_members }
 import ./stretches { Stretches }
 import ./survey { Survey }
@@ -68,6 +69,7 @@ pub type Plan {
   pub readonly outlines: List<Outline>,
   pub readonly is_recursive: List<Bool>,  // For each function.
   pub readonly stack_limit: Int,          // How many registers a recursive function may gain.
+  pub readonly needs: Needs,
   pub readonly shapes: List<Shape>,
   pub readonly sites: List<Site>,  // The input's calls in order, and then those of each copy.
   older_blocks: List<Block> = [],
@@ -139,10 +141,11 @@ pub spec fn Plan.has_site(self, id: SiteId) -> Bool {
   id.index < @sites.size and @sites[id.index].home.function == id.caller
 }
 
-// Whether it's still a call, its target isn't recursive, and its caller has the registers and the
-// stack for it.
+// Whether it's still a call in the module, its target isn't recursive, and its caller has the
+// registers and the stack for it.
 pub spec fn Plan.is_open(self, site: Site) -> Bool {
   site.inner is none
+    and not @needs.is_removed(site.home.function)
     and site.shape < @shapes.size
     and not @is_recursive_shape(site.shape)
     and site.base + @shapes[site.shape].registers <= 65_535
@@ -175,7 +178,13 @@ pub spec fn are_in_input_order(sites: [Site]) -> Bool {
 }
 
 // The profile has to match the module.
-pub fn Plan.new(module: Module, surveyed: Survey, profile: Profile?, stack_limit: Int) -> Plan {
+pub fn Plan.new(
+  module: Module,
+  surveyed: Survey,
+  profile: Profile?,
+  stack_limit: Int,
+  take needs: Needs = Needs {},
+) -> Plan {
   require stack_limit >= 0
   proved require surveyed.describes(module.functions)
   claim result.is_initial(), result.is_for(module, surveyed), result.growth() == 0
@@ -187,13 +196,13 @@ pub fn Plan.new(module: Module, surveyed: Survey, profile: Profile?, stack_limit
     () => {
       found = Cycles.new(surveyed)
       (
-        if profile is none { Guesses.new(surveyed, found) } else { Guesses.empty() },
+        if profile is none { Guesses.new(surveyed, found, needs) } else { Guesses.empty() },
         found.is_recursive,
       )
     },
   )
 
-  sources = Sources { module, surveyed, grouping, profile, guesses }
+  sources = Sources { module, surveyed, grouping, profile, guesses, needs }
   fill_sites(edit sites, sources)
   outlines =
     stretches.filled_by(module.functions.size, function => outline_of(function, sites, sources))
@@ -206,6 +215,7 @@ pub fn Plan.new(module: Module, surveyed: Survey, profile: Profile?, stack_limit
     outlines,
     is_recursive,
     stack_limit,
+    needs,
     shapes,
     sites,
     members,
@@ -222,6 +232,7 @@ type Sources {
   grouping: read Grouping,
   profile: read Profile?,
   guesses: read Guesses,
+  needs: read Needs,
 }
 
 fn fill_sites(edit sites: [Site], sources: Sources) {
@@ -246,11 +257,14 @@ fn fill_stretch(edit part: [Site], first: Int, end: Int, offset: Int, sources: S
 
   for caller in first..end {
     first_call = Int(sources.surveyed.first_calls[caller])
+    is_removed = sources.needs.is_removed(caller)
     for nth, call in sources.surveyed.calls_of(caller) {
       part[first_call + nth - offset] = Site {
         origin: Place { function: u32(caller), instruction: call.position },
         shape: sources.grouping.shape_of[first_call + nth],
-        count: if sources.profile is some(given) {
+        count: if is_removed {
+          0
+        } else if sources.profile is some(given) {
           given.functions[caller].calls[nth]
         } else {
           sources.guesses.count(caller, call.loop_depth)
@@ -269,7 +283,9 @@ inline fn outline_of(function: Int, sites: [Site], sources: Sources) -> Outline 
   first_shape = grouping.first_shapes[function]
   shapes_end = grouping.first_shapes[function + 1]
   var runs = i128(
-    if sources.profile is some(given) {
+    if not sources.needs.is_exported(function) {
+      0
+    } else if sources.profile is some(given) {
       given.functions[function].entries
     } else {
       sources.guesses.entries(function)
@@ -340,6 +356,11 @@ pub fn Plan.has_registers_for(self, site: Site) -> Bool {
 pub fn Plan.has_stack_for(self, caller: u32, site: Site) -> Bool {
   not @is_recursive[caller]
     or @registers_for(site) - @outlines[caller].input_registers <= @stack_limit
+}
+
+// Whether the function that holds a site is still in the module, and can take a copy there.
+pub fn Plan.can_hold(self, caller: u32, site: Site) -> Bool {
+  not @needs.is_removed(caller) and @has_registers_for(site) and @has_stack_for(caller, site)
 }
 
 // All that inlining a call does to the sites and the shapes.

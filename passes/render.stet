@@ -64,6 +64,7 @@ pub fn Renderer.prefetch(
 ) {
   var count = 0
   for function in first..end {
+    if plan.needs.is_removed(function) { continue }
     @copied.grow_to(count + plan.outlines[function].site_count, 0)
     plan.each_block(function, (block, _) => {
       for site in plan.sites[block.first..block.first + block.size] {

@@ -166,13 +166,13 @@ inline fn Schedule.consider(edit self, best: Entry) {
   proof one_has_left(old self, self, best, first)
   if first.count != site.count {
     _ = @enqueue(score.site)
-  } else if @plan.has_registers_for(site) and @plan.has_stack_for(score.site.caller, site) {
+  } else if @plan.can_hold(score.site.caller, site) {
     if site.inner is not none { panic("a call that's been inlined was still in its queue") }
     proof first_of_all(old self, best, first)
     @take_step(score)
   }
 
-  // Functions never lose registers, so a call that needs too many is dropped for good.
+  // Functions never lose registers or come back, so a call that can't be held is dropped for good.
   prove every id: SiteId { is_waiting(@plan, @queues, id) }
   @rescore(shape)
 }

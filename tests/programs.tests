@@ -132,6 +132,13 @@ fn huge_count(edit rng: Rng, spread: Int) -> Count {
 
 pub fn allowance(edit rng: Rng) -> Size { rng.below([1, 30, 200, 2000][rng.below(4)]) }
 
+// It's usually the first function and a few others, in any order and with repeats.
+pub fn exports(edit rng: Rng, of: Module) -> List<Int> {
+  var numbers = List.filled_by(rng.below(3), _ => rng.below(of.functions.size))
+  if rng.chance(0.9) { numbers.push(0) }
+  numbers
+}
+
 // Most are close to the registers that a copy of a small function needs.
 pub fn stack_limit(edit rng: Rng) -> Size { rng.below([1, 6, 12, 300, 65_535][rng.below(5)]) }
 

@@ -126,8 +126,7 @@ proof fn first_of_all(schedule: Schedule, best: Entry, first: Waiting) {
   require schedule.plan.sites.get(best.score.site.index) is some(site)
     and site.inner is none
     and site.count == first.count
-    and schedule.plan.has_registers_for(site)
-    and schedule.plan.has_stack_for(best.score.site.caller, site)
+    and schedule.plan.can_hold(best.score.site.caller, site)
   require best.score.growth <= schedule.bytes_left
   claim is_best(best.score, schedule.plan, schedule.bytes_left)
 
