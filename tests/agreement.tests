@@ -5,6 +5,7 @@ import ../bytecode { Module }
 import ../counts { Profile }
 import ../inliner { Reason }
 import ./plain
+import ./plain_counts
 import ./programs
 
 // Returns the reasons that came up.
@@ -21,7 +22,8 @@ fn expect_agreement_on(edit rng: Rng, module: Module, profile: Profile) -> List<
   var reasons = List<Reason>()
   for stack_limit in [65_535, programs.stack_limit(edit rng)] {
     outcome = inliner.inline_calls(module, allowance, profile, stack_limit)
-    (functions, decisions) = plain.inline_calls(module, allowance, profile, stack_limit)
+    plain.Answer { functions, decisions, .. } =
+      plain.inline_calls(module, none, allowance, profile, stack_limit)
     expect outcome.decisions == decisions
     expect outcome.module.functions == functions
     reasons.append(decisions.map(decision => decision.reason))
@@ -49,6 +51,30 @@ test "they agree with many parameters and registers, and with counts up to the l
   for module in [programs.roomy_module(edit rng), programs.module(edit rng)] {
     for profile in [programs.huge_profile(edit rng, module), programs.profile(edit rng, module)] {
       _ = expect_agreement_on(edit rng, module, profile)
+    }
+  }
+}
+
+// The same with a list of exports, and with or without a profile.
+fn expect_agreement_with_exports(edit rng: Rng, module: Module, given: Profile) -> List<Reason> {
+  exports = programs.exports(edit rng, module)
+  profile = if rng.chance(0.7) { given } else { none }
+  allowance = programs.allowance(edit rng)
+  stack_limit = if rng.chance(0.5) { 65_535 } else { programs.stack_limit(edit rng) }
+  pruned = inliner.inline_and_prune(module, exports, allowance, profile, stack_limit)
+  counted = profile else plain_counts.guess(module, exports)
+  expected = plain.inline_calls(module, exports, allowance, counted, stack_limit)
+  expect pruned.decisions == expected.decisions
+  expect pruned.fates == expected.fates and pruned.module.functions == expected.functions
+  pruned.decisions.map(decision => decision.reason)
+}
+
+test "they agree when there's a list of exports" (seed: u32) {
+  set_time_limit(120s)
+  var rng = random.new(seed)
+  for module in [programs.roomy_module(edit rng), programs.module(edit rng, is_wide: true)] {
+    for profile in [programs.huge_profile(edit rng, module), programs.profile(edit rng, module)] {
+      _ = expect_agreement_with_exports(edit rng, module, profile)
     }
   }
 }

@@ -4,7 +4,7 @@ import random { Rng }
 import ../assembly
 import ../bytecode { Function, Module }
 import ../encoding
-import ../inliner
+import ../inliner { Fate }
 import ../machine { Limits, Run }
 import ./programs
 
@@ -23,15 +23,18 @@ fn registers_in_use(function: Function) -> Int {
 }
 
 // Reading an argument twice, out of order or not at all shifts the input that the program sees.
-fn expect_same_behavior(edit rng: Rng, before: Module, after: Module) {
+fn expect_same_behavior(edit rng: Rng, before: Module, after: Module, fates: [Fate]? = none) {
   // A call becomes at most one instruction for each of its target's registers, and a ret two.
   slowdown = 1 + max(before.functions.map(function => registers_in_use(function)).max() else 0, 6)
   most_parameters = before.functions.map(function => Int(function.parameters)).max() else 0
   for entry, function in before.functions {
+    fate = if fates is some(all) { all[entry] } else { Fate.kept(u32(entry)) }
+    :kept(new_entry) = fate else continue
+    expect after.functions[new_entry].name == function.name
     arguments = programs.values(edit rng, function.parameters)
     input = programs.values(edit rng, rng.below(20 * max(most_parameters, 3)))
     expected = machine.run(before, entry, arguments, input, Limits { steps: 500 })
-    actual = machine.run(after, entry, arguments, input, Limits { steps: 500 * slowdown })
+    actual = machine.run(after, new_entry, arguments, input, Limits { steps: 500 * slowdown })
     if was_cut_off(expected) {
       expect actual.output.first_items(expected.output.size) == expected.output
     } else {
@@ -102,6 +105,50 @@ fn reaches(module: Module, from: u32, goal: u32, edit seen: Set<u32>) -> Bool {
   }
 
   false
+}
+
+test "every export is kept, and every function that's kept does what it did" (seed: u32) {
+  set_time_limit(120s)
+  var rng = random.new(seed)
+  for _ in 0..modules_per_seed {
+    module = if rng.chance(0.1) {
+      programs.roomy_module(edit rng)
+    } else {
+      programs.module(edit rng)
+    }
+
+    exports = programs.exports(edit rng, module)
+    profile = if rng.chance(0.5) { programs.profile(edit rng, module) } else { none }
+    pruned = inliner.inline_and_prune(module, exports, programs.allowance(edit rng), profile)
+    expect_same_behavior(edit rng, module, pruned.module, pruned.fates)
+    expect exports.all(number => pruned.fates[number] is :kept(_))
+  }
+}
+
+test "the bytes of unreachable functions are never spent" (seed: u32) {
+  var rng = random.new(seed)
+  for _ in 0..modules_per_seed {
+    module = programs.module(edit rng)
+    exports = programs.exports(edit rng, module)
+    allowance = programs.allowance(edit rng)
+    pruned = inliner.inline_and_prune(module, exports, allowance)
+    growth = encoding.encode(pruned.module).size
+      - 8
+      - reachable(module, exports).sum(each => each.encoded_size())
+    expect growth <= allowance
+    expect growth
+      == pruned.decisions.filter(each => each.reason.is_inlined).sum(each => each.growth)
+  }
+}
+
+fn reachable(module: Module, exports: [Int]) -> List<Function> {
+  List
+    .filled_by(module.functions.size, goal => goal)
+    .filter(goal => exports.any(start => {
+      var seen = Set<u32>()
+      start == goal or reaches(module, u32(start), u32(goal), edit seen)
+    }))
+    .map(index => module.functions[index])
 }
 
 test "however large the allowance, no function that can reach itself is copied" (seed: u32) {

@@ -4,16 +4,18 @@
 import ../bytecode { Function, Instruction, Module, Operand, Place }
 import ../counts { Profile }
 import ../encoding
-import ../inliner { Decision, Reason }
+import ../inliner { Decision, Fate, Reason }
 
 // What's known of a call. A lower `age` has been in its function longer.
 data Note { origin: Place, count: Int, base: Int, age: List<Int> }
 
-// `notes` has an entry for each instruction, which is none unless that's a call.
-data Body { function: Function, notes: List<Note?> }
+// `notes` has an entry for each instruction, which is none unless that's a call. A function that's
+// been removed has no notes, and `removal` says why.
+data Body { function: Function, notes: List<Note?>, removal: Fate? = none }
 
 data World {
   input: Module,
+  exports: List<Int>,
   profile: Profile,
   stack_limit: Int,
   bodies: List<Body>,
@@ -24,14 +26,22 @@ data World {
 // The decision for a call if it came up now, and the caller's new body if it can be inlined.
 data Trial { decision: Decision, age: List<Int>, spliced: Body }
 
+pub data Answer { functions: List<Function>, fates: List<Fate>, decisions: List<Decision> }
+
 pub fn inline_calls(
   input: Module,
+  exports: [Int]?,
   allowance: Int,
   profile: Profile,
   stack_limit: Int,
-) -> (List<Function>, List<Decision>) {
+) -> Answer {
   var world = World {
     input,
+    exports: if exports is some(listed) {
+      copy listed
+    } else {
+      List.filled_by(input.functions.size, index => index)
+    },
     profile,
     stack_limit,
     bodies: [],
@@ -55,6 +65,11 @@ pub fn inline_calls(
     world.bodies.push(Body { function, notes })
   }
 
+  reached = world.reached_from(world.exports.map(each => u32(each)))
+  for index in 0..input.functions.size {
+    if not reached.has(u32(index)) { world.remove(index, :unreachable) }
+  }
+
   loop {
     trials = world.try_every_call()
     var best: Trial? = none
@@ -64,14 +79,33 @@ pub fn inline_calls(
       best = trial
     }
 
-    chosen = best
-      else return (
-        world.bodies.map(body => body.function),
-        world.decisions + trials.map(trial => trial.decision),
-      )
-
+    chosen = best else return world.answer(trials.map(trial => trial.decision))
     world.apply(chosen)
   }
+}
+
+fn World.remove(edit self, function: Int, why: Fate) {
+  @bodies[function].notes.clear()
+  @bodies[function].removal = why
+}
+
+fn World.answer(self, left: [Decision]) -> Answer {
+  var functions = @bodies.filter(body => body.removal is none).map(body => body.function)
+  for edit function in functions {
+    for edit instruction in function.code {
+      if edit instruction is :call(_, callee, _) { callee = @new_number(callee) }
+    }
+  }
+
+  fates = List<Fate>.filled_by(
+    @bodies.size,
+    index => @bodies[index].removal else :kept(@new_number(index)),
+  )
+  Answer { functions, fates, decisions: @decisions + left }
+}
+
+fn World.new_number(self, function: Int) -> u32 {
+  u32(@bodies[..function].count(body => body.removal is none))
 }
 
 fn is_better(a: Decision, b: Decision) -> Bool {
@@ -306,7 +340,7 @@ fn is_read_first(code: [Instruction], register: u16, position: Int, edit seen: S
 }
 
 fn World.runs(self, function: u32) -> i128 {
-  var total = i128(@profile.functions[function].entries)
+  var total = i128(if @exports.has(function) { @profile.functions[function].entries } else { 0 })
   for body in @bodies {
     for position, note in body.notes {
       if note is some(call)
@@ -321,12 +355,17 @@ fn World.runs(self, function: u32) -> i128 {
 }
 
 fn World.is_recursive(self, function: u32) -> Bool {
-  var reached = @callees(function)
+  @reached_from(@callees(function)).has(function)
+}
+
+// These functions, and all that a chain of calls from them reaches.
+fn World.reached_from(self, starts: [u32]) -> List<u32> {
+  var reached = copy starts
   for _ in @bodies {
     reached = Set.of(reached + reached.flat_map(each => @callees(each))).keys()
   }
 
-  reached.has(function)
+  reached
 }
 
 fn World.callees(self, function: u32) -> List<u32> {

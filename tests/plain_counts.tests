@@ -14,8 +14,9 @@ type Guess = Int where 0 <= it <= max_guess
 fn capped(guess: Size) -> Guess { min(guess, max_guess) }
 
 // Counts for a module that hasn't been run. The host calls each function that nothing else calls,
-// once. Every branch is taken, and a loop or a recursive cycle goes around 8 times.
-pub fn guess(module: Module) -> Profile {
+// once, or if there's a list, each export. Every branch is taken, and a loop or a recursive cycle
+// goes around 8 times.
+pub fn guess(module: Module, exports: [Int]? = none) -> Profile {
   calls = Graph.of(module.functions, (edit edges, function) => {
     for instruction in function.code {
       if instruction is :call(_, callee, _) { edges.add(callee) }
@@ -26,10 +27,12 @@ pub fn guess(module: Module) -> Profile {
   var functions = List.filled(module.functions.size, FunctionCounts {})
   var arrivals = List<Guess>.filled(components.count, 0)
 
+  for function in Set.of(exports else []) { arrivals[components.labels[function]] += 1 }
+
   // Callers come before their targets in this order.
   for component in reverse 0..components.count {
     members = components.members(component)
-    is_root = arrivals[component] == 0
+    is_root = exports is none and arrivals[component] == 0
     var runs: Guess = if is_root { 1 } else { arrivals[component] }
     if calls.is_on_cycle(components, members[0]) { runs = capped(runs * turns_per_loop) }
 
@@ -40,7 +43,8 @@ pub fn guess(module: Module) -> Profile {
         arrived = capped(arrived + guesses[index])
       }
 
-      functions[member] = FunctionCounts { entries: Int(is_root), calls: guesses }
+      is_entered = is_root or (exports else []).has(member)
+      functions[member] = FunctionCounts { entries: Int(is_entered), calls: guesses }
     }
   }
 
