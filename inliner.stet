@@ -10,7 +10,6 @@ import ./passes/needs { Needs }
 import ./passes/plan { Outline, Plan, Site, SiteId }
 import ./passes/render { Placed, Renderer }
 import ./passes/schedule { Choices }
-import ./passes/shapes { Shape }
 import ./passes/stretches
 import ./passes/survey { Survey }
 
@@ -31,6 +30,7 @@ pub table Reason     | is_inlined: Bool | explanation: Str {
   too_many_registers | false            | "its caller would need more than 65,535 registers"
   too_much_stack     | false            | "its recursive caller would gain too many registers"
   over_budget        | false            | "its copy is larger than the allowance that's left"
+  last_call          | true             | "it was the last call to its target, which was removed"
 }
 
 // What became of one call. The numbers are those from when it was inlined, or if it wasn't, from
@@ -39,10 +39,14 @@ pub data Decision {
   reason: Reason,
   callee: u32,
   origin: Place,  // The call in the input that this is, or is a copy of.
-  place: Place,  // Where it is in the output, or where the code that replaced it begins.
+
+  // Where it is in the output, or where the code that replaced it begins. If its caller was
+  // removed, the instruction is 0.
+  place: Place,
+
   count: Count,  // How often it's expected to run.
   savings: i128,  // The instructions that inlining it is expected to save, over all of those runs.
-  growth: Int,  // The bytes that inlining it adds.
+  growth: Int,  // The bytes that inlining it adds, less its target's size if it's a last call.
   bytes_left: Int,  // What was left of the allowance.
 }
 
@@ -97,8 +101,9 @@ pub fn inline_calls(
 
 // The same for a module in which the host only calls the functions whose numbers are in `exports`.
 // Those that no export reaches are removed first, and the allowance is measured from what remains.
-// Without a profile, the guess is that the host calls each export once. If `exports` is none, every
-// function is kept, and the answers are those of `inline_calls`.
+// Inlining the last call to any other function that's on no cycle removes that too, and its bytes
+// can be spent. Without a profile, the guess is that the host calls each export once. If `exports`
+// is none, every function is kept, and the answers are those of `inline_calls`.
 pub fn inline_and_prune(
   module: Module,
   exports: [Int]?,
@@ -142,7 +147,7 @@ fn inline_in_stretches(
   }
 
   needed = if exports is some(listed) { Needs.new(module, surveyed, listed) } else { Needs {} }
-  reachable_size = module.size - needed.unreachable_size()
+  reachable_size = module.size - needed.removed_size()
   room = u32(min(allowance, size_limit - reachable_size))
   chosen = schedule.run(Plan.new(module, surveyed, profile, stack_limit, needed), room)
   fates = chosen.plan.needs.fates(module.functions.size)
@@ -250,7 +255,14 @@ fn carry_out(
       }
 
       step = chosen.steps[start + nth]
-      reason: Reason = if step.growth <= 0 { :adds_no_bytes } else { :best_score }
+      reason: Reason = if step.is_last {
+        :last_call
+      } else if step.growth <= 0 {
+        :adds_no_bytes
+      } else {
+        :best_score
+      }
+
       place = Place { function: step.site.caller, instruction: positions[step.site.index] }
       made = decision(
         chosen.plan,
@@ -324,7 +336,7 @@ fn write_stretch(
         continue
       }
 
-      growth = chosen.plan.shapes[site.shape].growth
+      growth = chosen.plan.cost(chosen.plan.shapes[site.shape])
       reason = reason_to_leave(chosen, function, site) else panic("a call that fits was left")
       place = Place { function, instruction: placed.position }
       left[explained] = decision(chosen.plan, site, place, reason, growth, chosen.bytes_left)
@@ -342,8 +354,9 @@ fn new_number(target: Fate) -> u32 {
 }
 
 fn reason_to_leave(chosen: Choices, caller: u32, site: Site) -> Reason? {
-  Shape { callee, growth, .. } = chosen.plan.shapes[site.shape]
-  if chosen.plan.is_recursive[callee] { return :recursive }
+  shape = chosen.plan.shapes[site.shape]
+  growth = chosen.plan.cost(shape)
+  if chosen.plan.is_recursive[shape.callee] { return :recursive }
   if not schedule.is_worthwhile(site.count, growth) { return :never_runs }
   if not chosen.plan.has_registers_for(site) { return :too_many_registers }
   if not chosen.plan.has_stack_for(caller, site) { return :too_much_stack }

@@ -11,6 +11,7 @@ table number_of(reason: Reason) -> Int {
   :too_many_registers => 4
   :over_budget        => 5
   :too_much_stack     => 6
+  :last_call          => 7
 }
 
 pub fn of(bytes: [u8], decisions: [Decision]) -> u64 {

@@ -121,3 +121,15 @@ pub fn skewed_counts(edit rng: Rng, module: Module) -> Profile {
     }),
   }
 }
+
+// The numbers of the functions that have no calls to them.
+pub fn uncalled(module: Module) -> List<Int> {
+  var is_called = List.filled(module.functions.size, false)
+  for function in module.functions {
+    for instruction in function.code {
+      if instruction is :call(_, callee, _) { is_called[callee] = true }
+    }
+  }
+
+  List.filled_by(is_called.size, index => index).filter(index => not is_called[index])
+}

@@ -8,16 +8,18 @@ pub table Standing | is_removed: Bool {
   exported         | false
   called           | false
   unreachable      | true
+  inlined          | true
 }
 
-// `calls` counts the calls to it in the functions that are kept. `size` is its size in the input.
+// `calls` counts the calls to it in the functions that are kept, copies included. `size` is its
+// encoded size now, or when it was removed.
 pub data Need { standing: Standing, calls: u32, size: u32 }
 
 // Without a list of exports it's empty, and the host may call every function.
 pub data Needs { functions: List<Need> = [] }
 
 // What became of a function. One that's kept has its number in the output.
-pub type Fate = kept(u32) | unreachable
+pub type Fate = kept(u32) | unreachable | inlined
 
 // Follows every call from the exports, whether or not it can run.
 pub fn Needs.new(module: Module, surveyed: Survey, exports: [Int]) -> Needs {
@@ -55,8 +57,13 @@ pub fn Needs.is_exported(self, function: Int) -> Bool { @standing(function) == :
 
 pub fn Needs.is_removed(self, function: Int) -> Bool { @standing(function).is_removed }
 
-pub fn Needs.unreachable_size(self) -> Int {
-  @functions.sum(need => if need.standing == :unreachable { Int(need.size) } else { 0 })
+pub fn Needs.removed_size(self) -> Int {
+  @functions.sum(need => if need.standing.is_removed { Int(need.size) } else { 0 })
+}
+
+// Whether a single call is all that keeps it.
+pub fn Needs.has_one_call(self, function: Int) -> Bool {
+  @functions.get(function) is some(Need { standing: :called, calls: 1, .. })
 }
 
 // The functions that are kept are numbered from 0, in order.
@@ -67,6 +74,7 @@ pub fn Needs.fates(self, function_count: Size) -> List<Fate> {
     fates.push(match @standing(function) {
       :exported | :called => :kept(kept)
       :unreachable => :unreachable
+      :inlined => :inlined
     })
 
     kept += u32(not @is_removed(function))

@@ -19,7 +19,7 @@ fn Needs.story(self) -> List<Text> { @functions.map(need => "{need.standing.name
 test "a cycle that no export reaches is unreachable, and its calls aren't counted" {
   expect needs_for([2]).story()
     == ["unreachable 0", "unreachable 0", "exported 0", "called 2", "called 1"]
-  expect needs_for([2]).unreachable_size() == 38 + 29
+  expect needs_for([2]).removed_size() == 38 + 29
 }
 
 test "an export that's called or repeated is read only once" {
@@ -28,6 +28,6 @@ test "an export that's called or repeated is read only once" {
 }
 
 test "an empty list needs nothing, and no list needs everything" {
-  expect needs_for([]).unreachable_size() == assembly.parse(source).size - 8
-  expect Needs {}.is_exported(3) and not Needs {}.is_removed(3) and Needs {}.unreachable_size() == 0
+  expect needs_for([]).removed_size() == assembly.parse(source).size - 8
+  expect Needs {}.is_exported(3) and not Needs {}.is_removed(3) and Needs {}.removed_size() == 0
 }

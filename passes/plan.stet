@@ -363,6 +363,21 @@ pub fn Plan.can_hold(self, caller: u32, site: Site) -> Bool {
   not @needs.is_removed(caller) and @has_registers_for(site) and @has_stack_for(caller, site)
 }
 
+// Whether inlining a call to this function would remove it.
+pub fn Plan.has_last_call(self, function: u32) -> Bool {
+  @needs.has_one_call(function) and not @is_recursive[function]
+}
+
+// What inlining a call of this shape would take from the allowance. That's the growth of its
+// caller, less its target's size if it's a last call.
+pub fn Plan.cost(self, shape: Shape) -> Int {
+  if @has_last_call(shape.callee) {
+    shape.growth - @needs.functions[shape.callee].size
+  } else {
+    shape.growth
+  }
+}
+
 // All that inlining a call does to the sites and the shapes.
 pub spec fn Plan.follows_from(self, before: Plan, id: SiteId) -> Bool {
   call = before.sites.get(id.index) else return false
@@ -407,8 +422,43 @@ pub spec fn Site.is_copy_of(self, original: Site) -> Bool {
 }
 
 // Replaces a call with a copy of its target as that is now, with all that's been inlined into it.
-// The copy's sites go at the end of the list.
+// The copy's sites go at the end of the list. If it was a last call, the target is removed.
 pub fn Plan.inline_call(edit self, id: SiteId) {
+  site = @sites[id.index]
+  callee = @shapes[site.shape].callee
+  first_copied = @sites.size
+  @copy_target(id)
+  if not @needs.has_list() { return }
+
+  if @has_last_call(callee) {
+    // The copy's calls take the place of the target's, so no other function gains or loses any.
+    @needs.functions[callee].standing = :inlined
+
+    // They've taken all of the counts too, unless the call had none.
+    if site.count == 0 { @forget_runs_from(callee) }
+  } else {
+    for copied in @sites[first_copied..] {
+      if copied.inner is none { @needs.functions[@shapes[copied.shape].callee].calls += 1 }
+    }
+  }
+
+  @needs.functions[callee].calls -= 1
+}
+
+// Takes the counts of a removed function's calls out of their targets' runs.
+fn Plan.forget_runs_from(edit self, function: u32) {
+  var block = @outlines[function].newest
+  loop {
+    for site in @sites[block.first..block.first + block.size] {
+      if site.inner is none { @outlines[@shapes[site.shape].callee].runs -= site.count }
+    }
+
+    earlier = block.earlier else break
+    block = @older_blocks[earlier]
+  }
+}
+
+fn Plan.copy_target(edit self, id: SiteId) {
   require id.index < @sites.size, @sites[id.index].inner is none
   require @shapes[@sites[id.index].shape].callee != id.caller
   proved require @can_inline(id)
@@ -423,6 +473,9 @@ pub fn Plan.inline_call(edit self, id: SiteId) {
   first = u32(@sites.size)
   @sites[id.index].inner = offset
   @outlines[shape.callee].runs -= site.count
+  if edit @needs.functions.get(id.caller) is some(need) {
+    need.size = u32(need.size + shape.growth)
+  }
 
   edit caller = @outlines[id.caller]
   caller.growth += shape.growth

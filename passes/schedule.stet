@@ -6,6 +6,9 @@
 //
 // A call's count falls when its function is copied. It keeps its old place in its queue, which can
 // only be too good, and is moved back if it ever comes up as the best.
+//
+// With a list of exports, a last call may give bytes back at any time. So a score that comes up and
+// doesn't fit is shelved, and before each choice the best one there that fits rejoins the ranking.
 
 part proofs/schedule
 
@@ -14,12 +17,14 @@ import ./plan { Plan, SiteId }
 import ./queues { Queues, Waiting }
 import ./ranking { Entry, Ranking, Savings, Score }
 import ./shapes { Shape }
+import ./shelves { Shelved, Shelves }
 
 // What a call and its return are reckoned to cost, in instructions, beyond the work of a copy.
 const call_overhead = 8
 
-// An inlined call, with the bytes that it added and the allowance that was left before that.
-pub data Step { site: SiteId, growth: Int, bytes_left: u32 }
+// An inlined call, with the bytes that it added to the module and the allowance that was left
+// before that.
+pub data Step { site: SiteId, growth: Int, bytes_left: u32, is_last: Bool }
 
 pub data Choices { plan: Plan, steps: List<Step>, bytes_left: u32, scores_computed: Int }
 
@@ -30,11 +35,13 @@ type Schedule {
   scores_computed: Int = 0,
   queues: Queues,
 
-  // Once a call that adds bytes has come up, a call that doesn't fit never will. Only a call that
-  // adds none can shrink a function or give bytes back, and those have all been dealt with by then.
+  // Without a list of exports, once a call that adds bytes has come up, a call that doesn't fit
+  // never will. Only a call that adds none can shrink a function or give bytes back, and those have
+  // all been dealt with by then.
   max_growth: Int = Int.max_value(),
 
   ranking: Ranking,  // It has a slot for each shape.
+  shelves: Shelves,  // So does this, if there's a list of exports.
 }
 
 // A call's score, if it's worth taking and fits. This looks only at the plan.
@@ -64,11 +71,13 @@ pub fn run(take initial: Plan, allowance: u32) -> Choices {
 
   queues = Queues.new(initial)
   shape_count = initial.shapes.size
+  shelves = Shelves.new(if initial.needs.has_list() { shape_count } else { 0 })
   var schedule = Schedule {
     plan: initial,
     bytes_left: allowance,
     queues,
     ranking: Ranking.new(shape_count),
+    shelves,
   }
 
   proof starts_queued(schedule.plan, schedule.queues)
@@ -103,11 +112,35 @@ inline fn Schedule.take_best(edit self) -> Entry? {
     every shape: u32 { @score(shape) is none }
   }
 
-  @ranking.take_best(
-    shape => score_of(@plan.shapes[shape], @queues.first(shape), @max_growth),
-    shape => prefetch_shape(@plan, @queues, shape),
-  )
+  if @plan.needs.has_list() { @unshelve_best() }
+  loop {
+    best = try @ranking.take_best(
+      shape => if @shelves.has(shape) {
+        none
+      } else {
+        score_of(@plan, shape, @queues.first(shape), @max_growth)
+      },
+      shape => prefetch_shape(@plan, @queues, shape),
+    )
+
+    if not @plan.needs.has_list() or @fits(best.slot) { return best }
+    @shelves.put(Shelved { slot: best.slot, cost: @cost(best.slot), score: best.score })
+  }
 }
+
+// A call may have stopped being a last call since it was shelved, and then it costs more.
+fn Schedule.unshelve_best(edit self) {
+  while @shelves.take_best(@bytes_left) is some(Shelved { slot: shape, .. }) {
+    @rescore(shape)
+    if @fits(shape) and score_of(@plan, shape, @queues.first(shape), @max_growth) is not none {
+      return
+    }
+  }
+}
+
+inline fn Schedule.cost(self, shape: u32) -> Int { @plan.cost(@plan.shapes[shape]) }
+
+inline fn Schedule.fits(self, shape: u32) -> Bool { @cost(shape) <= @bytes_left }
 
 // Most of the time would otherwise go on waiting for memory. The calls that are likely to come soon
 // are the ranking's next few, and those next in this shape's queue.
@@ -148,8 +181,8 @@ fn Schedule.take_turn(edit self, best: Entry) {
   claim @keeps_budget(old self)
 
   proof if best.score.growth > 0 { free_calls_come_first(self, best) }
-  if best.score.growth <= @bytes_left { @consider(best) }
-  if best.score.growth > 0 { @max_growth = @bytes_left }
+  if @fits(best.slot) { @consider(best) }
+  if best.score.growth > 0 and not @plan.needs.has_list() { @max_growth = @bytes_left }
 }
 
 inline fn Schedule.consider(edit self, best: Entry) {
@@ -190,8 +223,11 @@ fn Schedule.take_step(edit self, score: Score) {
     has_no_free_call(@plan) and @bytes_left <= old @bytes_left
   }
 
-  @steps.push(Step { site: score.site, growth: score.growth, bytes_left: @bytes_left })
-  @bytes_left = u32(@bytes_left - score.growth)
+  shape = @plan.shapes[@plan.sites[score.site.index].shape]
+  cost = @plan.cost(shape)
+  is_last = @plan.has_last_call(shape.callee)
+  @steps.push(Step { site: score.site, growth: cost, bytes_left: @bytes_left, is_last })
+  @bytes_left = u32(@bytes_left - cost)
 
   caller = score.site.caller
   first_copied = @plan.sites.size
@@ -202,6 +238,9 @@ fn Schedule.take_step(edit self, score: Score) {
   // The scores that can change are those of the copied calls, and of calls to the caller.
   @enqueue_copies(caller, first_copied)
   if score.growth != 0 { @rescore_calls_to(caller) }
+
+  // If the target has one call left, that now costs less.
+  if @plan.has_last_call(shape.callee) { @rescore_calls_to(shape.callee) }
 }
 
 inline fn Schedule.enqueue_copies(edit self, caller: u32, first: Size) {
@@ -260,15 +299,16 @@ fn Schedule.rescore(edit self, shape: u32) {
 
   first = @queues.first(shape)
   @scores_computed += Int(first is not none)
-  if score_of(@plan.shapes[shape], first, @max_growth) is some(score) {
-    @ranking.note(shape, score)
-  }
+  @shelves.remove(shape)
+  if score_of(@plan, shape, first, @max_growth) is some(score) { @ranking.note(shape, score) }
 }
 
 // Scores the first call in a shape's queue, if there's one that's worth taking and might fit.
-inline fn score_of(shape: Shape, first: Waiting?, max_growth: Int) -> Score? {
+// A last call is ranked by its caller's growth, like any other.
+inline fn score_of(planned: Plan, number: u32, first: Waiting?, max_growth: Int) -> Score? {
   call = try first
-  if shape.growth > max_growth or not is_worthwhile(call.count, shape.growth) { return none }
+  shape = planned.shapes[number]
+  if shape.growth > max_growth or not is_worthwhile(call.count, planned.cost(shape)) { return none }
   Score { savings: savings(shape, call.count), growth: shape.growth, site: call.site }
 }
 

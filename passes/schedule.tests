@@ -5,6 +5,7 @@ import random
 import ../bench/programs as large
 import ../bytecode { Module }
 import ../tests/programs
+import ./needs { Needs }
 import ./survey { Survey }
 
 // Each site's caller is in `callers`. Sites are in the order that breaks ties within a caller.
@@ -13,9 +14,12 @@ fn plain_best(planned: Plan, callers: [u32], bytes_left: Int) -> Score? {
   for index, site in planned.sites {
     if site.inner is not none { continue }
     Shape { callee, shared_count, growth, .. } = planned.shapes[site.shape]
-    if planned.is_recursive[callee] or growth > bytes_left or (site.count == 0 and growth > 0) {
+    cost = planned.cost(planned.shapes[site.shape])
+    if planned.is_recursive[callee] or cost > bytes_left or (site.count == 0 and cost > 0) {
       continue
     }
+
+    if planned.needs.is_removed(callers[index]) { continue }
 
     if not (planned.has_registers_for(site) and planned.has_stack_for(callers[index], site)) {
       continue
@@ -34,8 +38,10 @@ fn plain_steps(take initial: Plan, allowance: u32) -> List<Step> {
   var planned = initial, steps = List<Step>(), bytes_left = allowance
   var callers = planned.sites.map(site => site.origin.function)
   while plain_best(planned, callers, bytes_left) is some(best) {
-    steps.push(Step { site: best.site, growth: best.growth, bytes_left })
-    bytes_left = u32(bytes_left - best.growth)
+    shape = planned.shapes[planned.sites[best.site.index].shape]
+    (growth, is_last) = (planned.cost(shape), planned.has_last_call(shape.callee))
+    steps.push(Step { site: best.site, growth, bytes_left, is_last })
+    bytes_left = u32(bytes_left - growth)
     planned.inline_call(best.site)
     callers.grow_to(planned.sites.size, best.site.caller)
   }
@@ -93,5 +99,21 @@ test "it does so when many functions are recursive, and reach the stack limit" {
 
     unlimited = Plan.new(module, Survey.new(module), none, bytecode.max_registers)
     expect chosen.steps != run(unlimited, allowance).steps
+  }
+}
+
+test "it does so when last calls give bytes back" {
+  set_time_limit(120s)
+  for seed in 0..18 {
+    var rng = random.new(seed)
+    module = large.whole_program(edit rng, 200)
+    profile = if seed % 2 == 0 { large.skewed_counts(edit rng, module) } else { none }
+    allowance = u32(module.size * [0, 5, 50][seed % 3] / 100)
+    surveyed = Survey.new(module)
+    needs = Needs.new(module, surveyed, large.uncalled(module)[seed % 4..])
+    initial = Plan.new(module, surveyed, profile, 8, needs)
+    steps = run(initial, allowance).steps
+    expect steps == plain_steps(initial, allowance)
+    expect steps.count(step => step.is_last) > 10
   }
 }

@@ -40,7 +40,10 @@ test "it makes the plain version's decisions, in the same order, and the same co
 test "they agree on modules that between them give every reason many times" {
   set_time_limit(120s)
   reasons = List.filled_by(2000, seed => expect_agreement(seed)).flat_map(each => each)
-  for reason in Reason.all { expect reasons.count(each => each == reason) >= 40 }
+  for reason in Reason.all {
+    count = reasons.count(each => each == reason)
+    expect if reason == :last_call { count == 0 } else { count >= 40 }
+  }
 }
 
 test "they agree with many parameters and registers, and with counts up to the largest" (
@@ -77,4 +80,17 @@ test "they agree when there's a list of exports" (seed: u32) {
       _ = expect_agreement_with_exports(edit rng, module, profile)
     }
   }
+}
+
+test "with exports, they agree on modules that between them give every reason many times" {
+  set_time_limit(120s)
+  var reasons = List<Reason>()
+  for seed in 0..6000 {
+    var rng = random.new(seed)
+    module = programs.module(edit rng, is_wide: rng.chance(0.3))
+    profile = programs.profile(edit rng, module)
+    reasons.append(expect_agreement_with_exports(edit rng, module, profile))
+  }
+
+  for reason in Reason.all { expect reasons.count(each => each == reason) >= 40 }
 }

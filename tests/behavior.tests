@@ -107,7 +107,7 @@ fn reaches(module: Module, from: u32, goal: u32, edit seen: Set<u32>) -> Bool {
   false
 }
 
-test "every export is kept, and every function that's kept does what it did" (seed: u32) {
+test "exports do what they did, and just the functions that they still reach are kept" (seed: u32) {
   set_time_limit(120s)
   var rng = random.new(seed)
   for _ in 0..modules_per_seed {
@@ -121,7 +121,13 @@ test "every export is kept, and every function that's kept does what it did" (se
     profile = if rng.chance(0.5) { programs.profile(edit rng, module) } else { none }
     pruned = inliner.inline_and_prune(module, exports, programs.allowance(edit rng), profile)
     expect_same_behavior(edit rng, module, pruned.module, pruned.fates)
-    expect exports.all(number => pruned.fates[number] is :kept(_))
+
+    new_exports = exports.map(old_number => {
+      :kept(number) = pruned.fates[old_number] else panic("an export was removed")
+      Int(number)
+    })
+
+    expect reachable(pruned.module, new_exports) == pruned.module.functions
   }
 }
 

@@ -23,8 +23,9 @@ data World {
   bytes_left: Int,
 }
 
-// The decision for a call if it came up now, and the caller's new body if it can be inlined.
-data Trial { decision: Decision, age: List<Int>, spliced: Body }
+// The decision for a call if it came up now, and the caller's new body if it can be inlined. It's
+// ranked by `caller_growth`.
+data Trial { decision: Decision, caller_growth: Int, age: List<Int>, spliced: Body }
 
 pub data Answer { functions: List<Function>, fates: List<Fate>, decisions: List<Decision> }
 
@@ -75,7 +76,7 @@ pub fn inline_calls(
     var best: Trial? = none
     for trial in trials {
       if not trial.decision.reason.is_inlined { continue }
-      if best is some(holder) and not is_better(trial.decision, holder.decision) { continue }
+      if best is some(holder) and not is_better(trial, holder) { continue }
       best = trial
     }
 
@@ -87,6 +88,9 @@ pub fn inline_calls(
 fn World.remove(edit self, function: Int, why: Fate) {
   @bodies[function].notes.clear()
   @bodies[function].removal = why
+  for edit earlier in @decisions {
+    if earlier.place.function == function { earlier.place.instruction = 0 }
+  }
 }
 
 fn World.answer(self, left: [Decision]) -> Answer {
@@ -108,12 +112,12 @@ fn World.new_number(self, function: Int) -> u32 {
   u32(@bodies[..function].count(body => body.removal is none))
 }
 
-fn is_better(a: Decision, b: Decision) -> Bool {
-  match (a.growth <= 0, b.growth <= 0) {
-    (true, true) => a.savings > b.savings
+fn is_better(a: Trial, b: Trial) -> Bool {
+  match (a.caller_growth <= 0, b.caller_growth <= 0) {
+    (true, true) => a.decision.savings > b.decision.savings
     (true, false) => true
     (false, true) => false
-    (false, false) => a.savings * b.growth > b.savings * a.growth
+    (false, false) => a.decision.savings * b.caller_growth > b.decision.savings * a.caller_growth
   }
 }
 
@@ -136,8 +140,10 @@ fn World.try_call(self, caller: Int, position: Int, note: Note) -> Trial {
 
   // A copy that lacks registers is still measured, by putting it over the caller's own.
   spliced = @splice(caller, position, if has_room { note } else { Note { ..note, base: 0 } })
-  growth = @encoded_size_with(caller, spliced.function)
+  caller_growth = @encoded_size_with(caller, spliced.function)
     - @encoded_size_with(caller, @bodies[caller].function)
+  is_last = @is_last_call_to(callee)
+  growth = caller_growth - if is_last { @encoded_size_of(callee) } else { 0 }
   gained = Int(spliced.function.registers) - @input.functions[caller].registers
 
   reason: Reason = if @is_recursive(callee) {
@@ -150,6 +156,8 @@ fn World.try_call(self, caller: Int, position: Int, note: Note) -> Trial {
     :too_much_stack
   } else if growth > @bytes_left {
     :over_budget
+  } else if is_last {
+    :last_call
   } else if growth <= 0 {
     :adds_no_bytes
   } else {
@@ -169,7 +177,7 @@ fn World.try_call(self, caller: Int, position: Int, note: Note) -> Trial {
     bytes_left: @bytes_left,
   }
 
-  Trial { decision, age: note.age, spliced }
+  Trial { decision, caller_growth, age: note.age, spliced }
 }
 
 fn World.apply(edit self, trial: Trial) {
@@ -189,6 +197,18 @@ fn World.apply(edit self, trial: Trial) {
   @bodies[place.function] = trial.spliced
   @decisions.push(trial.decision)
   @bytes_left -= growth
+  if trial.decision.reason == :last_call { @remove(callee, :inlined) }
+}
+
+fn World.is_last_call_to(self, function: u32) -> Bool {
+  var calls = 0
+  for caller, body in @bodies {
+    if body.removal is none {
+      calls += @callees(u32(caller)).count(callee => callee == function)
+    }
+  }
+
+  calls == 1 and not @exports.has(function) and not @is_recursive(function)
 }
 
 fn share(count: Int, taken: Int, runs: i128) -> Int {
@@ -380,4 +400,11 @@ fn World.encoded_size_with(self, index: Int, function: Function) -> Int {
   var functions = @bodies.map(body => body.function)
   functions[index] = function
   encoding.encode(Module.new(functions)).size
+}
+
+// It's what a second copy of the function would add to the module.
+fn World.encoded_size_of(self, index: Int) -> Int {
+  functions = @bodies.map(body => body.function)
+  encoding.encode(Module.new(functions + [functions[index]])).size
+    - encoding.encode(Module.new(functions)).size
 }

@@ -46,7 +46,8 @@ spec fn has_no_free_call(planned: Plan) -> Bool {
 }
 
 spec fn Schedule.score(self, shape: u32) -> Score? {
-  score_of(try @plan.shapes.get(shape), @queues.head(shape), @max_growth)
+  if shape >= @plan.shapes.size { return none }
+  score_of(@plan, shape, @queues.head(shape), @max_growth)
 }
 
 spec fn Schedule.is_ranked(self, shape: u32) -> Bool {
