@@ -2,9 +2,10 @@
 
 import random
 import ../assembly
-import ../bytecode { Place }
+import ../bytecode { Module, Place }
 import ../counts { Count, FunctionCounts, Mismatch, Profile }
-import ../inliner { Decision, NoSuchFunction, Pruned }
+import ../inliner { Decision, NoSuchFunction, Pruned, Reason }
+import ../machine
 import ./programs
 
 // Each function's entries, and then its calls' counts.
@@ -36,6 +37,15 @@ test "an unreachable function is removed, and its bytes can't be spent" {
   expect pruned.module == assembly.parse(squares.lines()[1..].join("\n"))
   expect story(pruned) == ["2>1 over_budget 1 9 8", "2>1 over_budget 1 9 8"]
   expect pruned.decisions[1].place == Place { function: 2, instruction: 2 }
+}
+
+test "a call becomes the last one, and inlining it removes its target" {
+  pruned = inliner.inline_and_prune(assembly.parse(squares), [2], 9)
+  expect story(pruned) == ["2>1 best_score 1 9 9", "2>1 last_call 1 -22 0"]
+  expect pruned.fates == [:unreachable, :inlined, :kept(0)] and pruned.module.size == 71
+  run = machine.run(pruned.module, 0, input: [5])
+  expect run.output == [25] and run.ending == :returned(49)
+  expect Reason.last_call.explanation == "it was the last call to its target, which was removed"
 }
 
 test "an export is kept though nothing calls it any more" {
@@ -87,6 +97,121 @@ test "the guess is that the host calls each export once, and nothing else" {
   (exports, count) = each<(List<Int>, Int)>(([1], 8), ([1, 1], 8), ([1, 2], 16), ([1, 2, 3], 24))
   expect inliner.inline_and_prune(module, exports, 0).decisions.map(made => made.count)
     == [1, count, count]
+}
+
+test "freed bytes go to a call that didn't fit" {
+  module = assembly.parse(`
+    fn main(0) { r0 = call tiny(input)  r0 = call tiny(input)  r0 = call once(r0)  ret r0 }
+    fn tiny(1) { r1 = mul r0, r0  ret r1 }
+    fn once(1) { output r0  output r0  output r0  output r0  ret r0 }
+    `)
+
+  pruned = inliner.inline_and_prune(module, [0], 0, profile([[1, 100, 100, 1], [0], [0]]))
+  expect story(pruned)
+    == ["0>2 last_call 1 -26 0", "0>1 best_score 100 9 26", "0>1 last_call 100 -20 17"]
+  expect pruned.decisions.map(made => made.origin.instruction) == [2, 0, 1]
+  expect (module.size, pruned.module.size) == (125, 88)
+}
+
+test "a last call waits its turn, and a copy ends its being last" {
+  module = assembly.parse(
+    `
+      fn main(0) { r0 = input  r1 = call check(r0)  r1 = call check(r1)  ret r1 }
+      fn check(1) { jump_if r0, fine  r1 = call report()  fine: ret r0 }
+      `
+      + "fn report(0) \{ {"output -1 ".repeat(50)} ret 0 }"
+  )
+
+  pruned = inliner.inline_and_prune(module, [0], 30, profile([[1, 100, 100], [0, 2], [0]]))
+  expect story(pruned) == [
+    "0>1 best_score 100 11 30",
+    "0>1 last_call 100 -27 19",
+    "0>2 over_budget 1 146 46",
+    "0>2 over_budget 1 146 46",
+  ]
+
+  expect pruned.fates == [:kept(0), :inlined, :kept(1)]
+  expect (module.size, pruned.module.size) == (265, 249)
+}
+
+test "a last call that still costs bytes has to fit, and has to run" {
+  module = assembly.parse(`
+    fn main(0) { r0 = call pick(input)  ret r0 }
+    fn pick(1) {
+      jump_if r0, a  ret 1
+      a: jump_if input, b  ret 2
+      b: jump_if input, c  ret 3
+      c: jump_if input, d  ret 4
+      d: ret 5
+    }
+    `)
+
+  expect story(inliner.inline_and_prune(module, [0], 7)) == ["0>1 over_budget 1 8 7"]
+  pruned = inliner.inline_and_prune(module, [0], 8)
+  expect story(pruned) == ["0>1 last_call 1 8 8"] and (module.size, pruned.module.size) == (95, 103)
+  expect story(inliner.inline_and_prune(module, [0], 100, profile([[1, 0], [0]])))
+    == ["0>1 never_runs 0 8 100"]
+}
+
+fn wrapped() -> Module {
+  assembly.parse(
+    `
+      fn main(0) { r0 = call wrap(input)  ret r0 }
+      fn wrap(1) { r1 = call work(r0)  ret r1 }
+      `
+      + "fn work(1) \{ {"output r0 ".repeat(20)} ret r0 }"
+  )
+}
+
+test "the host's entries to a function that isn't exported count as 0" {
+  pruned = inliner.inline_and_prune(wrapped(), [0], 20, profile([[1, 10], [90, 10], [0]]))
+  expect story(pruned) == ["0>1 last_call 10 -20 20", "0>2 last_call 10 -26 40"]
+  expect (wrapped().size, pruned.module.size) == (170, 124)
+}
+
+test "an export's entries keep their share of its calls' counts" {
+  counted = inliner.inline_and_prune(wrapped(), [0, 1], 20, profile([[1, 10], [90, 10], [0]]))
+  expect story(counted)
+    == ["0>1 best_score 10 12 20", "0>2 over_budget 1 74 8", "1>2 over_budget 9 74 8"]
+
+  guessed = inliner.inline_and_prune(wrapped(), [0, 1], 20)
+  expect story(guessed)
+    == ["0>1 best_score 1 12 20", "0>2 over_budget 1 74 8", "1>2 over_budget 1 74 8"]
+  expect counted.module.size == 182 and guessed.module == counted.module
+}
+
+test "the stack limit holds for a last call" {
+  module = assembly.parse(`
+    fn main(0) { r0 = call sum(input)  ret r0 }
+    fn sum(1) {
+      jump_if r0, more  ret 0
+      more: r1 = sub r0, 1  r1 = call sum(r1)  r2 = call leaf(r0)  r1 = add r1, r2  ret r1
+    }
+    fn leaf(1) { r19 = add r0, 1  ret r19 }
+    `)
+
+  left = inliner.inline_and_prune(module, [0], 0)
+  expect story(left)[2] == "1>2 too_much_stack 8 -26 0" and left.module == module
+  expect story(inliner.inline_and_prune(module, [0, 1], 0))[2] == "1>2 too_much_stack 16 -26 0"
+
+  pruned = inliner.inline_and_prune(module, [0], 0, stack_limit: 20)
+  expect story(pruned)[0] == "1>2 last_call 8 -26 0"
+    and (module.size, pruned.module.size) == (137, 111)
+}
+
+test "the counts in a function that's inlined and never runs are no longer runs of their targets" {
+  module = assembly.parse(`
+    fn main(0) { r0 = call cold()  r0 = call shared()  ret r0 }
+    fn cold(0) { r0 = call shared()  ret r0 }
+    fn shared(0) { r0 = call forever()  ret r0 }
+    fn forever(0) { r0 = call forever()  ret r0 }
+    `)
+
+  // The copy of `shared` has to wait for the bytes of `cold`, and then takes all of its runs.
+  pruned =
+    inliner.inline_and_prune(module, [0, 2], 0, profile([[1, 0, 1], [99, 99], [0, 50], [0, 0]]))
+  expect story(pruned).first_items(2) == ["0>1 last_call 0 -23 0", "0>2 best_score 1 6 23"]
+  expect story(pruned).has("0>3 recursive 50 6 17")
 }
 
 test "with a profile, exporting every function is the same as giving no list" (seed: u32) {

@@ -3,7 +3,7 @@
 import random
 import ../assembly
 import ../bytecode { Module }
-import ../counts { Profile }
+import ../counts { FunctionCounts, Profile }
 import ../inliner
 import ./programs
 
@@ -53,4 +53,26 @@ test "a function's growth costs one score, however many calls there are to it" {
   outcome = inliner.inline_calls(module, 500 * 3)
   expect outcome.decisions.count(each => each.reason.is_inlined) == 500
   expect outcome.scores_computed == 1 + 500 * 2
+}
+
+test "freeing bytes doesn't rescore all the calls that then fit" {
+  var source = "fn main(1) \{"
+  for n in 0..500 { source.add(" r0 = call hot{n}(r0)  r0 = call cold{n}(r0)") }
+  source.add(" ret r0 }")
+  for n in 0..500 {
+    source.add("fn hot{n}(1) \{ {"r1 = mul r0, r0 ".repeat(3)} ret r1 }")
+  }
+
+  for n in 0..500 { source.add("fn cold{n}(1) \{ r1 = mul r0, r0  ret r1 }") }
+  module = assembly.parse(source)
+
+  var functions = List.filled(1001, FunctionCounts {})
+  functions[0].calls = List.filled_by(1000, nth => if nth % 2 == 0 { 100 } else { 1 })
+
+  // Each cold function frees the bytes for any one of the hot ones, which are exported.
+  pruned = inliner.inline_and_prune(module, List.filled_by(501, n => n), 0, Profile { functions })
+  expect pruned.decisions.first_items(4).map(made => made.reason)
+    == [:last_call, :best_score, :last_call, :best_score]
+  expect pruned.decisions.all(made => made.reason.is_inlined)
+  expect pruned.scores_computed <= 2 * 1000
 }
