@@ -1,11 +1,13 @@
 // Times the inliner on a typical large module, and on shapes that make a simple inliner quadratic.
 // The one argument is roughly how many calls each module has, or for the last two, how many
-// instructions. It's 1,000,000 if it's left out.
+// instructions. It's 1,000,000 if it's left out. Each module is inlined again with a list that
+// exports the functions that nothing calls.
 
 import random
 import ../bytecode { Function, Instruction, Module }
 import ../encoding
 import ../inliner
+import ./programs
 
 type Scale = Int where 100 <= it <= 10_000_000
 
@@ -39,9 +41,22 @@ fn main() -> u8 {
     Console.print(
       "  {module.size.with_commas()} bytes grew by {growth.with_commas()}, with {inlined.with_commas()} calls inlined and {outcome.scores_computed.with_commas()} scores, in {elapsed.ms()} ms"
     )
+    time_with_exports(module, allowance)
   }
 
   0
+}
+
+fn time_with_exports(module: Module, allowance: Size) {
+  exports = programs.uncalled(module)
+  start = Clock.monotonic()
+  pruned = inliner.inline_and_prune(module, exports, allowance)
+  elapsed = Clock.monotonic() - start
+
+  removed = module.functions.size - pruned.module.functions.size
+  Console.print(
+    "  with exports, it became {pruned.module.size.with_commas()}, with {removed.with_commas()} functions removed and {pruned.scores_computed.with_commas()} scores, in {elapsed.ms()} ms"
+  )
 }
 
 fn requested_scale() -> Scale? {

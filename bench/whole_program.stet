@@ -1,5 +1,6 @@
 // Times what a compiler does with a whole program: decode it, inline it and encode it again, at
-// three allowances, with and without call counts.
+// three allowances, with and without call counts. Then it does the same with a list that exports
+// the functions that nothing calls.
 //
 // The arguments are how many functions the module has, and how many rounds to run. The times go to
 // the log. What's printed depends only on the answers, so two builds should print the same.
@@ -19,14 +20,21 @@ fn main() -> u8 {
     return 2
   }
 
-  (bytes, skewed) = load(functions)
+  (bytes, skewed, uncalled) = load(functions)
+  run_all(bytes, skewed, none, rounds)
+  Console.print("with {uncalled.size} exports")
+  run_all(bytes, skewed, uncalled, rounds)
+  0
+}
+
+fn run_all(bytes: [u8], skewed: Profile, exports: [Int]?, rounds: Size) {
   var total = 0s
   for profile in [none, skewed] {
     for percent in [5, 20, 100] {
       var times = Times {}, checking = 0s
       start = Clock.monotonic()
       for round in 0..rounds {
-        checking += run(bytes, percent, profile, round == 0, edit times)
+        checking += run(bytes, exports, percent, profile, round == 0, edit times)
       }
 
       elapsed = Clock.monotonic() - start - checking
@@ -38,7 +46,6 @@ fn main() -> u8 {
   }
 
   Log.line("{total / rounds} a round")
-  0
 }
 
 fn requested_sizes() -> (Size, Size)? {
@@ -50,7 +57,7 @@ fn requested_sizes() -> (Size, Size)? {
   }
 }
 
-fn load(functions: Size) -> (List<u8>, Profile) {
+fn load(functions: Size) -> (List<u8>, Profile, List<Int>) {
   var rng = random.new(1)
   module = programs.whole_program(edit rng, functions)
   instructions = module.functions.sum(function => function.code.size)
@@ -59,12 +66,13 @@ fn load(functions: Size) -> (List<u8>, Profile) {
   Console.print(
     "{functions} functions, {instructions} instructions, {calls} calls, {module.size} bytes"
   )
-  (encoding.encode(module), profile)
+  (encoding.encode(module), profile, programs.uncalled(module))
 }
 
 // Returns the time that it spent on describing the answer, which isn't part of the load.
 fn run(
   bytes: [u8],
+  exports: [Int]?,
   percent: Int,
   profile: Profile?,
   should_describe: Bool,
@@ -73,7 +81,7 @@ fn run(
   start = Clock.monotonic()
   module = encoding.decode(bytes)
   decoded = Clock.monotonic()
-  outcome = inliner.inline_calls(module, bytes.size * percent / 100, profile)
+  outcome = inliner.inline_and_prune(module, exports, bytes.size * percent / 100, profile)
   inlined = Clock.monotonic()
   output = encoding.encode(outcome.module)
   encoded = Clock.monotonic()
