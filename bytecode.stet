@@ -204,7 +204,7 @@ pub fn Instruction.registers_needed(self) -> Int {
 // moved. That's what lets the inliner know a copy's exact cost without making it.
 
 internal const module_header_size = 8
-const function_header_size = 12
+internal const function_header_size = 12
 
 pub inline fn Operand.encoded_size(self) -> Int {
   claim result == operand_size(self)

@@ -206,10 +206,10 @@ fn carry_out(
   firsts = stretches.of(
     module.functions.size,
     stretch_length,
-    index => if fates[index] is :kept(_) {
-      module.functions[index].code.size + max(outlines[index].growth, 0) / typical_instruction_size
-    } else {
+    index => if chosen.plan.needs.is_removed(index) {
       1
+    } else {
+      module.functions[index].code.size + max(outlines[index].growth, 0) / typical_instruction_size
     },
   ).firsts
 
@@ -217,9 +217,8 @@ fn carry_out(
   var bounds: List<Int> = [chosen.steps.size], end = chosen.steps.size
   for number in 1..firsts.size {
     for index in firsts[number - 1]..firsts[number] {
-      if fates[index] is :kept(_) {
-        end += outlines[index].site_count - outlines[index].inlined_count
-      }
+      if chosen.plan.needs.is_removed(index) { continue }
+      end += outlines[index].site_count - outlines[index].inlined_count
     }
 
     bounds.push(end)
@@ -316,7 +315,7 @@ fn write_stretch(
     }
 
     module.prefetch_code(function + 2)
-    if fates[function] is not :kept(_) {
+    if chosen.plan.needs.is_removed(function) {
       batch.omit(module.functions[function])
       continue
     }

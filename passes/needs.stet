@@ -24,7 +24,8 @@ pub type Fate = kept(u32) | unreachable | inlined
 // Follows every call from the exports, whether or not it can run.
 pub fn Needs.new(module: Module, surveyed: Survey, exports: [Int]) -> Needs {
   var functions = stretches.filled_by(module.functions.size, index => {
-    Need { standing: :unreachable, calls: 0, size: u32(module.functions[index].encoded_size()) }
+    size = surveyed.templates[index]?.function_size else u32(module.functions[index].encoded_size())
+    Need { standing: :unreachable, calls: 0, size }
   })
 
   var unread = List<u32>()

@@ -124,13 +124,20 @@ inline fn Schedule.take_best(edit self) -> Entry? {
     )
 
     if not @plan.needs.has_list() or @fits(best.slot) { return best }
+    if @ranking.ahead(8) is some(near) { @prefetch_target(near.slot) }
     @shelves.put(Shelved { slot: best.slot, cost: @cost(best.slot), score: best.score })
   }
 }
 
 // A call may have stopped being a last call since it was shelved, and then it costs more.
 fn Schedule.unshelve_best(edit self) {
-  while @shelves.take_best(@bytes_left) is some(Shelved { slot: shape, .. }) {
+  loop {
+    Shelved { slot: shape, .. } = @shelves.take_best(@bytes_left, next => {
+      prefetch_shape(@plan, @queues, next.slot)
+      prefetch_site(@plan, next.score.site)
+    }) else return
+
+    @prefetch_target(shape)
     @rescore(shape)
     if @fits(shape) and score_of(@plan, shape, @queues.first(shape), @max_growth) is not none {
       return
@@ -146,9 +153,8 @@ inline fn Schedule.fits(self, shape: u32) -> Bool { @cost(shape) <= @bytes_left 
 // are the ranking's next few, and those next in this shape's queue.
 inline fn Schedule.prefetch(self, shape: u32) {
   if @ranking.ahead(16) is some(far) {
-    @prefetch_site(far.score.site)
-    @plan.outlines.prefetch(@plan.shapes[far.slot].callee)
-    @queues.prefetch_second(far.slot)
+    prefetch_site(@plan, far.score.site)
+    @prefetch_target(far.slot)
   }
 
   if @ranking.ahead(8) is some(near) {
@@ -156,13 +162,21 @@ inline fn Schedule.prefetch(self, shape: u32) {
     @plan.prefetch_sites(@plan.shapes[near.slot].callee)
   }
 
-  if @queues.ahead(shape, 5) is some(far) { @prefetch_site(far.site) }
+  if @queues.ahead(shape, 5) is some(far) { prefetch_site(@plan, far.site) }
   if @queues.ahead(shape, 2) is some(near) { @prefetch_caller(near.site) }
 }
 
-inline fn Schedule.prefetch_site(self, id: SiteId) {
-  @plan.sites.prefetch(id.index)
-  @plan.outlines.prefetch(id.caller)
+inline fn prefetch_site(planned: Plan, id: SiteId) {
+  planned.sites.prefetch(id.index)
+  planned.outlines.prefetch(id.caller)
+  planned.needs.functions.prefetch(id.caller)
+}
+
+inline fn Schedule.prefetch_target(self, shape: u32) {
+  callee = @plan.shapes[shape].callee
+  @plan.outlines.prefetch(callee)
+  @plan.needs.functions.prefetch(callee)
+  @queues.prefetch_second(shape)
 }
 
 inline fn Schedule.prefetch_caller(self, id: SiteId) {
@@ -308,7 +322,10 @@ fn Schedule.rescore(edit self, shape: u32) {
 inline fn score_of(planned: Plan, number: u32, first: Waiting?, max_growth: Int) -> Score? {
   call = try first
   shape = planned.shapes[number]
-  if shape.growth > max_growth or not is_worthwhile(call.count, planned.cost(shape)) { return none }
+  if shape.growth > max_growth { return none }
+
+  // Looking up the cost would often be a wait for memory.
+  if call.count == 0 and not is_worthwhile(0, planned.cost(shape)) { return none }
   Score { savings: savings(shape, call.count), growth: shape.growth, site: call.site }
 }
 

@@ -13,6 +13,7 @@ fn goes_first(a: Shelved, b: Shelved) -> Bool { a.score.beats(b.score) }
 // Each slot has at most one score. An old one stays in the tree, and is passed over if it comes up.
 pub type Shelves {
   slots: List<Shelved?>,
+  is_filled: List<Bool>,  // This is asked often, and is small enough to stay in the cache.
   tree: Tree = :empty,
   added: Int = 0,  // How many scores have been put in since the old ones were cleared out.
 }
@@ -27,29 +28,36 @@ type Shelf {
   best: Shelved? = none,
 }
 
-pub fn Shelves.new(size: Size) -> Shelves { Shelves { slots: List.filled(size, none) } }
+pub fn Shelves.new(size: Size) -> Shelves {
+  Shelves { slots: List.filled(size, none), is_filled: List.filled(size, false) }
+}
 
-pub fn Shelves.has(self, slot: u32) -> Bool { @slots.get(slot) is some(some(_)) }
+pub fn Shelves.has(self, slot: u32) -> Bool { @is_filled.get(slot) == true }
 
 // It replaces any score that the slot had.
 pub fn Shelves.put(edit self, item: Shelved) {
   if @added > 2 * @slots.size { @purge() }
   @slots[item.slot] = item
-  @tree.add(item)
+  @is_filled[item.slot] = true
+  _ = @tree.add(item)
   @added += 1
 }
 
 pub fn Shelves.remove(edit self, slot: u32) {
-  if @has(slot) { @slots[slot] = none }
+  if not @has(slot) { return }
+  @slots[slot] = none
+  @is_filled[slot] = false
 }
 
-// Removes the best score that costs no more than `limit`.
-pub fn Shelves.take_best(edit self, limit: Int) -> Shelved? {
+// Removes the best score that costs no more than `limit`. `prefetch` is told of it beforehand.
+pub inline fn Shelves.take_best(edit self, limit: Int, prefetch: fn(Shelved)) -> Shelved? {
   loop {
     best = try @tree.best_within(limit)
+    @slots.prefetch(best.slot)
+    prefetch(best)
     item = @tree.pop(best.cost)
     if @slots[item.slot] == item {
-      @slots[item.slot] = none
+      @remove(item.slot)
       return item
     }
   }
@@ -59,11 +67,11 @@ fn Shelves.purge(edit self) {
   @tree = :empty
   @added = 0
   for each in @slots {
-    if each is some(item) { @tree.add(item) }
+    if each is some(item) { _ = @tree.add(item) }
   }
 }
 
-fn better(a: Shelved?, b: Shelved?) -> Shelved? {
+inline fn better(a: Shelved?, b: Shelved?) -> Shelved? {
   first = a else return b
   second = b else return a
   if goes_first(second, first) { second } else { first }
@@ -80,8 +88,9 @@ fn Tree.best_within(self, limit: Int) -> Shelved? {
 }
 
 // The tree is for the costs from `low` to `high`. A cost's place in it is fixed, so it needs no
-// balancing. It leans so that a cost is about twice as deep as it has bits.
-fn Tree.add(edit self, item: Shelved, low: Int = 1, high: Int = 1 << 40) {
+// balancing. It leans so that a cost is about twice as deep as it has bits. Returns whether the
+// score is now the tree's best.
+fn Tree.add(edit self, item: Shelved, low: Int = 1, high: Int = 1 << 40) -> Bool {
   require low <= item.cost <= high
 
   if self is :empty {
@@ -89,15 +98,18 @@ fn Tree.add(edit self, item: Shelved, low: Int = 1, high: Int = 1 << 40) {
   }
 
   :shelf(top) = edit self else panic("it was just made")
-  if item.cost < top.cost {
+  may_be_best = if item.cost < top.cost {
     top.cheaper.add(item, low, top.cost - 1)
   } else if item.cost > top.cost {
     top.dearer.add(item, top.cost + 1, high)
   } else {
     top.items.push(item, goes_first)
+    true
   }
 
-  top.best = better(top.best, item)
+  if not may_be_best or (top.best is some(best) and not goes_first(item, best)) { return false }
+  top.best = item
+  true
 }
 
 // Removes the best score that has exactly this cost.
@@ -111,6 +123,9 @@ fn Tree.pop(edit self, cost: Int) -> Shelved {
     top.items.pop(goes_first) else panic("a score is on its shelf")
   }
 
-  top.best = better(better(top.cheaper.best(), top.items.peek()), top.dearer.best())
+  if top.best == item {
+    top.best = better(better(top.cheaper.best(), top.items.peek()), top.dearer.best())
+  }
+
   item
 }

@@ -30,7 +30,7 @@ test "it takes the score that a search of every slot does" (seed: u32) {
         limit = rng.between(0, highest)
         fitting = model.filter_map(each => each).filter(each => each.cost <= limit)
         best = fitting.min_by(each => (-Int(each.score.savings), each.slot))
-        expect shelves.take_best(limit) == best
+        expect shelves.take_best(limit, _ => {}) == best
         if best is some(taken) { model[taken.slot] = none }
       }
       else => {

@@ -14,6 +14,7 @@ pub type Template {
   pub readonly cleared: List<Register>,
   growth_with_moves: Int,
   length_with_moves: u32,
+  pub readonly function_size: u32,  // The whole function's encoded size.
   pub readonly parameters: u16,
 
   // The parameters that are never written: a bit for each of the first few, and then a list.
@@ -127,6 +128,7 @@ fn from_facts(function: Function, take facts: Facts) -> Template {
     length_with_moves: u32(
       Int(function.parameters) + facts.cleared.size + function.code.size + jumps - 1
     ),
+    function_size: u32(bytecode.function_header_size + function.name.size + facts.code_size),
     parameters: function.parameters,
     cleared: facts.cleared,
     unwritten_mask: facts.unwritten_mask,
