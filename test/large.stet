@@ -15,6 +15,14 @@ fn checked(name: Str, source: Str, allowance: Int) -> Outcome {
   after = machine.run(encoding.decode(bytes), 0, [3])
   if before.ending is not :returned(_) or after.ending != before.ending { panic("{name} changed") }
   Console.print("{name}: {before.calls} calls became {after.calls}")
+
+  // The same, if only the first function is exported.
+  pruned = inliner.inline_and_prune(module, [0], allowance, before.profile)
+  pruned_bytes = encoding.encode(pruned.module)
+  if pruned_bytes.size > module.size + allowance { panic("{name} grew too much with a list") }
+  pruned_run = machine.run(encoding.decode(pruned_bytes), 0, [3])
+  if pruned_run.ending != before.ending { panic("{name} changed with a list") }
+  Console.print("{name}: {module.functions.size} functions became {pruned.module.functions.size}")
   outcome
 }
 

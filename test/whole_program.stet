@@ -1,10 +1,14 @@
 // Runs the benchmark's module of 100,000 functions through every core. The expected answers are
 // from the inliner as it was before it was tuned, when it had one core and a tournament tree. It
 // had no stack limit, so the one here is too high to matter.
+//
+// Then it exports the functions that nothing calls, and checks what's kept and how much is scored.
 
+import graph { Graph }
 import random
 import ../bench/digest
 import ../bench/programs
+import ../bytecode { Module }
 import ../counts { Profile }
 import ../encoding
 import ../inliner
@@ -15,6 +19,35 @@ fn check(bytes: [u8], percent: Int, profile: Profile?, scores: Int, expected: u6
   found = digest.of(encoding.encode(outcome.module), outcome.decisions)
   if found != expected or outcome.scores_computed != scores {
     panic("at {percent}%, the digest is {found.hex(16)}, with {outcome.scores_computed} scores")
+  }
+}
+
+fn check_with_exports(module: Module, percent: Int, profile: Profile?) {
+  exports = programs.uncalled(module)
+  allowance = module.size * percent / 100
+  pruned = inliner.inline_and_prune(module, exports, allowance, profile)
+
+  is_exported = Set.of(exports)
+  var limit = module.size + allowance, new_exports = List<Int>()
+  for index, fate in pruned.fates {
+    if fate == :unreachable { limit -= module.functions[index].encoded_size() }
+    if is_exported.has(index) and fate is :kept(number) { new_exports.push(number) }
+  }
+
+  if encoding.encode(pruned.module).size > limit { panic("at {percent}%, it grew too much") }
+  if new_exports.size != exports.size { panic("at {percent}%, an export was removed") }
+  calls = Graph.of(pruned.module.functions, (edit edges, function) => {
+    for instruction in function.code {
+      if instruction is :call(_, callee, _) { edges.add(callee) }
+    }
+  })
+
+  if calls.reached(new_exports).has(false) { panic("at {percent}%, a function isn't needed") }
+
+  // Tens of thousands of calls free bytes, so scoring the others again would take billions.
+  freeing = pruned.decisions.count(made => made.reason == :last_call and made.growth < 0)
+  if freeing < 10_000 or pruned.scores_computed > 2 * pruned.decisions.size {
+    panic("at {percent}%, {freeing} calls freed bytes, with {pruned.scores_computed} scores")
   }
 }
 
@@ -30,4 +63,9 @@ fn main() {
   check(bytes, 5, skewed, 198_895, 0x0b34_13e1_6c75_f173)
   check(bytes, 20, skewed, 343_199, 0xf1a7_c668_a489_c873)
   check(bytes, 100, skewed, 640_014, 0xbfa1_0833_3a73_6ad4)
+
+  for percent in [0, 5, 100] {
+    check_with_exports(module, percent, none)
+    check_with_exports(module, percent, skewed)
+  }
 }
