@@ -5,9 +5,9 @@ pub module
 import parallel
 import ./bytecode { Batch, Draft, Function, Module, ModuleSize, Place }
 import ./counts { Count, Profile }
-import ./passes/call_graph { is_on_cycle }
+import ./passes/call_graph { is_on_cycle, is_reached }
 import ./passes/needs { Needs }
-import ./passes/plan { Outline, Plan, Site, SiteId }
+import ./passes/plan { Plan, Site, SiteId }
 import ./passes/render { Placed, Renderer }
 import ./passes/schedule { Choices }
 import ./passes/stretches
@@ -90,7 +90,13 @@ pub fn inline_calls(
   stack_limit: StackLimit = default_stack_limit,
 ) -> Outcome fails counts.Mismatch {
   claim if succeeds { result.module.size <= module.size + allowance }
-  claim if succeeds { limits_stack(module, result.module, stack_limit) }
+  claim if succeeds { result.module.functions.size == module.functions.size }
+  claim if succeeds {
+    every index, function in result.module.functions {
+      is_revision(function, module, index, stack_limit)
+    }
+  }
+
   claim if profile is none { succeeds }
 
   pruned =
@@ -111,6 +117,22 @@ pub fn inline_and_prune(
   profile: Profile? = none,
   stack_limit: StackLimit = default_stack_limit,
 ) -> Pruned fails NoSuchFunction | counts.Mismatch {
+  spec stray =
+    (exports else []).first_where(number => number < 0 or number >= module.functions.size)
+
+  claim if stray is some(number) {
+    fails NoSuchFunction { number }
+  } else {
+    succeeds or profile is not none
+  }
+
+  claim if succeeds {
+    result.module.size <= size_without_unreachable(module, result.fates) + allowance
+  }
+
+  claim if succeeds { has_true_fates(module, exports, result.fates) }
+  claim if succeeds { are_revisions(module, result, stack_limit) }
+
   for number in exports else [] {
     if not 0 <= number < module.functions.size { fail NoSuchFunction { number } }
   }
@@ -118,13 +140,49 @@ pub fn inline_and_prune(
   inline_in_stretches(module, exports, allowance, profile, stack_limit, stretches.usual_length)
 }
 
-// Whether no function on a recursive cycle has gained more than `limit` registers.
-spec fn limits_stack(before: Module, after: Module, limit: Int) -> Bool {
-  after.functions.size == before.functions.size and every index: u32 {
-    if index < before.functions.size and is_on_cycle(before.functions, index) {
-      after.functions[index].registers <= before.functions[index].registers + limit
+// Whether it has the name and parameters of the input's function at `index`, and if that's on a
+// recursive cycle, has gained no more than `limit` registers.
+spec fn is_revision(function: Function, input: Module, index: Int, limit: Int) -> Bool {
+  original = input.functions.get(index) else return false
+  function.name == original.name
+    and function.parameters == original.parameters
+    and (function.registers <= original.registers + limit
+      or not is_on_cycle(input.functions, u32(index)))
+}
+
+spec fn kept_count(fates: [Fate]) -> Int { fates.count(fate => fate is :kept(_)) }
+
+// Whether the output has just the functions that are kept, in order, under their new numbers.
+spec fn are_revisions(input: Module, pruned: Pruned, limit: Int) -> Bool {
+  pruned.module.functions.size == kept_count(pruned.fates) and every index, fate in pruned.fates {
+    if fate is :kept(number) {
+      number == kept_count(pruned.fates[..index])
+        and pruned.module.functions.get(number) is some(function)
+        and is_revision(function, input, index, limit)
     }
   }
+}
+
+// Whether every export is kept, and a function is `unreachable` exactly if no export reaches it.
+spec fn has_true_fates(input: Module, exports: [Int]?, fates: [Fate]) -> Bool {
+  fates.size == input.functions.size and every index, fate in fates {
+    if exports is some(listed) {
+      (fate is :kept(_) or not listed.has(index))
+        and (fate == :unreachable) == not is_reached(input.functions, listed, index)
+    } else {
+      fate is :kept(number) and number == index
+    }
+  }
+}
+
+spec fn size_without_unreachable(input: Module, fates: [Fate]) -> Int {
+  input.size
+    - range_list(0, input.functions.size).sum(index => unreachable_size(input, fates, index))
+}
+
+spec fn unreachable_size(input: Module, fates: [Fate], index: Int) -> Int {
+  function = input.functions.get(index) else return 0
+  if fates.get(index) == :unreachable { bytecode.function_size(function) } else { 0 }
 }
 
 // The outcome doesn't depend on how much a core is given at a time. Only tests lower `size_limit`.
@@ -138,8 +196,14 @@ fn inline_in_stretches(
   size_limit: ModuleSize = bytecode.max_module_size,
 ) -> Pruned fails counts.Mismatch {
   require module.size <= size_limit
-  claim if succeeds { result.module.size <= module.size + allowance }
-  claim if succeeds { limits_stack(module, result.module, stack_limit) }
+  proved require every number in exports else [] { 0 <= number < module.functions.size }
+  claim if succeeds {
+    result.module.size <= size_without_unreachable(module, result.fates) + allowance
+  }
+
+  claim if succeeds { has_true_fates(module, exports, result.fates) }
+  claim if succeeds { are_revisions(module, result, stack_limit) }
+  claim if succeeds and exports is none { result.module.functions.size == module.functions.size }
 
   surveyed = Survey.new(module, stretch_length)
   if profile is some(given) {
@@ -147,12 +211,17 @@ fn inline_in_stretches(
   }
 
   needed = if exports is some(listed) { Needs.new(module, surveyed, listed) } else { Needs {} }
+  spec unpruned = needed
   reachable_size = module.size - needed.removed_size()
   room = u32(min(allowance, size_limit - reachable_size))
   chosen = schedule.run(Plan.new(module, surveyed, profile, stack_limit, needed), room)
   fates = chosen.plan.needs.fates(module.functions.size)
   (batches, decisions) = carry_out(module, surveyed, chosen, fates, stretch_length)
   inlined = module.revised(batches) catch e { panic("inlining made an invalid module: {e}") }
+
+  proof removed_bytes_match(module, unpruned, fates, module.functions.size)
+  proof numbers_are_counts(chosen.plan.needs, fates)
+  proof if exports is none { all_are_kept(chosen.plan.needs) }
 
   // The module grew by exactly the bytes that were spent.
   prove inlined.size - reachable_size == room - chosen.bytes_left
@@ -184,9 +253,37 @@ const blank_decision = Decision {
 
 const typical_instruction_size = 10
 
-spec fn have_registers_of(functions: [Function], outlines: [Outline]) -> Bool {
-  functions.size == outlines.size
-    and every index, function in functions { function.registers == outlines[index].registers }
+proof fn removed_bytes_match(input: Module, initial: Needs, fates: [Fate], end: Int) {
+  require initial.is_initial(input.functions), 0 <= end <= fates.size == input.functions.size
+  require every index, fate in fates { (fate == :unreachable) == initial.drops(index) }
+  claim needs.removed_bytes(initial.functions.first_items(end))
+    == range_list(0, end).sum(index => unreachable_size(input, fates, index))
+
+  if end > 0 { removed_bytes_match(input, initial, fates, end - 1) }
+}
+
+proof fn numbers_are_counts(needed: Needs, fates: [Fate]) {
+  require every index, fate in fates { needed.has_fate(index, fate) }
+  claim every end in 0..=fates.size { needed.kept_before(end) == kept_count(fates[..end]) }
+}
+
+proof fn all_are_kept(unlisted: Needs) {
+  require unlisted.functions.is_empty()
+  claim every index: Size { unlisted.kept_before(index) == index }
+}
+
+// Whether they're the functions from `first` up to `end` that the plan keeps, in order, with the
+// registers that it gives them.
+spec fn are_kept(functions: [Function], planned: Plan, first: Int, end: Int) -> Bool {
+  start = planned.needs.kept_before(first)
+  functions.size == planned.needs.kept_before(end) - start and every index in first..end {
+    planned.needs.drops(index)
+      or (functions.get(planned.needs.kept_before(index) - start) is some(function)
+        and planned.input.functions.get(index) is some(original)
+        and function.name == original.name
+        and function.parameters == original.parameters
+        and planned.outlines.get(index)?.registers == function.registers)
+  }
 }
 
 // Writes the code and the decisions, on every core.
@@ -200,7 +297,7 @@ fn carry_out(
   proved require surveyed.describes(module.functions), chosen.plan.is_for(module, surveyed)
   claim bytecode.replaced_size(result.0) == bytecode.total_size(module.functions)
   claim bytecode.added_size(result.0) == chosen.plan.growth()
-  claim have_registers_of(bytecode.functions_in(result.0), chosen.plan.outlines)
+  claim are_kept(bytecode.functions_in(result.0), chosen.plan, 0, module.functions.size)
 
   outlines = chosen.plan.outlines
   firsts = stretches.of(
@@ -233,15 +330,15 @@ fn carry_out(
   spec written = parts
   prove every k in 0..written.size {
     written[k].0.originals == module.functions[firsts[k]..firsts[k + 1]]
-      and written[k].0.size == plan.total_growth(outlines[firsts[k]..firsts[k + 1]])
-      and have_registers_of(written[k].0.functions, outlines[firsts[k]..firsts[k + 1]])
+      and written[k].0.size == chosen.plan.growth_between(firsts[k], firsts[k + 1])
+      and are_kept(written[k].0.functions, chosen.plan, firsts[k], firsts[k + 1])
   }
 
   for number, (batch, copies) in take parts {
     invariant bytecode.replaced_size(batches)
       == bytecode.total_size(module.functions[..firsts[number]])
-    invariant bytecode.added_size(batches) == plan.total_growth(outlines[..firsts[number]])
-    invariant have_registers_of(bytecode.functions_in(batches), outlines[..firsts[number]])
+    invariant bytecode.added_size(batches) == chosen.plan.growth_between(0, firsts[number])
+    invariant are_kept(bytecode.functions_in(batches), chosen.plan, 0, firsts[number])
 
     batches.push(batch)
     for each in copies { positions[each.site] = each.position }
@@ -274,6 +371,7 @@ fn carry_out(
     }
   })
 
+  proof plan.growth_adds_up(chosen.plan, outlines.size)
   (batches, decisions)
 }
 
@@ -292,8 +390,8 @@ fn write_stretch(
   require 0 <= first <= end <= module.functions.size
   proved require surveyed.describes(module.functions), chosen.plan.is_for(module, surveyed)
   claim result.0.originals == module.functions[first..end]
-  claim result.0.size == plan.total_growth(chosen.plan.outlines[first..end])
-  claim have_registers_of(result.0.functions, chosen.plan.outlines[first..end])
+  claim result.0.size == chosen.plan.growth_between(first, end)
+  claim are_kept(result.0.functions, chosen.plan, first, end)
 
   var renderer = Renderer.new(), batch = Batch.new(), copies = List<Placed>(), explained = 0
   var draft = Draft.new()
@@ -301,8 +399,8 @@ fn write_stretch(
   copies.reserve_exact(chosen.plan.outlines[first..end].sum(outline => Int(outline.inlined_count)))
   for function in u32(first)..u32(end) {
     // Each function that's been written grew as the plan predicted.
-    invariant batch.size == plan.total_growth(chosen.plan.outlines[first..function])
-    invariant have_registers_of(batch.functions, chosen.plan.outlines[first..function])
+    invariant batch.size == chosen.plan.growth_between(first, function)
+    invariant are_kept(batch.functions, chosen.plan, first, function)
 
     if (function - first) % functions_per_prefetch == 0 {
       renderer.prefetch(

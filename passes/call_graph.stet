@@ -51,6 +51,22 @@ pub spec fn is_on_cycle(functions: [Function], function: u32) -> Bool {
   }
 }
 
+// It's a record so that its path can be of any length.
+pub spec data Chain { path: List<u32> }
+
+pub spec fn Chain.leads_to(self, function: Int, functions: [Function], exports: [Int]) -> Bool {
+  @path.size > 0
+    and exports.has(@path[0])
+    and @path[@path.size - 1] == function
+    and is_path(functions, @path)
+}
+
+// Whether it's an export, or a chain of calls from one reaches it.
+pub spec fn is_reached(functions: [Function], exports: [Int], function: Int) -> Bool {
+  opaque
+  any chain: Chain { chain.leads_to(function, functions, exports) }
+}
+
 pub proof fn nth_call(code: [Instruction], nth: Int) {
   require 0 <= nth < call_count(code)
   claim calls_in(code)[nth].is_in(code), call_count(code[..calls_in(code)[nth].position]) == nth

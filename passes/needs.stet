@@ -1,6 +1,9 @@
 // Says what keeps each function in a module, once the host's exports are known.
 
-import ../bytecode { Module }
+part proofs/needs
+
+import ../bytecode { Function, Module }
+import ./call_graph { Chain, Found, is_path, is_reached }
 import ./stretches
 import ./survey { Survey }
 
@@ -21,21 +24,107 @@ pub data Needs { functions: List<Need> = [] }
 // What became of a function. One that's kept has its number in the output.
 pub type Fate = kept(u32) | unreachable | inlined
 
+// Whether it's right for these functions, before anything is inlined.
+pub spec fn Needs.describes(self, functions: [Function], exports: [Int]) -> Bool {
+  @functions.size == functions.size and every function, need in @functions {
+    need.standing != :inlined
+      and (need.standing == :exported) == exports.has(function)
+      and (need.standing == :unreachable) == not is_reached(functions, exports, function)
+  }
+}
+
+// Whether each function has its size in the input, and each that's kept for its calls has some.
+pub spec fn Needs.is_initial(self, functions: [Function]) -> Bool {
+  (@functions.size == 0 or @functions.size == functions.size)
+    and every function, need in @functions {
+      need.size == bytecode.function_size(functions[function])
+        and (need.standing != :called or need.calls > 0)
+    }
+}
+
+// Whether no standing has changed, except that functions that were called may have been inlined.
+pub spec fn Needs.follows_from(self, before: Needs) -> Bool {
+  @functions.size == before.functions.size and every function, was in before.functions {
+    @functions[function].standing == was.standing
+      or (was.standing == :called and @functions[function].standing == :inlined)
+  }
+}
+
+pub spec fn removed_bytes(needs: [Need]) -> Int {
+  needs.sum(need => if need.standing is :unreachable | :inlined { need.size } else { 0 })
+}
+
+// How many of the functions before this one are kept.
+pub spec fn Needs.kept_before(self, function: Int) -> Int {
+  claim 0 <= result <= max(function, 0)
+
+  if function <= 0 { 0 } else { @kept_before(function - 1) + Int(not @drops(function - 1)) }
+}
+
+pub spec fn Needs.drops(self, function: Int) -> Bool {
+  @functions.get(function)?.standing is some(:unreachable | :inlined)
+}
+
+pub spec fn Needs.has_fate(self, function: Int, fate: Fate) -> Bool {
+  match fate {
+    :kept(number) => not @drops(function) and number == @kept_before(function)
+    :unreachable => @functions.get(function)?.standing == :unreachable
+    :inlined => @functions.get(function)?.standing == :inlined
+  }
+}
+
 // Follows every call from the exports, whether or not it can run.
 pub fn Needs.new(module: Module, surveyed: Survey, exports: [Int]) -> Needs {
+  proved require surveyed.describes(module.functions)
+  proved require every function in exports { 0 <= function < module.functions.size }
+  claim result.describes(module.functions, exports), result.is_initial(module.functions)
+
+  spec input = module.functions
   var functions = stretches.filled_by(module.functions.size, index => {
     size = surveyed.templates[index]?.function_size else u32(module.functions[index].encoded_size())
     Need { standing: :unreachable, calls: 0, size }
   })
 
   var unread = List<u32>()
-  for function in exports {
+  for done, function in exports {
+    invariant functions.size == input.size
+    invariant every each, need in functions {
+      need.size == bytecode.function_size(input[each])
+        and need.standing
+          == if exports[..done].has(each) { Standing.exported } else { Standing.unreachable }
+        and (need.standing == :unreachable or unread.has(u32(each)))
+    }
+
+    invariant every each in unread { is_found(functions, each) }
+
     if functions[function].standing == :unreachable { unread.push(u32(function)) }
     functions[function].standing = :exported
   }
 
+  prove every function in exports { is_reached(input, exports, function) } by {
+    export_is_reached(input, exports, u32(function))
+  }
+
   while unread.pop() is some(caller) {
-    for callee in surveyed.callees_of(caller) {
+    invariant are_sound(functions, input, exports),
+      every each in unread { is_found(functions, each) }
+    invariant every each: u32 {
+      if is_found(functions, each) { unread.has(each) or is_read(functions, input, each) }
+    }
+
+    proof callees_are_listed(surveyed, input, caller)
+    for nth, callee in surveyed.callees_of(caller) {
+      invariant are_sound(functions, input, exports),
+        every each in unread { is_found(functions, each) }
+      invariant every each: u32 {
+        if is_found(functions, each) {
+          each == caller or unread.has(each) or is_read(functions, input, each)
+        }
+      }
+
+      invariant every done in 0..nth { is_found(functions, calls_of(input, caller)[done].callee) }
+
+      proof callee_is_reached(input, exports, caller, nth)
       edit need = functions[callee]
       need.calls += 1
       if need.standing == :unreachable {
@@ -45,6 +134,7 @@ pub fn Needs.new(module: Module, surveyed: Survey, exports: [Int]) -> Needs {
     }
   }
 
+  proof nothing_else_is_reached(functions, input, exports)
   Needs { functions }
 }
 
@@ -56,9 +146,15 @@ pub fn Needs.standing(self, function: Int) -> Standing {
 
 pub fn Needs.is_exported(self, function: Int) -> Bool { @standing(function) == :exported }
 
-pub fn Needs.is_removed(self, function: Int) -> Bool { @standing(function).is_removed }
+pub fn Needs.is_removed(self, function: Int) -> Bool {
+  claim result == @drops(function)
+
+  @standing(function).is_removed
+}
 
 pub fn Needs.removed_size(self) -> Int {
+  claim result == removed_bytes(@functions)
+
   @functions.sum(need => if need.standing.is_removed { Int(need.size) } else { 0 })
 }
 
@@ -69,9 +165,14 @@ pub fn Needs.has_one_call(self, function: Int) -> Bool {
 
 // The functions that are kept are numbered from 0, in order.
 pub fn Needs.fates(self, function_count: Size) -> List<Fate> {
+  claim result.size == function_count, every function, fate in result { @has_fate(function, fate) }
+
   var fates = List<Fate>(), kept: u32 = 0
   fates.reserve_exact(function_count)
   for function in 0..function_count {
+    invariant fates.size == function, kept == @kept_before(function)
+    invariant every done, fate in fates { @has_fate(done, fate) }
+
     fates.push(match @standing(function) {
       :exported | :called => :kept(kept)
       :unreachable => :unreachable

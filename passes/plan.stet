@@ -9,7 +9,7 @@ import ../bytecode { Module, Place }
 import ../counts { Count, Guesses, Profile }
 import ./call_trees { Input, Node }
 import ./cycles { Cycles }
-import ./needs { Needs }
+import ./needs { Need, Needs, removed_bytes }
 import ./shapes { Grouping, Shape, are_members }
 import ./stretches { Stretches }
 import ./survey { Survey }
@@ -86,6 +86,7 @@ pub type Plan {
   claim blocks_are_linked(@outlines, @older_blocks), sites_are_listed(@sites, @outlines)
   claim cycles.marks_every_cycle(@is_recursive, @input.functions)
   claim are_within_limit(@outlines, @is_recursive, @input, @stack_limit)
+  claim needs_are_current(@needs.functions, @outlines, @input)
   claim @forest.has_growth_of(@outlines, @input)
   claim @forest.has_nodes_for(@sites, @shapes, @outlines, @input)
 
@@ -96,13 +97,34 @@ pub spec fn Plan.is_for(self, module: Module, surveyed: Survey) -> Bool {
   identical(@input, Input { functions: module.functions, templates: surveyed.templates })
 }
 
-// Whether they're for the same module and stack limit.
+// Whether they're for the same module, stack limit and exports. `other` is the earlier.
 pub spec fn Plan.has_terms_of(self, other: Plan) -> Bool {
-  identical(@input, other.input) and @stack_limit == other.stack_limit
+  identical(@input, other.input)
+    and @stack_limit == other.stack_limit
+    and @needs.follows_from(other.needs)
 }
 
-// The bytes that the whole module is predicted to grow by.
-pub spec fn Plan.growth(self) -> Int { total_growth(@outlines) }
+// The bytes that the whole module is predicted to grow by, less those of the functions that are
+// removed.
+pub spec fn Plan.growth(self) -> Int { total_growth(@outlines) - removed_bytes(@needs.functions) }
+
+// The same for the functions from `first` up to `end`.
+pub spec fn Plan.growth_between(self, first: Int, end: Int) -> Int {
+  range_list(first, end).sum(function => @growth_in(function))
+}
+
+pub spec fn Plan.growth_in(self, function: Int) -> Int {
+  if not @needs.drops(function) { return @outlines.get(function)?.growth else 0 }
+  removed = @input.functions.get(function) else return 0
+  -bytecode.function_size(removed)
+}
+
+// The bytes that inlining a call to this function would free.
+pub spec fn Plan.freed_by(self, function: u32) -> Int {
+  need = @needs.functions.get(function) else return 0
+  is_last = need.calls == 1 and need.standing == :called and @is_recursive.get(function) == false
+  if is_last { need.size } else { 0 }
+}
 
 pub spec fn total_growth(outlines: [Outline]) -> Int { outlines.sum(outline => outline.growth) }
 
@@ -116,6 +138,16 @@ pub spec fn shapes_are_current(shapes: [Shape], outlines: [Outline]) -> Bool {
         (shape.callee == function) == (outline.first_shape <= number < outline.shapes_end)
       }
   }
+}
+
+// Each function has the size that it's grown to, and each that's kept for its calls has some.
+pub spec fn needs_are_current(needs: [Need], outlines: [Outline], input: Input) -> Bool {
+  opaque
+  (needs.size == 0 or needs.size == outlines.size == input.functions.size)
+    and every function, need in needs {
+      need.size == bytecode.function_size(input.functions[function]) + outlines[function].growth
+        and (need.standing != :called or need.calls > 0)
+    }
 }
 
 // No recursive function has gained more registers than the limit.
@@ -145,7 +177,7 @@ pub spec fn Plan.has_site(self, id: SiteId) -> Bool {
 // registers and the stack for it.
 pub spec fn Plan.is_open(self, site: Site) -> Bool {
   site.inner is none
-    and not @needs.is_removed(site.home.function)
+    and not @needs.drops(site.home.function)
     and site.shape < @shapes.size
     and not @is_recursive_shape(site.shape)
     and site.base + @shapes[site.shape].registers <= 65_535
@@ -187,8 +219,9 @@ pub fn Plan.new(
 ) -> Plan {
   require stack_limit >= 0
   proved require surveyed.describes(module.functions)
-  claim result.is_initial(), result.is_for(module, surveyed), result.growth() == 0
-  claim result.stack_limit == stack_limit
+  proved require needs.is_initial(module.functions)
+  claim result.is_initial(), result.is_for(module, surveyed), total_growth(result.outlines) == 0
+  claim result.stack_limit == stack_limit, result.needs == old needs
 
   var ((grouping, sites), (guesses, is_recursive)) = stretches.both(
     surveyed.calls.size,
@@ -365,12 +398,14 @@ pub fn Plan.can_hold(self, caller: u32, site: Site) -> Bool {
 
 // Whether inlining a call to this function would remove it.
 pub fn Plan.has_last_call(self, function: u32) -> Bool {
-  @needs.has_one_call(function) and not @is_recursive[function]
+  @needs.has_one_call(function) and @is_recursive.get(function) == false
 }
 
 // What inlining a call of this shape would take from the allowance. That's the growth of its
 // caller, less its target's size if it's a last call.
 pub fn Plan.cost(self, shape: Shape) -> Int {
+  claim result == shape.growth - @freed_by(shape.callee)
+
   if @has_last_call(shape.callee) {
     shape.growth - @needs.functions[shape.callee].size
   } else {
@@ -424,6 +459,20 @@ pub spec fn Site.is_copy_of(self, original: Site) -> Bool {
 // Replaces a call with a copy of its target as that is now, with all that's been inlined into it.
 // The copy's sites go at the end of the list. If it was a last call, the target is removed.
 pub fn Plan.inline_call(edit self, id: SiteId) {
+  proved require @can_inline(id)
+
+  spec taken = (old @shapes)[(old @sites)[id.index].shape]
+  claim @follows_from(old self, id), old @sites.size <= u32.max_value()
+  claim @has_terms_of(old self), @is_recursive == old @is_recursive
+  claim @growth() == (old self).growth() + taken.growth - (old self).freed_by(taken.callee)
+
+  // Only calls to the target and the caller can come to cost less.
+  claim every function: u32 {
+    function == taken.callee
+      or (function == id.caller and taken.growth != 0)
+      or @freed_by(function) <= (old self).freed_by(function)
+  }
+
   site = @sites[id.index]
   callee = @shapes[site.shape].callee
   first_copied = @sites.size
@@ -437,7 +486,10 @@ pub fn Plan.inline_call(edit self, id: SiteId) {
     // They've taken all of the counts too, unless the call had none.
     if site.count == 0 { @forget_runs_from(callee) }
   } else {
+    spec uncounted = @needs.functions
     for copied in @sites[first_copied..] {
+      invariant only_gain_calls(uncounted, @needs.functions)
+
       if copied.inner is none { @needs.functions[@shapes[copied.shape].callee].calls += 1 }
     }
   }
@@ -447,9 +499,16 @@ pub fn Plan.inline_call(edit self, id: SiteId) {
 
 // Takes the counts of a removed function's calls out of their targets' runs.
 fn Plan.forget_runs_from(edit self, function: u32) {
+  claim differ_only_in_runs(old @outlines, @outlines),
+    total_growth(@outlines) == total_growth(old @outlines)
+
   var block = @outlines[function].newest
   loop {
+    invariant differ_only_in_runs(old @outlines, @outlines)
+
     for site in @sites[block.first..block.first + block.size] {
+      invariant differ_only_in_runs(old @outlines, @outlines)
+
       if site.inner is none { @outlines[@shapes[site.shape].callee].runs -= site.count }
     }
 
@@ -464,6 +523,19 @@ fn Plan.copy_target(edit self, id: SiteId) {
   proved require @can_inline(id)
   claim @follows_from(old self, id), old @sites.size <= u32.max_value()
   claim @growth() == (old self).growth() + (old @shapes)[(old @sites)[id.index].shape].growth
+  claim @needs.functions.size == old @needs.functions.size
+  claim every function, was in old @needs.functions {
+    now = @needs.functions[function]
+    now.standing == was.standing
+      and now.calls == was.calls
+      and now.size
+        == was.size
+          + if function == id.caller {
+            (old @shapes)[(old @sites)[id.index].shape].growth
+          } else {
+            0
+          }
+  }
 
   site = @sites[id.index]
   shape = @shapes[site.shape]

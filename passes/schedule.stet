@@ -48,8 +48,9 @@ type Schedule {
 pub spec fn candidate(planned: Plan, bytes_left: u32, id: SiteId) -> Score? {
   if not planned.can_inline(id) { return none }
   site = planned.sites[id.index]
-  Shape { growth, shared_count, .. } = planned.shapes[site.shape]
-  if growth > bytes_left or (site.count == 0 and growth > 0) { return none }
+  Shape { callee, growth, shared_count, .. } = planned.shapes[site.shape]
+  cost = growth - planned.freed_by(callee)
+  if cost > bytes_left or (site.count == 0 and cost > 0) { return none }
   Score { savings: site.count * (8 + shared_count), growth, site: id }
 }
 
@@ -88,7 +89,7 @@ pub fn run(take initial: Plan, allowance: u32) -> Choices {
   }
 
   while schedule.take_best() is some(best) {
-    // Every call that can be inlined is waiting, and every queue's first is in the ranking.
+    // Every call that can be inlined is waiting, and every queue's first is ranked or shelved.
     invariant schedule.is_sound(), every shape: u32 { schedule.is_ranked(shape) }
 
     // Each byte of the allowance is either in the plan's growth or still left.
@@ -109,11 +110,14 @@ inline fn Schedule.take_best(edit self) -> Entry? {
   claim if result is some(best) {
     @has_come_up(best)
   } else {
-    every shape: u32 { @score(shape) is none }
+    every shape: u32 { @fitting_score(shape) is none }
   }
 
   if @plan.needs.has_list() { @unshelve_best() }
   loop {
+    invariant @is_sound(), every shape: u32 { @is_ranked(shape) }
+    invariant @has_shelves_covered()
+
     best = try @ranking.take_best(
       shape => if @shelves.has(shape) {
         none
@@ -123,6 +127,7 @@ inline fn Schedule.take_best(edit self) -> Entry? {
       shape => prefetch_shape(@plan, @queues, shape),
     )
 
+    proof shelves_are_no_better(self, best.score)
     if not @plan.needs.has_list() or @fits(best.slot) { return best }
     if @ranking.ahead(8) is some(near) { @prefetch_target(near.slot) }
     @shelves.put(Shelved { slot: best.slot, cost: @cost(best.slot), score: best.score })
@@ -131,7 +136,13 @@ inline fn Schedule.take_best(edit self) -> Entry? {
 
 // A call may have stopped being a last call since it was shelved, and then it costs more.
 fn Schedule.unshelve_best(edit self) {
+  proved require @is_sound(), every shape: u32 { @is_ranked(shape) }
+  claim @is_sound(), every shape: u32 { @is_ranked(shape) }
+  claim @has_shelves_covered()
+
   loop {
+    invariant @is_sound(), every shape: u32 { @is_ranked(shape) }
+
     Shelved { slot: shape, .. } = @shelves.take_best(@bytes_left, next => {
       prefetch_shape(@plan, @queues, next.slot)
       prefetch_site(@plan, next.score.site)
@@ -194,13 +205,16 @@ fn Schedule.take_turn(edit self, best: Entry) {
   claim @is_sound(), every shape: u32 { @is_ranked(shape) }
   claim @keeps_budget(old self)
 
-  proof if best.score.growth > 0 { free_calls_come_first(self, best) }
+  proof if best.score.growth > 0 and not @plan.needs.has_list() {
+    free_calls_come_first(self, best)
+  }
+
   if @fits(best.slot) { @consider(best) }
   if best.score.growth > 0 and not @plan.needs.has_list() { @max_growth = @bytes_left }
 }
 
 inline fn Schedule.consider(edit self, best: Entry) {
-  proved require @is_sound(), @has_come_up(best), best.score.growth <= @bytes_left
+  proved require @is_sound(), @has_come_up(best), @exact_cost(best.slot) <= @bytes_left
   claim @is_sound(), every shape: u32 { @is_ranked(shape) }
   claim @keeps_budget(old self)
   claim if has_no_free_call(old @plan) {
@@ -278,7 +292,7 @@ inline fn Schedule.enqueue_copies(edit self, caller: u32, first: Size) {
 }
 
 inline fn Schedule.rescore_calls_to(edit self, function: u32) {
-  claim @ranking.slot_count() == (old @ranking).slot_count(), @keeps_ranked(old self)
+  claim @has_slots_of(old self), @keeps_ranked(old self)
   claim every shape: u32 {
     if @plan.shapes.get(shape)?.callee == function { @is_ranked(shape) }
   }
@@ -308,8 +322,8 @@ fn Schedule.enqueue(edit self, id: SiteId) -> Bool {
 }
 
 fn Schedule.rescore(edit self, shape: u32) {
-  claim @ranking.slot_count() == (old @ranking).slot_count(), @keeps_ranked(old self)
-  claim @is_ranked(shape)
+  claim @has_slots_of(old self), @keeps_ranked(old self)
+  claim @is_ranked(shape), @shelves.get(shape) is none, @shelves.differ_only_in(old @shelves, shape)
 
   first = @queues.first(shape)
   @scores_computed += Int(first is not none)
@@ -324,8 +338,8 @@ inline fn score_of(planned: Plan, number: u32, first: Waiting?, max_growth: Int)
   shape = planned.shapes[number]
   if shape.growth > max_growth { return none }
 
-  // Looking up the cost would often be a wait for memory.
-  if call.count == 0 and not is_worthwhile(0, planned.cost(shape)) { return none }
+  // This is `is_worthwhile`, but only looks up the cost if it matters. That often waits for memory.
+  if call.count == 0 and planned.cost(shape) > 0 { return none }
   Score { savings: savings(shape, call.count), growth: shape.growth, site: call.site }
 }
 

@@ -4,6 +4,8 @@
 // There's a shelf for each cost. The shelves form a search tree, in which each knows the best score
 // that's on it or below it.
 
+part proofs/shelves
+
 import ./ranking { Score }
 
 pub data Shelved { slot: u32, cost: Int, score: Score }
@@ -17,6 +19,11 @@ pub type Shelves {
   tree: Tree = :empty,
   added: Int = 0,  // How many scores have been put in since the old ones were cleared out.
 }
+  claim @is_filled.size == @slots.size
+  claim every slot, each in @slots {
+    @is_filled[slot] == (each is not none)
+      and if each is some(item) { item.slot == slot and @tree.has(item) } else { true }
+  }
 
 type Tree = empty | shelf(Shelf)
 
@@ -27,15 +34,47 @@ type Shelf {
   dearer: Tree = :empty,
   best: Shelved? = none,
 }
+  claim is_heap(@items.items(), goes_first), every item in @items.items() { item.cost == @cost }
+  claim every item: Shelved {
+    if @cheaper.has(item) { item.cost < @cost }
+  }
+  claim every item: Shelved {
+    if @dearer.has(item) { item.cost > @cost }
+  }
+  claim if @best is some(best) {
+    @items.items().has(best) or @cheaper.has(best) or @dearer.has(best)
+  }
+  claim every item: Shelved {
+    if @items.items().has(item) or @cheaper.has(item) or @dearer.has(item) {
+      is_behind(item, @best)
+    }
+  }
+
+pub spec fn Shelves.slot_count(self) -> Int { @slots.size }
+
+pub spec fn Shelves.get(self, slot: u32) -> Shelved? { try @slots.get(slot) }
+
+pub spec fn Shelves.differ_only_in(self, other: Shelves, changed: u32) -> Bool {
+  @slot_count() == other.slot_count()
+    and every slot: u32 { slot == changed or @get(slot) == other.get(slot) }
+}
 
 pub fn Shelves.new(size: Size) -> Shelves {
+  claim result.slot_count() == size, every slot: u32 { result.get(slot) is none }
+
   Shelves { slots: List.filled(size, none), is_filled: List.filled(size, false) }
 }
 
-pub fn Shelves.has(self, slot: u32) -> Bool { @is_filled.get(slot) == true }
+pub fn Shelves.has(self, slot: u32) -> Bool {
+  claim result == (@get(slot) is not none)
+
+  @is_filled.get(slot) == true
+}
 
 // It replaces any score that the slot had.
 pub fn Shelves.put(edit self, item: Shelved) {
+  claim @get(item.slot) == item, @differ_only_in(old self, item.slot)
+
   if @added > 2 * @slots.size { @purge() }
   @slots[item.slot] = item
   @is_filled[item.slot] = true
@@ -44,6 +83,8 @@ pub fn Shelves.put(edit self, item: Shelved) {
 }
 
 pub fn Shelves.remove(edit self, slot: u32) {
+  claim @get(slot) is none, @differ_only_in(old self, slot)
+
   if not @has(slot) { return }
   @slots[slot] = none
   @is_filled[slot] = false
@@ -51,27 +92,65 @@ pub fn Shelves.remove(edit self, slot: u32) {
 
 // Removes the best score that costs no more than `limit`. `prefetch` is told of it beforehand.
 pub inline fn Shelves.take_best(edit self, limit: Int, prefetch: fn(Shelved)) -> Shelved? {
+  claim if result is some(best) {
+    @get(best.slot) is none
+      and @differ_only_in(old self, best.slot)
+      and (old self).get(best.slot) == best
+  } else {
+    @slots == old @slots
+  }
+
+  claim every slot: u32 {
+    if (old self).get(slot) is some(item) and item.cost <= limit {
+      result is some(best) and not item.score.beats(best.score)
+    }
+  }
+
   loop {
+    invariant @slots == old @slots
+
     best = try @tree.best_within(limit)
     @slots.prefetch(best.slot)
     prefetch(best)
+    spec before = @tree
     item = @tree.pop(best.cost)
+    prove every other: Shelved {
+      if before.has(other) and other.cost <= limit { is_behind(other, item) }
+    } by {
+      stays_behind(other, best, item)
+    }
+
     if @slots[item.slot] == item {
-      @remove(item.slot)
+      @slots[item.slot] = none
+      @is_filled[item.slot] = false
       return item
     }
   }
 }
 
 fn Shelves.purge(edit self) {
-  @tree = :empty
-  @added = 0
-  for each in @slots {
-    if each is some(item) { _ = @tree.add(item) }
+  var tree = Tree.empty
+  for done, each in @slots {
+    invariant every earlier in @slots[..done] {
+      if earlier is some(item) { tree.has(item) }
+    }
+
+    if each is some(item) { _ = tree.add(item) }
   }
+
+  @tree = tree
+  @added = 0
 }
 
 inline fn better(a: Shelved?, b: Shelved?) -> Shelved? {
+  claim result == a or result == b
+  claim every item: Shelved {
+    if is_behind(item, a) or is_behind(item, b) { is_behind(item, result) }
+  } by {
+    stays_behind(item, a, result)
+    stays_behind(item, b, result)
+  }
+
   first = a else return b
   second = b else return a
   if goes_first(second, first) { second } else { first }
@@ -82,7 +161,14 @@ fn Tree.best(self) -> Shelved? {
 }
 
 fn Tree.best_within(self, limit: Int) -> Shelved? {
+  claim if result is some(best) { @has(best) and best.cost <= limit }
+  claim every item: Shelved {
+    if @has(item) and item.cost <= limit { is_behind(item, result) }
+  }
+
   :shelf(top) = self else return none
+  proof best_is_best(top.cheaper)
+  proof is_an_order(top.items.items())
   if top.cost > limit { return top.cheaper.best_within(limit) }
   better(better(top.cheaper.best(), top.items.peek()), top.dearer.best_within(limit))
 }
@@ -92,13 +178,27 @@ fn Tree.best_within(self, limit: Int) -> Shelved? {
 // score is now the tree's best.
 fn Tree.add(edit self, item: Shelved, low: Int = 1, high: Int = 1 << 40) -> Bool {
   require low <= item.cost <= high
+  claim every other: Shelved { @has(other) == (other == item or (old self).has(other)) }
+  claim result or is_behind(item, (old self).best())
 
   if self is :empty {
     self = :shelf(Shelf { cost: min((low + high) / 2, 2 * low) })
   }
 
   :shelf(top) = edit self else panic("it was just made")
+  proof is_an_order(top.items.items() + [item])
+  proof best_is_best(top.cheaper)
+  proof best_is_best(top.dearer)
+  proof stays_behind(item, top.cheaper.best(), top.best)
+  proof stays_behind(item, top.dearer.best(), top.best)
+  prove every other: Shelved {
+    if is_behind(other, top.best) and not is_behind(item, top.best) { is_behind(other, item) }
+  } by {
+    stays_behind(other, top.best, item)
+  }
+
   may_be_best = if item.cost < top.cost {
+    // allow(may-not-terminate): Each shelf's cost is in its range, so the range gets smaller.
     top.cheaper.add(item, low, top.cost - 1)
   } else if item.cost > top.cost {
     top.dearer.add(item, top.cost + 1, high)
@@ -114,7 +214,19 @@ fn Tree.add(edit self, item: Shelved, low: Int = 1, high: Int = 1 << 40) -> Bool
 
 // Removes the best score that has exactly this cost.
 fn Tree.pop(edit self, cost: Int) -> Shelved {
+  claim (old self).has(result), result.cost == cost
+  claim every other: Shelved {
+    if @has(other) { (old self).has(other) }
+  }
+
+  claim every other: Shelved {
+    if (old self).has(other) {
+      (other == result or @has(other)) and (other.cost != cost or is_behind(other, result))
+    }
+  }
+
   :shelf(top) = edit self else panic("a score's cost has a shelf")
+  proof is_an_order(top.items.items())
   item = if cost < top.cost {
     top.cheaper.pop(cost)
   } else if cost > top.cost {
@@ -124,6 +236,9 @@ fn Tree.pop(edit self, cost: Int) -> Shelved {
   }
 
   if top.best == item {
+    proof best_is_best(top.cheaper)
+    proof best_is_best(top.dearer)
+    proof is_an_order(top.items.items())
     top.best = better(better(top.cheaper.best(), top.items.peek()), top.dearer.best())
   }
 

@@ -52,6 +52,7 @@ const clear_size = Instruction.move(0, :constant(0)).encoded_size()
 pub spec fn Template.describes(self, function: Function) -> Bool {
   opaque
   @parameters == function.parameters
+    and @function_size == bytecode.function_size(function)
     and @growth_with_moves
       == move_size * @parameters + clear_size * @cleared.size + body_size(function.code) - call_size
     and every parameter in 0..@parameters {

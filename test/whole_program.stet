@@ -42,6 +42,7 @@ fn check_with_exports(module: Module, percent: Int, profile: Profile?) {
     }
   })
 
+  // allow(slow-guard): It's checked once for each module.
   if calls.reached(new_exports).has(false) { panic("at {percent}%, a function isn't needed") }
 
   // Tens of thousands of calls free bytes, so scoring the others again would take billions.

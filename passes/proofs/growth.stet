@@ -183,3 +183,13 @@ proof fn graft_has_nodes(
   forest = before.forest.after_inlining(call.home, shape.callee)
   claim forest.has_nodes_for(sites, shapes, outlines, before.input)
 }
+
+// A removed function takes what it had grown by with it.
+pub proof fn growth_adds_up(planned: Plan, end: Int) {
+  require 0 <= end <= planned.outlines.size
+  claim planned.growth_between(0, end)
+    == total_growth(planned.outlines[..end])
+      - removed_bytes(planned.needs.functions.first_items(end))
+
+  if end > 0 { growth_adds_up(planned, end - 1) }
+}

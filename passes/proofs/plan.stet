@@ -133,3 +133,16 @@ proof fn starts_sound(sites: [Site], outlines: [Outline], sources: Sources) {
     every earlier in 0..later { firsts[earlier] <= first <= sites.size }
   }
 }
+
+spec fn only_gain_calls(before: [Need], after: [Need]) -> Bool {
+  after.size == before.size and every function, was in before {
+    now = after[function]
+    now.standing == was.standing and now.size == was.size and now.calls >= was.calls
+  }
+}
+
+spec fn differ_only_in_runs(before: [Outline], after: [Outline]) -> Bool {
+  after.size == before.size and every function, was in before {
+    identical(after[function], Outline { ..was, runs: after[function].runs })
+  }
+}

@@ -1,5 +1,6 @@
 // Why the call that comes up is the best. Each call that can be inlined waits in its shape's queue,
-// with a count that's at least its true one, and the first of each queue is in the ranking.
+// with a count that's at least its true one, and the first of each queue is in the ranking or
+// on a shelf. No shelved score that fits is better than all those in the ranking that do.
 
 part of schedule
 
@@ -12,7 +13,14 @@ spec fn Schedule.is_sound(self) -> Bool {
 }
 
 spec fn Schedule.is_consistent(self) -> Bool {
-  @ranking.slot_count() == @queues.count() == @plan.shapes.size and are_queues_of(@plan, @queues)
+  @ranking.slot_count() == @queues.count() == @plan.shapes.size
+    and are_queues_of(@plan, @queues)
+    and (@plan.needs.has_list() or @shelves.slot_count() == 0)
+}
+
+spec fn Schedule.has_slots_of(self, before: Schedule) -> Bool {
+  @ranking.slot_count() == before.ranking.slot_count()
+    and @shelves.slot_count() == before.shelves.slot_count()
 }
 
 spec fn are_queues_of(planned: Plan, waiting: Queues) -> Bool {
@@ -40,8 +48,30 @@ spec fn is_waiting(planned: Plan, waiting: Queues, id: SiteId) -> Bool {
 
 spec fn has_no_free_call(planned: Plan) -> Bool {
   opaque
-  every id: SiteId {
+  not planned.needs.has_list() and every id: SiteId {
     if planned.can_inline(id) { planned.shapes[planned.sites[id.index].shape].growth > 0 }
+  }
+}
+
+spec fn Schedule.exact_cost(self, shape: u32) -> Int {
+  found = @plan.shapes.get(shape) else return 0
+  found.growth - @plan.freed_by(found.callee)
+}
+
+spec fn Schedule.fitting_score(self, shape: u32) -> Score? {
+  if @exact_cost(shape) <= @bytes_left { @score(shape) } else { none }
+}
+
+// Whether each shelved score that fits has one in the ranking that fits too, and is no worse.
+spec fn Schedule.has_shelves_covered(self) -> Bool {
+  every shape: u32 {
+    if @shelves.get(shape) is not none and @fitting_score(shape) is some(score) {
+      any other: u32 {
+        @shelves.get(other) is none
+          and @fitting_score(other) is some(rival)
+          and not score.beats(rival)
+      }
+    }
   }
 }
 
@@ -51,7 +81,9 @@ spec fn Schedule.score(self, shape: u32) -> Score? {
 }
 
 spec fn Schedule.is_ranked(self, shape: u32) -> Bool {
-  if @score(shape) is some(score) { @ranking.holds(shape, score) } else { true }
+  score = @score(shape) else return true
+  item = @shelves.get(shape) else return @ranking.holds(shape, score)
+  item.score == score and item.cost <= @exact_cost(shape)
 }
 
 spec fn Schedule.keeps_ranked(self, before: Schedule) -> Bool {
@@ -70,8 +102,9 @@ spec fn Schedule.keeps_budget(self, before: Schedule) -> Bool {
 spec fn Schedule.has_come_up(self, best: Entry) -> Bool {
   @score(best.slot) == best.score
     and (every shape: u32 { shape == best.slot or @is_ranked(shape) })
+    and (@exact_cost(best.slot) <= @bytes_left or not @plan.needs.has_list())
     and every shape: u32 {
-      if @score(shape) is some(other) { not other.beats(best.score) }
+      if @fitting_score(shape) is some(other) { not other.beats(best.score) }
     }
 }
 
@@ -90,12 +123,36 @@ proof fn starts_queued(initial: Plan, waiting: Queues) {
 proof fn is_stood_for(schedule: Schedule, id: SiteId) {
   require schedule.is_sound()
   claim if candidate(schedule.plan, schedule.bytes_left, id) is some(own) {
-    schedule.score(schedule.plan.sites[id.index].shape) is some(first) and not own.beats(first)
+    schedule.fitting_score(schedule.plan.sites[id.index].shape) is some(first)
+      and not own.beats(first)
+  }
+}
+
+proof fn shelves_are_no_better(schedule: Schedule, best: Score) {
+  require schedule.has_shelves_covered()
+  require every shape: u32 {
+    if schedule.shelves.get(shape) is none and schedule.fitting_score(shape) is some(score) {
+      not score.beats(best)
+    }
+  }
+
+  claim every shape: u32 {
+    if schedule.fitting_score(shape) is some(score) { not score.beats(best) }
+  } by {
+    if schedule.fitting_score(shape) is some(score) {
+      prove every other: u32 {
+        if schedule.fitting_score(other) is some(rival) {
+          score.beats(rival) or rival.beats(best) or not score.beats(best)
+        }
+      } by {
+        if schedule.fitting_score(other) is some(rival) { ranking.no_better(score, rival, best) }
+      }
+    }
   }
 }
 
 proof fn nothing_is_left(schedule: Schedule) {
-  require schedule.is_sound(), every shape: u32 { schedule.score(shape) is none }
+  require schedule.is_sound(), every shape: u32 { schedule.fitting_score(shape) is none }
   claim every id: SiteId { candidate(schedule.plan, schedule.bytes_left, id) is none }
 }
 
@@ -110,6 +167,7 @@ proof fn is_unbeaten(schedule: Schedule, best: Entry, id: SiteId) {
 
 proof fn free_calls_come_first(schedule: Schedule, best: Entry) {
   require schedule.is_sound(), schedule.has_come_up(best), best.score.growth > 0
+  require not schedule.plan.needs.has_list()
   claim has_no_free_call(schedule.plan)
 
   planned = schedule.plan
@@ -128,7 +186,7 @@ proof fn first_of_all(schedule: Schedule, best: Entry, first: Waiting) {
     and site.inner is none
     and site.count == first.count
     and schedule.plan.can_hold(best.score.site.caller, site)
-  require best.score.growth <= schedule.bytes_left
+  require schedule.exact_cost(best.slot) <= schedule.bytes_left
   claim is_best(best.score, schedule.plan, schedule.bytes_left)
 
   queues.first_is_best(schedule.queues, best.slot)
