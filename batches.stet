@@ -118,10 +118,7 @@ internal fn Draft.renumber(edit self, number_of: fn(u32) -> u32) {
   claim @size == old @size
 
   @calls.clear()
-  for done, edit instruction in @code {
-    invariant has_every_call(@calls, @code[..done]), code_size(@code) == code_size(old @code)
-    invariant all_stay_within(@code, @highest_register + 1, @furthest_target + 1)
-
+  for edit instruction in @code {
     if edit instruction is :call(_, callee, arguments) {
       callee = number_of(callee)
       @calls.push(Arity { callee, arguments: u16(arguments.size) })

@@ -95,8 +95,6 @@ pub fn Needs.new(module: Module, surveyed: Survey, exports: [Int]) -> Needs {
         and (need.standing == :unreachable or unread.has(u32(each)))
     }
 
-    invariant every each in unread { is_found(functions, each) }
-
     if functions[function].standing == :unreachable { unread.push(u32(function)) }
     functions[function].standing = :exported
   }
@@ -171,7 +169,6 @@ pub fn Needs.fates(self, function_count: Size) -> List<Fate> {
   fates.reserve_exact(function_count)
   for function in 0..function_count {
     invariant fates.size == function, kept == @kept_before(function)
-    invariant every done, fate in fates { @has_fate(done, fate) }
 
     fates.push(match @standing(function) {
       :exported | :called => :kept(kept)

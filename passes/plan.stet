@@ -507,8 +507,6 @@ fn Plan.forget_runs_from(edit self, function: u32) {
     invariant differ_only_in_runs(old @outlines, @outlines)
 
     for site in @sites[block.first..block.first + block.size] {
-      invariant differ_only_in_runs(old @outlines, @outlines)
-
       if site.inner is none { @outlines[@shapes[site.shape].callee].runs -= site.count }
     }
 

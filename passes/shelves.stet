@@ -107,8 +107,6 @@ pub inline fn Shelves.take_best(edit self, limit: Int, prefetch: fn(Shelved)) ->
   }
 
   loop {
-    invariant @slots == old @slots
-
     best = try @tree.best_within(limit)
     @slots.prefetch(best.slot)
     prefetch(best)
@@ -130,11 +128,7 @@ pub inline fn Shelves.take_best(edit self, limit: Int, prefetch: fn(Shelved)) ->
 
 fn Shelves.purge(edit self) {
   var tree = Tree.empty
-  for done, each in @slots {
-    invariant every earlier in @slots[..done] {
-      if earlier is some(item) { tree.has(item) }
-    }
-
+  for each in @slots {
     if each is some(item) { _ = tree.add(item) }
   }
 
@@ -147,6 +141,7 @@ inline fn better(a: Shelved?, b: Shelved?) -> Shelved? {
   claim every item: Shelved {
     if is_behind(item, a) or is_behind(item, b) { is_behind(item, result) }
   } by {
+    // Neither of them beats the result, so nothing that's behind either does.
     stays_behind(item, a, result)
     stays_behind(item, b, result)
   }
@@ -167,7 +162,6 @@ fn Tree.best_within(self, limit: Int) -> Shelved? {
   }
 
   :shelf(top) = self else return none
-  proof best_is_best(top.cheaper)
   proof is_an_order(top.items.items())
   if top.cost > limit { return top.cheaper.best_within(limit) }
   better(better(top.cheaper.best(), top.items.peek()), top.dearer.best_within(limit))
@@ -189,12 +183,12 @@ fn Tree.add(edit self, item: Shelved, low: Int = 1, high: Int = 1 << 40) -> Bool
   proof is_an_order(top.items.items() + [item])
   proof best_is_best(top.cheaper)
   proof best_is_best(top.dearer)
+
+  // A score that isn't the best on its own side isn't the best here.
   proof stays_behind(item, top.cheaper.best(), top.best)
   proof stays_behind(item, top.dearer.best(), top.best)
   prove every other: Shelved {
     if is_behind(other, top.best) and not is_behind(item, top.best) { is_behind(other, item) }
-  } by {
-    stays_behind(other, top.best, item)
   }
 
   may_be_best = if item.cost < top.cost {

@@ -32,8 +32,6 @@ proof fn callees_are_listed(surveyed: Survey, functions: [Function], caller: u32
   require surveyed.lists(functions), caller < functions.size
   claim surveyed.callees.slice(surveyed.first_calls[caller], surveyed.first_calls[caller + 1])
     == calls_of(functions, caller).map(call => call.callee)
-
-  call_graph.calls_of_function(functions, caller)
 }
 
 proof fn export_is_reached(functions: [Function], exports: [Int], function: u32) {
