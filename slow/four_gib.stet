@@ -40,6 +40,17 @@ fn inlined_to_the_limit() -> Module {
   take outcome.module
 }
 
+// The module is at the limit when the second call becomes the last.
+fn prune_at_the_limit() {
+  module = Module.new(functions_of_size(largest - 3))
+  exports = List.filled_by(module.functions.size, index => index).filter(index => index != 1)
+  pruned = inliner.inline_and_prune(module, exports, Int.max_value())
+  story = pruned.decisions.map(each => (each.reason, each.bytes_left))
+  if story != [(Reason.best_score, 3), (:last_call, 0)] or pruned.module.size != largest - 28 {
+    panic("the last call wasn't taken")
+  }
+}
+
 fn expect_too_large<E>(make: fn() -> Module fails Invalid | E) {
   _ = make() catch Invalid { flaw: :too_large, .. } { return }
   panic("a module of 4 GiB was accepted")
@@ -47,6 +58,7 @@ fn expect_too_large<E>(make: fn() -> Module fails Invalid | E) {
 
 fn main() {
   expect_too_large(() => Module.new(functions_of_size(largest + 1)))
+  prune_at_the_limit()
 
   var bytes = encoding.encode(inlined_to_the_limit())
   if bytes.size != largest or encoding.decode(bytes).size != largest {

@@ -224,3 +224,11 @@ test "with a profile, exporting every function is the same as giving no list" (s
   outcome = inliner.inline_calls(module, allowance, counted)
   expect pruned.module == outcome.module and pruned.decisions == outcome.decisions
 }
+
+// A new field in Outcome, or a new failure, would stop a caller like this from compiling.
+fn size_without_a_list(input: Module) -> Int fails Mismatch {
+  inliner.Outcome { module, decisions: _, scores_computed: _ } = inliner.inline_calls(input, 100)
+  module.size
+}
+
+expect size_without_a_list(assembly.parse(squares)) == 153
