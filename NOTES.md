@@ -30,8 +30,8 @@
   still calls it.
 - A negative export is no function's number, and is the same error as one that's too large.
 - Without a profile, each export on a cycle adds one to the times that the whole cycle is entered.
-- A last call whose count is 0 gives its copy's calls counts of 0. The counts that its target's calls
-  had go with the target, and are no longer runs of the functions that those called.
+- A last call whose count is 0 gives its copy's calls counts of 0. The counts that its target's
+  calls had go with the target, and are no longer runs of the functions that those called.
 - The inliner needn't be quick on a module that's built to be slow.
 - A profile has to have the module's shape, but its counts needn't be ones that a run could give.
 - A copy's register r becomes the caller's first free register plus r. Copies that aren't nested

@@ -43,13 +43,16 @@ take one from a run, as in `machine.run(module, 0, input: [3, 0]).profile`. With
 guesses that a loop or a recursive cycle goes around 8 times. The stack limit, which is described
 below, is an optional fourth, as in `inliner.inline_calls(module, 10, stack_limit: 0)`.
 
-The demo counts a program's calls, inlines it within the allowance that you give, and runs it again:
+`inline_calls` keeps every function. To have those that nothing needs removed, see Exports below.
+
+The demo counts a program's calls, inlines it within the allowance that you give, with only `main`
+exported, and runs it again:
 
     stet build demo/main.stet -o tmp/demo && tmp/demo 64
 
 | Module | What it has |
 |-|-|
-| inliner | `inline_calls`, and its decisions and reasons |
+| inliner | `inline_calls` and `inline_and_prune`, and their decisions and reasons |
 | bytecode | The instructions, and `Module.new`, which checks a list of functions |
 | encoding | `encode` and `decode`, and the layout of the bytes |
 | assembly | `parse` and `listing`, for the text form above |
@@ -62,10 +65,11 @@ each time that it's evaluated. The format holds 65,535 registers a function, and
 
 ## How calls are chosen
 - **Savings** are a call's count times 8 instructions, plus 1 for each argument that needs no move.
-  That's a register passed to a parameter that the target never writes, which the copy reads in place.
+  That's a register passed to a parameter that the target never writes, which the copy reads in
+  place.
 - **Growth** is the exact change in encoded size, for the target as it is now.
-- **The order** is by savings per byte of growth, after the calls that add no bytes. Bytes that those
-  free can be spent. A tie goes to the earlier caller, and then to its older call.
+- **The order** is by savings per byte of growth, after the calls that add no bytes. Bytes that
+  those free can be spent. A tie goes to the earlier caller, and then to its older call.
 - **A copy's calls** join the ranking. They take a share of the originals' counts, in proportion to
   the target's runs that came from the inlined call, rounded down. So `never_runs` can be said of
   a copied call that's expected to run less than once.
@@ -86,9 +90,52 @@ This doesn't promise that a program that had enough stack still does. A recursio
 to the limit more at each level. The frames of other functions may still grow too, since one that's
 on no cycle has no such limit, even if a recursive function calls it.
 
+## Exports
+`inline_and_prune` also takes the numbers of the functions that the host calls, and removes the
+others once nothing needs them. For the module above:
+
+```stet
+pruned = inliner.inline_and_prune(module, [0], 10)  // A profile and a stack limit may follow.
+Console.print("{pruned.fates}, in {pruned.module.size} bytes")
+```
+```text
+[kept(0), inlined], in 79 bytes
+```
+
+The list's order and repeats don't matter, and it may be empty. With `none` in its place, every
+function is kept and the answers are those of `inline_calls`. The first number in it that's no
+function's fails with `NoSuchFunction`, before the profile is checked.
+
+A profile still has the whole input's shape, but the host's entries to a function that isn't
+exported count as 0. Without a profile, the guess is that the host calls each export once, and
+nothing else.
+
+**Unreachable functions** go first. Those are the ones that no chain of calls from an export
+reaches, even if they're on a cycle. A call is a link even if it can't run. Their calls and counts
+play no further part, and their bytes can't be spent: the allowance is measured from the module that
+remains.
+
+**A last call** is the only one to its target in the module as it is now, copies included, where
+that target is neither exported nor on a cycle. A call can become one, and stop being one.
+- Inlining it removes its target, and always has the reason `last_call`.
+- Its growth is the usual figure less the target's whole encoded size, as it is now. That's what has
+  to fit, what's spent or given back, and what its decision shows, even if it's left.
+- It's ranked by the usual figure, so a large function that seldom runs doesn't jump the queue.
+- With a count of 0, it's only taken if its growth is 0 or less.
+- The reasons for leaving a call, and the limits on registers and the stack, apply as to any other.
+- The bytes that it frees can be spent, even on a call that didn't fit earlier.
+
+**In the result,** the functions that are kept stay in order, with their names and parameters.
+They're numbered from 0, and calls use the new numbers. `fates` has an entry for each function of
+the input: `kept` with its new number, `unreachable` or `inlined`. Every function number in a
+decision is the input's. Each inlined call keeps its decision, and if its caller was later removed,
+its place's instruction is 0. Only calls in the output are listed as left.
+
 ## Speed
 The choices are made on sizes and counts alone, and the code is written once, at the end. When a
 function grows, only the calls to it are rescored, and those with the same growth share one score.
+Calls that don't fit are kept by what they cost, so freed bytes go straight to the best that now
+does.
 
 Decoding, reading the code, writing it and encoding all use every core, and only the choosing
 doesn't. The answers are the same on any number of cores, and `STET_CORES` limits how many are used.
@@ -102,6 +149,9 @@ instructions, 600,000 calls, 30 MB). On four cores, that takes:
 | 20% | 0.20 s | 0.21 s |
 | 100% | 0.32 s | 0.35 s |
 
+With the uncalled functions exported, the inlining alone takes about two and a half times as long at
+5%, where it inlines over three times as many calls, and a quarter longer at 100%.
+
 One core takes a little over twice as long. The peak is 600 MB, and about three quarters of that is
 what the caller holds: the two modules, at 32 bytes an instruction, their bytes and the decisions.
 So memory goes with the size of the output, and an allowance of gigabytes can be too much for a
@@ -111,11 +161,15 @@ bench/main.stet inlines awkward call graphs of a million calls in 0.1 to 0.65 s.
 whose locals live across branches takes about a second for 60,000 locals, in whatever order its
 blocks are laid out.
 
-Two kinds of module take far longer than their size suggests, so limit the time for one that you
-don't trust. A little over 1 MB of either can take half a minute:
+Three kinds of module take far longer than their size suggests, so limit the time and memory for one
+that you don't trust. A little over 1 MB of any of them can take half a minute:
 - A function with tens of thousands of locals, and as many ways into one loop.
 - A call with tens of thousands of arguments, inside a function that's copied many times. Each copy
   goes through all of them, even if they need no moves.
+- With exports, a chain of thousands of last calls whose counts are 0, in which each function comes
+  before its caller. Ties take those from the bottom up, and each step copies the record of all
+  those below it. That takes memory too, even with no allowance: a chain of 1,000 takes 13 ms, and
+  one of 20,000, in a module of 500 KB, takes 4 s and 6 GB.
 
 ## What's checked
 **Proved.** Only `decode` and `Module.new` are proved not to panic. The rest is about calls that
@@ -126,14 +180,22 @@ return.
 - The writing in `encode` comes to exactly `module.size` bytes. Which bytes they are is only tested.
 - `decode` ends without a panic on any bytes, if memory lasts, and its module is no larger than they
   are. Which bytes it accepts, and what it reads from them, is only tested.
-- The module grows by exactly the bytes that were spent, and so by no more than the allowance. The
-  growth that's predicted for each function is that of the code that's written for it.
+- The module grows by exactly the bytes that were spent, and so by no more than the allowance. With
+  exports, that's measured from the input less its unreachable functions. The growth that's
+  predicted for each function is that of the code that's written for it.
+- Every export is kept, and a function is `unreachable` exactly if no export reaches it in the
+  input. The output has just the functions that are `kept`, in order, under their new numbers, with
+  their names and parameters. That an export still reaches each of those is only tested, and so is
+  that each call gets its target's new number.
+- If a number in the list is no function's, the first such number is the error, whatever the
+  profile.
 - No function that's on a cycle of the input gains more registers than the stack limit. That the
   limit applies to no other function is only tested.
 - Each call that's taken fits, and beats every other that fits and is worth taking. At the end, no
-  such call fits in the stack limit and what's left of the allowance. This goes by the counts, the
-  registers and the recursive functions that the inliner has on record. That those are the right
-  ones is only tested, and so are the way that ties go and the list of decisions.
+  such call fits in the stack limit and what's left of the allowance, freed bytes included. This
+  goes by the counts, the registers, the recursive functions and the last calls that the inliner has
+  on record. That those are the right ones is only tested, and so are the way that ties go and the
+  list of decisions.
 - No copy is written of a function that's on a cycle of the input, however deeply it's nested. That
   only calls to those are refused as `recursive` is tested.
 - A copy starts with one move for each of the call's arguments, in order. It only leaves out a
@@ -141,23 +203,25 @@ return.
   read from, and of its caller's registers, a copy only writes the call's destination. Where jumps
   land is only tested, and so it's only tested that those moves run once for each call.
 - Renaming the arguments of a call that's left inside a copy keeps each of them, in order.
-- Without a profile, `inline_calls` doesn't fail.
+- Without a profile, `inline_calls` doesn't fail, and nor does `inline_and_prune` if its list is
+  good.
 
-**Checked on every call** of `inline_calls`, which panics if one of these fails
-- The code that was written makes a valid module.
+**Checked on every call** of `inline_calls` or `inline_and_prune`, which panics if one of these
+fails
+- The code that was written makes a valid module, and has no call to a function that was removed.
 - No call is inlined twice, and each that's left has one of the five reasons.
 - The call graph's components are in order, which the proof about cycles rests on.
 
 **Only tested**
-- Programs behave as before. Random modules are run before and after, with up to 70 parameters,
-  30,000 registers and the largest counts.
+- Programs behave as before, and so does each export. Random modules are run before and after, with
+  up to 70 parameters, 30,000 registers and the largest counts.
 - A recursion still returns on a stack that has the limit more at each level, and room for the
   functions that it calls.
 - The reasons and figures are true. A plain inliner that splices and encodes every candidate at
-  every step has to give the same decisions and code. On larger modules, a search of every call has
-  to make the same choices.
-- Unaffected calls aren't rescored. That goes by `scores_computed`, which doesn't count the
-  ranking's checks that a score it holds is still current.
+  every step has to give the same decisions, fates and code, with and without exports. On larger
+  modules, a search of every call has to make the same choices.
+- Unaffected calls aren't rescored, even when bytes are freed. That goes by `scores_computed`, which
+  doesn't count the ranking's checks that a score it holds is still current.
 - The order of a large function's blocks makes little difference to the time.
 - An allowance is cut to what the format holds. slow/four_gib.stet tries that, and `too_large`, on a
   real module. It needs 9 GB, so it's run by hand. The other tests use a lower limit, or just sizes.
