@@ -459,6 +459,8 @@ pub spec fn Site.is_copy_of(self, original: Site) -> Bool {
 // Replaces a call with a copy of its target as that is now, with all that's been inlined into it.
 // The copy's sites go at the end of the list. If it was a last call, the target is removed.
 pub fn Plan.inline_call(edit self, id: SiteId) {
+  require id.index < @sites.size, @sites[id.index].inner is none
+  require @shapes[@sites[id.index].shape].callee != id.caller
   proved require @can_inline(id)
 
   spec taken = (old @shapes)[(old @sites)[id.index].shape]
@@ -516,9 +518,7 @@ fn Plan.forget_runs_from(edit self, function: u32) {
 }
 
 fn Plan.copy_target(edit self, id: SiteId) {
-  require id.index < @sites.size, @sites[id.index].inner is none
-  require @shapes[@sites[id.index].shape].callee != id.caller
-  proved require @can_inline(id)
+  proved require @can_inline(id), @shapes[@sites[id.index].shape].callee != id.caller
   claim @follows_from(old self, id), old @sites.size <= u32.max_value()
   claim @growth() == (old self).growth() + (old @shapes)[(old @sites)[id.index].shape].growth
   claim @needs.functions.size == old @needs.functions.size
