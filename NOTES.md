@@ -1,21 +1,23 @@
 # Notes
 
 ## Open questions about the spec
-- Today's callers have to compile, and there has to be a new reason, `last_call`. A caller whose
-  `match` names every reason and has no `else` can't have both, and needs one more arm. Is that
-  acceptable? The other way is a second type of reason, and of decision, for use with exports.
+- A copy should spend nothing on an unread parameter, but evaluating `input` consumes a value, and
+  rules 2 and 3 say that it still has to. So `input` keeps its move, of 4 bytes, and gains no
+  savings, even if its parameter is unread. Is that acceptable?
 
 ## Rules that must always hold
 1. My encoded module never grows by more than the allowance that I gave. If I list exports,
    that's measured from the input less its unreachable functions.
 2. My program does what it did before: the same result, the same output and the same traps.
-3. Each argument is evaluated exactly once, and in the order that I wrote.
+3. Each argument is evaluated exactly once, and in the order that I wrote. A register or a constant
+   has no effect, so a copy needn't evaluate one that it has no use for.
 4. The call that's taken next is always the best scoring one that still fits.
 5. A recursive cycle is never expanded.
 6. I get a true reason for every call that was inlined, and for every call that's left.
 7. Inlining one call doesn't rescore the calls that it has no effect on, even if it frees bytes.
 8. No function on a recursive cycle ever gains more registers than the stack limit.
 9. Every export is kept. Every other function is kept exactly when an export can still reach it.
+10. The growth in a decision is exact.
 
 ## Other rules that a user would notice
 - An allowance that would take the module to 4 GiB is cut to what the format can hold, and a
@@ -38,4 +40,8 @@
   reuse the same registers.
 - Inlining changes how many steps and how much stack a run takes, so a run may reach one of the
   interpreter's limits sooner or later than it did.
-- Nothing else is optimized. A copy keeps its dead code, and the move that returns its result.
+- A copy has no move for a register or a constant that's passed to an unread parameter. Whether a
+  parameter is unread, and whether a local has to be cleared, both go by the input. So a value
+  that's only passed on to an unread parameter is still set up.
+- Nothing else is optimized. A copy keeps its dead code, its writes to unread parameters, and the
+  move that returns its result.
