@@ -133,3 +133,20 @@ pub fn uncalled(module: Module) -> List<Int> {
 
   List.filled_by(is_called.size, index => index).filter(index => not is_called[index])
 }
+
+// The same module with no unread parameters. Each gets a `ret` that reads it, and never runs.
+pub fn reading_every_parameter(module: Module) -> Module {
+  var functions = copy module.functions
+  for edit function in functions {
+    var is_read = List.filled(function.registers, false)
+    for instruction in function.code {
+      instruction.each_operand(operand => if operand is :register(from) { is_read[from] = true })
+    }
+
+    for parameter in 0..function.parameters {
+      if not is_read[parameter] { function.code.push(:ret(:register(parameter))) }
+    }
+  }
+
+  Module.new(functions)
+}

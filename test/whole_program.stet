@@ -3,6 +3,9 @@
 // had no stack limit, so the one here is too high to matter.
 //
 // Then it exports the functions that nothing calls, and checks what's kept and how much is scored.
+//
+// It also runs the module with every parameter read. Those answers are from before the inliner knew
+// of unread parameters.
 
 import graph { Graph }
 import random
@@ -13,9 +16,16 @@ import ../counts { Profile }
 import ../encoding
 import ../inliner
 
-fn check(bytes: [u8], percent: Int, profile: Profile?, scores: Int, expected: u64) {
+fn check(
+  bytes: [u8],
+  percent: Int,
+  profile: Profile?,
+  scores: Int,
+  expected: u64,
+  exports: [Int]? = none,
+) {
   allowance = bytes.size * percent / 100
-  outcome = inliner.inline_calls(encoding.decode(bytes), allowance, profile, stack_limit: 65_535)
+  outcome = inliner.inline_and_prune(encoding.decode(bytes), exports, allowance, profile, 65_535)
   found = digest.of(encoding.encode(outcome.module), outcome.decisions)
   if found != expected or outcome.scores_computed != scores {
     panic("at {percent}%, the digest is {found.hex(16)}, with {outcome.scores_computed} scores")
@@ -69,4 +79,16 @@ fn main() {
     check_with_exports(module, percent, none)
     check_with_exports(module, percent, skewed)
   }
+
+  all_read = encoding.encode(programs.reading_every_parameter(module))
+  check(all_read, 5, none, 213_192, 0x25b0_2470_e34d_df71)
+  check(all_read, 20, none, 372_105, 0xfb4c_9027_21a2_d659)
+  check(all_read, 100, none, 796_411, 0x6f19_4823_58ca_603c)
+  check(all_read, 5, skewed, 182_099, 0x594a_8491_0793_c723)
+  check(all_read, 20, skewed, 324_467, 0xef1e_acc4_28bd_3370)
+  check(all_read, 100, skewed, 631_049, 0x42be_aec1_ee2d_a706)
+
+  exports = programs.uncalled(module)
+  check(all_read, 5, none, 600_923, 0x507a_42d3_e165_646f, exports)
+  check(all_read, 100, skewed, 708_890, 0x52cb_8aa2_01b7_5725, exports)
 }
