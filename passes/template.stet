@@ -17,10 +17,14 @@ pub type Template {
   pub readonly function_size: u32,  // The whole function's encoded size.
   pub readonly parameters: u16,
 
-  // The parameters that are never written: a bit for each of the first few, and then a list.
+  // The parameters that are never written, and those that are never read: a bit for each of the
+  // first few, and then a list.
   pub readonly unwritten_mask: ParameterMask,
-  is_unwritten_beyond_mask: List<Bool>,
+  pub readonly unread_mask: ParameterMask,
+  beyond_masks: List<Usage>,
 }
+
+type Usage { is_unwritten: Bool = true, is_unread: Bool = true }
 
 pub type ParameterMask = u16
 pub const masked_parameters = 16
@@ -48,7 +52,8 @@ const call_size = Instruction.call(0, 0, []).encoded_size()
 const jump_size = Instruction.jump(0).encoded_size()
 const clear_size = Instruction.move(0, :constant(0)).encoded_size()
 
-// Whether it has the function's true size, and shares no parameter that the function writes.
+// Whether it has the function's true size, shares no parameter that the function writes, and knows
+// exactly which ones it reads.
 pub spec fn Template.describes(self, function: Function) -> Bool {
   opaque
   @parameters == function.parameters
@@ -57,6 +62,7 @@ pub spec fn Template.describes(self, function: Function) -> Bool {
       == move_size * @parameters + clear_size * @cleared.size + body_size(function.code) - call_size
     and every parameter in 0..@parameters {
       not (@is_unwritten(parameter) and writes(function.code, parameter))
+        and @is_unread(parameter) != reads(function.code, parameter)
     }
 }
 
@@ -74,12 +80,39 @@ pub spec fn writes(code: [Instruction], register: Int) -> Bool {
   }
 }
 
-pub spec fn Template.is_unwritten(self, parameter: Int) -> Bool {
-  is_marked(@unwritten_mask, @is_unwritten_beyond_mask, parameter)
+// Any operand counts, even one that can't run or that comes after a write.
+pub spec fn reads(code: [Instruction], register: Int) -> Bool {
+  any instruction in code { has_operand(instruction, register) }
 }
 
-spec fn is_marked(mask: ParameterMask, beyond: [Bool], parameter: Int) -> Bool {
-  has_bit(mask, parameter) or beyond.get(parameter - masked_parameters) == true
+spec fn has_operand(instruction: Instruction, register: Int) -> Bool {
+  match instruction {
+    :move(_, value) | :output(value) | :jump_if(value, _) | :ret(value) =>
+      is_register(value, register)
+    :compute(_, _, left, right) => is_register(left, register) or is_register(right, register)
+    :call(_, _, arguments) => any argument in arguments { is_register(argument, register) }
+    :jump(_) => false
+  }
+}
+
+spec fn is_register(operand: Operand, register: Int) -> Bool {
+  operand is :register(from) and from == register
+}
+
+pub spec fn Template.is_unwritten(self, parameter: Int) -> Bool {
+  is_marked_unwritten(@unwritten_mask, @beyond_masks, parameter)
+}
+
+pub spec fn Template.is_unread(self, parameter: Int) -> Bool {
+  is_marked_unread(@unread_mask, @beyond_masks, parameter)
+}
+
+spec fn is_marked_unwritten(mask: ParameterMask, beyond: [Usage], parameter: Int) -> Bool {
+  has_bit(mask, parameter) or beyond.get(parameter - masked_parameters)?.is_unwritten == true
+}
+
+spec fn is_marked_unread(mask: ParameterMask, beyond: [Usage], parameter: Int) -> Bool {
+  has_bit(mask, parameter) or beyond.get(parameter - masked_parameters)?.is_unread == true
 }
 
 pub spec fn has_bit(mask: ParameterMask, parameter: Int) -> Bool {
@@ -133,7 +166,8 @@ fn from_facts(function: Function, take facts: Facts) -> Template {
     parameters: function.parameters,
     cleared: facts.cleared,
     unwritten_mask: facts.unwritten_mask,
-    is_unwritten_beyond_mask: facts.is_unwritten_beyond_mask,
+    unread_mask: facts.unread_mask,
+    beyond_masks: facts.beyond_masks,
   }
 }
 
@@ -143,13 +177,17 @@ pub fn Template.shared_register(self, parameter: Int, argument: Operand) -> Regi
   claim if result is some(shared) { argument == :register(shared) }
   claim (result is not none) == (@is_unwritten(parameter) and argument is :register(_))
 
-  is_unwritten = if parameter < masked_parameters {
-    (@unwritten_mask >> parameter) & 1 == 1
-  } else {
-    @is_unwritten_beyond_mask[parameter - masked_parameters]
-  }
+  if @usage(parameter).is_unwritten and argument is :register(from) { from } else { none }
+}
 
-  if is_unwritten and argument is :register(from) { from } else { none }
+inline fn Template.usage(self, parameter: Int) -> Usage {
+  claim result.is_unwritten == @is_unwritten(parameter), result.is_unread == @is_unread(parameter)
+
+  if parameter >= masked_parameters { return @beyond_masks[parameter - masked_parameters] }
+  Usage {
+    is_unwritten: (@unwritten_mask >> parameter) & 1 == 1,
+    is_unread: (@unread_mask >> parameter) & 1 == 1,
+  }
 }
 
 // Whether the mask covers every parameter.
@@ -185,7 +223,8 @@ type Facts {
   code_size: Int,
   rets: Int,
   unwritten_mask: ParameterMask,
-  is_unwritten_beyond_mask: List<Bool> = [],
+  unread_mask: ParameterMask,
+  beyond_masks: List<Usage> = [],
 }
 
 // It says nothing of `cleared`, which is only tested.
@@ -193,8 +232,10 @@ spec fn Facts.are_true_of(self, function: Function) -> Bool {
   @code_size == bytecode.code_size(function.code)
     and @rets == ret_count(function.code)
     and every parameter in 0..function.parameters {
-      not (is_marked(@unwritten_mask, @is_unwritten_beyond_mask, parameter)
-        and writes(function.code, parameter))
+      not (is_marked_unwritten(@unwritten_mask, @beyond_masks, parameter)
+          and writes(function.code, parameter))
+        and is_marked_unread(@unread_mask, @beyond_masks, parameter)
+          != reads(function.code, parameter)
     }
 }
 
@@ -278,6 +319,7 @@ fn sweep_with<words>(function: Function, edit arriving: List<[u64; words]>) -> F
         code_size: tally.code_size,
         rets: tally.rets,
         unwritten_mask: tally.unwritten(parameter_bits),
+        unread_mask: u16(parameter_bits & ~tally.read),
       }
     }
 
@@ -287,14 +329,15 @@ fn sweep_with<words>(function: Function, edit arriving: List<[u64; words]>) -> F
   none
 }
 
-// What the first sweep adds up. `written` has a bit for each of the first registers.
-type Tally { code_size: Int = 0, rets: Int = 0, written: u64 = 0 }
+// What the first sweep adds up. `written` and `read` have a bit for each of the first registers.
+type Tally { code_size: Int = 0, rets: Int = 0, written: u64 = 0, read: u64 = 0 }
 
 spec fn Tally.covers(self, code: [Instruction]) -> Bool {
   @code_size == bytecode.code_size(code)
     and @rets == ret_count(code)
     and every register in 0..masked_parameters {
-      if writes(code, register) { (@written >> register) & 1 == 1 }
+      (not writes(code, register) or (@written >> register) & 1 == 1)
+        and reads(code, register) == ((@read >> register) & 1 == 1)
     }
 }
 
@@ -305,6 +348,9 @@ inline fn Tally.add(edit self, instruction: Instruction, earlier: ProofOnly<List
   @code_size += instruction.encoded_size()
   @rets += Int(instruction is :ret(_))
   if instruction.destination() is some(to) { @written |= u64(1) << min(to, 63) }
+  instruction.each_operand(operand => {
+    if operand is :register(from) { @read |= u64(1) << min(from, 63) }
+  })
 }
 
 inline fn Tally.unwritten(self, parameter_bits: u64) -> ParameterMask {
@@ -328,24 +374,32 @@ fn push_registers(edit registers: List<Register>, first: Int, mask: u64) {
 fn find_facts(function: Function) -> Facts {
   claim result.are_true_of(function)
 
-  var is_unwritten = List.filled(function.parameters, true)
+  var usages = List.filled(function.parameters, Usage {})
   for position, instruction in function.code {
-    invariant every parameter, is_set in is_unwritten {
-      is_set != writes(function.code[..position], parameter)
+    invariant every parameter, usage in usages {
+      usage.is_unwritten != writes(function.code[..position], parameter)
+        and usage.is_unread != reads(function.code[..position], parameter)
     }
 
     if instruction.destination() is some(to) and to < function.parameters {
-      is_unwritten[to] = false
+      usages[to].is_unwritten = false
     }
+
+    instruction.each_operand(operand => {
+      if operand is :register(from) and from < function.parameters {
+        usages[from].is_unread = false
+      }
+    })
   }
 
-  masked = is_unwritten.first_items(masked_parameters)
+  masked = usages.first_items(masked_parameters)
   Facts {
     cleared: locals_read_before_written(function),
     code_size: function.code.sum(instruction => instruction.encoded_size()),
     rets: function.code.count(instruction => instruction is :ret(_)),
-    unwritten_mask: mask_of(is_unwritten, is_set => is_set),
-    is_unwritten_beyond_mask: is_unwritten[masked.size..],
+    unwritten_mask: mask_of(usages, usage => usage.is_unwritten),
+    unread_mask: mask_of(usages, usage => usage.is_unread),
+    beyond_masks: usages[masked.size..],
   }
 }
 

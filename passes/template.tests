@@ -26,6 +26,32 @@ test cleared_in {
   `fn f(1) { r66 = add r64, r65  r2 = add r66, r200  ret r2 }`   => [64, 65, 200]
 }
 
+fn unread_in(source: Str) -> List<Int> {
+  template = template_of(source)
+  List.filled_by(template.parameters, each => each).filter(each => template.usage(each).is_unread)
+}
+
+test unread_in {
+  `fn f(3) { ret r1 }`                      => [0, 2]
+  `fn f(1) { r0 = 9  ret 1 }`               => [0]
+  `fn f(1) { r0 = 9  ret r0 }`              => []
+  `fn f(1) { ret 1  ret r0 }`               => []
+  `fn f(2) { r0 = call f(7, r1)  ret 0 }`   => [0]
+  `fn f(6) { top: r5 = r0  r5 = add r1, r2  output r3  jump_if r4, top  ret 0 }` => [5]
+  `fn f(2) { r2 = add r64, r65  ret r128 }` => [0, 1]
+}
+
+test "an unread parameter is found on both sides of the mask's limit" {
+  size = each(16, 17, 18, 70)
+  unread = each(0..size)
+  var source = "fn f({size}) \{"
+  for parameter in 0..size {
+    source.add(if parameter == unread { " r{parameter} = 1" } else { " output r{parameter}" })
+  }
+
+  expect unread_in(source + " ret 0 }") == [unread]
+}
+
 test "only a register that's passed to an unwritten parameter is shared" {
   template = template_of(`fn f(2) { r1 = add r0, r1  ret r1 }`)
   expect template.shared_register(0, :register(9)) == 9
