@@ -197,10 +197,10 @@ test "the outcome is the same however the functions are divided among cores" (se
 test "arguments are shared however many parameters there are" {
   module = assembly.parse(
     "fn leaf(0) \{ ret 0 }  fn main(1) \{ r0 = call wide({"r0, ".repeat(18)} 7, r0)  ret r0 }"
-      + "fn wide(20) \{ r2 = 1  r17 = 1  ret r19 }"
+      + "fn wide(20) \{ r2 = add r2, r17  r17 = r18  ret r19 }"
   )
 
-  // Two of the parameters are written, and one is given a constant.
+  // Of the parameters that are read, two are written, and one is given a constant.
   outcome = inline_calls(module, 99)
   expect outcome.decisions.map(each => (each.reason, each.savings)) == [(:adds_no_bytes, 8 + 17)]
   expect outcome.module.functions[1].code.size == 3 + 3 + 1

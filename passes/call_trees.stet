@@ -24,7 +24,7 @@ pub spec fn Input.registers_of(self, function: Int) -> Int {
 pub spec fn Input.growth_at(self, call: Found) -> Int {
   opaque
   some(some(made)) = @templates.get(call.callee) else return 0
-  made.exact_growth(made.shared_count(call.arguments))
+  made.exact_growth(made.omitted_size(call.arguments))
 }
 
 // A tree is a list of these, which starts with the function's own calls. Their parent is -1. The

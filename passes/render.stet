@@ -163,7 +163,7 @@ fn Renderer.gather(edit self, surveyed: Survey, plan: Plan, index: u32) -> Int {
       site = plan.sites[block.first + nth]
       if site.inner is none { continue }
       shape = plan.shapes[site.shape]
-      added += surveyed.template(shape.callee).added_length(shape.shared_count)
+      added += surveyed.template(shape.callee).added_length(shape.omitted_count)
     }
   })
 
@@ -297,7 +297,8 @@ inline fn Renderer.bind(
   proved require are_below(arguments, @renames, caller, base)
   claim spares(old draft.code, draft.code, base, except: none)
 
-  // Each argument is moved once and in order, unless it's a register that the copy reads in place.
+  // Each argument is moved once and in order, unless it's a register that the copy reads in place,
+  // or a register or a constant that it never reads.
   spec passed = arguments.map(argument => as_renamed(old @renames, caller, argument))
   claim draft.code == old draft.code + moves_for(template, passed, base)
   claim (old @renames).is_prefix_of(@renames), @renames.size == old @renames.size + arguments.size
@@ -322,7 +323,7 @@ inline fn Renderer.bind(
     } else {
       own = base + u16(parameter)
       @renames.push(own)
-      draft.push(:move(own, argument))
+      if template.needs_move(parameter, argument) { draft.push(:move(own, argument)) }
     }
   }
 }
@@ -354,7 +355,7 @@ spec fn moves_for(template: Template, arguments: [Operand], base: u16) -> [Instr
   last = arguments.last() else return []
   parameter = arguments.size - 1
   earlier = moves_for(template, arguments[..parameter], base)
-  if last is :register(_) and template.is_unwritten(parameter) { return earlier }
+  if template.omits(parameter, last) { return earlier }
   earlier + [Instruction.move(u16((base + parameter) % 65_536), last)]
 }
 
@@ -367,12 +368,11 @@ spec fn bound_to(template: Template, parameter: Int, argument: Operand, base: u1
   }
 }
 
-// The bytes in the moves for the first `count` arguments. A shared register's would have 6.
+// The bytes in the moves for the first `count` arguments.
 spec fn moves_size(template: Template, arguments: [Operand], count: Int) -> Int {
   require 0 <= count <= arguments.size
 
-  shared = range_list(0, count).count(parameter => template.shares(arguments, parameter))
-  3 * count + bytecode.operands_size(arguments[..count]) - 6 * shared
+  3 * count + bytecode.operands_size(arguments[..count]) - template.omitted_size(arguments[..count])
 }
 
 spec fn as_renamed(renames: [Register], names: Renaming, operand: Operand) -> Operand {

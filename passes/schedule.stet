@@ -48,10 +48,10 @@ type Schedule {
 pub spec fn candidate(planned: Plan, bytes_left: u32, id: SiteId) -> Score? {
   if not planned.can_inline(id) { return none }
   site = planned.sites[id.index]
-  Shape { callee, growth, shared_count, .. } = planned.shapes[site.shape]
+  Shape { callee, growth, omitted_count, .. } = planned.shapes[site.shape]
   cost = growth - planned.freed_by(callee)
   if cost > bytes_left or (site.count == 0 and cost > 0) { return none }
-  Score { savings: site.count * (8 + shared_count), growth, site: id }
+  Score { savings: site.count * (8 + omitted_count), growth, site: id }
 }
 
 // Whether it's the true score of a call that fits, and beats those of all the others that do.
@@ -345,7 +345,7 @@ inline fn score_of(planned: Plan, number: u32, first: Waiting?, max_growth: Int)
 
 // The instructions that inlining a call is likely to save.
 pub fn savings(shape: Shape, count: Count) -> Savings {
-  i128(count) * (call_overhead + Int(shape.shared_count))
+  i128(count) * (call_overhead + Int(shape.omitted_count))
 }
 
 // No bytes are spent on a call that never runs.

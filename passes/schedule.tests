@@ -13,7 +13,7 @@ fn plain_best(planned: Plan, callers: [u32], bytes_left: Int) -> Score? {
   var best: Score? = none
   for index, site in planned.sites {
     if site.inner is not none { continue }
-    Shape { callee, shared_count, growth, .. } = planned.shapes[site.shape]
+    Shape { callee, omitted_count, growth, .. } = planned.shapes[site.shape]
     cost = planned.cost(planned.shapes[site.shape])
     if planned.is_recursive[callee] or cost > bytes_left or (site.count == 0 and cost > 0) {
       continue
@@ -26,7 +26,7 @@ fn plain_best(planned: Plan, callers: [u32], bytes_left: Int) -> Score? {
     }
 
     id = SiteId { caller: callers[index], index: u32(index) }
-    score = Score { savings: i128(site.count) * (8 + shared_count), growth, site: id }
+    score = Score { savings: i128(site.count) * (8 + omitted_count), growth, site: id }
     if best is some(holder) and holder.beats(score) { continue }
     best = score
   }

@@ -2,11 +2,12 @@
 
 part proofs/shapes
 
+import parallel
 import ../bytecode { Function, Module, Operand }
 import ./call_graph { Found, all_calls }
 import ./stretches
-import ./survey { Survey }
-import ./template { Template, has_bit }
+import ./survey { Call, Survey }
+import ./template { Omitted, Template, has_bit }
 
 // It's far wider than any module.
 pub type Growth = Int where -(1 << 40) < it < 1 << 40
@@ -14,14 +15,14 @@ pub type Growth = Int where -(1 << 40) < it < 1 << 40
 // Calls of one shape add the same bytes and save the same work each time that they run.
 pub data Shape {
   callee: u32,
-  shared_count: u16,  // How many of their arguments need no move.
-  registers: u16,     // How many the callee has now.
-  growth: Growth,     // The bytes that inlining one would add now.
+  omitted_count: u16,  // How many of their arguments need no move.
+  registers: u16,      // How many the callee has now.
+  growth: Growth,      // The bytes that inlining one would add now.
 }
 
 pub spec fn Shape.has_grown(self, was: Shape, growth: Int) -> Bool {
   @callee == was.callee
-    and @shared_count == was.shared_count
+    and @omitted_count == was.omitted_count
     and @registers >= was.registers
     and @growth == was.growth + growth
 }
@@ -35,9 +36,20 @@ pub data Grouping {
   first_members: List<u32>,
 }
 
-// A function that's called has a slot for every shape that a call to it could have. This is all
-// that it takes to find a call's slot, unless the function has more parameters than a mask holds.
-type Target { first_slot: u32, unwritten_mask: u16, is_masked: Bool }
+// A function that's called has a slot for each number of registers whose moves a call could omit,
+// and then one for each of its extras. This is all that it takes to find most calls' slots.
+type Target {
+  first_slot: u32,
+  first_extra: u32 = 0,
+  parameters: u16 = 0,
+  omitting_mask: u16 = 0,  // The parameters for which a register needs no move.
+  unread_mask: u16 = 0,
+  has_unread_beyond_mask: Bool = false,
+}
+
+// What a call omits, if constants make that a different size from as many registers' moves. There
+// are too many that a function could have, so only those that some call does have get slots.
+type Extra { callee: u32, omitted: Omitted }
 
 // `next` first counts the slot's calls, and then says where in `members` the next of them goes.
 type Slot { next: u32 = 0, shape: u32 = 0 }
@@ -46,8 +58,8 @@ type Slot { next: u32 = 0, shape: u32 = 0 }
 pub spec fn Shape.is_shape_of(self, call: Found, templates: [Template?]) -> Bool {
   @callee == call.callee
     and templates.get(@callee) is some(some(made))
-    and @shared_count == made.shared_count(call.arguments)
-    and @growth == made.exact_growth(@shared_count)
+    and @omitted_count == made.omitted_count(call.arguments)
+    and @growth == made.exact_growth(made.omitted_size(call.arguments))
 }
 
 // Whether each shape's members are exactly the calls that have that shape, in order.
@@ -88,7 +100,7 @@ pub spec fn Grouping.describes(self, functions: [Function], surveyed: Survey) ->
   opaque
   @first_shapes.size == functions.size + 1
     and are_by_callee(@shapes, @first_shapes)
-    and (every shape in @shapes { shape.is_initial(functions, surveyed) })
+    and (every shape in @shapes { shape.is_initial(functions) })
     and @first_members.size == @shapes.size + 1
     and are_members(@members, @first_members, @shape_of)
     and @shape_of.size == all_calls(functions).size
@@ -97,11 +109,8 @@ pub spec fn Grouping.describes(self, functions: [Function], surveyed: Survey) ->
     }
 }
 
-pub spec fn Shape.is_initial(self, functions: [Function], surveyed: Survey) -> Bool {
-  @callee < functions.size
-    and @registers == functions[@callee].registers
-    and surveyed.templates.get(@callee) is some(some(made))
-    and @growth == made.exact_growth(@shared_count)
+pub spec fn Shape.is_initial(self, functions: [Function]) -> Bool {
+  @callee < functions.size and @registers == functions[@callee].registers
 }
 
 // It's a counting sort of the calls.
@@ -109,18 +118,15 @@ pub fn Grouping.new(module: Module, surveyed: Survey) -> Grouping {
   proved require surveyed.describes(module.functions)
   claim result.describes(module.functions, surveyed)
 
-  targets = find_targets(surveyed.templates)
-  var numbers = find_slots(module, surveyed, targets)
+  var targets = find_targets(surveyed.templates)
+  extras = find_extras(module, surveyed, targets)
+  add_extra_slots(edit targets, extras, proof_only(surveyed.templates))
+  var numbers = find_slots(module, surveyed, targets, extras)
   spec slot_of = numbers
   var slots = count_calls(numbers, targets[module.functions.size].first_slot)
-  Layout { shapes, first_shapes, first_members } =
-    lay_out(module, surveyed, targets, edit slots, proof_only(slot_of))
-  members = place_calls(
-    edit numbers,
-    slots,
-    proof_only(shapes.map(shape => slot_for(shape, targets))),
-    proof_only(first_members),
-  )
+  Layout { shapes, first_shapes, first_members, used } =
+    lay_out(module, surveyed, targets, extras, edit slots, proof_only(slot_of))
+  members = place_calls(edit numbers, slots, used, proof_only(first_members))
 
   Grouping { shapes, first_shapes, shape_of: numbers, members, first_members }
 }
@@ -135,68 +141,131 @@ fn find_targets(templates: [Template?]) -> List<Target> {
     if each is some(found) {
       targets.push(Target {
         first_slot,
-        unwritten_mask: found.unwritten_mask,
-        is_masked: found.is_masked(),
+        parameters: found.parameters,
+        omitting_mask: found.unwritten_mask | found.unread_mask,
+        unread_mask: found.unread_mask,
+        has_unread_beyond_mask: found.has_unread_beyond_mask(),
       })
 
       first_slot += u32(found.parameters) + 1
     } else {
-      targets.push(without_slots(first_slot))
+      targets.push(Target { first_slot })
     }
   }
 
-  targets.push(without_slots(first_slot))
+  targets.push(Target { first_slot })
   targets
 }
 
-fn without_slots(first_slot: u32) -> Target {
-  Target { first_slot, unwritten_mask: 0, is_masked: true }
+inline fn Target.may_omit_constant(self, call: Call) -> Bool {
+  ((@unread_mask & ~call.register_mask) != 0) | @has_unread_beyond_mask
 }
 
-fn find_slots(module: Module, surveyed: Survey, targets: [Target]) -> List<u32> {
+// They're in order, with no repeats.
+fn find_extras(module: Module, surveyed: Survey, targets: [Target]) -> List<Extra> {
+  proved require surveyed.lists(module.functions)
+
+  offsets = stretches.by_starts(surveyed.first_calls, 8192).offsets
+  parts = parallel.filled_by(offsets.size - 1, number => {
+    var found = List<Extra>()
+    for call in offsets[number]..offsets[number + 1] {
+      callee = surveyed.callees[call]
+      if not targets[callee].may_omit_constant(surveyed.calls[call]) { continue }
+      omitted = find_omitted(module, surveyed, call)
+      if omitted != Omitted.of_registers(omitted.count) { found.push(Extra { callee, omitted }) }
+    }
+
+    found
+  })
+
+  var extras = parts.flat_map(part => part)
+  parallel.sort_by(edit extras, extra => (extra.callee, sort_key(extra.omitted)))
+  extras.dedup()
+  extras
+}
+
+inline fn sort_key(omitted: Omitted) -> Int { (Int(omitted.count) << 32) + omitted.size }
+
+fn add_extra_slots(edit targets: [Target], extras: [Extra], templates: ProofOnly<List<Template?>>) {
+  proved require are_targets(targets, templates)
+  claim are_targets(targets, templates)
+
+  var earlier: u32 = 0
+  for callee, edit target in targets {
+    while extras.get(earlier) is some(extra) and extra.callee < callee { earlier += 1 }
+    target.first_extra = earlier
+    target.first_slot += earlier
+  }
+}
+
+fn find_slots(module: Module, surveyed: Survey, targets: [Target], extras: [Extra]) -> List<u32> {
   proved require surveyed.describes(module.functions), are_targets(targets, surveyed.templates)
   claim result.size == all_calls(module.functions).size
   claim every call, slot in result {
-    is_slot_of(slot, all_calls(module.functions)[call], surveyed, targets)
+    is_slot_of(slot, all_calls(module.functions)[call], surveyed, targets, extras)
   }
 
-  stretches.filled_by(surveyed.callees.size, call => find_slot(module, surveyed, targets, call))
-}
-
-inline fn find_slot(module: Module, surveyed: Survey, targets: [Target], call: Int) -> u32 {
-  proved require surveyed.describes(module.functions), are_targets(targets, surveyed.templates)
-  claim all_calls(module.functions).get(call) is some(found)
-    and is_slot_of(result, found, surveyed, targets)
-
-  target = targets[surveyed.callees[call]]
-  spec found = all_calls(module.functions)[call]
-  proof call_graph.calls_have_their_arguments(module.functions, module.functions.size)
-  prove surveyed.templates[found.callee] is some(made) and made.parameters == found.arguments.size
-  proof if surveyed.templates[found.callee] is some(made) and target.is_masked {
-    masks_count_shared(made, found, surveyed.calls[call].register_mask)
-  }
-
-  target.first_slot + u32(
-    if target.is_masked {
-      (surveyed.calls[call].register_mask & target.unwritten_mask).count_ones()
-    } else {
-      count_shared(module, surveyed, call)
-    }
+  stretches.filled_by(
+    surveyed.callees.size,
+    call => find_slot(module, surveyed, targets, extras, call),
   )
 }
 
-fn count_shared(module: Module, surveyed: Survey, call: Int) -> Int {
+inline fn find_slot(
+  module: Module,
+  surveyed: Survey,
+  targets: [Target],
+  extras: [Extra],
+  call: Int,
+) -> u32 {
+  proved require surveyed.describes(module.functions), are_targets(targets, surveyed.templates)
+  claim all_calls(module.functions).get(call) is some(found)
+    and is_slot_of(result, found, surveyed, targets, extras)
+
+  callee = surveyed.callees[call]
+  target = targets[callee]
+  spec found = all_calls(module.functions)[call]
+  proof call_graph.calls_have_their_arguments(module.functions, module.functions.size)
+  prove surveyed.templates[found.callee] is some(made) and made.parameters == found.arguments.size
+  if target.parameters <= template.masked_parameters
+      and not target.may_omit_constant(surveyed.calls[call]) {
+    proof if surveyed.templates[found.callee] is some(made) {
+      masks_count_omitted(made, found, surveyed.calls[call].register_mask)
+    }
+
+    omitted_mask = surveyed.calls[call].register_mask & target.omitting_mask
+    return target.first_slot + u32(omitted_mask.count_ones())
+  }
+
+  omitted = find_omitted(module, surveyed, call)
+  if omitted == Omitted.of_registers(omitted.count) { return target.first_slot + omitted.count }
+  own = extras[target.first_extra..targets[callee + 1].first_extra]
+  nth = own.partition_point(extra => sort_key(extra.omitted) < sort_key(omitted))
+  if own[nth].omitted != omitted { panic("a call's extra wasn't listed") }
+  target.first_slot + target.parameters + 1 + u32(nth)
+}
+
+fn find_omitted(module: Module, surveyed: Survey, call: Int) -> Omitted {
   proved require surveyed.lists(module.functions)
   claim all_calls(module.functions).get(call) is some(found)
     and surveyed.templates.get(found.callee) is some(some(made))
-    and result == made.shared_count(found.arguments)
+    and result.is_for(made, found.arguments)
 
   caller = surveyed.first_calls.partition_point(first => first <= call) - 1
   :call(_, callee, arguments) = module.functions[caller].code[surveyed.calls[call].position]
     else panic("it was found to be a call")
   proof call_graph.calls_of_function(module.functions, caller)
   proof call_graph.nth_call(module.functions[caller].code, call - surveyed.first_calls[caller])
-  surveyed.template(callee).count_shared(arguments)
+  surveyed.template(callee).omitted(arguments)
+}
+
+// What the calls in one of its slots omit.
+inline fn Target.omitted_in(self, slot: u32, extras: [Extra]) -> Omitted {
+  claim @has_slot(slot, result.count, result.size, extras)
+
+  nth = slot - @first_slot
+  if nth <= @parameters { return Omitted.of_registers(u16(nth)) }
+  extras[@first_extra + (nth - @parameters - 1)].omitted
 }
 
 fn count_calls(slot_of: [u32], slot_count: u32) -> List<Slot> {
@@ -213,6 +282,7 @@ type Layout {
   shapes: List<Shape> = [],
   first_shapes: List<u32> = [0],
   first_members: List<u32> = [0],
+  used: ProofOnly<List<Int>> = proof_only([]),  // Each shape's slot.
 }
 
 // Gives each slot that has calls a shape, and room for its members.
@@ -220,6 +290,7 @@ fn lay_out(
   module: Module,
   surveyed: Survey,
   targets: [Target],
+  extras: [Extra],
   edit slots: [Slot],
   slot_of: ProofOnly<List<u32>>,
 ) -> Layout {
@@ -227,30 +298,23 @@ fn lay_out(
   proved require slots.size == targets[module.functions.size].first_slot
   proved require every number, slot in slots { slot.next == calls_with(slot_of, number) }
   claim result.is_done_up_to(module.functions.size),
-    result.has_true_shapes(module.functions, surveyed, targets)
-  claim have_room(
-    slots,
-    slots.size,
-    slot_of,
-    result.shapes.map(shape => slot_for(shape, targets)),
-    result.first_members,
-  )
+    result.has_true_shapes(module.functions, surveyed, targets, extras)
+  claim have_room(slots, slots.size, slot_of, result.used, result.first_members)
 
   var layout = Layout {}
   for callee, function in module.functions {
-    first_slot = targets[callee].first_slot
-    for number in first_slot..targets[callee + 1].first_slot {
-      spec used = layout.shapes.map(shape => slot_for(shape, targets))
-      if not make_room(edit slots, number, edit layout.first_members, slot_of, proof_only(used)) {
+    for number in targets[callee].first_slot..targets[callee + 1].first_slot {
+      if not make_room(edit slots, number, edit layout.first_members, slot_of, layout.used) {
         continue
       }
 
-      shared_count = u16(number - first_slot)
+      omitted = targets[callee].omitted_in(number, extras)
+      layout.used = proof_only(layout.used + [Int(number)])
       layout.shapes.push(Shape {
         callee: u32(callee),
-        shared_count,
+        omitted_count: omitted.count,
         registers: function.registers,
-        growth: surveyed.template(u32(callee)).growth(shared_count),
+        growth: surveyed.template(u32(callee)).growth(omitted),
       })
     }
 

@@ -1,8 +1,8 @@
 // What a copy of a function is made of, and how many bytes it adds.
 //
-// A copy stands where the call was. It moves the arguments into its parameters, in order, clears
-// the locals that rely on starting at 0, and runs the body. Each `ret` becomes a move into the
-// call's destination, with a jump past the copy unless it's the last instruction.
+// A copy stands where the call was. It moves the arguments that need it into its parameters, in
+// order, clears the locals that rely on starting at 0, and runs the body. Each `ret` becomes a move
+// into the call's destination, with a jump past the copy unless it's the last instruction.
 //
 // A template is worked out once, from the input. It stays right as calls are inlined into its
 // function, since a copy writes only the call's destination and registers that it sets up itself.
@@ -25,6 +25,13 @@ pub type Template {
 }
 
 type Usage { is_unwritten: Bool = true, is_unread: Bool = true }
+
+// The moves that a copy does without: how many, and the bytes that they would have taken.
+pub data Omitted { count: u16, size: u32 }
+
+pub inline fn Omitted.of_registers(count: u16) -> Omitted {
+  Omitted { count, size: u32(Int(count) * (move_size + register_size)) }
+}
 
 pub type ParameterMask = u16
 pub const masked_parameters = 16
@@ -119,20 +126,37 @@ pub spec fn has_bit(mask: ParameterMask, parameter: Int) -> Bool {
   0 <= parameter < masked_parameters and (mask >> parameter) & 1 == 1
 }
 
-// Whether this argument needs no move.
-pub spec fn Template.shares(self, arguments: [Operand], parameter: Int) -> Bool {
-  @is_unwritten(parameter) and arguments.get(parameter) is some(:register(_))
+// Whether an argument needs no move.
+pub spec fn Template.omits(self, parameter: Int, argument: Operand) -> Bool {
+  match argument {
+    :register(_) => @is_unwritten(parameter) or @is_unread(parameter)
+    :constant(_) => @is_unread(parameter)
+    :input => false
+  }
 }
 
-pub spec fn Template.shared_count(self, arguments: [Operand]) -> Int {
+pub spec fn Template.omitted_count(self, arguments: [Operand]) -> Int {
   claim 0 <= result <= arguments.size
 
-  range_list(0, arguments.size).count(parameter => @shares(arguments, parameter))
+  last = arguments.last() else return 0
+  parameter = arguments.size - 1
+  @omitted_count(arguments[..parameter]) + Int(@omits(parameter, last))
+}
+
+pub spec fn Template.omitted_size(self, arguments: [Operand]) -> Int {
+  last = arguments.last() else return 0
+  parameter = arguments.size - 1
+  @omitted_size(arguments[..parameter])
+    + if @omits(parameter, last) { bytecode.instruction_size(:move(0, last)) } else { 0 }
+}
+
+pub spec fn Omitted.is_for(self, made: Template, arguments: [Operand]) -> Bool {
+  @count == made.omitted_count(arguments) and @size == made.omitted_size(arguments)
 }
 
 // It's `growth`, in exact arithmetic.
-pub spec fn Template.exact_growth(self, shared_count: Int) -> Int {
-  @growth_with_moves - shared_count * bytecode.instruction_size(:move(0, :register(0)))
+pub spec fn Template.exact_growth(self, omitted_size: Int) -> Int {
+  @growth_with_moves - omitted_size
 }
 
 pub fn Template.new(function: Function) -> Template {
@@ -171,13 +195,27 @@ fn from_facts(function: Function, take facts: Facts) -> Template {
   }
 }
 
-// The caller's register that the copy uses as this parameter, if the argument needs no move. That
-// takes a parameter that's never written, and an argument that can be read again with no effect.
+// The caller's register that the copy uses as this parameter, if it doesn't use one of its own.
+// That takes a parameter that's never written, and an argument that can be read again with no
+// effect.
 pub fn Template.shared_register(self, parameter: Int, argument: Operand) -> Register? {
   claim if result is some(shared) { argument == :register(shared) }
   claim (result is not none) == (@is_unwritten(parameter) and argument is :register(_))
 
   if @usage(parameter).is_unwritten and argument is :register(from) { from } else { none }
+}
+
+// Evaluating `input` consumes a value or traps, so it's moved even to a parameter that's never
+// read.
+pub inline fn Template.needs_move(self, parameter: Int, argument: Operand) -> Bool {
+  claim result == not @omits(parameter, argument)
+
+  usage = @usage(parameter)
+  match argument {
+    :register(_) => not (usage.is_unwritten | usage.is_unread)
+    :constant(_) => not usage.is_unread
+    :input => true
+  }
 }
 
 inline fn Template.usage(self, parameter: Int) -> Usage {
@@ -190,31 +228,34 @@ inline fn Template.usage(self, parameter: Int) -> Usage {
   }
 }
 
-// Whether the mask covers every parameter.
-pub fn Template.is_masked(self) -> Bool { @parameters <= masked_parameters }
+pub fn Template.has_unread_beyond_mask(self) -> Bool { @beyond_masks.any(usage => usage.is_unread) }
 
-pub fn Template.count_shared(self, arguments: [Operand]) -> Int {
-  claim result == @shared_count(arguments)
+pub fn Template.omitted(self, arguments: [Operand]) -> Omitted {
+  claim result.is_for(self, arguments)
 
-  var count = 0
+  var omitted = Omitted { count: 0, size: 0 }
   for parameter, argument in arguments {
-    count += Int(@shared_register(parameter, argument) is not none)
+    invariant omitted.is_for(self, arguments[..parameter])
+
+    if @needs_move(parameter, argument) { continue }
+    omitted.count += 1
+    omitted.size += u32(move_size + argument.encoded_size())
   }
 
-  count
+  omitted
 }
 
-// The bytes that replacing a call adds, if `shared_count` of its arguments need no move and nothing
-// has been inlined into the function. It's negative if the copy is smaller than the call.
-pub fn Template.growth(self, shared_count: Int) -> Int {
-  claim result == @exact_growth(shared_count)
+// The bytes that replacing a call adds, if its copy does without these moves and nothing has been
+// inlined into the function. It's negative if the copy is smaller than the call.
+pub fn Template.growth(self, omitted: Omitted) -> Int {
+  claim result == @exact_growth(omitted.size)
 
-  @growth_with_moves - shared_count * (move_size + register_size)
+  @growth_with_moves - omitted.size
 }
 
 // The same for the instructions that it adds.
-pub fn Template.added_length(self, shared_count: Int) -> Int {
-  Int(@length_with_moves) - shared_count
+pub fn Template.added_length(self, omitted_count: Int) -> Int {
+  Int(@length_with_moves) - omitted_count
 }
 
 // What a template needs to know of a function's code.

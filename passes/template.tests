@@ -57,16 +57,26 @@ test "only a register that's passed to an unwritten parameter is shared" {
   expect template.shared_register(0, :register(9)) == 9
   expect template.shared_register(1, :register(9)) is none
   expect template.shared_register(0, each(Operand.input, :constant(9))) is none
-  expect template.count_shared([:register(3), :register(3)]) == 1
+  expect template.omitted([:register(3), :register(3)]) == Omitted { count: 1, size: 6 }
+}
+
+test "an unread parameter needs no move, written or not, unless it's given input" {
+  template = template_of(each(`fn f(1) { ret 1 }`, `fn f(1) { r0 = 9  ret 1 }`))
+  expect template.omitted([:register(3)]) == Omitted { count: 1, size: 6 }
+  expect [127, 128, 1 << 31].map(value => template.omitted([:constant(value)]).size) == [5, 8, 12]
+  expect template.omitted([:input]) == Omitted { count: 0, size: 0 }
 }
 
 test "growth, worked by hand" {
   // A call of 12 bytes becomes one move of 6, or two if the argument has to be moved.
   identity = template_of(`fn f(1) { ret r0 }`)
-  expect identity.growth(1) == -6 and identity.growth(0) == 0
+  expect identity.growth(Omitted.of_registers(1)) == -6
+  expect identity.growth(Omitted.of_registers(0)) == 0
 
   // A call of 9 bytes becomes a clear (5), a jump_if (6), a move and a jump (11), and a move (5).
-  expect template_of(`fn f(0) { jump_if input, end  ret r0  end: ret 1 }`).growth(0) == 18
+  expect template_of(`fn f(0) { jump_if input, end  ret r0  end: ret 1 }`)
+      .growth(Omitted.of_registers(0))
+    == 18
 }
 
 test "a sweep finds what the general method does" (seed: u32) {
@@ -114,6 +124,6 @@ test "parameters are shared on both sides of the mask's limit" {
   template = template_of(`fn f(18) { r14 = 1  r16 = 1  ret r0 }`)
   expect [13, 14, 15, 16, 17].map(each => template.shared_register(each, :register(9)) == 9)
     == [true, false, true, false, true]
-  expect template_of(`fn f(16) { r14 = 1  ret r0 }`).count_shared(List.filled(16, :register(0)))
+  expect template_of(`fn f(16) { r14 = 1  ret r14 }`).omitted(List.filled(16, :register(0))).count
     == 15
 }

@@ -1,6 +1,5 @@
-// Runs the benchmark's module of 100,000 functions through every core. The expected answers are
-// from the inliner as it was before it was tuned, when it had one core and a tournament tree. It
-// had no stack limit, so the one here is too high to matter.
+// Runs the benchmark's module of 100,000 functions through every core, with a stack limit that's
+// too high to matter. The expected answers were recorded when unread parameters lost their moves.
 //
 // Then it exports the functions that nothing calls, and checks what's kept and how much is scored.
 //
@@ -68,12 +67,12 @@ fn main() {
   skewed = programs.skewed_counts(edit rng, module)
   bytes = encoding.encode(module)
 
-  check(bytes, 5, none, 233_027, 0x13b3_08d6_89ca_8df8)
-  check(bytes, 20, none, 394_566, 0x64c3_6c4f_8aa5_4882)
-  check(bytes, 100, none, 809_217, 0x1aa4_5c09_210d_40ec)
-  check(bytes, 5, skewed, 198_895, 0x0b34_13e1_6c75_f173)
-  check(bytes, 20, skewed, 343_199, 0xf1a7_c668_a489_c873)
-  check(bytes, 100, skewed, 640_014, 0xbfa1_0833_3a73_6ad4)
+  check(bytes, 5, none, 246_727, 0x8703_ef7c_679c_e154)
+  check(bytes, 20, none, 409_850, 0xb648_adc2_770d_fb81)
+  check(bytes, 100, none, 825_095, 0xbe10_5069_072d_9209)
+  check(bytes, 5, skewed, 208_635, 0xdca9_1e56_1c11_5c80)
+  check(bytes, 20, skewed, 355_019, 0x322b_ee48_d88d_c470)
+  check(bytes, 100, skewed, 650_440, 0x0661_d2e7_62c5_cec6)
 
   for percent in [0, 5, 100] {
     check_with_exports(module, percent, none)

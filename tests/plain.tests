@@ -164,15 +164,20 @@ fn World.try_call(self, caller: Int, position: Int, note: Note) -> Trial {
     :best_score
   }
 
-  var shared = 0
-  for parameter, argument in arguments { shared += Int(@is_shared(callee, parameter, argument)) }
+  var unmoved = 0
+  for parameter, argument in arguments {
+    unmoved += Int(
+      @is_shared(callee, parameter, argument) or @is_dropped(callee, parameter, argument)
+    )
+  }
+
   decision = Decision {
     reason,
     callee,
     origin: note.origin,
     place: Place { function: u32(caller), instruction: u32(position) },
     count: note.count,
-    savings: i128(note.count) * (8 + shared),
+    savings: i128(note.count) * (8 + unmoved),
     growth,
     bytes_left: @bytes_left,
   }
@@ -224,7 +229,7 @@ fn World.splice(self, caller: Int, position: Int, note: Note) -> Body {
   for parameter, argument in arguments {
     if @is_shared(callee, parameter, argument) {
       shared[u16(parameter)] = argument
-    } else {
+    } else if not @is_dropped(callee, parameter, argument) {
       lines.push((:move(u16(note.base + parameter), argument), none))
     }
   }
@@ -318,6 +323,14 @@ fn substituted(operand: Operand, rename: fn(u16) -> u16, shared: Map<u16, Operan
 fn World.is_shared(self, callee: u32, parameter: Int, argument: Operand) -> Bool {
   argument is :register(_)
     and not @input.functions[callee].code.any(each => writes(each, u16(parameter)))
+}
+
+// Whether nothing reads the parameter, and evaluating the argument has no effect.
+fn World.is_dropped(self, callee: u32, parameter: Int, argument: Operand) -> Bool {
+  argument != :input
+    and not @input.functions[callee].code.any(
+      each => operands_of(each).has(:register(u16(parameter)))
+    )
 }
 
 fn writes(instruction: Instruction, register: u16) -> Bool {

@@ -10,25 +10,43 @@ spec fn are_targets(targets: [Target], templates: [Template?]) -> Bool {
     })
     and every callee, each in templates {
       if each is some(made) {
-        targets[callee + 1].first_slot == targets[callee].first_slot + made.parameters + 1
-          and targets[callee].unwritten_mask == made.unwritten_mask
-          and targets[callee].is_masked == made.is_masked()
+        target = targets[callee]
+        next = targets[callee + 1]
+        next.first_slot - target.first_slot
+            == made.parameters + 1 + next.first_extra - target.first_extra
+          and target.first_extra <= next.first_extra
+          and target.parameters == made.parameters
+          and target.omitting_mask == (made.unwritten_mask | made.unread_mask)
+          and target.unread_mask == made.unread_mask
       }
     }
 }
 
-spec fn is_slot_of(slot: Int, call: Found, surveyed: Survey, targets: [Target]) -> Bool {
-  call.callee < targets.size - 1
-    and surveyed.templates.get(call.callee) is some(some(made))
-    and targets[call.callee].first_slot + made.shared_count(call.arguments)
-      == slot
-      < targets[call.callee + 1].first_slot
+// Whether this slot is for the calls that omit `count` moves, of `size` bytes in all.
+spec fn Target.has_slot(self, slot: Int, count: Int, size: Int, extras: [Extra]) -> Bool {
+  nth = slot - @first_slot
+  if nth <= @parameters { return count == nth and size == 6 * count }
+  extras.get(@first_extra + nth - @parameters - 1) is some(extra)
+    and extra.omitted.count == count
+    and extra.omitted.size == size
 }
 
-spec fn slot_for(shape: Shape, targets: [Target]) -> Int {
-  claim 0 <= result < 1 << 33
-
-  (targets.get(shape.callee)?.first_slot else 0) + shape.shared_count
+spec fn is_slot_of(
+  slot: Int,
+  call: Found,
+  surveyed: Survey,
+  targets: [Target],
+  extras: [Extra],
+) -> Bool {
+  call.callee < targets.size - 1
+    and surveyed.templates.get(call.callee) is some(some(made))
+    and targets[call.callee].first_slot <= slot < targets[call.callee + 1].first_slot
+    and targets[call.callee].has_slot(
+      slot,
+      made.omitted_count(call.arguments),
+      made.omitted_size(call.arguments),
+      extras,
+    )
 }
 
 spec fn calls_with(slot_of: [u32], slot: Int) -> Int { slot_of.count(each => each == slot) }
@@ -47,11 +65,20 @@ spec fn Layout.has_true_shapes(
   functions: [Function],
   surveyed: Survey,
   targets: [Target],
+  extras: [Extra],
 ) -> Bool {
-  every shape in @shapes {
-    shape.is_initial(functions, surveyed)
+  @used.size == @shapes.size and every number, shape in @shapes {
+    shape.is_initial(functions)
+      and surveyed.templates.get(shape.callee) is some(some(made))
+      and targets.get(shape.callee) is some(target)
       and targets.get(shape.callee + 1) is some(next)
-      and slot_for(shape, targets) < next.first_slot
+      and target.first_slot <= @used[number] < next.first_slot
+      and target.has_slot(
+        @used[number],
+        shape.omitted_count,
+        made.exact_growth(0) - shape.growth,
+        extras,
+      )
   }
 }
 
@@ -76,14 +103,18 @@ spec fn have_room(slots: [Slot], done: Int, slot_of: [u32], used: [Int], firsts:
     }
 }
 
-proof fn masks_count_shared(made: Template, call: Found, register_mask: u16) {
+proof fn masks_count_omitted(made: Template, call: Found, register_mask: u16) {
   require call.arguments.size <= 16, survey.marks_registers(register_mask, call)
-  claim (register_mask & made.unwritten_mask).count_ones() == made.shared_count(call.arguments)
+  require (made.unread_mask & ~register_mask) == 0
 
-  both = register_mask & made.unwritten_mask
+  both = register_mask & (made.unwritten_mask | made.unread_mask)
+  claim made.omitted_count(call.arguments) == both.count_ones()
+  claim made.omitted_size(call.arguments) == 6 * both.count_ones()
+
   prove every end in 0..=16 {
-    bits_below(both, end)
-      == range_list(0, min(end, call.arguments.size)).count(nth => made.shares(call.arguments, nth))
+    first = call.arguments.first_items(end)
+    made.omitted_count(first) == bits_below(both, end)
+      and made.omitted_size(first) == 6 * bits_below(both, end)
   }
 
   ones_are_bits(both)
