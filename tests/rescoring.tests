@@ -76,3 +76,18 @@ test "freeing bytes doesn't rescore all the calls that then fit" {
   expect pruned.decisions.all(made => made.reason.is_inlined)
   expect pruned.scores_computed <= 2 * 1000
 }
+
+test "calls that lose constants of the same size share a score" {
+  var source = "fn main(1) \{"
+  for n in 0..300 {
+    source.add(" r0 = call hub({[1, 1000, 1 << 40][n % 3] + n / 3}, r0)")
+  }
+
+  source.add(" ret r0 }  fn hub(2) \{ {"r2 = call leaf(r1) ".repeat(500)} ret r2 }")
+  module = assembly.parse(source + "fn leaf(1) \{ r1 = mul r0, r0  ret r1 }")
+
+  // Each call in hub is scored once, and rescores one call to hub for each size of constant.
+  outcome = inliner.inline_calls(module, 500 * 3)
+  expect outcome.decisions.count(each => each.reason.is_inlined) == 500
+  expect outcome.scores_computed == 3 + 500 * (1 + 3)
+}
