@@ -6,7 +6,7 @@ import parallel
 import ../bytecode { Function, Module, Operand }
 import ./call_graph { Found, all_calls }
 import ./stretches
-import ./survey { Call, Survey }
+import ./survey { Survey }
 import ./template { Omitted, Template, has_bit }
 
 // It's far wider than any module.
@@ -44,7 +44,6 @@ type Target {
   parameters: u16 = 0,
   omitting_mask: u16 = 0,  // The parameters for which a register needs no move.
   unread_mask: u16 = 0,
-  has_unread_beyond_mask: Bool = false,
 }
 
 // What a call omits, if constants make that a different size from as many registers' moves. There
@@ -119,9 +118,10 @@ pub fn Grouping.new(module: Module, surveyed: Survey) -> Grouping {
   claim result.describes(module.functions, surveyed)
 
   var targets = find_targets(surveyed.templates)
-  extras = find_extras(module, surveyed, targets)
+  omissions = find_omissions(module, surveyed, targets)
+  extras = find_extras(surveyed.callees, omissions)
   add_extra_slots(edit targets, extras, proof_only(surveyed.templates))
-  var numbers = find_slots(module, surveyed, targets, extras)
+  var numbers = find_slots(surveyed.callees, omissions, targets, extras)
   spec slot_of = numbers
   var slots = count_calls(numbers, targets[module.functions.size].first_slot)
   Layout { shapes, first_shapes, first_members, used } =
@@ -144,7 +144,6 @@ fn find_targets(templates: [Template?]) -> List<Target> {
         parameters: found.parameters,
         omitting_mask: found.unwritten_mask | found.unread_mask,
         unread_mask: found.unread_mask,
-        has_unread_beyond_mask: found.has_unread_beyond_mask(),
       })
 
       first_slot += u32(found.parameters) + 1
@@ -157,29 +156,65 @@ fn find_targets(templates: [Template?]) -> List<Target> {
   targets
 }
 
-inline fn Target.may_omit_constant(self, call: Call) -> Bool {
-  ((@unread_mask & ~call.register_mask) != 0) | @has_unread_beyond_mask
+// What each call's copy would omit.
+fn find_omissions(module: Module, surveyed: Survey, targets: [Target]) -> List<Omitted> {
+  proved require surveyed.describes(module.functions), are_targets(targets, surveyed.templates)
+  claim result.size == all_calls(module.functions).size
+  claim every call, omitted in result {
+    is_omitted_by(omitted, all_calls(module.functions)[call], surveyed)
+  }
+
+  stretches.filled_by(surveyed.callees.size, call => find_omitted(module, surveyed, targets, call))
 }
 
-// They're in order, with no repeats.
-fn find_extras(module: Module, surveyed: Survey, targets: [Target]) -> List<Extra> {
+inline fn find_omitted(module: Module, surveyed: Survey, targets: [Target], call: Int) -> Omitted {
+  proved require surveyed.describes(module.functions), are_targets(targets, surveyed.templates)
+  claim all_calls(module.functions).get(call) is some(found)
+    and is_omitted_by(result, found, surveyed)
+
+  target = targets[surveyed.callees[call]]
+  registers = surveyed.calls[call].register_mask
+  if target.parameters > template.masked_parameters or (target.unread_mask & ~registers) != 0 {
+    return read_omitted(module, surveyed, call)
+  }
+
+  spec found = all_calls(module.functions)[call]
+  proof call_graph.calls_have_their_arguments(module.functions, module.functions.size)
+  prove surveyed.templates[found.callee] is some(made) and made.parameters == found.arguments.size
+  proof if surveyed.templates[found.callee] is some(made) {
+    masks_count_omitted(made, found, registers)
+  }
+
+  Omitted.of_registers(u16((registers & target.omitting_mask).count_ones()))
+}
+
+fn read_omitted(module: Module, surveyed: Survey, call: Int) -> Omitted {
   proved require surveyed.lists(module.functions)
+  claim all_calls(module.functions).get(call) is some(found)
+    and is_omitted_by(result, found, surveyed)
 
-  offsets = stretches.by_starts(surveyed.first_calls, 8192).offsets
-  parts = parallel.filled_by(offsets.size - 1, number => {
-    var found = List<Extra>()
-    for call in offsets[number]..offsets[number + 1] {
-      callee = surveyed.callees[call]
-      if not targets[callee].may_omit_constant(surveyed.calls[call]) { continue }
-      omitted = find_omitted(module, surveyed, call)
-      if omitted != Omitted.of_registers(omitted.count) { found.push(Extra { callee, omitted }) }
-    }
+  caller = surveyed.first_calls.partition_point(first => first <= call) - 1
+  module.prefetch_code(caller + 2)
+  if surveyed.callees.get(call + 8) is some(ahead) { surveyed.templates.prefetch(ahead) }
+  :call(_, callee, arguments) = module.functions[caller].code[surveyed.calls[call].position]
+    else panic("it was found to be a call")
+  proof call_graph.calls_of_function(module.functions, caller)
+  proof call_graph.nth_call(module.functions[caller].code, call - surveyed.first_calls[caller])
+  surveyed.template(callee).omitted(arguments)
+}
 
-    found
-  })
+inline fn is_extra(omitted: Omitted) -> Bool { omitted != Omitted.of_registers(omitted.count) }
 
-  var extras = parts.flat_map(part => part)
-  parallel.sort_by(edit extras, extra => (extra.callee, sort_key(extra.omitted)))
+// They're in order of their callees and then their keys, with no repeats.
+fn find_extras(callees: [u32], omissions: [Omitted]) -> List<Extra> {
+  var extras = List<Extra>()
+  for call, omitted in omissions {
+    if is_extra(omitted) { extras.push(Extra { callee: callees[call], omitted }) }
+  }
+
+  // Two stable sorts by an Int are quicker than one by a pair.
+  parallel.sort_by_int(edit extras, extra => sort_key(extra.omitted))
+  parallel.sort_by_int(edit extras, extra => extra.callee)
   extras.dedup()
   extras
 }
@@ -198,65 +233,35 @@ fn add_extra_slots(edit targets: [Target], extras: [Extra], templates: ProofOnly
   }
 }
 
-fn find_slots(module: Module, surveyed: Survey, targets: [Target], extras: [Extra]) -> List<u32> {
-  proved require surveyed.describes(module.functions), are_targets(targets, surveyed.templates)
-  claim result.size == all_calls(module.functions).size
+fn find_slots(
+  callees: [u32],
+  omissions: [Omitted],
+  targets: [Target],
+  extras: [Extra],
+) -> List<u32> {
+  proved require omissions.size == callees.size
+  proved require every call, callee in callees { can_omit(callee, omissions[call], targets) }
+  claim result.size == callees.size
   claim every call, slot in result {
-    is_slot_of(slot, all_calls(module.functions)[call], surveyed, targets, extras)
+    is_slot_of(slot, callees[call], omissions[call], targets, extras)
   }
 
   stretches.filled_by(
-    surveyed.callees.size,
-    call => find_slot(module, surveyed, targets, extras, call),
+    callees.size,
+    call => find_slot(callees[call], omissions[call], targets, extras),
   )
 }
 
-inline fn find_slot(
-  module: Module,
-  surveyed: Survey,
-  targets: [Target],
-  extras: [Extra],
-  call: Int,
-) -> u32 {
-  proved require surveyed.describes(module.functions), are_targets(targets, surveyed.templates)
-  claim all_calls(module.functions).get(call) is some(found)
-    and is_slot_of(result, found, surveyed, targets, extras)
+inline fn find_slot(callee: u32, omitted: Omitted, targets: [Target], extras: [Extra]) -> u32 {
+  proved require can_omit(callee, omitted, targets)
+  claim is_slot_of(result, callee, omitted, targets, extras)
 
-  callee = surveyed.callees[call]
   target = targets[callee]
-  spec found = all_calls(module.functions)[call]
-  proof call_graph.calls_have_their_arguments(module.functions, module.functions.size)
-  prove surveyed.templates[found.callee] is some(made) and made.parameters == found.arguments.size
-  if target.parameters <= template.masked_parameters
-      and not target.may_omit_constant(surveyed.calls[call]) {
-    proof if surveyed.templates[found.callee] is some(made) {
-      masks_count_omitted(made, found, surveyed.calls[call].register_mask)
-    }
-
-    omitted_mask = surveyed.calls[call].register_mask & target.omitting_mask
-    return target.first_slot + u32(omitted_mask.count_ones())
-  }
-
-  omitted = find_omitted(module, surveyed, call)
-  if omitted == Omitted.of_registers(omitted.count) { return target.first_slot + omitted.count }
+  if not is_extra(omitted) { return target.first_slot + omitted.count }
   own = extras[target.first_extra..targets[callee + 1].first_extra]
   nth = own.partition_point(extra => sort_key(extra.omitted) < sort_key(omitted))
   if own[nth].omitted != omitted { panic("a call's extra wasn't listed") }
   target.first_slot + target.parameters + 1 + u32(nth)
-}
-
-fn find_omitted(module: Module, surveyed: Survey, call: Int) -> Omitted {
-  proved require surveyed.lists(module.functions)
-  claim all_calls(module.functions).get(call) is some(found)
-    and surveyed.templates.get(found.callee) is some(some(made))
-    and result.is_for(made, found.arguments)
-
-  caller = surveyed.first_calls.partition_point(first => first <= call) - 1
-  :call(_, callee, arguments) = module.functions[caller].code[surveyed.calls[call].position]
-    else panic("it was found to be a call")
-  proof call_graph.calls_of_function(module.functions, caller)
-  proof call_graph.nth_call(module.functions[caller].code, call - surveyed.first_calls[caller])
-  surveyed.template(callee).omitted(arguments)
 }
 
 // What the calls in one of its slots omit.

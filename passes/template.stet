@@ -228,8 +228,6 @@ inline fn Template.usage(self, parameter: Int) -> Usage {
   }
 }
 
-pub fn Template.has_unread_beyond_mask(self) -> Bool { @beyond_masks.any(usage => usage.is_unread) }
-
 pub fn Template.omitted(self, arguments: [Operand]) -> Omitted {
   claim result.is_for(self, arguments)
 

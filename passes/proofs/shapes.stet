@@ -11,15 +11,17 @@ spec fn are_targets(targets: [Target], templates: [Template?]) -> Bool {
     and every callee, each in templates {
       if each is some(made) {
         target = targets[callee]
-        next = targets[callee + 1]
-        next.first_slot - target.first_slot
-            == made.parameters + 1 + next.first_extra - target.first_extra
-          and target.first_extra <= next.first_extra
+        target.has_slots_up_to(targets[callee + 1])
           and target.parameters == made.parameters
           and target.omitting_mask == (made.unwritten_mask | made.unread_mask)
           and target.unread_mask == made.unread_mask
       }
     }
+}
+
+spec fn Target.has_slots_up_to(self, next: Target) -> Bool {
+  @first_extra <= next.first_extra
+    and next.first_slot - @first_slot == @parameters + 1 + next.first_extra - @first_extra
 }
 
 // Whether this slot is for the calls that omit `count` moves, of `size` bytes in all.
@@ -31,22 +33,27 @@ spec fn Target.has_slot(self, slot: Int, count: Int, size: Int, extras: [Extra])
     and extra.omitted.size == size
 }
 
+spec fn is_omitted_by(omitted: Omitted, call: Found, surveyed: Survey) -> Bool {
+  surveyed.templates.get(call.callee) is some(some(made)) and omitted.is_for(made, call.arguments)
+}
+
+// Whether a call to this function could omit that many moves, and has slots for it to be in.
+spec fn can_omit(callee: u32, omitted: Omitted, targets: [Target]) -> Bool {
+  callee + 1 < targets.size
+    and omitted.count <= targets[callee].parameters
+    and targets[callee].has_slots_up_to(targets[callee + 1])
+}
+
 spec fn is_slot_of(
   slot: Int,
-  call: Found,
-  surveyed: Survey,
+  callee: u32,
+  omitted: Omitted,
   targets: [Target],
   extras: [Extra],
 ) -> Bool {
-  call.callee < targets.size - 1
-    and surveyed.templates.get(call.callee) is some(some(made))
-    and targets[call.callee].first_slot <= slot < targets[call.callee + 1].first_slot
-    and targets[call.callee].has_slot(
-      slot,
-      made.omitted_count(call.arguments),
-      made.omitted_size(call.arguments),
-      extras,
-    )
+  callee + 1 < targets.size
+    and targets[callee].first_slot <= slot < targets[callee + 1].first_slot
+    and targets[callee].has_slot(slot, omitted.count, omitted.size, extras)
 }
 
 spec fn calls_with(slot_of: [u32], slot: Int) -> Int { slot_of.count(each => each == slot) }
