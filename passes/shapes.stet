@@ -121,6 +121,7 @@ pub fn Grouping.new(module: Module, surveyed: Survey) -> Grouping {
   omissions = find_omissions(module, surveyed, targets)
   extras = find_extras(surveyed.callees, omissions)
   add_extra_slots(edit targets, extras, proof_only(surveyed.templates))
+  proof call_graph.calls_have_their_arguments(module.functions, module.functions.size)
   var numbers = find_slots(surveyed.callees, omissions, targets, extras)
   spec slot_of = numbers
   var slots = count_calls(numbers, targets[module.functions.size].first_slot)
@@ -133,7 +134,7 @@ pub fn Grouping.new(module: Module, surveyed: Survey) -> Grouping {
 
 // The last only says how many slots there are.
 fn find_targets(templates: [Template?]) -> List<Target> {
-  claim are_targets(result, templates)
+  claim are_targets(result, templates), every target in result { target.first_extra == 0 }
 
   var targets = List<Target>(), first_slot: u32 = 0
   targets.reserve_exact(templates.size + 1)
@@ -222,11 +223,25 @@ fn find_extras(callees: [u32], omissions: [Omitted]) -> List<Extra> {
 inline fn sort_key(omitted: Omitted) -> Int { (Int(omitted.count) << 32) + omitted.size }
 
 fn add_extra_slots(edit targets: [Target], extras: [Extra], templates: ProofOnly<List<Template?>>) {
-  proved require are_targets(targets, templates)
+  proved require are_targets(targets, templates),
+    every target in targets { target.first_extra == 0 }
   claim are_targets(targets, templates)
 
   var earlier: u32 = 0
   for callee, edit target in targets {
+    invariant if callee == 0 { earlier == 0 } else { targets[0].first_extra == 0 }
+    invariant every nth, was in old targets {
+      now = targets[nth]
+      if nth < callee {
+        now.first_extra <= earlier
+          and now.first_slot == was.first_slot + now.first_extra
+          and now == Target { ..was, first_slot: now.first_slot, first_extra: now.first_extra }
+          and every before in 0..nth { targets[before].first_extra <= now.first_extra }
+      } else {
+        now == was
+      }
+    }
+
     while extras.get(earlier) is some(extra) and extra.callee < callee { earlier += 1 }
     target.first_extra = earlier
     target.first_slot += earlier

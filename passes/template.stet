@@ -97,9 +97,13 @@ spec fn has_operand(instruction: Instruction, register: Int) -> Bool {
     :move(_, value) | :output(value) | :jump_if(value, _) | :ret(value) =>
       is_register(value, register)
     :compute(_, _, left, right) => is_register(left, register) or is_register(right, register)
-    :call(_, _, arguments) => any argument in arguments { is_register(argument, register) }
+    :call(_, _, arguments) => has_register(arguments, register)
     :jump(_) => false
   }
+}
+
+spec fn has_register(operands: [Operand], register: Int) -> Bool {
+  any operand in operands { is_register(operand, register) }
 }
 
 spec fn is_register(operand: Operand, register: Int) -> Bool {
@@ -298,6 +302,7 @@ fn Sweeper.sweep(edit self, function: Function) -> Facts? {
 }
 
 fn sweep_with<words>(function: Function, edit arriving: List<[u64; words]>) -> Facts? {
+  proved require function.parameters <= masked_parameters
   claim if result is some(facts) { facts.are_true_of(function) }
 
   arriving.clear()
@@ -358,7 +363,7 @@ fn sweep_with<words>(function: Function, edit arriving: List<[u64; words]>) -> F
         code_size: tally.code_size,
         rets: tally.rets,
         unwritten_mask: tally.unwritten(parameter_bits),
-        unread_mask: u16(parameter_bits & ~tally.read),
+        unread_mask: tally.unread(function.parameters),
       }
     }
 
@@ -387,9 +392,46 @@ inline fn Tally.add(edit self, instruction: Instruction, earlier: ProofOnly<List
   @code_size += instruction.encoded_size()
   @rets += Int(instruction is :ret(_))
   if instruction.destination() is some(to) { @written |= u64(1) << min(to, 63) }
-  instruction.each_operand(operand => {
-    if operand is :register(from) { @read |= u64(1) << min(from, 63) }
-  })
+  match instruction {
+    :move(_, value) | :output(value) | :jump_if(value, _) | :ret(value) => @read |= bit_of(value)
+    :compute(_, _, left, right) => @read |= bit_of(left) | bit_of(right)
+    :call(_, _, arguments) => @read |= bits_of(arguments)
+    :jump(_) => {}
+  }
+}
+
+inline fn bit_of(operand: Operand) -> u64 {
+  claim every register in 0..masked_parameters {
+    is_register(operand, register) == ((result >> register) & 1 == 1)
+  }
+
+  if operand is :register(from) { u64(1) << min(from, 63) } else { 0 }
+}
+
+inline fn bits_of(operands: [Operand]) -> u64 {
+  claim every register in 0..masked_parameters {
+    has_register(operands, register) == ((result >> register) & 1 == 1)
+  }
+
+  var bits: u64 = 0
+  for done, operand in operands {
+    invariant every register in 0..masked_parameters {
+      has_register(operands[..done], register) == ((bits >> register) & 1 == 1)
+    }
+
+    bits |= bit_of(operand)
+  }
+
+  bits
+}
+
+inline fn Tally.unread(self, parameters: u16) -> ParameterMask {
+  proved require parameters <= masked_parameters
+  claim every parameter in 0..parameters {
+    has_bit(result, parameter) == ((@read >> parameter) & 1 == 0)
+  }
+
+  u16(((u64(1) << parameters) - 1) & ~@read)
 }
 
 inline fn Tally.unwritten(self, parameter_bits: u64) -> ParameterMask {
@@ -424,11 +466,13 @@ fn find_facts(function: Function) -> Facts {
       usages[to].is_unwritten = false
     }
 
-    instruction.each_operand(operand => {
-      if operand is :register(from) and from < function.parameters {
-        usages[from].is_unread = false
-      }
-    })
+    match instruction {
+      :move(_, value) | :output(value) | :jump_if(value, _) | :ret(value) =>
+        note_reads(edit usages, [value])
+      :compute(_, _, left, right) => note_reads(edit usages, [left, right])
+      :call(_, _, arguments) => note_reads(edit usages, arguments)
+      :jump(_) => {}
+    }
   }
 
   masked = usages.first_items(masked_parameters)
@@ -439,6 +483,17 @@ fn find_facts(function: Function) -> Facts {
     unwritten_mask: mask_of(usages, usage => usage.is_unwritten),
     unread_mask: mask_of(usages, usage => usage.is_unread),
     beyond_masks: usages[masked.size..],
+  }
+}
+
+inline fn note_reads(edit usages: [Usage], operands: [Operand]) {
+  claim every parameter, was in old usages {
+    usages[parameter].is_unwritten == was.is_unwritten
+      and usages[parameter].is_unread == (was.is_unread and not has_register(operands, parameter))
+  }
+
+  for operand in operands {
+    if operand is :register(from) and from < usages.size { usages[from].is_unread = false }
   }
 }
 
