@@ -308,6 +308,17 @@ inline fn Renderer.bind(
 
   claim draft.size == old draft.size + moves_size(template, arguments, arguments.size)
 
+  // Whatever is left out, the moves consume as much input as the call did, and a parameter that's
+  // read has its argument.
+  claim input_moves(draft.code)
+    == input_moves(old draft.code) + passed.count(each => each == :input)
+  claim every parameter, argument in passed {
+    bound = @renames[old @renames.size + parameter]
+    template.is_unread(parameter)
+      or argument == :register(bound)
+      or draft.code[old draft.code.size..].has(:move(bound, argument))
+  }
+
   for parameter, written in arguments {
     invariant draft.code == old draft.code + moves_for(template, passed[..parameter], base)
     invariant (old @renames).is_prefix_of(@renames), @renames.size == old @renames.size + parameter
@@ -326,6 +337,8 @@ inline fn Renderer.bind(
       if template.needs_move(parameter, argument) { draft.push(:move(own, argument)) }
     }
   }
+
+  proof no_move_is_lost(template, passed, base)
 }
 
 // Whether these arguments only read registers below `base`.
@@ -357,6 +370,23 @@ spec fn moves_for(template: Template, arguments: [Operand], base: u16) -> [Instr
   earlier = moves_for(template, arguments[..parameter], base)
   if template.omits(parameter, last) { return earlier }
   earlier + [Instruction.move(u16((base + parameter) % 65_536), last)]
+}
+
+spec fn input_moves(code: [Instruction]) -> Int {
+  code.count(instruction => instruction is :move(_, :input))
+}
+
+proof fn no_move_is_lost(template: Template, arguments: [Operand], base: u16) {
+  moves = moves_for(template, arguments, base)
+  claim input_moves(moves) == arguments.count(each => each == :input)
+  claim every parameter, argument in arguments {
+    template.omits(parameter, argument)
+      or moves.has(:move(u16((base + parameter) % 65_536), argument))
+  }
+
+  if arguments.size > 0 {
+    no_move_is_lost(template, arguments[..arguments.size - 1], base)
+  }
 }
 
 // The register that a copy uses for a parameter.
