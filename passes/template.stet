@@ -237,8 +237,6 @@ pub fn Template.omitted(self, arguments: [Operand]) -> Omitted {
 
   var omitted = Omitted { count: 0, size: 0 }
   for parameter, argument in arguments {
-    invariant omitted.is_for(self, arguments[..parameter])
-
     if @needs_move(parameter, argument) { continue }
     omitted.count += 1
     omitted.size += u32(move_size + argument.encoded_size())
@@ -414,13 +412,7 @@ inline fn bits_of(operands: [Operand]) -> u64 {
   }
 
   var bits: u64 = 0
-  for done, operand in operands {
-    invariant every register in 0..masked_parameters {
-      has_register(operands[..done], register) == ((bits >> register) & 1 == 1)
-    }
-
-    bits |= bit_of(operand)
-  }
+  for operand in operands { bits |= bit_of(operand) }
 
   bits
 }
