@@ -40,6 +40,22 @@ fn chain(depth: Size, body: Str) -> Text {
   source + "fn f{depth}(1) \{ r0 = add r0, 1  ret r0 }"
 }
 
+// As many unread parameters as a copy has registers for, given constants of each size.
+fn check_unread_parameters() {
+  var source = "fn main(1) \{"
+  for constant in [1, 1000, 1 << 40] {
+    source.add(" r0 = call last({"{constant}, ".repeat(65_533)} r0)")
+  }
+
+  outcome = checked("unread", source + " ret r0 }  fn last(65534) \{ ret r65533 }", 0)
+  if outcome.decisions.map(each => (each.savings, each.growth))
+      != [2, 5, 9].map(size => (i128(8 + 65_534), -6 - 65_533 * size)) {
+    panic("unread has the wrong figures")
+  }
+
+  if outcome.module.functions[0].code.size != 3 + 1 { panic("unread still has moves") }
+}
+
 fn main() {
   // Copies nest until they've used every register.
   deep = checked("deep", chain(100_000, "r0 = call NEXT(r0)  r0 = mul r0, 3  ret r0"), 1 << 30)
@@ -67,4 +83,6 @@ fn main() {
   if not limited.module.functions[1..100_001].all(each => each.registers == 1 + 8) {
     panic("ring has the wrong registers")
   }
+
+  check_unread_parameters()
 }
