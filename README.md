@@ -66,7 +66,7 @@ each time that it's evaluated. The format holds 65,535 registers a function, and
 ## How calls are chosen
 - **Savings** are a call's count times 8 instructions, plus 1 for each argument that needs no move.
   That's a register passed to a parameter that the target never writes, which the copy reads in
-  place.
+  place, or a register or a constant passed to one that it never reads. An argument counts once.
 - **Growth** is the exact change in encoded size, for the target as it is now.
 - **The order** is by savings per byte of growth, after the calls that add no bytes. Bytes that
   those free can be spent. A tie goes to the earlier caller, and then to its older call.
@@ -75,6 +75,21 @@ each time that it's evaluated. The format holds 65,535 registers a function, and
   a copied call that's expected to run less than once.
 - **A call is left** if it's `recursive`, if it `never_runs`, if it needs `too_many_registers` or
   `too_much_stack`, or if it's `over_budget`. It gets the first of those reasons that applies.
+
+## Unread parameters
+A parameter is unread if no instruction of its function, as it is in the input, has that register as
+an operand. Any such operand is a read, even one in dead code, after a write, or passed to a call
+that's later inlined.
+
+A copy has no move for a register or a constant that's passed to an unread parameter, so the move's
+bytes come off the growth, the constant's included. The function may still write the parameter, and
+those writes go to the copy's own register.
+
+`input` is the exception. Evaluating it consumes a value, or traps if there's none, so it keeps its
+move of 4 bytes and adds nothing to the savings.
+
+Functions keep their parameters, and a call that's left keeps all of its arguments. An unread
+parameter still has its register in a copy, which counts toward the register and stack limits.
 
 ## The stack limit
 A copy's registers are on the stack at every level of a recursion. So a function that's on a
@@ -133,9 +148,9 @@ its place's instruction is 0. Only calls in the output are listed as left.
 
 ## Speed
 The choices are made on sizes and counts alone, and the code is written once, at the end. When a
-function grows, only the calls to it are rescored, and those with the same growth share one score.
-Calls that don't fit are kept by what they cost, so freed bytes go straight to the best that now
-does.
+function grows, only the calls to it are rescored, and those that leave out as many moves and bytes
+share one score. Calls that don't fit are kept by what they cost, so freed bytes go straight to the
+best that now does.
 
 Decoding, reading the code, writing it and encoding all use every core, and only the choosing
 doesn't. The answers are the same on any number of cores, and `STET_CORES` limits how many are used.
@@ -151,6 +166,9 @@ instructions, 600,000 calls, 30 MB). On four cores, that takes:
 
 With the uncalled functions exported, the inlining alone takes about two and a half times as long at
 5%, where it inlines over three times as many calls, and a quarter longer at 100%.
+
+Constants that are passed to unread parameters have to be measured, and give a function more scores.
+If every call in that module passes one or two, the inlining takes about 50 ms longer.
 
 One core takes a little over twice as long. The peak is 600 MB, and about three quarters of that is
 what the caller holds: the two modules, at 32 bytes an instruction, their bytes and the decisions.
@@ -170,6 +188,10 @@ that you don't trust. A little over 1 MB of any of them can take half a minute:
   before its caller. Ties take those from the bottom up, and each step copies the record of all
   those below it. That takes memory too, even with no allowance: a chain of 1,000 takes 13 ms, and
   one of 20,000, in a module of 500 KB, takes 4 s and 6 GB.
+
+A function is also slower to grow if it has many unread parameters, and its calls pass them
+constants of many sizes. With 100,000 such calls to it and as many inlined into it, 3 unread
+parameters take 0.05 s, 16 take 0.3 s and 70 take 1.3 s.
 
 ## What's checked
 **Proved.** Only `decode` and `Module.new` are proved not to panic. The rest is about calls that
@@ -199,9 +221,11 @@ return.
 - No copy is written of a function that's on a cycle of the input, however deeply it's nested. That
   only calls to those are refused as `recursive` is tested.
 - A copy starts with one move for each of the call's arguments, in order. It only leaves out a
-  register whose parameter the target never writes. No move changes a register that an argument is
-  read from, and of its caller's registers, a copy only writes the call's destination. Where jumps
-  land is only tested, and so it's only tested that those moves run once for each call.
+  register whose parameter the target never writes, and a register or a constant whose parameter it
+  never reads. Those last two are always left out, and `input` never is. No move changes a register
+  that an argument is read from, and of its caller's registers, a copy only writes the call's
+  destination. Where jumps land is only tested, and so it's only tested that those moves run once
+  for each call.
 - Renaming the arguments of a call that's left inside a copy keeps each of them, in order.
 - Without a profile, `inline_calls` doesn't fail, and nor does `inline_and_prune` if its list is
   good.
@@ -211,6 +235,7 @@ fails
 - The code that was written makes a valid module, and has no call to a function that was removed.
 - No call is inlined twice, and each that's left has one of the five reasons.
 - The call graph's components are in order, which the proof about cycles rests on.
+- A call that leaves out constants is grouped with those that leave out as many moves and bytes.
 
 **Only tested**
 - Programs behave as before, and so does each export. Random modules are run before and after, with
@@ -227,6 +252,6 @@ fails
   real module. It needs 9 GB, so it's run by hand. The other tests use a lower limit, or just sizes.
 - `encode`, `decode` and the guessed counts agree with plain versions, on damaged bytes too, and
   it makes no difference how the work is divided among cores.
-- With a stack limit of 65,535, the benchmark's module gets the answers that it got before the
-  package was tuned.
+- With a stack limit of 65,535, the benchmark's module gets the answers that are on record. With
+  every parameter read, it gets those from before the rule on unread parameters.
 - Bytes and text read back as the module that was written, and the interpreter is right.
