@@ -196,46 +196,55 @@ parameters take 0.05 s, 16 take 0.3 s and 70 take 1.3 s.
 ## What's checked
 **Proved.** Only `decode` and `Module.new` are proved not to panic. The rest is about calls that
 return.
-- Every `Module` is valid, and its size is the total of its functions', however it was made. That
-  includes the instructions that inlining keeps. definitions.stet says what "valid" and "size" mean.
+
+Modules and their bytes:
+- Every `Module` is valid and has its true size, however it was made. definitions.stet says what
+  "valid" and "size" mean.
 - `Module.new` accepts exactly the valid functions that come to under 4 GiB, and never panics.
-- The writing in `encode` comes to exactly `module.size` bytes. Which bytes they are is only tested.
+- `encode` writes exactly `module.size` bytes. Which bytes they are is only tested.
 - `decode` ends without a panic on any bytes, if memory lasts, and its module is no larger than they
   are. Which bytes it accepts, and what it reads from them, is only tested.
+
+The result of inlining:
 - The module grows by exactly the bytes that were spent, and so by no more than the allowance. With
-  exports, that's measured from the input less its unreachable functions. The growth that's
-  predicted for each function is that of the code that's written for it.
-- Every export is kept, and a function is `unreachable` exactly if no export reaches it in the
-  input. The output has just the functions that are `kept`, in order, under their new numbers, with
-  their names and parameters. That an export still reaches each of those is only tested, and so is
-  that each call gets its target's new number.
-- If a number in the list is no function's, the first such number is the error, whatever the
-  profile.
+  exports, that's measured from the input less its unreachable functions.
+- No function that's on a cycle of the input is copied, even inside another copy. That only calls to
+  those are left as `recursive` is tested.
 - No function that's on a cycle of the input gains more registers than the stack limit. That the
   limit applies to no other function is only tested.
-- Each call that's taken fits, and beats every other that fits and is worth taking. At the end, no
-  such call fits in the stack limit and what's left of the allowance, freed bytes included. This
-  goes by the counts, the registers, the recursive functions and the last calls that the inliner has
-  on record. That those are the right ones is only tested, and so are the way that ties go and the
-  list of decisions.
-- No copy is written of a function that's on a cycle of the input, however deeply it's nested. That
-  only calls to those are refused as `recursive` is tested.
-- A copy starts with one move for each of the call's arguments, in order. It only leaves out a
-  register whose parameter the target never writes, and a register or a constant whose parameter it
-  never reads. Those last two are always left out, and `input` never is. No move changes a register
-  that an argument is read from, and of its caller's registers, a copy only writes the call's
-  destination. Where jumps land is only tested, and so it's only tested that those moves run once
-  for each call.
-- Renaming the arguments of a call that's left inside a copy keeps each of them, in order.
-- Without a profile, `inline_calls` doesn't fail, and nor does `inline_and_prune` if its list is
-  good.
+- Every export is kept, and a function is `unreachable` exactly if no export reaches it in the
+  input. That an export still reaches every kept function is only tested.
+- The output has just the functions that are `kept`, in order, under their new numbers, with their
+  names and parameters. That calls use the new numbers is only tested.
+- The first export that's no function's number is the error, whatever the profile. With no such
+  export and no profile, there's no error.
+
+The choice of calls:
+- Each call that's taken fits, and scores best of those that fit and are worth taking.
+- At the end, no call that's worth taking still fits, even with the bytes that were freed.
+
+Both go by the inliner's own record of counts, savings, registers, cycles and last calls. That this
+record is right is only tested. So are the way that ties go, and the list of decisions, with its
+reasons and figures.
+
+The arguments of an inlined call:
+- A copy starts with one move for each argument, in order, and never leaves out an `input`.
+- It always leaves out a register or a constant whose parameter is unread. Otherwise it only leaves
+  out a register whose parameter is never written.
+- No move changes a register that an argument is read from. Of its caller's registers, a copy only
+  writes the call's destination.
+
+Those three are proved of a copy as it's first written. That each argument is evaluated exactly once
+and in order when the program runs is only tested. It also needs the moves to read the right
+registers and reach the output unchanged, jumps to land in the right places, and a call that's left
+to keep its arguments, and none of that is proved.
 
 **Checked on every call** of `inline_calls` or `inline_and_prune`, which panics if one of these
 fails
-- The code that was written makes a valid module, and has no call to a function that was removed.
+- The output is a valid module, and has no call to a function that was removed.
 - No call is inlined twice, and each that's left has one of the five reasons.
-- The call graph's components are in order, which the proof about cycles rests on.
-- A call that leaves out constants is grouped with those that leave out as many moves and bytes.
+- The search for cycles missed none. The two proofs about cycles rest on this.
+- Calls that share a score leave out the same number of moves and bytes.
 
 **Only tested**
 - Programs behave as before, and so does each export. Random modules are run before and after, with
@@ -254,4 +263,6 @@ fails
   it makes no difference how the work is divided among cores.
 - With a stack limit of 65,535, the benchmark's module gets the answers that are on record. With
   every parameter read, it gets those from before the rule on unread parameters.
-- Bytes and text read back as the module that was written, and the interpreter is right.
+- Bytes read back as the module that was written. So does a listing, if the functions' names are
+  distinct, and made of ASCII letters, digits, `_`, `-` and `.`.
+- The interpreter is right.
