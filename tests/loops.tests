@@ -1,10 +1,12 @@
 // The loops that guessed counts go by.
 
+import random { Rng }
 import ../assembly
-import ../bytecode { Module }
+import ../bytecode { Function, Instruction, Module }
 import ../counts { Count }
 import ../inliner { Decision }
 import ../machine
+import ./plain_counts
 
 // A copy of `step` adds 10 bytes.
 fn with_step(source: Str) -> Module {
@@ -86,4 +88,85 @@ test counts_in {
   "jump_if input, b  a: CALL  b: CALL  jump_if input, a  ret r0"    => [8, 8]
   "top: CALL  jump_if 0, top  ret r0"                               => [8]
   "outer: r0 = input  in: CALL  jump_if input, in  jump_if input, outer  ret r0  jump in" => [64]
+}
+
+// ## Drawn functions
+
+const call = Instruction.call(0, 1, [])
+
+// Its jumps go anywhere, or only nearby, which makes deeper nests. Some code can't be reached.
+fn tangle(edit rng: Rng) -> List<Instruction> {
+  length = rng.between(1, [6, 20, 120][rng.below(3)])
+  reach = [3, 8, length][rng.below(3)]
+  List<Instruction>.filled_by(length, position => {
+    target = u32(rng.between(max(position - reach, 0), min(position + reach / 2, length - 1)))
+    match rng.below(if position == length - 1 { 2 } else { 24 }) {
+      0 => :ret(:input)
+      1 => :jump(target)
+      2 => :jump_if(:constant(rng.below(2)), target)
+      3..=11 => :jump_if(:input, target)
+      else => call
+    }
+  })
+}
+
+// Each of these functions is entered once, and its calls go to the second.
+fn module_of(bodies: [List<Instruction>]) -> Module {
+  var functions = bodies.map(code => Function { name: "", parameters: 0, registers: 1, code })
+  functions.insert(1, Function { name: "", parameters: 0, registers: 0, code: [:ret(:input)] })
+  Module.new(functions)
+}
+
+fn counts_of(code: List<Instruction>) -> List<Count> {
+  counts.guess(module_of([code])).functions[0].calls
+}
+
+fn call_positions(code: [Instruction]) -> List<Int> {
+  List.filled_by(code.size, position => position).filter(position => code[position] == call)
+}
+
+test "a call is guessed to run more than once exactly if it can" (seed: u32) {
+  var rng = random.new(seed)
+  code = tangle(edit rng)
+  flow = plain_counts.flow_of(code)
+  can_run_twice =
+    call_positions(code).map(at => flow.reached([0])[at] and flow.reached([at + 1])[at])
+  expect counts_of(code).map(count => count > 1) == can_run_twice
+}
+
+test "the order of the code makes no difference to a call's count" (seed: u32) {
+  var rng = random.new(seed)
+  code = tangle(edit rng)
+  var places = List.filled_by(code.size, nth => u32(1 + 2 * nth))
+  rng.shuffle(edit places)
+
+  // Each instruction is followed by a jump to the one that used to come next.
+  var moved = List.filled(1 + 2 * code.size, Instruction.jump(places[0]))
+  for position, instruction in code {
+    moved[places[position]] = instruction
+    if instruction.jump_target() is some(old_target) {
+      moved[places[position]].retarget(places[old_target])
+    }
+
+    if places.get(position + 1) is some(next) { moved[places[position] + 1] = :jump(next) }
+  }
+
+  (calls, moved_calls, moved_counts) =
+    (call_positions(code), call_positions(moved), counts_of(moved))
+  expect counts_of(code) == calls.map(at => {
+    moved_counts[moved_calls.find(places[at]) else panic("every call was moved")]
+  })
+}
+
+test "the guesses for tangled code are those of the plain version" (seed: u32) {
+  var rng = random.new(seed)
+  module = module_of(List.filled_by(10, _ => tangle(edit rng)))
+  expect counts.guess(module) == plain_counts.guess(module)
+
+  exports = [0, rng.below(11)]
+  allowance = rng.below(20)
+  expect inliner.inline_and_prune(module, exports, allowance)
+    == inliner.inline_and_prune(module, exports, allowance, plain_counts.guess(module, exports))
+  expect inliner.inline_calls(module, allowance)
+    == inliner.inline_calls(module, allowance, plain_counts.guess(module))
 }

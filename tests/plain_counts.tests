@@ -1,7 +1,7 @@
 // A plain way to guess counts, to compare the real one with.
 
 import graph { Graph }
-import ../bytecode { Function, Module }
+import ../bytecode { Function, Instruction, Module }
 import ../counts { Count, FunctionCounts, Profile }
 
 const turns_per_loop = 8
@@ -51,25 +51,50 @@ pub fn guess(module: Module, exports: [Int]? = none) -> Profile {
   Profile { functions }
 }
 
-// A loop reaches from an instruction to the last jump back to it.
 fn guess_calls(function: Function, runs: Guess) -> List<Count> {
-  var depth_changes = List.filled(function.code.size + 1, 0)
-  var is_loop_start = List.filled(function.code.size, false)
-  for position, instruction in reverse function.code {
-    if instruction.jump_target() is some(start) and start <= position and not is_loop_start[start] {
-      is_loop_start[start] = true
-      depth_changes[start] += 1
-      depth_changes[position + 1] -= 1
-    }
-  }
-
-  var guesses = List<Count>(), depth = 0
+  flow = flow_of(function.code)
+  is_reached = flow.reached([0])
+  var depths = List.filled(function.code.size, 0), guesses = List<Count>()
+  count_loops(flow.filter_edges((from, _) => is_reached[from]), is_reached, edit depths)
   for position, instruction in function.code {
-    depth += depth_changes[position]
-    if instruction is :call(_, _, _) { guesses.push(runs_at_depth(runs, depth)) }
+    if instruction is :call(_, _, _) { guesses.push(runs_at_depth(runs, depths[position])) }
   }
 
   guesses
+}
+
+// Where control can go from each instruction.
+pub fn flow_of(code: [Instruction]) -> Graph {
+  Graph.filled_by(code.size, (edit edges, position) => {
+    match code[position] {
+      :ret(_) => {}
+      :jump(target) => edges.add(target)
+      :jump_if(_, target) => edges.add_all([position + 1, target])
+      else => edges.add(position + 1)
+    }
+  })
+}
+
+// Adds 1 to an instruction's depth for each loop that it's in, among the instructions that remain.
+fn count_loops(flow: Graph, remains: [Bool], edit depths: [Int]) {
+  among = flow.filter_edges((from, edge) => remains[from] and remains[edge.target])
+  components = among.strongly_connected_components()
+  sources = flow.reversed()
+  for component in 0..components.count {
+    members = components.members(component)
+    if not among.is_on_cycle(components, members[0]) { continue }
+
+    var without_heads = List.filled(remains.size, false)
+    for member in members {
+      depths[member] += 1
+      is_head =
+        member == 0 or sources.successors(member).any(from => components.labels[from] != component)
+      without_heads[member] = not is_head
+    }
+
+    // allow(may-not-terminate): Every loop has a head, so fewer instructions remain each time.
+    count_loops(flow, without_heads, edit depths)
+  }
 }
 
 fn runs_at_depth(runs: Guess, depth: Int) -> Guess {
