@@ -40,8 +40,8 @@ call at 3: its copy is larger than the allowance that's left
 
 Call counts are an optional third argument. Write a `counts.Profile` from your own profiler, or
 take one from a run, as in `machine.run(module, 0, input: [3, 0]).profile`. Without one, the inliner
-guesses that a loop or a recursive cycle goes around 8 times. The stack limit, which is described
-below, is an optional fourth, as in `inliner.inline_calls(module, 10, stack_limit: 0)`.
+guesses them. The stack limit is an optional fourth, as in
+`inliner.inline_calls(module, 10, stack_limit: 0)`. Both are described below.
 
 `inline_calls` keeps every function. To have those that nothing needs removed, see Exports below.
 
@@ -75,6 +75,18 @@ each time that it's evaluated. The format holds 65,535 registers a function, and
   a copied call that's expected to run less than once.
 - **A call is left** if it's `recursive`, if it `never_runs`, if it needs `too_many_registers` or
   `too_much_stack`, or if it's `over_budget`. It gets the first of those reasons that applies.
+
+## Guessed counts
+Without a profile, the inliner uses the counts that `counts.guess` gives. The host calls each
+function that nothing else calls, once, and a loop or a recursive cycle goes around 8 times. Loops
+go by one rule, however the blocks are laid out, and with or without exports:
+- **A loop** is a set of a function's instructions, as large as it can be, in which control can pass
+  from each to each, itself included. Every branch can go both ways, even on a constant.
+- **Its heads** are those of its instructions that start the function, or that control can come to
+  directly from outside the loop. Its inner loops are those that remain, by the same rule, once its
+  heads are left out.
+- **Code that the function's start can't reach** is in no loop, and makes nothing a head.
+- **A call's count** is its function's runs, times 8 for each loop that it's in.
 
 ## Unread parameters
 A parameter is unread if no instruction of its function, as it is in the input, has that register as
@@ -256,13 +268,15 @@ fails
   modules, a search of every call has to make the same choices.
 - Unaffected calls aren't rescored, even when bytes are freed. That goes by `scores_computed`, which
   doesn't count the ranking's checks that a score it holds is still current.
+- A call that can't run twice in one run of its function is never guessed to be in a loop, and the
+  order of a function's blocks changes no guess.
 - The order of a large function's blocks makes little difference to the time.
 - An allowance is cut to what the format holds. slow/four_gib.stet tries that, and `too_large`, on a
   real module. It needs 9 GB, so it's run by hand. The other tests use a lower limit, or just sizes.
 - `encode`, `decode` and the guessed counts agree with plain versions, on damaged bytes too, and
   it makes no difference how the work is divided among cores.
-- With a stack limit of 65,535, the benchmark's module gets the answers that are on record. With
-  every parameter read, it gets those from before the rule on unread parameters.
+- With a stack limit of 65,535, the benchmark's module gets the answers that are on record. With a
+  profile and every parameter read, it gets those from before the rule on unread parameters.
 - Bytes read back as the module that was written. So does a listing, if the functions' names are
   distinct, and made of ASCII letters, digits, `_`, `-` and `.`.
 - The interpreter is right.

@@ -4,6 +4,7 @@ pub module
 
 import ./bytecode { Module }
 import ./passes/cycles { Cycles }
+import ./passes/loops
 import ./passes/needs { Needs }
 import ./passes/survey { Survey }
 
@@ -46,14 +47,16 @@ internal fn Profile.check_sizes(self, function_count: Size, calls_in: fn(Int) ->
 
 const doublings_per_loop = 3
 
-// Guesses multiply along chains of calls, and beyond this they only mean "very often".
-const max_doublings = 48
+// Guesses multiply along chains of calls, and beyond 2^48 they only mean "very often". A call in
+// the deepest loop that's looked for already gets that.
+const max_doublings = doublings_per_loop * loops.max_depth
 const max_guess = 1 << max_doublings
 
 type Guess = Int where 0 <= it <= max_guess
 
 // Counts for a module that hasn't been run. The host calls each function that nothing else calls,
-// once. Every branch is taken, and a loop or a recursive cycle goes around 8 times.
+// once. Every branch can go both ways, and a loop or a recursive cycle goes around 8 times. No
+// count is over 2^48. README.md says what a loop is.
 pub fn guess(module: Module) -> Profile {
   surveyed = Survey.of_calls(module)
   guesses = Guesses.new(surveyed, Cycles.new(surveyed), Needs {})
@@ -116,6 +119,6 @@ internal fn Guesses.count(self, function: Int, loop_depth: u8) -> Count {
 }
 
 fn in_loops(runs: Guess, depth: u8) -> Guess {
-  doublings = min(Int(depth) * doublings_per_loop, max_doublings)
+  doublings = Int(depth) * doublings_per_loop
   min(runs, max_guess >> doublings) << doublings
 }

@@ -205,7 +205,7 @@ fn inline_in_stretches(
   claim if succeeds { are_revisions(module, result, stack_limit) }
   claim if succeeds and exports is none { result.module.functions.size == module.functions.size }
 
-  surveyed = Survey.new(module, stretch_length)
+  surveyed = Survey.new(module, stretch_length, should_find_loops: profile is none)
   if profile is some(given) {
     given.check_sizes(module.functions.size, function => surveyed.calls_of(function).size)
   }

@@ -5,6 +5,7 @@ part proofs/survey
 import parallel
 import ../bytecode { Function, Instruction, Module }
 import ./call_graph { Found, all_calls, calls_in, first_call }
+import ./loops { LoopFinder }
 import ./stretches
 import ./template { ParameterMask, Sweeper, Template }
 
@@ -12,8 +13,7 @@ pub data Call {
   position: u32,
   register_mask: ParameterMask,  // Which of its first few arguments are registers.
 
-  // How many loops it's in, up to 255. A loop reaches from an instruction to the last jump back to
-  // it.
+  // How many loops it's in, up to `loops.max_depth`, or 0 if the survey didn't look for them.
   loop_depth: u8 = 0,
 }
 
@@ -62,10 +62,20 @@ pub spec fn are_templates_of(templates: [Template?], functions: [Function]) -> B
   }
 }
 
-pub fn Survey.new(module: Module, stretch_length: Size = stretches.usual_length) -> Survey {
+// Loops are only needed to guess counts.
+pub fn Survey.new(
+  module: Module,
+  stretch_length: Size = stretches.usual_length,
+  should_find_loops: Bool = true,
+) -> Survey {
   claim result.describes(module.functions)
 
-  var surveyed = Survey.read(module, stretch_length, should_make_templates: true)
+  var surveyed = Survey.read(
+    module,
+    stretch_length,
+    should_make_templates: true,
+    should_find_loops: should_find_loops,
+  )
 
   // The general way to make a template can be slow, so it's only used where one is needed.
   missing = find_missing(surveyed.callees, surveyed.templates)
@@ -100,7 +110,7 @@ fn find_missing(callees: [u32], templates: [Template?]) -> List<Int> {
 
 // A survey that has no templates.
 pub fn Survey.of_calls(module: Module) -> Survey {
-  Survey.read(module, stretches.usual_length, should_make_templates: false)
+  Survey.read(module, stretches.usual_length, should_make_templates: false, should_find_loops: true)
 }
 
 // The targets of a function's calls, in order.
@@ -116,13 +126,24 @@ pub fn Survey.template(self, callee: u32) -> read Template {
   @templates[callee] else panic("a function that's called has a template")
 }
 
-fn Survey.read(module: Module, stretch_length: Size, should_make_templates: Bool) -> Survey {
+fn Survey.read(
+  module: Module,
+  stretch_length: Size,
+  should_make_templates: Bool,
+  should_find_loops: Bool,
+) -> Survey {
   claim result.lists(module.functions)
   claim if should_make_templates { are_templates_of(result.templates, module.functions) }
 
   firsts = stretches.by_length(module, stretch_length).firsts
   parts = parallel.filled_by(firsts.size - 1, number => {
-    read_stretch(module, firsts[number], firsts[number + 1], should_make_templates)
+    read_stretch(
+      module,
+      firsts[number],
+      firsts[number + 1],
+      should_make_templates,
+      should_find_loops,
+    )
   })
 
   var whole = Survey {}
@@ -141,11 +162,17 @@ fn Survey.read(module: Module, stretch_length: Size, should_make_templates: Bool
   whole
 }
 
-fn read_stretch(module: Module, first: Int, end: Int, should_make_templates: Bool) -> Survey {
+fn read_stretch(
+  module: Module,
+  first: Int,
+  end: Int,
+  should_make_templates: Bool,
+  should_find_loops: Bool,
+) -> Survey {
   require 0 <= first <= end <= module.functions.size
   claim result.is_part_for(module.functions[first..end], should_make_templates)
 
-  var part = Survey {}, sweeper = Sweeper.new(), finder = CallFinder {}
+  var part = Survey {}, sweeper = Sweeper.new(), finder = CallFinder { should_find_loops }
   part.templates.reserve_exact(end - first)
   for index in first..end {
     invariant part.has_calls_of(module.functions[first..index])
@@ -184,10 +211,10 @@ fn Survey.append(
 
 // Its lists are kept only for their memory.
 type CallFinder {
+  should_find_loops: Bool,
   call_positions: List<u32> = [],
-  jump_positions: List<u32> = [],
-  is_loop_start: List<Bool> = [],
-  depth_changes: List<i32> = [],
+  branch_positions: List<u32> = [],  // Those of the jumps and the rets.
+  loop_finder: LoopFinder = LoopFinder.new(),
 }
 
 // Appends the code's calls, and their targets.
@@ -204,16 +231,16 @@ fn CallFinder.find(
   // Every position is stored, and only those of the right kind are kept, since a branch on an
   // instruction's kind often goes the wrong way.
   @call_positions.grow_to(code.size, 0)
-  @jump_positions.grow_to(code.size, 0)
-  var call_count = 0, jump_count = 0
+  @branch_positions.grow_to(code.size, 0)
+  var call_count = 0, branch_count = 0
   for position, instruction in code {
     invariant 0 <= call_count <= position,
       are_call_positions(@call_positions[..call_count], code[..position])
 
     @call_positions[call_count] = u32(position)
-    @jump_positions[jump_count] = u32(position)
+    @branch_positions[branch_count] = u32(position)
     call_count += Int(instruction is :call(_, _, _))
-    jump_count += Int(instruction is :jump(_)) + Int(instruction is :jump_if(_, _))
+    branch_count += Int(instruction is :jump(_) | :jump_if(_, _) | :ret(_))
   }
 
   if call_count == 0 { return }
@@ -228,39 +255,14 @@ fn CallFinder.find(
     callees.push(callee)
   }
 
-  @find_depths(code, jump_count, edit calls[first..])
+  if @should_find_loops { @find_depths(code, branch_count, edit calls[first..]) }
 }
 
-fn CallFinder.find_depths(edit self, code: [Instruction], jump_count: Int, edit calls: [Call]) {
+fn CallFinder.find_depths(edit self, code: [Instruction], branch_count: Int, edit calls: [Call]) {
   claim every nth, call in calls {
     call == Call { ..(old calls)[nth], loop_depth: call.loop_depth }
   }
 
-  var has_loop = false
-  for position in reverse @jump_positions[..jump_count] {
-    start = code[position].jump_target() else panic("it was found to be a jump")
-    if start > position { continue }
-    if not has_loop {
-      has_loop = true
-      @is_loop_start.clear()
-      @is_loop_start.grow_to(code.size, false)
-      @depth_changes.clear()
-      @depth_changes.grow_to(code.size + 1, 0)
-    }
-
-    is_last = i32(not replace(edit @is_loop_start[start], true))
-    @depth_changes[start] += is_last
-    @depth_changes[position + 1] -= is_last
-  }
-
-  if not has_loop { return }
-  var depth: i32 = 0
-  for edit change in @depth_changes {
-    depth += change
-    change = depth
-  }
-
-  for edit call in calls {
-    call.loop_depth = u8(min(@depth_changes[call.position], 255))
-  }
+  if not @loop_finder.find(code, @branch_positions[..branch_count]) { return }
+  for edit call in calls { call.loop_depth = @loop_finder.depth_at(call.position) }
 }

@@ -56,6 +56,19 @@ fn check_unread_parameters() {
   if outcome.module.functions[0].code.size != 3 + 1 { panic("unread still has moves") }
 }
 
+// Each loop starts with a call. Looking for the loops at every depth would take hours.
+fn check_deep_nesting() {
+  depth = 300_000
+  var source = "fn leaf(0) \{ ret 0 }  fn main(0) \{"
+  for n in 0..depth { source.add(" top{n}: r0 = call leaf()") }
+  for n in reverse 0..depth { source.add(" jump_if input, top{n}") }
+  outcome = inliner.inline_calls(assembly.parse(source + " ret 0 }"), 0)
+  if outcome.decisions.size != depth
+      or outcome.decisions.any(each => each.count != 8.pow(min(each.origin.instruction + 1, 16))) {
+    panic("nested loops have the wrong counts")
+  }
+}
+
 fn main() {
   // Copies nest until they've used every register.
   deep = checked("deep", chain(100_000, "r0 = call NEXT(r0)  r0 = mul r0, 3  ret r0"), 1 << 30)
@@ -85,4 +98,5 @@ fn main() {
   }
 
   check_unread_parameters()
+  check_deep_nesting()
 }

@@ -5,6 +5,9 @@
 //
 // It also runs the module with every parameter read. Those answers are from before the inliner knew
 // of unread parameters.
+//
+// Those with no profile are newer. They came from the inliner as it was before its present rule for
+// loops, given the counts that tests/plain_counts.tests guesses.
 
 import graph { Graph }
 import random
@@ -67,9 +70,9 @@ fn main() {
   skewed = programs.skewed_counts(edit rng, module)
   bytes = encoding.encode(module)
 
-  check(bytes, 5, none, 246_727, 0x8703_ef7c_679c_e154)
-  check(bytes, 20, none, 409_850, 0xb648_adc2_770d_fb81)
-  check(bytes, 100, none, 825_095, 0xbe10_5069_072d_9209)
+  check(bytes, 5, none, 240_712, 0xd8e0_e45b_b579_c435)
+  check(bytes, 20, none, 418_518, 0x7d60_6b1a_f179_19fe)
+  check(bytes, 100, none, 833_317, 0xf2be_f81c_ceb4_42ba)
   check(bytes, 5, skewed, 208_635, 0xdca9_1e56_1c11_5c80)
   check(bytes, 20, skewed, 355_019, 0x322b_ee48_d88d_c470)
   check(bytes, 100, skewed, 650_440, 0x0661_d2e7_62c5_cec6)
@@ -80,14 +83,14 @@ fn main() {
   }
 
   all_read = encoding.encode(programs.reading_every_parameter(module))
-  check(all_read, 5, none, 213_192, 0x25b0_2470_e34d_df71)
-  check(all_read, 20, none, 372_105, 0xfb4c_9027_21a2_d659)
-  check(all_read, 100, none, 796_411, 0x6f19_4823_58ca_603c)
+  check(all_read, 5, none, 207_784, 0xeefb_6eb7_795b_92e9)
+  check(all_read, 20, none, 380_758, 0x2a5e_57dc_97f2_3864)
+  check(all_read, 100, none, 807_109, 0x6978_73fb_5ca4_2ae1)
   check(all_read, 5, skewed, 182_099, 0x594a_8491_0793_c723)
   check(all_read, 20, skewed, 324_467, 0xef1e_acc4_28bd_3370)
   check(all_read, 100, skewed, 631_049, 0x42be_aec1_ee2d_a706)
 
   exports = programs.uncalled(module)
-  check(all_read, 5, none, 600_923, 0x507a_42d3_e165_646f, exports)
+  check(all_read, 5, none, 581_857, 0xdf91_60c6_6c7d_2ac0, exports)
   check(all_read, 100, skewed, 708_890, 0x52cb_8aa2_01b7_5725, exports)
 }
