@@ -88,6 +88,11 @@ go by one rule, however the blocks are laid out, and with or without exports:
 - **Code that the function's start can't reach** is in no loop, and makes nothing a head.
 - **A call's count** is its function's runs, times 8 for each loop that it's in.
 
+**A guess stops at 2^48,** which is 281,474,976,710,656. Sixteen nested loops reach that, whether
+they're in one function or along a chain of calls. Below them, a call in a loop has the same count
+as one outside it, and may lose the allowance to it. A profile avoids this, since its counts can be
+as large as any Int.
+
 ## Unread parameters
 A parameter is unread if no instruction of its function, as it is in the input, has that register as
 an operand. Any such operand is a read, even one in dead code, after a write, or passed to a call

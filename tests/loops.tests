@@ -90,6 +90,29 @@ test counts_in {
   "outer: r0 = input  in: CALL  jump_if input, in  jump_if input, outer  ret r0  jump in" => [64]
 }
 
+test "below 16 loops, a call in a loop ties with one outside it, unless there's a profile" {
+  var source = ""
+  for n in 0..16 {
+    source.add("fn f{n}(0) \{ again: r0 = call f{n + 1}()  jump_if input, again  ret r0 }")
+  }
+
+  module = with_step(
+    source
+      + `fn f16(0) { r0 = call step(r0)  again: r0 = call step(r0)  jump_if input, again  ret r0 }`
+  )
+  expect module.size == 627 and guessed(module)[16] == [0, 281_474_976_710_656, 281_474_976_710_656]
+  expect inlined(inliner.inline_calls(module, 10)) == ["16:0 best_score 281474976710656 10"]
+
+  var profile = counts.guess(module)
+  profile.functions[16].calls[1] *= 8
+  expect inlined(inliner.inline_calls(module, 10, profile))
+    == ["16:1 best_score 2251799813685248 10"]
+}
+
+fn inlined(outcome: inliner.Outcome) -> List<Text> {
+  story(outcome.decisions.filter(made => made.reason.is_inlined))
+}
+
 // ## Drawn functions
 
 const call = Instruction.call(0, 1, [])
