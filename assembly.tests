@@ -68,3 +68,18 @@ test complaint {
   `fn f(0) { ret 0 } fn f(0) { ret 0 }` => "22: f is defined twice"
   `fn f(0) { output 1 }`                => "function f: it doesn't end with a ret or a jump"
 }
+
+// ## Names
+
+// `main` calls a second function, and then itself.
+fn named(second: Str) -> Module {
+  var functions =
+    parse(`fn main(0) { r0 = call g()  r0 = call main()  ret r0 }  fn g(0) { ret 1 }`).functions
+  functions[1].name = second
+  Module.new(functions)
+}
+
+test "a listing reads back whatever a function is called" {
+  module = named(each(" g", "Vec::push", "é", "", "main", "a\"b\\c // } \n d"))
+  expect parse(listing(module)) == module
+}
