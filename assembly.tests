@@ -1,3 +1,6 @@
+import random
+import ./tests/programs
+
 const sample = `
   fn main(0, 3) {
     r0 = input
@@ -82,4 +85,35 @@ fn named(second: Str) -> Module {
 test "a listing reads back whatever a function is called" {
   module = named(each(" g", "Vec::push", "é", "", "main", "a\"b\\c // } \n d"))
   expect parse(listing(module)) == module
+}
+
+// Joined at random, these make names that are equal, or that look like each other's forms.
+const pieces: List<Text> = [
+  "f", "fn", "r0", "-1", "#", "#1", "\"", "\\", "//", "(", "}", ":", " ", "\n", "\r", "\\n", "é",
+]
+
+test "any valid module's listing reads back as that module" (seed: u32, any_name: Text) {
+  var rng = random.new(seed)
+  var functions = (if rng.chance(0.5) {
+    programs.module(edit rng)
+  } else {
+    programs.roomy_module(edit rng)
+  }).functions
+
+  choices = pieces.first_items(rng.between(1, pieces.size)) + [any_name]
+  for edit function in functions {
+    function.name = List.filled_by(rng.below(4), _ => choices[rng.below(choices.size)]).join("")
+  }
+
+  module = Module.new(functions)
+  expect parse(listing(module)) == module
+}
+
+test "a name can hold every character" {
+  var name = ""
+  for code in u32(0)..0x11_0000 {
+    if Char.of(code) is some(c) { name.push_char(c) }
+  }
+
+  expect parse(listing(named(name))) == named(name)
 }
