@@ -19,6 +19,7 @@
 9. Every export is kept. Every other function is kept exactly when an export can still reach it.
 10. The growth in a decision is exact.
 11. A call that can't run twice in one run of its function is never guessed to be in a loop.
+12. Any valid module's listing reads back as that module.
 
 ## Other rules that a user would notice
 - An allowance that would take the module to 4 GiB is cut to what the format can hold, and a

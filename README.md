@@ -63,6 +63,18 @@ The instructions are a move, seven operators (`add sub mul div rem less equal`),
 `jump_if`, `call` and `ret`. An operand is a register, a constant or `input`, which consumes a value
 each time that it's evaluated. The format holds 65,535 registers a function, and under 4 GiB in all.
 
+## Names in a listing
+`assembly.parse` reads any module's `listing` back as that module.
+
+| A name that | Is written | As in |
+|-|-|-|
+| is a word of ASCII letters, digits, `_`, `-` and `.` | as it is | `fn square(1)` |
+| is anything else, or is empty | as a JSON string | `fn "Vec::push"(2)`, `fn ""(0)`, `fn "a\"b\n"(0)` |
+| several functions share | the same, and then `#` and the function's number | `fn max#3(2)`, `fn "Vec::new"#4(0)` |
+
+A call spells the name just as its function does, as in `r0 = call max#3(r0, 1)`. The number isn't
+part of the name, and in a text that you write, it can be any that tells the functions apart.
+
 ## How calls are chosen
 - **Savings** are a call's count times 8 instructions, plus 1 for each argument that needs no move.
   That's a register passed to a parameter that the target never writes, which the copy reads in
@@ -282,6 +294,5 @@ fails
   it makes no difference how the work is divided among cores.
 - With a stack limit of 65,535, the benchmark's module gets the answers that are on record. With a
   profile and every parameter read, it gets those from before the rule on unread parameters.
-- Bytes read back as the module that was written. So does a listing, if the functions' names are
-  distinct, and made of ASCII letters, digits, `_`, `-` and `.`.
+- Bytes read back as the module that was written. So does a listing, whatever the names.
 - The interpreter is right.

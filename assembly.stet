@@ -10,13 +10,19 @@
 //     }
 //
 // A function gets as many registers as it uses, unless it asks for more, as in `fn f(1, 8)`.
+//
+// A name that isn't a plain word is a JSON string, as in `fn "Vec::push"(2)`. Functions that share
+// a name are told apart by a `#` and a number, as in `fn max#3(2)`. A call spells the name as its
+// function does.
 
 pub module
 
+import json
 import scan
 import ./bytecode { Function, Instruction, Module, Operand, Operator, Register }
 
 const word_bytes = ascii_set_where(c => c is 'a'..='z' | 'A'..='Z' | '0'..='9' | '_' | '-' | '.')
+const digits = ascii_set("0123456789")
 
 // A use of a function's name or a label, which may come before its definition.
 type Mention { name: Str, offset: Size, function: Size, instruction: Size }
@@ -28,9 +34,12 @@ pub fn parse(source: Str) -> Module fails bytecode.Invalid | scan.ParseError {
   var names = Map<Str, u32>()
   while parser.scanner.skip_to_token() is not none {
     if not parser.scanner.eat_keyword("fn", word_bytes) { fail parser.scanner.error("expected fn") }
-    name = parser.word()
-    if names.has(name) { fail parser.error_at(name, "{name} is defined twice") }
-    names[name] = u32(parser.functions.size)
+    (name, spelling) = parser.name()
+    if names.has(spelling) {
+      fail parser.error_at(spelling, "{spelling} is defined twice")
+    }
+
+    names[spelling] = u32(parser.functions.size)
     parser.function(name)
   }
 
@@ -44,7 +53,7 @@ pub fn parse(source: Str) -> Module fails bytecode.Invalid | scan.ParseError {
   Module.new(take parser.functions)
 }
 
-fn Parser.function(edit self, name: Str) {
+fn Parser.function(edit self, take name: Text) {
   @scanner.expect_token("(")
   parameters = @count()
   var registers = if @scanner.eat_token(",") { @count() } else { parameters }
@@ -86,13 +95,13 @@ fn Parser.instruction(edit self, position: Size, edit jumps: List<Mention>) -> I
     "output" => :output(@operand())
     "ret" => :ret(@operand())
     "jump" => {
-      jumps.push(@mention(position))
+      jumps.push(@mention(@word(), position))
       :jump(0)
     }
     "jump_if" => {
       condition = @operand()
       @scanner.expect_token(",")
-      jumps.push(@mention(position))
+      jumps.push(@mention(@word(), position))
       :jump_if(condition, 0)
     }
     else => {
@@ -115,7 +124,7 @@ fn Parser.assignment(edit self, to: Register, position: Size) -> Instruction {
     return :move(to, to_operand(word) else fail @error_at(word, "expected a value"))
   }
 
-  callee = @mention(position)
+  callee = @mention(@name().1, position)
   @calls.push(callee)
   @scanner.expect_token("(")
   var arguments = List<Operand>()
@@ -133,6 +142,29 @@ fn Parser.word(edit self) -> Str {
   word
 }
 
+// A function's name, and how it's spelled here.
+fn Parser.name(edit self) -> (Text, Str) {
+  is_quoted = @scanner.skip_to_token() == '"'
+  start = @scanner.offset()
+  name: Text = if is_quoted { @quoted() } else { @word() }
+  if @scanner.eat("#") and @scanner.eat_while(digits).is_empty() {
+    fail @scanner.error("expected a number")
+  }
+
+  (name, @scanner.text_since(start))
+}
+
+fn Parser.quoted(edit self) -> Text {
+  start = @scanner.offset()
+  @scanner.expect_token("\"")
+  while @scanner.next() is some(c) and c != '"' {
+    if c == '\\' { _ = @scanner.next() }
+  }
+
+  json.unquote(@scanner.text_since(start))
+    else fail @scanner.error_at(start, "expected a JSON string")
+}
+
 fn Parser.count(edit self) -> u16 {
   word = @word()
   to_count(word) else fail @error_at(word, "expected a count from 0 to {bytecode.max_registers}")
@@ -143,8 +175,10 @@ fn Parser.operand(edit self) -> Operand {
   to_operand(word) else fail @error_at(word, "expected an operand")
 }
 
-fn Parser.mention(edit self, instruction: Size) -> Mention {
-  name = @word()
+// `name` is what was just read.
+fn Parser.mention(self, name: Str, instruction: Size) -> Mention {
+  from name
+
   Mention { name, offset: @scanner.offset() - name.size, function: @functions.size, instruction }
 }
 
@@ -172,15 +206,16 @@ fn to_operand(word: Str) -> Operand? {
 
 // ## Printing
 
-// `parse` reads this back as the same module, if the functions' names are distinct words.
+// `parse` reads this back as the same module.
 pub fn listing(module: Module) -> Text {
+  names = spellings(module.functions)
   var out = ""
-  for function in module.functions {
-    out.add("fn {function.name}({function.parameters}, {function.registers}) \{\n")
+  for index, function in module.functions {
+    out.add("fn {names[index]}({function.parameters}, {function.registers}) \{\n")
     targets = Set.of(function.code.filter_map(instruction => instruction.jump_target()))
     for position, instruction in function.code {
       if targets.has(u32(position)) { out.add("L{position}:\n") }
-      out.add("  {instruction_text(module, instruction)}\n")
+      out.add("  {instruction_text(names, instruction)}\n")
     }
 
     out.add("}\n")
@@ -189,7 +224,20 @@ pub fn listing(module: Module) -> Text {
   out
 }
 
-fn instruction_text(module: Module, instruction: Instruction) -> Text {
+// No two are the same, since a name that's shared is followed by its function's number.
+fn spellings(functions: [Function]) -> List<Text> {
+  var uses = Map<Str, Int>()
+  for function in functions { uses.increment(function.name) }
+
+  List.filled_by(functions.size, index => {
+    name = functions[index].name
+    is_word = not name.is_empty() and name.bytes.all(byte => word_bytes.has(byte))
+    written: Text = if is_word { name } else { json.quote(name) }
+    if uses.get(name) == 1 { written } else { "{written}#{index}" }
+  })
+}
+
+fn instruction_text(names: [Text], instruction: Instruction) -> Text {
   match instruction {
     :move(to, value) => "r{to} = {operand_text(value)}"
     :compute(operator, to, left, right) => {
@@ -199,7 +247,7 @@ fn instruction_text(module: Module, instruction: Instruction) -> Text {
     :jump(target) => "jump L{target}"
     :jump_if(condition, target) => "jump_if {operand_text(condition)}, L{target}"
     :call(to, callee, arguments) => {
-      "r{to} = call {module.functions[callee].name}({arguments.map(operand_text).join(", ")})"
+      "r{to} = call {names[callee]}({arguments.map(operand_text).join(", ")})"
     }
     :ret(value) => "ret {operand_text(value)}"
   }

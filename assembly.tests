@@ -69,6 +69,12 @@ test complaint {
   `fn f(0) { a: a: ret 0 }`             => "16: a is defined twice"
   `fn f(0) { r0 = call g() ret 0 }`     => "21: g isn't defined"
   `fn f(0) { ret 0 } fn f(0) { ret 0 }` => "22: f is defined twice"
+  `fn "f(0) { ret 0 }`                  => "4: expected a JSON string"
+  `fn "f\q"(0) { ret 0 }`               => "4: expected a JSON string"
+  `fn "f\`                              => "4: expected a JSON string"
+  `fn f#(0) { ret 0 }`                  => "6: expected a number"
+  `fn f#1(0) { r0 = call f() ret 0 }`   => "23: f isn't defined"
+  `fn ""#1(0) { ret 0 } fn ""#1(0) {`   => "25: \"\"#1 is defined twice"
   `fn f(0) { output 1 }`                => "function f: it doesn't end with a ret or a jump"
 }
 
@@ -85,6 +91,19 @@ fn named(second: Str) -> Module {
 test "a listing reads back whatever a function is called" {
   module = named(each(" g", "Vec::push", "é", "", "main", "a\"b\\c // } \n d"))
   expect parse(listing(module)) == module
+}
+
+fn calls_listed(second: Str) -> List<Text> {
+  listing(named(second)).lines()[1..3].map(line => line.trim().trim_prefix("r0 = call "))
+}
+
+test calls_listed {
+  "g"         => [`g()`, `main()`]
+  "Vec::push" => [`"Vec::push"()`, `main()`]
+  "é"         => [`"é"()`, `main()`]
+  ""          => [`""()`, `main()`]
+  "main"      => [`main#1()`, `main#0()`]
+  "\"\\\n"    => [`"\"\\\n"()`, `main()`]
 }
 
 // Joined at random, these make names that are equal, or that look like each other's forms.
