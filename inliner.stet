@@ -7,9 +7,10 @@ import ./bytecode { Batch, Draft, Function, Module, ModuleSize, Place }
 import ./counts { Count, Profile }
 import ./passes/call_graph { is_on_cycle, is_reached }
 import ./passes/needs { Needs }
-import ./passes/plan { Plan, Site, SiteId }
-import ./passes/render { Placed, Renderer }
+import ./passes/plan { Plan }
+import ./passes/render { Renderer }
 import ./passes/schedule { Choices }
+import ./passes/sites { Site, SiteId }
 import ./passes/stretches
 import ./passes/survey { Survey }
 
@@ -311,11 +312,17 @@ fn carry_out(
   ).firsts
 
   // Each stretch explains the calls that are left in it, in its own part of the list.
+  // The positions of the kept functions' sites go in one list, and `offsets` has where each's
+  // begin.
   var bounds: List<Int> = [chosen.steps.size], end = chosen.steps.size
+  var offsets = List.filled(outlines.size, 0), site_count = 0
   for number in 1..firsts.size {
     for index in firsts[number - 1]..firsts[number] {
       if chosen.plan.needs.is_removed(index) { continue }
-      end += outlines[index].site_count - outlines[index].inlined_count
+      count = chosen.plan.sites.count(u32(index))
+      end += count - outlines[index].inlined_count
+      offsets[index] = site_count
+      site_count += count
     }
 
     bounds.push(end)
@@ -326,7 +333,8 @@ fn carry_out(
     write_stretch(module, surveyed, chosen, fates, firsts[number], firsts[number + 1], edit left)
   })
 
-  var batches = List<Batch>(), positions = List.filled(chosen.plan.sites.size, u32(0))
+  var batches = List<Batch>(), positions = List<u32>()
+  positions.reserve_exact(site_count)
   spec written = parts
   prove every k in 0..written.size {
     written[k].0.originals == module.functions[firsts[k]..firsts[k + 1]]
@@ -334,22 +342,18 @@ fn carry_out(
       and are_kept(written[k].0.functions, chosen.plan, firsts[k], firsts[k + 1])
   }
 
-  for number, (batch, copies) in take parts {
+  for number, (batch, placed) in take parts {
     invariant bytecode.replaced_size(batches)
       == bytecode.total_size(module.functions[..firsts[number]])
     invariant bytecode.added_size(batches) == chosen.plan.growth_between(0, firsts[number])
     invariant are_kept(bytecode.functions_in(batches), chosen.plan, 0, firsts[number])
 
     batches.push(batch)
-    for each in copies { positions[each.site] = each.position }
+    positions.extend(placed)
   }
 
   decisions[..chosen.steps.size].parallel_chunks(4096, (start, edit taken) => {
     for nth, edit made in taken {
-      if chosen.steps.get(start + nth + 16) is some(ahead) {
-        chosen.plan.sites.prefetch(ahead.site.index)
-      }
-
       step = chosen.steps[start + nth]
       reason: Reason = if step.is_last {
         :last_call
@@ -359,13 +363,16 @@ fn carry_out(
         :best_score
       }
 
-      place = Place { function: step.site.caller, instruction: positions[step.site.index] }
+      caller = step.site.caller
+      instruction = if chosen.plan.needs.is_removed(caller) {
+        0
+      } else {
+        positions[offsets[caller] + chosen.plan.sites.number(step.site)]
+      }
+
+      place = Place { function: caller, instruction }
       made = decision(
-        chosen.plan,
-        chosen.plan.sites[step.site.index],
-        place,
-        reason,
-        step.growth,
+        chosen.plan, step.shape, step.origin, step.count, place, reason, step.growth,
         step.bytes_left,
       )
     }
@@ -377,7 +384,7 @@ fn carry_out(
 
 const functions_per_prefetch = 32
 
-// Returns the functions from `first` up to `end` that are kept, and where each copy in them begins.
+// Returns the functions from `first` up to `end` that are kept, and their sites' positions.
 fn write_stretch(
   module: Module,
   surveyed: Survey,
@@ -386,17 +393,19 @@ fn write_stretch(
   first: Int,
   end: Int,
   edit left: [Decision],
-) -> (Batch, List<Placed>) {
+) -> (Batch, List<u32>) {
   require 0 <= first <= end <= module.functions.size
   proved require surveyed.describes(module.functions), chosen.plan.is_for(module, surveyed)
   claim result.0.originals == module.functions[first..end]
   claim result.0.size == chosen.plan.growth_between(first, end)
   claim are_kept(result.0.functions, chosen.plan, first, end)
 
-  var renderer = Renderer.new(), batch = Batch.new(), copies = List<Placed>(), explained = 0
+  var renderer = Renderer.new(), batch = Batch.new(), positions = List<u32>(), explained = 0
   var draft = Draft.new()
   batch.reserve(end - first, left.size)
-  copies.reserve_exact(chosen.plan.outlines[first..end].sum(outline => Int(outline.inlined_count)))
+  positions.reserve_exact(
+    left.size + chosen.plan.outlines[first..end].sum(outline => Int(outline.inlined_count))
+  )
   for function in u32(first)..u32(end) {
     // Each function that's been written grew as the plan predicted.
     invariant batch.size == chosen.plan.growth_between(first, function)
@@ -426,23 +435,22 @@ fn write_stretch(
       chosen.plan.outlines[function].registers,
       edit draft,
     )
-    for placed in renderer.placed {
-      site = chosen.plan.sites[placed.site]
-      if site.inner is not none {
-        copies.push(placed)
-        continue
-      }
-
+    positions.extend(renderer.positions)
+    for number, position in renderer.positions {
+      site = chosen.plan.sites.nth(function, number)
+      if site.inner is not none { continue }
       growth = chosen.plan.cost(chosen.plan.shapes[site.shape])
       reason = reason_to_leave(chosen, function, site) else panic("a call that fits was left")
-      place = Place { function, instruction: placed.position }
-      left[explained] = decision(chosen.plan, site, place, reason, growth, chosen.bytes_left)
+      place = Place { function, instruction: position }
+      left[explained] = decision(
+        chosen.plan, site.shape, site.origin, site.count, place, reason, growth, chosen.bytes_left,
+      )
       explained += 1
     }
   }
 
   if explained != left.size { panic("the calls that are left were miscounted") }
-  (batch, copies)
+  (batch, positions)
 }
 
 fn new_number(target: Fate) -> u32 {
@@ -462,20 +470,22 @@ fn reason_to_leave(chosen: Choices, caller: u32, site: Site) -> Reason? {
 
 inline fn decision(
   planned: Plan,
-  site: Site,
+  shape_number: u32,
+  origin: Place,
+  count: Count,
   place: Place,
   reason: Reason,
   growth: Int,
   bytes_left: Int,
 ) -> Decision {
-  shape = planned.shapes[site.shape]
+  shape = planned.shapes[shape_number]
   Decision {
     reason,
     callee: shape.callee,
-    origin: site.origin,
+    origin,
     place,
-    count: site.count,
-    savings: schedule.savings(shape, site.count),
+    count,
+    savings: schedule.savings(shape, count),
     growth,
     bytes_left,
   }

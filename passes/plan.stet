@@ -11,28 +11,10 @@ import ./call_trees { Input, Node }
 import ./cycles { Cycles }
 import ./needs { Need, Needs, removed_bytes }
 import ./shapes { Grouping, Shape, are_members }
+import ./sites { Home, Site, SiteId, Sites, are_at_home }
 import ./stretches { Stretches }
 import ./survey { Survey }
 import ./call_graph
-
-// A call that's in the input, or a copy of one.
-pub data Site {
-  origin: Place,  // The call in the input.
-  shape: u32,
-  count: Count,
-
-  // The first register that's free at the call. A copy's registers are dead once it has returned,
-  // so copies that aren't nested use the same ones.
-  base: u16,
-
-  // Once the call is inlined, this is how many of its function's sites come before the copy's.
-  inner: u32? = none,
-
-  home: ProofOnly<Home> = proof_only(Home { function: 0, number: 0 }),
-}
-
-// The function that holds a site, and how many of that function's sites are older.
-pub spec data Home { function: u32, number: Int }
 
 const blank_site = Site {
   origin: Place { function: 0, instruction: 0 },
@@ -41,20 +23,9 @@ const blank_site = Site {
   base: 0,
 }
 
-// A site, by the function that holds it and its position in the plan's list. Of a function's sites,
-// the later ones are the newer.
-pub data SiteId { caller: u32, index: u32 }
-
-// Sites that are together in the list: a function's own calls, or those of one copy. `earlier` is
-// the function's block before this one, and `listed` is the function's sites up to this block's
-// end.
-pub data Block { first: u32, size: u32, earlier: u32? = none, listed: ProofOnly<List<Int>> }
-
 pub data Outline {
   runs: i128,  // How often the host and the calls that remain enter the function.
   growth: Int = 0,
-  newest: Block,
-  site_count: u32,
   inlined_count: u32 = 0,
 
   // The shapes of the calls to this function.
@@ -71,8 +42,7 @@ pub type Plan {
   pub readonly stack_limit: Int,          // How many registers a recursive function may gain.
   pub readonly needs: Needs,
   pub readonly shapes: List<Shape>,
-  pub readonly sites: List<Site>,  // The input's calls in order, and then those of each copy.
-  older_blocks: List<Block> = [],
+  pub readonly sites: Sites,
 
   // The input's calls of each shape in turn, and where each shape's begin.
   pub readonly members: List<u32>,
@@ -82,12 +52,11 @@ pub type Plan {
   pub readonly forest: ProofOnly<Forest>,
 }
   claim @is_recursive.size == @outlines.size, shapes_are_current(@shapes, @outlines)
-  claim every site in @sites { site.shape < @shapes.size }
-  claim blocks_are_linked(@outlines, @older_blocks), sites_are_listed(@sites, @outlines)
   claim cycles.marks_every_cycle(@is_recursive, @input.functions)
   claim are_within_limit(@outlines, @is_recursive, @input, @stack_limit)
   claim needs_are_current(@needs.functions, @outlines, @input)
   claim @forest.has_growth_of(@outlines, @input)
+  claim @forest.has_sizes_of(@sites, @needs)
   claim @forest.has_nodes_for(@sites, @shapes, @outlines, @input)
 
 // Each function's tree of calls, which has a node for each of its sites, from the oldest.
@@ -169,10 +138,6 @@ pub spec fn Plan.is_recursive_shape(self, shape: Int) -> Bool {
   @shapes.get(shape) is some(found) and @is_recursive.get(found.callee) == true
 }
 
-pub spec fn Plan.has_site(self, id: SiteId) -> Bool {
-  id.index < @sites.size and @sites[id.index].home.function == id.caller
-}
-
 // Whether it's still a call in the module, its target isn't recursive, and its caller has the
 // registers and the stack for it.
 pub spec fn Plan.is_open(self, site: Site) -> Bool {
@@ -188,15 +153,16 @@ pub spec fn Plan.is_open(self, site: Site) -> Bool {
 }
 
 pub spec fn Plan.can_inline(self, id: SiteId) -> Bool {
-  @has_site(id) and @is_open(@sites[id.index])
+  @sites.at(id) is some(site) and @is_open(site)
 }
 
 // Whether nothing has been inlined.
 pub spec fn Plan.is_initial(self) -> Bool {
   opaque
-  are_in_input_order(@sites)
+  @sites.is_initial()
+    and are_in_input_order(@sites.own)
     and @first_members.size == @shapes.size + 1
-    and are_members(@members, @first_members, @sites.map(site => site.shape))
+    and are_members(@members, @first_members, @sites.own.map(site => site.shape))
 }
 
 pub spec fn are_in_input_order(sites: [Site]) -> Bool {
@@ -223,9 +189,9 @@ pub fn Plan.new(
   claim result.is_initial(), result.is_for(module, surveyed), total_growth(result.outlines) == 0
   claim result.stack_limit == stack_limit, result.needs == old needs
 
-  var ((grouping, sites), (guesses, is_recursive)) = stretches.both(
+  var ((grouping, own), (guesses, is_recursive)) = stretches.both(
     surveyed.calls.size,
-    () => (Grouping.new(module, surveyed), blank_sites(surveyed.calls.size)),
+    () => (Grouping.new(module, surveyed), List.filled(surveyed.calls.size, blank_site)),
     () => {
       found = Cycles.new(surveyed)
       (
@@ -236,12 +202,13 @@ pub fn Plan.new(
   )
 
   sources = Sources { module, surveyed, grouping, profile, guesses, needs }
-  fill_sites(edit sites, sources)
+  fill_sites(edit own, sources)
   outlines =
-    stretches.filled_by(module.functions.size, function => outline_of(function, sites, sources))
-  proof starts_sound(sites, outlines, sources)
+    stretches.filled_by(module.functions.size, function => outline_of(function, own, sources))
+  proof starts_sound(own, outlines, sources)
+  all = Sites.new(own, surveyed.first_calls)
   spec input = Input { functions: module.functions, templates: surveyed.templates }
-  proof starts_with_roots(sites, outlines, sources, input)
+  proof starts_with_roots(all, outlines, sources, input)
 
   Grouping { shapes, members, first_members, .. } = take grouping
   Plan {
@@ -250,7 +217,7 @@ pub fn Plan.new(
     stack_limit,
     needs,
     shapes,
-    sites,
+    sites: all,
     members,
     first_members,
     input: proof_only(input),
@@ -330,50 +297,16 @@ inline fn outline_of(function: Int, sites: [Site], sources: Sources) -> Outline 
     runs += sites[call].count
   }
 
-  first = sources.surveyed.first_calls[function]
-  size = u32(sources.surveyed.callees_of(function).size)
   registers = sources.module.functions[function].registers
-  Outline {
-    runs,
-    newest: Block { first, size, listed: proof_only(indexes(first, size)) },
-    site_count: size,
-    first_shape,
-    shapes_end,
-    registers,
-    input_registers: registers,
-  }
+  Outline { runs, first_shape, shapes_end, registers, input_registers: registers }
 }
 
-// The spare room is for the sites of copies, and takes no memory until it's used.
-fn blank_sites(count: Size) -> List<Site> {
-  claim result.size == count
+// A function's site that has this many older ones.
+pub inline fn Plan.site(self, function: u32, number: Int) -> Site {
+  claim result.home == Home { function, number }
+  claim @forest.node_at(result.home) is some(node) and result.is_node(node)
 
-  var sites = List<Site>()
-  sites.reserve(3 * count)
-  sites.grow_to(count, blank_site)
-  sites
-}
-
-// Visits a function's blocks from the newest to the oldest, each with the number of sites before
-// it.
-pub inline fn Plan.each_block(self, function: u32, visit: fn(Block, u32)) {
-  var block = @outlines[function].newest, before = @outlines[function].site_count
-  loop {
-    invariant before <= @outlines[function].site_count, block.is_linked_to(@older_blocks)
-    invariant block.listed == @outlines[function].newest.listed[..before]
-
-    before -= block.size
-    visit(block, before)
-    earlier = block.earlier else break
-    block = @older_blocks[earlier]
-  }
-}
-
-// Starts to fetch the first sites that a copy of this function would read.
-pub fn Plan.prefetch_sites(self, function: u32) {
-  newest = @outlines[function].newest
-  for nth in 0..6 by 2 { @sites.prefetch(newest.first + min(nth, newest.size)) }
-  @older_blocks.prefetch(newest.earlier else 0)
+  @sites.nth(function, number)
 }
 
 // How many registers the caller needs for a copy at this site.
@@ -415,56 +348,29 @@ pub fn Plan.cost(self, shape: Shape) -> Int {
 
 // All that inlining a call does to the sites and the shapes.
 pub spec fn Plan.follows_from(self, before: Plan, id: SiteId) -> Bool {
-  call = before.sites.get(id.index) else return false
-  @shapes.size == before.shapes.size
-    and @sites.size >= before.sites.size
-    and (every number, was in before.shapes {
+  call = before.sites.at(id) else return false
+  taken = before.shapes.get(call.shape) else return false
+  @sites.follows_from(before.sites, id, taken.callee)
+    and @shapes.size == before.shapes.size
+    and every number, was in before.shapes {
       if was.callee == id.caller {
-        @shapes[number].has_grown(was, before.shapes[call.shape].growth)
+        @shapes[number].has_grown(was, taken.growth)
       } else {
         @shapes[number] == was
-      }
-    })
-    and (every index, was in before.sites {
-      @sites[index].is_still(was)
-        and if index == id.index {
-          @sites[index].inner is not none
-        } else {
-          @sites[index].inner == was.inner
-        }
-    })
-    and every index in before.sites.size..@sites.size {
-      @sites[index].home.function == id.caller and any original in 0..before.sites.size {
-        @sites[index].is_copy_of(@sites[original])
-          and @sites[original].home.function == before.shapes[call.shape].callee
       }
     }
 }
 
-pub spec fn Site.is_still(self, was: Site) -> Bool {
-  @origin == was.origin
-    and @shape == was.shape
-    and @base == was.base
-    and @home == was.home
-    and @count <= was.count
-}
-
-pub spec fn Site.is_copy_of(self, original: Site) -> Bool {
-  @origin == original.origin
-    and @shape == original.shape
-    and @base >= original.base
-    and (@inner is none) == (original.inner is none)
-}
-
 // Replaces a call with a copy of its target as that is now, with all that's been inlined into it.
-// The copy's sites go at the end of the list. If it was a last call, the target is removed.
+// The copy's sites are its caller's newest. If it was a last call, the target is removed.
 pub fn Plan.inline_call(edit self, id: SiteId) {
-  require id.index < @sites.size, @sites[id.index].inner is none
-  require @shapes[@sites[id.index].shape].callee != id.caller
+  require @sites.get(id) is some(call)
+    and call.inner is none
+    and @shapes[call.shape].callee != id.caller
   proved require @can_inline(id)
 
-  spec taken = (old @shapes)[(old @sites)[id.index].shape]
-  claim @follows_from(old self, id), old @sites.size <= u32.max_value()
+  spec taken = (old @shapes)[(old @sites).at(id)?.shape else 0]
+  claim @follows_from(old self, id)
   claim @has_terms_of(old self), @is_recursive == old @is_recursive
   claim @growth() == (old self).growth() + taken.growth - (old self).freed_by(taken.callee)
 
@@ -475,10 +381,10 @@ pub fn Plan.inline_call(edit self, id: SiteId) {
       or @freed_by(function) <= (old self).freed_by(function)
   }
 
-  site = @sites[id.index]
+  site = @sites.get(id) else panic("it's required")
   callee = @shapes[site.shape].callee
-  first_copied = @sites.size
-  @copy_target(id)
+  first_copied = @sites.copied_in(id.caller).size
+  @copy_target(id, site)
   if not @needs.has_list() { return }
 
   if @has_last_call(callee) {
@@ -489,7 +395,7 @@ pub fn Plan.inline_call(edit self, id: SiteId) {
     if site.count == 0 { @forget_runs_from(callee) }
   } else {
     spec uncounted = @needs.functions
-    for copied in @sites[first_copied..] {
+    for copied in @sites.copied_in(id.caller)[first_copied..] {
       invariant only_gain_calls(uncounted, @needs.functions)
 
       if copied.inner is none { @needs.functions[@shapes[copied.shape].callee].calls += 1 }
@@ -504,44 +410,31 @@ fn Plan.forget_runs_from(edit self, function: u32) {
   claim differ_only_in_runs(old @outlines, @outlines),
     total_growth(@outlines) == total_growth(old @outlines)
 
-  var block = @outlines[function].newest
-  loop {
+  @sites.each_in(function, site => {
     invariant differ_only_in_runs(old @outlines, @outlines)
 
-    for site in @sites[block.first..block.first + block.size] {
-      if site.inner is none { @outlines[@shapes[site.shape].callee].runs -= site.count }
-    }
-
-    earlier = block.earlier else break
-    block = @older_blocks[earlier]
-  }
+    if site.inner is none { @outlines[@shapes[site.shape].callee].runs -= site.count }
+  })
 }
 
-fn Plan.copy_target(edit self, id: SiteId) {
-  proved require @can_inline(id), @shapes[@sites[id.index].shape].callee != id.caller
-  claim @follows_from(old self, id), old @sites.size <= u32.max_value()
-  claim @growth() == (old self).growth() + (old @shapes)[(old @sites)[id.index].shape].growth
+fn Plan.copy_target(edit self, id: SiteId, site: Site) {
+  proved require @can_inline(id), @sites.at(id) == site, @shapes[site.shape].callee != id.caller
+  claim @follows_from(old self, id)
+  claim @growth() == (old self).growth() + (old @shapes)[site.shape].growth
   claim @needs.functions.size == old @needs.functions.size
   claim every function, was in old @needs.functions {
     now = @needs.functions[function]
     now.standing == was.standing
       and now.calls == was.calls
       and now.size
-        == was.size
-          + if function == id.caller {
-            (old @shapes)[(old @sites)[id.index].shape].growth
-          } else {
-            0
-          }
+        == was.size + if function == id.caller { (old @shapes)[site.shape].growth } else { 0 }
   }
 
-  site = @sites[id.index]
   shape = @shapes[site.shape]
+  if @needs.is_removed(shape.callee) { panic("a function that's still called was removed") }
   callee = @outlines[shape.callee]
   registers = u16(@registers_for(site))
-  offset = @outlines[id.caller].site_count
-  first = u32(@sites.size)
-  @sites[id.index].inner = offset
+  @sites.inline_call(id, shape.callee, callee.runs)
   @outlines[shape.callee].runs -= site.count
   if edit @needs.functions.get(id.caller) is some(need) {
     need.size = u32(need.size + shape.growth)
@@ -552,23 +445,9 @@ fn Plan.copy_target(edit self, id: SiteId) {
   caller.registers = max(caller.registers, registers)
   caller.inlined_count += 1 + callee.inlined_count
   grow_shapes(edit @shapes, caller, shape.growth)
-  if callee.site_count > 0 {
-    add_block(edit caller, edit @older_blocks, first, callee.site_count)
-    copy_sites(edit @sites, @older_blocks, callee, Copying {
-      call: site,
-      caller: id.caller,
-      offset,
-    })
-
-    proof copies_are_listed(old @sites, old @outlines, @sites, @outlines, id.caller)
-    prove every index in first..@sites.size {
-      @sites[index].is_copy_of(@sites[callee.newest.listed[index - first]])
-    }
-  }
-
   @forest = proof_only(@forest.after_inlining(site.home, shape.callee))
-  proof graft_has_growth(old self, id, @outlines)
-  proof graft_has_nodes(old self, id, @sites, @shapes, @outlines)
+  proof graft_has_growth(old self, id, site, @outlines)
+  proof graft_has_nodes(old self, id, site, @sites, @shapes, @outlines)
 }
 
 // Updates the shapes of the calls to a function that has grown.
@@ -587,77 +466,4 @@ inline fn grow_shapes(edit all: [Shape], grown: Outline, growth: Int) {
     affected.growth += growth
     affected.registers = grown.registers
   }
-}
-
-inline fn add_block(edit outline: Outline, edit older: List<Block>, first: u32, size: u32) {
-  spec listed = outline.newest.listed + indexes(first, size)
-  older.push(outline.newest)
-  outline.newest = Block { first, size, earlier: u32(older.size - 1), listed: proof_only(listed) }
-  outline.site_count += size
-}
-
-// A call that's being inlined. `offset` is how many sites its caller had.
-type Copying { call: Site, caller: u32, offset: u32 }
-
-// Appends a copy of each of the callee's sites, from the oldest.
-inline fn copy_sites(edit sites: List<Site>, older: [Block], callee: Outline, copying: Copying) {
-  proved require callee.is_linked_to(older), every block in older { block.is_linked_to(older) }
-  proved require every index in callee.newest.listed { 0 <= index < sites.size }
-  claim sites.size == old sites.size + callee.site_count, only_lose_counts(old sites, sites)
-  claim every index in old sites.size..sites.size {
-    copying.makes(
-      sites[index],
-      (old sites)[callee.newest.listed[index - old sites.size]],
-      index - old sites.size,
-    )
-  }
-
-  spec first = sites.size
-  spec listed = callee.newest.listed
-  sites.grow_by(callee.site_count, blank_site)
-  var block = callee.newest, end = sites.size
-  loop {
-    invariant block.is_linked_to(older), block.listed == listed[..end - first]
-    invariant only_lose_counts(old sites, sites)
-
-    end -= block.size
-    for nth in 0..block.size {
-      invariant every index in end..sites.size {
-        end + nth <= index < end + block.size
-          or copying.makes(sites[index], (old sites)[listed[index - first]], index - first)
-      }
-
-      edit original = sites[block.first + nth]
-      var copied = Site {
-        ..original,
-        base: copying.call.base + original.base,
-        home: proof_only(
-          Home { function: copying.caller, number: copying.offset + end + nth - first }
-        ),
-      }
-
-      if original.inner is some(inner) {
-        copied.inner = copying.offset + inner
-      } else {
-        copied.count = share(original.count, copying.call.count, callee.runs)
-        original.count -= copied.count
-      }
-
-      sites[end + nth] = copied
-    }
-
-    earlier = block.earlier else break
-    block = older[earlier]
-  }
-}
-
-// The part of a call's count that goes with `taken` of its function's runs, rounded down.
-fn share(count: Count, taken: Count, runs: i128) -> Count {
-  require taken <= runs
-
-  // Copying a call never makes up runs of it, and a function's last caller takes all that are left.
-  claim result <= count
-  claim if taken > 0 and taken == runs { result == count }
-
-  if taken == 0 { 0 } else { Int(i128(count) * taken / runs) }
 }

@@ -35,15 +35,11 @@ fn sample() -> Plan {
 }
 
 fn Plan.counts_in(self, caller: u32) -> List<Count> {
-  var sites = List<Site>()
-  @each_block(caller, (block, _) => {
-    sites = @sites[block.first..block.first + block.size] + sites
-  })
-
-  sites.filter(site => site.inner is none).map(site => site.count)
+  all = @sites.own_in(caller) + @sites.copied_in(caller)
+  all.filter(site => site.inner is none).map(site => site.count)
 }
 
-fn Plan.growth_of(self, id: SiteId) -> Int { @shapes[@sites[id.index].shape].growth }
+fn Plan.growth_of(self, id: SiteId) -> Int { @shapes[@sites.own[id.index].shape].growth }
 
 test "a copy takes its share of the counts from the original" {
   var plan = sample()
@@ -66,12 +62,6 @@ test "copies share registers unless they're nested" {
   plan.inline_call(first_call)
   plan.inline_call(second_call)
   expect plan.outlines[0].registers == 2 + 3
-  plan.inline_call(SiteId { caller: 0, index: 3 })
+  plan.inline_call(SiteId { caller: 0, index: 2 })
   expect plan.outlines[0].registers == 2 + 3 + 5
-}
-
-test share {
-  10, 1, 3 => 3
-  10, 0, 0 => 0
-  Int.max_value(), Int.max_value(), 2 * i128(Int.max_value()) => 0x3fff_ffff_ffff_ffff
 }

@@ -7,8 +7,9 @@ part proofs/queues
 
 import parallel
 import ../counts { Count }
-import ./plan { Plan, SiteId }
+import ./plan { Plan }
 import ./ranking
+import ./sites { SiteId }
 import ./stretches { Stretches }
 
 pub data Waiting { count: Count, site: SiteId }
@@ -93,7 +94,7 @@ pub fn Queues.new(initial: Plan) -> Queues {
 
 // Whether it's one of the input's calls, and has this shape.
 pub spec fn is_call_of(call: Waiting, shape: Int, initial: Plan) -> Bool {
-  initial.sites.get(call.site.index) is some(site)
+  initial.sites.own.get(call.site.index) is some(site)
     and site.shape == shape
     and site.count == call.count
     and site.origin.function == call.site.caller
@@ -137,7 +138,7 @@ inline fn sort_shape(edit calls: [Waiting], shape: Int, initial: Plan) {
   for nth, index in members {
     invariant every done in 0..nth { is_call_at(calls[done], members[done], initial) }
 
-    site = initial.sites[index]
+    site = initial.sites.own[index]
     calls[nth] = Waiting { count: site.count, site: SiteId { caller: site.origin.function, index } }
   }
 

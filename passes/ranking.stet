@@ -6,8 +6,8 @@
 
 part proofs/buckets, proofs/ranking
 
-import ./plan { SiteId }
 import ./shapes { Growth }
+import ./sites { SiteId }
 
 // It's wide enough for any count in any module, and narrow enough to multiply by a Growth exactly.
 pub type Savings = i128 where 0 <= it < 1 << 80

@@ -6,7 +6,8 @@ part proofs/registers, proofs/render
 import ../bytecode { Draft, Instruction, Module, Operand, Register }
 import ./call_graph { call_count }
 import ./call_trees { Input, Node }
-import ./plan { Home, Plan, Site }
+import ./plan { Plan }
+import ./sites { Home, Site }
 import ./survey { Survey }
 import ./template as templates { Template }
 
@@ -34,7 +35,11 @@ type Jump { at: Int, target: Int }
 
 // Its stacks are empty between functions, and are kept only for their memory.
 pub type Renderer {
-  pub readonly placed: List<Placed> = [],  // The last function's sites, from the oldest.
+  // Where each of the last function's sites is in the code, from the oldest: its call, or the start
+  // of the copy that replaced it.
+  pub readonly positions: List<u32> = [],
+
+  function: u32 = 0,
   suspended: List<Body> = [],
   renames: List<Register> = [0],  // Each body's part ends with a spare entry.
   starts: List<u32> = [],         // Where each source instruction begins in the output.
@@ -42,11 +47,8 @@ pub type Renderer {
   copied: List<u32> = [],      // The shapes of the calls that `prefetch` found to be inlined.
   own_starts: List<u32> = [],  // The same as `starts`, for the function's own code.
 
-  tree: ProofOnly<Tree> = proof_only(no_tree()),  // It has a node for each site that's placed.
+  tree: ProofOnly<Tree> = proof_only(no_tree()),  // It has a node for each of the function's sites.
 }
-
-// A site, and where it is in the code: its call, or the start of the copy that replaced it.
-pub data Placed { site: u32, position: u32 = 0 }
 
 pub spec fn Renderer.is_idle(self) -> Bool { @suspended.is_empty() }
 
@@ -65,13 +67,11 @@ pub fn Renderer.prefetch(
   var count = 0
   for function in first..end {
     if plan.needs.is_removed(function) { continue }
-    @copied.grow_to(count + plan.outlines[function].site_count, 0)
-    plan.each_block(function, (block, _) => {
-      for site in plan.sites[block.first..block.first + block.size] {
-        plan.shapes.prefetch(site.shape)
-        @copied[count] = site.shape
-        count += Int(site.inner is not none)
-      }
+    @copied.grow_to(count + plan.sites.count(function), 0)
+    plan.sites.each_in(function, site => {
+      plan.shapes.prefetch(site.shape)
+      @copied[count] = site.shape
+      count += Int(site.inner is not none)
     })
   }
 
@@ -105,21 +105,24 @@ pub fn Renderer.render(
 
   code = module.functions[index].code
   @tree = proof_only(tree_of(plan, index))
-  added = @gather(surveyed, plan, index)
-  draft.reserve(code.size + added)
+  @function = index
+  @positions.clear()
+  @positions.grow_to(plan.sites.count(index), 0)
+  draft.reserve(code.size + added_length(surveyed, plan, index))
   @own_starts.clear()
 
   // The function's own calls are its first sites. Each copy moves what follows it down.
   var shift = 0
   proof own_sites_are_roots(@tree, module, surveyed, plan, index)
-  for nth, site in plan.sites[surveyed.first_calls[index]..surveyed.first_calls[index + 1]] {
+  for nth in 0..surveyed.calls_of(index).size {
     invariant @own_starts.size <= code.size, draft.pending == code[@own_starts.size..]
     invariant draft.size == @tree.growth(0, nth), @suspended.is_empty()
 
     proof call_trees.runs_join(@tree.input, @tree.nodes, 0, nth, nth + 1)
+    site = plan.site(index, nth)
     position = site.origin.instruction
     prove @tree.has_site(nth, site, code[position])
-    @placed[nth].position = u32(position + shift)
+    @positions[nth] = u32(position + shift)
     if site.inner is none { continue }
     draft.keep(position - @own_starts.size)
     draft.skip()
@@ -144,27 +147,13 @@ fn Renderer.note_own_starts(edit self, end: Size, shift: Int) {
   for position in @own_starts.size..end { @own_starts.push(u32(position + shift)) }
 }
 
-// Lists a function's sites, and returns how many instructions its copies add.
-fn Renderer.gather(edit self, surveyed: Survey, plan: Plan, index: u32) -> Int {
-  proved require index < plan.outlines.size
-  claim are_placed(@placed, plan, tree_of(plan, index))
-
-  spec listed = plan.outlines[index].newest.listed
-  @placed.clear()
-  @placed.grow_to(plan.outlines[index].site_count, Placed { site: 0 })
+// How many instructions a function's copies add.
+fn added_length(surveyed: Survey, plan: Plan, index: u32) -> Int {
   var added = 0
-  plan.each_block(index, (block, before) => {
-    for nth in 0..block.size {
-      invariant every number in before..listed.size {
-        before + nth <= number < before + block.size or @placed[number].site == listed[number]
-      }
-
-      @placed[before + nth].site = block.first + nth
-      site = plan.sites[block.first + nth]
-      if site.inner is none { continue }
-      shape = plan.shapes[site.shape]
-      added += surveyed.template(shape.callee).added_length(shape.omitted_count)
-    }
+  plan.sites.each_in(index, site => {
+    if site.inner is none { return }
+    shape = plan.shapes[site.shape]
+    added += surveyed.template(shape.callee).added_length(shape.omitted_count)
   })
 
   added
@@ -181,11 +170,11 @@ fn Renderer.write_copy(
   edit draft: Draft,
 ) {
   proved require @tree.is_for(module, surveyed),
-    are_placed(@placed, plan, @tree),
+    identical(@tree, tree_of(plan, @function)),
     @suspended.is_empty()
   proved require site.inner is not none, @tree.has_site(site.home.number, site, call)
   proved require bytecode.uses_only(call, site.base)
-  claim are_placed(@placed, plan, @tree), @suspended.is_empty()
+  claim @suspended.is_empty()
   claim draft.size == old draft.size + @tree.copy_size(site, call)
 
   // Of its caller's registers, a copy only writes the call's destination.
@@ -193,9 +182,7 @@ fn Renderer.write_copy(
 
   var body = @open(surveyed, site, call, unchanged, edit draft)
   loop {
-    invariant are_placed(@placed, plan, @tree),
-      body.is_in(@tree),
-      every each in @suspended { each.is_in(@tree) }
+    invariant body.is_in(@tree), every each in @suspended { each.is_in(@tree) }
 
     // What's been written, and what the open copies have left, always come to the predicted size.
     invariant draft.size + body.unwritten(@tree) + unwritten_in(@suspended, @tree)
@@ -420,11 +407,11 @@ inline fn Renderer.write_until_copy(
   source: [Instruction],
   edit draft: Draft,
 ) -> Site? {
-  proved require are_placed(@placed, plan, @tree),
+  proved require identical(@tree, tree_of(plan, @function)),
     body.is_in(@tree),
     source == @tree.code_of(body.source)
   proved require body.has_registers(@tree, @renames)
-  claim are_placed(@placed, plan, @tree), body.is_in(@tree), body.source == old body.source
+  claim body.is_in(@tree), body.source == old body.source
   claim spares(old draft.code, draft.code, body.registers.base, except: body.result)
   claim if result is some(site) {
     site.inner is not none
@@ -439,7 +426,7 @@ inline fn Renderer.write_until_copy(
 
   names = body.registers
   while body.position < source.size {
-    invariant are_placed(@placed, plan, @tree), body.is_in(@tree), body.source == old body.source
+    invariant body.is_in(@tree), body.source == old body.source
     invariant draft.size + body.unwritten(@tree) == old draft.size + (old body).unwritten(@tree)
     invariant spares(old draft.code, draft.code, names.base, except: body.result)
 
@@ -459,10 +446,9 @@ inline fn Renderer.write_until_copy(
       :jump_if(condition, target) =>
         @write_jump(:jump_if(@operand(names, condition), 0), target, edit draft)
       :call(to, callee, arguments) => {
-        edit placed = @placed[body.next_site]
-        placed.position = u32(draft.code.size)
+        @positions[body.next_site] = u32(draft.code.size)
+        site = plan.site(@function, body.next_site)
         body.next_site += 1
-        site = plan.sites[placed.site]
         if site.inner is not none { return site }
         renamed = @operands(names, arguments)
         draft.push(:call(@rename(names, to), callee, renamed))

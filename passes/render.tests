@@ -1,7 +1,7 @@
 import ../assembly
 import ../bytecode { Function }
 import ../counts { Count, FunctionCounts, Profile }
-import ./plan { SiteId }
+import ./sites { SiteId }
 
 data Rendered { function: Function, positions: List<u32> }
 
@@ -20,8 +20,9 @@ fn rendered(source: Str, sites: [(u32, u32)]) -> Rendered {
   var renderer = Renderer.new()
   for (caller, index) in sites {
     // The scheduler asks this first, and `inline_call` relies on it.
-    expect planned.sites.get(index) is some(site) and planned.has_registers_for(site)
-    planned.inline_call(SiteId { caller, index })
+    id = SiteId { caller, index }
+    expect planned.sites.get(id) is some(site) and planned.has_registers_for(site)
+    planned.inline_call(id)
   }
 
   var draft = Draft.new()
@@ -33,7 +34,7 @@ fn rendered(source: Str, sites: [(u32, u32)]) -> Rendered {
       registers: planned.outlines[0].registers,
       code: draft.code,
     },
-    positions: renderer.placed.map(each => each.position),
+    positions: renderer.positions,
   }
 
   expect result.function.encoded_size()
@@ -124,7 +125,7 @@ const nested = `
   `
 
 test "nested copies come out the same from the inside or the outside" {
-  expect rendered(nested, each([(1, 1), (0, 0)], [(0, 0), (0, 2)])) == Rendered {
+  expect rendered(nested, each([(1, 1), (0, 0)], [(0, 0), (0, 1)])) == Rendered {
     function: first_function(`fn main(1, 4) { output r0  output 1  r2 = r0  r0 = r2  ret r0 }`),
     positions: [1, 2],
   }

@@ -12,19 +12,29 @@
 
 part proofs/schedule
 
+import ../bytecode { Place }
 import ../counts { Count }
-import ./plan { Plan, SiteId }
+import ./plan { Plan }
 import ./queues { Queues, Waiting }
 import ./ranking { Entry, Ranking, Savings, Score }
 import ./shapes { Shape }
 import ./shelves { Shelved, Shelves }
+import ./sites { Site, SiteId }
 
 // What a call and its return are reckoned to cost, in instructions, beyond the work of a copy.
 const call_overhead = 8
 
 // An inlined call, with the bytes that it added to the module and the allowance that was left
-// before that.
-pub data Step { site: SiteId, growth: Int, bytes_left: u32, is_last: Bool }
+// before that. It has what a decision needs of the site, which may be freed with its function.
+pub data Step {
+  site: SiteId,
+  origin: Place,
+  shape: u32,
+  count: Count,
+  growth: Int,
+  bytes_left: u32,
+  is_last: Bool,
+}
 
 pub data Choices { plan: Plan, steps: List<Step>, bytes_left: u32, scores_computed: Int }
 
@@ -46,8 +56,8 @@ type Schedule {
 
 // A call's score, if it's worth taking and fits. This looks only at the plan.
 pub spec fn candidate(planned: Plan, bytes_left: u32, id: SiteId) -> Score? {
-  if not planned.can_inline(id) { return none }
-  site = planned.sites[id.index]
+  site = try planned.sites.at(id)
+  if not planned.is_open(site) { return none }
   Shape { callee, growth, omitted_count, .. } = planned.shapes[site.shape]
   cost = growth - planned.freed_by(callee)
   if cost > bytes_left or (site.count == 0 and cost > 0) { return none }
@@ -170,7 +180,7 @@ inline fn Schedule.prefetch(self, shape: u32) {
 
   if @ranking.ahead(8) is some(near) {
     @prefetch_caller(near.score.site)
-    @plan.prefetch_sites(@plan.shapes[near.slot].callee)
+    @plan.sites.prefetch_first(@plan.shapes[near.slot].callee)
   }
 
   if @queues.ahead(shape, 5) is some(far) { prefetch_site(@plan, far.site) }
@@ -178,7 +188,7 @@ inline fn Schedule.prefetch(self, shape: u32) {
 }
 
 inline fn prefetch_site(planned: Plan, id: SiteId) {
-  planned.sites.prefetch(id.index)
+  planned.sites.prefetch(id)
   planned.outlines.prefetch(id.caller)
   planned.needs.functions.prefetch(id.caller)
 }
@@ -186,11 +196,13 @@ inline fn prefetch_site(planned: Plan, id: SiteId) {
 inline fn Schedule.prefetch_target(self, shape: u32) {
   callee = @plan.shapes[shape].callee
   @plan.outlines.prefetch(callee)
+  @plan.sites.prefetch_holder(callee)
   @plan.needs.functions.prefetch(callee)
   @queues.prefetch_second(shape)
 }
 
 inline fn Schedule.prefetch_caller(self, id: SiteId) {
+  @plan.sites.prefetch_copied(id)
   prefetch_shape(@plan, @queues, @plan.outlines[id.caller].first_shape)
 }
 
@@ -222,15 +234,15 @@ inline fn Schedule.consider(edit self, best: Entry) {
   }
 
   Entry { slot: shape, score } = best
-  site = @plan.sites[score.site.index]
+  site = @plan.sites.get(score.site) else panic("a call that's waiting has a site")
   first = @queues.pop(shape)
   proof one_has_left(old self, self, best, first)
   if first.count != site.count {
-    _ = @enqueue(score.site)
+    _ = @enqueue(score.site, site)
   } else if @plan.can_hold(score.site.caller, site) {
     if site.inner is not none { panic("a call that's been inlined was still in its queue") }
     proof first_of_all(old self, best, first)
-    @take_step(score)
+    @take_step(score, site)
   }
 
   // Functions never lose registers or come back, so a call that can't be held is dropped for good.
@@ -238,9 +250,9 @@ inline fn Schedule.consider(edit self, best: Entry) {
   @rescore(shape)
 }
 
-fn Schedule.take_step(edit self, score: Score) {
+fn Schedule.take_step(edit self, score: Score, site: Site) {
   // The call that's taken next is always the best scoring one that still fits.
-  proved require is_best(score, @plan, @bytes_left)
+  proved require is_best(score, @plan, @bytes_left), @plan.sites.at(score.site) == site
   proved require @is_consistent(),
     every id: SiteId { id == score.site or is_waiting(@plan, @queues, id) }
   claim @is_consistent(),
@@ -251,14 +263,23 @@ fn Schedule.take_step(edit self, score: Score) {
     has_no_free_call(@plan) and @bytes_left <= old @bytes_left
   }
 
-  shape = @plan.shapes[@plan.sites[score.site.index].shape]
+  shape = @plan.shapes[site.shape]
   cost = @plan.cost(shape)
   is_last = @plan.has_last_call(shape.callee)
-  @steps.push(Step { site: score.site, growth: cost, bytes_left: @bytes_left, is_last })
+  @steps.push(Step {
+    site: score.site,
+    origin: site.origin,
+    shape: site.shape,
+    count: site.count,
+    growth: cost,
+    bytes_left: @bytes_left,
+    is_last,
+  })
+
   @bytes_left = u32(@bytes_left - cost)
 
   caller = score.site.caller
-  first_copied = @plan.sites.size
+  first_copied = @plan.sites.count(caller)
   @plan.inline_call(score.site)
   proof inlining_keeps_queues(old @plan, @plan, @queues, score.site)
   proof inlining_frees_no_call(old @plan, @plan, score.site)
@@ -271,23 +292,23 @@ fn Schedule.take_step(edit self, score: Score) {
   if @plan.has_last_call(shape.callee) { @rescore_calls_to(shape.callee) }
 }
 
-inline fn Schedule.enqueue_copies(edit self, caller: u32, first: Size) {
-  proved require @is_consistent(),
-    every id: SiteId { id.index >= first or is_waiting(@plan, @queues, id) }
-  proved require every index in first..@plan.sites.size {
-    @plan.sites[index].home.function == caller
-  }
-
+// `first` is how many sites the caller had before.
+inline fn Schedule.enqueue_copies(edit self, caller: u32, first: u32) {
+  proved require @is_consistent(), are_waiting_before(@plan, @queues, caller, first)
   claim @is_consistent(),
     @keeps_ranked(old self),
     every id: SiteId { is_waiting(@plan, @queues, id) }
 
-  for site in @plan.sites[first..] { prefetch_shape(@plan, @queues, site.shape) }
-  for index in first..@plan.sites.size {
-    invariant every done: SiteId { done.index >= index or is_waiting(@plan, @queues, done) }
+  end = @plan.sites.count(caller)
+  for number in first..end {
+    prefetch_shape(@plan, @queues, @plan.sites.nth(caller, number).shape)
+  }
 
-    id = SiteId { caller, index: u32(index) }
-    if @enqueue(id) { @rescore(@plan.sites[id.index].shape) }
+  for number in first..end {
+    invariant are_waiting_before(@plan, @queues, caller, number)
+
+    site = @plan.sites.nth(caller, number)
+    if @enqueue(@plan.sites.id(caller, number), site) { @rescore(site.shape) }
   }
 }
 
@@ -303,20 +324,17 @@ inline fn Schedule.rescore_calls_to(edit self, function: u32) {
 
 // Puts a call in its queue, unless it's been inlined or its target is recursive. Returns whether
 // it's now the first there.
-fn Schedule.enqueue(edit self, id: SiteId) -> Bool {
-  proved require @is_consistent(), @plan.has_site(id)
+fn Schedule.enqueue(edit self, id: SiteId, site: Site) -> Bool {
+  proved require @is_consistent(), @plan.sites.at(id) == site
   claim @is_consistent(), is_waiting(@plan, @queues, id)
   claim every other: SiteId {
     if is_waiting(@plan, old @queues, other) { is_waiting(@plan, @queues, other) }
   }
 
   claim every shape: u32 {
-    if (old self).is_ranked(shape) {
-      @is_ranked(shape) or (result and shape == @plan.sites[id.index].shape)
-    }
+    if (old self).is_ranked(shape) { @is_ranked(shape) or (result and shape == site.shape) }
   }
 
-  site = @plan.sites[id.index]
   if site.inner is not none { return false }
   @queues.push(site.shape, Waiting { count: site.count, site: id })
 }

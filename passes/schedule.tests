@@ -8,10 +8,14 @@ import ../tests/programs
 import ./needs { Needs }
 import ./survey { Survey }
 
-// Each site's caller is in `callers`. Sites are in the order that breaks ties within a caller.
-fn plain_best(planned: Plan, callers: [u32], bytes_left: Int) -> Score? {
+fn site_of(planned: Plan, id: SiteId) -> Site {
+  planned.sites.get(id) else panic("it's never freed")
+}
+
+fn plain_best(planned: Plan, ids: [SiteId], bytes_left: Int) -> Score? {
   var best: Score? = none
-  for index, site in planned.sites {
+  for id in ids {
+    site = site_of(planned, id)
     if site.inner is not none { continue }
     Shape { callee, omitted_count, growth, .. } = planned.shapes[site.shape]
     cost = planned.cost(planned.shapes[site.shape])
@@ -19,13 +23,10 @@ fn plain_best(planned: Plan, callers: [u32], bytes_left: Int) -> Score? {
       continue
     }
 
-    if planned.needs.is_removed(callers[index]) { continue }
+    if planned.needs.is_removed(id.caller) { continue }
 
-    if not (planned.has_registers_for(site) and planned.has_stack_for(callers[index], site)) {
-      continue
-    }
+    if not (planned.has_registers_for(site) and planned.has_stack_for(id.caller, site)) { continue }
 
-    id = SiteId { caller: callers[index], index: u32(index) }
     score = Score { savings: i128(site.count) * (8 + omitted_count), growth, site: id }
     if best is some(holder) and holder.beats(score) { continue }
     best = score
@@ -36,14 +37,32 @@ fn plain_best(planned: Plan, callers: [u32], bytes_left: Int) -> Score? {
 
 fn plain_steps(take initial: Plan, allowance: u32) -> List<Step> {
   var planned = initial, steps = List<Step>(), bytes_left = allowance
-  var callers = planned.sites.map(site => site.origin.function)
-  while plain_best(planned, callers, bytes_left) is some(best) {
-    shape = planned.shapes[planned.sites[best.site.index].shape]
+  var ids = List.filled_by(planned.sites.own.size, index => SiteId {
+    caller: planned.sites.own[index].origin.function,
+    index: u32(index),
+  })
+
+  while plain_best(planned, ids, bytes_left) is some(best) {
+    call = site_of(planned, best.site)
+    shape = planned.shapes[call.shape]
     (growth, is_last) = (planned.cost(shape), planned.has_last_call(shape.callee))
-    steps.push(Step { site: best.site, growth, bytes_left, is_last })
+    steps.push(Step {
+      site: best.site,
+      origin: call.origin,
+      shape: call.shape,
+      count: call.count,
+      growth,
+      bytes_left,
+      is_last,
+    })
+
     bytes_left = u32(bytes_left - growth)
+    caller = best.site.caller
+    first_copied = planned.sites.count(caller)
     planned.inline_call(best.site)
-    callers.grow_to(planned.sites.size, best.site.caller)
+    for number in first_copied..planned.sites.count(caller) {
+      ids.push(planned.sites.id(caller, number))
+    }
   }
 
   steps

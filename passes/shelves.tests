@@ -1,5 +1,5 @@
 import random
-import ./plan { SiteId }
+import ./sites { SiteId }
 
 fn shelved(slot: u32, cost: Int, savings: u8) -> Shelved {
   site = SiteId { caller: 0, index: slot }

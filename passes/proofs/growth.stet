@@ -2,7 +2,7 @@
 
 part of plan
 
-// Whether each outline's growth is its tree's, and its first sites are its function's own calls.
+// Whether each outline's growth is its tree's.
 pub spec fn Forest.has_growth_of(self, outlines: [Outline], input: Input) -> Bool {
   opaque
   @trees.size == outlines.size == input.functions.size
@@ -13,37 +13,39 @@ pub spec fn Outline.has_tree(self, nodes: [Node], function: Int, input: Input) -
   input.is_tree(nodes, function)
     and input.expands_no_cycle(nodes)
     and @growth == input.growth(nodes)
-    and @site_count == nodes.size
-    and every nth in 0..input.calls_of(function).size {
-      @newest.listed.get(nth) == call_graph.first_call(input.functions, function) + nth
+}
+
+// Whether each function that's kept has a site for each node.
+pub spec fn Forest.has_sizes_of(self, sites: Sites, needs: Needs) -> Bool {
+  opaque
+  every function: u32 {
+    if @trees.get(function) is some(nodes) {
+      needs.drops(function) or sites.size_of(function) == nodes.size
     }
+  }
 }
 
 // Whether each site agrees with its node, and its shape has the growth that inlining it would add.
 pub spec fn Forest.has_nodes_for(
   self,
-  sites: [Site],
+  sites: Sites,
   shapes: [Shape],
   outlines: [Outline],
   input: Input,
 ) -> Bool {
   opaque
-  every site in sites {
-    @node_at(site.home) is some(node)
-      and site.is_node(node)
-      and is_priced(site.shape, node, shapes, outlines, input)
+  every id: SiteId {
+    if sites.at(id) is some(site) {
+      @node_at(site.home) is some(node)
+        and site.is_node(node)
+        and is_priced(site.shape, node, shapes, outlines, input)
+    }
   }
 }
 
 pub spec fn Forest.node_at(self, home: Home) -> Node? {
   nodes = try @trees.get(home.function)
   nodes.get(home.number)
-}
-
-pub spec fn Site.is_node(self, node: Node) -> Bool {
-  @origin.instruction == node.call.position
-    and @base == node.base
-    and if @inner is some(inner) { node.inner == Int(inner) } else { node.inner is none }
 }
 
 spec fn is_priced(
@@ -71,25 +73,35 @@ spec fn Forest.after_inlining(self, call: Home, callee: u32) -> Forest {
   }
 }
 
-proof fn starts_with_roots(sites: [Site], outlines: [Outline], sources: Sources, input: Input) {
+proof fn starts_with_roots(sites: Sites, outlines: [Outline], sources: Sources, input: Input) {
   functions = sources.module.functions
   shapes = sources.grouping.shapes
 
   require identical(input, Input { functions, templates: sources.surveyed.templates })
   require sources.grouping.describes(functions, sources.surveyed), sources.surveyed.lists(functions)
-  require sites.size == sources.surveyed.calls.size, are_initial_sites(sites, 0, sources)
+  require sites.own.size == sources.surveyed.calls.size, are_initial_sites(sites.own, 0, sources)
+  require sites.is_initial(),
+    every function in 0..functions.size {
+      sites.size_of(function)
+        == sources.surveyed.first_calls[function + 1] - sources.surveyed.first_calls[function]
+    }
+
   require outlines.size == functions.size
   require every function, outline in outlines { is_initial_outline(outline, function, sources) }
 
   forest = initial_forest(input)
   claim forest.has_growth_of(outlines, input), forest.has_nodes_for(sites, shapes, outlines, input)
-  claim total_growth(outlines) == 0
+  claim total_growth(outlines) == 0, forest.has_sizes_of(sites, sources.needs)
+
+  prove every function, nodes in forest.trees { sites.size_of(function) == nodes.size } by {
+    call_graph.calls_of_function(functions, function)
+  }
 
   prove every function, outline in outlines {
     outline.has_tree(forest.trees[function], function, input)
   }
 
-  prove every call, site in sites {
+  prove every call, site in sites.own {
     forest.node_at(site.home) is some(node)
       and site.is_node(node)
       and is_priced(site.shape, node, shapes, outlines, input)
@@ -108,22 +120,16 @@ proof fn starts_with_roots(sites: [Site], outlines: [Outline], sources: Sources,
 
 // What inlining a call does to the outlines.
 spec fn have_grown(outlines: [Outline], before: Plan, id: SiteId) -> Bool {
-  call = before.sites.get(id.index) else return false
+  call = before.sites.at(id) else return false
   shape = before.shapes.get(call.shape) else return false
-  callee = before.outlines.get(shape.callee) else return false
   outlines.size == before.outlines.size and every function, was in before.outlines {
-    now = outlines[function]
-    was.newest.listed.is_prefix_of(now.newest.listed)
-      and now.growth == was.growth + (if function == id.caller { shape.growth } else { 0 })
-      and now.site_count
-        == was.site_count + (if function == id.caller { callee.site_count } else { 0 })
+    outlines[function].growth == was.growth + (if function == id.caller { shape.growth } else { 0 })
   }
 }
 
-proof fn graft_has_growth(before: Plan, id: SiteId, outlines: [Outline]) {
-  require before.can_inline(id), have_grown(outlines, before, id)
+proof fn graft_has_growth(before: Plan, id: SiteId, call: Site, outlines: [Outline]) {
+  require before.can_inline(id), before.sites.at(id) == call, have_grown(outlines, before, id)
 
-  call = before.sites[id.index]
   callee = before.shapes[call.shape].callee
   forest = before.forest.after_inlining(call.home, callee)
   claim forest.has_growth_of(outlines, before.input)
@@ -145,43 +151,26 @@ proof fn graft_has_growth(before: Plan, id: SiteId, outlines: [Outline]) {
 proof fn graft_has_nodes(
   before: Plan,
   id: SiteId,
-  sites: [Site],
+  call: Site,
+  after: Sites,
   shapes: [Shape],
   outlines: [Outline],
 ) {
-  require before.can_inline(id), have_grown(outlines, before, id)
+  require before.can_inline(id), before.sites.at(id) == call, have_grown(outlines, before, id)
 
-  call = before.sites[id.index]
   shape = before.shapes[call.shape]
-  first = before.sites.size
-  copied = before.outlines[shape.callee].newest.listed
-  copying = Copying { call, caller: id.caller, offset: before.outlines[id.caller].site_count }
 
-  require shape.callee != id.caller,
-    shapes.size == before.shapes.size,
-    sites.size == first + copied.size
+  require shape.callee != id.caller, not before.needs.drops(shape.callee)
+  require after.follows_from(before.sites, id, shape.callee), shapes.size == before.shapes.size
   require every number, was in before.shapes {
     shapes[number].callee == was.callee
       and shapes[number].growth
         == was.growth + (if was.callee == id.caller { shape.growth } else { 0 })
   }
 
-  require every index, was in before.sites {
-    sites[index].is_still(was)
-      and if index == id.index {
-        sites[index].inner == copying.offset
-      } else {
-        sites[index].inner == was.inner
-      }
-  }
-
-  require every index in first..sites.size {
-    before.sites.get(copied[index - first]) is some(original)
-      and copying.makes(sites[index], original, index - first)
-  }
-
   forest = before.forest.after_inlining(call.home, shape.callee)
-  claim forest.has_nodes_for(sites, shapes, outlines, before.input)
+  claim forest.has_nodes_for(after, shapes, outlines, before.input)
+  claim forest.has_sizes_of(after, before.needs)
 }
 
 // A removed function takes what it had grown by with it.

@@ -64,7 +64,7 @@ proof fn stretches_join(part: [Waiting], first: Int, end: Int, offset: Int, init
 
 spec fn is_call_at(call: Waiting, index: u32, initial: Plan) -> Bool {
   call.site.index == index
-    and initial.sites.get(index) is some(site)
+    and initial.sites.own.get(index) is some(site)
     and is_call_of(call, site.shape, initial)
 }
 

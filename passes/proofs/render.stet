@@ -51,15 +51,6 @@ spec fn Tree.copy_size(self, site: Site, call: Instruction) -> Int {
   bytecode.instruction_size(call) + @growth(site.home.number, site.home.number + 1)
 }
 
-spec fn are_placed(placed: [Placed], plan: Plan, tree: Tree) -> Bool {
-  opaque
-  placed.size == tree.nodes.size and every number, each in placed {
-    plan.sites.get(each.site) is some(site)
-      and site.home.number == number
-      and site.is_node(tree.nodes[number])
-  }
-}
-
 // Whether the nodes from `next_site` are the calls that it has yet to reach.
 spec fn Body.is_in(self, tree: Tree) -> Bool {
   opaque
@@ -96,21 +87,22 @@ proof fn own_sites_are_roots(
   require function < module.functions.size, identical(tree, tree_of(plan, function))
 
   code = module.functions[function].code
-  first = call_graph.first_call(module.functions, function)
   claim tree.is_for(module, surveyed)
-  claim surveyed.first_calls.get(function) is some(start) and start == first
-  claim surveyed.first_calls.get(function + 1) is some(end) and end == first + call_count(code)
+  claim surveyed.first_calls.get(function) is some(start)
+    and surveyed.first_calls.get(function + 1) is some(end)
+    and end == start + call_count(code)
   claim plan.outlines.get(function) is some(outline)
     and outline.growth == tree.growth(0, call_count(code))
   claim every nth in 0..call_count(code) {
-    plan.sites.get(first + nth) is some(site)
-      and code.get(site.origin.instruction) is some(call)
-      and tree.has_site(nth, site, call)
-      and site.base == module.functions[function].registers
+    every site: Site {
+      if site.home.number == nth and tree.nodes.get(nth) is some(node) and site.is_node(node) {
+        code.get(site.origin.instruction) is some(call)
+          and tree.has_site(nth, site, call)
+          and site.base == module.functions[function].registers
+      }
+    }
   } by {
     call_graph.nth_call(code, nth)
-    prove plan.outlines[function].newest.listed.get(nth) == first + nth
-    prove plan.sites.get(first + nth) is some(site) and site.home == Home { function, number: nth }
     prove tree.nodes.get(nth) is some(node) and node.call == call_graph.calls_in(code)[nth]
   }
 

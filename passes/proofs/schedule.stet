@@ -29,9 +29,7 @@ spec fn are_queues_of(planned: Plan, waiting: Queues) -> Bool {
     waiting.takes_calls(shape)
         == (shape < planned.shapes.size and not planned.is_recursive_shape(shape))
       and every call: Waiting {
-        if waiting.has(shape, call) {
-          planned.has_site(call.site) and planned.sites[call.site.index].shape == shape
-        }
+        if waiting.has(shape, call) { planned.sites.at(call.site)?.shape == shape }
       }
   }
 }
@@ -39,18 +37,29 @@ spec fn are_queues_of(planned: Plan, waiting: Queues) -> Bool {
 // It's also true of a call that has no need to wait.
 spec fn is_waiting(planned: Plan, waiting: Queues, id: SiteId) -> Bool {
   opaque
-  if not planned.can_inline(id) { return true }
-  site = planned.sites[id.index]
-  any call: Waiting {
+  site = planned.sites.at(id) else return true
+  not planned.is_open(site) or any call: Waiting {
     waiting.has(site.shape, call) and call.site == id and call.count >= site.count
   }
 }
 
+// Whether all are waiting, apart from the caller's sites that have this many older ones or more.
+spec fn are_waiting_before(planned: Plan, waiting: Queues, caller: u32, number: Int) -> Bool {
+  every id: SiteId {
+    (id.caller == caller and id.index >= planned.sites.start(caller) + number)
+      or is_waiting(planned, waiting, id)
+  }
+}
+
+spec fn is_free(planned: Plan, id: SiteId) -> Bool {
+  planned.sites.at(id) is some(site)
+    and planned.is_open(site)
+    and planned.shapes[site.shape].growth <= 0
+}
+
 spec fn has_no_free_call(planned: Plan) -> Bool {
   opaque
-  not planned.needs.has_list() and every id: SiteId {
-    if planned.can_inline(id) { planned.shapes[planned.sites[id.index].shape].growth > 0 }
-  }
+  not planned.needs.has_list() and every id: SiteId { not is_free(planned, id) }
 }
 
 spec fn Schedule.exact_cost(self, shape: u32) -> Int {
@@ -112,8 +121,7 @@ proof fn starts_queued(initial: Plan, waiting: Queues) {
   require initial.is_initial(), waiting.are_initial(initial)
   claim are_queues_of(initial, waiting)
   claim every id: SiteId { is_waiting(initial, waiting, id) } by {
-    if initial.can_inline(id) {
-      site = initial.sites[id.index]
+    if initial.sites.at(id) is some(site) and initial.is_open(site) {
       prove waiting.has(site.shape, Waiting { count: site.count, site: id })
     }
   }
@@ -123,7 +131,8 @@ proof fn starts_queued(initial: Plan, waiting: Queues) {
 proof fn is_stood_for(schedule: Schedule, id: SiteId) {
   require schedule.is_sound()
   claim if candidate(schedule.plan, schedule.bytes_left, id) is some(own) {
-    schedule.fitting_score(schedule.plan.sites[id.index].shape) is some(first)
+    schedule.plan.sites.at(id) is some(site)
+      and schedule.fitting_score(site.shape) is some(first)
       and not own.beats(first)
   }
 }
@@ -173,16 +182,12 @@ proof fn free_calls_come_first(schedule: Schedule, best: Entry) {
   planned = schedule.plan
 
   // A call that added no bytes would fit, and would beat the one that came up.
-  prove every id: SiteId {
-    if planned.can_inline(id) { planned.shapes[planned.sites[id.index].shape].growth > 0 }
-  } by {
-    is_unbeaten(schedule, best, id)
-  }
+  prove every id: SiteId { not is_free(planned, id) } by { is_unbeaten(schedule, best, id) }
 }
 
 proof fn first_of_all(schedule: Schedule, best: Entry, first: Waiting) {
   require schedule.is_sound(), schedule.has_come_up(best), schedule.queues.head(best.slot) == first
-  require schedule.plan.sites.get(best.score.site.index) is some(site)
+  require schedule.plan.sites.at(best.score.site) is some(site)
     and site.inner is none
     and site.count == first.count
     and schedule.plan.can_hold(best.score.site.caller, site)
@@ -207,9 +212,7 @@ proof fn one_has_left(before: Schedule, after: Schedule, best: Entry, first: Wai
     other == first or after.queues.has(best.slot, other) == before.queues.has(best.slot, other)
   }
 
-  claim after.is_consistent(),
-    after.plan.has_site(best.score.site),
-    after.plan.sites[best.score.site.index].shape == best.slot
+  claim after.is_consistent(), after.plan.sites.at(best.score.site)?.shape == best.slot
   claim every id: SiteId {
     id == best.score.site or is_waiting(after.plan, after.queues, id)
   }
@@ -220,14 +223,11 @@ proof fn one_has_left(before: Schedule, after: Schedule, best: Entry, first: Wai
 proof fn inlining_keeps_queues(before: Plan, after: Plan, waiting: Queues, inlined: SiteId) {
   require after.follows_from(before, inlined),
     after.is_recursive == before.is_recursive,
-    after.has_terms_of(before),
-    before.has_site(inlined)
+    after.has_terms_of(before)
   require are_queues_of(before, waiting),
     every id: SiteId { id == inlined or is_waiting(before, waiting, id) }
   claim are_queues_of(after, waiting)
-  claim every id: SiteId {
-    id.index >= before.sites.size or is_waiting(after, waiting, id)
-  }
+  claim are_waiting_before(after, waiting, inlined.caller, before.sites.size_of(inlined.caller))
 }
 
 // A copied call can only be inlined if its original can, and it adds the same bytes. The stack
@@ -237,12 +237,5 @@ proof fn inlining_frees_no_call(before: Plan, after: Plan, inlined: SiteId) {
     after.is_recursive == before.is_recursive,
     after.has_terms_of(before),
     before.can_inline(inlined)
-  require before.sites.size <= u32.max_value()
-  claim if has_no_free_call(before) { has_no_free_call(after) } by {
-    prove every index, site in before.sites {
-      if before.is_open(site) { before.shapes[site.shape].growth > 0 }
-    } by {
-      prove before.can_inline(SiteId { caller: site.home.function, index: u32(index) })
-    }
-  }
+  claim if has_no_free_call(before) { has_no_free_call(after) }
 }
