@@ -403,9 +403,6 @@ fn write_stretch(
   var renderer = Renderer.new(), batch = Batch.new(), positions = List<u32>(), explained = 0
   var draft = Draft.new()
   batch.reserve(end - first, left.size)
-  positions.reserve_exact(
-    left.size + chosen.plan.outlines[first..end].sum(outline => Int(outline.inlined_count))
-  )
   for function in u32(first)..u32(end) {
     // Each function that's been written grew as the plan predicted.
     invariant batch.size == chosen.plan.growth_between(first, function)

@@ -383,7 +383,7 @@ pub fn Plan.inline_call(edit self, id: SiteId) {
 
   site = @sites.get(id) else panic("it's required")
   callee = @shapes[site.shape].callee
-  first_copied = @sites.copied_in(id.caller).size
+  first_copied = @sites.next_id(id.caller)
   @copy_target(id, site)
   if not @needs.has_list() { return }
 
@@ -395,7 +395,7 @@ pub fn Plan.inline_call(edit self, id: SiteId) {
     if site.count == 0 { @forget_runs_from(callee) }
   } else {
     spec uncounted = @needs.functions
-    for copied in @sites.copied_in(id.caller)[first_copied..] {
+    for copied in @sites.copied_from(first_copied) {
       invariant only_gain_calls(uncounted, @needs.functions)
 
       if copied.inner is none { @needs.functions[@shapes[copied.shape].callee].calls += 1 }
@@ -403,6 +403,19 @@ pub fn Plan.inline_call(edit self, id: SiteId) {
   }
 
   @needs.functions[callee].calls -= 1
+}
+
+// Frees the sites of the copies in functions that have been removed.
+pub fn Plan.free_sites(edit self, removed: [u32]) {
+  claim identical(self, Plan { ..old self, sites: @sites })
+  claim @sites.only_loses(old @sites, function => @needs.drops(function))
+
+  for function in removed {
+    invariant @sites.only_loses(old @sites, each => @needs.drops(each))
+
+    if not @needs.is_removed(function) { panic("a function that's kept needs its sites") }
+    @sites.free(function)
+  }
 }
 
 // Takes the counts of a removed function's calls out of their targets' runs.

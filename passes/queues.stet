@@ -9,7 +9,7 @@ import parallel
 import ../counts { Count }
 import ./plan { Plan }
 import ./ranking
-import ./sites { SiteId }
+import ./sites { SiteId, Sites }
 import ./stretches { Stretches }
 
 pub data Waiting { count: Count, site: SiteId }
@@ -168,7 +168,7 @@ pub fn Queues.ahead(self, shape: u32, distance: Size) -> read Waiting? {
 }
 
 // Returns whether the call is now the first in its queue.
-pub fn Queues.push(edit self, shape: u32, call: Waiting) -> Bool {
+pub inline fn Queues.push(edit self, shape: u32, call: Waiting) -> Bool {
   claim @differ_only_in(old self, shape), result or @head(shape) == (old self).head(shape)
   claim every other: Waiting {
     @has(shape, other) == ((old self).has(shape, other) or (other == call and @takes_calls(shape)))
@@ -221,4 +221,33 @@ inline fn Queue.pop(edit self, sorted: [Waiting]) -> Waiting {
   }
 
   first
+}
+
+// Drops the calls that joined late and whose sites are gone, unless they're first. So no score
+// changes. Returns how many of the late ones remain.
+pub fn Queues.drop_freed(edit self, all: Sites) -> Int {
+  claim @count() == (old self).count()
+  claim every shape: u32 {
+    @takes_calls(shape) == (old self).takes_calls(shape)
+      and @head(shape) == (old self).head(shape)
+      and every call: Waiting {
+        @has(shape, call) == (old self).has(shape, call)
+          or (not @has(shape, call) and all.at(call.site) is none)
+      }
+  }
+
+  for edit queue in @queues { queue.drop_freed(all, proof_only(@sorted)) }
+  @queues.sum(queue => queue.late.size)
+}
+
+inline fn Queue.drop_freed(edit self, all: Sites, sorted: ProofOnly<List<Waiting>>) {
+  proved require @is_sound(sorted)
+  claim @is_sound(sorted), @end == old @end, @first == old @first
+  claim every call: Waiting {
+    @has(call, sorted) == (old self).has(call, sorted)
+      or (not @has(call, sorted) and all.at(call.site) is none)
+  }
+
+  @late.retain(call => all.get(call.site) is not none, goes_first)
+  @late.shrink_to_fit()
 }

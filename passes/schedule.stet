@@ -9,6 +9,10 @@
 //
 // With a list of exports, a last call may give bytes back at any time. So a score that comes up and
 // doesn't fit is shelved, and before each choice the best one there that fits rejoins the ranking.
+//
+// Last calls that never ran all tie, so a chain of them may be taken from the bottom up, and each
+// step then copies all the sites below it. The sites that those leave behind are freed in batches.
+// Other last calls go by savings per byte, which joins small functions before large ones.
 
 part proofs/schedule
 
@@ -52,6 +56,17 @@ type Schedule {
 
   ranking: Ranking,  // It has a slot for each shape.
   shelves: Shelves,  // So does this, if there's a list of exports.
+
+  litter: Litter,
+}
+
+// The functions that were removed by calls that never ran, and how many copied sites they still
+// have. Freeing those means going through every queue, so it waits until they're over the limit.
+type Litter { functions: List<u32> = [], sites: Int = 0, limit: Int }
+
+// `queued` is how many calls are left in the queues' heaps. Under 2 MB isn't worth freeing.
+fn Litter.new(planned: Plan, queued: Int) -> Litter {
+  Litter { limit: 65_536 + planned.sites.own.size + queued }
 }
 
 // A call's score, if it's worth taking and fits. This looks only at the plan.
@@ -83,12 +98,14 @@ pub fn run(take initial: Plan, allowance: u32) -> Choices {
   queues = Queues.new(initial)
   shape_count = initial.shapes.size
   shelves = Shelves.new(if initial.needs.has_list() { shape_count } else { 0 })
+  litter = Litter.new(initial, 0)
   var schedule = Schedule {
     plan: initial,
     bytes_left: allowance,
     queues,
     ranking: Ranking.new(shape_count),
     shelves,
+    litter,
   }
 
   proof starts_queued(schedule.plan, schedule.queues)
@@ -107,11 +124,22 @@ pub fn run(take initial: Plan, allowance: u32) -> Choices {
 
     schedule.prefetch(best.slot)
     schedule.take_turn(best)
+    if schedule.litter.sites > schedule.litter.limit { schedule.free_litter() }
   }
 
   proof nothing_is_left(schedule)
   Schedule { plan, steps, bytes_left, scores_computed, .. } = take schedule
   Choices { plan, steps, bytes_left, scores_computed }
+}
+
+fn Schedule.free_litter(edit self) {
+  proved require @is_sound(), every shape: u32 { @is_ranked(shape) }
+  claim @is_sound(), every shape: u32 { @is_ranked(shape) }
+  claim @keeps_budget(old self)
+
+  @plan.free_sites(@litter.functions)
+  queued = @queues.drop_freed(@plan.sites)
+  @litter = Litter.new(@plan, queued)
 }
 
 inline fn Schedule.take_best(edit self) -> Entry? {
@@ -234,15 +262,16 @@ inline fn Schedule.consider(edit self, best: Entry) {
   }
 
   Entry { slot: shape, score } = best
-  site = @plan.sites.get(score.site) else panic("a call that's waiting has a site")
   first = @queues.pop(shape)
   proof one_has_left(old self, self, best, first)
-  if first.count != site.count {
-    _ = @enqueue(score.site, site)
-  } else if @plan.can_hold(score.site.caller, site) {
-    if site.inner is not none { panic("a call that's been inlined was still in its queue") }
-    proof first_of_all(old self, best, first)
-    @take_step(score, site)
+  if @plan.sites.get(score.site) is some(site) {
+    if first.count != site.count {
+      _ = @enqueue(score.site, site)
+    } else if @plan.can_hold(score.site.caller, site) {
+      if site.inner is not none { panic("a call that's been inlined was still in its queue") }
+      proof first_of_all(old self, best, first)
+      @take_step(score, site)
+    }
   }
 
   // Functions never lose registers or come back, so a call that can't be held is dropped for good.
@@ -279,36 +308,40 @@ fn Schedule.take_step(edit self, score: Score, site: Site) {
   @bytes_left = u32(@bytes_left - cost)
 
   caller = score.site.caller
-  first_copied = @plan.sites.count(caller)
+  first_copied = @plan.sites.next_id(caller)
   @plan.inline_call(score.site)
   proof inlining_keeps_queues(old @plan, @plan, @queues, score.site)
   proof inlining_frees_no_call(old @plan, @plan, score.site)
 
+  if is_last and site.count == 0 {
+    @litter.functions.push(shape.callee)
+    @litter.sites += @plan.sites.copied_in(shape.callee).size
+  }
+
   // The scores that can change are those of the copied calls, and of calls to the caller.
-  @enqueue_copies(caller, first_copied)
+  @enqueue_copies(first_copied)
   if score.growth != 0 { @rescore_calls_to(caller) }
 
   // If the target has one call left, that now costs less.
   if @plan.has_last_call(shape.callee) { @rescore_calls_to(shape.callee) }
 }
 
-// `first` is how many sites the caller had before.
-inline fn Schedule.enqueue_copies(edit self, caller: u32, first: u32) {
-  proved require @is_consistent(), are_waiting_before(@plan, @queues, caller, first)
+// `first` is the oldest site of the copy.
+inline fn Schedule.enqueue_copies(edit self, first: SiteId) {
+  proved require @is_consistent(), are_waiting_before(@plan, @queues, first.caller, first.index)
   claim @is_consistent(),
     @keeps_ranked(old self),
     every id: SiteId { is_waiting(@plan, @queues, id) }
 
-  end = @plan.sites.count(caller)
-  for number in first..end {
-    prefetch_shape(@plan, @queues, @plan.sites.nth(caller, number).shape)
+  for site in @plan.sites.copied_from(first) {
+    if site.inner is none { prefetch_shape(@plan, @queues, site.shape) }
   }
 
-  for number in first..end {
-    invariant are_waiting_before(@plan, @queues, caller, number)
+  for nth in 0..@plan.sites.copied_from(first).size {
+    invariant are_waiting_before(@plan, @queues, first.caller, first.index + nth)
 
-    site = @plan.sites.nth(caller, number)
-    if @enqueue(@plan.sites.id(caller, number), site) { @rescore(site.shape) }
+    site = @plan.sites.copied_from(first)[nth]
+    if @enqueue(SiteId { ..first, index: u32(first.index + nth) }, site) { @rescore(site.shape) }
   }
 }
 
@@ -324,7 +357,7 @@ inline fn Schedule.rescore_calls_to(edit self, function: u32) {
 
 // Puts a call in its queue, unless it's been inlined or its target is recursive. Returns whether
 // it's now the first there.
-fn Schedule.enqueue(edit self, id: SiteId, site: Site) -> Bool {
+inline fn Schedule.enqueue(edit self, id: SiteId, site: Site) -> Bool {
   proved require @is_consistent(), @plan.sites.at(id) == site
   claim @is_consistent(), is_waiting(@plan, @queues, id)
   claim every other: SiteId {

@@ -2,8 +2,10 @@
 // buckets. This compares the choices on larger ones, with a scheduler that looks at every call.
 
 import random
+import ../assembly
 import ../bench/programs as large
 import ../bytecode { Module }
+import ../counts { FunctionCounts, Profile }
 import ../tests/programs
 import ./needs { Needs }
 import ./survey { Survey }
@@ -135,4 +137,31 @@ test "it does so when last calls give bytes back" {
     expect steps == plain_steps(initial, allowance)
     expect steps.count(step => step.is_last) > 10
   }
+}
+
+test "it does so when a call comes up after its site has been freed" {
+  set_time_limit(120s)
+  var source = "fn large(1) \{ {"output r0 ".repeat(750)} ret r0 }"
+  for n in 1..200 {
+    source.add("fn f{n}(0) \{ {"r0 = call step(r0) ".repeat(10)} r0 = call f{n - 1}()  ret r0 }")
+  }
+
+  source.add(`fn f0(0) { r0 = call large(r0)  ret r0 }  fn step(1) { r1 = mul r0, 3  ret r1 }`)
+  module = assembly.parse(source + `fn main(0) { r0 = call large(7)  r0 = call f199()  ret r0 }`)
+
+  // The copy of f0's call in f1 stays first in its queue. It comes up once the chain has freed
+  // enough bytes for main's call to `large`, which is the only one that ran.
+  surveyed = Survey.new(module)
+  var functions = List.filled_by(module.functions.size, function => {
+    FunctionCounts { calls: List.filled(surveyed.calls_of(function).size, 0) }
+  })
+
+  main = functions.size - 1
+  functions[main].calls[0] = 1
+  initial =
+    Plan.new(module, surveyed, Profile { functions }, 8, Needs.new(module, surveyed, [main]))
+  chosen = run(initial, 0)
+  expect chosen.steps == plain_steps(initial, 0)
+  expect chosen.steps[0].site.caller == 1 and chosen.plan.sites.copied_in(1).is_empty()
+  expect chosen.plan.needs.is_removed(0)
 }

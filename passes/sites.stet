@@ -153,6 +153,19 @@ pub inline fn Sites.own_in(self, function: u32) -> [Site] {
 
 pub inline fn Sites.copied_in(self, function: u32) -> [Site] { @holders[function].copied }
 
+// The id that a function's next site will have.
+pub inline fn Sites.next_id(self, function: u32) -> SiteId {
+  claim result.caller == function, result.index == @end(function)
+
+  @id(function, @count(function))
+}
+
+// The sites that a function has gained since this was its next id.
+pub inline fn Sites.copied_from(self, first: SiteId) -> [Site] {
+  holder = @holders[first.caller]
+  holder.copied[first.index - holder.own_end..]
+}
+
 // Visits a function's sites, from the oldest.
 pub inline fn Sites.each_in(self, function: u32, visit: fn(Site)) {
   for site in @own_in(function) { visit(site) }
@@ -179,6 +192,23 @@ pub fn Sites.prefetch_first(self, function: u32) {
   holder = @holders[function]
   for nth in u32(0)..6 by 2 { @own.prefetch(min(holder.first + nth, holder.own_end)) }
   holder.copied.prefetch(0)
+}
+
+// Whether the only change is that sites of the functions that pass the test may have gone.
+pub spec fn Sites.only_loses(self, before: Sites, may_lose: fn(u32) -> Bool) -> Bool {
+  (every function: u32 {
+    may_lose(function) or @size_of(function) == before.size_of(function)
+  })
+    and every id: SiteId {
+      @at(id) == before.at(id) or (@at(id) is none and may_lose(id.caller))
+    }
+}
+
+// Frees the sites of the copies in a function.
+pub fn Sites.free(edit self, function: u32) {
+  claim @only_loses(old self, each => each == function)
+
+  @holders[function].copied = []
 }
 
 // All that inlining a call to `callee` does to the sites.
@@ -255,9 +285,7 @@ pub fn Sites.inline_call(edit self, id: SiteId, callee: u32, runs: i128) {
 
   added = @count(callee)
   if added == 0 { return }
-  if @id(id.caller, offset).index > u32.max_value() - added {
-    panic("a function has too many calls")
-  }
+  if @next_id(id.caller).index > u32.max_value() - added { panic("a function has too many calls") }
 
   var copied = replace(edit @holders[id.caller].copied, [])
   copied.reserve(added)
@@ -282,28 +310,23 @@ inline fn copy_sites(
       and copies[old copies.size + nth].is_copy_of(was, call, offset)
   }
 
-  for edit original in originals {
-    var copied = Site {
-      ..original,
-      base: call.base + original.base,
-      home: proof_only(
-        Home { function: call.home.function, number: offset + original.home.number }
-      ),
-    }
-
-    if original.inner is some(inner) {
-      copied.inner = offset + inner
+  first = copies.size
+  copies.extend(originals)
+  for nth, edit copied in copies[first..] {
+    copied.base += call.base
+    copied.home =
+      proof_only(Home { function: call.home.function, number: offset + copied.home.number })
+    if edit copied.inner is some(inner) {
+      inner += offset
     } else {
-      copied.count = share(original.count, call.count, runs)
-      original.count -= copied.count
+      copied.count = share(copied.count, call.count, runs)
+      originals[nth].count -= copied.count
     }
-
-    copies.push(copied)
   }
 }
 
 // The part of a call's count that goes with `taken` of its function's runs, rounded down.
-fn share(count: Count, taken: Count, runs: i128) -> Count {
+inline fn share(count: Count, taken: Count, runs: i128) -> Count {
   require taken <= runs
 
   // Copying a call never makes up runs of it, and a function's last caller takes all that are left.

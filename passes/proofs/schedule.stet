@@ -29,9 +29,15 @@ spec fn are_queues_of(planned: Plan, waiting: Queues) -> Bool {
     waiting.takes_calls(shape)
         == (shape < planned.shapes.size and not planned.is_recursive_shape(shape))
       and every call: Waiting {
-        if waiting.has(shape, call) { planned.sites.at(call.site)?.shape == shape }
+        if waiting.has(shape, call) { is_or_was_of_shape(planned, call.site, shape) }
       }
   }
+}
+
+// A removed function's site may have been freed, and no other will ever have its id.
+spec fn is_or_was_of_shape(planned: Plan, id: SiteId, shape: u32) -> Bool {
+  site = planned.sites.at(id) else return planned.needs.drops(id.caller)
+  site.shape == shape
 }
 
 // It's also true of a call that has no need to wait.
@@ -43,11 +49,10 @@ spec fn is_waiting(planned: Plan, waiting: Queues, id: SiteId) -> Bool {
   }
 }
 
-// Whether all are waiting, apart from the caller's sites that have this many older ones or more.
-spec fn are_waiting_before(planned: Plan, waiting: Queues, caller: u32, number: Int) -> Bool {
+// Whether all are waiting, apart from the caller's sites from this index on.
+spec fn are_waiting_before(planned: Plan, waiting: Queues, caller: u32, index: Int) -> Bool {
   every id: SiteId {
-    (id.caller == caller and id.index >= planned.sites.start(caller) + number)
-      or is_waiting(planned, waiting, id)
+    (id.caller == caller and id.index >= index) or is_waiting(planned, waiting, id)
   }
 }
 
@@ -212,7 +217,7 @@ proof fn one_has_left(before: Schedule, after: Schedule, best: Entry, first: Wai
     other == first or after.queues.has(best.slot, other) == before.queues.has(best.slot, other)
   }
 
-  claim after.is_consistent(), after.plan.sites.at(best.score.site)?.shape == best.slot
+  claim after.is_consistent(), is_or_was_of_shape(after.plan, best.score.site, best.slot)
   claim every id: SiteId {
     id == best.score.site or is_waiting(after.plan, after.queues, id)
   }
@@ -227,7 +232,7 @@ proof fn inlining_keeps_queues(before: Plan, after: Plan, waiting: Queues, inlin
   require are_queues_of(before, waiting),
     every id: SiteId { id == inlined or is_waiting(before, waiting, id) }
   claim are_queues_of(after, waiting)
-  claim are_waiting_before(after, waiting, inlined.caller, before.sites.size_of(inlined.caller))
+  claim are_waiting_before(after, waiting, inlined.caller, before.sites.end(inlined.caller))
 }
 
 // A copied call can only be inlined if its original can, and it adds the same bytes. The stack
