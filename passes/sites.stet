@@ -230,15 +230,26 @@ pub spec fn Sites.follows_from(self, before: Sites, id: SiteId, callee: u32) -> 
             now.inner == was.inner
           }
       } else if @at(other) is some(made) {
-        other.caller == id.caller and other.index >= before.end(id.caller) and any source: SiteId {
-          source.caller == callee
-            and before.at(source) is some(original)
-            and made.is_copy_of(original, call, offset)
-        }
+        other.caller == id.caller
+          and other.index >= before.end(id.caller)
+          and before.has_original_of(made, callee, call, offset)
       } else {
         true
       }
     }
+}
+
+pub spec fn Sites.has_original_of(self, made: Site, callee: u32, call: Site, offset: Int) -> Bool {
+  any source: SiteId {
+    source.caller == callee
+      and @at(source) is some(original)
+      and made.is_copy_of(original, call, offset)
+  }
+}
+
+proof fn is_original(all: Sites, source: SiteId, made: Site, call: Site, offset: Int) {
+  require all.at(source) is some(original) and made.is_copy_of(original, call, offset)
+  claim all.has_original_of(made, source.caller, call, offset)
 }
 
 pub spec fn Site.is_node(self, node: Node) -> Bool {
@@ -292,6 +303,14 @@ pub fn Sites.inline_call(edit self, id: SiteId, callee: u32, runs: i128) {
   edit target = @holders[callee]
   copy_sites(edit @own[target.first..target.own_end], call, offset, runs, edit copied)
   copy_sites(edit target.copied, call, offset, runs, edit copied)
+  spec first = (old @holders)[id.caller].copied.size
+  prove every nth in first..copied.size {
+    (old self).has_original_of(copied[nth], callee, call, offset)
+  } by {
+    source = SiteId { caller: callee, index: u32((old self).start(callee) + nth - first) }
+    is_original(old self, source, copied[nth], call, offset)
+  }
+
   @holders[id.caller].copied = copied
 }
 

@@ -15,17 +15,21 @@ import ../inliner { Pruned }
 const step = `fn step(1) { r1 = mul r0, 3  r1 = add r1, 1  ret r1 }`
 
 // `main` is the last function. The host entered it once, and nothing else ran.
-fn pruned_within(name: Str, module: Module, memory: Int) -> Pruned {
+fn pruned_unrun(module: Module) -> Pruned {
   var functions = module.functions.map(function => {
     FunctionCounts { calls: List.filled(function.code.count(each => each is :call(_, _, _)), 0) }
   })
 
   main = functions.size - 1
   functions[main].entries = 1
-  profile = Profile { functions }
-  tasks.isolated(limits: tasks.Limits { memory }, () => {
-    inliner.inline_and_prune(module, [main], 0, profile)
-  }) catch tasks.StopReport(report) {
+  inliner.inline_and_prune(module, [main], 0, Profile { functions })
+}
+
+fn pruned_within(name: Str, module: Module, memory: Int) -> Pruned {
+  tasks.isolated(
+    limits: tasks.Limits { memory },
+    () => pruned_unrun(module),
+  ) catch tasks.StopReport(report) {
     panic("{name} didn't finish in {memory >> 20} MB: {report}")
   }
 }
@@ -62,6 +66,9 @@ fn check_rising_chains() {
   expect_answer("a chain with steps", pruned, 12_000, 0xb226_d18f_f4ae_f1ab)
   bare = pruned_within("a bare chain", rising_chain(10_000, 0), 100 << 20)
   expect_answer("a bare chain", bare, 19_999, 0x88e1_4733_f862_c2f6)
+
+  // Under a limit, the inliner only has one core.
+  if pruned_unrun(rising_chain(10_000, 0)) != bare { panic("a bare chain differs with more cores") }
 }
 
 // ## Drawn chains

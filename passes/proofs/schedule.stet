@@ -228,7 +228,8 @@ proof fn one_has_left(before: Schedule, after: Schedule, best: Entry, first: Wai
 proof fn inlining_keeps_queues(before: Plan, after: Plan, waiting: Queues, inlined: SiteId) {
   require after.follows_from(before, inlined),
     after.is_recursive == before.is_recursive,
-    after.has_terms_of(before)
+    after.has_terms_of(before),
+    before.can_inline(inlined)
   require are_queues_of(before, waiting),
     every id: SiteId { id == inlined or is_waiting(before, waiting, id) }
   claim are_queues_of(after, waiting)
