@@ -411,8 +411,6 @@ pub fn Plan.free_sites(edit self, removed: [u32]) {
   claim @sites.only_loses(old @sites, function => @needs.drops(function))
 
   for function in removed {
-    invariant @sites.only_loses(old @sites, each => @needs.drops(each))
-
     if not @needs.is_removed(function) { panic("a function that's kept needs its sites") }
     @sites.free(function)
   }
@@ -424,8 +422,6 @@ fn Plan.forget_runs_from(edit self, function: u32) {
     total_growth(@outlines) == total_growth(old @outlines)
 
   @sites.each_in(function, site => {
-    invariant differ_only_in_runs(old @outlines, @outlines)
-
     if site.inner is none { @outlines[@shapes[site.shape].callee].runs -= site.count }
   })
 }

@@ -121,7 +121,6 @@ pub fn Renderer.render(
     proof call_trees.runs_join(@tree.input, @tree.nodes, 0, nth, nth + 1)
     site = plan.site(index, nth)
     position = site.origin.instruction
-    prove @tree.has_site(nth, site, code[position])
     @positions[nth] = u32(position + shift)
     if site.inner is none { continue }
     draft.keep(position - @own_starts.size)
@@ -265,7 +264,6 @@ inline fn Renderer.open(
   proof copy_starts(@tree, site, call, template, body)
   prove template.describes(@tree.input.functions[callee]),
     arguments.size == @tree.input.functions[callee].parameters
-  prove bytecode.is_well_formed(@tree.input.functions[callee])
   body
 }
 

@@ -93,28 +93,18 @@ proof fn starts_with_roots(sites: Sites, outlines: [Outline], sources: Sources, 
   claim forest.has_growth_of(outlines, input), forest.has_nodes_for(sites, shapes, outlines, input)
   claim total_growth(outlines) == 0, forest.has_sizes_of(sites, sources.needs)
 
-  prove every function, nodes in forest.trees { sites.size_of(function) == nodes.size } by {
-    call_graph.calls_of_function(functions, function)
-  }
-
-  prove every function, outline in outlines {
-    outline.has_tree(forest.trees[function], function, input)
-  }
+  prove every function, nodes in forest.trees { sites.size_of(function) == nodes.size }
 
   prove every call, site in sites.own {
     forest.node_at(site.home) is some(node)
       and site.is_node(node)
       and is_priced(site.shape, node, shapes, outlines, input)
   } by {
-    prove is_initial_site(site, call, sources)
     caller = site.origin.function
     call_graph.calls_of_function(functions, caller)
     found = call_graph.all_calls(functions)[call]
     prove input.calls_of(caller) == call_graph.calls_in(functions[caller].code)
-    prove input.calls_of(caller).get(site.home.number) == found
     prove forest.node_at(site.home) == Node { call: found, base: input.registers_of(caller) }
-    prove shapes.get(site.shape) is some(shape) and shape.is_shape_of(found, input.templates)
-    prove shapes[site.shape].growth == input.growth_at(found)
   }
 }
 

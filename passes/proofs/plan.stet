@@ -39,11 +39,6 @@ proof fn starts_sound(sites: [Site], outlines: [Outline], sources: Sources) {
   claim shapes_are_current(sources.grouping.shapes, outlines)
   claim sites.map(site => site.shape) == sources.grouping.shape_of
   claim are_in_input_order(sites)
-
-  firsts = sources.surveyed.first_calls
-  prove every later, first in firsts {
-    every earlier in 0..later { firsts[earlier] <= first <= sites.size }
-  }
 }
 
 spec fn only_gain_calls(before: [Need], after: [Need]) -> Bool {

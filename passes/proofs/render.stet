@@ -103,7 +103,6 @@ proof fn own_sites_are_roots(
     }
   } by {
     call_graph.nth_call(code, nth)
-    prove tree.nodes.get(nth) is some(node) and node.call == call_graph.calls_in(code)[nth]
   }
 
   call_graph.calls_of_function(module.functions, function)
@@ -132,8 +131,6 @@ proof fn copy_starts(tree: Tree, site: Site, call: Instruction, template: Templa
 
   node = tree.nodes[site.home.number]
   code = tree.code_of(body.source)
-  prove site.home.number < body.next_site,
-    tree.input.has_children(tree.nodes, site.home.number, body.next_site, body.source)
   prove tree.growth(site.home.number, site.home.number + 1)
     == tree.input.growth_at(node.call)
       + tree.growth(body.next_site, body.next_site + call_count(code))
