@@ -333,7 +333,8 @@ inline fn Schedule.enqueue_copies(edit self, first: SiteId) {
     @keeps_ranked(old self),
     every id: SiteId { is_waiting(@plan, @queues, id) }
 
-  for site in @plan.sites.copied_from(first) {
+  // What's fetched for a long copy would be gone again before it was needed.
+  for site in @plan.sites.copied_from(first).first_items(256) {
     if site.inner is none { prefetch_shape(@plan, @queues, site.shape) }
   }
 

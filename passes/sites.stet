@@ -193,6 +193,8 @@ inline fn copy_sites(
       proof_only(Home { function: call.home.function, number: offset + copied.home.number })
     if edit copied.inner is some(inner) {
       inner += offset
+    } else if call.count == 0 {
+      copied.count = 0  // This leaves the originals unwritten, which is quicker for a long chain.
     } else {
       copied.count = share(copied.count, call.count, runs)
       originals[nth].count -= copied.count
