@@ -20,6 +20,8 @@
 10. The growth in a decision is exact.
 11. A call that can't run twice in one run of its function is never guessed to be in a loop.
 12. Any valid module's listing reads back as that module.
+13. The memory for a chain of calls that never ran goes with the size of the input and the output,
+    in any order of its functions.
 
 ## Other rules that a user would notice
 - An allowance that would take the module to 4 GiB is cut to what the format can hold, and a

@@ -196,6 +196,10 @@ instructions, 600,000 calls, 30 MB). On four cores, that takes:
 With the uncalled functions exported, the inlining alone takes about two and a half times as long at
 5%, where it inlines over three times as many calls, and a quarter longer at 100%.
 
+Guessing counts takes one search of a function that has loops for each depth of them, up to 16.
+That's too little to notice in that module. One that's nothing but loops, nested that deep, takes up
+to two and a half times as long to inline as it would with none.
+
 Constants that are passed to unread parameters have to be measured, and give a function more scores.
 If every call in that module passes one or two, the inlining takes about 50 ms longer.
 
@@ -214,9 +218,11 @@ that you don't trust. A little over 1 MB of any of them can take half a minute:
 - A call with tens of thousands of arguments, inside a function that's copied many times. Each copy
   goes through all of them, even if they need no moves.
 - With exports, a chain of thousands of last calls whose counts are 0, in which each function comes
-  before its caller. Ties take those from the bottom up, and each step copies the record of all
-  those below it. That takes memory too, even with no allowance: a chain of 1,000 takes 13 ms, and
-  one of 20,000, in a module of 500 KB, takes 4 s and 6 GB.
+  before its caller, or nearly so. Ties take those from the bottom up, and each step copies the
+  record of all the calls below it. So the time goes with the chain's length times the calls in it.
+  A bare chain of 10,000 takes 0.3 s. With ten other calls in each function, one of 6,000 (900 KB)
+  takes 5 s, and one of 12,000 takes 25 s. The memory only goes with the size of the input and the
+  output, in any order of the functions: those three take 16, 50 and 130 MB.
 
 A function is also slower to grow if it has many unread parameters, and its calls pass them
 constants of many sizes. With 100,000 such calls to it and as many inlined into it, 3 unread
@@ -287,6 +293,8 @@ fails
   doesn't count the ranking's checks that a score it holds is still current.
 - A call that can't run twice in one run of its function is never guessed to be in a loop, and the
   order of a function's blocks changes no guess.
+- Chains of calls that never ran stay within a limit on memory, in drawn orders of their functions,
+  and get the answers that they did before anything was freed.
 - The order of a large function's blocks makes little difference to the time.
 - An allowance is cut to what the format holds. slow/four_gib.stet tries that, and `too_large`, on a
   real module. It needs 9 GB, so it's run by hand. The other tests use a lower limit, or just sizes.
