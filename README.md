@@ -196,9 +196,9 @@ instructions, 600,000 calls, 30 MB). On four cores, that takes:
 With the uncalled functions exported, the inlining alone takes about two and a half times as long at
 5%, where it inlines over three times as many calls, and a quarter longer at 100%.
 
-Guessing counts takes one search of a function that has loops for each depth of them, up to 16.
-That's too little to notice in that module. One that's nothing but loops, nested that deep, takes up
-to two and a half times as long to inline as it would with none.
+To guess counts, a function is searched once for each depth of its loops, up to 16. That's too
+little to notice in that module. For one that's nothing but loops, nested that deep or more, the
+searches can make the inlining take nearly three times as long.
 
 Constants that are passed to unread parameters have to be measured, and give a function more scores.
 If every call in that module passes one or two, the inlining takes about 50 ms longer.
@@ -208,12 +208,35 @@ what the caller holds: the two modules, at 32 bytes an instruction, their bytes 
 So memory goes with the size of the output, and an allowance of gigabytes can be too much for a
 machine. Even a module of 1 KB can use all that it's allowed.
 
-bench/main.stet inlines awkward call graphs of a million calls in 0.1 to 0.65 s. A huge function
-whose locals live across branches takes about a second for 60,000 locals, in whatever order its
-blocks are laid out.
+bench/main.stet inlines awkward call graphs of a million calls in 0.1 to 0.65 s.
 
-Three kinds of module take far longer than their size suggests, so limit the time and memory for one
-that you don't trust. A little over 1 MB of any of them can take half a minute:
+The next two tables are from bench/slow_inputs.stet, with an allowance of 0. They were measured on a
+shared machine, and a quicker one took from a half to three quarters as long. So time your own
+before you set a limit.
+
+**A function whose locals live across branches** takes time for its instructions times those locals,
+in whatever order its blocks are laid out. That's about 0.3 s for each billion. Here, short jumps
+forward alternate with writes to drawn locals, and then each local is read:
+
+| Locals | 200,000 instructions | 1,000,000 instructions |
+|-|-|-|
+| 6,000 | 0.4 s | 1.9 s |
+| 60,000 | 2.8 s | 17 s |
+
+**A function with unread parameters** takes time for the calls that are inlined into it, times the
+kinds of call to it. That's about 60 ms for each million. Calls are of one kind if they leave out as
+many moves and bytes, so there are more kinds with more parameters and more varied arguments, up to
+one for each call. Here there are 100,000 calls to it, and as many are inlined into it. Each
+argument is drawn from a register, `input` and constants of the three sizes:
+
+| Unread parameters | Every call draws evenly | Each call favors a few |
+|-|-|-|
+| 3 | 0.3 s, with 33 kinds | 0.3 s, with 33 kinds |
+| 16 | 3.9 s, with 600 kinds | 5.3 s, with 900 kinds |
+| 70 | 16 s, with 2,500 kinds | 50 s, with 11,000 kinds |
+
+Three other kinds of module take far longer than their size suggests, so limit the time and memory
+for one that you don't trust. A little over 1 MB of any of them can take half a minute:
 - A function with tens of thousands of locals, and as many ways into one loop.
 - A call with tens of thousands of arguments, inside a function that's copied many times. Each copy
   goes through all of them, even if they need no moves.
@@ -223,10 +246,6 @@ that you don't trust. A little over 1 MB of any of them can take half a minute:
   A bare chain of 10,000 takes 0.3 s. With ten other calls in each function, one of 6,000 (900 KB)
   takes 5 s, and one of 12,000 takes 25 s. The memory only goes with the size of the input and the
   output, in any order of the functions: those three take 16, 50 and 130 MB.
-
-A function is also slower to grow if it has many unread parameters, and its calls pass them
-constants of many sizes. With 100,000 such calls to it and as many inlined into it, 3 unread
-parameters take 0.05 s, 16 take 0.3 s and 70 take 1.3 s.
 
 ## What's checked
 **Proved.** Only `decode` and `Module.new` are proved not to panic. The rest is about calls that
