@@ -1,9 +1,11 @@
 # Notes
 
 ## Open questions about the spec
-- A copy should spend nothing on an unread parameter, but evaluating `input` consumes a value, and
-  rules 2 and 3 say that it still has to. So `input` keeps its move, of 4 bytes, and gains no
-  savings, even if its parameter is unread. Is that acceptable?
+- With a profile, every answer should be as it was. Does that include `scores_computed`, which counts
+  work? It's taken not to where that would cost rule 13. A removed function's calls each took a score
+  if they came up, and those that a long chain leaves behind are now freed first. So the figure can
+  differ if such a chain frees the bytes for a call to something that the chain also calls. The
+  module, the fates and the decisions are the same.
 
 ## Rules that must always hold
 1. My encoded module never grows by more than the allowance that I gave. If I list exports,
@@ -47,5 +49,6 @@
 - A copy has no move for a register or a constant that's passed to an unread parameter. Whether a
   parameter is unread, and whether a local has to be cleared, both go by the input. So a value
   that's only passed on to an unread parameter is still set up.
+- In a text, a call has to spell a name just as its function does, so `"f"` isn't a call to `f`.
 - Nothing else is optimized. A copy keeps its dead code, its writes to unread parameters, and the
   move that returns its result.
