@@ -1,11 +1,11 @@
 # Notes
 
 ## Open questions about the spec
-- With a profile, every answer should be as it was. Does that include `scores_computed`, which counts
-  work? It's taken not to where that would cost rule 13. A removed function's calls each took a score
-  if they came up, and those that a long chain leaves behind are now freed first. So the figure can
-  differ if such a chain frees the bytes for a call to something that the chain also calls. The
-  module, the fates and the decisions are the same.
+- With a profile, every answer should be as it was. Does that include `scores_computed`, which
+  counts work? It's taken not to, where that would cost rule 13. A removed function's calls each
+  take a score if they come up, and those that a long chain leaves behind are freed first. So the
+  figure can differ if such a chain frees the bytes for a call to something that the chain also
+  calls. The module, the fates and the decisions are the same.
 
 ## Rules that must always hold
 1. My encoded module never grows by more than the allowance that I gave. If I list exports,
