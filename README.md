@@ -43,7 +43,8 @@ take one from a run, as in `machine.run(module, 0, input: [3, 0]).profile`. With
 guesses them. The stack limit is an optional fourth, as in
 `inliner.inline_calls(module, 10, stack_limit: 0)`. Both are described below.
 
-`inline_calls` keeps every function. To have those that nothing needs removed, see Exports below.
+`inline_calls` keeps every function, under the same number. To have those that nothing needs
+removed, see Exports below.
 
 The demo counts a program's calls, inlines it within the allowance that you give, with only `main`
 exported, and runs it again:
@@ -72,8 +73,9 @@ each time that it's evaluated. The format holds 65,535 registers a function, and
 | is anything else, or is empty | as a JSON string | `fn "Vec::push"(2)`, `fn ""(0)`, `fn "a\"b\n"(0)` |
 | several functions share | the same, and then `#` and the function's number | `fn max#3(2)`, `fn "Vec::new"#4(0)` |
 
-A call spells the name just as its function does, as in `r0 = call max#3(r0, 1)`. The number isn't
-part of the name, and in a text that you write, it can be any that tells the functions apart.
+A call spells the name just as its function does, as in `r0 = call max#3(r0, 1)`, so `"f"` isn't a
+call to `f`. The number isn't part of the name, and in a text that you write, it can be any that
+tells the functions apart.
 
 ## How calls are chosen
 - **Savings** are a call's count times 8 instructions, plus 1 for each argument that needs no move.
@@ -148,7 +150,7 @@ Console.print("{pruned.fates}, in {pruned.module.size} bytes")
 
 The list's order and repeats don't matter, and it may be empty. With `none` in its place, every
 function is kept and the answers are those of `inline_calls`. The first number in it that's no
-function's fails with `NoSuchFunction`, before the profile is checked.
+function's, being negative or too large, fails with `NoSuchFunction`, before the profile is checked.
 
 A profile still has the whole input's shape, but the host's entries to a function that isn't
 exported count as 0. Without a profile, the guess is that the host calls each export once, and
@@ -235,8 +237,9 @@ argument is drawn from a register, `input` and constants of the three sizes:
 | 16 | 3.9 s, with 600 kinds | 5.3 s, with 900 kinds |
 | 70 | 16 s, with 2,500 kinds | 50 s, with 11,000 kinds |
 
-Three other kinds of module take far longer than their size suggests, so limit the time and memory
-for one that you don't trust. A little over 1 MB of any of them can take half a minute:
+The inliner isn't meant to be quick on a module that's built to be slow, so limit the time and
+memory for one that you don't trust. Three other kinds take far longer than their size suggests, and
+a little over 1 MB of any of them can take half a minute:
 - A function with tens of thousands of locals, and as many ways into one loop.
 - A call with tens of thousands of arguments, inside a function that's copied many times. Each copy
   goes through all of them, even if they need no moves.
