@@ -1,6 +1,6 @@
 import random
 import ./assembly
-import ./bench/programs as large
+import ./bench/large_programs
 import ./tests/plain_counts
 import ./tests/programs
 
@@ -63,7 +63,7 @@ test "guesses stop growing along a long chain" {
 
 test "the guesses are those of the plain version" (seed: u32) {
   var rng = random.new(seed)
-  for module in [programs.module(edit rng), large.whole_program(edit rng, 20)] {
+  for module in [programs.module(edit rng), large_programs.whole_program(edit rng, 20)] {
     expect guess(module) == plain_counts.guess(module)
   }
 }

@@ -1,7 +1,7 @@
 import codec
 import random { Rng }
 import ./assembly
-import ./bench/programs as large
+import ./bench/large_programs
 import ./tests/plain_encoding
 import ./tests/programs
 
@@ -94,7 +94,7 @@ test "stretches of any size are written as the plain encoder does" (seed: u32) {
 
 test "more stretches than buffers, and a call with many wide arguments, are written whole" {
   var rng = random.new(1)
-  module = large.whole_program(edit rng, 2 * buffer_count + 5)
+  module = large_programs.whole_program(edit rng, 2 * buffer_count + 5)
   expect encode_in_stretches(module, 0) == plain_encoding.encode(module)
 
   wide = assembly.parse("fn f(300) \{ r0 = call f({"4294967296, ".repeat(299)} input)  ret r0 }")

@@ -7,7 +7,7 @@ import random
 import ../bytecode { Function, Instruction, Module }
 import ../encoding
 import ../inliner
-import ./programs
+import ./large_programs
 
 type Scale = Int where 100 <= it <= 10_000_000
 
@@ -48,7 +48,7 @@ fn main() -> u8 {
 }
 
 fn time_with_exports(module: Module, allowance: Size) {
-  exports = programs.uncalled(module)
+  exports = large_programs.uncalled(module)
   start = Clock.monotonic()
   pruned = inliner.inline_and_prune(module, exports, allowance)
   elapsed = Clock.monotonic() - start

@@ -10,7 +10,7 @@ import ../counts { Profile }
 import ../encoding
 import ../inliner
 import ./digest
-import ./programs
+import ./large_programs
 
 type Times { decode: Duration = 0s, inline: Duration = 0s, encode: Duration = 0s }
 
@@ -59,14 +59,14 @@ fn requested_sizes() -> (Size, Size)? {
 
 fn load(functions: Size) -> (List<u8>, Profile, List<Int>) {
   var rng = random.new(1)
-  module = programs.whole_program(edit rng, functions)
+  module = large_programs.whole_program(edit rng, functions)
   instructions = module.functions.sum(function => function.code.size)
-  profile = programs.skewed_counts(edit rng, module)
+  profile = large_programs.skewed_counts(edit rng, module)
   calls = profile.functions.sum(function => function.calls.size)
   Console.print(
     "{functions} functions, {instructions} instructions, {calls} calls, {module.size} bytes"
   )
-  (encoding.encode(module), profile, programs.uncalled(module))
+  (encoding.encode(module), profile, large_programs.uncalled(module))
 }
 
 // Returns the time that it spent on describing the answer, which isn't part of the load.

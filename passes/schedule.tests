@@ -3,7 +3,7 @@
 
 import random
 import ../assembly
-import ../bench/programs as large
+import ../bench/large_programs
 import ../bytecode { Module }
 import ../counts { FunctionCounts, Profile }
 import ../tests/programs
@@ -74,8 +74,8 @@ test "it takes the calls that a search of every site does" {
   set_time_limit(120s)
   for seed in 0..12 {
     var rng = random.new(seed)
-    module = large.whole_program(edit rng, 150)
-    profile = if seed % 2 == 0 { large.skewed_counts(edit rng, module) } else { none }
+    module = large_programs.whole_program(edit rng, 150)
+    profile = if seed % 2 == 0 { large_programs.skewed_counts(edit rng, module) } else { none }
     allowance = u32(module.size * [5, 20, 100][seed % 3] / 100)
     surveyed = Survey.new(module)
     initial = Plan.new(module, surveyed, profile, bytecode.max_registers)
@@ -88,7 +88,7 @@ test "it does so with counts up to the largest, and registers that run out" {
   set_time_limit(120s)
   for seed in 0..12 {
     var rng = random.new(seed)
-    var functions = large.whole_program(edit rng, 150).functions
+    var functions = large_programs.whole_program(edit rng, 150).functions
     for edit function in functions {
       if rng.chance(0.3) { function.registers += u16(rng.between(20_000, 35_000)) }
     }
@@ -105,7 +105,7 @@ test "it does so when many functions are recursive, and reach the stack limit" {
   set_time_limit(120s)
   for seed in 0..12 {
     var rng = random.new(seed)
-    var functions = large.whole_program(edit rng, 150).functions
+    var functions = large_programs.whole_program(edit rng, 150).functions
     for index, edit function in functions {
       if not rng.chance(0.2) { continue }
       function.code.push(:call(0, u32(index), List.filled(function.parameters, :input)))
@@ -127,11 +127,11 @@ test "it does so when last calls give bytes back" {
   set_time_limit(120s)
   for seed in 0..18 {
     var rng = random.new(seed)
-    module = large.whole_program(edit rng, 200)
-    profile = if seed % 2 == 0 { large.skewed_counts(edit rng, module) } else { none }
+    module = large_programs.whole_program(edit rng, 200)
+    profile = if seed % 2 == 0 { large_programs.skewed_counts(edit rng, module) } else { none }
     allowance = u32(module.size * [0, 5, 50][seed % 3] / 100)
     surveyed = Survey.new(module)
-    needs = Needs.new(module, surveyed, large.uncalled(module)[seed % 4..])
+    needs = Needs.new(module, surveyed, large_programs.uncalled(module)[seed % 4..])
     initial = Plan.new(module, surveyed, profile, 8, needs)
     steps = run(initial, allowance).steps
     expect steps == plain_steps(initial, allowance)

@@ -1,6 +1,6 @@
 import random
 import ../assembly
-import ../bench/programs as large
+import ../bench/large_programs
 import ../tests/programs
 
 // If the function can be swept, both ways have to give the same template.
@@ -83,7 +83,7 @@ test "a sweep finds what the general method does" (seed: u32) {
   var rng = random.new(seed), sweeper = Sweeper.new()
   modules = [
     programs.module(edit rng),
-    large.whole_program(edit rng, 8),
+    large_programs.whole_program(edit rng, 8),
     programs.roomy_module(edit rng),
   ]
   for function in modules.flat_map(module => module.functions) {

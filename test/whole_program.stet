@@ -12,7 +12,7 @@
 import graph { Graph }
 import random
 import ../bench/digest
-import ../bench/programs
+import ../bench/large_programs
 import ../bytecode { Module }
 import ../counts { Profile }
 import ../encoding
@@ -35,7 +35,7 @@ fn check(
 }
 
 fn check_with_exports(module: Module, percent: Int, profile: Profile?) {
-  exports = programs.uncalled(module)
+  exports = large_programs.uncalled(module)
   allowance = module.size * percent / 100
   pruned = inliner.inline_and_prune(module, exports, allowance, profile)
 
@@ -66,8 +66,8 @@ fn check_with_exports(module: Module, percent: Int, profile: Profile?) {
 
 fn main() {
   var rng = random.new(1)
-  module = programs.whole_program(edit rng, 100_000)
-  skewed = programs.skewed_counts(edit rng, module)
+  module = large_programs.whole_program(edit rng, 100_000)
+  skewed = large_programs.skewed_counts(edit rng, module)
   bytes = encoding.encode(module)
 
   check(bytes, 5, none, 240_712, 0xd8e0_e45b_b579_c435)
@@ -82,7 +82,7 @@ fn main() {
     check_with_exports(module, percent, skewed)
   }
 
-  all_read = encoding.encode(programs.reading_every_parameter(module))
+  all_read = encoding.encode(large_programs.reading_every_parameter(module))
   check(all_read, 5, none, 207_784, 0xeefb_6eb7_795b_92e9)
   check(all_read, 20, none, 380_758, 0x2a5e_57dc_97f2_3864)
   check(all_read, 100, none, 807_109, 0x6978_73fb_5ca4_2ae1)
@@ -90,7 +90,7 @@ fn main() {
   check(all_read, 20, skewed, 324_467, 0xef1e_acc4_28bd_3370)
   check(all_read, 100, skewed, 631_049, 0x42be_aec1_ee2d_a706)
 
-  exports = programs.uncalled(module)
+  exports = large_programs.uncalled(module)
   check(all_read, 5, none, 581_857, 0xdf91_60c6_6c7d_2ac0, exports)
   check(all_read, 100, skewed, 708_890, 0x52cb_8aa2_01b7_5725, exports)
 }
