@@ -2,19 +2,20 @@ import random
 import ./assembly
 import ./bench/large_programs
 import ./tests/plain_counts
+import ./tests/profiles
 import ./tests/programs
 
-fn check_calls(calls: [List<Count>]) {
+fn check_rows(rows: [List<Count>]) {
   module = assembly.parse(`fn f(0) { ret 0 }  fn g(0) { r0 = call f()  ret r0 }`)
-  Profile { functions: calls.map(each => FunctionCounts { calls: each }) }.check(module)
+  profiles.of(rows).check(module)
 }
 
 test "a profile has to have a count for each call, and no others" {
-  expect check_calls([[], [5]]) succeeds
-  expect check_calls([[5], []]) fails Mismatch { function: 0 }
-  expect check_calls([[], []]) fails Mismatch { function: 1 }
-  expect check_calls([[]]) fails Mismatch { function: 1 }
-  expect check_calls([[], [5], []]) fails Mismatch { function: 2 }
+  expect check_rows([[0], [0, 5]]) succeeds
+  expect check_rows([[0, 5], [0]]) fails Mismatch { function: 0 }
+  expect check_rows([[0], [0]]) fails Mismatch { function: 1 }
+  expect check_rows([[0]]) fails Mismatch { function: 1 }
+  expect check_rows([[0], [0, 5], [0]]) fails Mismatch { function: 2 }
 }
 
 test "a call in a loop is guessed to run 8 times as often, and so is all that it calls" {

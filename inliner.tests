@@ -1,16 +1,10 @@
 import random
 import ./assembly
-import ./counts { FunctionCounts }
+import ./tests/profiles
 import ./tests/programs
 
-// The host calls the first function once, and the calls have these counts.
-fn inlined(source: Str, allowance: Allowance, calls: [List<Count>]) -> Outcome {
-  module = assembly.parse(source)
-  functions = List.filled_by(module.functions.size, index => {
-    FunctionCounts { entries: Int(index == 0), calls: calls.get(index) else [] }
-  })
-
-  inline_calls(module, allowance, Profile { functions })
+fn inlined(source: Str, allowance: Allowance, rows: [List<Count>]) -> Outcome {
+  inline_calls(assembly.parse(source), allowance, profiles.of(rows))
 }
 
 // Each decision as "caller>callee reason".
@@ -32,15 +26,15 @@ const two_sizes = `
   `
 
 test "calls are ranked by savings per byte, and not by savings or size" {
-  expect inlined(two_sizes, 21, [[10, 69]]).story()
+  expect inlined(two_sizes, 21, [[1, 10, 69], [0], [0]]).story()
     == ["main>small best_score", "main>large over_budget"]
-  expect inlined(two_sizes, 21, [[10, 71]]).story()
+  expect inlined(two_sizes, 21, [[1, 10, 71], [0], [0]]).story()
     == ["main>large best_score", "main>small over_budget"]
 }
 
 test "a better call that doesn't fit is passed over, and the decisions have the figures" {
   small = Place { function: 0, instruction: 0 }
-  expect inlined(two_sizes, 20, [[1, 1000]]).decisions == [
+  expect inlined(two_sizes, 20, [[1, 1, 1000], [0], [0]]).decisions == [
     Decision {
       reason: :best_score,
       callee: 1,
@@ -65,7 +59,7 @@ test "a better call that doesn't fit is passed over, and the decisions have the 
 }
 
 test "no bytes are spent on a call that never runs" {
-  expect inlined(two_sizes, Int.max_value(), [[0, 1]]).story()
+  expect inlined(two_sizes, Int.max_value(), [[1, 0, 1], [0], [0]]).story()
     == ["main>large best_score", "main>small never_runs"]
 }
 
@@ -76,7 +70,7 @@ test "bytes that one copy frees can pay for another" {
     fn same(1) { ret r0 }
     `
 
-  expect inlined(source, 0, [[100, 0]]).story()
+  expect inlined(source, 0, [[1, 100, 0], [0], [0]]).story()
     == ["main>same adds_no_bytes", "main>square best_score"]
 }
 
@@ -89,7 +83,7 @@ test "a call drops in the ranking when its target grows" {
     `
 
   // A copy of middle adds 6 bytes, and then 9, so it scores 9 * 9 / 6, and then 9 * 9 / 9.
-  expect inlined(source, 99, [[9, 4], [90]]).story()
+  expect inlined(source, 99, [[1, 9, 4], [0, 90], [0], [0]]).story()
     == ["middle>leaf best_score", "main>rival best_score", "main>middle best_score"]
 }
 
@@ -100,7 +94,7 @@ test "a copied call is ranked in turn, and takes its runs from the original" {
     fn leaf(1) { r1 = mul r0, r0  ret r1 }
     `
 
-  outcome = inlined(source, 99, [[100], [2]])
+  outcome = inlined(source, 99, [[1, 100], [0, 2], [0]])
   expect outcome.story()
     == ["main>middle best_score", "main>leaf best_score", "middle>leaf never_runs"]
   expect outcome.decisions[1].origin == Place { function: 1, instruction: 0 }
@@ -116,7 +110,7 @@ test "no function on a cycle is copied, though others are copied into it" {
     fn leaf(1) { r1 = mul r0, r0  ret r1 }
     `
 
-  expect inlined(source, Int.max_value(), [[9, 9], [9], [1, 9], [9]]).story() == [
+  expect inlined(source, Int.max_value(), [[1, 9, 9], [0, 9], [0, 1, 9], [0, 9], [0]]).story() == [
     "odd>leaf best_score",
     "main>even recursive",
     "main>own recursive",
@@ -133,15 +127,15 @@ test "a caller can use the last register, and no more" {
     fn six(0) { r5 = input  ret r5 }
     `
 
-  outcome = inlined(source, 99, [[9, 1]])
+  outcome = inlined(source, 99, [[1, 9, 1], [0], [0]])
   expect outcome.story() == ["main>five best_score", "main>six too_many_registers"]
   expect outcome.module.functions[0].registers == 65535
 }
 
 test "a caller that has every register takes no copy, even one that adds no bytes" {
   source = `fn n(1) { r1 = call f(input, 0, input, 0)  ret r65534 }  fn f(4) { ret 4 }`
-  expect inlined(source, 99, [[1]]).story() == ["n>f too_many_registers"]
-  expect inlined(source.replace("input, 0, input, 0", "r0, r0, r0, r0"), 0, [[1]]).story()
+  expect inlined(source, 99, [[1, 1], [0]]).story() == ["n>f too_many_registers"]
+  expect inlined(source.replace("input, 0, input, 0", "r0, r0, r0, r0"), 0, [[1, 1], [0]]).story()
     == ["n>f too_many_registers"]
 }
 
@@ -152,16 +146,16 @@ test "the largest counts are ranked exactly" {
     `
 
   most = Int.max_value()
-  expect inlined(source, 99, [[most - 1, most, most]]).decisions
+  expect inlined(source, 99, [[1, most - 1, most, most], [0]]).decisions
       .map(each => each.origin.instruction)
     == [1, 2, 0]
 }
 
 test "an empty module stays empty, and another module's counts are refused" {
   expect inlined("", 99, []).module.functions.is_empty()
-  expect inlined(two_sizes, 99, [[1]]) fails counts.Mismatch { function: 0 }
-  expect inlined(two_sizes, 99, [[1, 1, 1]]) fails counts.Mismatch { function: 0 }
-  expect inlined(two_sizes, 99, [[1, 1], [], [1]]) fails counts.Mismatch { function: 2 }
+  expect inlined(two_sizes, 99, [[1, 1], [0], [0]]) fails counts.Mismatch { function: 0 }
+  expect inlined(two_sizes, 99, [[1, 1, 1, 1], [0], [0]]) fails counts.Mismatch { function: 0 }
+  expect inlined(two_sizes, 99, [[1, 1, 1], [0], [0, 1]]) fails counts.Mismatch { function: 2 }
 }
 
 test "without counts, a call in a loop is preferred" {

@@ -1,5 +1,5 @@
 import ../assembly
-import ../counts { FunctionCounts }
+import ../tests/profiles
 
 const first_call = SiteId { caller: 0, index: 0 }
 const second_call = SiteId { caller: 0, index: 1 }
@@ -23,14 +23,7 @@ fn sample() -> Plan {
     }
     `)
 
-  profile = Profile {
-    functions: [
-      FunctionCounts { entries: 1, calls: [30, 60] },
-      FunctionCounts { entries: 10, calls: [200] },
-      FunctionCounts {},
-    ],
-  }
-
+  profile = profiles.of([[1, 30, 60], [10, 200], [0]])
   Plan.new(module, Survey.new(module), profile, bytecode.max_registers)
 }
 

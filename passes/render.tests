@@ -1,6 +1,6 @@
 import ../assembly
 import ../bytecode { Function }
-import ../counts { Count, FunctionCounts, Profile }
+import ../tests/profiles
 import ./sites { SiteId }
 
 data Rendered { function: Function, positions: List<u32> }
@@ -8,15 +8,8 @@ data Rendered { function: Function, positions: List<u32> }
 // Inlines these sites in turn, and returns the first function.
 fn rendered(source: Str, sites: [(u32, u32)]) -> Rendered {
   module = assembly.parse(source)
-  profile = Profile {
-    functions: module.functions.map(function => {
-      calls = function.code.count(instruction => instruction is :call(_, _, _))
-      FunctionCounts { calls: List<Count>.filled(calls, 0) }
-    }),
-  }
-
   surveyed = Survey.new(module)
-  var planned = Plan.new(module, surveyed, profile, bytecode.max_registers)
+  var planned = Plan.new(module, surveyed, profiles.unrun(module), bytecode.max_registers)
   var renderer = Renderer.new()
   for (caller, index) in sites {
     // The scheduler asks this first, and `inline_call` relies on it.

@@ -5,7 +5,7 @@ import random
 import ../assembly
 import ../bench/large_programs
 import ../bytecode { Module }
-import ../counts { FunctionCounts, Profile }
+import ../tests/profiles
 import ../tests/programs
 import ./needs { Needs }
 import ./survey { Survey }
@@ -152,14 +152,10 @@ test "it does so when a call comes up after its site has been freed" {
   // The copy of f0's call in f1 stays first in its queue. It comes up once the chain has freed
   // enough bytes for main's call to `large`, which is the only one that ran.
   surveyed = Survey.new(module)
-  var functions = List.filled_by(module.functions.size, function => {
-    FunctionCounts { calls: List.filled(surveyed.calls_of(function).size, 0) }
-  })
-
-  main = functions.size - 1
-  functions[main].calls[0] = 1
-  initial =
-    Plan.new(module, surveyed, Profile { functions }, 8, Needs.new(module, surveyed, [main]))
+  main = module.functions.size - 1
+  var profile = profiles.unrun(module)
+  profile.functions[main].calls[0] = 1
+  initial = Plan.new(module, surveyed, profile, 8, Needs.new(module, surveyed, [main]))
   chosen = run(initial, 0)
   expect chosen.steps == plain_steps(initial, 0)
   expect chosen.steps[0].site.caller == 1 and chosen.plan.sites.copied_in(1).is_empty()

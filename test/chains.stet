@@ -8,21 +8,18 @@ import tasks
 import ../assembly
 import ../bench/digest
 import ../bytecode { Module }
-import ../counts { FunctionCounts, Profile }
 import ../encoding
 import ../inliner { Pruned }
+import ../tests/profiles
 
 const step = `fn step(1) { r1 = mul r0, 3  r1 = add r1, 1  ret r1 }`
 
 // `main` is the last function. The host entered it once, and nothing else ran.
 fn pruned_unrun(module: Module) -> Pruned {
-  var functions = module.functions.map(function => {
-    FunctionCounts { calls: List.filled(function.code.count(each => each is :call(_, _, _)), 0) }
-  })
-
-  main = functions.size - 1
-  functions[main].entries = 1
-  inliner.inline_and_prune(module, [main], 0, Profile { functions })
+  main = module.functions.size - 1
+  var profile = profiles.unrun(module)
+  profile.functions[main].entries = 1
+  inliner.inline_and_prune(module, [main], 0, profile)
 }
 
 fn pruned_within(name: Str, module: Module, memory: Int) -> Pruned {

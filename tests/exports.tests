@@ -6,14 +6,8 @@ import ../bytecode { Module, Place }
 import ../counts { Count, FunctionCounts, Mismatch, Profile }
 import ../inliner { Decision, NoSuchFunction, Pruned, Reason }
 import ../machine
+import ./profiles
 import ./programs
-
-// Each function's entries, and then its calls' counts.
-fn profile(numbers: [List<Count>]) -> Profile {
-  Profile {
-    functions: numbers.map(each => FunctionCounts { entries: each[0], calls: copy each[1..] }),
-  }
-}
 
 // Each decision as "caller>callee reason count growth bytes_left".
 fn story(pruned: Pruned) -> List<Text> {
@@ -69,7 +63,7 @@ test "the first export that's no function's is an error, even if the profile is 
   module = assembly.parse(squares)
   number = each(7, 3, -1, 1 << 32, Int.min_value())
   expect inliner.inline_and_prune(module, [2, number, 3], 100) fails NoSuchFunction { number }
-  expect inliner.inline_and_prune(module, [number], 100, profile([])) fails NoSuchFunction {
+  expect inliner.inline_and_prune(module, [number], 100, profiles.of([])) fails NoSuchFunction {
     number,
   }
 
@@ -78,11 +72,11 @@ test "the first export that's no function's is an error, even if the profile is 
 
 test "a profile has the shape of the whole input" {
   module = assembly.parse(squares)
-  expect inliner.inline_and_prune(module, [2], 0, profile([[0], [1, 1, 1]])) fails Mismatch {
+  expect inliner.inline_and_prune(module, [2], 0, profiles.of([[0], [1, 1, 1]])) fails Mismatch {
     function: 0,
   }
 
-  expect inliner.inline_and_prune(module, [2], 0, profile([[0, 0, 0], [0], [1, 1, 1]])).fates[0]
+  expect inliner.inline_and_prune(module, [2], 0, profiles.of([[0, 0, 0], [0], [1, 1, 1]])).fates[0]
     == :unreachable
 }
 
@@ -106,7 +100,7 @@ test "freed bytes go to a call that didn't fit" {
     fn once(1) { output r0  output r0  output r0  output r0  ret r0 }
     `)
 
-  pruned = inliner.inline_and_prune(module, [0], 0, profile([[1, 100, 100, 1], [0], [0]]))
+  pruned = inliner.inline_and_prune(module, [0], 0, profiles.of([[1, 100, 100, 1], [0], [0]]))
   expect story(pruned)
     == ["0>2 last_call 1 -26 0", "0>1 best_score 100 9 26", "0>1 last_call 100 -20 17"]
   expect pruned.decisions.map(made => made.origin.instruction) == [2, 0, 1]
@@ -122,7 +116,7 @@ test "a last call waits its turn, and a copy ends its being last" {
       + "fn report(0) \{ {"output -1 ".repeat(50)} ret 0 }"
   )
 
-  pruned = inliner.inline_and_prune(module, [0], 30, profile([[1, 100, 100], [0, 2], [0]]))
+  pruned = inliner.inline_and_prune(module, [0], 30, profiles.of([[1, 100, 100], [0, 2], [0]]))
   expect story(pruned) == [
     "0>1 best_score 100 11 30",
     "0>1 last_call 100 -27 19",
@@ -149,7 +143,7 @@ test "a last call that still costs bytes has to fit, and has to run" {
   expect story(inliner.inline_and_prune(module, [0], 7)) == ["0>1 over_budget 1 8 7"]
   pruned = inliner.inline_and_prune(module, [0], 8)
   expect story(pruned) == ["0>1 last_call 1 8 8"] and (module.size, pruned.module.size) == (95, 103)
-  expect story(inliner.inline_and_prune(module, [0], 100, profile([[1, 0], [0]])))
+  expect story(inliner.inline_and_prune(module, [0], 100, profiles.of([[1, 0], [0]])))
     == ["0>1 never_runs 0 8 100"]
 }
 
@@ -164,13 +158,13 @@ fn wrapped() -> Module {
 }
 
 test "the host's entries to a function that isn't exported count as 0" {
-  pruned = inliner.inline_and_prune(wrapped(), [0], 20, profile([[1, 10], [90, 10], [0]]))
+  pruned = inliner.inline_and_prune(wrapped(), [0], 20, profiles.of([[1, 10], [90, 10], [0]]))
   expect story(pruned) == ["0>1 last_call 10 -20 20", "0>2 last_call 10 -26 40"]
   expect (wrapped().size, pruned.module.size) == (170, 124)
 }
 
 test "an export's entries keep their share of its calls' counts" {
-  counted = inliner.inline_and_prune(wrapped(), [0, 1], 20, profile([[1, 10], [90, 10], [0]]))
+  counted = inliner.inline_and_prune(wrapped(), [0, 1], 20, profiles.of([[1, 10], [90, 10], [0]]))
   expect story(counted)
     == ["0>1 best_score 10 12 20", "0>2 over_budget 1 74 8", "1>2 over_budget 9 74 8"]
 
@@ -209,7 +203,7 @@ test "the counts in a function that's inlined and never runs are no longer runs 
 
   // The copy of `shared` has to wait for the bytes of `cold`, and then takes all of its runs.
   pruned =
-    inliner.inline_and_prune(module, [0, 2], 0, profile([[1, 0, 1], [99, 99], [0, 50], [0, 0]]))
+    inliner.inline_and_prune(module, [0, 2], 0, profiles.of([[1, 0, 1], [99, 99], [0, 50], [0, 0]]))
   expect story(pruned).first_items(2) == ["0>1 last_call 0 -23 0", "0>2 best_score 1 6 23"]
   expect story(pruned).has("0>3 recursive 50 6 17")
 }

@@ -2,7 +2,8 @@
 
 import random { Rng }
 import ../bytecode { Function, Instruction, Module, Operand, Operator }
-import ../counts { Count, FunctionCounts, Profile }
+import ../counts { Count, Profile }
+import ./profiles
 
 // Most calls go to a later function and most jumps go forward, so that most runs end. If `is_wide`,
 // some functions have so many registers that two or three of them fill a caller.
@@ -100,29 +101,25 @@ fn operand(edit rng: Rng, spot: Spot) -> Operand {
 // The counts needn't be ones that a run could give. Small ones make ties.
 pub fn profile(edit rng: Rng, of: Module) -> Profile {
   limit = [3, 20, 100_000][rng.below(3)]
-  Profile {
-    functions: of.functions.map(function => {
-      calls = function.code.count(each => each is :call(_, _, _))
-      FunctionCounts {
-        entries: rng.below(3),
-        calls: List<Count>.filled_by(calls, _ => rng.below(limit)),
-      }
-    }),
+  var drawn = profiles.unrun(of)
+  for edit function in drawn.functions {
+    function.entries = rng.below(3)
+    for edit count in function.calls { count = rng.below(limit) }
   }
+
+  drawn
 }
 
 // Counts of every width, up to the largest. Many are nearly equal, or next to a power of two.
 pub fn huge_profile(edit rng: Rng, of: Module) -> Profile {
   spread = one_of(edit rng, [1, 4, 64])
-  Profile {
-    functions: of.functions.map(function => {
-      calls = function.code.count(each => each is :call(_, _, _))
-      FunctionCounts {
-        entries: if rng.chance(0.5) { 0 } else { huge_count(edit rng, spread) },
-        calls: List<Count>.filled_by(calls, _ => huge_count(edit rng, spread)),
-      }
-    }),
+  var drawn = profiles.unrun(of)
+  for edit function in drawn.functions {
+    if not rng.chance(0.5) { function.entries = huge_count(edit rng, spread) }
+    for edit count in function.calls { count = huge_count(edit rng, spread) }
   }
+
+  drawn
 }
 
 fn huge_count(edit rng: Rng, spread: Int) -> Count {

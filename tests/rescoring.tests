@@ -5,6 +5,7 @@ import ../assembly
 import ../bytecode { Module }
 import ../counts { FunctionCounts, Profile }
 import ../inliner
+import ./profiles
 import ./programs
 
 fn side_by_side(first: Module, second: Module) -> Module {
@@ -66,11 +67,11 @@ test "freeing bytes doesn't rescore all the calls that then fit" {
   for n in 0..500 { source.add("fn cold{n}(1) \{ r1 = mul r0, r0  ret r1 }") }
   module = assembly.parse(source)
 
-  var functions = List.filled(1001, FunctionCounts {})
-  functions[0].calls = List.filled_by(1000, nth => if nth % 2 == 0 { 100 } else { 1 })
+  var profile = profiles.unrun(module)
+  profile.functions[0].calls = List.filled_by(1000, nth => if nth % 2 == 0 { 100 } else { 1 })
 
   // Each cold function frees the bytes for any one of the hot ones, which are exported.
-  pruned = inliner.inline_and_prune(module, List.filled_by(501, n => n), 0, Profile { functions })
+  pruned = inliner.inline_and_prune(module, List.filled_by(501, n => n), 0, profile)
   expect pruned.decisions.first_items(4).map(made => made.reason)
     == [:last_call, :best_score, :last_call, :best_score]
   expect pruned.decisions.all(made => made.reason.is_inlined)

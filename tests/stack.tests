@@ -6,6 +6,7 @@ import ../bytecode { Module }
 import ../counts { Count, FunctionCounts, Profile }
 import ../inliner { Decision, Outcome, Reason }
 import ../machine { Limits }
+import ./profiles
 import ./programs
 
 const summing = `
@@ -28,15 +29,6 @@ const summing = `
 
 const leaf_body = "r19 = add r0, 1  ret r19"
 const leaf_call = "r2 = call leaf(r0)"
-
-// The host calls the first function once, and the calls have these counts.
-fn counted(calls: [List<Count>]) -> Profile {
-  Profile {
-    functions: List.filled_by(calls.size, index => {
-      FunctionCounts { entries: Int(index == 0), calls: calls[index] }
-    }),
-  }
-}
 
 // The decisions other than those for calls to `sum`, which always have to be left as recursive.
 fn others(outcome: Outcome) -> List<Decision> {
@@ -98,14 +90,14 @@ fn nested() -> Module {
 }
 
 test "a target counts with what's been inlined into it" {
-  outcome = inliner.inline_calls(nested(), 100, counted([[1], [10, 10], [5], []]))
+  outcome = inliner.inline_calls(nested(), 100, profiles.of([[1, 1], [0, 10, 10], [0, 5], [0]]))
   expect story(outcome) == ["leaf>inner best_score", "sum>leaf too_much_stack"]
   expect others(outcome)[1].growth == 8
   expect registers(outcome) == [1, 3, 9, 4] and (nested().size, outcome.module.size) == (170, 172)
 }
 
 test "a copied call is held to the limit of the function that it's now in" {
-  outcome = inliner.inline_calls(nested(), 100, counted([[1], [10, 10], [1], []]))
+  outcome = inliner.inline_calls(nested(), 100, profiles.of([[1, 1], [0, 10, 10], [0, 1], [0]]))
   expect story(outcome)
     == ["sum>leaf best_score", "sum>inner too_much_stack", "leaf>inner never_runs"]
   expect others(outcome)[0].growth == 6 and others(outcome)[1].count == 1
@@ -132,7 +124,7 @@ test "a caller that's on no cycle has no limit" {
 test "too_much_stack comes after never_runs and too_many_registers, and before over_budget" {
   module = assembly.parse(summing)
   expect story(inliner.inline_calls(module, 0)) == ["sum>leaf too_much_stack"]
-  expect story(inliner.inline_calls(module, 0, counted([[1], [10, 0], []])))
+  expect story(inliner.inline_calls(module, 0, profiles.of([[1, 1], [0, 10, 0], [0]])))
     == ["sum>leaf never_runs"]
   expect story(inliner.inline_calls(assembly.parse(summing.replace("r19", "r65534")), 0))
     == ["sum>leaf too_many_registers"]
@@ -157,7 +149,7 @@ test "the bytes that a call can't use go to the best one that fits" {
       + `fn small(1) { r1 = add r0, 1  ret r1 }`
   )
 
-  profile = counted([[1], [10, 1000, 1], [], []])
+  profile = profiles.of([[1, 1], [0, 10, 1000, 1], [0], [0]])
   expect story(inliner.inline_calls(module, 2, profile))
     == ["sum>small best_score", "sum>leaf too_much_stack"]
   expect story(inliner.inline_calls(module, 2, profile, 20))

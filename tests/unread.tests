@@ -5,6 +5,7 @@ import ../bytecode { Function, Module }
 import ../counts { FunctionCounts, Profile }
 import ../inliner { Decision }
 import ../machine
+import ./profiles
 
 // Each decision as "origin reason savings growth", where the origin is "function:instruction".
 fn story(decisions: [Decision]) -> List<Text> {
@@ -122,7 +123,7 @@ test "a call whose count is 0 is taken once it adds no bytes, and so is a last c
     66,
   )
 
-  profile = Profile { functions: [FunctionCounts { entries: 1, calls: [0] }, FunctionCounts {}] }
+  profile = profiles.of([[1, 0], [0]])
   outcome = inliner.inline_calls(module, 0, profile)
   expect story(outcome.decisions) == ["0:0 adds_no_bytes 0 -2"] and outcome.module.size == 64
   pruned = inliner.inline_and_prune(module, [0], 0, profile)
