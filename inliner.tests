@@ -1,17 +1,11 @@
 import random
 import ./assembly
+import ./tests/helpers { story }
 import ./tests/profiles
 import ./tests/programs
 
 fn inlined(source: Str, allowance: Allowance, rows: [List<Count>]) -> Outcome {
   inline_calls(assembly.parse(source), allowance, profiles.of(rows))
-}
-
-// Each decision as "caller>callee reason".
-fn Outcome.story(self) -> List<Text> {
-  @decisions.map(each => {
-    "{@module.functions[each.place.function].name}>{@module.functions[each.callee].name} {each.reason.name}"
-  })
 }
 
 // A copy of small adds 3 bytes, and one of large adds 21.
@@ -26,9 +20,9 @@ const two_sizes = `
   `
 
 test "calls are ranked by savings per byte, and not by savings or size" {
-  expect inlined(two_sizes, 21, [[1, 10, 69], [0], [0]]).story()
+  expect story(inlined(two_sizes, 21, [[1, 10, 69], [0], [0]]))
     == ["main>small best_score", "main>large over_budget"]
-  expect inlined(two_sizes, 21, [[1, 10, 71], [0], [0]]).story()
+  expect story(inlined(two_sizes, 21, [[1, 10, 71], [0], [0]]))
     == ["main>large best_score", "main>small over_budget"]
 }
 
@@ -59,7 +53,7 @@ test "a better call that doesn't fit is passed over, and the decisions have the 
 }
 
 test "no bytes are spent on a call that never runs" {
-  expect inlined(two_sizes, Int.max_value(), [[1, 0, 1], [0], [0]]).story()
+  expect story(inlined(two_sizes, Int.max_value(), [[1, 0, 1], [0], [0]]))
     == ["main>large best_score", "main>small never_runs"]
 }
 
@@ -70,7 +64,7 @@ test "bytes that one copy frees can pay for another" {
     fn same(1) { ret r0 }
     `
 
-  expect inlined(source, 0, [[1, 100, 0], [0], [0]]).story()
+  expect story(inlined(source, 0, [[1, 100, 0], [0], [0]]))
     == ["main>same adds_no_bytes", "main>square best_score"]
 }
 
@@ -83,7 +77,7 @@ test "a call drops in the ranking when its target grows" {
     `
 
   // A copy of middle adds 6 bytes, and then 9, so it scores 9 * 9 / 6, and then 9 * 9 / 9.
-  expect inlined(source, 99, [[1, 9, 4], [0, 90], [0], [0]]).story()
+  expect story(inlined(source, 99, [[1, 9, 4], [0, 90], [0], [0]]))
     == ["middle>leaf best_score", "main>rival best_score", "main>middle best_score"]
 }
 
@@ -95,7 +89,7 @@ test "a copied call is ranked in turn, and takes its runs from the original" {
     `
 
   outcome = inlined(source, 99, [[1, 100], [0, 2], [0]])
-  expect outcome.story()
+  expect story(outcome)
     == ["main>middle best_score", "main>leaf best_score", "middle>leaf never_runs"]
   expect outcome.decisions[1].origin == Place { function: 1, instruction: 0 }
     and outcome.decisions[1].count == 2
@@ -110,7 +104,7 @@ test "no function on a cycle is copied, though others are copied into it" {
     fn leaf(1) { r1 = mul r0, r0  ret r1 }
     `
 
-  expect inlined(source, Int.max_value(), [[1, 9, 9], [0, 9], [0, 1, 9], [0, 9], [0]]).story() == [
+  expect story(inlined(source, Int.max_value(), [[1, 9, 9], [0, 9], [0, 1, 9], [0, 9], [0]])) == [
     "odd>leaf best_score",
     "main>even recursive",
     "main>own recursive",
@@ -128,14 +122,14 @@ test "a caller can use the last register, and no more" {
     `
 
   outcome = inlined(source, 99, [[1, 9, 1], [0], [0]])
-  expect outcome.story() == ["main>five best_score", "main>six too_many_registers"]
+  expect story(outcome) == ["main>five best_score", "main>six too_many_registers"]
   expect outcome.module.functions[0].registers == 65535
 }
 
 test "a caller that has every register takes no copy, even one that adds no bytes" {
   source = `fn n(1) { r1 = call f(input, 0, input, 0)  ret r65534 }  fn f(4) { ret 4 }`
-  expect inlined(source, 99, [[1, 1], [0]]).story() == ["n>f too_many_registers"]
-  expect inlined(source.replace("input, 0, input, 0", "r0, r0, r0, r0"), 0, [[1, 1], [0]]).story()
+  expect story(inlined(source, 99, [[1, 1], [0]])) == ["n>f too_many_registers"]
+  expect story(inlined(source.replace("input, 0, input, 0", "r0, r0, r0, r0"), 0, [[1, 1], [0]]))
     == ["n>f too_many_registers"]
 }
 

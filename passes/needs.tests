@@ -14,16 +14,18 @@ fn needs_for(exports: [Int]) -> Needs {
   Needs.new(module, Survey.new(module), exports)
 }
 
-fn Needs.story(self) -> List<Text> { @functions.map(need => "{need.standing.name} {need.calls}") }
+fn Needs.standings(self) -> List<Text> {
+  @functions.map(need => "{need.standing.name} {need.calls}")
+}
 
 test "a cycle that no export reaches is unreachable, and its calls aren't counted" {
-  expect needs_for([2]).story()
+  expect needs_for([2]).standings()
     == ["unreachable 0", "unreachable 0", "exported 0", "called 2", "called 1"]
   expect needs_for([2]).removed_size() == 38 + 29
 }
 
 test "an export that's called or repeated is read only once" {
-  expect needs_for(each([0, 1, 3], [3, 1, 3, 0, 0])).story()
+  expect needs_for(each([0, 1, 3], [3, 1, 3, 0, 0])).standings()
     == ["exported 1", "exported 1", "unreachable 0", "exported 0", "called 2"]
 }
 

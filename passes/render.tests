@@ -1,5 +1,6 @@
 import ../assembly
 import ../bytecode { Function }
+import ../tests/helpers { first_function }
 import ../tests/profiles
 import ./sites { SiteId }
 
@@ -34,8 +35,6 @@ fn rendered(source: Str, sites: [(u32, u32)]) -> Rendered {
     == module.functions[0].encoded_size() + planned.outlines[0].growth
   result
 }
-
-fn first_function(source: Str) -> Function { assembly.parse(source).functions[0] }
 
 test "arguments are moved once and in order, even those that the copy never reads" {
   source = `

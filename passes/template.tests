@@ -1,11 +1,11 @@
 import random
-import ../assembly
 import ../bench/large_programs
+import ../tests/helpers { first_function }
 import ../tests/programs
 
 // If the function can be swept, both ways have to give the same template.
 fn template_of(source: Str) -> Template {
-  function = assembly.parse(source).functions[0]
+  function = first_function(source)
   var sweeper = Sweeper.new()
   general = Template.new(function)
   if Template.swept(function, edit sweeper) is some(swept) { expect swept == general }
@@ -96,7 +96,7 @@ test "code that's too tangled to sweep is still followed" {
   for n in 1..=20 { source.add(" back{n}: jump back{n - 1}") }
   source.add("}")
   var sweeper = Sweeper.new()
-  expect sweeper.sweep(assembly.parse(source).functions[0]) is none
+  expect sweeper.sweep(first_function(source)) is none
   expect cleared_in(source) == [5]
 }
 

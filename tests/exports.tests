@@ -6,16 +6,11 @@ import ../bytecode { Module, Place }
 import ../counts { Count, FunctionCounts, Mismatch, Profile }
 import ../inliner { Decision, NoSuchFunction, Pruned, Reason }
 import ../machine
+import ./helpers { Detail, pruned_story }
 import ./profiles
 import ./programs
 
-// Each decision as "caller>callee reason count growth bytes_left".
-fn story(pruned: Pruned) -> List<Text> {
-  pruned.decisions.map(made => {
-    Decision { reason, callee, place, count, growth, bytes_left, .. } = made
-    "{place.function}>{callee} {reason.name} {count} {growth} {bytes_left}"
-  })
-}
+const details: List<Detail> = [:count, :growth, :bytes_left]
 
 const squares = `
   fn unused(0) { r0 = call square(3)  r0 = call unused()  ret r0 }
@@ -29,13 +24,20 @@ test "an unreachable function is removed, and its bytes can't be spent" {
   expect pruned.fates == [:unreachable, :kept(0), :kept(1)]
   expect (module.size, pruned.module.size) == (126, 84)
   expect pruned.module == assembly.parse(squares.lines()[1..].join("\n"))
-  expect story(pruned) == ["2>1 over_budget 1 9 8", "2>1 over_budget 1 9 8"]
+  expect pruned_story(module, pruned, details) == [
+    "main>square over_budget count=1 growth=9 bytes_left=8",
+    "main>square over_budget count=1 growth=9 bytes_left=8",
+  ]
   expect pruned.decisions[1].place == Place { function: 2, instruction: 2 }
 }
 
 test "a call becomes the last one, and inlining it removes its target" {
-  pruned = inliner.inline_and_prune(assembly.parse(squares), [2], 9)
-  expect story(pruned) == ["2>1 best_score 1 9 9", "2>1 last_call 1 -22 0"]
+  module = assembly.parse(squares)
+  pruned = inliner.inline_and_prune(module, [2], 9)
+  expect pruned_story(module, pruned, details) == [
+    "main>square best_score count=1 growth=9 bytes_left=9",
+    "main>square last_call count=1 growth=-22 bytes_left=0",
+  ]
   expect pruned.fates == [:unreachable, :inlined, :kept(0)] and pruned.module.size == 71
   run = machine.run(pruned.module, 0, input: [5])
   expect run.output == [25] and run.ending == :returned(49)
@@ -43,8 +45,12 @@ test "a call becomes the last one, and inlining it removes its target" {
 }
 
 test "an export is kept though nothing calls it any more" {
-  pruned = inliner.inline_and_prune(assembly.parse(squares), each([2, 1, 2], [1, 2]), 100)
-  expect story(pruned) == ["2>1 best_score 1 9 100", "2>1 best_score 1 9 91"]
+  module = assembly.parse(squares)
+  pruned = inliner.inline_and_prune(module, each([2, 1, 2], [1, 2]), 100)
+  expect pruned_story(module, pruned, details) == [
+    "main>square best_score count=1 growth=9 bytes_left=100",
+    "main>square best_score count=1 growth=9 bytes_left=91",
+  ]
   expect pruned.fates == [:unreachable, :kept(0), :kept(1)] and pruned.module.size == 102
 }
 
@@ -101,8 +107,11 @@ test "freed bytes go to a call that didn't fit" {
     `)
 
   pruned = inliner.inline_and_prune(module, [0], 0, profiles.of([[1, 100, 100, 1], [0], [0]]))
-  expect story(pruned)
-    == ["0>2 last_call 1 -26 0", "0>1 best_score 100 9 26", "0>1 last_call 100 -20 17"]
+  expect pruned_story(module, pruned, details) == [
+    "main>once last_call count=1 growth=-26 bytes_left=0",
+    "main>tiny best_score count=100 growth=9 bytes_left=26",
+    "main>tiny last_call count=100 growth=-20 bytes_left=17",
+  ]
   expect pruned.decisions.map(made => made.origin.instruction) == [2, 0, 1]
   expect (module.size, pruned.module.size) == (125, 88)
 }
@@ -117,11 +126,11 @@ test "a last call waits its turn, and a copy ends its being last" {
   )
 
   pruned = inliner.inline_and_prune(module, [0], 30, profiles.of([[1, 100, 100], [0, 2], [0]]))
-  expect story(pruned) == [
-    "0>1 best_score 100 11 30",
-    "0>1 last_call 100 -27 19",
-    "0>2 over_budget 1 146 46",
-    "0>2 over_budget 1 146 46",
+  expect pruned_story(module, pruned, details) == [
+    "main>check best_score count=100 growth=11 bytes_left=30",
+    "main>check last_call count=100 growth=-27 bytes_left=19",
+    "main>report over_budget count=1 growth=146 bytes_left=46",
+    "main>report over_budget count=1 growth=146 bytes_left=46",
   ]
 
   expect pruned.fates == [:kept(0), :inlined, :kept(1)]
@@ -140,11 +149,15 @@ test "a last call that still costs bytes has to fit, and has to run" {
     }
     `)
 
-  expect story(inliner.inline_and_prune(module, [0], 7)) == ["0>1 over_budget 1 8 7"]
+  expect pruned_story(module, inliner.inline_and_prune(module, [0], 7), details)
+    == ["main>pick over_budget count=1 growth=8 bytes_left=7"]
   pruned = inliner.inline_and_prune(module, [0], 8)
-  expect story(pruned) == ["0>1 last_call 1 8 8"] and (module.size, pruned.module.size) == (95, 103)
-  expect story(inliner.inline_and_prune(module, [0], 100, profiles.of([[1, 0], [0]])))
-    == ["0>1 never_runs 0 8 100"]
+  expect pruned_story(module, pruned, details)
+    == ["main>pick last_call count=1 growth=8 bytes_left=8"]
+  expect (module.size, pruned.module.size) == (95, 103)
+  unrun = inliner.inline_and_prune(module, [0], 100, profiles.of([[1, 0], [0]]))
+  expect pruned_story(module, unrun, details)
+    == ["main>pick never_runs count=0 growth=8 bytes_left=100"]
 }
 
 fn wrapped() -> Module {
@@ -158,19 +171,30 @@ fn wrapped() -> Module {
 }
 
 test "the host's entries to a function that isn't exported count as 0" {
-  pruned = inliner.inline_and_prune(wrapped(), [0], 20, profiles.of([[1, 10], [90, 10], [0]]))
-  expect story(pruned) == ["0>1 last_call 10 -20 20", "0>2 last_call 10 -26 40"]
-  expect (wrapped().size, pruned.module.size) == (170, 124)
+  module = wrapped()
+  pruned = inliner.inline_and_prune(module, [0], 20, profiles.of([[1, 10], [90, 10], [0]]))
+  expect pruned_story(module, pruned, details) == [
+    "main>wrap last_call count=10 growth=-20 bytes_left=20",
+    "main>work last_call count=10 growth=-26 bytes_left=40",
+  ]
+  expect (module.size, pruned.module.size) == (170, 124)
 }
 
 test "an export's entries keep their share of its calls' counts" {
-  counted = inliner.inline_and_prune(wrapped(), [0, 1], 20, profiles.of([[1, 10], [90, 10], [0]]))
-  expect story(counted)
-    == ["0>1 best_score 10 12 20", "0>2 over_budget 1 74 8", "1>2 over_budget 9 74 8"]
+  module = wrapped()
+  counted = inliner.inline_and_prune(module, [0, 1], 20, profiles.of([[1, 10], [90, 10], [0]]))
+  expect pruned_story(module, counted, details) == [
+    "main>wrap best_score count=10 growth=12 bytes_left=20",
+    "main>work over_budget count=1 growth=74 bytes_left=8",
+    "wrap>work over_budget count=9 growth=74 bytes_left=8",
+  ]
 
-  guessed = inliner.inline_and_prune(wrapped(), [0, 1], 20)
-  expect story(guessed)
-    == ["0>1 best_score 1 12 20", "0>2 over_budget 1 74 8", "1>2 over_budget 1 74 8"]
+  guessed = inliner.inline_and_prune(module, [0, 1], 20)
+  expect pruned_story(module, guessed, details) == [
+    "main>wrap best_score count=1 growth=12 bytes_left=20",
+    "main>work over_budget count=1 growth=74 bytes_left=8",
+    "wrap>work over_budget count=1 growth=74 bytes_left=8",
+  ]
   expect counted.module.size == 182 and guessed.module == counted.module
 }
 
@@ -185,12 +209,16 @@ test "the stack limit holds for a last call" {
     `)
 
   left = inliner.inline_and_prune(module, [0], 0)
-  expect story(left)[2] == "1>2 too_much_stack 8 -26 0" and left.module == module
-  expect story(inliner.inline_and_prune(module, [0, 1], 0))[2] == "1>2 too_much_stack 16 -26 0"
+  expect pruned_story(module, left, details)[2]
+    == "sum>leaf too_much_stack count=8 growth=-26 bytes_left=0"
+  expect left.module == module
+  expect pruned_story(module, inliner.inline_and_prune(module, [0, 1], 0), details)[2]
+    == "sum>leaf too_much_stack count=16 growth=-26 bytes_left=0"
 
   pruned = inliner.inline_and_prune(module, [0], 0, stack_limit: 20)
-  expect story(pruned)[0] == "1>2 last_call 8 -26 0"
-    and (module.size, pruned.module.size) == (137, 111)
+  expect pruned_story(module, pruned, details)[0]
+    == "sum>leaf last_call count=8 growth=-26 bytes_left=0"
+  expect (module.size, pruned.module.size) == (137, 111)
 }
 
 test "the counts in a function that's inlined and never runs are no longer runs of their targets" {
@@ -204,8 +232,12 @@ test "the counts in a function that's inlined and never runs are no longer runs 
   // The copy of `shared` has to wait for the bytes of `cold`, and then takes all of its runs.
   pruned =
     inliner.inline_and_prune(module, [0, 2], 0, profiles.of([[1, 0, 1], [99, 99], [0, 50], [0, 0]]))
-  expect story(pruned).first_items(2) == ["0>1 last_call 0 -23 0", "0>2 best_score 1 6 23"]
-  expect story(pruned).has("0>3 recursive 50 6 17")
+  expect pruned_story(module, pruned, details).first_items(2) == [
+    "main>cold last_call count=0 growth=-23 bytes_left=0",
+    "main>shared best_score count=1 growth=6 bytes_left=23",
+  ]
+  expect pruned_story(module, pruned, details)
+    .has("main>forever recursive count=50 growth=6 bytes_left=17")
 }
 
 test "with a profile, exporting every function is the same as giving no list" (seed: u32) {

@@ -4,8 +4,9 @@ import random { Rng }
 import ../assembly
 import ../bytecode { Function, Instruction, Module }
 import ../counts { Count }
-import ../inliner { Decision }
+import ../inliner { Outcome }
 import ../machine
+import ./helpers { Detail, pruned_story, story }
 import ./plain_counts
 
 // A copy of `step` adds 10 bytes.
@@ -18,13 +19,7 @@ fn guessed(module: Module) -> List<List<Count>> {
   counts.guess(module).functions.map(function => [function.entries] + function.calls)
 }
 
-// Each decision as "function:instruction reason count growth", by the call's place in the input.
-fn story(decisions: [Decision]) -> List<Text> {
-  decisions.map(made => {
-    Decision { reason, origin, count, growth, .. } = made
-    "{origin.function}:{origin.instruction} {reason.name} {count} {growth}"
-  })
-}
+const details: List<Detail> = [:origin, :count, :growth]
 
 const rare_blocks = `
   fn main(0) {
@@ -46,16 +41,22 @@ test "rare blocks after the ret don't take the allowance from a real loop" {
   expect guessed(module) == [[1, 1, 8], [0, 1, 1], [0]]
 
   outcome = inliner.inline_calls(module, 10)
-  expect story(outcome.decisions)[0] == "0:2 best_score 8 10" and outcome.decisions[0].savings == 72
+  expect story(outcome, details)[0] == "main>step best_score origin=0:2 count=8 growth=10"
+  expect outcome.decisions[0].savings == 72
   expect outcome.decisions[1..].map(made => made.reason) == List.filled(3, :over_budget)
   expect (module.size, outcome.module.size) == (172, 182)
   expect machine.run(outcome.module, 0, input: [0, 0, 1000]).calls == 1
 }
 
 test "nor do they if there's a list of exports" {
-  pruned = inliner.inline_and_prune(with_step(rare_blocks), [0], 10)
-  expect story(pruned.decisions)
-    == ["0:2 best_score 8 10", "0:0 last_call 1 -14", "1:3 best_score 1 10", "1:5 last_call 1 -26"]
+  module = with_step(rare_blocks)
+  pruned = inliner.inline_and_prune(module, [0], 10)
+  expect pruned_story(module, pruned, details) == [
+    "main>step best_score origin=0:2 count=8 growth=10",
+    "main>setup last_call origin=0:0 count=1 growth=-14",
+    "main>step best_score origin=1:3 count=1 growth=10",
+    "main>step last_call origin=1:5 count=1 growth=-26",
+  ]
   expect pruned.module.size == 152
 }
 
@@ -70,7 +71,10 @@ test "a way out of a loop isn't part of it, and a rare block that goes back into
     `)
 
   outcome = inliner.inline_calls(module, 10)
-  expect story(outcome.decisions) == ["0:6 best_score 8 10", "0:1 over_budget 1 10"]
+  expect story(outcome, details) == [
+    "main>step best_score origin=0:6 count=8 growth=10",
+    "main>step over_budget origin=0:1 count=1 growth=10",
+  ]
   expect (module.size, outcome.module.size) == (115, 125)
 }
 
@@ -101,16 +105,17 @@ test "below 16 loops, a call in a loop ties with one outside it, unless there's 
       + `fn f16(0) { r0 = call step(r0)  again: r0 = call step(r0)  jump_if input, again  ret r0 }`
   )
   expect module.size == 627 and guessed(module)[16] == [0, 281_474_976_710_656, 281_474_976_710_656]
-  expect inlined(inliner.inline_calls(module, 10)) == ["16:0 best_score 281474976710656 10"]
+  expect story(only_inlined(inliner.inline_calls(module, 10)), details)
+    == ["f16>step best_score origin=16:0 count=281474976710656 growth=10"]
 
   var profile = counts.guess(module)
   profile.functions[16].calls[1] *= 8
-  expect inlined(inliner.inline_calls(module, 10, profile))
-    == ["16:1 best_score 2251799813685248 10"]
+  expect story(only_inlined(inliner.inline_calls(module, 10, profile)), details)
+    == ["f16>step best_score origin=16:1 count=2251799813685248 growth=10"]
 }
 
-fn inlined(outcome: inliner.Outcome) -> List<Text> {
-  story(outcome.decisions.filter(made => made.reason.is_inlined))
+fn only_inlined(outcome: Outcome) -> Outcome {
+  Outcome { ..outcome, decisions: outcome.decisions.filter(made => made.reason.is_inlined) }
 }
 
 // ## Drawn functions

@@ -6,6 +6,7 @@ import ../bytecode { Module }
 import ../counts { Count, FunctionCounts, Profile }
 import ../inliner { Decision, Outcome, Reason }
 import ../machine { Limits }
+import ./helpers { story }
 import ./profiles
 import ./programs
 
@@ -30,18 +31,10 @@ const summing = `
 const leaf_body = "r19 = add r0, 1  ret r19"
 const leaf_call = "r2 = call leaf(r0)"
 
-// The decisions other than those for calls to `sum`, which always have to be left as recursive.
-fn others(outcome: Outcome) -> List<Decision> {
+// Leaves out the decisions for calls to `sum`, which always have to be left as recursive.
+fn others(outcome: Outcome) -> Outcome {
   for made in outcome.decisions { expect made.callee != 1 or made.reason == :recursive }
-  outcome.decisions.filter(made => made.callee != 1)
-}
-
-// Each of those as "caller>callee reason".
-fn story(outcome: Outcome) -> List<Text> {
-  names = outcome.module.functions.map(function => function.name)
-  others(outcome).map(made => {
-    "{names[made.place.function]}>{names[made.callee]} {made.reason.name}"
-  })
+  Outcome { ..outcome, decisions: outcome.decisions.filter(made => made.callee != 1) }
 }
 
 fn registers(outcome: Outcome) -> List<u16> {
@@ -56,7 +49,7 @@ test "a call that needs more than the limit is left, and spends nothing" {
     inliner.inline_calls(module, 100, stack_limit: 19),
   ] {
     expect outcome.module == module
-    expect others(outcome) is [
+    expect others(outcome).decisions is [
       Decision { reason: :too_much_stack, count: 8, savings: 72, growth: 2, bytes_left: 100, .. },
     ]
   }
@@ -67,7 +60,7 @@ test "a call that needs more than the limit is left, and spends nothing" {
 test "any limit that's high enough lets it in" {
   limit = each(20, 65_535, 65_536, 1 << 32, Int.max_value())
   outcome = inliner.inline_calls(assembly.parse(summing), 100, stack_limit: limit)
-  expect story(outcome) == ["sum>leaf best_score"]
+  expect story(others(outcome)) == ["sum>leaf best_score"]
   expect registers(outcome) == [1, 23, 20] and outcome.module.size == 139
 }
 
@@ -75,10 +68,10 @@ test "the limit is 8 unless it's given, and copies that aren't nested share thei
   twice = summing.replace(leaf_call, "{leaf_call}  {leaf_call}")
   module = assembly.parse(twice.replace("r19", "r7"))
   outcome = inliner.inline_calls(module, 100)
-  expect story(outcome) == ["sum>leaf best_score", "sum>leaf best_score"]
+  expect story(others(outcome)) == ["sum>leaf best_score", "sum>leaf best_score"]
   expect registers(outcome) == [1, 11, 8] and (module.size, outcome.module.size) == (149, 153)
 
-  expect story(inliner.inline_calls(assembly.parse(twice.replace("r19", "r8")), 100))
+  expect story(others(inliner.inline_calls(assembly.parse(twice.replace("r19", "r8")), 100)))
     == ["sum>leaf too_much_stack", "sum>leaf too_much_stack"]
 }
 
@@ -91,42 +84,42 @@ fn nested() -> Module {
 
 test "a target counts with what's been inlined into it" {
   outcome = inliner.inline_calls(nested(), 100, profiles.of([[1, 1], [0, 10, 10], [0, 5], [0]]))
-  expect story(outcome) == ["leaf>inner best_score", "sum>leaf too_much_stack"]
-  expect others(outcome)[1].growth == 8
+  expect story(others(outcome)) == ["leaf>inner best_score", "sum>leaf too_much_stack"]
+  expect others(outcome).decisions[1].growth == 8
   expect registers(outcome) == [1, 3, 9, 4] and (nested().size, outcome.module.size) == (170, 172)
 }
 
 test "a copied call is held to the limit of the function that it's now in" {
   outcome = inliner.inline_calls(nested(), 100, profiles.of([[1, 1], [0, 10, 10], [0, 1], [0]]))
-  expect story(outcome)
+  expect story(others(outcome))
     == ["sum>leaf best_score", "sum>inner too_much_stack", "leaf>inner never_runs"]
-  expect others(outcome)[0].growth == 6 and others(outcome)[1].count == 1
+  expect others(outcome).decisions[0].growth == 6 and others(outcome).decisions[1].count == 1
   expect registers(outcome) == [1, 8, 5, 4] and outcome.module.size == 176
 }
 
 test "the limit holds even for a call that adds no bytes" {
   module = assembly.parse(summing.replace(leaf_body, "ret r0"))
-  expect others(inliner.inline_calls(module, 0, stack_limit: 0))
+  expect others(inliner.inline_calls(module, 0, stack_limit: 0)).decisions
     is [Decision { reason: :too_much_stack, growth: -6, .. }]
 
   outcome = inliner.inline_calls(module, 0, stack_limit: 1)
-  expect story(outcome) == ["sum>leaf adds_no_bytes"]
+  expect story(others(outcome)) == ["sum>leaf adds_no_bytes"]
   expect registers(outcome) == [1, 4, 1] and (module.size, outcome.module.size) == (129, 123)
 }
 
 test "a caller that's on no cycle has no limit" {
   module = assembly.parse(summing.replace("call sum(input)", "call leaf(input)  r0 = call sum(r0)"))
   outcome = inliner.inline_calls(module, 100, stack_limit: 0)
-  expect story(outcome) == ["main>leaf best_score", "sum>leaf too_much_stack"]
+  expect story(others(outcome)) == ["main>leaf best_score", "sum>leaf too_much_stack"]
   expect registers(outcome) == [21, 3, 20] and (module.size, outcome.module.size) == (149, 157)
 }
 
 test "too_much_stack comes after never_runs and too_many_registers, and before over_budget" {
   module = assembly.parse(summing)
-  expect story(inliner.inline_calls(module, 0)) == ["sum>leaf too_much_stack"]
-  expect story(inliner.inline_calls(module, 0, profiles.of([[1, 1], [0, 10, 0], [0]])))
+  expect story(others(inliner.inline_calls(module, 0))) == ["sum>leaf too_much_stack"]
+  expect story(others(inliner.inline_calls(module, 0, profiles.of([[1, 1], [0, 10, 0], [0]]))))
     == ["sum>leaf never_runs"]
-  expect story(inliner.inline_calls(assembly.parse(summing.replace("r19", "r65534")), 0))
+  expect story(others(inliner.inline_calls(assembly.parse(summing.replace("r19", "r65534")), 0)))
     == ["sum>leaf too_many_registers"]
 }
 
@@ -137,7 +130,7 @@ test "each function on a cycle has the limit, and has all of it to itself" {
   )
 
   outcome = inliner.inline_calls(module, 100)
-  expect story(outcome)
+  expect story(others(outcome))
     == ["sum>step recursive", "sum>leaf too_much_stack", "step>leaf too_much_stack"]
   expect outcome.module == module
   expect registers(inliner.inline_calls(module, 100, stack_limit: 20)) == [1, 23, 20, 22]
@@ -150,9 +143,9 @@ test "the bytes that a call can't use go to the best one that fits" {
   )
 
   profile = profiles.of([[1, 1], [0, 10, 1000, 1], [0], [0]])
-  expect story(inliner.inline_calls(module, 2, profile))
+  expect story(others(inliner.inline_calls(module, 2, profile)))
     == ["sum>small best_score", "sum>leaf too_much_stack"]
-  expect story(inliner.inline_calls(module, 2, profile, 20))
+  expect story(others(inliner.inline_calls(module, 2, profile, 20)))
     == ["sum>leaf best_score", "sum>small over_budget"]
 }
 

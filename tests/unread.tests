@@ -5,26 +5,13 @@ import ../bytecode { Function, Module }
 import ../counts { FunctionCounts, Profile }
 import ../inliner { Decision }
 import ../machine
+import ./helpers { Detail, first_function, module_of_size, pruned_story, story }
 import ./profiles
 
-// Each decision as "origin reason savings growth", where the origin is "function:instruction".
-fn story(decisions: [Decision]) -> List<Text> {
-  decisions.map(made => {
-    Decision { origin, reason, savings, growth, .. } = made
-    "{origin.function}:{origin.instruction} {reason.name} {savings} {growth}"
-  })
-}
-
-fn module_of(source: Str, size: Int) -> Module {
-  module = assembly.parse(source)
-  expect module.size == size
-  module
-}
-
-fn function_of(source: Str) -> Function { assembly.parse(source).functions[0] }
+const details: List<Detail> = [:origin, :savings, :growth]
 
 test "a call fits once its constant needs no move" {
-  module = module_of(
+  module = module_of_size(
     `
       fn main(0) { r0 = input  r0 = call next(1000, r0)  ret r0 }
       fn next(2) { r2 = add r1, 1  ret r2 }
@@ -33,9 +20,10 @@ test "a call fits once its constant needs no move" {
   )
 
   outcome = inliner.inline_calls(module, 0)
-  expect story(outcome.decisions) == ["0:1 adds_no_bytes 10 -3"] and outcome.module.size == 74
+  expect story(outcome, details) == ["main>next adds_no_bytes origin=0:1 savings=10 growth=-3"]
+  expect outcome.module.size == 74
   expect outcome.module.functions[0]
-    == function_of(`fn main(0, 4) { r0 = input  r3 = add r0, 1  r0 = r3  ret r0 }`)
+    == first_function(`fn main(0, 4) { r0 = input  r3 = add r0, 1  r0 = r3  ret r0 }`)
   expect outcome.module.functions[1] == module.functions[1]
 }
 
@@ -51,23 +39,29 @@ const three_logs = `
   `
 
 test "calls are ranked by the sizes of the constants that they lose" {
-  outcome = inliner.inline_calls(module_of(three_logs, 117), 100)
-  expect story(outcome.decisions)
-    == ["0:3 best_score 10 1", "0:1 best_score 10 7", "0:2 best_score 10 8"]
+  outcome = inliner.inline_calls(module_of_size(three_logs, 117), 100)
+  expect story(outcome, details) == [
+    "main>log best_score origin=0:3 savings=10 growth=1",
+    "main>log best_score origin=0:1 savings=10 growth=7",
+    "main>log best_score origin=0:2 savings=10 growth=8",
+  ]
   expect outcome.module.size == 133
 }
 
 test "a call that's left keeps all of its arguments" {
-  module = module_of(three_logs, 117)
+  module = module_of_size(three_logs, 117)
   outcome = inliner.inline_calls(module, 7)
-  expect story(outcome.decisions)
-    == ["0:3 best_score 10 1", "0:1 over_budget 10 7", "0:2 over_budget 10 8"]
+  expect story(outcome, details) == [
+    "main>log best_score origin=0:3 savings=10 growth=1",
+    "main>log over_budget origin=0:1 savings=10 growth=7",
+    "main>log over_budget origin=0:2 savings=10 growth=8",
+  ]
   expect outcome.decisions.map(made => made.bytes_left) == [7, 6, 6] and outcome.module.size == 118
   expect outcome.module.functions[0].code[..3] == module.functions[0].code[..3]
 }
 
 test "a write to an unread parameter goes to the copy's own register" {
-  module = module_of(
+  module = module_of_size(
     `
       fn main(0) { r0 = input  r1 = call reset(r0)  output r0  ret r1 }
       fn reset(1) { r0 = 9  ret 1 }
@@ -76,13 +70,14 @@ test "a write to an unread parameter goes to the copy's own register" {
   )
 
   outcome = inliner.inline_calls(module, 0)
-  expect story(outcome.decisions) == ["0:1 adds_no_bytes 9 -2"] and outcome.module.size == 71
+  expect story(outcome, details) == ["main>reset adds_no_bytes origin=0:1 savings=9 growth=-2"]
+  expect outcome.module.size == 71
   expect outcome.module.functions[0]
-    == function_of(`fn main(0) { r0 = input  r2 = 9  r1 = 1  output r0  ret r1 }`)
+    == first_function(`fn main(0) { r0 = input  r2 = 9  r1 = 1  output r0  ret r1 }`)
 }
 
 test "a read counts after a write, and in dead code" {
-  module = module_of(
+  module = module_of_size(
     `
       fn main(0) { r0 = call late(3)  r0 = call dead(3)  ret r0 }
       fn late(1) { r0 = 9  ret r0 }
@@ -92,7 +87,10 @@ test "a read counts after a write, and in dead code" {
   )
 
   outcome = inliner.inline_calls(module, 100)
-  expect story(outcome.decisions) == ["0:0 best_score 8 5", "0:1 best_score 8 10"]
+  expect story(outcome, details) == [
+    "main>late best_score origin=0:0 savings=8 growth=5",
+    "main>dead best_score origin=0:1 savings=8 growth=10",
+  ]
   expect outcome.module.size == 113
   for made in outcome.decisions {
     expect outcome.module.functions[0].code[made.place.instruction] == :move(1, :constant(3))
@@ -100,7 +98,7 @@ test "a read counts after a write, and in dead code" {
 }
 
 test "a parameter that's passed on is read, even once that call is inlined" {
-  module = module_of(
+  module = module_of_size(
     `
       fn main(0) { r0 = call pass(4)  ret r0 }
       fn pass(1) { r1 = call one(r0)  ret r1 }
@@ -110,12 +108,15 @@ test "a parameter that's passed on is read, even once that call is inlined" {
   )
 
   outcome = inliner.inline_calls(module, 100)
-  expect story(outcome.decisions) == ["1:0 adds_no_bytes 9 -7", "0:0 best_score 8 5"]
+  expect story(outcome, details) == [
+    "pass>one adds_no_bytes origin=1:0 savings=9 growth=-7",
+    "main>pass best_score origin=0:0 savings=8 growth=5",
+  ]
   expect outcome.module.functions[0].code[0] == :move(1, :constant(4)) and outcome.module.size == 87
 }
 
 test "a call whose count is 0 is taken once it adds no bytes, and so is a last call" {
-  module = module_of(
+  module = module_of_size(
     `
       fn main(0) { r0 = call stub(1, 2)  ret r0 }
       fn stub(2) { output 7  output 8  ret 0 }
@@ -125,13 +126,16 @@ test "a call whose count is 0 is taken once it adds no bytes, and so is a last c
 
   profile = profiles.of([[1, 0], [0]])
   outcome = inliner.inline_calls(module, 0, profile)
-  expect story(outcome.decisions) == ["0:0 adds_no_bytes 0 -2"] and outcome.module.size == 64
+  expect story(outcome, details) == ["main>stub adds_no_bytes origin=0:0 savings=0 growth=-2"]
+  expect outcome.module.size == 64
   pruned = inliner.inline_and_prune(module, [0], 0, profile)
-  expect story(pruned.decisions) == ["0:0 last_call 0 -27"] and pruned.module.size == 39
+  expect pruned_story(module, pruned, details)
+    == ["main>stub last_call origin=0:0 savings=0 growth=-27"]
+  expect pruned.module.size == 39
 }
 
 test "unread parameters count toward the stack limit" {
-  module = module_of(
+  module = module_of_size(
     `
       fn main(0) { r0 = call stub(1, 2)  jump_if r0, again  ret r0  again: r0 = call main()  ret r0 }
       fn stub(2) { ret 0 }
@@ -140,9 +144,10 @@ test "unread parameters count toward the stack limit" {
   )
 
   tight = inliner.inline_calls(module, 100, stack_limit: 1)
-  expect story(tight.decisions)[0] == "0:0 too_much_stack 80 -8" and tight.module == module
+  expect story(tight, details)[0] == "main>stub too_much_stack origin=0:0 savings=80 growth=-8"
+  expect tight.module == module
   roomy = inliner.inline_calls(module, 100, stack_limit: 2)
-  expect story(roomy.decisions)[0] == "0:0 adds_no_bytes 80 -8"
+  expect story(roomy, details)[0] == "main>stub adds_no_bytes origin=0:0 savings=80 growth=-8"
   expect roomy.module.functions[0].registers == 3 and roomy.module.size == 73
   expect tight.decisions[0].count == 8 and roomy.decisions[0].count == 8
 }
@@ -154,9 +159,9 @@ test "input is still consumed for an unread parameter, and can still run out" {
     `)
 
   outcome = inliner.inline_calls(module, 100)
-  expect story(outcome.decisions) == ["0:0 best_score 9 4"]
+  expect story(outcome, details) == ["main>third best_score origin=0:0 savings=9 growth=4"]
   expect outcome.module.functions[0]
-    == function_of(`fn main(0) { r1 = input  r3 = input  r4 = input  r0 = r3  ret r0 }`)
+    == first_function(`fn main(0) { r1 = input  r3 = input  r4 = input  r0 = r3  ret r0 }`)
   expect machine.run(outcome.module, 0, input: [5, 6, 7]).ending == :returned(6)
   expect machine.run(outcome.module, 0, input: [5, 6]).ending == :out_of_input
 }
