@@ -106,6 +106,12 @@ test calls_listed {
   "\"\\\n"    => [`"\"\\\n"()`, `main()`]
 }
 
+test "a call spells a name as its function does" {
+  expect complaint(`fn f(0) { r0 = call "f"()  ret r0 }`) == `21: "f" isn't defined`
+  quoted = listing(parse(`fn "f"(0) { r0 = call "f"()  ret r0 }`))
+  expect quoted.starts_with("fn f(0") and quoted.contains("r0 = call f()")
+}
+
 // Joined at random, these make names that are equal, or that look like each other's forms.
 const pieces: List<Text> = [
   "f", "fn", "r0", "-1", "#", "#1", "\"", "\\", "//", "(", "}", ":", " ", "\n", "\r", "\\n", "é",

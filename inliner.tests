@@ -1,6 +1,6 @@
 import random
 import ./assembly
-import ./tests/helpers { story }
+import ./tests/helpers { module_of_size, story }
 import ./tests/profiles
 import ./tests/programs
 
@@ -93,6 +93,73 @@ test "a copied call is ranked in turn, and takes its runs from the original" {
     == ["main>middle best_score", "main>leaf best_score", "middle>leaf never_runs"]
   expect outcome.decisions[1].origin == Place { function: 1, instruction: 0 }
     and outcome.decisions[1].count == 2
+}
+
+const wrap_and_square = `
+  fn wrap(1) { r1 = call square(r0)  ret r1 }
+  fn square(1) { r1 = mul r0, r0  ret r1 }
+  `
+
+test "a tie goes to the older call, wherever it is in the code" {
+  main = `fn main(1) { r0 = call wrap(r0)  r0 = call square(r0)  ret r0 }`
+  module = module_of_size(main + wrap_and_square, 115)
+  outcome = inline_calls(module, 9, profiles.of([[1, 100, 5], [0, 5], [0]]))
+  expect story(outcome, [:origin, :count, :savings, :growth]) == [
+    "main>wrap best_score origin=0:0 count=100 savings=900 growth=6",
+    "main>square best_score origin=0:1 count=5 savings=45 growth=3",
+    "main>square over_budget origin=1:0 count=5 savings=45 growth=3",
+    "wrap>square never_runs origin=1:0 count=0 savings=0 growth=3",
+  ]
+
+  expect outcome.decisions[2].place == Place { function: 0, instruction: 0 }
+  expect outcome.module.size == 124
+}
+
+test "a copied count rounds down, and the last copy takes what's left" {
+  main = `fn main(1) { r0 = call wrap(r0)  r0 = call wrap(r0)  ret r0 }`
+  module = module_of_size(main + wrap_and_square, 115)
+  outcome = inline_calls(module, 100, profiles.of([[1, 10, 10], [0, 1], [0]]))
+  expect story(outcome, [:origin, :count, :bytes_left]) == [
+    "main>wrap best_score origin=0:0 count=10 bytes_left=100",
+    "main>wrap best_score origin=0:1 count=10 bytes_left=94",
+    "main>square best_score origin=1:0 count=1 bytes_left=88",
+    "main>square never_runs origin=1:0 count=0 bytes_left=85",
+    "wrap>square never_runs origin=1:0 count=0 bytes_left=85",
+  ]
+
+  // The call that's left in main is the first copy's.
+  expect outcome.decisions[3].place == Place { function: 0, instruction: 0 }
+  expect outcome.module.size == 130
+}
+
+test "calls that add no bytes go by their savings, and not by the bytes that they free" {
+  source = `
+    fn main(1) { r0 = call same(r0)  r0 = call zero(5000000000)  r0 = call same(r0)  ret r0 }
+    fn same(1) { ret r0 }
+    fn zero(1) { ret 0 }
+    `
+
+  outcome = inline_calls(module_of_size(source, 109), 0, profiles.of([[1, 2, 1, 3], [0], [0]]))
+  expect story(outcome, [:origin, :savings, :growth, :bytes_left]) == [
+    "main>same adds_no_bytes origin=0:2 savings=27 growth=-6 bytes_left=0",
+    "main>same adds_no_bytes origin=0:0 savings=18 growth=-6 bytes_left=6",
+    "main>zero adds_no_bytes origin=0:1 savings=9 growth=-13 bytes_left=12",
+  ]
+
+  expect outcome.module.size == 84
+}
+
+test "a cycle counts even if it can't run" {
+  source = `
+    fn main(0) { r0 = call odd(input)  ret r0 }
+    fn odd(1) { r1 = call big(r0)  ret r1  r1 = call odd(r0)  ret r1 }
+    fn big(1) { r8 = add r0, 1  ret r8 }
+    `
+
+  module = module_of_size(source, 112)
+  outcome = inline_calls(module, 100, profiles.of([[1, 1], [0, 1, 0], [0]]))
+  expect story(outcome) == ["main>odd recursive", "odd>big too_much_stack", "odd>odd recursive"]
+  expect outcome.module == module
 }
 
 test "no function on a cycle is copied, though others are copied into it" {

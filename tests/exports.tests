@@ -6,7 +6,7 @@ import ../bytecode { Module, Place }
 import ../counts { Count, FunctionCounts, Mismatch, Profile }
 import ../inliner { Decision, NoSuchFunction, Pruned, Reason }
 import ../machine
-import ./helpers { Detail, pruned_story }
+import ./helpers { Detail, module_of_size, pruned_story }
 import ./profiles
 import ./programs
 
@@ -238,6 +238,48 @@ test "the counts in a function that's inlined and never runs are no longer runs 
   ]
   expect pruned_story(module, pruned, details)
     .has("main>forever recursive count=50 growth=6 bytes_left=17")
+}
+
+test "a last call's target needn't ever return" {
+  source = `
+    fn main(0) { output 1  r0 = call echo()  ret r0 }
+    fn echo(0) { top: output input  jump top }
+    `
+
+  module = module_of_size(source, 63)
+  pruned = inliner.inline_and_prune(module, [0], 0)
+  expect pruned_story(module, pruned, [:growth]) == ["main>echo last_call growth=-25"]
+  expect pruned.module
+    == module_of_size(`fn main(0) { output 1  top: output input  jump top  ret r0 }`, 38)
+  run = machine.run(each(module, pruned.module), 0, input: [4, 5])
+  expect run.output == [1, 4, 5] and run.ending == :out_of_input
+}
+
+fn listed_lines(module: Module) -> List<Text> {
+  assembly.listing(module).lines().map(line => copy line.trim())
+}
+
+fn listed_names(lines: [Text]) -> List<Text> {
+  lines.filter_map(line => copy (try line.strip_prefix("fn ")).cut('(').0)
+}
+
+test "the numbers after shared names follow the module" {
+  module = assembly.parse(`
+    fn f#9(0) { r0 = call f#4()  r0 = call g#1()  ret r0 }
+    fn g#2(0) { ret 2 }
+    fn f#4(0) { ret 3 }
+    fn g#1(0) { ret 4 }
+    `)
+
+  before = listed_lines(module)
+  expect listed_names(before) == ["f#0", "g#1", "f#2", "g#3"]
+  expect before[1..3] == ["r0 = call f#2()", "r0 = call g#3()"]
+
+  pruned = inliner.inline_and_prune(module, [0, 2], 0)
+  expect pruned.fates == [:kept(0), :unreachable, :kept(1), :inlined]
+  after = listed_lines(pruned.module)
+  expect listed_names(after) == ["f#0", "f#1"]
+  expect after[1..5] == ["r0 = 3", "r0 = 4", "ret r0", "}"]
 }
 
 test "with a profile, exporting every function is the same as giving no list" (seed: u32) {
