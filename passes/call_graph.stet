@@ -106,11 +106,3 @@ pub proof fn calls_have_their_arguments(functions: [Function], count: Int) {
 pub spec fn Found.matches(self, functions: [Function]) -> Bool {
   @callee < functions.size and @arguments.size == functions[@callee].parameters
 }
-
-pub proof fn first_calls_rise(functions: [Function]) {
-  claim every later in 0..=functions.size {
-    every earlier in 0..later {
-      first_call(functions, earlier) <= first_call(functions, later)
-    }
-  }
-}

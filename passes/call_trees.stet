@@ -98,11 +98,6 @@ pub spec fn Node.moved(self, root: Int, root_base: Int, offset: Int) -> Node {
   }
 }
 
-pub proof fn roots_are_a_tree(input: Input, function: Int) {
-  claim input.is_tree(input.roots(function), function), input.growth(input.roots(function)) == 0
-  claim input.expands_no_cycle(input.roots(function))
-}
-
 pub proof fn graft_keeps_tree(
   input: Input,
   nodes: [Node],
