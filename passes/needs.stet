@@ -85,17 +85,17 @@ pub fn Needs.new(module: Module, surveyed: Survey, exports: [Int]) -> Needs {
     Need { standing: :unreachable, calls: 0, size }
   })
 
-  var unread = List<u32>()
+  var unvisited = List<u32>()
   for done, function in exports {
     invariant functions.size == input.size
     invariant every each, need in functions {
       need.size == bytecode.function_size(input[each])
         and need.standing
           == if exports[..done].has(each) { Standing.exported } else { Standing.unreachable }
-        and (need.standing == :unreachable or unread.has(u32(each)))
+        and (need.standing == :unreachable or unvisited.has(u32(each)))
     }
 
-    if functions[function].standing == :unreachable { unread.push(u32(function)) }
+    if functions[function].standing == :unreachable { unvisited.push(u32(function)) }
     functions[function].standing = :exported
   }
 
@@ -103,20 +103,20 @@ pub fn Needs.new(module: Module, surveyed: Survey, exports: [Int]) -> Needs {
     export_is_reached(input, exports, u32(function))
   }
 
-  while unread.pop() is some(caller) {
+  while unvisited.pop() is some(caller) {
     invariant are_sound(functions, input, exports),
-      every each in unread { is_found(functions, each) }
+      every each in unvisited { is_found(functions, each) }
     invariant every each: u32 {
-      if is_found(functions, each) { unread.has(each) or is_read(functions, input, each) }
+      if is_found(functions, each) { unvisited.has(each) or is_visited(functions, input, each) }
     }
 
     proof callees_are_listed(surveyed, input, caller)
     for nth, callee in surveyed.callees_of(caller) {
       invariant are_sound(functions, input, exports),
-        every each in unread { is_found(functions, each) }
+        every each in unvisited { is_found(functions, each) }
       invariant every each: u32 {
         if is_found(functions, each) {
-          each == caller or unread.has(each) or is_read(functions, input, each)
+          each == caller or unvisited.has(each) or is_visited(functions, input, each)
         }
       }
 
@@ -127,7 +127,7 @@ pub fn Needs.new(module: Module, surveyed: Survey, exports: [Int]) -> Needs {
       need.calls += 1
       if need.standing == :unreachable {
         need.standing = :called
-        unread.push(callee)
+        unvisited.push(callee)
       }
     }
   }

@@ -24,7 +24,7 @@ test "a cycle that no export reaches is unreachable, and its calls aren't counte
   expect needs_for([2]).removed_size() == 38 + 29
 }
 
-test "an export that's called or repeated is read only once" {
+test "an export that's called or repeated is visited only once" {
   expect needs_for(each([0, 1, 3], [3, 1, 3, 0, 0])).standings()
     == ["exported 1", "exported 1", "unreachable 0", "exported 0", "called 2"]
 }

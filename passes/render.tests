@@ -36,7 +36,7 @@ fn rendered(source: Str, sites: [(u32, u32)]) -> Rendered {
   result
 }
 
-test "arguments are moved once and in order, even those that the copy never reads" {
+test "arguments are moved once and in order, even an input that the copy never reads" {
   source = `
     fn main(1) {
       r1 = call f(input, r0, input, r0)

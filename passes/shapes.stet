@@ -1,4 +1,5 @@
-// Groups a module's calls by their shapes.
+// Groups a module's calls by their shapes. The calls are sorted into bins, and each bin that gets
+// any calls becomes a shape.
 
 part proofs/shapes
 
@@ -36,10 +37,10 @@ pub data Grouping {
   first_members: List<u32>,
 }
 
-// A function that's called has a slot for each number of registers whose moves a call could omit,
-// and then one for each of its extras. This is all that it takes to find most calls' slots.
+// A function that's called has a bin for each number of registers whose moves a call could omit,
+// and then one for each of its extras. This is all that it takes to find most calls' bins.
 type Target {
-  first_slot: u32,
+  first_bin: u32,
   first_extra: u32 = 0,
   parameters: u16 = 0,
   omitting_mask: u16 = 0,  // The parameters for which a register needs no move.
@@ -47,11 +48,11 @@ type Target {
 }
 
 // What a call omits, if constants make that a different size from as many registers' moves. There
-// are too many that a function could have, so only those that some call does have get slots.
+// are too many that a function could have, so only those that some call does have get bins.
 type Extra { callee: u32, omitted: Omitted }
 
-// `next` first counts the slot's calls, and then says where in `members` the next of them goes.
-type Slot { next: u32 = 0, shape: u32 = 0 }
+// `next` first counts the bin's calls, and then says where in `members` the next of them goes.
+type Bin { next: u32 = 0, shape: u32 = 0 }
 
 // Whether it has the true figures for this call, before anything has been inlined.
 pub spec fn Shape.is_shape_of(self, call: Found, templates: [Template?]) -> Bool {
@@ -120,40 +121,40 @@ pub fn Grouping.new(module: Module, surveyed: Survey) -> Grouping {
   var targets = find_targets(surveyed.templates)
   omissions = find_omissions(module, surveyed, targets)
   extras = find_extras(surveyed.callees, omissions)
-  add_extra_slots(edit targets, extras, proof_only(surveyed.templates))
+  add_extra_bins(edit targets, extras, proof_only(surveyed.templates))
   proof call_graph.calls_have_their_arguments(module.functions, module.functions.size)
-  var numbers = find_slots(surveyed.callees, omissions, targets, extras)
-  spec slot_of = numbers
-  var slots = count_calls(numbers, targets[module.functions.size].first_slot)
+  var numbers = find_bins(surveyed.callees, omissions, targets, extras)
+  spec bin_of = numbers
+  var bins = count_calls(numbers, targets[module.functions.size].first_bin)
   Layout { shapes, first_shapes, first_members, used } =
-    lay_out(module, surveyed, targets, extras, edit slots, proof_only(slot_of))
-  members = place_calls(edit numbers, slots, used, proof_only(first_members))
+    lay_out(module, surveyed, targets, extras, edit bins, proof_only(bin_of))
+  members = place_calls(edit numbers, bins, used, proof_only(first_members))
 
   Grouping { shapes, first_shapes, shape_of: numbers, members, first_members }
 }
 
-// The last only says how many slots there are.
+// The last only says how many bins there are.
 fn find_targets(templates: [Template?]) -> List<Target> {
   claim are_targets(result, templates), every target in result { target.first_extra == 0 }
 
-  var targets = List<Target>(), first_slot: u32 = 0
+  var targets = List<Target>(), first_bin: u32 = 0
   targets.reserve_exact(templates.size + 1)
   for each in templates {
     if each is some(found) {
       targets.push(Target {
-        first_slot,
+        first_bin,
         parameters: found.parameters,
         omitting_mask: found.unwritten_mask | found.unread_mask,
         unread_mask: found.unread_mask,
       })
 
-      first_slot += u32(found.parameters) + 1
+      first_bin += u32(found.parameters) + 1
     } else {
-      targets.push(Target { first_slot })
+      targets.push(Target { first_bin })
     }
   }
 
-  targets.push(Target { first_slot })
+  targets.push(Target { first_bin })
   targets
 }
 
@@ -222,7 +223,7 @@ fn find_extras(callees: [u32], omissions: [Omitted]) -> List<Extra> {
 
 inline fn sort_key(omitted: Omitted) -> Int { (Int(omitted.count) << 32) + omitted.size }
 
-fn add_extra_slots(edit targets: [Target], extras: [Extra], templates: ProofOnly<List<Template?>>) {
+fn add_extra_bins(edit targets: [Target], extras: [Extra], templates: ProofOnly<List<Template?>>) {
   proved require are_targets(targets, templates),
     every target in targets { target.first_extra == 0 }
   claim are_targets(targets, templates)
@@ -234,8 +235,8 @@ fn add_extra_slots(edit targets: [Target], extras: [Extra], templates: ProofOnly
       now = targets[nth]
       if nth < callee {
         now.first_extra <= earlier
-          and now.first_slot == was.first_slot + now.first_extra
-          and now == Target { ..was, first_slot: now.first_slot, first_extra: now.first_extra }
+          and now.first_bin == was.first_bin + now.first_extra
+          and now == Target { ..was, first_bin: now.first_bin, first_extra: now.first_extra }
           and every before in 0..nth { targets[before].first_extra <= now.first_extra }
       } else {
         now == was
@@ -244,11 +245,11 @@ fn add_extra_slots(edit targets: [Target], extras: [Extra], templates: ProofOnly
 
     while extras.get(earlier) is some(extra) and extra.callee < callee { earlier += 1 }
     target.first_extra = earlier
-    target.first_slot += earlier
+    target.first_bin += earlier
   }
 }
 
-fn find_slots(
+fn find_bins(
   callees: [u32],
   omissions: [Omitted],
   targets: [Target],
@@ -257,74 +258,74 @@ fn find_slots(
   proved require omissions.size == callees.size
   proved require every call, callee in callees { can_omit(callee, omissions[call], targets) }
   claim result.size == callees.size
-  claim every call, slot in result {
-    is_slot_of(slot, callees[call], omissions[call], targets, extras)
+  claim every call, bin in result {
+    is_bin_of(bin, callees[call], omissions[call], targets, extras)
   }
 
   stretches.filled_by(
     callees.size,
-    call => find_slot(callees[call], omissions[call], targets, extras),
+    call => find_bin(callees[call], omissions[call], targets, extras),
   )
 }
 
-inline fn find_slot(callee: u32, omitted: Omitted, targets: [Target], extras: [Extra]) -> u32 {
+inline fn find_bin(callee: u32, omitted: Omitted, targets: [Target], extras: [Extra]) -> u32 {
   proved require can_omit(callee, omitted, targets)
-  claim is_slot_of(result, callee, omitted, targets, extras)
+  claim is_bin_of(result, callee, omitted, targets, extras)
 
   target = targets[callee]
-  if not is_extra(omitted) { return target.first_slot + omitted.count }
+  if not is_extra(omitted) { return target.first_bin + omitted.count }
   own = extras[target.first_extra..targets[callee + 1].first_extra]
   nth = own.partition_point(extra => sort_key(extra.omitted) < sort_key(omitted))
   if own[nth].omitted != omitted { panic("a call's extra wasn't listed") }
-  target.first_slot + target.parameters + 1 + u32(nth)
+  target.first_bin + target.parameters + 1 + u32(nth)
 }
 
-// What the calls in one of its slots omit.
-inline fn Target.omitted_in(self, slot: u32, extras: [Extra]) -> Omitted {
-  claim @has_slot(slot, result.count, result.size, extras)
+// What the calls in one of its bins omit.
+inline fn Target.omitted_in(self, bin: u32, extras: [Extra]) -> Omitted {
+  claim @has_bin(bin, result.count, result.size, extras)
 
-  nth = slot - @first_slot
+  nth = bin - @first_bin
   if nth <= @parameters { return Omitted.of_registers(u16(nth)) }
   extras[@first_extra + (nth - @parameters - 1)].omitted
 }
 
-fn count_calls(slot_of: [u32], slot_count: u32) -> List<Slot> {
-  claim result.size == slot_count, every number in slot_of { number < slot_count }
-  claim every number, slot in result { slot.next == calls_with(slot_of, number) }
+fn count_calls(bin_of: [u32], bin_count: u32) -> List<Bin> {
+  claim result.size == bin_count, every number in bin_of { number < bin_count }
+  claim every number, bin in result { bin.next == calls_with(bin_of, number) }
 
-  var slots = List.filled(slot_count, Slot {})
-  for number in slot_of { slots[number].next += 1 }
+  var bins = List.filled(bin_count, Bin {})
+  for number in bin_of { bins[number].next += 1 }
 
-  slots
+  bins
 }
 
 type Layout {
   shapes: List<Shape> = [],
   first_shapes: List<u32> = [0],
   first_members: List<u32> = [0],
-  used: ProofOnly<List<Int>> = proof_only([]),  // Each shape's slot.
+  used: ProofOnly<List<Int>> = proof_only([]),  // Each shape's bin.
 }
 
-// Gives each slot that has calls a shape, and room for its members.
+// Gives each bin that has calls a shape, and room for its members.
 fn lay_out(
   module: Module,
   surveyed: Survey,
   targets: [Target],
   extras: [Extra],
-  edit slots: [Slot],
-  slot_of: ProofOnly<List<u32>>,
+  edit bins: [Bin],
+  bin_of: ProofOnly<List<u32>>,
 ) -> Layout {
   proved require are_targets(targets, surveyed.templates), targets.size == module.functions.size + 1
-  proved require slots.size == targets[module.functions.size].first_slot
-  proved require every number, slot in slots { slot.next == calls_with(slot_of, number) }
+  proved require bins.size == targets[module.functions.size].first_bin
+  proved require every number, bin in bins { bin.next == calls_with(bin_of, number) }
   claim result.is_done_up_to(module.functions.size),
     result.has_true_shapes(module.functions, surveyed, targets, extras)
-  claim have_room(slots, slots.size, slot_of, result.used, result.first_members)
+  claim have_room(bins, bins.size, bin_of, result.used, result.first_members)
 
   var layout = Layout {}
   for callee, function in module.functions {
-    for number in targets[callee].first_slot..targets[callee + 1].first_slot {
-      if not make_room(edit slots, number, edit layout.first_members, slot_of, layout.used) {
+    for number in targets[callee].first_bin..targets[callee + 1].first_bin {
+      if not make_room(edit bins, number, edit layout.first_members, bin_of, layout.used) {
         continue
       }
 
@@ -344,54 +345,54 @@ fn lay_out(
   layout
 }
 
-// Returns whether the slot has any calls. `used` is the earlier slots that do.
+// Returns whether the bin has any calls. `used` is the earlier bins that do.
 inline fn make_room(
-  edit slots: [Slot],
+  edit bins: [Bin],
   number: u32,
   edit firsts: List<u32>,
-  slot_of: ProofOnly<List<u32>>,
+  bin_of: ProofOnly<List<u32>>,
   used: ProofOnly<List<Int>>,
 ) -> Bool {
-  proved require have_room(slots, number, slot_of, used, firsts)
+  proved require have_room(bins, number, bin_of, used, firsts)
   claim have_room(
-    slots,
+    bins,
     number + 1,
-    slot_of,
+    bin_of,
     if result { used + [Int(number)] } else { used },
     firsts,
   )
 
-  count = slots[number].next
+  count = bins[number].next
   if count == 0 { return false }
   placed = firsts[firsts.size - 1]
-  slots[number] = Slot { next: placed, shape: u32(firsts.size - 1) }
+  bins[number] = Bin { next: placed, shape: u32(firsts.size - 1) }
   firsts.push(placed + count)
   true
 }
 
-// Changes each call's number from that of its slot to that of its shape, and returns the members.
+// Changes each call's number from that of its bin to that of its shape, and returns the members.
 fn place_calls(
   edit numbers: [u32],
-  take slots: List<Slot>,
+  take bins: List<Bin>,
   used: ProofOnly<List<Int>>,
   firsts: ProofOnly<List<u32>>,
 ) -> List<u32> {
-  proved require have_room(slots, slots.size, numbers, used, firsts),
-    every number in numbers { number < slots.size }
+  proved require have_room(bins, bins.size, numbers, used, firsts),
+    every number in numbers { number < bins.size }
   claim are_members(result, firsts, numbers)
   claim every call, shape in numbers { shape < used.size and used[shape] == (old numbers)[call] }
 
   var members = List.filled(numbers.size, u32(0))
-  spec slot_of = numbers
+  spec bin_of = numbers
   spec var places = List<Int>()
   for call in 0..numbers.size {
-    invariant every number, slot in slots {
-      slot.shape == (old slots)[number].shape
-        and slot.next == (old slots)[number].next + calls_with(slot_of[..call], number)
+    invariant every number, bin in bins {
+      bin.shape == (old bins)[number].shape
+        and bin.next == (old bins)[number].next + calls_with(bin_of[..call], number)
     }
 
     invariant every shape, number in used {
-      every at in firsts[shape]..slots[number].next {
+      every at in firsts[shape]..bins[number].next {
         at < members.size
           and members[at] < call
           and numbers[members[at]] == shape
@@ -401,23 +402,23 @@ fn place_calls(
 
     invariant every done, at in places {
       numbers[done] < used.size
-        and used[numbers[done]] == slot_of[done]
-        and firsts[numbers[done]] <= at < slots[slot_of[done]].next
+        and used[numbers[done]] == bin_of[done]
+        and firsts[numbers[done]] <= at < bins[bin_of[done]].next
         and at < members.size
         and members[at] == done
     }
 
-    prove every number in 0..slots.size {
-      calls_with(slot_of[..call], number) + Int(number == slot_of[call])
-        == calls_with(slot_of[..call + 1], number)
-        <= calls_with(slot_of, number)
+    prove every number in 0..bins.size {
+      calls_with(bin_of[..call], number) + Int(number == bin_of[call])
+        == calls_with(bin_of[..call + 1], number)
+        <= calls_with(bin_of, number)
     }
 
-    edit slot = slots[numbers[call]]
-    spec places += [Int(slot.next)]
-    members[slot.next] = u32(call)
-    slot.next += 1
-    numbers[call] = slot.shape
+    edit bin = bins[numbers[call]]
+    spec places += [Int(bin.next)]
+    members[bin.next] = u32(call)
+    bin.next += 1
+    numbers[call] = bin.shape
   }
 
   members

@@ -547,8 +547,9 @@ fn reverse_postorder(code: [Instruction]) -> List<u32> {
   flow.postorder([0]).reversed()
 }
 
-// A bit for each local that has a read with no write before it since the last jump target. Most
-// locals are temporaries that have none, and one pass rules them all out.
+// A bit for each local that has a read with no write before it in the same block, where each jump
+// target starts a new block. Most locals are temporaries that have none, and one pass rules them
+// all out.
 fn find_suspects(function: Function) -> List<u64> {
   var is_target = List.filled(function.code.size, false)
   for instruction in function.code {
@@ -556,18 +557,16 @@ fn find_suspects(function: Function) -> List<u64> {
   }
 
   var suspects = List.filled(Int(function.registers).ceil_div(64), u64(0))
-  var written_in = List.filled(function.registers, u32(0)), stretch: u32 = 1
+  var written_in = List.filled(function.registers, u32(0)), block: u32 = 1
   for position, instruction in function.code {
-    if is_target[position] { stretch += 1 }
+    if is_target[position] { block += 1 }
     instruction.each_operand(operand => {
-      if operand is :register(from)
-          and from >= function.parameters
-          and written_in[from] != stretch {
+      if operand is :register(from) and from >= function.parameters and written_in[from] != block {
         suspects[from / 64] |= u64(1) << (from % 64)
       }
     })
 
-    if instruction.destination() is some(to) { written_in[to] = stretch }
+    if instruction.destination() is some(to) { written_in[to] = block }
   }
 
   suspects

@@ -3,7 +3,7 @@
 part of needs
 
 // Whether all the functions that this one calls have been found.
-spec fn is_read(needs: [Need], functions: [Function], caller: Int) -> Bool {
+spec fn is_visited(needs: [Need], functions: [Function], caller: Int) -> Bool {
   every call in calls_of(functions, caller) { is_found(needs, call.callee) }
 }
 
@@ -58,7 +58,7 @@ proof fn callee_is_reached(functions: [Function], exports: [Int], caller: u32, n
 proof fn nothing_else_is_reached(needs: [Need], functions: [Function], exports: [Int]) {
   require every function in exports { is_found(needs, function) }
   require every caller in 0..needs.size {
-    not is_found(needs, caller) or is_read(needs, functions, caller)
+    not is_found(needs, caller) or is_visited(needs, functions, caller)
   }
 
   claim every function in 0..functions.size {

@@ -4,14 +4,14 @@ part of shapes
 
 spec fn are_targets(targets: [Target], templates: [Template?]) -> Bool {
   targets.size == templates.size + 1
-    and targets[0].first_slot == 0
+    and targets[0].first_bin == 0
     and (every later in 0..targets.size {
-      every earlier in 0..later { targets[earlier].first_slot <= targets[later].first_slot }
+      every earlier in 0..later { targets[earlier].first_bin <= targets[later].first_bin }
     })
     and every callee, each in templates {
       if each is some(made) {
         target = targets[callee]
-        target.has_slots_up_to(targets[callee + 1])
+        target.has_bins_up_to(targets[callee + 1])
           and target.parameters == made.parameters
           and target.omitting_mask == (made.unwritten_mask | made.unread_mask)
           and target.unread_mask == made.unread_mask
@@ -19,14 +19,14 @@ spec fn are_targets(targets: [Target], templates: [Template?]) -> Bool {
     }
 }
 
-spec fn Target.has_slots_up_to(self, next: Target) -> Bool {
+spec fn Target.has_bins_up_to(self, next: Target) -> Bool {
   @first_extra <= next.first_extra
-    and next.first_slot - @first_slot == @parameters + 1 + next.first_extra - @first_extra
+    and next.first_bin - @first_bin == @parameters + 1 + next.first_extra - @first_extra
 }
 
-// Whether this slot is for the calls that omit `count` moves, of `size` bytes in all.
-spec fn Target.has_slot(self, slot: Int, count: Int, size: Int, extras: [Extra]) -> Bool {
-  nth = slot - @first_slot
+// Whether this bin is for the calls that omit `count` moves, of `size` bytes in all.
+spec fn Target.has_bin(self, bin: Int, count: Int, size: Int, extras: [Extra]) -> Bool {
+  nth = bin - @first_bin
   if nth <= @parameters { return count == nth and size == 6 * count }
   extras.get(@first_extra + nth - @parameters - 1) is some(extra)
     and extra.omitted.count == count
@@ -37,26 +37,26 @@ spec fn is_omitted_by(omitted: Omitted, call: Found, surveyed: Survey) -> Bool {
   surveyed.templates.get(call.callee) is some(some(made)) and omitted.is_for(made, call.arguments)
 }
 
-// Whether a call to this function could omit that many moves, and has slots for it to be in.
+// Whether a call to this function could omit that many moves, and has bins for it to be in.
 spec fn can_omit(callee: u32, omitted: Omitted, targets: [Target]) -> Bool {
   callee + 1 < targets.size
     and omitted.count <= targets[callee].parameters
-    and targets[callee].has_slots_up_to(targets[callee + 1])
+    and targets[callee].has_bins_up_to(targets[callee + 1])
 }
 
-spec fn is_slot_of(
-  slot: Int,
+spec fn is_bin_of(
+  bin: Int,
   callee: u32,
   omitted: Omitted,
   targets: [Target],
   extras: [Extra],
 ) -> Bool {
   callee + 1 < targets.size
-    and targets[callee].first_slot <= slot < targets[callee + 1].first_slot
-    and targets[callee].has_slot(slot, omitted.count, omitted.size, extras)
+    and targets[callee].first_bin <= bin < targets[callee + 1].first_bin
+    and targets[callee].has_bin(bin, omitted.count, omitted.size, extras)
 }
 
-spec fn calls_with(slot_of: [u32], slot: Int) -> Int { slot_of.count(each => each == slot) }
+spec fn calls_with(bin_of: [u32], bin: Int) -> Int { bin_of.count(each => each == bin) }
 
 spec fn Layout.is_done_up_to(self, callee: Int) -> Bool {
   callee >= 0
@@ -79,8 +79,8 @@ spec fn Layout.has_true_shapes(
       and surveyed.templates.get(shape.callee) is some(some(made))
       and targets.get(shape.callee) is some(target)
       and targets.get(shape.callee + 1) is some(next)
-      and target.first_slot <= @used[number] < next.first_slot
-      and target.has_slot(
+      and target.first_bin <= @used[number] < next.first_bin
+      and target.has_bin(
         @used[number],
         shape.omitted_count,
         made.exact_growth(0) - shape.growth,
@@ -89,23 +89,23 @@ spec fn Layout.has_true_shapes(
   }
 }
 
-// Of the first `done` slots, those that have calls are `used`, in order, and each has exactly the
-// room for its calls. The later slots still hold their counts.
-spec fn have_room(slots: [Slot], done: Int, slot_of: [u32], used: [Int], firsts: [u32]) -> Bool {
+// Of the first `done` bins, those that have calls are `used`, in order, and each has exactly the
+// room for its calls. The later bins still hold their counts.
+spec fn have_room(bins: [Bin], done: Int, bin_of: [u32], used: [Int], firsts: [u32]) -> Bool {
   opaque
   firsts.size == used.size + 1
     and are_rising(firsts)
     and (every shape, number in used {
-      0 <= number < min(done, slots.size)
-        and slots[number].shape == shape
-        and slots[number].next == firsts[shape]
-        and firsts[shape + 1] == firsts[shape] + calls_with(slot_of, number)
+      0 <= number < min(done, bins.size)
+        and bins[number].shape == shape
+        and bins[number].next == firsts[shape]
+        and firsts[shape + 1] == firsts[shape] + calls_with(bin_of, number)
     })
-    and every number, slot in slots {
+    and every number, bin in bins {
       if number < done {
-        calls_with(slot_of, number) == 0 or used.get(slot.shape) == number
+        calls_with(bin_of, number) == 0 or used.get(bin.shape) == number
       } else {
-        slot.next == calls_with(slot_of, number)
+        bin.next == calls_with(bin_of, number)
       }
     }
 }
