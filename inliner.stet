@@ -352,7 +352,7 @@ fn carry_out(
     positions.extend(placed)
   }
 
-  decisions[..chosen.steps.size].parallel_chunks(4096, (start, edit taken) => {
+  decisions[..chosen.steps.size].parallel_chunks(stretches.usual_calls, (start, edit taken) => {
     for nth, edit made in taken {
       step = chosen.steps[start + nth]
       reason: Reason = if step.is_last {

@@ -241,7 +241,8 @@ fn fill_sites(edit sites: [Site], sources: Sources) {
   proved require first_calls[0] == 0, first_calls[first_calls.size - 1] == sites.size
   claim are_initial_sites(sites, 0, sources)
 
-  Stretches { firsts, offsets } = stretches.by_starts(sources.surveyed.first_calls, 8192)
+  Stretches { firsts, offsets } =
+    stretches.by_starts(sources.surveyed.first_calls, stretches.usual_calls)
   parallel.parts(edit sites, offsets, (number, edit part) => {
     fill_stretch(edit part, firsts[number], firsts[number + 1], offsets[number], sources)
   })

@@ -107,7 +107,7 @@ fn sorted_calls(initial: Plan) -> List<Waiting> {
   starts = initial.first_members
   var sorted =
     List.filled(initial.members.size, Waiting { count: 0, site: SiteId { caller: 0, index: 0 } })
-  Stretches { firsts, offsets } = stretches.by_starts(starts, 4096)
+  Stretches { firsts, offsets } = stretches.by_starts(starts, stretches.usual_calls)
   parallel.parts(edit sorted, offsets, (number, edit part) => {
     invariant are_sorted_for(sorted[..offsets[number]], 0, 0, firsts[number], initial)
 

@@ -7,6 +7,10 @@ import ../bytecode { Module }
 // little enough that the cores finish together.
 pub const usual_length = 10_000
 
+// The same for work that only goes through the calls. About one instruction in four is a call, and
+// there's less to do for each, so a stretch has the calls of somewhat more code.
+pub const usual_calls = 4096
+
 // Stretch k is the functions from `firsts[k]` up to `firsts[k + 1]`. `offsets` has the total size
 // of the functions before each of those.
 pub data Stretches { firsts: List<Int>, offsets: List<Int> }
