@@ -1,7 +1,10 @@
 // Inlines chains of calls that never ran, with only `main` exported, under a limit on memory. Each
 // call is a last call, and they all tie, so a long part of a chain may be copied again and again.
 //
-// The digests and the scores are from before the inliner freed anything.
+// The limit guards the freeing of the sites that those copies leave behind. Each recorded digest
+// guards against that freeing changing the output or a decision, and each number of scores against
+// its causing calls to be rescored. The rising chains have the order that copies the most, and the
+// drawn ones have other orders, and calls that are left for various reasons.
 
 import random { Rng }
 import tasks

@@ -1,13 +1,15 @@
-// Runs the benchmark's module of 100,000 functions through every core, with a stack limit that's
-// too high to matter. The expected answers were recorded when unread parameters lost their moves.
+// Runs the benchmark's module of 100,000 functions through every core, and compares the answers
+// with recorded ones. The stack limit for those is too high to matter.
 //
-// Then it exports the functions that nothing calls, and checks what's kept and how much is scored.
+// A digest guards the output's bytes and every field of every decision, at a size that the plain
+// inliner can't manage. A number of scores guards against rescoring more calls. Which of them
+// change says where to look:
+// - Those with no profile also guard the guessed counts, and so the rule for loops.
+// - Those for the module as it's drawn also guard the rule on unread parameters. Those for the
+//   module with every parameter read don't depend on that rule.
+// - Those with exports also guard last calls, and the removal and renumbering of functions.
 //
-// It also runs the module with every parameter read. Those answers are from before the inliner knew
-// of unread parameters.
-//
-// Those with no profile are newer. They came from the inliner as it was before its present rule for
-// loops, given the counts that tests/plain_counts.tests guesses.
+// `check_with_exports` needs no recorded answer. It checks what's kept and how much is scored.
 
 import graph { Graph }
 import random
