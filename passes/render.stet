@@ -6,6 +6,7 @@ part proofs/registers, proofs/render
 import ../bytecode { Draft, Instruction, Module, Operand, Register }
 import ./call_graph { call_count }
 import ./call_trees { Input, Node }
+import ./parameters { writes }
 import ./plan { Plan }
 import ./sites { Home, Site }
 import ./survey { Survey }
@@ -299,7 +300,7 @@ inline fn Renderer.bind(
     == input_moves(old draft.code) + passed.count(each => each == :input)
   claim every parameter, argument in passed {
     bound = @renames[old @renames.size + parameter]
-    template.is_unread(parameter)
+    template.parameters.is_unread(parameter)
       or argument == :register(bound)
       or draft.code[old draft.code.size..].has(:move(bound, argument))
   }
@@ -376,7 +377,7 @@ proof fn no_move_is_lost(template: Template, arguments: [Operand], base: u16) {
 
 // The register that a copy uses for a parameter.
 spec fn bound_to(template: Template, parameter: Int, argument: Operand, base: u16) -> Int {
-  if argument is :register(from) and template.is_unwritten(parameter) {
+  if argument is :register(from) and template.parameters.is_unwritten(parameter) {
     from
   } else {
     base + parameter

@@ -6,9 +6,10 @@ part proofs/shapes
 import parallel
 import ../bytecode { Function, Module, Operand }
 import ./call_graph { Found, all_calls }
+import ./parameters { has_bit, masked_parameters }
 import ./stretches
 import ./survey { Survey }
-import ./template { Omitted, Template, has_bit }
+import ./template { Omitted, Template }
 
 // It's far wider than any module.
 pub type Growth = Int where -(1 << 40) < it < 1 << 40
@@ -143,12 +144,12 @@ fn find_targets(templates: [Template?]) -> List<Target> {
     if each is some(found) {
       targets.push(Target {
         first_bin,
-        parameters: found.parameters,
-        omitting_mask: found.unwritten_mask | found.unread_mask,
-        unread_mask: found.unread_mask,
+        parameters: found.parameters.count,
+        omitting_mask: found.parameters.unwritten_mask | found.parameters.unread_mask,
+        unread_mask: found.parameters.unread_mask,
       })
 
-      first_bin += u32(found.parameters) + 1
+      first_bin += u32(found.parameters.count) + 1
     } else {
       targets.push(Target { first_bin })
     }
@@ -176,13 +177,14 @@ inline fn find_omitted(module: Module, surveyed: Survey, targets: [Target], call
 
   target = targets[surveyed.callees[call]]
   registers = surveyed.calls[call].register_mask
-  if target.parameters > template.masked_parameters or (target.unread_mask & ~registers) != 0 {
+  if target.parameters > masked_parameters or (target.unread_mask & ~registers) != 0 {
     return read_omitted(module, surveyed, call)
   }
 
   spec found = all_calls(module.functions)[call]
   proof call_graph.calls_have_their_arguments(module.functions, module.functions.size)
-  prove surveyed.templates[found.callee] is some(made) and made.parameters == found.arguments.size
+  prove surveyed.templates[found.callee] is some(made)
+    and made.parameters.count == found.arguments.size
   proof if surveyed.templates[found.callee] is some(made) {
     masks_count_omitted(made, found, registers)
   }

@@ -6,8 +6,9 @@ import parallel
 import ../bytecode { Function, Instruction, Module }
 import ./call_graph { Found, all_calls, calls_in, first_call }
 import ./loops { LoopFinder }
+import ./parameters { ParameterMask }
 import ./stretches
-import ./template { ParameterMask, Sweeper, Template }
+import ./template { Sweeper, Template }
 
 pub data Call {
   position: u32,
@@ -51,8 +52,8 @@ pub spec fn Call.describes(self, found: Found) -> Bool {
 
 pub spec fn marks_registers(mask: ParameterMask, found: Found) -> Bool {
   opaque
-  every nth in 0..template.masked_parameters {
-    template.has_bit(mask, nth) == (found.arguments.get(nth) is some(:register(_)))
+  every nth in 0..parameters.masked_parameters {
+    parameters.has_bit(mask, nth) == (found.arguments.get(nth) is some(:register(_)))
   }
 }
 
@@ -250,7 +251,7 @@ fn CallFinder.find(
 
     proof call_graph.nth_call(code, nth)
     :call(_, callee, arguments) = code[position] else panic("it was found to be a call")
-    register_mask = template.mask_of(arguments, argument => argument is :register(_))
+    register_mask = parameters.mask_of(arguments, argument => argument is :register(_))
     calls.push(Call { position, register_mask })
     callees.push(callee)
   }

@@ -9,45 +9,24 @@
 
 import graph { Graph }
 import ../bytecode { Function, Instruction, Operand, Register }
+import ./parameters {
+  ParameterMask, Parameters, Usage, has_bit, has_register, is_register, masked_parameters, reads,
+  writes,
+}
 
 pub type Template {
   pub readonly cleared: List<Register>,
   growth_with_moves: Int,
   length_with_moves: u32,
   pub readonly function_size: u32,  // The whole function's encoded size.
-  pub readonly parameters: u16,
-
-  // The parameters that are never written, and those that are never read: a bit for each of the
-  // first few, and then a list.
-  pub readonly unwritten_mask: ParameterMask,
-  pub readonly unread_mask: ParameterMask,
-  beyond_masks: List<Usage>,
+  pub readonly parameters: Parameters,
 }
-
-type Usage { is_unwritten: Bool = true, is_unread: Bool = true }
 
 // The moves that a copy does without: how many, and the bytes that they would have taken.
 pub data Omitted { count: u16, size: u32 }
 
 pub inline fn Omitted.of_registers(count: u16) -> Omitted {
   Omitted { count, size: u32(Int(count) * (move_size + register_size)) }
-}
-
-pub type ParameterMask = u16
-pub const masked_parameters = 16
-
-// A bit for each of the first few items that passes the test.
-pub inline fn mask_of<T>(items: [T], passes: fn(T) -> Bool) -> ParameterMask {
-  claim every nth in 0..masked_parameters {
-    has_bit(result, nth) == (nth < items.size and passes(items[nth]))
-  }
-
-  var mask: ParameterMask = 0
-  for parameter, item in items.first_items(masked_parameters) {
-    mask |= u16(passes(item)) << parameter
-  }
-
-  mask
 }
 
 // These are the sizes of instructions apart from their operands.
@@ -59,18 +38,16 @@ const call_size = Instruction.call(0, 0, []).encoded_size()
 const jump_size = Instruction.jump(0).encoded_size()
 const clear_size = Instruction.move(0, :constant(0)).encoded_size()
 
-// Whether it has the function's true size, shares no parameter that the function writes, and knows
-// exactly which ones it reads.
+// Whether it has the function's true size, and is right about its parameters.
 pub spec fn Template.describes(self, function: Function) -> Bool {
   opaque
-  @parameters == function.parameters
+  @parameters.are_those_of(function)
     and @function_size == bytecode.function_size(function)
     and @growth_with_moves
-      == move_size * @parameters + clear_size * @cleared.size + body_size(function.code) - call_size
-    and every parameter in 0..@parameters {
-      not (@is_unwritten(parameter) and writes(function.code, parameter))
-        and @is_unread(parameter) != reads(function.code, parameter)
-    }
+      == move_size * @parameters.count
+        + clear_size * @cleared.size
+        + body_size(function.code)
+        - call_size
 }
 
 // The size of a copy of some code, which ends where its function does.
@@ -81,60 +58,11 @@ pub spec fn body_size(code: [Instruction]) -> Int {
 
 spec fn ret_count(code: [Instruction]) -> Int { code.count(instruction => instruction is :ret(_)) }
 
-pub spec fn writes(code: [Instruction], register: Int) -> Bool {
-  any instruction in code {
-    instruction is :move(to, _) | :compute(_, to, _, _) | :call(to, _, _) and to == register
-  }
-}
-
-// Any operand counts, even one that can't run or that comes after a write.
-pub spec fn reads(code: [Instruction], register: Int) -> Bool {
-  any instruction in code { has_operand(instruction, register) }
-}
-
-spec fn has_operand(instruction: Instruction, register: Int) -> Bool {
-  match instruction {
-    :move(_, value) | :output(value) | :jump_if(value, _) | :ret(value) =>
-      is_register(value, register)
-    :compute(_, _, left, right) => is_register(left, register) or is_register(right, register)
-    :call(_, _, arguments) => has_register(arguments, register)
-    :jump(_) => false
-  }
-}
-
-spec fn has_register(operands: [Operand], register: Int) -> Bool {
-  any operand in operands { is_register(operand, register) }
-}
-
-spec fn is_register(operand: Operand, register: Int) -> Bool {
-  operand is :register(from) and from == register
-}
-
-pub spec fn Template.is_unwritten(self, parameter: Int) -> Bool {
-  is_marked_unwritten(@unwritten_mask, @beyond_masks, parameter)
-}
-
-pub spec fn Template.is_unread(self, parameter: Int) -> Bool {
-  is_marked_unread(@unread_mask, @beyond_masks, parameter)
-}
-
-spec fn is_marked_unwritten(mask: ParameterMask, beyond: [Usage], parameter: Int) -> Bool {
-  has_bit(mask, parameter) or beyond.get(parameter - masked_parameters)?.is_unwritten == true
-}
-
-spec fn is_marked_unread(mask: ParameterMask, beyond: [Usage], parameter: Int) -> Bool {
-  has_bit(mask, parameter) or beyond.get(parameter - masked_parameters)?.is_unread == true
-}
-
-pub spec fn has_bit(mask: ParameterMask, parameter: Int) -> Bool {
-  0 <= parameter < masked_parameters and (mask >> parameter) & 1 == 1
-}
-
 // Whether an argument needs no move.
 pub spec fn Template.omits(self, parameter: Int, argument: Operand) -> Bool {
   match argument {
-    :register(_) => @is_unwritten(parameter) or @is_unread(parameter)
-    :constant(_) => @is_unread(parameter)
+    :register(_) => @parameters.is_unwritten(parameter) or @parameters.is_unread(parameter)
+    :constant(_) => @parameters.is_unread(parameter)
     :input => false
   }
 }
@@ -191,11 +119,8 @@ fn from_facts(function: Function, take facts: Facts) -> Template {
       Int(function.parameters) + facts.cleared.size + function.code.size + jumps - 1
     ),
     function_size: u32(bytecode.function_header_size + function.name.size + facts.code_size),
-    parameters: function.parameters,
     cleared: facts.cleared,
-    unwritten_mask: facts.unwritten_mask,
-    unread_mask: facts.unread_mask,
-    beyond_masks: facts.beyond_masks,
+    parameters: facts.parameters,
   }
 }
 
@@ -204,9 +129,13 @@ fn from_facts(function: Function, take facts: Facts) -> Template {
 // effect.
 pub fn Template.shared_register(self, parameter: Int, argument: Operand) -> Register? {
   claim if result is some(shared) { argument == :register(shared) }
-  claim (result is not none) == (@is_unwritten(parameter) and argument is :register(_))
+  claim (result is not none) == (@parameters.is_unwritten(parameter) and argument is :register(_))
 
-  if @usage(parameter).is_unwritten and argument is :register(from) { from } else { none }
+  if @parameters.usage(parameter).is_unwritten and argument is :register(from) {
+    from
+  } else {
+    none
+  }
 }
 
 // Evaluating `input` consumes a value or traps, so it's moved even to a parameter that's never
@@ -214,21 +143,11 @@ pub fn Template.shared_register(self, parameter: Int, argument: Operand) -> Regi
 pub inline fn Template.needs_move(self, parameter: Int, argument: Operand) -> Bool {
   claim result == not @omits(parameter, argument)
 
-  usage = @usage(parameter)
+  usage = @parameters.usage(parameter)
   match argument {
     :register(_) => not (usage.is_unwritten | usage.is_unread)
     :constant(_) => not usage.is_unread
     :input => true
-  }
-}
-
-inline fn Template.usage(self, parameter: Int) -> Usage {
-  claim result.is_unwritten == @is_unwritten(parameter), result.is_unread == @is_unread(parameter)
-
-  if parameter >= masked_parameters { return @beyond_masks[parameter - masked_parameters] }
-  Usage {
-    is_unwritten: (@unwritten_mask >> parameter) & 1 == 1,
-    is_unread: (@unread_mask >> parameter) & 1 == 1,
   }
 }
 
@@ -259,25 +178,13 @@ pub fn Template.added_length(self, omitted_count: Int) -> Int {
 }
 
 // What a template needs to know of a function's code.
-type Facts {
-  cleared: List<Register>,
-  code_size: Int,
-  rets: Int,
-  unwritten_mask: ParameterMask,
-  unread_mask: ParameterMask,
-  beyond_masks: List<Usage> = [],
-}
+type Facts { cleared: List<Register>, code_size: Int, rets: Int, parameters: Parameters }
 
 // It says nothing of `cleared`, which is only tested.
 spec fn Facts.are_true_of(self, function: Function) -> Bool {
   @code_size == bytecode.code_size(function.code)
     and @rets == ret_count(function.code)
-    and every parameter in 0..function.parameters {
-      not (is_marked_unwritten(@unwritten_mask, @beyond_masks, parameter)
-          and writes(function.code, parameter))
-        and is_marked_unread(@unread_mask, @beyond_masks, parameter)
-          != reads(function.code, parameter)
-    }
+    and @parameters.are_those_of(function)
 }
 
 // ## Most functions, in one sweep
@@ -360,8 +267,11 @@ fn sweep_with<words>(function: Function, edit arriving: List<[u64; words]>) -> F
         cleared,
         code_size: tally.code_size,
         rets: tally.rets,
-        unwritten_mask: tally.unwritten(parameter_bits),
-        unread_mask: tally.unread(function.parameters),
+        parameters: Parameters {
+          count: function.parameters,
+          unwritten_mask: tally.unwritten(parameter_bits),
+          unread_mask: tally.unread(function.parameters),
+        },
       }
     }
 
@@ -467,14 +377,11 @@ fn find_facts(function: Function) -> Facts {
     }
   }
 
-  masked = usages.first_items(masked_parameters)
   Facts {
     cleared: locals_read_before_written(function),
     code_size: function.code.sum(instruction => instruction.encoded_size()),
     rets: function.code.count(instruction => instruction is :ret(_)),
-    unwritten_mask: mask_of(usages, usage => usage.is_unwritten),
-    unread_mask: mask_of(usages, usage => usage.is_unread),
-    beyond_masks: usages[masked.size..],
+    parameters: Parameters.of(usages),
   }
 }
 

@@ -27,8 +27,8 @@ test cleared_in {
 }
 
 fn unread_in(source: Str) -> List<Int> {
-  template = template_of(source)
-  List.filled_by(template.parameters, each => each).filter(each => template.usage(each).is_unread)
+  found = template_of(source).parameters
+  List.filled_by(found.count, each => each).filter(each => found.usage(each).is_unread)
 }
 
 test unread_in {

@@ -20,7 +20,7 @@ spec fn Body.has_registers(self, tree: Tree, renames: [Register]) -> Bool {
     and first + parameters < renames.size
     and every parameter in 0..parameters {
       renames[first + parameter] < base + function.registers
-        and (renames[first + parameter] >= base or not templates.writes(function.code, parameter))
+        and (renames[first + parameter] >= base or not writes(function.code, parameter))
     }
 }
 

@@ -12,9 +12,9 @@ spec fn are_targets(targets: [Target], templates: [Template?]) -> Bool {
       if each is some(made) {
         target = targets[callee]
         target.has_bins_up_to(targets[callee + 1])
-          and target.parameters == made.parameters
-          and target.omitting_mask == (made.unwritten_mask | made.unread_mask)
-          and target.unread_mask == made.unread_mask
+          and target.parameters == made.parameters.count
+          and target.omitting_mask == (made.parameters.unwritten_mask | made.parameters.unread_mask)
+          and target.unread_mask == made.parameters.unread_mask
       }
     }
 }
@@ -112,9 +112,9 @@ spec fn have_room(bins: [Bin], done: Int, bin_of: [u32], used: [Int], firsts: [u
 
 proof fn masks_count_omitted(made: Template, call: Found, register_mask: u16) {
   require call.arguments.size <= 16, survey.marks_registers(register_mask, call)
-  require (made.unread_mask & ~register_mask) == 0
+  require (made.parameters.unread_mask & ~register_mask) == 0
 
-  both = register_mask & (made.unwritten_mask | made.unread_mask)
+  both = register_mask & (made.parameters.unwritten_mask | made.parameters.unread_mask)
   claim made.omitted_count(call.arguments) == both.count_ones()
   claim made.omitted_size(call.arguments) == 6 * both.count_ones()
 
