@@ -8,7 +8,8 @@ import ./call_graph { Found, all_calls, calls_in, first_call }
 import ./loops { LoopFinder }
 import ./parameters { ParameterMask }
 import ./stretches
-import ./template { Sweeper, Template }
+import ./sweep { Sweeper }
+import ./template { Template }
 
 pub data Call {
   position: u32,

@@ -87,7 +87,7 @@ test "a sweep finds what the general method does" (seed: u32) {
     programs.roomy_module(edit rng),
   ]
   for function in modules.flat_map(module => module.functions) {
-    if sweeper.sweep(function) is some(facts) { expect facts == find_facts(function) }
+    if sweeper.sweep(function) is some(facts) { expect facts == search.find_facts(function) }
   }
 }
 
