@@ -367,7 +367,7 @@ fn carry_out(
       instruction = if chosen.plan.needs.is_removed(caller) {
         0
       } else {
-        positions[offsets[caller] + chosen.plan.sites.number(step.site)]
+        positions[offsets[caller] + step.site.number]
       }
 
       place = Place { function: caller, instruction }
@@ -434,7 +434,7 @@ fn write_stretch(
     )
     positions.extend(renderer.positions)
     for number, position in renderer.positions {
-      site = chosen.plan.sites.nth(function, number)
+      site = chosen.plan.sites.get_kept(SiteId { caller: function, number: u32(number) })
       if site.inner is not none { continue }
       growth = chosen.plan.cost(chosen.plan.shapes[site.shape])
       reason = reason_to_leave(chosen, function, site) else panic("a call that fits was left")

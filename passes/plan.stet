@@ -11,7 +11,7 @@ import ./call_trees { Input, Node }
 import ./cycles { Cycles }
 import ./needs { Need, Needs, removed_bytes }
 import ./shapes { Grouping, Shape, are_members }
-import ./sites { Home, Site, SiteId, Sites, are_at_home }
+import ./sites { Site, SiteId, Sites, are_at_home }
 import ./stretches { Stretches }
 import ./survey { Survey }
 import ./call_graph
@@ -142,13 +142,13 @@ pub spec fn Plan.is_recursive_shape(self, shape: Int) -> Bool {
 // registers and the stack for it.
 pub spec fn Plan.is_open(self, site: Site) -> Bool {
   site.inner is none
-    and not @needs.drops(site.home.function)
+    and not @needs.drops(site.home.caller)
     and site.shape < @shapes.size
     and not @is_recursive_shape(site.shape)
     and site.base + @shapes[site.shape].registers <= 65_535
-    and if @is_recursive.get(site.home.function) == true {
+    and if @is_recursive.get(site.home.caller) == true {
       site.base + @shapes[site.shape].registers
-        <= @input.registers_of(site.home.function) + @stack_limit
+        <= @input.registers_of(site.home.caller) + @stack_limit
     }
 }
 
@@ -168,7 +168,7 @@ pub spec fn Plan.is_initial(self) -> Bool {
 pub spec fn are_in_input_order(sites: [Site]) -> Bool {
   opaque
   (every site in sites {
-    site.inner is none and site.home.function == site.origin.function
+    site.inner is none and site.home.caller == site.origin.function
   })
     and every later, site in sites {
       every earlier in 0..later { sites[earlier].origin.function <= site.origin.function }
@@ -271,7 +271,7 @@ fn fill_stretch(edit part: [Site], first: Int, end: Int, offset: Int, sources: S
           sources.guesses.count(caller, call.loop_depth)
         },
         base: sources.module.functions[caller].registers,
-        home: proof_only(Home { function: u32(caller), number: nth }),
+        home: proof_only(SiteId { caller: u32(caller), number: u32(nth) }),
       }
     }
   }
@@ -300,14 +300,6 @@ inline fn outline_of(function: Int, sites: [Site], sources: Sources) -> Outline 
 
   registers = sources.module.functions[function].registers
   Outline { runs, first_shape, shapes_end, registers, input_registers: registers }
-}
-
-// A function's site that has this many older ones.
-pub inline fn Plan.site(self, function: u32, number: Int) -> Site {
-  claim result.home == Home { function, number }
-  claim @forest.node_at(result.home) is some(node) and result.is_node(node)
-
-  @sites.nth(function, number)
 }
 
 // How many registers the caller needs for a copy at this site.

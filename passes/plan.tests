@@ -1,9 +1,9 @@
 import ../assembly
 import ../tests/profiles
 
-const first_call = SiteId { caller: 0, index: 0 }
-const second_call = SiteId { caller: 0, index: 1 }
-const inner_call = SiteId { caller: 1, index: 2 }
+const first_call = SiteId { caller: 0, number: 0 }
+const second_call = SiteId { caller: 0, number: 1 }
+const inner_call = SiteId { caller: 1, number: 0 }
 
 // The host calls middle 10 times, and main calls it 30 and 60 times.
 fn sample() -> Plan {
@@ -32,7 +32,7 @@ fn Plan.counts_in(self, caller: u32) -> List<Count> {
   all.filter(site => site.inner is none).map(site => site.count)
 }
 
-fn Plan.growth_of(self, id: SiteId) -> Int { @shapes[@sites.own[id.index].shape].growth }
+fn Plan.growth_of(self, id: SiteId) -> Int { @shapes[@sites.get_kept(id).shape].growth }
 
 test "a copy takes its share of the counts from the original" {
   var plan = sample()
@@ -55,6 +55,6 @@ test "copies share registers unless they're nested" {
   plan.inline_call(first_call)
   plan.inline_call(second_call)
   expect plan.outlines[0].registers == 2 + 3
-  plan.inline_call(SiteId { caller: 0, index: 2 })
+  plan.inline_call(SiteId { caller: 0, number: 2 })
   expect plan.outlines[0].registers == 2 + 3 + 5
 }

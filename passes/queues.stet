@@ -94,10 +94,10 @@ pub fn Queues.new(initial: Plan) -> Queues {
 
 // Whether it's one of the input's calls, and has this shape.
 pub spec fn is_call_of(call: Waiting, shape: Int, initial: Plan) -> Bool {
-  initial.sites.own.get(call.site.index) is some(site)
+  initial.sites.own.get(initial.sites.call_of(call.site)) is some(site)
     and site.shape == shape
     and site.count == call.count
-    and site.origin.function == call.site.caller
+    and site.home == call.site
 }
 
 fn sorted_calls(initial: Plan) -> List<Waiting> {
@@ -106,7 +106,7 @@ fn sorted_calls(initial: Plan) -> List<Waiting> {
 
   starts = initial.first_members
   var sorted =
-    List.filled(initial.members.size, Waiting { count: 0, site: SiteId { caller: 0, index: 0 } })
+    List.filled(initial.members.size, Waiting { count: 0, site: SiteId { caller: 0, number: 0 } })
   Stretches { firsts, offsets } = stretches.by_starts(starts, stretches.usual_calls)
   parallel.parts(edit sorted, offsets, (number, edit part) => {
     invariant are_sorted_for(sorted[..offsets[number]], 0, 0, firsts[number], initial)
@@ -135,11 +135,13 @@ inline fn sort_shape(edit calls: [Waiting], shape: Int, initial: Plan) {
   claim is_queue_for(calls, shape, initial)
 
   members = initial.members[initial.first_members[shape]..initial.first_members[shape + 1]]
-  for nth, index in members {
+  for nth, call in members {
     invariant every done in 0..nth { is_call_at(calls[done], members[done], initial) }
 
-    site = initial.sites.own[index]
-    calls[nth] = Waiting { count: site.count, site: SiteId { caller: site.origin.function, index } }
+    calls[nth] = Waiting {
+      count: initial.sites.own[call].count,
+      site: initial.sites.id_of_call(call),
+    }
   }
 
   sort_by_count(edit calls)

@@ -28,7 +28,7 @@ pub fn Score.beats(self, other: Score) -> Bool {
 
 // The earlier function wins, and within one, the call that's been there longer.
 pub fn wins_tie(a: SiteId, b: SiteId) -> Bool {
-  (a.caller < b.caller) | ((a.caller == b.caller) & (a.index < b.index))
+  (a.caller < b.caller) | ((a.caller == b.caller) & (a.number < b.number))
 }
 
 // A bucket holds the scores that agree in their highest bit and this many after it.

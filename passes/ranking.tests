@@ -1,7 +1,7 @@
 import random { Rng }
 
-fn score(savings: Savings, growth: Growth, caller: u32 = 0, index: u32 = 0) -> Score {
-  Score { savings, growth, site: SiteId { caller, index } }
+fn score(savings: Savings, growth: Growth, caller: u32 = 0, number: u32 = 0) -> Score {
+  Score { savings, growth, site: SiteId { caller, number } }
 }
 
 test "the order of scores, from best to worst" {

@@ -8,7 +8,7 @@ import ./call_graph { call_count }
 import ./call_trees { Input, Node }
 import ./parameters { writes }
 import ./plan { Plan }
-import ./sites { Home, Site }
+import ./sites { Site, SiteId }
 import ./survey { Survey }
 import ./template as templates { Template }
 
@@ -120,7 +120,7 @@ pub fn Renderer.render(
     invariant draft.size == @tree.growth(0, nth), @suspended.is_empty()
 
     proof call_trees.runs_join(@tree.input, @tree.nodes, 0, nth, nth + 1)
-    site = plan.site(index, nth)
+    site = plan.sites.get_kept(SiteId { caller: index, number: u32(nth) })
     position = site.origin.instruction
     @positions[nth] = u32(position + shift)
     if site.inner is none { continue }
@@ -446,7 +446,7 @@ inline fn Renderer.write_until_copy(
         @write_jump(:jump_if(@operand(names, condition), 0), target, edit draft)
       :call(to, callee, arguments) => {
         @positions[body.next_site] = u32(draft.code.size)
-        site = plan.site(@function, body.next_site)
+        site = plan.sites.get_kept(SiteId { caller: @function, number: u32(body.next_site) })
         body.next_site += 1
         if site.inner is not none { return site }
         renamed = @operands(names, arguments)

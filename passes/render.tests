@@ -12,9 +12,9 @@ fn rendered(source: Str, sites: [(u32, u32)]) -> Rendered {
   surveyed = Survey.new(module)
   var planned = Plan.new(module, surveyed, profiles.unrun(module), bytecode.max_registers)
   var renderer = Renderer.new()
-  for (caller, index) in sites {
+  for (caller, number) in sites {
     // The scheduler asks this first, and `inline_call` relies on it.
-    id = SiteId { caller, index }
+    id = SiteId { caller, number }
     expect planned.sites.get(id) is some(site) and planned.has_registers_for(site)
     planned.inline_call(id)
   }
@@ -117,12 +117,12 @@ const nested = `
   `
 
 test "nested copies come out the same from the inside or the outside" {
-  expect rendered(nested, each([(1, 1), (0, 0)], [(0, 0), (0, 1)])) == Rendered {
+  expect rendered(nested, each([(1, 0), (0, 0)], [(0, 0), (0, 1)])) == Rendered {
     function: first_function(`fn main(1, 4) { output r0  output 1  r2 = r0  r0 = r2  ret r0 }`),
     positions: [1, 2],
   }
 }
 
 test "a copy doesn't get what's inlined into its target afterward" {
-  expect rendered(nested, [(0, 0), (1, 1)]).function.code[2] == :call(2, 2, [:register(0)])
+  expect rendered(nested, [(0, 0), (1, 0)]).function.code[2] == :call(2, 2, [:register(0)])
 }

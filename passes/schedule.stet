@@ -216,7 +216,7 @@ inline fn Schedule.prefetch(self, shape: u32) {
 }
 
 inline fn prefetch_site(planned: Plan, id: SiteId) {
-  planned.sites.prefetch(id)
+  planned.sites.prefetch_holder(id.caller)
   planned.outlines.prefetch(id.caller)
   planned.needs.functions.prefetch(id.caller)
 }
@@ -230,7 +230,7 @@ inline fn Schedule.prefetch_target(self, shape: u32) {
 }
 
 inline fn Schedule.prefetch_caller(self, id: SiteId) {
-  @plan.sites.prefetch_copied(id)
+  @plan.sites.prefetch(id)
   prefetch_shape(@plan, @queues, @plan.outlines[id.caller].first_shape)
 }
 
@@ -328,7 +328,7 @@ fn Schedule.take_step(edit self, score: Score, site: Site) {
 
 // `first` is the oldest site of the copy.
 inline fn Schedule.enqueue_copies(edit self, first: SiteId) {
-  proved require @is_consistent(), are_waiting_before(@plan, @queues, first.caller, first.index)
+  proved require @is_consistent(), are_waiting_before(@plan, @queues, first.caller, first.number)
   claim @is_consistent(),
     @keeps_ranked(old self),
     every id: SiteId { is_waiting(@plan, @queues, id) }
@@ -339,10 +339,10 @@ inline fn Schedule.enqueue_copies(edit self, first: SiteId) {
   }
 
   for nth in 0..@plan.sites.copied_from(first).size {
-    invariant are_waiting_before(@plan, @queues, first.caller, first.index + nth)
+    invariant are_waiting_before(@plan, @queues, first.caller, first.number + nth)
 
     site = @plan.sites.copied_from(first)[nth]
-    if @enqueue(SiteId { ..first, index: u32(first.index + nth) }, site) { @rescore(site.shape) }
+    if @enqueue(SiteId { ..first, number: u32(first.number + nth) }, site) { @rescore(site.shape) }
   }
 }
 

@@ -10,14 +10,10 @@ import ../tests/programs
 import ./needs { Needs }
 import ./survey { Survey }
 
-fn site_of(planned: Plan, id: SiteId) -> Site {
-  planned.sites.get(id) else panic("it's never freed")
-}
-
 fn plain_best(planned: Plan, ids: [SiteId], bytes_left: Int) -> Score? {
   var best: Score? = none
   for id in ids {
-    site = site_of(planned, id)
+    site = planned.sites.get_kept(id)
     if site.inner is not none { continue }
     Shape { callee, omitted_count, growth, .. } = planned.shapes[site.shape]
     cost = planned.cost(planned.shapes[site.shape])
@@ -39,13 +35,9 @@ fn plain_best(planned: Plan, ids: [SiteId], bytes_left: Int) -> Score? {
 
 fn plain_steps(take initial: Plan, allowance: u32) -> List<Step> {
   var planned = initial, steps = List<Step>(), bytes_left = allowance
-  var ids = List.filled_by(planned.sites.own.size, index => SiteId {
-    caller: planned.sites.own[index].origin.function,
-    index: u32(index),
-  })
-
+  var ids = List.filled_by(planned.sites.own.size, call => planned.sites.id_of_call(u32(call)))
   while plain_best(planned, ids, bytes_left) is some(best) {
-    call = site_of(planned, best.site)
+    call = planned.sites.get_kept(best.site)
     shape = planned.shapes[call.shape]
     (growth, is_last) = (planned.cost(shape), planned.has_last_call(shape.callee))
     steps.push(Step {
@@ -62,9 +54,7 @@ fn plain_steps(take initial: Plan, allowance: u32) -> List<Step> {
     caller = best.site.caller
     first_copied = planned.sites.count(caller)
     planned.inline_call(best.site)
-    for number in first_copied..planned.sites.count(caller) {
-      ids.push(planned.sites.id(caller, number))
-    }
+    for number in first_copied..planned.sites.count(caller) { ids.push(SiteId { caller, number }) }
   }
 
   steps

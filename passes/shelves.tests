@@ -2,7 +2,7 @@ import random
 import ./sites { SiteId }
 
 fn shelved(slot: u32, cost: Int, savings: u8) -> Shelved {
-  site = SiteId { caller: 0, index: slot }
+  site = SiteId { caller: 0, number: slot }
   Shelved { slot, cost, score: Score { savings, growth: 10, site } }
 }
 

@@ -20,21 +20,18 @@ pub data Site {
   // so copies that aren't nested use the same ones.
   base: u16,
 
-  // Once the call is inlined, this is how many of its function's sites come before the copy's.
+  // Once the call is inlined, this is the number of the copy's first site.
   inner: u32? = none,
 
-  home: ProofOnly<Home> = proof_only(Home { function: 0, number: 0 }),
+  home: ProofOnly<SiteId> = proof_only(SiteId { caller: 0, number: 0 }),
 }
 
-// The function that holds a site, and how many of that function's sites are older.
-pub spec data Home { function: u32, number: Int }
+// A site's address. Each function's sites are numbered from 0, from the oldest, so its own calls
+// come first.
+pub data SiteId { caller: u32, number: u32 }
 
-// A site, by the function that holds it. A function's own calls have their numbers in the input as
-// their indexes, and its newer sites go on from there. So two functions may use the same index.
-pub data SiteId { caller: u32, index: u32 }
-
-// A function's own calls are those from `first` up to `own_end`.
-type Holder { first: u32, own_end: u32, copied: List<Site> = [] }
+// A function's own calls are together among the input's, from `first_call`.
+type Holder { first_call: u32, own_count: u32, copied: List<Site> = [] }
 
 pub type Sites { pub readonly own: List<Site>, holders: List<Holder> }
   claim are_divided(@own, @holders)
@@ -47,57 +44,60 @@ pub fn Sites.new(take own: List<Site>, first_calls: [u32]) -> Sites {
   }
 
   holders = stretches.filled_by(first_calls.size - 1, function => {
-    Holder { first: first_calls[function], own_end: first_calls[function + 1] }
+    first_call = first_calls[function]
+    Holder { first_call, own_count: first_calls[function + 1] - first_call }
   })
 
   Sites { own, holders }
 }
 
+// It's none once the site has been freed.
 pub inline fn Sites.get(self, id: SiteId) -> Site? {
   claim result == @at(id)
 
   holder = try @holders.get(id.caller)
-  if id.index >= holder.own_end { return holder.copied.get(id.index - holder.own_end) }
-  if id.index >= holder.first { @own[id.index] } else { none }
+  if id.number < holder.own_count { return @own[holder.first_call + id.number] }
+  holder.copied.get(id.number - holder.own_count)
 }
 
-// A function's site that has this many older ones.
-pub inline fn Sites.id(self, function: u32, number: Int) -> SiteId {
-  SiteId { caller: function, index: u32(@holders[function].first + number) }
+// The same for a site in a function that's still in the module.
+pub inline fn Sites.get_kept(self, id: SiteId) -> Site {
+  claim @at(id) == result, result.home == id
+
+  @get(id) else panic("a function that's kept has all of its sites")
 }
 
-pub inline fn Sites.number(self, id: SiteId) -> Int { Int(id.index) - @holders[id.caller].first }
-
-pub inline fn Sites.nth(self, function: u32, number: Int) -> Site {
-  claim result.home == Home { function, number }, @at(@id(function, number)) == result
-
-  @get(@id(function, number)) else panic("a function that's kept has all of its sites")
+// The id of one of the input's calls, which are numbered in order through the module.
+pub inline fn Sites.id_of_call(self, call: u32) -> SiteId {
+  caller = @own[call].origin.function
+  SiteId { caller, number: call - @holders[caller].first_call }
 }
 
 pub inline fn Sites.count(self, function: u32) -> u32 {
   claim result == @size_of(function)
 
   holder = @holders[function]
-  holder.own_end - holder.first + u32(holder.copied.size)
+  holder.own_count + u32(holder.copied.size)
 }
 
 pub inline fn Sites.own_in(self, function: u32) -> [Site] {
-  @own[@holders[function].first..@holders[function].own_end]
+  holder = @holders[function]
+  @own[holder.first_call..holder.first_call + holder.own_count]
 }
 
 pub inline fn Sites.copied_in(self, function: u32) -> [Site] { @holders[function].copied }
 
 // The id that a function's next site will have.
 pub inline fn Sites.next_id(self, function: u32) -> SiteId {
-  claim result.caller == function, result.index == @end(function)
+  claim result.caller == function, result.number == @size_of(function)
 
-  @id(function, @count(function))
+  SiteId { caller: function, number: @count(function) }
 }
 
 // The sites that a function has gained since this was its next id.
 pub inline fn Sites.copied_from(self, first: SiteId) -> [Site] {
   holder = @holders[first.caller]
-  holder.copied[first.index - holder.own_end..]
+  holder.copied[first.number - holder.own_count..]
 }
 
 // Visits a function's sites, from the oldest.
@@ -106,25 +106,24 @@ pub inline fn Sites.each_in(self, function: u32, visit: fn(Site)) {
   for site in @copied_in(function) { visit(site) }
 }
 
-// Starts to fetch a site, if it's one of the input's, and what it takes to find any other.
-pub inline fn Sites.prefetch(self, id: SiteId) {
-  @own.prefetch(id.index)
-  @prefetch_holder(id.caller)
-}
-
+// Starts to fetch what it takes to find a function's sites. The next two read that.
 pub inline fn Sites.prefetch_holder(self, function: u32) { @holders.prefetch(function) }
 
-// Starts to fetch a site that's a copy, and the place where its function's next site would go.
-pub inline fn Sites.prefetch_copied(self, id: SiteId) {
+// Starts to fetch a site, and the place where its function's next site would go.
+pub inline fn Sites.prefetch(self, id: SiteId) {
   holder = @holders[id.caller]
-  holder.copied.prefetch(Int(id.index) - holder.own_end)
+  @own.prefetch(holder.first_call + min(id.number, holder.own_count))
+  holder.copied.prefetch(Int(id.number) - holder.own_count)
   holder.copied.prefetch(holder.copied.size - 1)
 }
 
 // Starts to fetch the first sites that a copy of this function would read.
 pub fn Sites.prefetch_first(self, function: u32) {
   holder = @holders[function]
-  for nth in u32(0)..6 by 2 { @own.prefetch(min(holder.first + nth, holder.own_end)) }
+  for nth in u32(0)..6 by 2 {
+    @own.prefetch(holder.first_call + min(nth, holder.own_count))
+  }
+
   holder.copied.prefetch(0)
 }
 
@@ -144,26 +143,27 @@ pub fn Sites.inline_call(edit self, id: SiteId, callee: u32, runs: i128) {
   call = @get(id) else panic("a call that's inlined has a site")
   offset = @count(id.caller)
   edit holder = @holders[id.caller]
-  if id.index < holder.own_end {
-    @own[id.index].inner = offset
+  if id.number < holder.own_count {
+    @own[holder.first_call + id.number].inner = offset
   } else {
-    holder.copied[id.index - holder.own_end].inner = offset
+    holder.copied[id.number - holder.own_count].inner = offset
   }
 
   added = @count(callee)
   if added == 0 { return }
-  if @next_id(id.caller).index > u32.max_value() - added { panic("a function has too many calls") }
+  if offset > u32.max_value() - added { panic("a function has too many calls") }
 
   var copied = replace(edit @holders[id.caller].copied, [])
   copied.reserve(added)
   edit target = @holders[callee]
-  copy_sites(edit @own[target.first..target.own_end], call, offset, runs, edit copied)
+  own_end = target.first_call + target.own_count
+  copy_sites(edit @own[target.first_call..own_end], call, offset, runs, edit copied)
   copy_sites(edit target.copied, call, offset, runs, edit copied)
   spec first = (old @holders)[id.caller].copied.size
   prove every nth in first..copied.size {
     (old self).has_original_of(copied[nth], callee, call, offset)
   } by {
-    source = SiteId { caller: callee, index: u32((old self).start(callee) + nth - first) }
+    source = SiteId { caller: callee, number: u32(nth - first) }
     is_original(old self, source, copied[nth], call, offset)
   }
 
@@ -178,6 +178,7 @@ inline fn copy_sites(
   runs: i128,
   edit copies: List<Site>,
 ) {
+  proved require every site in originals { offset + site.home.number <= u32.max_value() }
   claim (old copies).is_prefix_of(copies), copies.size == old copies.size + originals.size
   claim every nth, was in old originals {
     originals[nth].is_still(was)
@@ -190,7 +191,7 @@ inline fn copy_sites(
   for nth, edit copied in copies[first..] {
     copied.base += call.base
     copied.home =
-      proof_only(Home { function: call.home.function, number: offset + copied.home.number })
+      proof_only(SiteId { caller: call.home.caller, number: offset + copied.home.number })
     if edit copied.inner is some(inner) {
       inner += offset
     } else if call.count == 0 {

@@ -43,9 +43,9 @@ pub spec fn Forest.has_nodes_for(
   }
 }
 
-pub spec fn Forest.node_at(self, home: Home) -> Node? {
-  nodes = try @trees.get(home.function)
-  nodes.get(home.number)
+pub spec fn Forest.node_at(self, id: SiteId) -> Node? {
+  nodes = try @trees.get(id.caller)
+  nodes.get(id.number)
 }
 
 spec fn is_priced(
@@ -65,12 +65,10 @@ spec fn initial_forest(input: Input) -> Forest {
   Forest { trees: range_list(0, input.functions.size).map(function => input.roots(function)) }
 }
 
-spec fn Forest.after_inlining(self, call: Home, callee: u32) -> Forest {
-  nodes = @trees.get(call.function) else return self
+spec fn Forest.after_inlining(self, call: SiteId, callee: u32) -> Forest {
+  nodes = @trees.get(call.caller) else return self
   copied = @trees.get(callee) else return self
-  Forest {
-    trees: @trees.with_item_at(call.function, call_trees.grafted(nodes, call.number, copied)),
-  }
+  Forest { trees: @trees.with_item_at(call.caller, call_trees.grafted(nodes, call.number, copied)) }
 }
 
 proof fn starts_with_roots(sites: Sites, outlines: [Outline], sources: Sources, input: Input) {

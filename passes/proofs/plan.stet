@@ -12,7 +12,8 @@ spec fn is_initial_site(site: Site, call: Int, sources: Sources) -> Bool {
     and sources.module.functions.get(caller)?.registers == site.base
     and caller + 1 < firsts.size
     and firsts[caller] <= call < firsts[caller + 1]
-    and site.home == Home { function: caller, number: call - firsts[caller] }
+    and site.home.caller == caller
+    and site.home.number == call - firsts[caller]
 }
 
 spec fn is_initial_outline(outline: Outline, function: Int, sources: Sources) -> Bool {

@@ -62,9 +62,9 @@ proof fn stretches_join(part: [Waiting], first: Int, end: Int, offset: Int, init
   }
 }
 
-spec fn is_call_at(call: Waiting, index: u32, initial: Plan) -> Bool {
-  call.site.index == index
-    and initial.sites.own.get(index) is some(site)
+spec fn is_call_at(call: Waiting, member: u32, initial: Plan) -> Bool {
+  initial.sites.call_of(call.site) == member
+    and initial.sites.own.get(member) is some(site)
     and is_call_of(call, site.shape, initial)
 }
 

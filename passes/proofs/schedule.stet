@@ -49,10 +49,10 @@ spec fn is_waiting(planned: Plan, waiting: Queues, id: SiteId) -> Bool {
   }
 }
 
-// Whether all are waiting, apart from the caller's sites from this index on.
-spec fn are_waiting_before(planned: Plan, waiting: Queues, caller: u32, index: Int) -> Bool {
+// Whether all are waiting, apart from the caller's sites from this number on.
+spec fn are_waiting_before(planned: Plan, waiting: Queues, caller: u32, number: Int) -> Bool {
   every id: SiteId {
-    (id.caller == caller and id.index >= index) or is_waiting(planned, waiting, id)
+    (id.caller == caller and id.number >= number) or is_waiting(planned, waiting, id)
   }
 }
 
@@ -233,7 +233,7 @@ proof fn inlining_keeps_queues(before: Plan, after: Plan, waiting: Queues, inlin
   require are_queues_of(before, waiting),
     every id: SiteId { id == inlined or is_waiting(before, waiting, id) }
   claim are_queues_of(after, waiting)
-  claim are_waiting_before(after, waiting, inlined.caller, before.sites.end(inlined.caller))
+  claim are_waiting_before(after, waiting, inlined.caller, before.sites.size_of(inlined.caller))
 }
 
 // A copied call can only be inlined if its original can, and it adds the same bytes. The stack

@@ -2,49 +2,43 @@
 
 part of sites
 
-// Each site is at its home, and has an index.
+// Each site is at its home, and has a number.
 spec fn are_divided(own: [Site], holders: [Holder]) -> Bool {
   every function, holder in holders {
-    holder.first <= holder.own_end <= own.size
-      and holder.own_end + holder.copied.size <= u32.max_value()
-      and (every index in holder.first..holder.own_end {
-        own[index].home.function == function and own[index].home.number == index - holder.first
+    holder.first_call + holder.own_count <= own.size
+      and holder.own_count + holder.copied.size <= u32.max_value()
+      and (every call in holder.first_call..holder.first_call + holder.own_count {
+        own[call].home.caller == function and own[call].home.number == call - holder.first_call
       })
       and every nth, site in holder.copied {
-        site.home.function == function and site.home.number == holder.own_end - holder.first + nth
+        site.home.caller == function and site.home.number == holder.own_count + nth
       }
   }
 }
 
 pub spec fn Sites.at(self, id: SiteId) -> Site? {
   holder = try @holders.get(id.caller)
-  if id.index < holder.first { return none }
-  if id.index < holder.own_end {
-    @own.get(id.index)
+  if id.number < holder.own_count {
+    @own.get(holder.first_call + id.number)
   } else {
-    holder.copied.get(id.index - holder.own_end)
+    holder.copied.get(id.number - holder.own_count)
   }
 }
 
-// The indexes of a function's sites are those from `start` up to `end`.
-pub spec fn Sites.start(self, function: Int) -> Int { @holders.get(function)?.first else 0 }
-
-pub spec fn Sites.end(self, function: Int) -> Int {
+pub spec fn Sites.size_of(self, function: Int) -> Int {
   holder = @holders.get(function) else return 0
-  holder.own_end + holder.copied.size
+  holder.own_count + holder.copied.size
 }
 
-pub spec fn Sites.size_of(self, function: Int) -> Int { @end(function) - @start(function) }
+// Which of the input's calls a site is, if it's one of them.
+pub spec fn Sites.call_of(self, id: SiteId) -> Int {
+  (@holders.get(id.caller)?.first_call else 0) + id.number
+}
 
 // Whether its only sites are the input's.
 pub spec fn Sites.is_initial(self) -> Bool {
-  every id: SiteId {
-    @at(id)
-      == if @own.get(id.index) is some(site) and site.home.function == id.caller {
-        site
-      } else {
-        none
-      }
+  (every call, site in @own { @call_of(site.home) == call }) and every id: SiteId {
+    @at(id) == if @own.get(@call_of(id)) is some(site) and site.home == id { site } else { none }
   }
 }
 
@@ -54,11 +48,11 @@ pub spec fn are_at_home(own: [Site], firsts: [u32]) -> Bool {
     and (every later, first in firsts {
       first <= own.size and every earlier in 0..later { firsts[earlier] <= first }
     })
-    and every index, site in own {
-      Home { function, number } = site.home
-      function + 1 < firsts.size
-        and firsts[function] <= index < firsts[function + 1]
-        and number == index - firsts[function]
+    and every call, site in own {
+      SiteId { caller, number } = site.home
+      caller + 1 < firsts.size
+        and firsts[caller] <= call < firsts[caller + 1]
+        and number == call - firsts[caller]
     }
 }
 
@@ -77,9 +71,8 @@ pub spec fn Sites.follows_from(self, before: Sites, id: SiteId, callee: u32) -> 
   call = before.at(id) else return false
   offset = before.size_of(id.caller)
   (every function: u32 {
-    @start(function) == before.start(function)
-      and @size_of(function)
-        == before.size_of(function) + if function == id.caller { before.size_of(callee) } else { 0 }
+    @size_of(function)
+      == before.size_of(function) + if function == id.caller { before.size_of(callee) } else { 0 }
   })
     and every other: SiteId {
       if before.at(other) is some(was) {
@@ -92,7 +85,7 @@ pub spec fn Sites.follows_from(self, before: Sites, id: SiteId, callee: u32) -> 
           }
       } else if @at(other) is some(made) {
         other.caller == id.caller
-          and other.index >= before.end(id.caller)
+          and other.number >= offset
           and before.has_original_of(made, callee, call, offset)
       } else {
         true
@@ -132,7 +125,8 @@ pub spec fn Site.is_copy_of(self, original: Site, call: Site, offset: Int) -> Bo
   @origin == original.origin
     and @shape == original.shape
     and @base == call.base + original.base
-    and @home == Home { function: call.home.function, number: offset + original.home.number }
+    and @home.caller == call.home.caller
+    and @home.number == offset + original.home.number
     and if original.inner is some(inner) {
       @inner is some(moved) and moved == offset + inner
     } else {
