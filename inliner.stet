@@ -6,8 +6,10 @@ import parallel
 import ./bytecode { Batch, Draft, Function, Module, ModuleSize, Place }
 import ./counts { Count, Profile }
 import ./passes/call_graph { is_on_cycle, is_reached }
+import ./passes/decisions
 import ./passes/needs { Needs }
 import ./passes/plan { Plan }
+import ./passes/positions { Positions }
 import ./passes/render { Renderer }
 import ./passes/schedule { Choices }
 import ./passes/sites { Site, SiteId }
@@ -217,7 +219,7 @@ fn inline_in_stretches(
   room = u32(min(allowance, size_limit - reachable_size))
   chosen = schedule.run(Plan.new(module, surveyed, profile, stack_limit, needed), room)
   fates = chosen.plan.needs.fates(module.functions.size)
-  (batches, decisions) = carry_out(module, surveyed, chosen, fates, stretch_length)
+  (batches, placed) = carry_out(module, surveyed, chosen, fates, stretch_length)
   inlined = module.revised(batches) catch e { panic("inlining made an invalid module: {e}") }
 
   proof removed_bytes_match(module, unpruned, fates, module.functions.size)
@@ -236,20 +238,12 @@ fn inline_in_stretches(
     schedule.candidate(chosen.plan, chosen.bytes_left, id) is none
   }
 
-  Pruned { module: inlined, fates, decisions, scores_computed: chosen.scores_computed }
-}
-
-const nowhere = Place { function: 0, instruction: 0 }
-
-const blank_decision = Decision {
-  reason: :adds_no_bytes,
-  callee: 0,
-  origin: nowhere,
-  place: nowhere,
-  count: 0,
-  savings: 0,
-  growth: 0,
-  bytes_left: 0,
+  Pruned {
+    module: inlined,
+    fates,
+    decisions: decisions.list(chosen, placed, stretch_length),
+    scores_computed: chosen.scores_computed,
+  }
 }
 
 const typical_instruction_size = 10
@@ -287,14 +281,14 @@ spec fn are_kept(functions: [Function], planned: Plan, first: Int, end: Int) -> 
   }
 }
 
-// Writes the code and the decisions, on every core.
+// Writes the code, on every core.
 fn carry_out(
   module: Module,
   surveyed: Survey,
   chosen: Choices,
   fates: [Fate],
   stretch_length: Size,
-) -> (List<Batch>, List<Decision>) {
+) -> (List<Batch>, Positions) {
   proved require surveyed.describes(module.functions), chosen.plan.is_for(module, surveyed)
   claim bytecode.replaced_size(result.0) == bytecode.total_size(module.functions)
   claim bytecode.added_size(result.0) == chosen.plan.growth()
@@ -311,80 +305,39 @@ fn carry_out(
     },
   ).firsts
 
-  // Each stretch explains the calls that are left in it, in its own part of the list.
-  // The positions of the kept functions' sites go in one list, and `offsets` has where each's
-  // begin.
-  var bounds: List<Int> = [chosen.steps.size], end = chosen.steps.size
-  var offsets = List.filled(outlines.size, 0), site_count = 0
-  for number in 1..firsts.size {
-    for index in firsts[number - 1]..firsts[number] {
-      if chosen.plan.needs.is_removed(index) { continue }
-      count = chosen.plan.sites.count(u32(index))
-      end += count - outlines[index].inlined_count
-      offsets[index] = site_count
-      site_count += count
-    }
-
-    bounds.push(end)
-  }
-
-  var decisions = List.filled(end, blank_decision)
-  parts = parallel.map_parts(edit decisions, bounds, (number, edit left) => {
-    write_stretch(module, surveyed, chosen, fates, firsts[number], firsts[number + 1], edit left)
+  var placed = Positions.blank(chosen.plan)
+  bounds = firsts.map(first => placed.starts[first])
+  batches = parallel.map_parts(edit placed.all, bounds, (number, edit part) => {
+    write_stretch(module, surveyed, chosen, fates, firsts[number], firsts[number + 1], edit part)
   })
 
-  var batches = List<Batch>(), positions = List<u32>()
-  positions.reserve_exact(site_count)
-  spec written = parts
-  prove every k in 0..written.size {
-    written[k].0.originals == module.functions[firsts[k]..firsts[k + 1]]
-      and written[k].0.size == chosen.plan.growth_between(firsts[k], firsts[k + 1])
-      and are_kept(written[k].0.functions, chosen.plan, firsts[k], firsts[k + 1])
-  }
-
-  for number, (batch, placed) in take parts {
-    invariant bytecode.replaced_size(batches)
-      == bytecode.total_size(module.functions[..firsts[number]])
-    invariant bytecode.added_size(batches) == chosen.plan.growth_between(0, firsts[number])
-    invariant are_kept(bytecode.functions_in(batches), chosen.plan, 0, firsts[number])
-
-    batches.push(batch)
-    positions.extend(placed)
-  }
-
-  decisions[..chosen.steps.size].parallel_chunks(stretches.usual_calls, (start, edit taken) => {
-    for nth, edit made in taken {
-      step = chosen.steps[start + nth]
-      reason: Reason = if step.is_last {
-        :last_call
-      } else if step.growth <= 0 {
-        :adds_no_bytes
-      } else {
-        :best_score
-      }
-
-      caller = step.site.caller
-      instruction = if chosen.plan.needs.is_removed(caller) {
-        0
-      } else {
-        positions[offsets[caller] + step.site.number]
-      }
-
-      place = Place { function: caller, instruction }
-      made = decision(
-        chosen.plan, step.shape, step.origin, step.count, place, reason, step.growth,
-        step.bytes_left,
-      )
-    }
-  })
-
+  proof batches_join(batches, firsts, chosen.plan, batches.size)
   proof plan.growth_adds_up(chosen.plan, outlines.size)
-  (batches, decisions)
+  (batches, placed)
+}
+
+// What's true of each stretch's batch is true of the first `count` together.
+proof fn batches_join(batches: [Batch], firsts: [Int], planned: Plan, count: Int) {
+  functions = planned.input.functions
+
+  require stretches.divides(firsts, functions.size), 0 <= count <= batches.size == firsts.size - 1
+  require every k, batch in batches {
+    batch.originals == functions[firsts[k]..firsts[k + 1]]
+      and batch.size == planned.growth_between(firsts[k], firsts[k + 1])
+      and are_kept(batch.functions, planned, firsts[k], firsts[k + 1])
+  }
+
+  claim bytecode.replaced_size(batches[..count]) == bytecode.total_size(functions[..firsts[count]])
+  claim bytecode.added_size(batches[..count]) == planned.growth_between(0, firsts[count])
+  claim are_kept(bytecode.functions_in(batches[..count]), planned, 0, firsts[count])
+
+  if count > 0 { batches_join(batches, firsts, planned, count - 1) }
 }
 
 const functions_per_prefetch = 32
 
-// Returns the functions from `first` up to `end` that are kept, and their sites' positions.
+// Returns the functions from `first` up to `end` that are kept, and fills in their sites'
+// positions.
 fn write_stretch(
   module: Module,
   surveyed: Survey,
@@ -392,17 +345,18 @@ fn write_stretch(
   fates: [Fate],
   first: Int,
   end: Int,
-  edit left: [Decision],
-) -> (Batch, List<u32>) {
+  edit placed: [u32],
+) -> Batch {
   require 0 <= first <= end <= module.functions.size
   proved require surveyed.describes(module.functions), chosen.plan.is_for(module, surveyed)
-  claim result.0.originals == module.functions[first..end]
-  claim result.0.size == chosen.plan.growth_between(first, end)
-  claim are_kept(result.0.functions, chosen.plan, first, end)
+  claim result.originals == module.functions[first..end]
+  claim result.size == chosen.plan.growth_between(first, end)
+  claim are_kept(result.functions, chosen.plan, first, end)
 
-  var renderer = Renderer.new(), batch = Batch.new(), positions = List<u32>(), explained = 0
-  var draft = Draft.new()
-  batch.reserve(end - first, left.size)
+  var renderer = Renderer.new(), batch = Batch.new(), draft = Draft.new(), filled = 0
+  var calls = 0
+  for function in u32(first)..u32(end) { calls += chosen.plan.calls_left_in(function) }
+  batch.reserve(end - first, calls)
   for function in u32(first)..u32(end) {
     // Each function that's been written grew as the plan predicted.
     invariant batch.size == chosen.plan.growth_between(first, function)
@@ -432,58 +386,14 @@ fn write_stretch(
       chosen.plan.outlines[function].registers,
       edit draft,
     )
-    positions.extend(renderer.positions)
-    for number, position in renderer.positions {
-      site = chosen.plan.sites.get_kept(SiteId { caller: function, number: u32(number) })
-      if site.inner is not none { continue }
-      growth = chosen.plan.cost(chosen.plan.shapes[site.shape])
-      reason = reason_to_leave(chosen, function, site) else panic("a call that fits was left")
-      place = Place { function, instruction: position }
-      left[explained] = decision(
-        chosen.plan, site.shape, site.origin, site.count, place, reason, growth, chosen.bytes_left,
-      )
-      explained += 1
-    }
+    placed[filled..filled + renderer.positions.size].copy_from(renderer.positions)
+    filled += renderer.positions.size
   }
 
-  if explained != left.size { panic("the calls that are left were miscounted") }
-  (batch, positions)
+  batch
 }
 
 fn new_number(target: Fate) -> u32 {
   :kept(number) = target else panic("a function that's still called was removed")
   number
-}
-
-fn reason_to_leave(chosen: Choices, caller: u32, site: Site) -> Reason? {
-  shape = chosen.plan.shapes[site.shape]
-  growth = chosen.plan.cost(shape)
-  if chosen.plan.is_recursive[shape.callee] { return :recursive }
-  if not schedule.is_worthwhile(site.count, growth) { return :never_runs }
-  if not chosen.plan.has_registers_for(site) { return :too_many_registers }
-  if not chosen.plan.has_stack_for(caller, site) { return :too_much_stack }
-  if growth > chosen.bytes_left { :over_budget } else { none }
-}
-
-inline fn decision(
-  planned: Plan,
-  shape_number: u32,
-  origin: Place,
-  count: Count,
-  place: Place,
-  reason: Reason,
-  growth: Int,
-  bytes_left: Int,
-) -> Decision {
-  shape = planned.shapes[shape_number]
-  Decision {
-    reason,
-    callee: shape.callee,
-    origin,
-    place,
-    count,
-    savings: schedule.savings(shape, count),
-    growth,
-    bytes_left,
-  }
 }

@@ -302,6 +302,12 @@ inline fn outline_of(function: Int, sites: [Site], sources: Sources) -> Outline 
   Outline { runs, first_shape, shapes_end, registers, input_registers: registers }
 }
 
+// How many calls a function has now, copies included. One that's been removed has none.
+pub inline fn Plan.calls_left_in(self, function: u32) -> Int {
+  if @needs.is_removed(function) { return 0 }
+  @sites.count(function) - @outlines[function].inlined_count
+}
+
 // How many registers the caller needs for a copy at this site.
 fn Plan.registers_for(self, site: Site) -> Int {
   Int(site.base) + Int(@shapes[site.shape].registers)
