@@ -4,7 +4,7 @@
 part proofs/shapes
 
 import parallel
-import ../bytecode { Function, Module, Operand }
+import ../bytecode { Function, Module }
 import ./call_graph { Found, all_calls }
 import ./parameters { has_bit, masked_parameters }
 import ./stretches

@@ -3,8 +3,8 @@
 import random
 import ../assembly
 import ../bytecode { Module, Place }
-import ../counts { Count, FunctionCounts, Mismatch, Profile }
-import ../inliner { Decision, NoSuchFunction, Pruned, Reason }
+import ../counts { Mismatch }
+import ../inliner { NoSuchFunction, Reason }
 import ../machine
 import ./helpers { Detail, module_of_size, pruned_story }
 import ./profiles

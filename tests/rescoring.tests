@@ -3,7 +3,7 @@
 import random
 import ../assembly
 import ../bytecode { Module }
-import ../counts { FunctionCounts, Profile }
+import ../counts { Profile }
 import ../inliner
 import ./profiles
 import ./programs

@@ -3,7 +3,6 @@
 import random { Rng }
 import ../assembly
 import ../bytecode { Module }
-import ../counts { Count, FunctionCounts, Profile }
 import ../inliner { Decision, Outcome, Reason }
 import ../machine { Limits }
 import ./helpers { story }

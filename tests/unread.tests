@@ -1,9 +1,7 @@
 // Parameters that their functions never read.
 
 import ../assembly
-import ../bytecode { Function, Module }
-import ../counts { FunctionCounts, Profile }
-import ../inliner { Decision }
+import ../inliner
 import ../machine
 import ./helpers { Detail, first_function, module_of_size, pruned_story, story }
 import ./profiles
