@@ -6,7 +6,7 @@ import ./bytecode { Module }
 import ./passes/cycles { Cycles }
 import ./passes/loops
 import ./passes/needs { Needs }
-import ./passes/survey { Survey }
+import ./passes/survey { Call, Survey }
 
 pub type Count = Int where it >= 0
 
@@ -43,6 +43,24 @@ internal fn Profile.check_sizes(self, function_count: Size, calls_in: fn(Int) ->
   if @functions.size > function_count { fail Mismatch { function: function_count } }
 }
 
+// Where the inliner gets its counts.
+internal type Source = given(read Profile) | guessed(Guesses)
+
+internal inline fn Source.entries(self, function: Int) -> Count {
+  match self {
+    :given(profile) => profile.functions[function].entries
+    :guessed(guesses) => guesses.entries(function)
+  }
+}
+
+// The count of a function's `nth` call.
+internal inline fn Source.count(self, function: Int, nth: Int, call: Call) -> Count {
+  match self {
+    :given(profile) => profile.functions[function].calls[nth]
+    :guessed(guesses) => guesses.count(function, call.loop_depth)
+  }
+}
+
 // ## Guessing
 
 const doublings_per_loop = 3
@@ -58,7 +76,7 @@ type Guess = Int where 0 <= it <= max_guess
 // once. Every branch can go both ways, and a loop or a recursive cycle goes around 8 times. No
 // count is over 2^48. README.md says what a loop is.
 pub fn guess(module: Module) -> Profile {
-  surveyed = Survey.of_calls(module)
+  surveyed = Survey.new(module, :guessing)
   guesses = Guesses.new(surveyed, Cycles.new(surveyed), Needs {})
   Profile {
     functions: List.filled_by(module.functions.size, function => FunctionCounts {
@@ -70,8 +88,6 @@ pub fn guess(module: Module) -> Profile {
 
 // What `guess` works out for each function, from which its calls' counts follow.
 internal type Guesses { runs: List<Guess>, is_root: List<Bool> }
-
-internal fn Guesses.empty() -> Guesses { Guesses { runs: [], is_root: [] } }
 
 // If there's a list of exports, the host calls each of those once, and nothing else.
 internal fn Guesses.new(surveyed: Survey, found: Cycles, needs: Needs) -> Guesses {
@@ -112,9 +128,9 @@ internal fn Guesses.new(surveyed: Survey, found: Cycles, needs: Needs) -> Guesse
   guesses
 }
 
-internal fn Guesses.entries(self, function: Int) -> Count { Int(@is_root[function]) }
+fn Guesses.entries(self, function: Int) -> Count { Int(@is_root[function]) }
 
-internal fn Guesses.count(self, function: Int, loop_depth: u8) -> Count {
+fn Guesses.count(self, function: Int, loop_depth: u8) -> Count {
   in_loops(@runs[function], loop_depth)
 }
 

@@ -14,7 +14,7 @@ import ./passes/plan { Plan }
 import ./passes/schedule
 import ./passes/sites { SiteId }
 import ./passes/stretches
-import ./passes/survey { Survey }
+import ./passes/survey { Purpose, Survey }
 
 // How many bytes the encoded module may grow by.
 pub type Allowance = Int where it >= 0
@@ -164,7 +164,8 @@ fn inline_in_stretches(
   claim if succeeds { are_revisions(module, result, stack_limit) }
   claim if succeeds and exports is none { result.module.functions.size == module.functions.size }
 
-  surveyed = Survey.new(module, stretch_length, should_find_loops: profile is none)
+  purpose: Purpose = if profile is none { :inlining_by_guesses } else { :inlining_by_profile }
+  surveyed = Survey.new(module, purpose, stretch_length)
   if profile is some(given) {
     given.check_sizes(module.functions.size, function => surveyed.calls_of(function).size)
   }

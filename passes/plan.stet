@@ -6,7 +6,7 @@ part proofs/plan, proofs/growth
 
 import parallel
 import ../bytecode { Module, Place }
-import ../counts { Count, Guesses, Profile }
+import ../counts { Guesses, Profile }
 import ./call_trees { Input, Node }
 import ./cycles { Cycles }
 import ./needs { Need, Needs, removed_bytes }
@@ -175,7 +175,7 @@ pub spec fn are_in_input_order(sites: [Site]) -> Bool {
     }
 }
 
-// The profile has to match the module.
+// The profile has to match the module. Without one, the survey has to have found the loops.
 pub fn Plan.new(
   module: Module,
   surveyed: Survey,
@@ -194,14 +194,18 @@ pub fn Plan.new(
     () => (Grouping.new(module, surveyed), List.filled(surveyed.calls.size, blank_site)),
     () => {
       found = Cycles.new(surveyed)
-      (
-        if profile is none { Guesses.new(surveyed, found, needs) } else { Guesses.empty() },
-        found.is_recursive,
-      )
+      (if profile is none { Guesses.new(surveyed, found, needs) } else { none }, found.is_recursive)
     },
   )
 
-  sources = Sources { module, surveyed, grouping, profile, guesses, needs }
+  // Another core can't return a borrow, so it only made the guesses.
+  counted: counts.Source = if profile is some(given) {
+    :given(given)
+  } else {
+    :guessed(guesses else panic("they're made if there's no profile"))
+  }
+
+  sources = Sources { module, surveyed, grouping, counted, needs }
   fill_sites(edit own, sources)
   outlines =
     stretches.filled_by(module.functions.size, function => outline_of(function, own, sources))
@@ -225,13 +229,12 @@ pub fn Plan.new(
   }
 }
 
-// What a new plan is made from. The guesses are only used if there's no profile.
+// What a new plan is made from.
 type Sources {
   module: read Module,
   surveyed: read Survey,
   grouping: read Grouping,
-  profile: read Profile?,
-  guesses: read Guesses,
+  counted: read counts.Source,
   needs: read Needs,
 }
 
@@ -263,13 +266,7 @@ fn fill_stretch(edit part: [Site], first: Int, end: Int, offset: Int, sources: S
       part[first_call + nth - offset] = Site {
         origin: Place { function: u32(caller), instruction: call.position },
         shape: sources.grouping.shape_of[first_call + nth],
-        count: if is_removed {
-          0
-        } else if sources.profile is some(given) {
-          given.functions[caller].calls[nth]
-        } else {
-          sources.guesses.count(caller, call.loop_depth)
-        },
+        count: if is_removed { 0 } else { sources.counted.count(caller, nth, call) },
         base: sources.module.functions[caller].registers,
         home: proof_only(SiteId { caller: u32(caller), number: u32(nth) }),
       }
@@ -283,15 +280,8 @@ inline fn outline_of(function: Int, sites: [Site], sources: Sources) -> Outline 
   grouping = sources.grouping
   first_shape = grouping.first_shapes[function]
   shapes_end = grouping.first_shapes[function + 1]
-  var runs = i128(
-    if not sources.needs.is_exported(function) {
-      0
-    } else if sources.profile is some(given) {
-      given.functions[function].entries
-    } else {
-      sources.guesses.entries(function)
-    }
-  )
+  is_exported = sources.needs.is_exported(function)
+  var runs = i128(if is_exported { sources.counted.entries(function) } else { 0 })
   for call in grouping.members[
     grouping.first_members[first_shape]..grouping.first_members[shapes_end]
   ] {

@@ -1,4 +1,5 @@
 import ../assembly
+import ../counts { Count }
 import ../tests/profiles
 
 const first_call = SiteId { caller: 0, number: 0 }

@@ -19,6 +19,13 @@ pub data Call {
   loop_depth: u8 = 0,
 }
 
+// What a survey is for. Only inlining needs templates, and only guessing counts needs loops.
+pub table Purpose     | needs_templates: Bool | needs_loops: Bool {
+  guessing            | false                 | true
+  inlining_by_guesses | true                  | true
+  inlining_by_profile | true                  | false
+}
+
 // Calls are numbered in order through the module.
 pub data Survey {
   calls: List<Call> = [],
@@ -64,20 +71,15 @@ pub spec fn are_templates_of(templates: [Template?], functions: [Function]) -> B
   }
 }
 
-// Loops are only needed to guess counts.
 pub fn Survey.new(
   module: Module,
+  purpose: Purpose = :inlining_by_guesses,
   stretch_length: Size = stretches.usual_length,
-  should_find_loops: Bool = true,
 ) -> Survey {
-  claim result.describes(module.functions)
+  claim if purpose.needs_templates { result.describes(module.functions) }
 
-  var surveyed = Survey.read(
-    module,
-    stretch_length,
-    should_make_templates: true,
-    should_find_loops: should_find_loops,
-  )
+  var surveyed = Survey.read(module, purpose, stretch_length)
+  if not purpose.needs_templates { return surveyed }
 
   // The general way to make a template can be slow, so it's only used where one is needed.
   missing = find_missing(surveyed.callees, surveyed.templates)
@@ -110,11 +112,6 @@ fn find_missing(callees: [u32], templates: [Template?]) -> List<Int> {
   missing
 }
 
-// A survey that has no templates.
-pub fn Survey.of_calls(module: Module) -> Survey {
-  Survey.read(module, stretches.usual_length, should_make_templates: false, should_find_loops: true)
-}
-
 // The targets of a function's calls, in order.
 pub fn Survey.callees_of(self, function: Int) -> [u32] {
   @callees[@first_calls[function]..@first_calls[function + 1]]
@@ -128,24 +125,13 @@ pub fn Survey.template(self, callee: u32) -> read Template {
   @templates[callee] else panic("a function that's called has a template")
 }
 
-fn Survey.read(
-  module: Module,
-  stretch_length: Size,
-  should_make_templates: Bool,
-  should_find_loops: Bool,
-) -> Survey {
+fn Survey.read(module: Module, purpose: Purpose, stretch_length: Size) -> Survey {
   claim result.lists(module.functions)
-  claim if should_make_templates { are_templates_of(result.templates, module.functions) }
+  claim if purpose.needs_templates { are_templates_of(result.templates, module.functions) }
 
   firsts = stretches.by_length(module, stretch_length).firsts
   parts = parallel.filled_by(firsts.size - 1, number => {
-    read_stretch(
-      module,
-      firsts[number],
-      firsts[number + 1],
-      should_make_templates,
-      should_find_loops,
-    )
+    read_stretch(module, purpose, firsts[number], firsts[number + 1])
   })
 
   var whole = Survey {}
@@ -164,21 +150,15 @@ fn Survey.read(
   whole
 }
 
-fn read_stretch(
-  module: Module,
-  first: Int,
-  end: Int,
-  should_make_templates: Bool,
-  should_find_loops: Bool,
-) -> Survey {
+fn read_stretch(module: Module, purpose: Purpose, first: Int, end: Int) -> Survey {
   require 0 <= first <= end <= module.functions.size
-  claim result.is_part_for(module.functions[first..end], should_make_templates)
+  claim result.is_part_for(module.functions[first..end], purpose.needs_templates)
 
-  var part = Survey {}, sweeper = Sweeper.new(), finder = CallFinder { should_find_loops }
+  var part = Survey {}, sweeper = Sweeper.new(), finder = CallFinder { purpose }
   part.templates.reserve_exact(end - first)
   for index in first..end {
     invariant part.has_calls_of(module.functions[first..index])
-    invariant if should_make_templates {
+    invariant if purpose.needs_templates {
       are_templates_of(part.templates, module.functions[first..index])
     }
 
@@ -187,7 +167,7 @@ fn read_stretch(
     spec done = module.functions[first..index]
     part.first_calls.push(u32(part.calls.size))
     finder.find(function.code, edit part.calls, edit part.callees, proof_only(all_calls(done)))
-    if should_make_templates { part.templates.push(Template.swept(function, edit sweeper)) }
+    if purpose.needs_templates { part.templates.push(Template.swept(function, edit sweeper)) }
   }
 
   part
@@ -213,7 +193,7 @@ fn Survey.append(
 
 // Its lists are kept only for their memory.
 type CallFinder {
-  should_find_loops: Bool,
+  purpose: Purpose,
   call_positions: List<u32> = [],
   branch_positions: List<u32> = [],  // Those of the jumps and the rets.
   loop_finder: LoopFinder = LoopFinder.new(),
@@ -257,7 +237,7 @@ fn CallFinder.find(
     callees.push(callee)
   }
 
-  if @should_find_loops { @find_depths(code, branch_count, edit calls[first..]) }
+  if @purpose.needs_loops { @find_depths(code, branch_count, edit calls[first..]) }
 }
 
 fn CallFinder.find_depths(edit self, code: [Instruction], branch_count: Int, edit calls: [Call]) {
