@@ -77,7 +77,7 @@ type Guess = Int where 0 <= it <= max_guess
 // count is over 2^48. README.md says what a loop is.
 pub fn guess(module: Module) -> Profile {
   surveyed = Survey.new(module, :guessing)
-  guesses = Guesses.new(surveyed, Cycles.new(surveyed), Needs {})
+  guesses = Guesses.new(surveyed, Cycles.new(surveyed), :keep_all)
   Profile {
     functions: List.filled_by(module.functions.size, function => FunctionCounts {
       entries: guesses.entries(function),

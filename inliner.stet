@@ -170,7 +170,12 @@ fn inline_in_stretches(
     given.check_sizes(module.functions.size, function => surveyed.calls_of(function).size)
   }
 
-  needed = if exports is some(listed) { Needs.new(module, surveyed, listed) } else { Needs {} }
+  needed = if exports is some(listed) {
+    Needs.new(module, surveyed, listed)
+  } else {
+    Needs.keep_all
+  }
+
   spec unpruned = needed
   reachable_size = module.size - needed.removed_size()
   room = u32(min(allowance, size_limit - reachable_size))

@@ -18,15 +18,16 @@ pub table Standing | is_removed: Bool {
 // encoded size now, or when it was removed.
 pub data Need { standing: Standing, calls: u32, size: u32 }
 
-// Without a list of exports it's empty, and the host may call every function.
-pub data Needs { functions: List<Need> = [] }
+// Without a list of exports, the host may call any function, so all are kept. With one, even an
+// empty one, there's a Need for each function.
+pub type Needs = keep_all | listed(List<Need>)
 
 // What became of a function. One that's kept has its number in the output.
 pub type Fate = kept(u32) | unreachable | inlined
 
 // Whether it's right for these functions, before anything is inlined.
 pub spec fn Needs.describes(self, functions: [Function], exports: [Int]) -> Bool {
-  @functions.size == functions.size and every function, need in @functions {
+  @functions().size == functions.size and every function, need in @functions() {
     need.standing != :inlined
       and (need.standing == :exported) == exports.has(function)
       and (need.standing == :unreachable) == not is_reached(functions, exports, function)
@@ -35,8 +36,8 @@ pub spec fn Needs.describes(self, functions: [Function], exports: [Int]) -> Bool
 
 // Whether each function has its size in the input, and each that's kept for its calls has some.
 pub spec fn Needs.is_initial(self, functions: [Function]) -> Bool {
-  (@functions.size == 0 or @functions.size == functions.size)
-    and every function, need in @functions {
+  (@functions().size == 0 or @functions().size == functions.size)
+    and every function, need in @functions() {
       need.size == bytecode.function_size(functions[function])
         and (need.standing != :called or need.calls > 0)
     }
@@ -44,10 +45,12 @@ pub spec fn Needs.is_initial(self, functions: [Function]) -> Bool {
 
 // Whether no standing has changed, except that functions that were called may have been inlined.
 pub spec fn Needs.follows_from(self, before: Needs) -> Bool {
-  @functions.size == before.functions.size and every function, was in before.functions {
-    @functions[function].standing == was.standing
-      or (was.standing == :called and @functions[function].standing == :inlined)
-  }
+  @has_list() == before.has_list()
+    and @functions().size == before.functions().size
+    and every function, was in before.functions() {
+      @functions()[function].standing == was.standing
+        or (was.standing == :called and @functions()[function].standing == :inlined)
+    }
 }
 
 pub spec fn removed_bytes(needs: [Need]) -> Int {
@@ -62,14 +65,14 @@ pub spec fn Needs.kept_before(self, function: Int) -> Int {
 }
 
 pub spec fn Needs.drops(self, function: Int) -> Bool {
-  @functions.get(function)?.standing is some(:unreachable | :inlined)
+  @functions().get(function)?.standing is some(:unreachable | :inlined)
 }
 
 pub spec fn Needs.has_fate(self, function: Int, fate: Fate) -> Bool {
   match fate {
     :kept(number) => not @drops(function) and number == @kept_before(function)
-    :unreachable => @functions.get(function)?.standing == :unreachable
-    :inlined => @functions.get(function)?.standing == :inlined
+    :unreachable => @functions().get(function)?.standing == :unreachable
+    :inlined => @functions().get(function)?.standing == :inlined
   }
 }
 
@@ -133,13 +136,18 @@ pub fn Needs.new(module: Module, surveyed: Survey, exports: [Int]) -> Needs {
   }
 
   proof nothing_else_is_reached(functions, input, exports)
-  Needs { functions }
+  :listed(functions)
 }
 
-pub fn Needs.has_list(self) -> Bool { not @functions.is_empty() }
+pub fn Needs.has_list(self) -> Bool { self is :listed(_) }
+
+// Each function's Need, if there's a list. Otherwise nothing is tracked.
+pub inline fn Needs.functions(self) -> [Need] {
+  if self is :listed(needs) { needs } else { [] }
+}
 
 pub fn Needs.standing(self, function: Int) -> Standing {
-  @functions.get(function)?.standing else :exported
+  @functions().get(function)?.standing else :exported
 }
 
 pub fn Needs.is_exported(self, function: Int) -> Bool { @standing(function) == :exported }
@@ -151,14 +159,14 @@ pub fn Needs.is_removed(self, function: Int) -> Bool {
 }
 
 pub fn Needs.removed_size(self) -> Int {
-  claim result == removed_bytes(@functions)
+  claim result == removed_bytes(@functions())
 
-  @functions.sum(need => if need.standing.is_removed { Int(need.size) } else { 0 })
+  @functions().sum(need => if need.standing.is_removed { Int(need.size) } else { 0 })
 }
 
 // Whether a single call is all that keeps it.
 pub fn Needs.has_one_call(self, function: Int) -> Bool {
-  @functions.get(function) is some(Need { standing: :called, calls: 1, .. })
+  @functions().get(function) is some(Need { standing: :called, calls: 1, .. })
 }
 
 // The functions that are kept are numbered from 0, in order.

@@ -15,7 +15,7 @@ fn needs_for(exports: [Int]) -> Needs {
 }
 
 fn Needs.standings(self) -> List<Text> {
-  @functions.map(need => "{need.standing.name} {need.calls}")
+  @functions().map(need => "{need.standing.name} {need.calls}")
 }
 
 test "a cycle that no export reaches is unreachable, and its calls aren't counted" {
@@ -31,5 +31,6 @@ test "an export that's called or repeated is visited only once" {
 
 test "an empty list needs nothing, and no list needs everything" {
   expect needs_for([]).removed_size() == assembly.parse(source).size - 8
-  expect Needs {}.is_exported(3) and not Needs {}.is_removed(3) and Needs {}.removed_size() == 0
+  unlisted = Needs.keep_all
+  expect unlisted.is_exported(3) and not unlisted.is_removed(3) and unlisted.removed_size() == 0
 }

@@ -54,7 +54,7 @@ pub type Plan {
   claim @is_recursive.size == @outlines.size, shapes_are_current(@shapes, @outlines)
   claim cycles.marks_every_cycle(@is_recursive, @input.functions)
   claim are_within_limit(@outlines, @is_recursive, @input, @stack_limit)
-  claim needs_are_current(@needs.functions, @outlines, @input)
+  claim needs_are_current(@needs.functions(), @outlines, @input)
   claim @forest.has_growth_of(@outlines, @input)
   claim @forest.has_sizes_of(@sites, @needs)
   claim @forest.has_nodes_for(@sites, @shapes, @outlines, @input)
@@ -75,7 +75,7 @@ pub spec fn Plan.has_terms_of(self, other: Plan) -> Bool {
 
 // The bytes that the whole module is predicted to grow by, less those of the functions that are
 // removed.
-pub spec fn Plan.growth(self) -> Int { total_growth(@outlines) - removed_bytes(@needs.functions) }
+pub spec fn Plan.growth(self) -> Int { total_growth(@outlines) - removed_bytes(@needs.functions()) }
 
 // The same for the functions from `first` up to `end`.
 pub spec fn Plan.growth_between(self, first: Int, end: Int) -> Int {
@@ -90,7 +90,7 @@ pub spec fn Plan.growth_in(self, function: Int) -> Int {
 
 // The bytes that inlining a call to this function would free.
 pub spec fn Plan.freed_by(self, function: u32) -> Int {
-  need = @needs.functions.get(function) else return 0
+  need = @needs.functions().get(function) else return 0
   is_last = need.calls == 1 and need.standing == :called and @is_recursive.get(function) == false
   if is_last { need.size } else { 0 }
 }
@@ -181,7 +181,7 @@ pub fn Plan.new(
   surveyed: Survey,
   profile: Profile?,
   stack_limit: Int,
-  take needs: Needs = Needs {},
+  take needs: Needs = :keep_all,
 ) -> Plan {
   require stack_limit >= 0
   proved require surveyed.describes(module.functions)
@@ -329,7 +329,7 @@ pub fn Plan.cost(self, shape: Shape) -> Int {
   claim result == shape.growth - @freed_by(shape.callee)
 
   if @has_last_call(shape.callee) {
-    shape.growth - @needs.functions[shape.callee].size
+    shape.growth - @needs.functions()[shape.callee].size
   } else {
     shape.growth
   }
@@ -374,24 +374,24 @@ pub fn Plan.inline_call(edit self, id: SiteId) {
   callee = @shapes[site.shape].callee
   first_copied = @sites.next_id(id.caller)
   @copy_target(id, site)
-  if not @needs.has_list() { return }
-
-  if @has_last_call(callee) {
+  is_last = @has_last_call(callee)
+  :listed(needs) = edit @needs else return
+  if is_last {
     // The copy's calls take the place of the target's, so no other function gains or loses any.
-    @needs.functions[callee].standing = :inlined
-
-    // They've taken all of the counts too, unless the call had none.
-    if site.count == 0 { @forget_runs_from(callee) }
+    needs[callee].standing = :inlined
   } else {
-    spec uncounted = @needs.functions
+    spec uncounted = needs
     for copied in @sites.copied_from(first_copied) {
-      invariant only_gain_calls(uncounted, @needs.functions)
+      invariant only_gain_calls(uncounted, needs)
 
-      if copied.inner is none { @needs.functions[@shapes[copied.shape].callee].calls += 1 }
+      if copied.inner is none { needs[@shapes[copied.shape].callee].calls += 1 }
     }
   }
 
-  @needs.functions[callee].calls -= 1
+  needs[callee].calls -= 1
+
+  // A last call's copy has taken all of its target's counts too, unless the call had none.
+  if is_last and site.count == 0 { @forget_runs_from(callee) }
 }
 
 // Frees the sites of the copies in functions that have been removed.
@@ -419,9 +419,10 @@ fn Plan.copy_target(edit self, id: SiteId, site: Site) {
   proved require @can_inline(id), @sites.at(id) == site, @shapes[site.shape].callee != id.caller
   claim @follows_from(old self, id)
   claim @growth() == (old self).growth() + (old @shapes)[site.shape].growth
-  claim @needs.functions.size == old @needs.functions.size
-  claim every function, was in old @needs.functions {
-    now = @needs.functions[function]
+  claim @needs.has_list() == (old @needs).has_list()
+  claim @needs.functions().size == (old @needs).functions().size
+  claim every function, was in (old @needs).functions() {
+    now = @needs.functions()[function]
     now.standing == was.standing
       and now.calls == was.calls
       and now.size
@@ -434,8 +435,8 @@ fn Plan.copy_target(edit self, id: SiteId, site: Site) {
   registers = u16(@registers_for(site))
   @sites.inline_call(id, shape.callee, callee.runs)
   @outlines[shape.callee].runs -= site.count
-  if edit @needs.functions.get(id.caller) is some(need) {
-    need.size = u32(need.size + shape.growth)
+  if edit @needs is :listed(needs) {
+    needs[id.caller].size = u32(needs[id.caller].size + shape.growth)
   }
 
   edit caller = @outlines[id.caller]

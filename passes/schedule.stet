@@ -218,14 +218,14 @@ inline fn Schedule.prefetch(self, shape: u32) {
 inline fn prefetch_site(planned: Plan, id: SiteId) {
   planned.sites.prefetch_holder(id.caller)
   planned.outlines.prefetch(id.caller)
-  planned.needs.functions.prefetch(id.caller)
+  planned.needs.functions().prefetch(id.caller)
 }
 
 inline fn Schedule.prefetch_target(self, shape: u32) {
   callee = @plan.shapes[shape].callee
   @plan.outlines.prefetch(callee)
   @plan.sites.prefetch_holder(callee)
-  @plan.needs.functions.prefetch(callee)
+  @plan.needs.functions().prefetch(callee)
   @queues.prefetch_second(shape)
 }
 

@@ -166,7 +166,7 @@ pub proof fn growth_adds_up(planned: Plan, end: Int) {
   require 0 <= end <= planned.outlines.size
   claim planned.growth_between(0, end)
     == total_growth(planned.outlines[..end])
-      - removed_bytes(planned.needs.functions.first_items(end))
+      - removed_bytes(planned.needs.functions().first_items(end))
 
   if end > 0 { growth_adds_up(planned, end - 1) }
 }

@@ -5,7 +5,7 @@ part of inliner
 proof fn removed_bytes_match(input: Module, initial: Needs, fates: [Fate], end: Int) {
   require initial.is_initial(input.functions), 0 <= end <= fates.size == input.functions.size
   require every index, fate in fates { (fate == :unreachable) == initial.drops(index) }
-  claim needs.removed_bytes(initial.functions.first_items(end))
+  claim needs.removed_bytes(initial.functions().first_items(end))
     == range_list(0, end).sum(index => unreachable_size(input, fates, index))
 
   if end > 0 { removed_bytes_match(input, initial, fates, end - 1) }
@@ -17,6 +17,6 @@ proof fn numbers_are_counts(needed: Needs, fates: [Fate]) {
 }
 
 proof fn all_are_kept(unlisted: Needs) {
-  require unlisted.functions.is_empty()
+  require not unlisted.has_list()
   claim every index: Size { unlisted.kept_before(index) == index }
 }
