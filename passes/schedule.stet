@@ -7,14 +7,11 @@
 // A call's count falls when its function is copied. It keeps its old place in its queue, which can
 // only be too good, and is moved back if it ever comes up as the best.
 //
-// With a list of exports, a last call may give bytes back at any time. So a score that comes up and
-// doesn't fit is shelved, and before each choice the best one there that fits rejoins the ranking.
-//
 // Last calls that never ran all tie, so a chain of them may be taken from the bottom up, and each
 // step then copies all the sites below it. The sites that those leave behind are freed in batches.
 // Other last calls go by savings per byte, which joins small functions before large ones.
 
-part proofs/schedule
+part misfits, proofs/schedule
 
 import ../bytecode { Place }
 import ../counts { Count }
@@ -48,15 +45,8 @@ type Schedule {
   steps: List<Step> = [],
   scores_computed: Int = 0,
   queues: Queues,
-
-  // Without a list of exports, once a call that adds bytes has come up, a call that doesn't fit
-  // never will. Only a call that adds none can shrink a function or give bytes back, and those have
-  // all been dealt with by then.
-  max_growth: Int = Int.max_value(),
-
   ranking: Ranking,  // It has a slot for each shape.
-  shelves: Shelves,  // So does this, if there's a list of exports.
-
+  misfits: Misfits,
   litter: Litter,
 }
 
@@ -97,14 +87,14 @@ pub fn run(take initial: Plan, allowance: u32) -> Choices {
 
   queues = Queues.new(initial)
   shape_count = initial.shapes.size
-  shelves = Shelves.new(if initial.needs.has_list() { shape_count } else { 0 })
+  misfits = Misfits.new(initial)
   litter = Litter.new(initial, 0)
   var schedule = Schedule {
     plan: initial,
     bytes_left: allowance,
     queues,
     ranking: Ranking.new(shape_count),
-    shelves,
+    misfits,
     litter,
   }
 
@@ -142,55 +132,34 @@ fn Schedule.free_litter(edit self) {
   @litter = Litter.new(@plan, queued)
 }
 
+// Takes the best score that fits out of the ranking, and sets aside any better ones.
 inline fn Schedule.take_best(edit self) -> Entry? {
   proved require @is_sound(), every shape: u32 { @is_ranked(shape) }
   claim @is_sound()
   claim if result is some(best) {
-    @has_come_up(best)
+    @has_come_up(best) and @exact_cost(best.slot) <= @bytes_left
   } else {
     every shape: u32 { @fitting_score(shape) is none }
   }
 
-  if @plan.needs.has_list() { @unshelve_best() }
+  @recall_misfit()
   loop {
     invariant @is_sound(), every shape: u32 { @is_ranked(shape) }
     invariant @has_shelves_covered()
 
+    max_growth = @misfits.max_growth()
     best = try @ranking.take_best(
-      shape => if @shelves.has(shape) {
+      shape => if @misfits.is_shelved(shape) {
         none
       } else {
-        score_of(@plan, shape, @queues.first(shape), @max_growth)
+        score_of(@plan, shape, @queues.first(shape), max_growth)
       },
       shape => prefetch_shape(@plan, @queues, shape),
     )
 
     proof shelves_are_no_better(self, best.score)
-    if not @plan.needs.has_list() or @fits(best.slot) { return best }
-    if @ranking.ahead(8) is some(near) { @prefetch_target(near.slot) }
-    @shelves.put(Shelved { slot: best.slot, cost: @cost(best.slot), score: best.score })
-  }
-}
-
-// A call may have stopped being a last call since it was shelved, and then it costs more.
-fn Schedule.unshelve_best(edit self) {
-  proved require @is_sound(), every shape: u32 { @is_ranked(shape) }
-  claim @is_sound(), every shape: u32 { @is_ranked(shape) }
-  claim @has_shelves_covered()
-
-  loop {
-    invariant @is_sound(), every shape: u32 { @is_ranked(shape) }
-
-    Shelved { slot: shape, .. } = @shelves.take_best(@bytes_left, next => {
-      prefetch_shape(@plan, @queues, next.slot)
-      prefetch_site(@plan, next.score.site)
-    }) else return
-
-    @prefetch_target(shape)
-    @rescore(shape)
-    if @fits(shape) and score_of(@plan, shape, @queues.first(shape), @max_growth) is not none {
-      return
-    }
+    if @fits(best.slot) { return best }
+    @set_aside(best)
   }
 }
 
@@ -239,27 +208,11 @@ inline fn prefetch_shape(planned: Plan, waiting: Queues, shape: u32) {
   waiting.prefetch(shape)
 }
 
-// Deals with the call that has the best score, which is the first in its shape's queue.
+// Deals with the call that has the best score that fits, which is the first in its shape's queue.
 fn Schedule.take_turn(edit self, best: Entry) {
-  proved require @is_sound(), @has_come_up(best)
-  claim @is_sound(), every shape: u32 { @is_ranked(shape) }
-  claim @keeps_budget(old self)
-
-  proof if best.score.growth > 0 and not @plan.needs.has_list() {
-    free_calls_come_first(self, best)
-  }
-
-  if @fits(best.slot) { @consider(best) }
-  if best.score.growth > 0 and not @plan.needs.has_list() { @max_growth = @bytes_left }
-}
-
-inline fn Schedule.consider(edit self, best: Entry) {
   proved require @is_sound(), @has_come_up(best), @exact_cost(best.slot) <= @bytes_left
   claim @is_sound(), every shape: u32 { @is_ranked(shape) }
   claim @keeps_budget(old self)
-  claim if has_no_free_call(old @plan) {
-    has_no_free_call(@plan) and @bytes_left <= old @bytes_left
-  }
 
   Entry { slot: shape, score } = best
   first = @queues.pop(shape)
@@ -287,7 +240,7 @@ fn Schedule.take_step(edit self, score: Score, site: Site) {
   claim @is_consistent(),
     @keeps_ranked(old self),
     every id: SiteId { is_waiting(@plan, @queues, id) }
-  claim @keeps_budget(old self)
+  claim @keeps_budget(old self), @has_limits_of(old self)
   claim if has_no_free_call(old @plan) {
     has_no_free_call(@plan) and @bytes_left <= old @bytes_left
   }
@@ -332,6 +285,7 @@ inline fn Schedule.enqueue_copies(edit self, first: SiteId) {
   claim @is_consistent(),
     @keeps_ranked(old self),
     every id: SiteId { is_waiting(@plan, @queues, id) }
+  claim @has_limits_of(old self)
 
   // What's fetched for a long copy would be gone again before it was needed.
   for site in @plan.sites.copied_from(first).first_items(256) {
@@ -347,7 +301,7 @@ inline fn Schedule.enqueue_copies(edit self, first: SiteId) {
 }
 
 inline fn Schedule.rescore_calls_to(edit self, function: u32) {
-  claim @has_slots_of(old self), @keeps_ranked(old self)
+  claim @has_limits_of(old self), @keeps_ranked(old self)
   claim every shape: u32 {
     if @plan.shapes.get(shape)?.callee == function { @is_ranked(shape) }
   }
@@ -374,13 +328,17 @@ inline fn Schedule.enqueue(edit self, id: SiteId, site: Site) -> Bool {
 }
 
 fn Schedule.rescore(edit self, shape: u32) {
-  claim @has_slots_of(old self), @keeps_ranked(old self)
-  claim @is_ranked(shape), @shelves.get(shape) is none, @shelves.differ_only_in(old @shelves, shape)
+  claim @has_limits_of(old self), @keeps_ranked(old self)
+  claim @is_ranked(shape),
+    @misfits.on_shelf(shape) is none,
+    @misfits.differ_only_in(old @misfits, shape)
 
   first = @queues.first(shape)
   @scores_computed += Int(first is not none)
-  @shelves.remove(shape)
-  if score_of(@plan, shape, first, @max_growth) is some(score) { @ranking.note(shape, score) }
+  @misfits.forget(shape)
+  if score_of(@plan, shape, first, @misfits.max_growth()) is some(score) {
+    @ranking.note(shape, score)
+  }
 }
 
 // Scores the first call in a shape's queue, if there's one that's worth taking and might fit.

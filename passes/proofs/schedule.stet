@@ -8,19 +8,36 @@ spec fn Schedule.is_sound(self) -> Bool {
   @is_consistent()
     and (every id: SiteId { is_waiting(@plan, @queues, id) })
     // A call that's dropped for being over `max_growth` doesn't fit, and nothing can make room.
-    and @bytes_left <= @max_growth
-    and (@max_growth == Int.max_value() or has_no_free_call(@plan))
+    and @bytes_left <= @misfits.max_growth()
+    and (@misfits.max_growth() == Int.max_value() or has_no_free_call(@plan))
 }
 
 spec fn Schedule.is_consistent(self) -> Bool {
   @ranking.slot_count() == @queues.count() == @plan.shapes.size
     and are_queues_of(@plan, @queues)
-    and (@plan.needs.has_list() or @shelves.slot_count() == 0)
+    and (@misfits is :shelved(_)) == @plan.needs.has_list()
 }
 
-spec fn Schedule.has_slots_of(self, before: Schedule) -> Bool {
-  @ranking.slot_count() == before.ranking.slot_count()
-    and @shelves.slot_count() == before.shelves.slot_count()
+spec fn Schedule.has_limits_of(self, before: Schedule) -> Bool {
+  @ranking.slot_count() == before.ranking.slot_count() and @misfits.have_limits_of(before.misfits)
+}
+
+// Whether they're dealt with in the same way, with as many slots or the same limit on growth.
+spec fn Misfits.have_limits_of(self, other: Misfits) -> Bool {
+  match self {
+    :dropped(growth) => other is :dropped(was) and growth == was
+    :shelved(shelves) => other is :shelved(was) and shelves.slot_count() == was.slot_count()
+  }
+}
+
+spec fn Misfits.on_shelf(self, shape: u32) -> Shelved? {
+  if self is :shelved(shelves) { shelves.get(shape) } else { none }
+}
+
+spec fn Misfits.differ_only_in(self, other: Misfits, changed: u32) -> Bool {
+  @have_limits_of(other) and every shape: u32 {
+    shape == changed or @on_shelf(shape) == other.on_shelf(shape)
+  }
 }
 
 spec fn are_queues_of(planned: Plan, waiting: Queues) -> Bool {
@@ -79,9 +96,9 @@ spec fn Schedule.fitting_score(self, shape: u32) -> Score? {
 // Whether each shelved score that fits has one in the ranking that fits too, and is no worse.
 spec fn Schedule.has_shelves_covered(self) -> Bool {
   every shape: u32 {
-    if @shelves.get(shape) is not none and @fitting_score(shape) is some(score) {
+    if @misfits.on_shelf(shape) is not none and @fitting_score(shape) is some(score) {
       any other: u32 {
-        @shelves.get(other) is none
+        @misfits.on_shelf(other) is none
           and @fitting_score(other) is some(rival)
           and not score.beats(rival)
       }
@@ -91,12 +108,12 @@ spec fn Schedule.has_shelves_covered(self) -> Bool {
 
 spec fn Schedule.score(self, shape: u32) -> Score? {
   if shape >= @plan.shapes.size { return none }
-  score_of(@plan, shape, @queues.head(shape), @max_growth)
+  score_of(@plan, shape, @queues.head(shape), @misfits.max_growth())
 }
 
 spec fn Schedule.is_ranked(self, shape: u32) -> Bool {
   score = @score(shape) else return true
-  item = @shelves.get(shape) else return @ranking.holds(shape, score)
+  item = @misfits.on_shelf(shape) else return @ranking.holds(shape, score)
   item.score == score and item.cost <= @exact_cost(shape)
 }
 
@@ -116,7 +133,6 @@ spec fn Schedule.keeps_budget(self, before: Schedule) -> Bool {
 spec fn Schedule.has_come_up(self, best: Entry) -> Bool {
   @score(best.slot) == best.score
     and (every shape: u32 { shape == best.slot or @is_ranked(shape) })
-    and (@exact_cost(best.slot) <= @bytes_left or not @plan.needs.has_list())
     and every shape: u32 {
       if @fitting_score(shape) is some(other) { not other.beats(best.score) }
     }
@@ -145,7 +161,7 @@ proof fn is_stood_for(schedule: Schedule, id: SiteId) {
 proof fn shelves_are_no_better(schedule: Schedule, best: Score) {
   require schedule.has_shelves_covered()
   require every shape: u32 {
-    if schedule.shelves.get(shape) is none and schedule.fitting_score(shape) is some(score) {
+    if schedule.misfits.on_shelf(shape) is none and schedule.fitting_score(shape) is some(score) {
       not score.beats(best)
     }
   }
