@@ -66,7 +66,7 @@ inline fn Schedule.recall_misfit(edit self) {
     :shelved(shelves) = edit @misfits else return
     Shelved { slot: shape, .. } = shelves.take_best(@bytes_left, next => {
       prefetch_shape(@plan, @queues, next.slot)
-      prefetch_site(@plan, next.score.site)
+      prefetch_function(@plan, next.score.site.caller)
     }) else return
 
     @prefetch_target(shape)

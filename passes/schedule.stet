@@ -7,11 +7,11 @@
 // A call's count falls when its function is copied. It keeps its old place in its queue, which can
 // only be too good, and is moved back if it ever comes up as the best.
 //
-// Last calls that never ran all tie, so a chain of them may be taken from the bottom up, and each
-// step then copies all the sites below it. The sites that those leave behind are freed in batches.
-// Other last calls go by savings per byte, which joins small functions before large ones.
+// Three parts keep side matters out of that story. misfits.stet deals with the calls that don't
+// fit, litter.stet frees the sites that removed functions leave behind, and prefetching.stet asks
+// for memory before it's needed.
 
-part misfits, proofs/schedule
+part litter, misfits, prefetching, proofs/schedule
 
 import ../bytecode { Place }
 import ../counts { Count }
@@ -48,15 +48,6 @@ type Schedule {
   ranking: Ranking,  // It has a slot for each shape.
   misfits: Misfits,
   litter: Litter,
-}
-
-// The functions that were removed by calls that never ran, and how many copied sites they still
-// have. Freeing those means going through every queue, so it waits until they're over the limit.
-type Litter { functions: List<u32> = [], sites: Int = 0, limit: Int }
-
-// `queued` is how many calls are left in the queues' heaps. Under 2 MB isn't worth freeing.
-fn Litter.new(planned: Plan, queued: Int) -> Litter {
-  Litter { limit: 65_536 + planned.sites.own.size + queued }
 }
 
 // A call's score, if it's worth taking and fits. This looks only at the plan.
@@ -112,24 +103,12 @@ pub fn run(take initial: Plan, allowance: u32) -> Choices {
     // Each byte of the allowance is either in the plan's growth or still left.
     invariant schedule.budget() == (old initial).growth() + allowance
 
-    schedule.prefetch(best.slot)
     schedule.take_turn(best)
-    if schedule.litter.sites > schedule.litter.limit { schedule.free_litter() }
   }
 
   proof nothing_is_left(schedule)
   Schedule { plan, steps, bytes_left, scores_computed, .. } = take schedule
   Choices { plan, steps, bytes_left, scores_computed }
-}
-
-fn Schedule.free_litter(edit self) {
-  proved require @is_sound(), every shape: u32 { @is_ranked(shape) }
-  claim @is_sound(), every shape: u32 { @is_ranked(shape) }
-  claim @keeps_budget(old self)
-
-  @plan.free_sites(@litter.functions)
-  queued = @queues.drop_freed(@plan.sites)
-  @litter = Litter.new(@plan, queued)
 }
 
 // Takes the best score that fits out of the ranking, and sets aside any better ones.
@@ -167,47 +146,6 @@ inline fn Schedule.cost(self, shape: u32) -> Int { @plan.cost(@plan.shapes[shape
 
 inline fn Schedule.fits(self, shape: u32) -> Bool { @cost(shape) <= @bytes_left }
 
-// Most of the time would otherwise go on waiting for memory. The calls that are likely to come soon
-// are the ranking's next few, and those next in this shape's queue.
-inline fn Schedule.prefetch(self, shape: u32) {
-  if @ranking.ahead(16) is some(far) {
-    prefetch_site(@plan, far.score.site)
-    @prefetch_target(far.slot)
-  }
-
-  if @ranking.ahead(8) is some(near) {
-    @prefetch_caller(near.score.site)
-    @plan.sites.prefetch_first(@plan.shapes[near.slot].callee)
-  }
-
-  if @queues.ahead(shape, 5) is some(far) { prefetch_site(@plan, far.site) }
-  if @queues.ahead(shape, 2) is some(near) { @prefetch_caller(near.site) }
-}
-
-inline fn prefetch_site(planned: Plan, id: SiteId) {
-  planned.sites.prefetch_holder(id.caller)
-  planned.outlines.prefetch(id.caller)
-  planned.needs.functions().prefetch(id.caller)
-}
-
-inline fn Schedule.prefetch_target(self, shape: u32) {
-  callee = @plan.shapes[shape].callee
-  @plan.outlines.prefetch(callee)
-  @plan.sites.prefetch_holder(callee)
-  @plan.needs.functions().prefetch(callee)
-  @queues.prefetch_second(shape)
-}
-
-inline fn Schedule.prefetch_caller(self, id: SiteId) {
-  @plan.sites.prefetch(id)
-  prefetch_shape(@plan, @queues, @plan.outlines[id.caller].first_shape)
-}
-
-inline fn prefetch_shape(planned: Plan, waiting: Queues, shape: u32) {
-  planned.shapes.prefetch(shape)
-  waiting.prefetch(shape)
-}
-
 // Deals with the call that has the best score that fits, which is the first in its shape's queue.
 fn Schedule.take_turn(edit self, best: Entry) {
   proved require @is_sound(), @has_come_up(best), @exact_cost(best.slot) <= @bytes_left
@@ -215,6 +153,7 @@ fn Schedule.take_turn(edit self, best: Entry) {
   claim @keeps_budget(old self)
 
   Entry { slot: shape, score } = best
+  @prefetch_next_turns(shape)
   first = @queues.pop(shape)
   proof one_has_left(old self, self, best, first)
   if @plan.sites.get(score.site) is some(site) {
@@ -266,17 +205,13 @@ fn Schedule.take_step(edit self, score: Score, site: Site) {
   proof inlining_keeps_queues(old @plan, @plan, @queues, score.site)
   proof inlining_frees_no_call(old @plan, @plan, score.site)
 
-  if is_last and site.count == 0 {
-    @litter.functions.push(shape.callee)
-    @litter.sites += @plan.sites.copied_in(shape.callee).size
-  }
-
   // The scores that can change are those of the copied calls, and of calls to the caller.
   @enqueue_copies(first_copied)
   if score.growth != 0 { @rescore_calls_to(caller) }
 
   // If the target has one call left, that now costs less.
   if @plan.has_last_call(shape.callee) { @rescore_calls_to(shape.callee) }
+  if is_last and site.count == 0 { @add_litter(shape.callee) }
 }
 
 // `first` is the oldest site of the copy.
@@ -287,11 +222,7 @@ inline fn Schedule.enqueue_copies(edit self, first: SiteId) {
     every id: SiteId { is_waiting(@plan, @queues, id) }
   claim @has_limits_of(old self)
 
-  // What's fetched for a long copy would be gone again before it was needed.
-  for site in @plan.sites.copied_from(first).first_items(256) {
-    if site.inner is none { prefetch_shape(@plan, @queues, site.shape) }
-  }
-
+  @prefetch_copies(first)
   for nth in 0..@plan.sites.copied_from(first).size {
     invariant are_waiting_before(@plan, @queues, first.caller, first.number + nth)
 
