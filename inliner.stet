@@ -182,6 +182,7 @@ fn inline_in_stretches(
   chosen = schedule.run(Plan.new(module, surveyed, profile, stack_limit, needed), room)
   fates = chosen.plan.needs.fates(module.functions.size)
   (batches, placed) = output.write(module, surveyed, chosen.plan, fates, stretch_length)
+  explained = decisions.list(chosen, placed, stretch_length)
   inlined = module.revised(batches) catch e { panic("inlining made an invalid module: {e}") }
 
   proof removed_bytes_match(module, unpruned, fates, module.functions.size)
@@ -200,10 +201,5 @@ fn inline_in_stretches(
     schedule.candidate(chosen.plan, chosen.bytes_left, id) is none
   }
 
-  Pruned {
-    module: inlined,
-    fates,
-    decisions: decisions.list(chosen, placed, stretch_length),
-    scores_computed: chosen.scores_computed,
-  }
+  Pruned { module: inlined, fates, decisions: explained, scores_computed: chosen.scores_computed }
 }

@@ -6,7 +6,7 @@ import ../inliner { Decision, Reason }
 import ./positions { Positions }
 import ./schedule { Choices, Step }
 import ./sites { Site, SiteId }
-import ./stretches { Stretches }
+import ./stretches
 
 const nowhere = Place { function: 0, instruction: 0 }
 
@@ -22,23 +22,34 @@ const blank_decision = Decision {
 }
 
 // The calls that were inlined, in the order that they were taken, and then each call that's left,
-// function by function. A core is given about `stretch_length` of the latter at a time.
+// function by function. A core is given about `stretch_length` sites at a time.
 pub fn list(chosen: Choices, placed: Positions, stretch_length: Size) -> List<Decision> {
-  Stretches { firsts, offsets } = stretches.of(
+  firsts = stretches.of(
     chosen.plan.outlines.size,
     stretch_length,
-    function => chosen.plan.calls_left_in(u32(function)),
-  )
+    function => placed.in_function(u32(function)).size,
+  ).firsts
 
+  // Each stretch has its own part of the list, for the calls that are left in it.
   taken = chosen.steps.size
-  var decisions = List.filled(taken + offsets[offsets.size - 1], blank_decision)
+  left = parallel.filled_by(firsts.size - 1, number => {
+    chosen.plan.calls_left_between(firsts[number], firsts[number + 1])
+  })
+
+  var bounds: List<Int> = [taken], end = taken
+  for count in left {
+    end += count
+    bounds.push(end)
+  }
+
+  var decisions = List.filled(end, blank_decision)
   decisions[..taken].parallel_chunks(stretches.usual_calls, (start, edit part) => {
     for nth, edit made in part {
       made = for_inlined(chosen, placed, chosen.steps[start + nth])
     }
   })
 
-  parallel.parts(edit decisions[taken..], offsets, (number, edit part) => {
+  parallel.parts(edit decisions, bounds, (number, edit part) => {
     explain_left(edit part, u32(firsts[number]), u32(firsts[number + 1]), chosen, placed)
   })
 
@@ -49,12 +60,18 @@ pub fn list(chosen: Choices, placed: Positions, stretch_length: Size) -> List<De
 fn explain_left(edit part: [Decision], first: u32, end: u32, chosen: Choices, placed: Positions) {
   var explained = 0
   for caller in first..end {
-    for number, instruction in placed.in_function(caller) {
-      site = chosen.plan.sites.get_kept(SiteId { caller, number: u32(number) })
-      if site.inner is not none { continue }
-      part[explained] = for_left(chosen, site, Place { function: caller, instruction })
-      explained += 1
-    }
+    instructions = placed.in_function(caller)
+    if instructions.is_empty() { continue }  // It has no calls, or was removed.
+    var number = 0
+    chosen.plan.sites.each_in(caller, site => {
+      if site.inner is none {
+        place = Place { function: caller, instruction: instructions[number] }
+        part[explained] = for_left(chosen, site, place)
+        explained += 1
+      }
+
+      number += 1
+    })
   }
 
   if explained != part.size { panic("the calls that are left were miscounted") }

@@ -18,12 +18,17 @@ fn Litter.new(planned: Plan, queued: Int) -> Litter {
 // Notes that a call that never ran has removed this function.
 inline fn Schedule.add_litter(edit self, removed: u32) {
   proved require @is_consistent(), every id: SiteId { is_waiting(@plan, @queues, id) }
-  claim @is_consistent(), every id: SiteId { is_waiting(@plan, @queues, id) }
-  claim @keeps_ranked(old self), @keeps_budget(old self), @has_limits_of(old self)
 
   @litter.functions.push(removed)
   @litter.sites += @plan.sites.copied_in(removed).size
-  if @litter.sites <= @litter.limit { return }
+  if @litter.sites > @litter.limit { @free_litter() }
+}
+
+fn Schedule.free_litter(edit self) {
+  proved require @is_consistent(), every id: SiteId { is_waiting(@plan, @queues, id) }
+  claim @is_consistent(), every id: SiteId { is_waiting(@plan, @queues, id) }
+  claim @keeps_ranked(old self), @keeps_budget(old self), @has_limits_of(old self)
+
   @plan.free_sites(@litter.functions)
   queued = @queues.drop_freed(@plan.sites)
   @litter = Litter.new(@plan, queued)

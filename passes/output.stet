@@ -66,7 +66,7 @@ fn write_stretch(
   claim are_kept(result.functions, planned, first, end)
 
   var renderer = Renderer.new(), batch = Batch.new(), draft = Draft.new(), filled = 0
-  batch.reserve(end - first, calls_left_between(planned, u32(first), u32(end)))
+  batch.reserve(end - first, planned.calls_left_between(first, end))
   for function in u32(first)..u32(end) {
     // Each function that's been written grew as the plan predicted.
     invariant batch.size == planned.growth_between(first, function)
@@ -92,12 +92,6 @@ fn write_stretch(
   }
 
   batch
-}
-
-fn calls_left_between(planned: Plan, first: u32, end: u32) -> Int {
-  var calls = 0
-  for function in first..end { calls += planned.calls_left_in(function) }
-  calls
 }
 
 fn new_number(target: Fate) -> u32 {

@@ -292,10 +292,15 @@ inline fn outline_of(function: Int, sites: [Site], sources: Sources) -> Outline 
   Outline { runs, first_shape, shapes_end, registers, input_registers: registers }
 }
 
-// How many calls a function has now, copies included. One that's been removed has none.
-pub inline fn Plan.calls_left_in(self, function: u32) -> Int {
-  if @needs.is_removed(function) { return 0 }
-  @sites.count(function) - @outlines[function].inlined_count
+// How many calls are left in the functions from `first` up to `end`, copies included.
+pub fn Plan.calls_left_between(self, first: Int, end: Int) -> Int {
+  var calls = 0
+  for function in u32(first)..u32(end) {
+    if @needs.is_removed(function) { continue }
+    calls += @sites.count(function) - @outlines[function].inlined_count
+  }
+
+  calls
 }
 
 // How many registers the caller needs for a copy at this site.
@@ -319,13 +324,13 @@ pub fn Plan.can_hold(self, caller: u32, site: Site) -> Bool {
 }
 
 // Whether inlining a call to this function would remove it.
-pub fn Plan.has_last_call(self, function: u32) -> Bool {
+pub inline fn Plan.has_last_call(self, function: u32) -> Bool {
   @needs.has_one_call(function) and @is_recursive.get(function) == false
 }
 
 // What inlining a call of this shape would take from the allowance. That's the growth of its
 // caller, less its target's size if it's a last call.
-pub fn Plan.cost(self, shape: Shape) -> Int {
+pub inline fn Plan.cost(self, shape: Shape) -> Int {
   claim result == shape.growth - @freed_by(shape.callee)
 
   if @has_last_call(shape.callee) {

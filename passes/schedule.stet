@@ -171,7 +171,7 @@ fn Schedule.take_turn(edit self, best: Entry) {
   @rescore(shape)
 }
 
-fn Schedule.take_step(edit self, score: Score, site: Site) {
+inline fn Schedule.take_step(edit self, score: Score, site: Site) {
   // The call that's taken next is always the best scoring one that still fits.
   proved require is_best(score, @plan, @bytes_left), @plan.sites.at(score.site) == site
   proved require @is_consistent(),
