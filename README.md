@@ -1,12 +1,22 @@
 # inliner
-A Stet package that replaces a bytecode module's most rewarding calls with copies of their targets,
-while holding the module's growth to a byte budget. It gives a reason for every call.
+This is a Stet package for people who write compilers and interpreters. Small functions make a
+program readable, but each call costs time. The inliner replaces the most rewarding calls in a
+module of register bytecode with copies of their targets, and never lets the encoded module grow by
+more bytes than you allow. It gives a reason for every call that it inlines or leaves.
 
-Add it to a project with `stet add PATH/TO/THIS/FOLDER you/inliner`, and then:
+It's proved that the module stays within your allowance, and that every export is kept. That a
+program still does what it did before is only tested, on many random modules. The section
+[What's proved and what's tested](#whats-proved-and-whats-tested) has the full lists.
+
+## Inlining a module
+Add the package to your project with `stet add PATH/TO/THIS/FOLDER you/inliner`. Then put this in
+src/main.stet, and run it with `stet run src/main.stet`:
 
 ```stet
 import you/inliner
 import you/inliner/assembly
+import you/inliner/counts { FunctionCounts, Profile }
+import you/inliner/encoding
 
 fn main() {
   module = assembly.parse(`
@@ -16,66 +26,82 @@ fn main() {
       output r0
       jump_if r0, again
       r0 = call square(7)
+      r0 = call report(r0)
       ret r0
     }
-    fn square(1) {
-      r1 = mul r0, r0
-      ret r1
-    }
+    fn square(1) { r1 = mul r0, r0  ret r1 }
+    fn report(1) { output r0  ret 0 }
+    fn unused(0) { ret 0 }
     `)
 
-  outcome = inliner.inline_calls(module, 10)  // The module may grow by 10 bytes.
-  for decision in outcome.decisions {
-    Console.print("call at {decision.origin.instruction}: {decision.reason.explanation}")
+  // Each function has a count for each of its calls, in order, and one for the host's entries.
+  profile = Profile {
+    functions: [
+      FunctionCounts { entries: 1, calls: [100, 1, 1] },
+      FunctionCounts {},
+      FunctionCounts {},
+      FunctionCounts {},
+    ],
   }
 
-  Console.print("{module.size} bytes became {outcome.module.size}")
+  exports = [0]  // The host only calls main.
+  allowance = 0  // The module may not grow at all.
+  pruned = inliner.inline_and_prune(module, exports, allowance, profile)
+  for decision in pruned.decisions {
+    callee = module.functions[decision.callee].name
+    Console.print("{callee} at {decision.origin.instruction}: {decision.reason.explanation}")
+  }
+
+  bytes = encoding.encode(pruned.module)
+  Console.print("{pruned.fates}")
+  Console.print("{module.size} bytes became {bytes.size}")
 }
 ```
 ```text
-call at 0: it saved the most per byte of the calls that fit
-call at 3: its copy is larger than the allowance that's left
-92 bytes became 101
+report at 4: it was the last call to its target, which was removed
+square at 0: it saved the most per byte of the calls that fit
+square at 3: it was the last call to its target, which was removed
+[kept(0), inlined, inlined, unreachable]
+150 bytes became 88
 ```
 
-Call counts are an optional third argument. Write a `counts.Profile` from your own profiler, or
-take one from a run, as in `machine.run(module, 0, input: [3, 0]).profile`. Without one, the inliner
-guesses them. The stack limit is an optional fourth, as in
-`inliner.inline_calls(module, 10, stack_limit: 0)`. Both are described below.
+No export reaches `unused`, so it's removed first. Inlining the only call to `report` removes that
+function too, and the bytes that this frees pay for a copy of `square` in the loop. The other call
+to `square` is then its last, so only `main` is left.
 
-`inline_calls` keeps every function, under the same number. To have those that nothing needs
-removed, see Exports below.
+`inline_and_prune` takes these arguments, of which the last two are optional:
+1. **The module** can come from `assembly.parse`, from `encoding.decode` or from `Module.new`.
+2. **The exports** are the numbers of the functions that the host calls, where the host is whatever
+   runs the module. Functions are numbered from 0.
+3. **The allowance** is how many bytes the encoded module may grow by.
+4. **The profile** says how often each call is made. Write one from your own profiler, or take one
+   from a run, as in `machine.run(module, 0, input: [3, 0]).profile`. It has to have a count for
+   each call, or the inliner fails with `counts.Mismatch`. Without one, the counts are guessed.
+5. **The stack limit** is how many registers a recursive function may gain, as in `stack_limit: 0`.
+
+If the host may call any function, use `inliner.inline_calls(module, allowance)`, which also takes a
+profile and a stack limit. It keeps every function, under the same number.
 
 The demo counts a program's calls, inlines it within the allowance that you give, with only `main`
-exported, and runs it again:
+exported, and runs it again. To try it, run this in the package's folder:
 
     stet build demo/main.stet -o tmp/demo && tmp/demo 64
+
+These are the modules that you can import:
 
 | Module | What it has |
 |-|-|
 | inliner | `inline_calls` and `inline_and_prune`, and their decisions and reasons |
 | bytecode | The instructions, and `Module.new`, which checks a list of functions |
 | encoding | `encode` and `decode`, and the layout of the bytes |
-| assembly | `parse` and `listing`, for the text form above |
+| assembly | `parse` and `listing`, for the text form in the example |
 | counts | `Profile`, and `guess` |
 | machine | `run`, an interpreter that defines what the bytecode means |
 
+## The bytecode
 The instructions are a move, seven operators (`add sub mul div rem less equal`), `output`, `jump`,
 `jump_if`, `call` and `ret`. An operand is a register, a constant or `input`, which consumes a value
 each time that it's evaluated. The format holds 65,535 registers a function, and under 4 GiB in all.
-
-## Names in a listing
-`assembly.parse` reads any module's `listing` back as that module.
-
-| A name that | Is written | As in |
-|-|-|-|
-| is a word of ASCII letters, digits, `_`, `-` and `.` | as it is | `fn square(1)` |
-| is anything else, or is empty | as a JSON string | `fn "Vec::push"(2)`, `fn ""(0)`, `fn "a\"b\n"(0)` |
-| several functions share | the same, and then `#` and the function's number | `fn max#3(2)`, `fn "Vec::new"#4(0)` |
-
-A call spells the name just as its function does, as in `r0 = call max#3(r0, 1)`, so `"f"` isn't a
-call to `f`. The number isn't part of the name, and in a text that you write, it can be any that
-tells the functions apart.
 
 ## How calls are chosen
 - **Savings** are a call's count times 8 instructions, plus 1 for each argument that needs no move.
@@ -90,63 +116,9 @@ tells the functions apart.
 - **A call is left** if it's `recursive`, if it `never_runs`, if it needs `too_many_registers` or
   `too_much_stack`, or if it's `over_budget`. It gets the first of those reasons that applies.
 
-## Guessed counts
-Without a profile, the inliner uses the counts that `counts.guess` gives. The host calls each
-function that nothing else calls, once, and a loop or a recursive cycle goes around 8 times. Loops
-go by one rule, however the blocks are laid out, and with or without exports:
-- **A loop** is a set of a function's instructions, as large as it can be, in which control can pass
-  from each to each, itself included. Every branch can go both ways, even on a constant.
-- **Its heads** are those of its instructions that start the function, or that control can come to
-  directly from outside the loop. Its inner loops are those that remain, by the same rule, once its
-  heads are left out.
-- **Code that the function's start can't reach** is in no loop, and makes nothing a head.
-- **A call's count** is its function's runs, times 8 for each loop that it's in.
-
-**A guess stops at 2^48,** which is 281,474,976,710,656. Sixteen nested loops reach that, whether
-they're in one function or along a chain of calls. Below them, a call in a loop has the same count
-as one outside it, and may lose the allowance to it. A profile avoids this, since its counts can be
-as large as any Int.
-
-## Unread parameters
-A parameter is unread if no instruction of its function, as it is in the input, has that register as
-an operand. Any such operand is a read, even one in dead code, after a write, or passed to a call
-that's later inlined.
-
-A copy has no move for a register or a constant that's passed to an unread parameter, so the move's
-bytes come off the growth, the constant's included. The function may still write the parameter, and
-those writes go to the copy's own register.
-
-`input` is the exception. Evaluating it consumes a value, or traps if there's none, so it keeps its
-move of 4 bytes and adds nothing to the savings.
-
-Functions keep their parameters, and a call that's left keeps all of its arguments. An unread
-parameter still has its register in a copy, which counts toward the register and stack limits.
-
-## The stack limit
-A copy's registers are on the stack at every level of a recursion. So a function that's on a
-recursive cycle of the input may end with at most `stack_limit` more registers than it had. That's
-any number from 0 up, and 8 if you leave it out. At 65,535 or more, it has no effect.
-
-Each function has the whole limit to itself. Copies that aren't nested share their registers, nested
-ones add up, and a target counts as it is now, with whatever has been inlined into it. A call that
-would take its caller past the limit doesn't fit, even if it adds no bytes. It spends nothing, and
-is left as `too_much_stack`.
-
-This doesn't promise that a program that had enough stack still does. A recursion may still take up
-to the limit more at each level. The frames of other functions may still grow too, since one that's
-on no cycle has no such limit, even if a recursive function calls it.
-
 ## Exports
-`inline_and_prune` also takes the numbers of the functions that the host calls, and removes the
-others once nothing needs them. For the module above:
-
-```stet
-pruned = inliner.inline_and_prune(module, [0], 10)  // A profile and a stack limit may follow.
-Console.print("{pruned.fates}, in {pruned.module.size} bytes")
-```
-```text
-[kept(0), inlined], in 79 bytes
-```
+`inline_and_prune` takes a list of the functions that the host calls, and removes the others once
+nothing needs them.
 
 The list's order and repeats don't matter, and it may be empty. With `none` in its place, every
 function is kept and the answers are those of `inline_calls`. The first number in it that's no
@@ -176,6 +148,131 @@ They're numbered from 0, and calls use the new numbers. `fates` has an entry for
 the input: `kept` with its new number, `unreachable` or `inlined`. Every function number in a
 decision is the input's. Each inlined call keeps its decision, and if its caller was later removed,
 its place's instruction is 0. Only calls in the output are listed as left.
+
+## The stack limit
+A copy's registers are on the stack at every level of a recursion. So a function that's on a
+recursive cycle of the input may end with at most `stack_limit` more registers than it had. That's
+any number from 0 up, and 8 if you leave it out. At 65,535 or more, it has no effect.
+
+Each function has the whole limit to itself. Copies that aren't nested share their registers, nested
+ones add up, and a target counts as it is now, with whatever has been inlined into it. A call that
+would take its caller past the limit doesn't fit, even if it adds no bytes. It spends nothing, and
+is left as `too_much_stack`.
+
+This doesn't promise that a program that had enough stack still does. A recursion may still take up
+to the limit more at each level. The frames of other functions may still grow too, since one that's
+on no cycle has no such limit, even if a recursive function calls it.
+
+## Guessed counts
+Without a profile, the inliner uses the counts that `counts.guess` gives. The host calls each
+function that nothing else calls, once, and a loop or a recursive cycle goes around 8 times. Loops
+go by one rule, however the blocks are laid out, and with or without exports:
+- **A loop** is a set of a function's instructions, as large as it can be, in which control can pass
+  from each to each, itself included. Every branch can go both ways, even on a constant.
+- **Its heads** are those of its instructions that start the function, or that control can come to
+  directly from outside the loop. Its inner loops are those that remain, by the same rule, once its
+  heads are left out.
+- **Code that the function's start can't reach** is in no loop, and makes nothing a head.
+- **A call's count** is its function's runs, times 8 for each loop that it's in.
+
+**A guess stops at 2^48,** which is 281,474,976,710,656. Sixteen nested loops reach that, whether
+they're in one function or along a chain of calls. In code that's already inside sixteen loops, a
+further loop counts for nothing. So a call in that loop has the same count as one just outside it,
+and may lose the allowance to it. A profile avoids this, since its counts can be as large as any
+Int.
+
+## Unread parameters
+A parameter is unread if no instruction of its function, as it is in the input, has that register as
+an operand. Any such operand is a read, even one in dead code, after a write, or passed to a call
+that's later inlined.
+
+A copy has no move for a register or a constant that's passed to an unread parameter, so the move's
+bytes come off the growth, the constant's included. The function may still write the parameter, and
+those writes go to the copy's own register.
+
+`input` is the exception. Evaluating it consumes a value, or traps if there's none, so it keeps its
+move of 4 bytes and adds nothing to the savings.
+
+Functions keep their parameters, and a call that's left keeps all of its arguments. An unread
+parameter still has its register in a copy, which counts toward the register and stack limits.
+
+## What's proved and what's tested
+### Proved
+The compiler proves these for every input. Only `decode` and `Module.new` are proved not to panic.
+The rest is about calls that return.
+
+These are proved of modules and their bytes:
+- Every `Module` is valid and has its true size, however it was made. definitions.stet says what
+  "valid" and "size" mean.
+- `Module.new` accepts exactly the valid functions that come to under 4 GiB, and never panics.
+- `encode` writes exactly `module.size` bytes. Which bytes they are is only tested.
+- `decode` ends without a panic on any bytes, if memory lasts, and its module is no larger than they
+  are. Which bytes it accepts, and what it reads from them, is only tested.
+
+These are proved of the result of inlining. guarantees.stet defines the terms that their claims use.
+- The module grows by exactly the bytes that were spent, and so by no more than the allowance. With
+  exports, that's measured from the input less its unreachable functions.
+- No function that's on a cycle of the input is copied, even inside another copy. That only calls to
+  those are left as `recursive` is tested.
+- No function that's on a cycle of the input gains more registers than the stack limit. That the
+  limit applies to no other function is only tested.
+- Every export is kept, and a function is `unreachable` exactly if no export reaches it in the
+  input. That an export still reaches every kept function is only tested.
+- The output has just the functions that are `kept`, in order, under their new numbers, with their
+  names and parameters. That calls use the new numbers is only tested.
+- The first export that's no function's number is the error, whatever the profile. With no such
+  export and no profile, there's no error.
+
+These are proved of the choice of calls:
+- Each call that's taken fits, and scores best of those that fit and are worth taking.
+- At the end, no call that's worth taking still fits, even with the bytes that were freed.
+
+Both go by the inliner's own record of counts, savings, registers, cycles and last calls. That this
+record is right is only tested. So are the way that ties go, and the list of decisions, with its
+reasons and figures.
+
+These are proved of the arguments of an inlined call:
+- A copy starts with one move for each argument, in order, and never leaves out an `input`.
+- It always leaves out a register or a constant whose parameter is unread. Otherwise it only leaves
+  out a register whose parameter is never written.
+- No move changes a register that an argument is read from. Of its caller's registers, a copy only
+  writes the call's destination.
+
+Those three are proved of a copy as it's first written. That each argument is evaluated exactly once
+and in order when the program runs is only tested. It also needs the moves to read the right
+registers and reach the output unchanged, jumps to land in the right places, and a call that's left
+to keep its arguments, and none of that is proved.
+
+### Checked on every call
+`inline_calls` and `inline_and_prune` check these as they run, and panic if one fails:
+- The output is a valid module, and has no call to a function that was removed.
+- No call is inlined twice, and each that's left has one of the five reasons.
+- The search for cycles missed none. The two proofs about cycles rest on this.
+- Calls that share a score leave out the same number of moves and bytes.
+
+### Only tested
+- Programs behave as before, and so does each export. Random modules are run before and after, with
+  up to 70 parameters, 30,000 registers and the largest counts.
+- A recursion still returns on a stack that has the limit more at each level, and room for the
+  functions that it calls.
+- The reasons and figures are true. A plain inliner that splices and encodes every candidate at
+  every step has to give the same decisions, fates and code, with and without exports. On larger
+  modules, a search of every call has to make the same choices.
+- Unaffected calls aren't rescored, even when bytes are freed. That goes by `scores_computed`, which
+  doesn't count the ranking's checks that a score it holds is still current.
+- A call that can't run twice in one run of its function is never guessed to be in a loop, and the
+  order of a function's blocks changes no guess.
+- Chains of calls that never ran stay within a limit on memory, in drawn orders of their functions,
+  and get the answers that are on record.
+- The order of a large function's blocks makes little difference to the time.
+- An allowance is cut to what the format holds. slow/four_gib.stet tries that, and `too_large`, on a
+  real module. It needs 9 GB, so it's run by hand. The other tests use a lower limit, or just sizes.
+- `encode`, `decode` and the guessed counts agree with plain versions, on damaged bytes too, and
+  it makes no difference how the work is divided among cores.
+- With a stack limit of 65,535, the benchmark's module gets the answers that are on record, both as
+  it's drawn and with every parameter read.
+- Bytes read back as the module that was written. So does a listing, whatever the names.
+- The interpreter is right.
 
 ## Speed
 The choices are made on sizes and counts alone, and the code is written once, at the end. When a
@@ -250,79 +347,34 @@ a little over 1 MB of any of them can take half a minute:
   takes 5 s, and one of 12,000 takes 25 s. The memory only goes with the size of the input and the
   output, in any order of the functions: those three take 16, 50 and 130 MB.
 
-## What's checked
-**Proved.** Only `decode` and `Module.new` are proved not to panic. The rest is about calls that
-return.
+## Names in a listing
+`assembly.parse` reads any module's `listing` back as that module.
 
-Modules and their bytes:
-- Every `Module` is valid and has its true size, however it was made. definitions.stet says what
-  "valid" and "size" mean.
-- `Module.new` accepts exactly the valid functions that come to under 4 GiB, and never panics.
-- `encode` writes exactly `module.size` bytes. Which bytes they are is only tested.
-- `decode` ends without a panic on any bytes, if memory lasts, and its module is no larger than they
-  are. Which bytes it accepts, and what it reads from them, is only tested.
+| A name that | Is written | As in |
+|-|-|-|
+| is a word of ASCII letters, digits, `_`, `-` and `.` | as it is | `fn square(1)` |
+| is anything else, or is empty | as a JSON string | `fn "Vec::push"(2)`, `fn ""(0)`, `fn "a\"b\n"(0)` |
+| several functions share | the same, and then `#` and the function's number | `fn max#3(2)`, `fn "Vec::new"#4(0)` |
 
-The result of inlining:
-- The module grows by exactly the bytes that were spent, and so by no more than the allowance. With
-  exports, that's measured from the input less its unreachable functions.
-- No function that's on a cycle of the input is copied, even inside another copy. That only calls to
-  those are left as `recursive` is tested.
-- No function that's on a cycle of the input gains more registers than the stack limit. That the
-  limit applies to no other function is only tested.
-- Every export is kept, and a function is `unreachable` exactly if no export reaches it in the
-  input. That an export still reaches every kept function is only tested.
-- The output has just the functions that are `kept`, in order, under their new numbers, with their
-  names and parameters. That calls use the new numbers is only tested.
-- The first export that's no function's number is the error, whatever the profile. With no such
-  export and no profile, there's no error.
+A call spells the name just as its function does, as in `r0 = call max#3(r0, 1)`, so `"f"` isn't a
+call to `f`. The number isn't part of the name, and in a text that you write, it can be any that
+tells the functions apart.
 
-The choice of calls:
-- Each call that's taken fits, and scores best of those that fit and are worth taking.
-- At the end, no call that's worth taking still fits, even with the bytes that were freed.
+## Working on the package
+`inline_in_stretches`, in inliner.stet, runs the passes in this order. They're all in passes/.
 
-Both go by the inliner's own record of counts, savings, registers, cycles and last calls. That this
-record is right is only tested. So are the way that ties go, and the list of decisions, with its
-reasons and figures.
+| Pass | What it does | What helps it |
+|-|-|-|
+| survey | It reads the code once, lists the calls and their loops, and prices a copy of each function. | loops, template, facts, parameters, sweep, search |
+| needs | It finds the functions that the exports reach. | |
+| plan | It finds the cycles, gives each call a count, and groups the calls that cost the same. | cycles, shapes, sites, and ../counts |
+| schedule | It chooses the calls, best first, and records each in the plan. No code moves yet. | queues, ranking, misfits, shelves, litter, prefetching |
+| output | It writes the code that the plan describes. | render, positions, and ../batches |
+| decisions | It gives each call its reason and its figures. | |
 
-The arguments of an inlined call:
-- A copy starts with one move for each argument, in order, and never leaves out an `input`.
-- It always leaves out a register or a constant whose parameter is unread. Otherwise it only leaves
-  out a register whose parameter is never written.
-- No move changes a register that an argument is read from. Of its caller's registers, a copy only
-  writes the call's destination.
+passes/stretches.stet divides the work among cores. Only proofs use call_graph.stet, call_trees.stet
+and passes/proofs/. NOTES.md has the rules that a change must keep.
 
-Those three are proved of a copy as it's first written. That each argument is evaluated exactly once
-and in order when the program runs is only tested. It also needs the moves to read the right
-registers and reach the output unchanged, jumps to land in the right places, and a call that's left
-to keep its arguments, and none of that is proved.
-
-**Checked on every call** of `inline_calls` or `inline_and_prune`, which panics if one of these
-fails
-- The output is a valid module, and has no call to a function that was removed.
-- No call is inlined twice, and each that's left has one of the five reasons.
-- The search for cycles missed none. The two proofs about cycles rest on this.
-- Calls that share a score leave out the same number of moves and bytes.
-
-**Only tested**
-- Programs behave as before, and so does each export. Random modules are run before and after, with
-  up to 70 parameters, 30,000 registers and the largest counts.
-- A recursion still returns on a stack that has the limit more at each level, and room for the
-  functions that it calls.
-- The reasons and figures are true. A plain inliner that splices and encodes every candidate at
-  every step has to give the same decisions, fates and code, with and without exports. On larger
-  modules, a search of every call has to make the same choices.
-- Unaffected calls aren't rescored, even when bytes are freed. That goes by `scores_computed`, which
-  doesn't count the ranking's checks that a score it holds is still current.
-- A call that can't run twice in one run of its function is never guessed to be in a loop, and the
-  order of a function's blocks changes no guess.
-- Chains of calls that never ran stay within a limit on memory, in drawn orders of their functions,
-  and get the answers that they did before anything was freed.
-- The order of a large function's blocks makes little difference to the time.
-- An allowance is cut to what the format holds. slow/four_gib.stet tries that, and `too_large`, on a
-  real module. It needs 9 GB, so it's run by hand. The other tests use a lower limit, or just sizes.
-- `encode`, `decode` and the guessed counts agree with plain versions, on damaged bytes too, and
-  it makes no difference how the work is divided among cores.
-- With a stack limit of 65,535, the benchmark's module gets the answers that are on record. With a
-  profile and every parameter read, it gets those from before the rule on unread parameters.
-- Bytes read back as the module that was written. So does a listing, whatever the names.
-- The interpreter is right.
+A module's own tests are beside it. tests/ has those for the whole inliner, with the plain versions
+that they compare it with, and test/ has scripts that use large inputs. To check a change, run
+`stet prove --thorough`, and then `stet test --thorough --scripts`.

@@ -116,6 +116,28 @@ test "freed bytes go to a call that didn't fit" {
   expect (module.size, pruned.module.size) == (125, 88)
 }
 
+test "the README's example gives the answer that it shows" {
+  module = assembly.parse(`
+    fn main(0) {
+      again: r0 = call square(input)  output r0  jump_if r0, again
+      r0 = call square(7)  r0 = call report(r0)  ret r0
+    }
+    fn square(1) { r1 = mul r0, r0  ret r1 }
+    fn report(1) { output r0  ret 0 }
+    fn unused(0) { ret 0 }
+    `)
+
+  pruned = inliner.inline_and_prune(module, [0], 0, profiles.of([[1, 100, 1, 1], [0], [0], [0]]))
+  expect pruned_story(module, pruned, [:origin]) == [
+    "main>report last_call origin=0:4",
+    "main>square best_score origin=0:0",
+    "main>square last_call origin=0:3",
+  ]
+
+  expect pruned.fates == [:kept(0), :inlined, :inlined, :unreachable]
+  expect (module.size, pruned.module.size) == (150, 88)
+}
+
 test "a last call waits its turn, and a copy ends its being last" {
   module = assembly.parse(
     `

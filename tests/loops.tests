@@ -94,7 +94,7 @@ test counts_in {
   "outer: r0 = input  in: CALL  jump_if input, in  jump_if input, outer  ret r0  jump in" => [64]
 }
 
-test "below 16 loops, a call in a loop ties with one outside it, unless there's a profile" {
+test "inside 16 loops, a call in one more ties with one outside it, unless there's a profile" {
   var source = ""
   for n in 0..16 {
     source.add("fn f{n}(0) \{ again: r0 = call f{n + 1}()  jump_if input, again  ret r0 }")
