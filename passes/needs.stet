@@ -115,6 +115,7 @@ pub fn Needs.new(module: Module, surveyed: Survey, exports: [Int]) -> Needs {
 
     proof callees_are_listed(surveyed, input, caller)
     for nth, callee in surveyed.callees_of(caller) {
+      // The outer loop's facts still hold, except that this caller is only partly visited.
       invariant are_sound(functions, input, exports),
         every each in unvisited { is_found(functions, each) }
       invariant every each: u32 {

@@ -181,8 +181,6 @@ fn Tree.add(edit self, item: Shelved, low: Int = 1, high: Int = 1 << 40) -> Bool
 
   :shelf(top) = edit self else panic("it was just made")
   proof is_an_order(top.items.items() + [item])
-  proof best_is_best(top.cheaper)
-  proof best_is_best(top.dearer)
 
   // A score that isn't the best on its own side isn't the best here.
   proof stays_behind(item, top.cheaper.best(), top.best)

@@ -162,9 +162,6 @@ pub fn Sites.inline_call(edit self, id: SiteId, callee: u32, runs: i128) {
   spec first = (old @holders)[id.caller].copied.size
   prove every nth in first..copied.size {
     (old self).has_original_of(copied[nth], callee, call, offset)
-  } by {
-    source = SiteId { caller: callee, number: u32(nth - first) }
-    is_original(old self, source, copied[nth], call, offset)
   }
 
   @holders[id.caller].copied = copied

@@ -91,8 +91,6 @@ proof fn starts_with_roots(sites: Sites, outlines: [Outline], sources: Sources, 
   claim forest.has_growth_of(outlines, input), forest.has_nodes_for(sites, shapes, outlines, input)
   claim total_growth(outlines) == 0, forest.has_sizes_of(sites, sources.needs)
 
-  prove every function, nodes in forest.trees { sites.size_of(function) == nodes.size }
-
   prove every call, site in sites.own {
     forest.node_at(site.home) is some(node)
       and site.is_node(node)

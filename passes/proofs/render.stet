@@ -106,9 +106,6 @@ proof fn own_sites_are_roots(
   }
 
   call_graph.calls_of_function(module.functions, function)
-  prove plan.outlines.get(function) is some(outline)
-    and outline.has_tree(tree.nodes, function, tree.input)
-  prove tree.input.calls_of(function) == call_graph.calls_in(code)
   call_trees.walk_meets_all(tree.input, tree.nodes, function)
 }
 

@@ -203,7 +203,7 @@ proof fn free_calls_come_first(schedule: Schedule, best: Entry) {
   planned = schedule.plan
 
   // A call that added no bytes would fit, and would beat the one that came up.
-  prove every id: SiteId { not is_free(planned, id) } by { is_unbeaten(schedule, best, id) }
+  prove every id: SiteId { not is_free(planned, id) }
 }
 
 proof fn first_of_all(schedule: Schedule, best: Entry, first: Waiting) {

@@ -101,11 +101,6 @@ pub spec fn Sites.has_original_of(self, made: Site, callee: u32, call: Site, off
   }
 }
 
-proof fn is_original(all: Sites, source: SiteId, made: Site, call: Site, offset: Int) {
-  require all.at(source) is some(original) and made.is_copy_of(original, call, offset)
-  claim all.has_original_of(made, source.caller, call, offset)
-}
-
 pub spec fn Site.is_node(self, node: Node) -> Bool {
   @origin.instruction == node.call.position
     and @base == node.base
